@@ -1,0 +1,84 @@
+// The invented processor's instructions, and how each is written as four bytes:
+//
+//   1 byte    the opcode
+//   1 byte    two registers, x in the high four bits and y in the low four
+//   2 bytes   a number, high byte first, or a third register
+//
+// Whatever an instruction doesn't use has to be zero.
+
+pub const register_count = 16
+
+pub type Word = i32
+pub type Register = u8 where it < register_count
+
+// Register 0 always holds zero. Writing to it does nothing, so no instruction ever waits for it.
+pub const zero_register: Register = 0
+
+// The operands that an instruction has.
+pub table Form | writes: Bool | reads_left: Bool | reads_right: Bool {
+  bare         | false        | false            | false
+  registers    | true         | true             | true
+  immediate    | true         | true             | false
+}
+
+pub table Op  | opcode: u8 | mnemonic: Str | form: Form {
+  nop         | 0x00       | "nop"         | :bare
+  add         | 0x10       | "add"         | :registers
+  subtract    | 0x11       | "sub"         | :registers
+  multiply    | 0x12       | "mul"         | :registers
+  bit_and     | 0x13       | "and"         | :registers
+  bit_or      | 0x14       | "or"          | :registers
+  bit_xor     | 0x15       | "xor"         | :registers
+  shift_left  | 0x16       | "shl"         | :registers
+  shift_right | 0x17       | "shr"         | :registers
+  add_number  | 0x20       | "addi"        | :immediate
+}
+
+// An operand that the instruction doesn't have is register 0. That lets the pipeline find what
+// depends on what by comparing registers, without looking at the opcode.
+pub data Instruction {
+  op: Op,
+  dest: Register = zero_register,
+  left: Register = zero_register,
+  right: Register = zero_register,
+  number: Word = 0,
+}
+  where op.form.writes or dest == zero_register,
+    op.form.reads_left or left == zero_register,
+    op.form.reads_right or right == zero_register
+
+pub table Flaw   | message: Str {
+  unknown_opcode | "has an unknown opcode"
+  stray_bits     | "has bits set that it doesn't use"
+}
+
+pub fn decode(word: u32) -> Instruction fails Flaw {
+  op = Op.all.first_where(op => op.opcode == word >> 24) else fail :unknown_opcode
+  if word & unused_bits(op.form) != 0 { fail :stray_bits }
+
+  x = Register((word >> 20) & 15)
+  y = Register((word >> 16) & 15)
+  signed = Word(i16.wrap(word))
+  match op.form {
+    :bare => Instruction { op }
+    :registers => Instruction { op, dest: x, left: y, right: Register(word & 15) }
+    :immediate => Instruction { op, dest: x, left: y, number: signed }
+  }
+}
+
+table unused_bits(form: Form) -> u32 {
+  :bare      => 0x00ff_ffff
+  :registers => 0x0000_fff0
+  :immediate => 0
+}
+
+Instruction is Shown {
+  fn text(self) -> Text {
+    name = @op.mnemonic
+    match @op.form {
+      :bare => "{name}"
+      :registers => "{name} r{@dest}, r{@left}, r{@right}"
+      :immediate => "{name} r{@dest}, r{@left}, {@number}"
+    }
+  }
+}

@@ -1,0 +1,26 @@
+fn shown(word: u32) -> Text { "{decode(word)}" }
+
+test shown {
+  0x00_00_0000 => "nop"
+  0x10_12_0003 => "add r1, r2, r3"
+  0x11_fe_000d => "sub r15, r14, r13"
+  0x12_12_0003 => "mul r1, r2, r3"
+  0x13_12_0003 => "and r1, r2, r3"
+  0x14_12_0003 => "or r1, r2, r3"
+  0x15_12_0003 => "xor r1, r2, r3"
+  0x16_12_0003 => "shl r1, r2, r3"
+  0x17_12_0003 => "shr r1, r2, r3"
+  0x20_10_7fff => "addi r1, r0, 32767"
+  0x20_10_8000 => "addi r1, r0, -32768"
+}
+
+test "an unknown opcode is refused" {
+  expect decode(each(0x02_00_0000, 0x18_00_0000, 0xff_00_0000)) fails :unknown_opcode
+}
+
+test "every bit either changes the instruction or is refused" {
+  word = u32(each(Op.all).opcode) << 24
+  flipped = word | (u32(1) << each(0..24))
+  text = shown(flipped) catch e { "{e}" }
+  expect text != shown(word)
+}

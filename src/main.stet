@@ -1,0 +1,32 @@
+// The command: reads the options and the program, and chooses the exit code.
+import cli
+import io
+import system
+import ./program { Program }
+
+// Lists a program's instructions.
+data Options { file: cli.FileOrDash }
+
+Options is cli.Cli { file as "FILE" }
+
+const exit_bad_input: u8 = 2
+const exit_output_lost: u8 = 3
+
+fn read_program(options: Options) -> Program {
+  program.from_bytes(io.reader_or_stdin(options.file.path()).read_all())
+}
+
+// Prints the message on standard error, with any control characters escaped, and returns the code.
+fn report_error(exit_code: u8, message: Str) -> u8 {
+  io.report(exit_code, "pipeline: {system.unquoted_line(message)}")
+}
+
+fn main() -> u8 {
+  options = cli.read<Options>("pipeline") catch e { return cli.report(e) }
+  instructions = read_program(options) catch e { return report_error(exit_bad_input, "{e}") }
+  io.with_stdout(add => for address, each in instructions { add("{address} {each}\n") }) catch e {
+    return report_error(exit_output_lost, "the output is incomplete: {e}")
+  }
+
+  0
+}
