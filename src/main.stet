@@ -2,9 +2,11 @@
 import cli
 import io
 import system
+import ./pipeline { Pipeline }
 import ./program { Program }
+import ./report
 
-// Lists a program's instructions.
+// Runs a program through a five-stage pipeline.
 data Options { file: cli.FileOrDash }
 
 Options is cli.Cli { file as "FILE" }
@@ -24,7 +26,9 @@ fn report_error(exit_code: u8, message: Str) -> u8 {
 fn main() -> u8 {
   options = cli.read<Options>("pipeline") catch e { return cli.report(e) }
   instructions = read_program(options) catch e { return report_error(exit_bad_input, "{e}") }
-  io.with_stdout(add => for address, each in instructions { add("{address} {each}\n") }) catch e {
+  var pipeline = Pipeline(instructions)
+  while not pipeline.is_finished() { _ = pipeline.tick() }
+  io.with_stdout(add => add(report.final_state(pipeline))) catch e {
     return report_error(exit_output_lost, "the output is incomplete: {e}")
   }
 

@@ -1,19 +1,19 @@
 // These tests run the real main on a simulated machine.
-import server/scenarios { CommandResult, run_command, write_file }
+import server/scenarios { CommandResult, run_command }
+import ./samples
 
 // Runs a test's commands on a machine whose file `in` has these instructions.
 fn with_program(words: [u32], scene: fn()) {
-  bytes = words.flat_map(word => copy word.be_bytes()[..])
-  scenarios.run(main, autostart: false, files: [("in", bytes)], scene)
+  scenarios.run(main, autostart: false, files: [("in", samples.bytes_of(words))], scene)
 }
 
 fn refusal(message: Str) -> CommandResult {
   CommandResult { exit_code: 2, stderr: "pipeline: {message}\n" }
 }
 
-test "a program is listed" with scenarios {
+test "a program's final registers are printed" with scenarios {
   with_program([0x20_10_0005, 0x10_21_0001], () => {
-    expect run_command("in") == CommandResult { stdout: "0 addi r1, r0, 5\n1 add r2, r1, r1\n" }
+    expect run_command("in") == CommandResult { stdout: "registers:\n  r1 = 5\n  r2 = 10\n" }
   })
 }
 

@@ -20,7 +20,7 @@ expect_text() {
 
 printf '\040\020\000\005' > in
 expect_exit 0 "$PROGRAM" in
-expect_text out 'addi r1, r0, 5'
+expect_text out 'r1 = 5'
 
 expect_exit 2 "$PROGRAM" missing
 expect_text err 'no such file or folder'
