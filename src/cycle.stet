@@ -1,10 +1,12 @@
 // What happened in one cycle. The pipeline reports this, and all that's shown is made from it.
+import ./alu { Fault }
 import ./instruction { Register, Word }
 import ./program { Address }
 
 // Why a slot is empty.
 pub table Cause | label: Str {
   start         | "(start)"
+  discard       | "(discard)"
   end           | "(end)"
 }
 
@@ -19,6 +21,10 @@ pub table Route         | from: Str    | to: Str {
 
 pub data Forward { route: Route, register: Register, value: Word }
 
+// Why the instructions didn't all just move on by one stage. It's always the doing of the one in
+// execute. Each of these discards the instructions behind it, and a fault discards that one too.
+pub type Upset = jump(Address) | halt | fault(Fault)
+
 pub data Cycle {
   fetch: Slot<Address>,
   decode: Slot<Address>,
@@ -27,4 +33,5 @@ pub data Cycle {
   write_back: Slot<Address>,
   left: Forward?,  // These two are the operands of the instruction in execute.
   right: Forward?,
+  upset: Upset?,
 }

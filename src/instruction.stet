@@ -19,10 +19,14 @@ pub table Form | writes: Bool | reads_left: Bool | reads_right: Bool {
   bare         | false        | false            | false
   registers    | true         | true             | true
   immediate    | true         | true             | false
+  branch       | false        | true             | true
+  link         | true         | false            | false
+  indirect     | false        | true             | false
 }
 
 pub table Op  | opcode: u8 | mnemonic: Str | form: Form {
   nop         | 0x00       | "nop"         | :bare
+  halt        | 0x01       | "halt"        | :bare
   add         | 0x10       | "add"         | :registers
   subtract    | 0x11       | "sub"         | :registers
   multiply    | 0x12       | "mul"         | :registers
@@ -32,6 +36,11 @@ pub table Op  | opcode: u8 | mnemonic: Str | form: Form {
   shift_left  | 0x16       | "shl"         | :registers
   shift_right | 0x17       | "shr"         | :registers
   add_number  | 0x20       | "addi"        | :immediate
+  if_equal    | 0x40       | "beq"         | :branch
+  if_unequal  | 0x41       | "bne"         | :branch
+  if_less     | 0x42       | "blt"         | :branch
+  jump_link   | 0x50       | "jal"         | :link
+  jump_back   | 0x51       | "jr"          | :indirect
 }
 
 // An operand that the instruction doesn't have is register 0. That lets the pipeline find what
@@ -59,17 +68,23 @@ pub fn decode(word: u32) -> Instruction fails Flaw {
   x = Register((word >> 20) & 15)
   y = Register((word >> 16) & 15)
   signed = Word(i16.wrap(word))
+  target = Word(u16.wrap(word))
   match op.form {
     :bare => Instruction { op }
     :registers => Instruction { op, dest: x, left: y, right: Register(word & 15) }
     :immediate => Instruction { op, dest: x, left: y, number: signed }
+    :branch => Instruction { op, left: x, right: y, number: target }
+    :link => Instruction { op, dest: x, number: target }
+    :indirect => Instruction { op, left: x }
   }
 }
 
 table unused_bits(form: Form) -> u32 {
-  :bare      => 0x00ff_ffff
-  :registers => 0x0000_fff0
-  :immediate => 0
+  :bare                 => 0x00ff_ffff
+  :registers            => 0x0000_fff0
+  :link                 => 0x000f_0000
+  :indirect             => 0x000f_ffff
+  :immediate or :branch => 0
 }
 
 Instruction is Shown {
@@ -79,6 +94,9 @@ Instruction is Shown {
       :bare => "{name}"
       :registers => "{name} r{@dest}, r{@left}, r{@right}"
       :immediate => "{name} r{@dest}, r{@left}, {@number}"
+      :branch => "{name} r{@left}, r{@right}, {@number}"
+      :link => "{name} r{@dest}, {@number}"
+      :indirect => "{name} r{@left}"
     }
   }
 }

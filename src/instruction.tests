@@ -12,6 +12,12 @@ test shown {
   0x17_12_0003 => "shr r1, r2, r3"
   0x20_10_7fff => "addi r1, r0, 32767"
   0x20_10_8000 => "addi r1, r0, -32768"
+  0x01_00_0000 => "halt"
+  0x40_12_0003 => "beq r1, r2, 3"
+  0x41_12_ffff => "bne r1, r2, 65535"
+  0x42_12_0000 => "blt r1, r2, 0"
+  0x50_f0_0009 => "jal r15, 9"
+  0x51_f0_0000 => "jr r15"
 }
 
 test "an unknown opcode is refused" {

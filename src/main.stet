@@ -11,6 +11,7 @@ data Options { file: cli.FileOrDash }
 
 Options is cli.Cli { file as "FILE" }
 
+const exit_fault: u8 = 1
 const exit_bad_input: u8 = 2
 const exit_output_lost: u8 = 3
 
@@ -30,6 +31,11 @@ fn main() -> u8 {
   while not pipeline.is_finished() { _ = pipeline.tick() }
   io.with_stdout(add => add(report.final_state(pipeline))) catch e {
     return report_error(exit_output_lost, "the output is incomplete: {e}")
+  }
+
+  if pipeline.stop is some(stop) {
+    culprit = pipeline.program[stop.address]
+    return report_error(exit_fault, "instruction {stop.address} ({culprit}) {stop.fault}")
   }
 
   0

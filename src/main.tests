@@ -25,3 +25,13 @@ test "what isn't a program is refused" with scenarios {
     expect run_command("x") == refusal(`"x": no such file or folder`)
   })
 }
+
+test "a fault is reported, with the state just before it" with scenarios {
+  with_program([0x20_10_ffff, 0x51_10_0000, 0x20_20_0001], () => {
+    expect run_command("in") == CommandResult {
+      exit_code: 1,
+      stdout: "registers:\n  r1 = -1\n",
+      stderr: "pipeline: instruction 1 (jr r1) jumps to -1, which is outside the program\n",
+    }
+  })
+}

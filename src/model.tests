@@ -8,9 +8,11 @@ pub data Ran {
   reads: List<Int> = [],  // Its left operand's register, and then its right one's.
   writes: Int = 0,
   value: Int = 0,
+  goes_to: Int? = none,  // Set by a jump, a branch that's taken or a halt.
+  faults: Bool = false,
 }
 
-pub data Run { trace: List<Ran>, registers: List<Int> }
+pub data Run { trace: List<Ran>, registers: List<Int>, is_finished: Bool = false }
 
 fn signed(n: Int, bits: Int) -> Int {
   (n + (1 << (bits - 1))).floor_mod(1 << bits) - (1 << (bits - 1))
@@ -32,25 +34,42 @@ fn arithmetic(opcode: Int, a: Int, b: Int) -> Int {
   signed(exact, 32)
 }
 
-pub fn run_one_at_a_time(bytes: [u8]) -> Run {
+fn Run.work_out(self, bytes: [u8], address: Int) -> Ran {
+  opcode = Int(bytes[4 * address])
+  x = Int(bytes[4 * address + 1]) / 16
+  y = Int(bytes[4 * address + 1]) % 16
+  n = Int(bytes[4 * address + 2]) * 256 + bytes[4 * address + 3]
+  r = @registers
+  match opcode {
+    0x00 => Ran { address }
+    0x01 => Ran { address, goes_to: bytes.size / 4 }
+    0x20 => Ran { address, reads: [y], writes: x, value: signed(r[y] + signed(n, 16), 32) }
+    0x40 => Ran { address, reads: [x, y], goes_to: if r[x] == r[y] { n } else { none } }
+    0x41 => Ran { address, reads: [x, y], goes_to: if r[x] != r[y] { n } else { none } }
+    0x42 => Ran { address, reads: [x, y], goes_to: if r[x] < r[y] { n } else { none } }
+    0x50 => Ran { address, writes: x, value: address + 1, goes_to: n }
+    0x51 => Ran { address, reads: [x], goes_to: r[x] }
+    else => Ran { address, reads: [y, n], writes: x, value: arithmetic(opcode, r[y], r[n]) }
+  }
+}
+
+pub fn run_one_at_a_time(bytes: [u8], max_steps: Int) -> Run {
   var run = Run { trace: [], registers: List.filled(16, 0) }, address = 0
-  while 4 * address < bytes.size {
-    opcode = Int(bytes[4 * address])
-    x = Int(bytes[4 * address + 1]) / 16
-    y = Int(bytes[4 * address + 1]) % 16
-    n = Int(bytes[4 * address + 2]) * 256 + bytes[4 * address + 3]
-    r = run.registers
-    ran = match opcode {
-      0x00 => Ran { address }
-      0x20 => Ran { address, reads: [y], writes: x, value: signed(r[y] + signed(n, 16), 32) }
-      else => Ran { address, reads: [y, n], writes: x, value: arithmetic(opcode, r[y], r[n]) }
+  end = bytes.size / 4
+  while address != end and run.trace.size < max_steps {
+    var ran = run.work_out(bytes, address)
+    address = ran.goes_to else (address + 1)
+    if address < 0 or address > end { ran.faults = true }
+    if ran.faults {
+      address = end
+    } else if ran.writes != 0 {
+      run.registers[ran.writes] = ran.value
     }
 
-    if ran.writes != 0 { run.registers[ran.writes] = ran.value }
     run.trace.push(ran)
-    address += 1
   }
 
+  run.is_finished = address == end
   run
 }
 
@@ -60,6 +79,8 @@ pub data Handover { cycle: Int, from: Int, to: Int, register: Int, value: Int }
 pub data Timing {
   executes_in: List<Int> = [],  // A cycle for each instruction of the trace.
   handovers: List<Handover> = [],
+  discards: List<(Int, Int)> = [],  // Each is a cycle and an address.
+  last_cycle: Int = 0,
 }
 
 // Where the newest of these instructions that writes the register is, if any does.
@@ -67,7 +88,7 @@ fn newest_writer(earlier: [Ran], register: Int) -> Int? {
   if register == 0 { none } else { earlier.find_last_where(ran => ran.writes == register) }
 }
 
-pub fn timing_of(trace: [Ran]) -> Timing {
+pub fn timing_of(trace: [Ran], program_size: Int) -> Timing {
   var timing = Timing {}, cycle = 3
   for at, ran in trace {
     for register in ran.reads {
@@ -86,6 +107,16 @@ pub fn timing_of(trace: [Ran]) -> Timing {
     }
 
     timing.executes_in.push(cycle)
+    timing.last_cycle = max(timing.last_cycle, if ran.faults { cycle } else { cycle + 2 })
+    if ran.faults { timing.discards.push((cycle, ran.address)) }
+    if ran.faults or ran.goes_to is not none {
+      for behind in ran.address + 1..min(ran.address + 3, program_size) {
+        timing.discards.push((cycle, behind))
+      }
+
+      cycle += 2
+    }
+
     cycle += 1
   }
 

@@ -1,7 +1,7 @@
 // The five-stage processor. Between each two stages is a latch, which holds what one stage made in
 // the last cycle for the next to work on in this one.
-import ./alu
-import ./cycle { Cycle, Forward, Slot }
+import ./alu { Fault }
+import ./cycle { Cause, Cycle, Forward, Slot, Upset }
 import ./instruction { Instruction, Register, Word, register_count, zero_register }
 import ./program { Address, Program }
 
@@ -14,10 +14,14 @@ data Decoded { address: Address, instruction: Instruction, left: Word, right: Wo
 
 data Computed { address: Address, dest: Register, value: Word }
 
+// The fault that stopped a program, and the instruction that caused it.
+pub data Stop { address: Address, fault: Fault }
+
 // Each latch is named for the stage that works on it next.
 pub type Pipeline {
   pub readonly program: Program,
   pub readonly registers: Registers = [0; register_count],
+  pub readonly stop: Stop? = none,
   next_fetch: Address = 0,
   decode: Slot<Fetched> = :empty(:start),
   execute: Slot<Decoded> = :empty(:start),
@@ -39,6 +43,7 @@ pub fn Pipeline.is_finished(self) -> Bool {
 pub fn Pipeline.tick(edit self) -> Cycle {
   fetched = @fetch()
   (left, right) = @forwards_to_execute()
+  (computed, upset) = run_execute(@execute, left, right, @program.size)
   cycle = Cycle {
     fetch: addressed(fetched, it => it.address),
     decode: addressed(@decode, it => it.address),
@@ -47,6 +52,7 @@ pub fn Pipeline.tick(edit self) -> Cycle {
     write_back: addressed(@write_back, it => it.address),
     left,
     right,
+    upset,
   }
 
   // The stages run from last to first, so that each reads its latch before that's refilled. It also
@@ -56,12 +62,27 @@ pub fn Pipeline.tick(edit self) -> Cycle {
   }
 
   @write_back = @access
-  @access = run_execute(@execute, left, right)
-  @execute = run_decode(@decode, @registers)
-  @decode = fetched
-  if fetched is :holds(_) { @next_fetch += 1 }
+  @access = computed
+  if upset is none {
+    @execute = run_decode(@decode, @registers)
+    @decode = fetched
+    if fetched is :holds(_) { @next_fetch += 1 }
+    return cycle
+  }
 
+  if upset is some(:fault(fault)) and @execute is :holds(held) {
+    @stop = Stop { address: held.address, fault }
+  }
+
+  @execute = :empty(cause_once_discarded(@decode))
+  @decode = :empty(cause_once_discarded(fetched))
+  @next_fetch = if upset is some(:jump(target)) { target } else { @program.size }
   cycle
+}
+
+// A slot that was already empty keeps its cause.
+fn cause_once_discarded(slot: Slot<Fetched>) -> Cause {
+  if slot is :empty(cause) { cause } else { :discard }
 }
 
 fn addressed<T>(slot: Slot<T>, address: fn(T) -> Address) -> Slot<Address> {
@@ -87,14 +108,24 @@ fn run_decode(slot: Slot<Fetched>, registers: Registers) -> Slot<Decoded> {
   }
 }
 
-fn run_execute(slot: Slot<Decoded>, left: Forward?, right: Forward?) -> Slot<Computed> {
-  match slot {
-    :empty(cause) => :empty(cause)
-    :holds(held) => {
-      value =
-        alu.result_of(held.instruction, left?.value else held.left, right?.value else held.right)
-      :holds(Computed { address: held.address, dest: held.instruction.dest, value })
-    }
+fn run_execute(
+  slot: Slot<Decoded>,
+  left: Forward?,
+  right: Forward?,
+  end: Address,
+) -> (Slot<Computed>, Upset?) {
+  held = match slot {
+    :empty(cause) => return (:empty(cause), none)
+    :holds(decoded) => decoded
+  }
+
+  Decoded { address, instruction, .. } = held
+  dest = instruction.dest
+  match alu.outcome_of(instruction, left?.value else held.left, right?.value else held.right, end) {
+    :computes(value) => (:holds(Computed { address, dest, value }), none)
+    :jumps(target) => (:holds(Computed { address, dest, value: Word(address + 1) }), :jump(target))
+    :halts => (:holds(Computed { address, dest, value: 0 }), :halt)
+    :faults(fault) => (:empty(:discard), :fault(fault))
   }
 }
 

@@ -5,13 +5,13 @@ import ./samples
 
 data Watched { pipeline: Pipeline, cycles: List<Cycle> }
 
-fn watch(bytes: [u8]) -> Watched {
+fn watch(bytes: [u8], max_cycles: Int) -> Watched {
   var pipeline = Pipeline(program.from_bytes(bytes)), cycles = List<Cycle>()
-  while not pipeline.is_finished() { cycles.push(pipeline.tick()) }
+  while not pipeline.is_finished() and cycles.size < max_cycles { cycles.push(pipeline.tick()) }
   Watched { pipeline, cycles }
 }
 
-fn watch_words(words: [u32]) -> Watched { watch(samples.bytes_of(words)) }
+fn watch_words(words: [u32]) -> Watched { watch(samples.bytes_of(words), 100) }
 
 fn address_in(slot: Slot<Address>) -> Int {
   :holds(address) = slot else panic("the slot is empty")
@@ -51,14 +51,41 @@ fn Watched.executed(self) -> List<(Int, Int)> {
   executed
 }
 
+// Returns each cycle and address at which an instruction is discarded.
+fn Watched.discards(self) -> List<(Int, Int)> {
+  var discards = List<(Int, Int)>()
+  for at, cycle in @cycles {
+    if cycle.upset is none { continue }
+    if cycle.upset is some(:fault(_)) { discards.push((at + 1, address_in(cycle.execute))) }
+    for slot in [cycle.decode, cycle.fetch] {
+      if slot is :holds(address) { discards.push((at + 1, address)) }
+    }
+  }
+
+  discards
+}
+
+// A program that goes on longer is compared up to the write-back of this many instructions.
+const max_steps = 60
+
 fn expect_same_as_model(bytes: [u8]) {
-  watched = watch(bytes)
-  run = model.run_one_at_a_time(bytes)
-  timing = model.timing_of(run.trace)
+  run = model.run_one_at_a_time(bytes, max_steps)
+  timing = model.timing_of(run.trace, bytes.size / 4)
+  watched = watch(bytes, timing.last_cycle)
   expect watched.pipeline.registers.map(value => Int(value)) == run.registers
-  expect watched.executed()
-    == List.filled_by(run.trace.size, at => (timing.executes_in[at], run.trace[at].address))
-  expect watched.handovers() == timing.handovers
+  if run.is_finished {
+    expect watched.pipeline.is_finished() and watched.cycles.size == timing.last_cycle
+    expect watched.pipeline.stop?.address == run.trace.first_where(ran => ran.faults)?.address
+  }
+
+  // By then, a few instructions that the model didn't run have reached execute.
+  longer = model.run_one_at_a_time(bytes, max_steps + 2)
+  expected = model.timing_of(longer.trace, bytes.size / 4)
+  executed =
+    List.filled_by(longer.trace.size, at => (expected.executes_in[at], longer.trace[at].address))
+  expect watched.executed() == executed.filter(each => each.0 <= timing.last_cycle)
+  expect watched.handovers() == expected.handovers.filter(each => each.cycle <= timing.last_cycle)
+  expect watched.discards() == expected.discards.filter(each => each.0 <= timing.last_cycle)
 }
 
 test "results and timing match the plain version" (seed: u64) {
@@ -80,4 +107,18 @@ test "of two writers in flight, the newer is forwarded" {
 test "a write to r0 is neither kept nor forwarded" {
   watched = watch_words([0x20_00_0009, 0x10_10_0000])
   expect watched.handovers().is_empty() and watched.pipeline.registers == [0; 16]
+}
+
+test "what's behind a taken branch changes nothing, and can't halt or fault" {
+  behind = u32(each(0x20_10_0001, 0x01_00_0000, 0x50_10_ffff))
+  watched = watch_words([0x40_00_0003, behind, behind, 0x10_21_0001, 0x20_30_0007])
+  expect watched.discards() == [(3, 1), (3, 2)]
+  expect watched.pipeline.registers[..4] == [0, 0, 0, 7] and watched.pipeline.stop is none
+}
+
+test "a jump may go to the program's end, but not past it" {
+  expect watch_words([0x50_10_0001]).pipeline.stop is none
+
+  pipeline = watch_words([0x50_10_0002]).pipeline
+  expect pipeline.stop == Stop { address: 0, fault: :bad_target(2) } and pipeline.registers[1] == 0
 }
