@@ -6,6 +6,7 @@ import ./program { Address }
 // Why a slot is empty.
 pub table Cause | label: Str {
   start         | "(start)"
+  stall         | "(stall)"
   discard       | "(discard)"
   end           | "(end)"
 }
@@ -17,13 +18,18 @@ pub type Slot<T> = holds(T) | empty(Cause)
 pub table Route         | from: Str    | to: Str {
   memory_to_execute     | "memory"     | "execute"
   write_back_to_execute | "write-back" | "execute"
+  write_back_to_memory  | "write-back" | "memory"
 }
 
 pub data Forward { route: Route, register: Register, value: Word }
 
 // Why the instructions didn't all just move on by one stage. It's always the doing of the one in
-// execute. Each of these discards the instructions behind it, and a fault discards that one too.
-pub type Upset = jump(Address) | halt | fault(Fault)
+// execute, so a cycle can't have two.
+pub type Upset =
+  | stall(Register)  // It's a load of this register, so fetch and decode wait for a cycle.
+  | jump(Address)    // This and the next discard what's in fetch and decode.
+  | halt
+  | fault(Fault)  // This discards the instruction in execute too.
 
 pub data Cycle {
   fetch: Slot<Address>,
@@ -33,5 +39,6 @@ pub data Cycle {
   write_back: Slot<Address>,
   left: Forward?,  // These two are the operands of the instruction in execute.
   right: Forward?,
+  stored: Forward?,  // The value of a store in memory.
   upset: Upset?,
 }

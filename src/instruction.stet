@@ -19,6 +19,8 @@ pub table Form | writes: Bool | reads_left: Bool | reads_right: Bool {
   bare         | false        | false            | false
   registers    | true         | true             | true
   immediate    | true         | true             | false
+  load         | true         | true             | false
+  store        | false        | true             | true
   branch       | false        | true             | true
   link         | true         | false            | false
   indirect     | false        | true             | false
@@ -36,6 +38,8 @@ pub table Op  | opcode: u8 | mnemonic: Str | form: Form {
   shift_left  | 0x16       | "shl"         | :registers
   shift_right | 0x17       | "shr"         | :registers
   add_number  | 0x20       | "addi"        | :immediate
+  load        | 0x30       | "lw"          | :load
+  store       | 0x31       | "sw"          | :store
   if_equal    | 0x40       | "beq"         | :branch
   if_unequal  | 0x41       | "bne"         | :branch
   if_less     | 0x42       | "blt"         | :branch
@@ -72,7 +76,8 @@ pub fn decode(word: u32) -> Instruction fails Flaw {
   match op.form {
     :bare => Instruction { op }
     :registers => Instruction { op, dest: x, left: y, right: Register(word & 15) }
-    :immediate => Instruction { op, dest: x, left: y, number: signed }
+    :immediate | :load => Instruction { op, dest: x, left: y, number: signed }
+    :store => Instruction { op, left: y, right: x, number: signed }
     :branch => Instruction { op, left: x, right: y, number: target }
     :link => Instruction { op, dest: x, number: target }
     :indirect => Instruction { op, left: x }
@@ -80,11 +85,11 @@ pub fn decode(word: u32) -> Instruction fails Flaw {
 }
 
 table unused_bits(form: Form) -> u32 {
-  :bare                 => 0x00ff_ffff
-  :registers            => 0x0000_fff0
-  :link                 => 0x000f_0000
-  :indirect             => 0x000f_ffff
-  :immediate or :branch => 0
+  :bare                                    => 0x00ff_ffff
+  :registers                               => 0x0000_fff0
+  :link                                    => 0x000f_0000
+  :indirect                                => 0x000f_ffff
+  :immediate or :load or :store or :branch => 0
 }
 
 Instruction is Shown {
@@ -94,6 +99,8 @@ Instruction is Shown {
       :bare => "{name}"
       :registers => "{name} r{@dest}, r{@left}, r{@right}"
       :immediate => "{name} r{@dest}, r{@left}, {@number}"
+      :load => "{name} r{@dest}, {@number}(r{@left})"
+      :store => "{name} r{@right}, {@number}(r{@left})"
       :branch => "{name} r{@left}, r{@right}, {@number}"
       :link => "{name} r{@dest}, {@number}"
       :indirect => "{name} r{@left}"

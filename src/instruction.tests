@@ -12,6 +12,8 @@ test shown {
   0x17_12_0003 => "shr r1, r2, r3"
   0x20_10_7fff => "addi r1, r0, 32767"
   0x20_10_8000 => "addi r1, r0, -32768"
+  0x30_12_0004 => "lw r1, 4(r2)"
+  0x31_12_ffff => "sw r1, -1(r2)"
   0x01_00_0000 => "halt"
   0x40_12_0003 => "beq r1, r2, 3"
   0x41_12_ffff => "bne r1, r2, 65535"

@@ -11,9 +11,10 @@ fn refusal(message: Str) -> CommandResult {
   CommandResult { exit_code: 2, stderr: "pipeline: {message}\n" }
 }
 
-test "a program's final registers are printed" with scenarios {
-  with_program([0x20_10_0005, 0x10_21_0001], () => {
-    expect run_command("in") == CommandResult { stdout: "registers:\n  r1 = 5\n  r2 = 10\n" }
+test "a program's final registers and memory are printed" with scenarios {
+  with_program([0x20_10_0005, 0x10_21_0001, 0x31_21_0003], () => {
+    expect run_command("in")
+      == CommandResult { stdout: "registers:\n  r1 = 5\n  r2 = 10\nmemory:\n  [8] = 10\n" }
   })
 }
 
@@ -30,7 +31,7 @@ test "a fault is reported, with the state just before it" with scenarios {
   with_program([0x20_10_ffff, 0x51_10_0000, 0x20_20_0001], () => {
     expect run_command("in") == CommandResult {
       exit_code: 1,
-      stdout: "registers:\n  r1 = -1\n",
+      stdout: "registers:\n  r1 = -1\nmemory: all zero\n",
       stderr: "pipeline: instruction 1 (jr r1) jumps to -1, which is outside the program\n",
     }
   })

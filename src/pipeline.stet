@@ -1,18 +1,23 @@
 // The five-stage processor. Between each two stages is a latch, which holds what one stage made in
 // the last cycle for the next to work on in this one.
-import ./alu { Fault }
+import ./alu { Cell, Fault, memory_words }
 import ./cycle { Cause, Cycle, Forward, Slot, Upset }
 import ./instruction { Instruction, Register, Word, register_count, zero_register }
 import ./program { Address, Program }
 
 pub type Registers = [Word; register_count]
+pub type Memory = List<Word> where it.size == memory_words
 
 data Fetched { address: Address, instruction: Instruction }
 
 // `left` and `right` are what decode read from the registers, and may be out of date.
 data Decoded { address: Address, instruction: Instruction, left: Word, right: Word }
 
-data Computed { address: Address, dest: Register, value: Word }
+// What an instruction has left to do in the memory stage.
+type Access = pass(Word) | load(Cell) | store(cell: Cell, source: Register, value: Word)
+
+data Executed { address: Address, dest: Register, access: Access }
+data Completed { address: Address, dest: Register, value: Word, was_loaded: Bool }
 
 // The fault that stopped a program, and the instruction that caused it.
 pub data Stop { address: Address, fault: Fault }
@@ -21,62 +26,72 @@ pub data Stop { address: Address, fault: Fault }
 pub type Pipeline {
   pub readonly program: Program,
   pub readonly registers: Registers = [0; register_count],
+  pub readonly memory: Memory,
   pub readonly stop: Stop? = none,
   next_fetch: Address = 0,
-  decode: Slot<Fetched> = :empty(:start),
-  execute: Slot<Decoded> = :empty(:start),
-  access: Slot<Computed> = :empty(:start),
-  write_back: Slot<Computed> = :empty(:start),
+  in_decode: Slot<Fetched> = :empty(:start),
+  in_execute: Slot<Decoded> = :empty(:start),
+  in_memory: Slot<Executed> = :empty(:start),
+  in_write_back: Slot<Completed> = :empty(:start),
 }
 
-pub fn Pipeline.new(take program: Program) -> Pipeline { Pipeline { program } }
+pub fn Pipeline.new(take program: Program) -> Pipeline {
+  Pipeline { program, memory: List.filled(memory_words, Word(0)) }
+}
 
 pub fn Pipeline.is_finished(self) -> Bool {
   @next_fetch == @program.size
-    and @decode is :empty(_)
-    and @execute is :empty(_)
-    and @access is :empty(_)
-    and @write_back is :empty(_)
+    and @in_decode is :empty(_)
+    and @in_execute is :empty(_)
+    and @in_memory is :empty(_)
+    and @in_write_back is :empty(_)
 }
 
 // Runs all five stages for one cycle.
 pub fn Pipeline.tick(edit self) -> Cycle {
   fetched = @fetch()
   (left, right) = @forwards_to_execute()
-  (computed, upset) = run_execute(@execute, left, right, @program.size)
+  stored = @forward_to_memory()
+  (executed, redirect) = run_execute(@in_execute, left, right, @program.size)
+  upset = redirect else @stall()
   cycle = Cycle {
     fetch: addressed(fetched, it => it.address),
-    decode: addressed(@decode, it => it.address),
-    execute: addressed(@execute, it => it.address),
-    memory: addressed(@access, it => it.address),
-    write_back: addressed(@write_back, it => it.address),
+    decode: addressed(@in_decode, it => it.address),
+    execute: addressed(@in_execute, it => it.address),
+    memory: addressed(@in_memory, it => it.address),
+    write_back: addressed(@in_write_back, it => it.address),
     left,
     right,
+    stored,
     upset,
   }
 
   // The stages run from last to first, so that each reads its latch before that's refilled. It also
   // lets decode read a register in the same cycle that it's written back.
-  if @write_back is :holds(done) and done.dest != zero_register {
+  if @in_write_back is :holds(done) and done.dest != zero_register {
     @registers[done.dest] = done.value
   }
 
-  @write_back = @access
-  @access = computed
-  if upset is none {
-    @execute = run_decode(@decode, @registers)
-    @decode = fetched
-    if fetched is :holds(_) { @next_fetch += 1 }
-    return cycle
+  @in_write_back = run_memory(@in_memory, stored, edit @memory)
+  @in_memory = executed
+  match upset {
+    none => {
+      @in_execute = run_decode(@in_decode, @registers)
+      @in_decode = fetched
+      if fetched is :holds(_) { @next_fetch += 1 }
+    }
+    some(:stall(_)) => @in_execute = :empty(:stall)
+    some(discarding) => {
+      if discarding is :fault(fault) and @in_execute is :holds(held) {
+        @stop = Stop { address: held.address, fault }
+      }
+
+      @in_execute = :empty(cause_once_discarded(@in_decode))
+      @in_decode = :empty(cause_once_discarded(fetched))
+      @next_fetch = if discarding is :jump(target) { target } else { @program.size }
+    }
   }
 
-  if upset is some(:fault(fault)) and @execute is :holds(held) {
-    @stop = Stop { address: held.address, fault }
-  }
-
-  @execute = :empty(cause_once_discarded(@decode))
-  @decode = :empty(cause_once_discarded(fetched))
-  @next_fetch = if upset is some(:jump(target)) { target } else { @program.size }
   cycle
 }
 
@@ -113,37 +128,83 @@ fn run_execute(
   left: Forward?,
   right: Forward?,
   end: Address,
-) -> (Slot<Computed>, Upset?) {
+) -> (Slot<Executed>, Upset?) {
   held = match slot {
     :empty(cause) => return (:empty(cause), none)
     :holds(decoded) => decoded
   }
 
   Decoded { address, instruction, .. } = held
-  dest = instruction.dest
-  match alu.outcome_of(instruction, left?.value else held.left, right?.value else held.right, end) {
-    :computes(value) => (:holds(Computed { address, dest, value }), none)
-    :jumps(target) => (:holds(Computed { address, dest, value: Word(address + 1) }), :jump(target))
-    :halts => (:holds(Computed { address, dest, value: 0 }), :halt)
-    :faults(fault) => (:empty(:discard), :fault(fault))
+  left_value = left?.value else held.left
+  right_value = right?.value else held.right
+  (access, upset): (Access, Upset?) = match alu.outcome_of(
+    instruction, left_value, right_value, end,
+  ) {
+    :computes(value) => (:pass(value), none)
+    :loads(cell) => (:load(cell), none)
+    :stores(cell) => (:store(cell, instruction.right, right_value), none)
+    :jumps(target) => (:pass(Word(address + 1)), :jump(target))
+    :halts => (:pass(0), :halt)
+    :faults(fault) => return (:empty(:discard), :fault(fault))
+  }
+
+  (:holds(Executed { address, dest: instruction.dest, access }), upset)
+}
+
+fn run_memory(slot: Slot<Executed>, stored: Forward?, edit memory: Memory) -> Slot<Completed> {
+  Executed { address, dest, access } = match slot {
+    :empty(cause) => return :empty(cause)
+    :holds(executed) => executed
+  }
+
+  match access {
+    :pass(value) => :holds(Completed { address, dest, value, was_loaded: false })
+    :load(cell) => :holds(Completed { address, dest, value: memory[cell], was_loaded: true })
+    :store(cell, _, value) => {
+      memory[cell] = stored?.value else value
+      :holds(Completed { address, dest, value: 0, was_loaded: false })
+    }
   }
 }
 
+// A load has its value only after the memory stage, which is too late for the next instruction's
+// execute. But a store doesn't need its own value until memory, so it doesn't wait for that.
+fn Pipeline.stall(self) -> Upset? {
+  :holds(ahead) = @in_execute else return none
+  loaded = ahead.instruction.dest
+  if ahead.instruction.op != :load or loaded == zero_register { return none }
+
+  :holds(Fetched { instruction, .. }) = @in_decode else return none
+  is_needed =
+    instruction.left == loaded or (instruction.right == loaded and instruction.op != :store)
+  if is_needed { :stall(loaded) } else { none }
+}
+
 fn Pipeline.forwards_to_execute(self) -> (Forward?, Forward?) {
-  :holds(held) = @execute else return (none, none)
+  :holds(held) = @in_execute else return (none, none)
   (@forward_to_execute(held.instruction.left), @forward_to_execute(held.instruction.right))
 }
 
 // The instruction in memory is newer than the one in write-back, so it's asked first.
 fn Pipeline.forward_to_execute(self, register: Register) -> Forward? {
   if register == zero_register { return none }
-  if @access is :holds(newer) and newer.dest == register {
-    return Forward { route: :memory_to_execute, register, value: newer.value }
+  if @in_memory is :holds(newer) and newer.dest == register {
+    // Only a store gets this close behind a load, and it's given the value in the next cycle.
+    :pass(value) = newer.access else return none
+    return Forward { route: :memory_to_execute, register, value }
   }
 
-  if @write_back is :holds(older) and older.dest == register {
+  if @in_write_back is :holds(older) and older.dest == register {
     return Forward { route: :write_back_to_execute, register, value: older.value }
   }
 
   none
+}
+
+// Hands a store the value that the load just ahead of it read.
+fn Pipeline.forward_to_memory(self) -> Forward? {
+  :holds(Executed { access: :store(_, register, _), .. }) = @in_memory else return none
+  :holds(ahead) = @in_write_back else return none
+  if not ahead.was_loaded or ahead.dest != register or register == zero_register { return none }
+  Forward { route: :write_back_to_memory, register, value: ahead.value }
 }

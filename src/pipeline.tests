@@ -21,11 +21,12 @@ fn address_in(slot: Slot<Address>) -> Int {
 fn Watched.handovers(self) -> List<Handover> {
   var handovers = List<Handover>()
   for at, cycle in @cycles {
-    for each in [cycle.left, cycle.right] {
+    for each in [cycle.stored, cycle.left, cycle.right] {
       forward = each else continue
       (from, to) = match forward.route {
         :memory_to_execute => (cycle.memory, cycle.execute)
         :write_back_to_execute => (cycle.write_back, cycle.execute)
+        :write_back_to_memory => (cycle.write_back, cycle.memory)
       }
 
       handovers.push(Handover {
@@ -55,7 +56,7 @@ fn Watched.executed(self) -> List<(Int, Int)> {
 fn Watched.discards(self) -> List<(Int, Int)> {
   var discards = List<(Int, Int)>()
   for at, cycle in @cycles {
-    if cycle.upset is none { continue }
+    if cycle.upset is none | some(:stall(_)) { continue }
     if cycle.upset is some(:fault(_)) { discards.push((at + 1, address_in(cycle.execute))) }
     for slot in [cycle.decode, cycle.fetch] {
       if slot is :holds(address) { discards.push((at + 1, address)) }
@@ -63,6 +64,16 @@ fn Watched.discards(self) -> List<(Int, Int)> {
   }
 
   discards
+}
+
+// Returns each cycle and address at which an instruction waits in decode.
+fn Watched.stalls(self) -> List<(Int, Int)> {
+  var stalls = List<(Int, Int)>()
+  for at, cycle in @cycles {
+    if cycle.upset is some(:stall(_)) { stalls.push((at + 1, address_in(cycle.decode))) }
+  }
+
+  stalls
 }
 
 // A program that goes on longer is compared up to the write-back of this many instructions.
@@ -76,15 +87,19 @@ fn expect_same_as_model(bytes: [u8]) {
   if run.is_finished {
     expect watched.pipeline.is_finished() and watched.cycles.size == timing.last_cycle
     expect watched.pipeline.stop?.address == run.trace.first_where(ran => ran.faults)?.address
+    var memory = List.filled(65_536, Word(0))
+    for place, value in run.memory { memory[place] = Word(value) }
+    expect watched.pipeline.memory == memory
   }
 
   // By then, a few instructions that the model didn't run have reached execute.
-  longer = model.run_one_at_a_time(bytes, max_steps + 2)
+  longer = model.run_one_at_a_time(bytes, max_steps + 3)
   expected = model.timing_of(longer.trace, bytes.size / 4)
   executed =
     List.filled_by(longer.trace.size, at => (expected.executes_in[at], longer.trace[at].address))
   expect watched.executed() == executed.filter(each => each.0 <= timing.last_cycle)
   expect watched.handovers() == expected.handovers.filter(each => each.cycle <= timing.last_cycle)
+  expect watched.stalls() == expected.stalls.filter(each => each.0 <= timing.last_cycle)
   expect watched.discards() == expected.discards.filter(each => each.0 <= timing.last_cycle)
 }
 
@@ -121,4 +136,38 @@ test "a jump may go to the program's end, but not past it" {
 
   pipeline = watch_words([0x50_10_0002]).pipeline
   expect pipeline.stop == Stop { address: 0, fault: :bad_target(2) } and pipeline.registers[1] == 0
+}
+
+// Counts the stalls of an instruction that's just behind `lw r1, 0(r0)`.
+fn stalls_behind_load(word: u32) -> Int { watch_words([0x30_10_0000, word]).stalls().size }
+
+test stalls_behind_load {
+  0x10_21_0000 => 1  // add r2, r1, r0
+  0x10_20_0001 => 1  // add r2, r0, r1
+  0x10_21_0001 => 1  // add r2, r1, r1
+  0x10_12_0003 => 0  // add r1, r2, r3
+  0x20_20_0001 => 0  // addi r2, r0, 1
+  0x41_01_0000 => 1  // bne r0, r1, 0
+  0x31_21_0000 => 1  // sw r2, 0(r1)
+  0x31_12_0000 => 0  // sw r1, 0(r2)
+}
+
+test "nothing waits for a load of r0" {
+  expect watch_words([0x30_00_0000, 0x10_10_0000]).stalls().is_empty()
+}
+
+test "a store takes a loaded value, and not the older one that's in write-back" {
+  // It stores 5, sets r1 to 9, loads the 5 into r1, and stores r1.
+  watched = watch_words([0x20_20_0005, 0x31_20_0000, 0x20_10_0009, 0x30_10_0000, 0x31_10_0001])
+  expect watched.handovers().filter(each => each.to == 4)
+    == [Handover { cycle: 8, from: 3, to: 4, register: 1, value: 5 }]
+  expect watched.pipeline.memory[1] == 5
+}
+
+test "memory's last word can be used, and the next can't" {
+  // It sets r1 to 65,534 and stores it at 1(r1), and then uses 2(r1).
+  beyond = u32(each(0x30_21_0002, 0x31_11_0002))
+  pipeline = watch_words([0x20_10_7fff, 0x10_11_0001, 0x31_11_0001, beyond, 0x31_10_0000]).pipeline
+  expect pipeline.memory[65_535] == 65_534 and pipeline.memory[0] == 0
+  expect pipeline.stop == Stop { address: 3, fault: :bad_cell(65_536) }
 }

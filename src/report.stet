@@ -4,6 +4,7 @@ import ./pipeline { Pipeline }
 
 pub fn final_state(pipeline: Pipeline) -> Text {
   nonzero("registers", pipeline.registers, number => "r{number}")
+    + nonzero("memory", pipeline.memory, cell => "[{cell}]")
 }
 
 fn nonzero(title: Str, words: [Word], name: fn(Int) -> Text) -> Text {

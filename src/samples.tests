@@ -14,7 +14,8 @@ pub fn random_program(seed: u64) -> List<u8> {
   for _ in 0..size {
     registers = if rng.below(8) == 0 { 16 } else { 4 }
     (x, y, z) = (rng.below(registers), rng.below(registers), rng.below(registers))
-    words.push(match rng.below(40) {
+    base = if rng.below(2) == 0 { 0 } else { y }  // This keeps most accesses inside memory.
+    words.push(match rng.below(56) {
       0 => word(0x00, 0, 0, 0)
       1 => word(0x20, x, y, rng.below(1 << 16))
       2 => word(0x01, 0, 0, 0)
@@ -22,6 +23,8 @@ pub fn random_program(seed: u64) -> List<u8> {
       4 => word(0x51, x, 0, 0)
       5..=9 => word(0x40 + rng.below(3), x, y, rng.below(size + 2))
       10..=19 => word(0x20, x, y, rng.below(5) - 1)
+      20..=27 => word(0x30, x, base, rng.below(3))
+      28..=35 => word(0x31, x, base, rng.below(3))
       else => word(0x10 + rng.below(8), x, y, z)
     })
   }
