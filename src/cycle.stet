@@ -42,3 +42,18 @@ pub data Cycle {
   stored: Forward?,  // The value of a store in memory.
   upset: Upset?,
 }
+
+pub fn Cycle.forwards(self) -> [Forward?; 3] { [@stored, @left, @right] }
+
+// The addresses of the instructions that this cycle discards from execute, decode and fetch.
+pub fn Cycle.discarded(self) -> [Address?; 3] {
+  match @upset {
+    none | some(:stall(_)) => [none, none, none]
+    some(:jump(_) | :halt) => [none, address_in(@decode), address_in(@fetch)]
+    some(:fault(_)) => [address_in(@execute), address_in(@decode), address_in(@fetch)]
+  }
+}
+
+fn address_in(slot: Slot<Address>) -> Address? {
+  if slot is :holds(address) { address } else { none }
+}

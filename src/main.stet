@@ -2,6 +2,7 @@
 import cli
 import io
 import system
+import ./chart { Chart }
 import ./pipeline { Pipeline }
 import ./program { Program }
 import ./report
@@ -19,6 +20,20 @@ fn read_program(options: Options) -> Program {
   program.from_bytes(io.reader_or_stdin(options.file.path()).read_all())
 }
 
+// Prints each row as it's made, so a long run takes no more memory than a short one.
+fn run(edit pipeline: Pipeline, add: fn([u8]) fails io.Error) {
+  var chart = Chart(pipeline.program), row = "", number = 0
+  while not pipeline.is_finished() {
+    number += 1
+    row.clear()
+    chart.draw(number, pipeline.tick(), edit row)
+    add(row)
+  }
+
+  if number > 0 { add("\n") }
+  add(report.final_state(pipeline))
+}
+
 // Prints the message on standard error, with any control characters escaped, and returns the code.
 fn report_error(exit_code: u8, message: Str) -> u8 {
   io.report(exit_code, "pipeline: {system.unquoted_line(message)}")
@@ -28,8 +43,7 @@ fn main() -> u8 {
   options = cli.read<Options>("pipeline") catch e { return cli.report(e) }
   instructions = read_program(options) catch e { return report_error(exit_bad_input, "{e}") }
   var pipeline = Pipeline(instructions)
-  while not pipeline.is_finished() { _ = pipeline.tick() }
-  io.with_stdout(add => add(report.final_state(pipeline))) catch e {
+  io.with_stdout(add => run(edit pipeline, add)) catch e {
     return report_error(exit_output_lost, "the output is incomplete: {e}")
   }
 

@@ -11,10 +11,25 @@ fn refusal(message: Str) -> CommandResult {
   CommandResult { exit_code: 2, stderr: "pipeline: {message}\n" }
 }
 
-test "a program's final registers and memory are printed" with scenarios {
-  with_program([0x20_10_0005, 0x10_21_0001, 0x31_21_0003], () => {
-    expect run_command("in")
-      == CommandResult { stdout: "registers:\n  r1 = 5\n  r2 = 10\nmemory:\n  [8] = 10\n" }
+test "the chart is printed, and then the final registers and memory" with scenarios {
+  with_program([0x20_10_0005, 0x31_11_0003], () => {
+    stdout = """
+      cycle  fetch             decode      execute     memory      write-back
+          1  0 addi r1, r0, 5  (start)     (start)     (start)     (start)
+          2  1 sw r1, 3(r1)    0 addi      (start)     (start)     (start)
+          3  (end)             1 sw        0 addi      (start)     (start)
+          4  (end)             (end)       1 sw        0 addi      (start)     forward r1 = 5 from 0 addi to both operands of 1 sw
+          5  (end)             (end)       (end)       1 sw        0 addi
+          6  (end)             (end)       (end)       (end)       1 sw
+
+      registers:
+        r1 = 5
+      memory:
+        [8] = 5
+
+      """
+
+    expect run_command("in") == CommandResult { stdout }
   })
 }
 
@@ -29,10 +44,10 @@ test "what isn't a program is refused" with scenarios {
 
 test "a fault is reported, with the state just before it" with scenarios {
   with_program([0x20_10_ffff, 0x51_10_0000, 0x20_20_0001], () => {
-    expect run_command("in") == CommandResult {
-      exit_code: 1,
-      stdout: "registers:\n  r1 = -1\nmemory: all zero\n",
-      stderr: "pipeline: instruction 1 (jr r1) jumps to -1, which is outside the program\n",
-    }
+    result = run_command("in")
+    expect result.exit_code == 1
+    expect result.stdout.ends_with("\nregisters:\n  r1 = -1\nmemory: all zero\n")
+    expect result.stderr
+      == "pipeline: instruction 1 (jr r1) jumps to -1, which is outside the program\n"
   })
 }

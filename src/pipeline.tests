@@ -21,7 +21,7 @@ fn address_in(slot: Slot<Address>) -> Int {
 fn Watched.handovers(self) -> List<Handover> {
   var handovers = List<Handover>()
   for at, cycle in @cycles {
-    for each in [cycle.stored, cycle.left, cycle.right] {
+    for each in cycle.forwards() {
       forward = each else continue
       (from, to) = match forward.route {
         :memory_to_execute => (cycle.memory, cycle.execute)
@@ -56,10 +56,8 @@ fn Watched.executed(self) -> List<(Int, Int)> {
 fn Watched.discards(self) -> List<(Int, Int)> {
   var discards = List<(Int, Int)>()
   for at, cycle in @cycles {
-    if cycle.upset is none | some(:stall(_)) { continue }
-    if cycle.upset is some(:fault(_)) { discards.push((at + 1, address_in(cycle.execute))) }
-    for slot in [cycle.decode, cycle.fetch] {
-      if slot is :holds(address) { discards.push((at + 1, address)) }
+    for each in cycle.discarded() {
+      if each is some(address) { discards.push((at + 1, address)) }
     }
   }
 
