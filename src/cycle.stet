@@ -4,11 +4,11 @@ import ./instruction { Register, Word }
 import ./program { Address }
 
 // Why a slot is empty.
-pub table Cause | label: Str {
-  start         | "(start)"
-  stall         | "(stall)"
-  discard       | "(discard)"
-  end           | "(end)"
+pub table Cause | label: Str  | meaning: Str {
+  start         | "(start)"   | "no instruction had come that far"
+  stall         | "(stall)"   | "an instruction waited for a load"
+  discard       | "(discard)" | "an instruction was thrown away"
+  end           | "(end)"     | "fetch was past the last instruction"
 }
 
 // A stage's place in one cycle. It can't be empty without a cause, or have two.

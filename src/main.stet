@@ -6,9 +6,13 @@ import ./chart { Chart }
 import ./pipeline { Pipeline }
 import ./program { Program }
 import ./report
+import ./totals { Totals }
 
 // Runs a program through a five-stage pipeline.
-data Options { file: cli.FileOrDash }
+data Options {
+  file: cli.FileOrDash,
+  totals: Bool,  // leave out the chart
+}
 
 Options is cli.Cli { file as "FILE" }
 
@@ -21,17 +25,23 @@ fn read_program(options: Options) -> Program {
 }
 
 // Prints each row as it's made, so a long run takes no more memory than a short one.
-fn run(edit pipeline: Pipeline, add: fn([u8]) fails io.Error) {
-  var chart = Chart(pipeline.program), row = "", number = 0
+fn run(edit pipeline: Pipeline, options: Options, add: fn([u8]) fails io.Error) {
+  var totals = Totals()
+  if options.totals {
+    while not pipeline.is_finished() { totals.add(pipeline.tick()) }
+  }
+
+  var chart = Chart(pipeline.program), row = ""
   while not pipeline.is_finished() {
-    number += 1
+    cycle = pipeline.tick()
+    totals.add(cycle)
     row.clear()
-    chart.draw(number, pipeline.tick(), edit row)
+    chart.draw(totals.cycles, cycle, edit row)
     add(row)
   }
 
-  if number > 0 { add("\n") }
-  add(report.final_state(pipeline))
+  if not row.is_empty() { add("\n") }
+  add("{report.summary(totals)}\n{report.final_state(pipeline)}")
 }
 
 // Prints the message on standard error, with any control characters escaped, and returns the code.
@@ -43,7 +53,7 @@ fn main() -> u8 {
   options = cli.read<Options>("pipeline") catch e { return cli.report(e) }
   instructions = read_program(options) catch e { return report_error(exit_bad_input, "{e}") }
   var pipeline = Pipeline(instructions)
-  io.with_stdout(add => run(edit pipeline, add)) catch e {
+  io.with_stdout(add => run(edit pipeline, options, add)) catch e {
     return report_error(exit_output_lost, "the output is incomplete: {e}")
   }
 

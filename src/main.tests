@@ -11,7 +11,7 @@ fn refusal(message: Str) -> CommandResult {
   CommandResult { exit_code: 2, stderr: "pipeline: {message}\n" }
 }
 
-test "the chart is printed, and then the final registers and memory" with scenarios {
+test "the chart is printed, and then the totals and the final registers and memory" with scenarios {
   with_program([0x20_10_0005, 0x31_11_0003], () => {
     stdout = """
       cycle  fetch             decode      execute     memory      write-back
@@ -22,6 +22,20 @@ test "the chart is printed, and then the final registers and memory" with scenar
           5  (end)             (end)       (end)       1 sw        0 addi
           6  (end)             (end)       (end)       (end)       1 sw
 
+      cycles, by what was in write-back            6
+        an instruction                             2
+        (start) no instruction had come that far   4
+        (stall) an instruction waited for a load   0
+        (discard) an instruction was thrown away   0
+        (end) fetch was past the last instruction  0
+      cycles per instruction                    3.00
+      forwarded operands                           2
+        memory to execute                          2
+        write-back to execute                      0
+        write-back to memory                       0
+      stalls                                       0
+      discarded instructions                       0
+
       registers:
         r1 = 5
       memory:
@@ -30,6 +44,7 @@ test "the chart is printed, and then the final registers and memory" with scenar
       """
 
     expect run_command("in") == CommandResult { stdout }
+    expect run_command("in --totals") == CommandResult { stdout: stdout.cut_text("\n\n").1 else "" }
   })
 }
 
