@@ -3,6 +3,7 @@ import cli
 import io
 import system
 import ./chart { Chart }
+import ./hex
 import ./pipeline { Pipeline }
 import ./program { Program }
 import ./report
@@ -11,6 +12,7 @@ import ./totals { Totals }
 // Runs a program through a five-stage pipeline.
 data Options {
   file: cli.FileOrDash,
+  hex: Bool,     // the file has the bytes in hex, and may have # comments
   totals: Bool,  // leave out the chart
 }
 
@@ -21,7 +23,8 @@ const exit_bad_input: u8 = 2
 const exit_output_lost: u8 = 3
 
 fn read_program(options: Options) -> Program {
-  program.from_bytes(io.reader_or_stdin(options.file.path()).read_all())
+  input = io.reader_or_stdin(options.file.path()).read_all()
+  program.from_bytes(if options.hex { hex.to_bytes(input) } else { input })
 }
 
 // Prints each row as it's made, so a long run takes no more memory than a short one.

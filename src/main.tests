@@ -2,6 +2,9 @@
 import server/scenarios { CommandResult, run_command }
 import ./samples
 
+const examples = embed "../examples/"
+const fibonacci: [u8] = embed "../examples/fibonacci.hex"
+
 // Runs a test's commands on a machine whose file `in` has these instructions.
 fn with_program(words: [u32], scene: fn()) {
   scenarios.run(main, autostart: false, files: [("in", samples.bytes_of(words))], scene)
@@ -53,6 +56,8 @@ test "what isn't a program is refused" with scenarios {
     expect run_command("in") == refusal("instruction 1 (ee000000) has an unknown opcode")
     expect run_command("-", input: "abcde")
       == refusal("each instruction takes 4 bytes, but the program has 5")
+    expect run_command("- --hex", input: "00 00 0000\nnop")
+      == refusal("line 2 has something other than pairs of hex digits")
     expect run_command("x") == refusal(`"x": no such file or folder`)
   })
 }
@@ -65,4 +70,22 @@ test "a fault is reported, with the state just before it" with scenarios {
     expect result.stderr
       == "pipeline: instruction 1 (jr r1) jumps to -1, which is outside the program\n"
   })
+}
+
+test "a program can be written in hex" with scenarios {
+  with_program([], () => {
+    stdout = run_command("- --hex --totals", input: fibonacci).stdout
+    expect stdout.contains("  [7] = 13\n  [8] = 21\n  [9] = 34\n")
+    expect stdout.lines().any(line => line.words().list() == ["stalls", "8"])
+  })
+}
+
+test "the comments in the examples say what their bytes do" {
+  for (_, text) in examples {
+    lines = text.lines().filter(line => not line.is_empty() and line[0] != '#')
+    for address, each in program.from_bytes(hex.to_bytes(text)) {
+      comment = lines[address].cut('#').1 else panic("an instruction has no comment")
+      expect concat([comment, " "]).contains(" {address}  {each} ")
+    }
+  }
 }
