@@ -12,13 +12,22 @@ import ./totals { Totals }
 // Runs a program through a five-stage pipeline.
 data Options {
   file: cli.FileOrDash,
-  hex: Bool,     // the file has the bytes in hex, and may have # comments
-  totals: Bool,  // leave out the chart
+  hex: Bool,                 // the file has the bytes in hex, and may have # comments
+  totals: Bool,              // leave out the chart
+  from: CycleNumber?,        // begin the chart at cycle N
+  to: CycleNumber?,          // end the chart at cycle N, and run on without it
+  max_cycles: CycleNumber?,  // give up on a program that's still running after N cycles
 }
+  where (from else 1) <= (to else no_limit), "--from is after --to",
+    not totals or (from is none and to is none), "--totals has no chart for --from or --to"
+
+type CycleNumber = Int where it >= 1, "has to be 1 or more"
+
+const no_limit = Int.max_value()
 
 Options is cli.Cli { file as "FILE" }
 
-const exit_fault: u8 = 1
+const exit_unfinished: u8 = 1
 const exit_bad_input: u8 = 2
 const exit_output_lost: u8 = 3
 
@@ -30,20 +39,24 @@ fn read_program(options: Options) -> Program {
 // Prints each row as it's made, so a long run takes no more memory than a short one.
 fn run(edit pipeline: Pipeline, options: Options, add: fn([u8]) fails io.Error) {
   var totals = Totals()
-  if options.totals {
-    while not pipeline.is_finished() { totals.add(pipeline.tick()) }
+  limit = options.max_cycles else no_limit
+  if not options.totals {
+    totals.gather(edit pipeline, min((options.from else 1) - 1, limit))
+
+    last_row = min(options.to else no_limit, limit)
+    var chart = Chart(pipeline.program), row = ""
+    while not pipeline.is_finished() and totals.cycles < last_row {
+      cycle = pipeline.tick()
+      totals.add(cycle)
+      row.clear()
+      chart.draw(totals.cycles, cycle, edit row)
+      add(row)
+    }
+
+    if not row.is_empty() { add("\n") }
   }
 
-  var chart = Chart(pipeline.program), row = ""
-  while not pipeline.is_finished() {
-    cycle = pipeline.tick()
-    totals.add(cycle)
-    row.clear()
-    chart.draw(totals.cycles, cycle, edit row)
-    add(row)
-  }
-
-  if not row.is_empty() { add("\n") }
+  totals.gather(edit pipeline, limit)
   add("{report.summary(totals)}\n{report.final_state(pipeline)}")
 }
 
@@ -60,9 +73,13 @@ fn main() -> u8 {
     return report_error(exit_output_lost, "the output is incomplete: {e}")
   }
 
+  if not pipeline.is_finished() {
+    return report_error(exit_unfinished, "the program was still running at --max-cycles")
+  }
+
   if pipeline.stop is some(stop) {
     culprit = pipeline.program[stop.address]
-    return report_error(exit_fault, "instruction {stop.address} ({culprit}) {stop.fault}")
+    return report_error(exit_unfinished, "instruction {stop.address} ({culprit}) {stop.fault}")
   }
 
   0

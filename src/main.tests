@@ -89,3 +89,54 @@ test "the comments in the examples say what their bytes do" {
     }
   }
 }
+
+// Returns the lines of the chart, without its heading, that belong to these cycles.
+fn rows_between(chart: Str, from: Int, to: Int) -> List<Str> {
+  var rows = List<Str>(), number = 0
+  for line in chart.lines() {
+    number = line.first_bytes(5).trim().to_int() else number
+    if from <= number <= to { rows.push(line) }
+  }
+
+  rows
+}
+
+test "a part of the chart is the same as in the whole, and so are the totals" with scenarios {
+  (from, to) = each((1, 1), (2, 7), (8, 8), (11, 14), (60, 1000), (1000, 1001))
+  with_program([], () => {
+    whole = run_command("- --hex", input: fibonacci).stdout
+    (chart, some(rest)) = whole.cut_text("\n\n") else panic("there's no chart")
+    heading = chart.lines()[0]
+    rows = rows_between(chart, from, to)
+    stdout = if rows.is_empty() { "{rest}" } else { "{heading}\n{rows.join("\n")}\n\n{rest}" }
+    expect run_command("- --hex --from {from} --to {to}", input: fibonacci)
+      == CommandResult { stdout }
+  })
+}
+
+test "--max-cycles stops an endless program, and says so" with scenarios {
+  // It adds 1 to r1 every four cycles.
+  with_program([0x20_11_0001, 0x50_00_0000], () => {
+    result = run_command(
+      "in --max-cycles 41 {each("--totals", "--from 3 --to 5", "--from 99", "--to 99")}"
+    )
+    expect result.exit_code == 1
+    expect result.stdout.ends_with("registers:\n  r1 = 10\nmemory: all zero\n")
+    expect result.stderr == "pipeline: the program was still running at --max-cycles\n"
+  })
+}
+
+test "a program that ends just at --max-cycles has finished" with scenarios {
+  with_program([0], () => {
+    expect run_command("in --max-cycles 5") == run_command("in")
+    expect run_command("in --max-cycles 4").exit_code == 1
+  })
+}
+
+test "options that make no sense are refused" with scenarios {
+  with_program([0], () => {
+    result =
+      run_command("in {each("--from 0", "--max-cycles 0", "--from 3 --to 2", "--totals --to 2")}")
+    expect result.exit_code == 2 and result.stdout == ""
+  })
+}

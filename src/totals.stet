@@ -1,5 +1,6 @@
 // Counts over a whole run. They're added up from the same cycles that the chart draws.
-import ./cycle { Cause, Cycle, Route }
+import ./cycle { Cause, Cycle }
+import ./pipeline { Pipeline }
 
 // In each cycle, write-back either completes an instruction or is empty for one cause.
 pub type Totals {
@@ -28,4 +29,9 @@ pub fn Totals.add(edit self, cycle: Cycle) {
   for each in cycle.discarded() {
     if each is not none { @discarded += 1 }
   }
+}
+
+// Runs the pipeline without a chart, until it finishes or `last_cycle` has been counted.
+pub fn Totals.gather(edit self, edit pipeline: Pipeline, last_cycle: Int) {
+  while not pipeline.is_finished() and @cycles < last_cycle { @add(pipeline.tick()) }
 }
