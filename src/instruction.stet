@@ -60,6 +60,19 @@ pub data Instruction {
     op.form.reads_left or left == zero_register,
     op.form.reads_right or right == zero_register
 
+// How many of its operands depend on what's written to this register.
+pub fn Instruction.uses_of(self, register: Register) -> Int {
+  if register == zero_register { 0 } else { Int(@left == register) + Int(@right == register) }
+}
+
+// Whether it has to stall when it's just behind `ahead`. A load has its value only after the memory
+// stage, which is too late for the next instruction's execute. But a store doesn't need its own
+// value until memory, so it doesn't wait for that.
+pub fn Instruction.waits_for(self, ahead: Instruction) -> Bool {
+  if ahead.op != :load or ahead.dest == zero_register { return false }
+  @left == ahead.dest or (@right == ahead.dest and @op != :store)
+}
+
 pub table Flaw   | message: Str {
   unknown_opcode | "has an unknown opcode"
   stray_bits     | "has bits set that it doesn't use"

@@ -167,17 +167,14 @@ fn run_memory(slot: Slot<Executed>, stored: Forward?, edit memory: Memory) -> Sl
   }
 }
 
-// A load has its value only after the memory stage, which is too late for the next instruction's
-// execute. But a store doesn't need its own value until memory, so it doesn't wait for that.
 fn Pipeline.stall(self) -> Upset? {
   :holds(ahead) = @in_execute else return none
-  loaded = ahead.instruction.dest
-  if ahead.instruction.op != :load or loaded == zero_register { return none }
-
-  :holds(Fetched { instruction, .. }) = @in_decode else return none
-  is_needed =
-    instruction.left == loaded or (instruction.right == loaded and instruction.op != :store)
-  if is_needed { :stall(loaded) } else { none }
+  :holds(behind) = @in_decode else return none
+  if behind.instruction.waits_for(ahead.instruction) {
+    :stall(ahead.instruction.dest)
+  } else {
+    none
+  }
 }
 
 fn Pipeline.forwards_to_execute(self) -> (Forward?, Forward?) {

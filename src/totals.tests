@@ -1,5 +1,5 @@
 import ./chart { Chart }
-import ./pipeline { Pipeline }
+import ./cycle { Route }
 import ./program
 import ./samples
 
@@ -35,7 +35,7 @@ fn count_in(chart: Str) -> Totals {
     if note.starts_with("stall") { totals.stalls += 1 }
     if note.starts_with("discard") { totals.discarded += note.count(",") + 1 }
     if note.starts_with("forward") {
-      route: cycle.Route = if note.contains("from {memory} to") {
+      route: Route = if note.contains("from {memory} to") {
         :memory_to_execute
       } else if note.ends_with(" {execute}") {
         :write_back_to_execute
