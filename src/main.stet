@@ -4,10 +4,9 @@ import io
 import system
 import ./chart { Chart }
 import ./hex
-import ./pipeline { Pipeline }
 import ./program { Program }
 import ./report
-import ./totals { Totals }
+import ./run { Run }
 
 // Runs a program through a five-stage pipeline.
 data Options {
@@ -37,27 +36,24 @@ fn read_program(options: Options) -> Program {
 }
 
 // Prints each row as it's made, so a long run takes no more memory than a short one.
-fn run(edit pipeline: Pipeline, options: Options, add: fn([u8]) fails io.Error) {
-  var totals = Totals()
+fn print_run(edit run: Run, options: Options, add: fn([u8]) fails io.Error) {
   limit = options.max_cycles else no_limit
   if not options.totals {
-    totals.gather(edit pipeline, min((options.from else 1) - 1, limit))
+    run.skip_to(min((options.from else 1) - 1, limit))
 
-    last_row = min(options.to else no_limit, limit)
-    var chart = Chart(pipeline.program), row = ""
-    while not pipeline.is_finished() and totals.cycles < last_row {
-      cycle = pipeline.tick()
-      totals.add(cycle)
+    var chart = Chart(run.pipeline.program), row = ""
+    while run.is_before(min(options.to else no_limit, limit)) {
+      cycle = run.tick()
       row.clear()
-      chart.draw(totals.cycles, cycle, edit row)
+      chart.draw(run.totals.cycles, cycle, edit row)
       add(row)
     }
 
     if not row.is_empty() { add("\n") }
   }
 
-  totals.gather(edit pipeline, limit)
-  add("{report.summary(totals)}\n{report.final_state(pipeline)}")
+  run.skip_to(limit)
+  add("{report.summary(run.totals)}\n{report.final_state(run.pipeline)}")
 }
 
 // Prints the message on standard error, with any control characters escaped, and returns the code.
@@ -68,11 +64,12 @@ fn report_error(exit_code: u8, message: Str) -> u8 {
 fn main() -> u8 {
   options = cli.read<Options>("pipeline") catch e { return cli.report(e) }
   instructions = read_program(options) catch e { return report_error(exit_bad_input, "{e}") }
-  var pipeline = Pipeline(instructions)
-  io.with_stdout(add => run(edit pipeline, options, add)) catch e {
+  var run = Run(instructions)
+  io.with_stdout(add => print_run(edit run, options, add)) catch e {
     return report_error(exit_output_lost, "the output is incomplete: {e}")
   }
 
+  pipeline = run.pipeline
   if not pipeline.is_finished() {
     return report_error(exit_unfinished, "the program was still running at --max-cycles")
   }

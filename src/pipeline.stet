@@ -1,12 +1,10 @@
 // The five-stage processor. Between each two stages is a latch, which holds what one stage made in
 // the last cycle for the next to work on in this one.
-import ./alu { Cell, Fault, memory_words }
+import ./alu { Cell, Fault }
 import ./cycle { Cause, Cycle, Forward, Slot, Upset }
-import ./instruction { Instruction, Register, Word, register_count, zero_register }
+import ./instruction { Instruction, Register, Word, zero_register }
+import ./machine { Machine, Memory, Registers }
 import ./program { Address, Program }
-
-pub type Registers = [Word; register_count]
-pub type Memory = List<Word> where it.size == memory_words
 
 data Fetched { address: Address, instruction: Instruction }
 
@@ -25,10 +23,10 @@ pub data Stop { address: Address, fault: Fault }
 // Each latch is named for the stage that works on it next.
 pub type Pipeline {
   pub readonly program: Program,
-  pub readonly registers: Registers = [0; register_count],
+  pub readonly registers: Registers,
   pub readonly memory: Memory,
   pub readonly stop: Stop? = none,
-  next_fetch: Address = 0,
+  next_fetch: Address,
   in_decode: Slot<Fetched> = :empty(:start),
   in_execute: Slot<Decoded> = :empty(:start),
   in_memory: Slot<Executed> = :empty(:start),
@@ -36,7 +34,20 @@ pub type Pipeline {
 }
 
 pub fn Pipeline.new(take program: Program) -> Pipeline {
-  Pipeline { program, memory: List.filled(memory_words, Word(0)) }
+  Machine { registers, memory, next } = Machine()
+  Pipeline { program, registers, memory, next_fetch: next }
+}
+
+// Picks up a run just after a jump to `machine.next`, which discarded this many instructions.
+pub fn Pipeline.after_jump(take program: Program, machine: Machine, discarded: Int) -> Pipeline {
+  Pipeline {
+    program,
+    registers: machine.registers,
+    memory: machine.memory,
+    next_fetch: machine.next,
+    in_decode: :empty(if discarded == 2 { :discard } else { :end }),
+    in_execute: :empty(if discarded >= 1 { :discard } else { :end }),
+  }
 }
 
 pub fn Pipeline.is_finished(self) -> Bool {

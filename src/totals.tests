@@ -1,12 +1,13 @@
 import ./chart { Chart }
 import ./cycle { Route }
+import ./pipeline { Pipeline }
 import ./program
 import ./samples
 
 test "the totals count what the chart shows" (seed: u64) {
   for offset in 0..10 {
     var pipeline = Pipeline(program.from_bytes(samples.random_program(seed +% u64(offset))))
-    var chart = Chart(pipeline.program), totals = Totals(), drawn = ""
+    var chart = Chart(pipeline.program), totals = Totals {}, drawn = ""
     while not pipeline.is_finished() and totals.cycles < 60 {
       cycle = pipeline.tick()
       totals.add(cycle)
@@ -19,7 +20,7 @@ test "the totals count what the chart shows" (seed: u64) {
 
 // Reads the totals off a chart, as a student would.
 fn count_in(chart: Str) -> Totals {
-  var totals = Totals(), memory = "", execute = ""
+  var totals = Totals {}, memory = "", execute = ""
   for line in chart.lines() {
     parts = line.split_text("  ").map(part => part.trim()).filter(part => part != "")
     if parts[0].to_int() is not none {
