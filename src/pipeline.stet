@@ -1,9 +1,10 @@
 // The five-stage processor. Between each two stages is a latch, which holds what one stage made in
 // the last cycle for the next to work on in this one.
-import ./alu { Cell, Fault }
+import ./alu { Cell }
 import ./cycle { Cause, Cycle, Forward, Slot, Upset }
 import ./instruction { Instruction, Register, Word, zero_register }
-import ./machine { Machine, Memory, Registers }
+import ./machine { Machine, Memory, Registers, Stop }
+import ./one_at_a_time { State, step, written }
 import ./program { Address, Program }
 
 data Fetched { address: Address, instruction: Instruction }
@@ -17,9 +18,6 @@ type Access = pass(Word) | load(Cell) | store(cell: Cell, source: Register, valu
 data Executed { address: Address, dest: Register, access: Access }
 data Completed { address: Address, dest: Register, value: Word, was_loaded: Bool }
 
-// The fault that stopped a program, and the instruction that caused it.
-pub data Stop { address: Address, fault: Fault }
-
 // Each latch is named for the stage that works on it next.
 pub type Pipeline {
   pub readonly program: Program,
@@ -32,6 +30,72 @@ pub type Pipeline {
   in_memory: Slot<Executed> = :empty(:start),
   in_write_back: Slot<Completed> = :empty(:start),
 }
+  claim @registers[zero_register] == 0 and @next_fetch <= @program.size
+
+  // Fetch, decode and execute have consecutive instructions of the program.
+  claim if @in_decode is :holds(held) {
+    held.address + 1 == @next_fetch and held.instruction == @program[held.address]
+  }
+  claim if @in_execute is :holds(held) {
+    held.address < @program.size
+      and held.instruction == @program[held.address]
+      and held.address + 1
+        == if @in_decode is :holds(behind) { behind.address } else { @next_fetch }
+  }
+  claim if @stop is not none {
+    @next_fetch == @program.size and @in_decode is :empty(_) and @in_execute is :empty(_)
+  }
+
+  // The operands that decode read lack only the results that are still in flight.
+  claim if @in_execute is :holds(held) {
+    held.left == @registers[held.instruction.left]
+      and held.right == @registers[held.instruction.right]
+  }
+
+  // Nothing that needs a load's value in execute is just behind it.
+  claim if @in_memory is :holds(Executed { access: :load(_), dest, .. })
+      and @in_execute is :holds(held) {
+        dest == zero_register
+          or (held.instruction.left != dest
+            and (held.instruction.right != dest or held.instruction.op == :store))
+      }
+
+  // A store has the right value, unless the load just ahead of it is about to hand that over.
+  claim if @in_memory is :holds(Executed { access: :store(_, source, value), dest, .. }) {
+    dest == zero_register
+      and (value == after_write_back(@registers, @in_write_back)[source]
+        or (@in_write_back is :holds(ahead)
+          and ahead.was_loaded
+          and ahead.dest == source
+          and source != zero_register))
+  }
+
+spec fn after_write_back(registers: Registers, slot: Slot<Completed>) -> Registers {
+  if slot is :holds(done) { written(registers, done.dest, done.value) } else { registers }
+}
+
+// The state once the instructions that are past execute have finished, one at a time.
+pub spec fn Pipeline.settled(self) -> State {
+  next = if @in_execute is :holds(held) {
+    held.address
+  } else if @in_decode is :holds(behind) {
+    behind.address
+  } else {
+    @next_fetch
+  }
+
+  registers = after_write_back(@registers, @in_write_back)
+  var state = State { registers, memory: @memory, next, stop: @stop }
+  if @in_memory is :holds(Executed { dest, access, .. }) {
+    match access {
+      :pass(value) => state.registers = written(registers, dest, value)
+      :load(cell) => state.registers = written(registers, dest, @memory[cell])
+      :store(cell, source, _) => state.memory[cell] = registers[source]
+    }
+  }
+
+  state
+}
 
 pub fn Pipeline.new(take program: Program) -> Pipeline {
   Machine { registers, memory, next } = Machine()
@@ -40,6 +104,8 @@ pub fn Pipeline.new(take program: Program) -> Pipeline {
 
 // Picks up a run just after a jump to `machine.next`, which discarded this many instructions.
 pub fn Pipeline.after_jump(take program: Program, machine: Machine, discarded: Int) -> Pipeline {
+  require machine.registers[zero_register] == 0, machine.next <= program.size
+
   Pipeline {
     program,
     registers: machine.registers,
@@ -60,6 +126,15 @@ pub fn Pipeline.is_finished(self) -> Bool {
 
 // Runs all five stages for one cycle.
 pub fn Pipeline.tick(edit self) -> Cycle {
+  claim @program == old @program
+
+  // The instruction in execute, and no other, takes effect, just as it would by itself.
+  claim if result.execute is :holds(address) {
+    address == (old self).settled().next and @settled() == step(@program, (old self).settled())
+  } else {
+    @settled() == (old self).settled()
+  }
+
   fetched = @fetch()
   (left, right) = @forwards_to_execute()
   stored = @forward_to_memory()
