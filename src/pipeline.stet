@@ -6,6 +6,7 @@ import ./instruction { Instruction, Register, Word, zero_register }
 import ./machine { Machine, Memory, Registers, Stop }
 import ./one_at_a_time { State, step, written }
 import ./program { Address, Program }
+import ./rules
 
 data Fetched { address: Address, instruction: Instruction }
 
@@ -46,6 +47,20 @@ pub type Pipeline {
     @next_fetch == @program.size and @in_decode is :empty(_) and @in_execute is :empty(_)
   }
 
+  // The last two latches agree with the instructions that they came from.
+  claim if @in_memory is :holds(Executed { address, dest, access }) {
+    address < @program.size and dest == @program[address].dest and match access {
+      :pass(_) => @program[address].op is not :load | :store
+      :load(_) => @program[address].op == :load
+      :store(_, source, _) => @program[address].op == :store and source == @program[address].right
+    }
+  }
+  claim if @in_write_back is :holds(Completed { address, dest, was_loaded, .. }) {
+    address < @program.size
+      and dest == @program[address].dest
+      and was_loaded == (@program[address].op == :load)
+  }
+
   // The operands that decode read lack only the results that are still in flight.
   claim if @in_execute is :holds(held) {
     held.left == @registers[held.instruction.left]
@@ -74,6 +89,16 @@ spec fn after_write_back(registers: Registers, slot: Slot<Completed>) -> Registe
   if slot is :holds(done) { written(registers, done.dest, done.value) } else { registers }
 }
 
+// What decode, execute, memory and write-back will show in the next cycle.
+pub spec fn Pipeline.slots(self) -> [Slot<Address>; 4] {
+  [
+    addressed(@in_decode, it => it.address),
+    addressed(@in_execute, it => it.address),
+    addressed(@in_memory, it => it.address),
+    addressed(@in_write_back, it => it.address),
+  ]
+}
+
 // The state once the instructions that are past execute have finished, one at a time.
 pub spec fn Pipeline.settled(self) -> State {
   next = if @in_execute is :holds(held) {
@@ -98,6 +123,8 @@ pub spec fn Pipeline.settled(self) -> State {
 }
 
 pub fn Pipeline.new(take program: Program) -> Pipeline {
+  claim every slot in result.slots() { slot == :empty(:start) }
+
   Machine { registers, memory, next } = Machine()
   Pipeline { program, registers, memory, next_fetch: next }
 }
@@ -133,6 +160,20 @@ pub fn Pipeline.tick(edit self) -> Cycle {
     address == (old self).settled().next and @settled() == step(@program, (old self).settled())
   } else {
     @settled() == (old self).settled()
+  }
+
+  claim rules.forwards_are_newest(result, @program, (old self).settled().registers)
+  claim rules.stall_is_needed(result, @program)
+
+  // Each row follows from the one before, and fetch is empty only at the program's end.
+  claim [result.decode, result.execute, result.memory, result.write_back] == (old self).slots()
+  claim @slots() == rules.next_slots(result)
+  claim if result.fetch is :empty(cause) { cause == :end and old @next_fetch == @program.size }
+
+  // An instruction is discarded only behind one that really jumps, halts or faults.
+  claim if result.upset is some(upset) and upset is not :stall(_) {
+    result.execute is :holds(address)
+      and rules.is_caused(upset, @program, address, (old self).settled().registers)
   }
 
   fetched = @fetch()
