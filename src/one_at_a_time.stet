@@ -2,7 +2,7 @@
 // It's the standard that the pipeline and the shortcut are proved to meet.
 import ./alu
 import ./instruction { Register, Word, zero_register }
-import ./machine { Memory, Registers, Stop }
+import ./machine { Machine, Memory, Registers, Stop }
 import ./program { Program }
 
 pub spec data State { registers: Registers, memory: Memory, next: Int, stop: Stop? }
@@ -38,4 +38,15 @@ pub spec fn step(program: Program, state: State) -> State {
   }
 
   after
+}
+
+pub spec fn state_of(machine: Machine) -> State {
+  State { registers: machine.registers, memory: machine.memory, next: machine.next, stop: none }
+}
+
+// The state after a program's first `count` instructions.
+pub spec fn run(program: Program, count: Int) -> State {
+  decreases count
+
+  if count <= 0 { state_of(Machine()) } else { step(program, run(program, count - 1)) }
 }

@@ -4,7 +4,7 @@ import ./alu { Cell }
 import ./cycle { Cause, Cycle, Forward, Slot, Upset }
 import ./instruction { Instruction, Register, Word, zero_register }
 import ./machine { Machine, Memory, Registers, Stop }
-import ./one_at_a_time { State, step, written }
+import ./one_at_a_time { State, state_of, step, written }
 import ./program { Address, Program }
 import ./rules
 
@@ -89,6 +89,11 @@ spec fn after_write_back(registers: Registers, slot: Slot<Completed>) -> Registe
   if slot is :holds(done) { written(registers, done.dest, done.value) } else { registers }
 }
 
+// How many instructions have taken effect in `settled`, but haven't been through write-back.
+pub spec fn Pipeline.past_execute(self) -> Int {
+  Int(@in_memory is :holds(_)) + Int(@in_write_back is :holds(_)) + Int(@stop is not none)
+}
+
 // What decode, execute, memory and write-back will show in the next cycle.
 pub spec fn Pipeline.slots(self) -> [Slot<Address>; 4] {
   [
@@ -123,6 +128,8 @@ pub spec fn Pipeline.settled(self) -> State {
 }
 
 pub fn Pipeline.new(take program: Program) -> Pipeline {
+  claim result.program == old program and result.settled() == state_of(Machine())
+  claim result.stop is none
   claim every slot in result.slots() { slot == :empty(:start) }
 
   Machine { registers, memory, next } = Machine()
@@ -132,6 +139,8 @@ pub fn Pipeline.new(take program: Program) -> Pipeline {
 // Picks up a run just after a jump to `machine.next`, which discarded this many instructions.
 pub fn Pipeline.after_jump(take program: Program, machine: Machine, discarded: Int) -> Pipeline {
   require machine.registers[zero_register] == 0, machine.next <= program.size
+  claim result.program == old program and result.settled() == state_of(machine)
+  claim result.past_execute() == 0
 
   Pipeline {
     program,
@@ -161,6 +170,9 @@ pub fn Pipeline.tick(edit self) -> Cycle {
   } else {
     @settled() == (old self).settled()
   }
+
+  claim @past_execute() + Int(result.write_back is :holds(_))
+    == (old self).past_execute() + Int(result.execute is :holds(_))
 
   claim rules.forwards_are_newest(result, @program, (old self).settled().registers)
   claim rules.stall_is_needed(result, @program)

@@ -1,14 +1,38 @@
 // A program's run: the pipeline and its totals, kept in step.
 import ./cycle { Cycle }
+import ./one_at_a_time
 import ./pipeline { Pipeline }
 import ./program { Program }
 import ./shortcut { Shortcut }
 import ./totals { Totals }
 
 pub type Run { pub readonly pipeline: Pipeline, pub readonly totals: Totals, shortcut: Shortcut }
+  claim @shortcut.program == @pipeline.program and @totals.completed >= 0
+  claim @pipeline.settled()
+    == one_at_a_time.run(@pipeline.program, @totals.completed + @pipeline.past_execute())
 
-pub fn Run.new(program: Program, batch_cycles: Int = 100_000) -> Run {
-  Run { pipeline: Pipeline(program), totals: Totals {}, shortcut: Shortcut(program, batch_cycles) }
+  // Every cycle is counted once, for an instruction or for one cause.
+  claim @totals.cycles == @totals.completed + @totals.empty.sum()
+
+// Once a run has finished, its registers, memory and fault are those of running the same number of
+// instructions one at a time, and that has reached the program's end too.
+pub proof fn final_state_matches(run: Run) {
+  require run.pipeline.is_finished()
+
+  claim {
+    Pipeline { program, registers, memory, stop, .. } = run.pipeline
+    state = one_at_a_time.run(program, run.totals.completed + Int(stop is not none))
+    state.registers == registers
+      and state.memory == memory
+      and state.stop == stop
+      and state.next == program.size
+  }
+}
+
+pub fn Run.new(program: Program, batch_size: Int = 50_000) -> Run {
+  claim result.pipeline.program == program
+
+  Run { pipeline: Pipeline(program), totals: Totals {}, shortcut: Shortcut(program, batch_size) }
 }
 
 // Whether the program is still going, and hasn't reached the end of this cycle.
@@ -17,6 +41,8 @@ pub fn Run.is_before(self, cycle: Int) -> Bool {
 }
 
 pub fn Run.tick(edit self) -> Cycle {
+  claim @pipeline.program == old @pipeline.program
+
   cycle = @pipeline.tick()
   @totals.add(cycle)
   cycle
@@ -24,6 +50,8 @@ pub fn Run.tick(edit self) -> Cycle {
 
 // Does the same as calling `tick` while `is_before(cycle)`.
 pub fn Run.skip_to(edit self, cycle: Int) {
+  claim @pipeline.program == old @pipeline.program
+
   if not @is_before(cycle) { return }
 
   @shortcut.approach(cycle)

@@ -7,6 +7,7 @@ import ./alu { Cell }
 import ./hazards { Counts, Hazards }
 import ./instruction { Word, zero_register }
 import ./machine { Machine }
+import ./one_at_a_time { state_of }
 import ./pipeline { Pipeline }
 import ./program { Address, Program }
 import ./totals { Totals }
@@ -17,51 +18,69 @@ const settling_cycles = 2
 
 // What has been counted from the start of the run, up to the cycle in which a jump is in execute.
 data Progress {
-  cycles: Int = 0,
+  completed: Int = 0,
   counts: Counts = Counts {},
   jumps: Int = 0,
   discarded: Int = 0,
   last_jump: Address = 0,
 }
 
+fn Progress.cycles(self) -> Int { @completed + @counts.stalls + 2 * @jumps }
+
+// Whether this is the state after that many instructions.
+spec fn is_after(machine: Machine, program: Program, count: Int) -> Bool {
+  count >= 0
+    and machine.registers[zero_register] == 0
+    and machine.next <= program.size
+    and state_of(machine) == one_at_a_time.run(program, count)
+}
+
 pub type Shortcut {
-  program: Program,
+  pub readonly program: Program,
   hazards: Hazards,
-  batch_cycles: Int,
+  batch_size: Int,
   machine: Machine,
   progress: Progress = Progress {},
 }
+  claim is_after(@machine, @program, @progress.completed)
 
-// Work is done in batches of about `batch_cycles`, each on a copy of the machine, so that one which
-// goes too far can be dropped. A longer batch copies less often, but leaves more to the pipeline.
-pub fn Shortcut.new(take program: Program, batch_cycles: Int) -> Shortcut {
-  Shortcut { hazards: Hazards(program), program, batch_cycles, machine: Machine() }
+// Work is done in batches of about `batch_size` instructions, each on a copy of the machine, so
+// that one which goes too far can be dropped. A longer batch copies less often, but leaves more to
+// the pipeline.
+pub fn Shortcut.new(take program: Program, batch_size: Int) -> Shortcut {
+  claim result.program == old program
+
+  Shortcut { hazards: Hazards(program), program, batch_size, machine: Machine() }
 }
 
 // Goes as far as it can while a pipeline that takes over would still be right by `cycle`.
 pub fn Shortcut.approach(edit self, cycle: Int) {
-  while @progress.cycles < cycle - settling_cycles {
+  claim @program == old @program
+
+  while @progress.cycles() < cycle - settling_cycles {
+    invariant @program == old @program and is_after(@machine, @program, @progress.completed)
+
     var machine = copy @machine
-    progress = run_batch(@program, @hazards, edit machine, @progress, @batch_cycles) else return
-    if progress.cycles > cycle - settling_cycles { return }
+    progress = run_batch(@program, @hazards, edit machine, @progress, @batch_size) else return
+    if progress.cycles() > cycle - settling_cycles { return }
     @machine = machine
     @progress = progress
   }
 }
 
-pub fn Shortcut.cycles(self) -> Int { @progress.cycles }
+pub fn Shortcut.cycles(self) -> Int { @progress.cycles() }
 
 // Returns a pipeline to carry on with, and the totals so far.
 pub fn Shortcut.hand_over(self) -> (Pipeline, Totals) {
-  require @progress.cycles > 0
+  require @progress.cycles() > 0
 
-  Progress { cycles, counts, jumps, discarded, last_jump } = @progress
+  Progress { completed, counts, jumps, discarded, last_jump } = @progress
 
   // The two empty slots behind the last jump haven't reached write-back yet.
   pending = fetched_behind(last_jump, @program)
   totals = Totals {
-    cycles,
-    completed: cycles - counts.stalls - 2 * jumps,
+    cycles: @progress.cycles(),
+    completed,
     empty: [
       settling_cycles,
       counts.stalls,
@@ -83,34 +102,48 @@ pub fn Shortcut.hand_over(self) -> (Pipeline, Totals) {
 // How many instructions are in the two slots behind the one at this address.
 fn fetched_behind(address: Address, program: Program) -> Int { min(2, program.size - 1 - address) }
 
-// Runs whole stretches for at least `cycles`. Returns none if the program ends or faults first.
+// Runs whole stretches for at least `size` instructions. Returns none if the program ends or faults
+// first.
 fn run_batch(
   program: Program,
   hazards: Hazards,
   edit machine: Machine,
   start: Progress,
-  cycles: Int,
+  size: Int,
 ) -> Progress? {
-  var progress = start, slots = start.cycles - start.counts.stalls
-  goal = slots + cycles
-  while slots < goal {
+  proved require is_after(machine, program, start.completed)
+  claim if result is some(reached) { is_after(machine, program, reached.completed) }
+
+  var progress = start
+  goal = start.completed + size
+  while progress.completed < goal {
+    invariant is_after(machine, program, progress.completed)
+
     first = machine.next
-    progress.last_jump = try run_stretch(program, edit machine)
-    hazards.count(first, progress.last_jump, edit progress.counts)
+    last = try run_stretch(program, edit machine, proof_only(progress.completed))
+    hazards.count(first, last, edit progress.counts)
+    progress.completed += last - first + 1
     progress.jumps += 1
-    progress.discarded += fetched_behind(progress.last_jump, program)
-    slots += progress.last_jump - first + 3
+    progress.discarded += fetched_behind(last, program)
+    progress.last_jump = last
   }
 
-  progress.cycles = slots + progress.counts.stalls
   progress
 }
 
 // Runs through the next jump that's taken, and returns its address. Returns none if the program
 // ends or faults first. This repeats alu.outcome_of, so that each instruction takes just one match.
-inline fn run_stretch(program: Program, edit machine: Machine) -> Address? {
+inline fn run_stretch(program: Program, edit machine: Machine, done: ProofOnly<Int>) -> Address? {
+  proved require is_after(machine, program, done)
+  claim if result is some(last) {
+    is_after(machine, program, done + last - old machine.next + 1)
+  }
+
   var address = machine.next
   while address < program.size {
+    invariant machine.next == old machine.next and address >= machine.next
+    invariant is_after(Machine { ..machine, next: address }, program, done + address - machine.next)
+
     instruction = program[address]
     left = machine.registers[instruction.left]
     right = machine.registers[instruction.right]
