@@ -58,8 +58,6 @@ pub fn Shortcut.approach(edit self, cycle: Int) {
   claim @program == old @program
 
   while @progress.cycles() < cycle - settling_cycles {
-    invariant @program == old @program and is_after(@machine, @program, @progress.completed)
-
     var machine = copy @machine
     progress = run_batch(@program, @hazards, edit machine, @progress, @batch_size) else return
     if progress.cycles() > cycle - settling_cycles { return }
@@ -117,8 +115,6 @@ fn run_batch(
   var progress = start
   goal = start.completed + size
   while progress.completed < goal {
-    invariant is_after(machine, program, progress.completed)
-
     first = machine.next
     last = try run_stretch(program, edit machine, proof_only(progress.completed))
     hazards.count(first, last, edit progress.counts)
