@@ -51,7 +51,8 @@ test "the shortcut is taken, and can hand over at every cycle" {
     0x00_00_0000, 0x50_00_0009, 0x50_00_0000, 0x50_00_000b, 0x50_00_0008, 0x50_00_000a,
   ])
 
-  for from in 0..60 { expect compare(bytes, 1, from, from + 3, 100) > 80 }
+  from = each(0..60)
+  expect compare(bytes, 1, from, from + 3, 100) > 80
 }
 
 test "a jump straight into a fault, or to the end" {
