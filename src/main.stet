@@ -31,29 +31,41 @@ const exit_bad_input: u8 = 2
 const exit_output_lost: u8 = 3
 
 fn read_program(options: Options) -> Program {
-  input = io.reader_or_stdin(options.file.path()).read_all()
-  program.from_bytes(if options.hex { hex.to_bytes(input) } else { input })
+  reader = io.reader_or_stdin(options.file.path())
+  if options.hex { return program.from_bytes(hex.to_bytes(reader.read_all())) }
+
+  bytes = reader.read_all(program.max_bytes) catch io.Error { reason: :too_large, .. } {
+    fail program.Invalid.too_long
+  }
+
+  program.from_bytes(bytes)
 }
 
 // Prints each row as it's made, so a long run takes no more memory than a short one.
-fn print_run(edit run: Run, options: Options, add: fn([u8]) fails io.Error) {
+fn print_chart(edit run: Run, first: CycleNumber, last: CycleNumber, add: fn([u8]) fails io.Error) {
+  run.skip_to(min(first - 1, last))
+
+  var chart = Chart(run.pipeline.program), row = ""
+  while run.is_before(last) {
+    cycle = run.tick()
+    row.clear()
+    chart.draw(run.totals.cycles, cycle, edit row)
+    add(row)
+  }
+
+  if not row.is_empty() { add("\n") }
+}
+
+// The chart is sent on before the rest of the run, which may never end.
+fn print_run(edit run: Run, options: Options) {
   limit = options.max_cycles else no_limit
   if not options.totals {
-    run.skip_to(min((options.from else 1) - 1, limit))
-
-    var chart = Chart(run.pipeline.program), row = ""
-    while run.is_before(min(options.to else no_limit, limit)) {
-      cycle = run.tick()
-      row.clear()
-      chart.draw(run.totals.cycles, cycle, edit row)
-      add(row)
-    }
-
-    if not row.is_empty() { add("\n") }
+    last = min(options.to else no_limit, limit)
+    io.with_stdout(add => print_chart(edit run, options.from else 1, last, add))
   }
 
   run.skip_to(limit)
-  add("{report.summary(run.totals)}\n{report.final_state(run.pipeline)}")
+  io.with_stdout(add => add("{report.summary(run.totals)}\n{report.final_state(run.pipeline)}"))
 }
 
 // Prints the message on standard error, with any control characters escaped, and returns the code.
@@ -65,7 +77,7 @@ fn main() -> u8 {
   options = cli.read<Options>("pipeline") catch e { return cli.report(e) }
   instructions = read_program(options) catch e { return report_error(exit_bad_input, "{e}") }
   var run = Run(instructions)
-  io.with_stdout(add => print_run(edit run, options, add)) catch e {
+  print_run(edit run, options) catch e {
     return report_error(exit_output_lost, "the output is incomplete: {e}")
   }
 

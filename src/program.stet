@@ -4,6 +4,7 @@ import ./instruction { Flaw, Instruction }
 // An address counts instructions, and has 16 bits. The address after the last instruction stands
 // for the program's end, so it has to fit too.
 pub const max_instructions = 65_535
+pub const max_bytes = 4 * max_instructions
 
 pub type Address = Int where 0 <= it <= max_instructions
 pub type Program = List<Instruction> where it.size <= max_instructions
@@ -26,7 +27,7 @@ Invalid is Shown {
 }
 
 pub fn from_bytes(bytes: [u8]) -> Program fails Invalid {
-  if bytes.size > 4 * max_instructions { fail :too_long }
+  if bytes.size > max_bytes { fail :too_long }
   if bytes.size % 4 != 0 { fail :cut_short(bytes.size) }
 
   var program = List<Instruction>()

@@ -22,6 +22,23 @@ printf '\040\020\000\005' > in
 expect_exit 0 "$PROGRAM" in
 expect_text out 'r1 = 5'
 
+# Endless input is refused once it's too long.
+expect_exit 2 "$PROGRAM" - < /dev/zero
+expect_text err 'at most 65,535 instructions'
+
+expect_exit 3 sh -c '"$PROGRAM" in > /dev/full'
+expect_text err 'the output is incomplete'
+
+# An endless program's chart arrives while the program is still running.
+echo '50 00 0000' > endless
+mkfifo rows
+"$PROGRAM" --hex endless --to 4 --max-cycles 10000000000 > rows &
+running=$!
+head -n 5 rows > out
+kill "$running" || { echo "the chart was held back until the run was over"; exit 1; }
+wait "$running" || true
+expect_text out 'jumps to 0'
+
 expect_exit 2 "$PROGRAM" missing
 expect_text err 'no such file or folder'
 
