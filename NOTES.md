@@ -14,3 +14,12 @@ SPEC.md leaves these to the programmer. Each has the answer that the program giv
 4. An instruction stalls only when it must.
 5. A discarded instruction changes nothing.
 6. The totals count just what the chart shows, whether or not I ask to see it.
+
+## Other rules that a user would notice
+- A program with an unknown opcode, or a bit set that its instruction doesn't use, is refused before it runs, even if that instruction is never reached.
+- A jump to the very next instruction still discards the two slots behind it.
+- A run ends as soon as no instruction is in flight or left to fetch. The slots behind a last `halt` never reach write-back, so the totals can have more discarded instructions than `(discard)` cycles.
+- A register that's forwarded to both operands of an instruction has one note, and counts as two forwarded operands.
+- The totals cover the whole run, whatever `--from` and `--to` show. Those two options are refused with `--totals`.
+- There's no limit on cycles unless `--max-cycles` gives one. The registers and memory are then printed as they stand, with instructions still in flight.
+- Only the registers and words that aren't zero are printed, as signed decimal numbers.

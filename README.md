@@ -1,3 +1,86 @@
 # Five-Stage Pipeline Viewer
 
-A command that runs an invented processor through five overlapping stages. SPEC.md says what it's for.
+Runs a program for an invented processor through fetch, decode, execute, memory and write-back, and charts every forwarded value, stall and discarded instruction.
+
+    stet build -o tmp/pipeline
+    tmp/pipeline --hex examples/hazards.hex
+
+```text
+cycle  fetch              decode      execute     memory      write-back
+    1  0 addi r1, r0, 21  (start)     (start)     (start)     (start)
+    2  1 sw r1, 4(r0)     0 addi      (start)     (start)     (start)
+    3  2 lw r2, 4(r0)     1 sw        0 addi      (start)     (start)
+    4  3 add r3, r2, r1   2 lw        1 sw        0 addi      (start)     forward r1 = 21 from 0 addi to 1 sw
+    5  4 blt r1, r3, 7    3 add       2 lw        1 sw        0 addi      stall 3 add until 2 lw has r2
+    6  4 blt r1, r3, 7    3 add       (stall)     2 lw        1 sw
+    7  5 addi r3, r0, 0   4 blt       3 add       (stall)     2 lw        forward r2 = 21 from 2 lw to 3 add
+    8  6 addi r1, r0, 0   5 addi      4 blt       3 add       (stall)     forward r3 = 42 from 3 add to 4 blt
+                                                                          discard 5 addi, 6 addi as 4 blt jumps to 7
+    9  7 sw r3, 5(r0)     (discard)   (discard)   4 blt       3 add
+   10  (end)              7 sw        (discard)   (discard)   4 blt
+   11  (end)              (end)       7 sw        (discard)   (discard)
+   12  (end)              (end)       (end)       7 sw        (discard)
+   13  (end)              (end)       (end)       (end)       7 sw
+```
+
+The totals and the final registers and memory come after the chart. A long run can leave the chart out, or show a part of it:
+
+    tmp/pipeline --hex examples/primes.hex --totals
+    tmp/pipeline --hex examples/primes.hex --from 50000000 --to 50000020
+
+That program takes 96 million cycles, and either command about 0.4 s. `--max-cycles N` gives up on a program that doesn't end. The exit code is 1 for that or a fault, 2 for bad input or options, and 3 if output was lost.
+
+## Reading the chart
+Each row is a cycle. An instruction is shown with its address, and in full while it's fetched. An empty slot has its cause, which moves on with it:
+
+| Slot | Cause |
+|-|-|
+| `(start)` | No instruction has come this far yet. |
+| `(stall)` | The instruction behind waited in decode for a load. |
+| `(discard)` | The instruction here was fetched behind a jump, a taken branch or a halt, or was stopped by a fault. |
+| `(end)` | Fetch was past the last instruction, or the program had halted or faulted. |
+
+- A result is forwarded from memory or write-back to execute. Decode can read a register in the cycle that it's written back.
+- A load has its value only after memory, so an instruction just behind it that computes with that value stalls for a cycle. A store of that value doesn't: it's forwarded from write-back to memory.
+- Branches and jumps are decided in execute. One that's taken empties the two slots behind it.
+
+## Writing a program
+A program is a file of bytes, or `-` for standard input. With `--hex` the bytes are written in hex, and `#` begins a comment.
+
+    printf '\040\020\000\052' | tmp/pipeline -
+
+There are 16 registers of 32 bits, and r0 is always zero. Data memory has 65,536 words, and is separate from the program. All of them start at zero. Addresses count words or instructions, and not bytes. A program has up to 65,535 instructions, starts at 0, and ends at a `halt` or on reaching the address after its last instruction.
+
+Below, `x`, `y` and `z` are registers, `nnnn` is a signed number and `tttt` is an address in the program.
+
+| Bytes | Instruction | Effect |
+|-|-|-|
+| `00 00 0000` | `nop` | Nothing |
+| `01 00 0000` | `halt` | Ends the program |
+| `10 xy 000z` | `add x, y, z` | x = y + z, wrapping at 32 bits |
+| `11` to `15` | `sub`, `mul`, `and`, `or`, `xor` | Like `add` |
+| `16`, `17` | `shl`, `shr` | Like `add`. They shift by the low five bits of z, and `shr` keeps the sign |
+| `20 xy nnnn` | `addi x, y, n` | x = y + n |
+| `30 xy nnnn` | `lw x, n(y)` | x = memory[y + n] |
+| `31 xy nnnn` | `sw x, n(y)` | memory[y + n] = x |
+| `40 xy tttt` | `beq x, y, t` | Jumps to t if x = y |
+| `41`, `42` | `bne`, `blt` | Like `beq`, if x ≠ y or if x < y, with signs |
+| `50 x0 tttt` | `jal x, t` | Puts the next address in x, and jumps to t |
+| `51 x0 0000` | `jr x` | Jumps to the address in x |
+
+Using a word outside memory, or jumping outside the program, is a fault. The instructions ahead finish, and that one and those behind it change nothing.
+
+## What's proved
+For every program:
+- When a run finishes, its registers, memory and fault are those of running one instruction at a time, however much of it was charted. So a discarded instruction changes nothing.
+- An operand is forwarded from the newest instruction in flight that writes it, with the value that it would have one at a time. Nothing else is forwarded.
+- An instruction stalls only behind a load whose value it would need in execute, and is discarded only by a real jump, halt or fault.
+- Each empty slot has exactly one cause. From one cycle to the next it keeps that cause, and a new one appears only with the event that it names.
+- The totals count each cycle once, for an instruction or for one cause.
+
+The proofs are about the cycles that the pipeline reports, and not the text that's printed. They take as given what each opcode computes (src/alu.stet) and the state at the start, which both sides share.
+
+## What's only tested
+- What each opcode computes, that a run ends when the program does, and the cycle of every event. Random programs are compared with a plain version that shares no code (src/model.tests).
+- Cycles that aren't charted mostly take a faster route (src/shortcut.stet). Its registers and memory are proved, but its totals and the place where the chart picks up are only compared with the pipeline's.
+- Reading bytes and hex, the options, and the printed chart and totals.
