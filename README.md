@@ -28,7 +28,7 @@ The totals and the final registers and memory come after the chart. A long run c
     tmp/pipeline --hex examples/primes.hex --totals
     tmp/pipeline --hex examples/primes.hex --from 50000000 --to 50000020
 
-That program takes 96 million cycles, and either command about 0.4 s. `--max-cycles N` gives up on a program that doesn't end. The exit code is 1 for that or a fault, 2 for bad input or options, and 3 if output was lost.
+That program takes 96 million cycles, and either command under half a second. `--max-cycles N` gives up on a program that doesn't end. The exit code is 1 for that or a fault, 2 for bad input or options, and 3 if output was lost.
 
 ## Reading the chart
 Each row is a cycle. An instruction is shown with its address, and in full while it's fetched. An empty slot has its cause, which moves on with it:
