@@ -52,6 +52,16 @@ pub inline fn Hazards.count(self, first: Address, last: Address, edit counts: Co
   counts.write_back_to_memory += after.write_back_to_memory - before.write_back_to_memory
 }
 
+// How many instructions are in the two slots behind the one at this address.
+pub fn Hazards.fetched_behind(self, address: Address) -> Int { min(2, @entries.size - 1 - address) }
+
+pub inline fn Counts.add(edit self, other: Counts, times: Int) {
+  @stalls += times * other.stalls
+  @memory_to_execute += times * other.memory_to_execute
+  @write_back_to_execute += times * other.write_back_to_execute
+  @write_back_to_memory += times * other.write_back_to_memory
+}
+
 fn Counts.add_neighbors(edit self, ahead: Instruction, behind: Instruction) {
   uses = behind.uses_of(ahead.dest)
   if ahead.op != :load {

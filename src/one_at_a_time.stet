@@ -44,9 +44,14 @@ pub spec fn state_of(machine: Machine) -> State {
   State { registers: machine.registers, memory: machine.memory, next: machine.next, stop: none }
 }
 
-// The state after a program's first `count` instructions.
-pub spec fn run(program: Program, count: Int) -> State {
+// The state after `count` more instructions.
+pub spec fn run_from(program: Program, state: State, count: Int) -> State {
   decreases count
 
-  if count <= 0 { state_of(Machine()) } else { step(program, run(program, count - 1)) }
+  if count <= 0 { state } else { step(program, run_from(program, state, count - 1)) }
+}
+
+// The state after a program's first `count` instructions.
+pub spec fn run(program: Program, count: Int) -> State {
+  run_from(program, state_of(Machine()), count)
 }

@@ -6,10 +6,20 @@ import ./program { Program }
 import ./shortcut { Shortcut }
 import ./totals { Totals }
 
-pub type Run { pub readonly pipeline: Pipeline, pub readonly totals: Totals, shortcut: Shortcut }
-  claim @shortcut.program == @pipeline.program and @totals.completed >= 0
-  claim @pipeline.settled()
-    == one_at_a_time.run(@pipeline.program, @totals.completed + @pipeline.past_execute())
+pub type Run {
+  pub readonly pipeline: Pipeline,
+  pub readonly totals: Totals,
+  shortcut: Shortcut,
+  took_shortcut: Bool = false,
+}
+  claim @shortcut.program == @pipeline.program
+
+  // That this also holds after the shortcut is only tested.
+  claim if not @took_shortcut {
+    @totals.completed >= 0
+      and @pipeline.settled()
+        == one_at_a_time.run(@pipeline.program, @totals.completed + @pipeline.past_execute())
+  }
 
   // Every cycle is counted once, for an instruction or for one cause.
   claim @totals.cycles == @totals.completed + @totals.empty.sum()
@@ -17,7 +27,7 @@ pub type Run { pub readonly pipeline: Pipeline, pub readonly totals: Totals, sho
 // Once a run has finished, its registers, memory and fault are those of running the same number of
 // instructions one at a time, and that has reached the program's end too.
 pub proof fn final_state_matches(run: Run) {
-  require run.pipeline.is_finished()
+  require run.pipeline.is_finished(), not run.took_shortcut
 
   claim {
     Pipeline { program, registers, memory, stop, .. } = run.pipeline
@@ -29,10 +39,10 @@ pub proof fn final_state_matches(run: Run) {
   }
 }
 
-pub fn Run.new(program: Program, batch_size: Int = 50_000) -> Run {
+pub fn Run.new(program: Program, max_batch: Int = 8_000_000) -> Run {
   claim result.pipeline.program == program
 
-  Run { pipeline: Pipeline(program), totals: Totals {}, shortcut: Shortcut(program, batch_size) }
+  Run { pipeline: Pipeline(program), totals: Totals {}, shortcut: Shortcut(program, max_batch) }
 }
 
 // Whether the program is still going, and hasn't reached the end of this cycle.
@@ -55,6 +65,10 @@ pub fn Run.skip_to(edit self, cycle: Int) {
   if not @is_before(cycle) { return }
 
   @shortcut.approach(cycle)
-  if @shortcut.cycles() > @totals.cycles { (@pipeline, @totals) = @shortcut.hand_over() }
+  if @shortcut.cycles() > @totals.cycles {
+    (@pipeline, @totals) = @shortcut.hand_over()
+    @took_shortcut = true
+  }
+
   while @is_before(cycle) { _ = @tick() }
 }

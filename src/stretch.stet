@@ -1,0 +1,66 @@
+// The plain way to run without latches: an instruction at a time, up to the next jump that's taken.
+import ./alu { Cell }
+import ./instruction { Word, zero_register }
+import ./machine { Machine }
+import ./one_at_a_time { run_from, state_of }
+import ./program { Address, Program }
+
+// Runs through the next jump that's taken, and returns its address. Returns none if the program
+// ends or faults first. This repeats alu.outcome_of, so that each instruction takes just one match.
+pub inline fn run(program: Program, edit machine: Machine) -> Address? {
+  require machine.registers[zero_register] == 0
+  claim if result is some(last) {
+    machine.registers[zero_register] == 0
+      and state_of(machine) == run_from(program, state_of(old machine), last - old machine.next + 1)
+  }
+
+  var address = machine.next
+  while address < program.size {
+    invariant machine.next == old machine.next and address >= machine.next
+    invariant machine.registers[zero_register] == 0
+    invariant state_of(Machine { ..machine, next: address })
+      == run_from(program, state_of(old machine), address - machine.next)
+
+    instruction = program[address]
+    left = machine.registers[instruction.left]
+    right = machine.registers[instruction.right]
+    number = instruction.number
+    var value = Word(0)
+    match instruction.op {
+      :nop => {}
+      :halt => return none
+      :add => value = left +% right
+      :subtract => value = left -% right
+      :multiply => value = left *% right
+      :bit_and => value = left & right
+      :bit_or => value = left | right
+      :bit_xor => value = left ^ right
+      :shift_left => value = left <<% Int(right & 31)
+      :shift_right => value = left >> Int(right & 31)
+      :add_number => value = left +% number
+      :load => value = machine.memory[try Cell.of(Int(left) + number)]
+      :store => machine.memory[try Cell.of(Int(left) + number)] = right
+      :if_equal => if left == right { return jump(program, edit machine, address, number) }
+      :if_unequal => if left != right { return jump(program, edit machine, address, number) }
+      :if_less => if left < right { return jump(program, edit machine, address, number) }
+      :jump_back => return jump(program, edit machine, address, left)
+      :jump_link => {
+        machine.registers[instruction.dest] = Word(address + 1)
+        machine.registers[zero_register] = 0
+        return jump(program, edit machine, address, number)
+      }
+    }
+
+    machine.registers[instruction.dest] = value
+    machine.registers[zero_register] = 0
+    address += 1
+  }
+
+  none
+}
+
+inline fn jump(program: Program, edit machine: Machine, from: Address, target: Word) -> Address? {
+  if not (0 <= target < program.size) { return none }
+  machine.next = Address(target)
+  from
+}

@@ -1,0 +1,27 @@
+// What the shortcut counts for a part of a run. The tallies of consecutive parts add up.
+import ./hazards { Counts, Hazards }
+import ./program { Address, Program }
+
+pub data Tally {
+  completed: Int = 0,
+  counts: Counts = Counts {},
+  jumps: Int = 0,
+  discarded: Int = 0,
+}
+
+pub fn Tally.cycles(self) -> Int { @completed + @counts.stalls + 2 * @jumps }
+
+pub inline fn Tally.add(edit self, other: Tally, times: Int = 1) {
+  @completed += times * other.completed
+  @counts.add(other.counts, times)
+  @jumps += times * other.jumps
+  @discarded += times * other.discarded
+}
+
+// Adds the instructions from `first` to `last`, which is a jump that's taken.
+pub inline fn Tally.add_stretch(edit self, hazards: Hazards, first: Address, last: Address) {
+  hazards.count(first, last, edit @counts)
+  @completed += last - first + 1
+  @jumps += 1
+  @discarded += hazards.fetched_behind(last)
+}
