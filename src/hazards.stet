@@ -52,6 +52,15 @@ pub inline fn Hazards.count(self, first: Address, last: Address, edit counts: Co
   counts.write_back_to_memory += after.write_back_to_memory - before.write_back_to_memory
 }
 
+// What the stretch from `first` to `last` has that the one from `middle` to `last` doesn't.
+pub fn Hazards.before(self, first: Address, middle: Address, last: Address) -> Counts {
+  var whole = Counts {}, rest = Counts {}
+  @count(first, last, edit whole)
+  @count(middle, last, edit rest)
+  whole.add(rest, -1)
+  whole
+}
+
 // How many instructions are in the two slots behind the one at this address.
 pub fn Hazards.fetched_behind(self, address: Address) -> Int { min(2, @entries.size - 1 - address) }
 

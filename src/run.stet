@@ -39,10 +39,11 @@ pub proof fn final_state_matches(run: Run) {
   }
 }
 
-pub fn Run.new(program: Program, max_batch: Int = 8_000_000) -> Run {
+pub fn Run.new(program: Program, max_batch: Int = 8_000_000, sample_size: Int = 2_048) -> Run {
   claim result.pipeline.program == program
 
-  Run { pipeline: Pipeline(program), totals: Totals {}, shortcut: Shortcut(program, max_batch) }
+  shortcut = Shortcut(program, max_batch, sample_size)
+  Run { pipeline: Pipeline(program), totals: Totals {}, shortcut }
 }
 
 // Whether the program is still going, and hasn't reached the end of this cycle.

@@ -18,7 +18,7 @@ fn expect_same(skipped: Run, ticked: Run) {
 // Skips to `from`, ticks to `to` and skips to `limit`, as the command does, and compares each part
 // with a run that only ticks. Returns how far the shortcut went.
 fn compare(bytes: [u8], batch_size: Int, from: Int, to: Int, limit: Int) -> Int {
-  var skipped = Run(program.from_bytes(bytes), batch_size)
+  var skipped = Run(program.from_bytes(bytes), batch_size, sample_size: 4)
   var ticked = Run(program.from_bytes(bytes))
   skipped.skip_to(from)
   _ = ticked.tick_to(from)

@@ -31,3 +31,159 @@ pub fn random_program(seed: u64) -> List<u8> {
 
   bytes_of(words)
 }
+
+// Writes loops of the kinds that students do, with arrays, sums, calls and branches on the data.
+// r1 to r3 count passes, r4 to r9 are worked on, r10 to r12 are limits, r13 and r14 stay as they
+// are, and r15 is the link.
+type Writer { rng: random.Rng, words: List<u32> = [], calls: List<Int> = [] }
+
+fn Writer.emit(edit self, opcode: Int, x: Int, y: Int, n: Int) {
+  @words.push(word(opcode, x, y, n))
+}
+
+// Points the jump at this address to the next instruction that's written.
+fn Writer.land(edit self, jump: Int) { @words[jump] |= u32(@words.size) }
+
+fn Writer.pick(edit self, choices: [Int]) -> Int { choices[@rng.below(choices.size)] }
+
+fn Writer.worked(edit self) -> Int {
+  if @rng.below(30) == 0 { 0 } else { 4 + @rng.below(6) }
+}
+
+fn Writer.operand(edit self, counter: Int) -> Int {
+  if @rng.below(3) == 0 { @pick([0, 1, counter, counter, 13, 14]) } else { @worked() }
+}
+
+// Loads or stores a word at a counter, at a fixed place or, now and then, at whatever r9 says.
+fn Writer.access(edit self, opcode: Int, register: Int, counter: Int) {
+  base = if @rng.below(60) == 0 { 9 } else { @pick([0, 1, counter, counter, counter, counter]) }
+  @emit(opcode, register, base, @pick([0, 1, 1, 2, 3, 40, 300, 301]))
+}
+
+fn Writer.statement(edit self, counter: Int, depth: Int) {
+  (x, y, z) = (@worked(), @operand(counter), @operand(counter))
+  match @rng.below(if depth > 0 { 18 } else { 13 }) {
+    0..=2 => @access(0x30, x, counter)
+    3 => @access(0x31, y, counter)
+    4..=6 => @emit(0x10 + @rng.below(8), x, y, z)
+    7 => @emit(0x10 + @rng.below(2), x, x, z)
+    8 => @emit(0x20, x, @pick([0, x, y]), @pick([0, 1, -1, 7, 32_767]))
+    9 => {
+      // It looks a value up in a table.
+      @emit(0x13, 9, y, 14)
+      @emit(0x30, x, 9, @pick([0, 500]))
+    }
+    10 => {
+      // It adds to a word of memory.
+      (base, offset) = (@pick([0, counter]), @pick([0, 2, 600]))
+      @emit(0x30, x, base, offset)
+      @emit(0x10, x, x, z)
+      @emit(0x31, x, base, offset + @pick([0, 0, 1]))
+    }
+    11 => {
+      // It keeps the larger or the smaller of two values.
+      (a, b) = if @rng.below(2) == 0 { (x, y) } else { (y, x) }
+      @emit(0x42, a, b, @words.size + 2)
+      @emit(0x10, x, y, 0)
+    }
+    12 => {
+      // It puts two neighbors in order.
+      a = @pick([0, 1])
+      @emit(0x30, 4, counter, a)
+      @emit(0x30, 5, counter, 1 - a)
+      @emit(0x42, 4, 5, @words.size + 3)
+      @emit(0x31, 5, counter, a)
+      @emit(0x31, 4, counter, 1 - a)
+    }
+    13 => {
+      @calls.push(@words.size)
+      @emit(0x50, 15, 0, 0)
+    }
+    else => @choice(counter, depth)
+  }
+}
+
+fn Writer.block(edit self, counter: Int, depth: Int, max_size: Int) {
+  for _ in 0..=@rng.below(max_size) { @statement(counter, depth) }
+}
+
+fn Writer.choice(edit self, counter: Int, depth: Int) {
+  branch = @words.size
+  @emit(@pick([0x40, 0x41, 0x42, 0x42]), @operand(counter), @operand(counter), 0)
+  @block(counter, depth - 1, 2)
+  if @rng.below(2) == 0 { return @land(branch) }
+
+  over = @words.size
+  @emit(0x50, 0, 0, 0)
+  @land(branch)
+  @block(counter, depth - 1, 2)
+  @land(over)
+}
+
+// Counts up or down, with its test at the top or the bottom, and sometimes has another way out.
+fn Writer.counted_loop(edit self, counter: Int, passes: Int) {
+  step = @pick([1, 1, 1, 1, -1, -1, 2, 3])
+  limit = 9 + counter
+  start = @rng.below(3) + if step < 0 { passes } else { 0 }
+  @emit(0x20, counter, 0, start)
+  @emit(0x20, limit, 0, start + step * passes)
+
+  head = @words.size
+  var exits = List<Int>()
+  is_tested_first = @rng.below(3) == 0
+  if is_tested_first {
+    exits.push(@words.size)
+    @emit(0x40, counter, limit, 0)
+  }
+
+  @block(counter, 2, 3)
+  if counter < 3 and @rng.below(4) == 0 {
+    @counted_loop(counter + 1, 1 + @rng.below(@pick([4, 20])))
+  }
+
+  if @rng.below(6) == 0 {
+    exits.push(@words.size)
+    @emit(0x40 + @rng.below(3), @operand(counter), @operand(counter), 0)
+  }
+
+  @emit(0x20, counter, counter, step)
+  if is_tested_first {
+    @emit(0x50, 0, 0, head)
+  } else if @rng.below(2) == 0 {
+    @emit(0x41, counter, limit, head)
+  } else if step > 0 {
+    @emit(0x42, counter, limit, head)
+  } else {
+    @emit(0x42, limit, counter, head)
+  }
+
+  for exit in exits { @land(exit) }
+}
+
+// It fills some memory with random numbers, and then runs a few loops over and over.
+pub fn looping_program(seed: u64) -> List<u8> {
+  var writer = Writer { rng: random.new(seed) }
+  writer.emit(0x20, 13, 0, writer.pick([1, 3, -2, 25_173]))
+  writer.emit(0x20, 14, 0, writer.pick([1, 7, 63]))
+  writer.emit(0x20, 10, 0, 150)
+  writer.emit(0x20, 5, 0, 25_173)
+  writer.emit(0x20, 6, 0, writer.pick([0, 16, 29]))
+  writer.words.extend([0x12_44_0005, 0x20_44_3619, 0x17_74_0006, 0x31_71_0000, 0x20_11_0001])
+  writer.emit(0x42, 1, 10, 5)
+
+  start = writer.words.size
+  for _ in 0..=writer.rng.below(2) { writer.counted_loop(1, 1 + writer.rng.below(150)) }
+  writer.emit(0x50, 0, 0, start)
+
+  // Half of the subroutines keep their link in memory.
+  for call in copy writer.calls {
+    writer.land(call)
+    is_link_saved = writer.rng.below(2) == 0
+    if is_link_saved { writer.emit(0x31, 15, 0, 900) }
+    writer.block(1, 0, 2)
+    if is_link_saved { writer.emit(0x30, 15, 0, 900) }
+    writer.emit(0x51, 15, 0, 0)
+  }
+
+  bytes_of(writer.words)
+}

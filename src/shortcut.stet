@@ -1,8 +1,8 @@
 // Gets through the cycles that nobody will look at, many times faster than the pipeline can.
 //
-// It runs with no latches, and adds up the timing once for each stretch between jumps (see
-// hazards.stet). It only stops just after a jump, where the pipeline is nearly empty and so can
-// take over. A program's end or fault is always left to the pipeline.
+// It runs with no latches, mostly by traces (see tracer.stet), whose timing is worked out ahead
+// (see hazards.stet). It only stops just after a jump, where the pipeline is nearly empty and so
+// can take over. A program's end or fault is always left to the pipeline.
 import ./hazards { Hazards }
 import ./machine { Machine }
 import ./pipeline { Pipeline }
@@ -10,6 +10,7 @@ import ./program { Address, Program }
 import ./stretch
 import ./tally { Tally }
 import ./totals { Totals }
+import ./tracer { Tracer }
 
 // A pipeline that takes over lacks the jump and the instruction before it, which have run already.
 // It shows them as (start), so its rows and totals are only right once they've left it.
@@ -28,6 +29,7 @@ const batch_ratio = 8
 pub type Shortcut {
   pub readonly program: Program,
   hazards: Hazards,
+  tracer: Tracer,
   max_batch: Int,
   machine: Machine,
   tally: Tally = Tally {},  // From the start of the run, to the cycle that has a jump in execute.
@@ -36,10 +38,11 @@ pub type Shortcut {
 
 // Work is done in batches of up to `max_batch` instructions or so, each on a copy of the machine,
 // so that one which goes too far can be dropped.
-pub fn Shortcut.new(take program: Program, max_batch: Int) -> Shortcut {
+pub fn Shortcut.new(take program: Program, max_batch: Int, sample_size: Int) -> Shortcut {
   claim result.program == old program
 
-  Shortcut { hazards: Hazards(program), program, max_batch, machine: Machine() }
+  tracer = Tracer(program, sample_size)
+  Shortcut { hazards: Hazards(program), tracer, program, max_batch, machine: Machine() }
 }
 
 // Goes as far as it can while a pipeline that takes over would still be right by `cycle`.
@@ -64,13 +67,13 @@ pub fn Shortcut.approach(edit self, cycle: Int) {
 // Runs at least `size` instructions. Changes nothing and returns false if that would reach the
 // program's end or a fault, or go past the cycle `goal`.
 fn Shortcut.try_batch(edit self, size: Int, goal: Int) -> Bool {
-  var machine = copy @machine, tally = @tally, last_jump = @last_jump
-  while tally.completed < @tally.completed + size {
-    first = machine.next
-    last_jump = stretch.run(@program, edit machine) else return false
-    tally.add_stretch(@hazards, first, last_jump)
-  }
+  var machine = copy @machine
+  var tally = @tracer.run(@program, @hazards, edit machine, size) else return false
 
+  // Traces can stop anywhere, so the plain loop goes on to a jump.
+  last_jump = stretch.run_many(@program, @hazards, edit machine, edit tally, size - tally.completed)
+    else return false
+  tally.add(@tally)
   if tally.cycles() > goal { return false }
   @machine = machine
   @tally = tally

@@ -1,9 +1,29 @@
 // The plain way to run without latches: an instruction at a time, up to the next jump that's taken.
 import ./alu { Cell }
+import ./hazards { Hazards }
 import ./instruction { Word, zero_register }
 import ./machine { Machine }
 import ./one_at_a_time { run_from, state_of }
 import ./program { Address, Program }
+import ./tally { Tally }
+
+// Runs whole stretches, at least one, for at least `size` instructions, and returns the address of
+// the last jump. Returns none if the program ends or faults first.
+pub fn run_many(
+  program: Program,
+  hazards: Hazards,
+  edit machine: Machine,
+  edit tally: Tally,
+  size: Int,
+) -> Address? {
+  goal = tally.completed + size
+  loop {
+    first = machine.next
+    last = try run(program, edit machine)
+    tally.add_stretch(hazards, first, last)
+    if tally.completed >= goal { return last }
+  }
+}
 
 // Runs through the next jump that's taken, and returns its address. Returns none if the program
 // ends or faults first. This repeats alu.outcome_of, so that each instruction takes just one match.

@@ -1,0 +1,78 @@
+// Runs a program by its traces, and makes a trace wherever it finds that there's none.
+import ./code { Code }
+import ./hazards { Hazards }
+import ./machine { Machine }
+import ./program { Program }
+import ./sample
+import ./stretch
+import ./tally { Tally }
+
+// Past this many ops, the rest of a large program is left to the plain loop.
+const max_ops = 16_384
+
+// A program's habits change as it runs, so its traces are made afresh from time to time: at first
+// whenever the run has grown fourfold, and later after this many instructions.
+const max_lifetime = 128_000_000
+
+pub type Tracer { sample_size: Int, is_head: List<Bool>, code: Code, age: Int = 0, lifetime: Int }
+
+// Each trace is chosen by watching `sample_size` instructions.
+pub fn Tracer.new(program: Program, sample_size: Int) -> Tracer {
+  is_head = sample.loop_heads(program)
+  Tracer { sample_size, is_head, code: Code(program.size), lifetime: 256 * sample_size }
+}
+
+// Runs about `size` instructions, and stops where a stretch can be counted as if it began there.
+// Returns none if the program ends or faults first, which leaves the machine of no use.
+pub fn Tracer.run(
+  edit self,
+  program: Program,
+  hazards: Hazards,
+  edit machine: Machine,
+  size: Int,
+) -> Tally? {
+  if @age >= @lifetime {
+    @code = Code(program.size)
+    @lifetime = min(4 * @lifetime, max_lifetime)
+    @age = 0
+  }
+
+  @age += size
+  sampled = @run_or_sample(program, hazards, edit machine, size)
+  var tally = @code.take_tally()
+  tally.add(try sampled)
+  tally
+}
+
+// Returns the tally of the samples alone.
+fn Tracer.run_or_sample(
+  edit self,
+  program: Program,
+  hazards: Hazards,
+  edit machine: Machine,
+  size: Int,
+) -> Tally? {
+  var sampled = Tally {}, left = size
+  while left > 0 {
+    start = machine.next
+    if @code.has_trace_at(start) {
+      left -= try @code.run(edit machine, left)
+      continue
+    }
+
+    if left < @sample_size { break }
+    if @code.size() >= max_ops {
+      before = sampled.completed
+      _ = try stretch.run_many(program, hazards, edit machine, edit sampled, @sample_size)
+      left -= sampled.completed - before
+      continue
+    }
+
+    seen = try sample.record(program, hazards, edit machine, @sample_size)
+    sampled.add(seen.tally)
+    left -= seen.tally.completed
+    if seen.trace(@is_head) is some(trace) { @code.add(start, trace) }
+  }
+
+  sampled
+}
