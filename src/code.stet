@@ -6,7 +6,7 @@ import ./instruction { Instruction, Register, Word, zero_register }
 import ./machine { Machine, Memory, Registers }
 import ./program { Address }
 import ./tally { Tally }
-import ./trace { Exit, Step, Trace }
+import ./trace { Choice, Comparison, Exit, Step, Trace }
 
 // A loop's pass is repeated until it has this many instructions, so that it seldom takes an exit.
 const unrolled_size = 64
@@ -23,7 +23,24 @@ type Kind =
   | add_number
   | load
   | store
-  | leave_if_equal  // From here on, `number` says which door to leave by.
+  | flip    // Turns the mask on if it's off, and off if it's on.
+  | add_if  // The ops that end in `_if` do nothing while the mask is off.
+  | subtract_if
+  | multiply_if
+  | bit_and_if
+  | bit_or_if
+  | bit_xor_if
+  | shift_left_if
+  | shift_right_if
+  | add_number_if
+  | load_if
+  | store_if
+  | test_equal  // A test sets the mask. From here on, `number` says which door the op has.
+  | test_unequal
+  | test_less
+  | test_not_less
+  | leave_if_on  // `dest` has its comparison's `outcomes`.
+  | leave_if_equal
   | leave_if_unequal
   | leave_if_less
   | leave_if_not_less
@@ -38,7 +55,8 @@ data Op {
   number: Word = 0,
 }
 
-// An exit, and how often it has been taken. `expected` is for `leave_unless_at`.
+// An exit, and how often it has been taken. `expected` is for `leave_unless_at`. A test has one
+// too, that's never left by, to count how often it's true.
 data Door { exit: Exit, expected: Word = 0, uses: Int = 0 }
 
 pub type Code {
@@ -59,7 +77,7 @@ pub fn Code.add(edit self, start: Address, trace: Trace) {
   passes = if trace.end.target == start { unrolled_size.ceil_div(pass.completed) } else { 1 }
   var before = Tally {}
   for _ in 0..passes {
-    for step in trace.steps { @add_step(step, before) }
+    for step in trace.steps { @add_step(step, edit before) }
     before.add(pass)
   }
 
@@ -67,50 +85,84 @@ pub fn Code.add(edit self, start: Address, trace: Trace) {
   @ops.push(Op { kind: :leave, number })
 }
 
-fn Code.add_step(edit self, step: Step, before: Tally) {
+fn Code.add_step(edit self, step: Step, edit before: Tally, is_masked: Bool = false) {
   match step {
-    :run(instruction) => @add_instruction(instruction)
+    :run(instruction) => @add_instruction(instruction, is_masked)
     :leave_if(test, exit) => {
-      kind: Kind = match test.comparison {
-        :equal => :leave_if_equal
-        :unequal => :leave_if_unequal
-        :less => :leave_if_less
-        :not_less => :leave_if_not_less
-      }
-
+      kind = if is_masked { :leave_if_on } else { leave_kind(test.comparison) }
       number = @add_door(exit, before)
-      @ops.push(Op { kind, left: test.left, right: test.right, number })
+      dest = outcomes(test.comparison)
+      @ops.push(Op { kind, dest, left: test.left, right: test.right, number })
     }
     :leave_unless_at(address, exit) => {
       number = @add_door(exit, before, Word(address))
       @ops.push(Op { kind: :leave_unless_at, left: exit.register, number })
     }
+    :choose(choice) => @add_choice(choice, edit before)
   }
 }
 
-fn Code.add_instruction(edit self, instruction: Instruction) {
-  Instruction { op, dest, left, right, number } = instruction
-  kind: Kind = match op {
-    :add => :add
-    :subtract => :subtract
-    :multiply => :multiply
-    :bit_and => :bit_and
-    :bit_or => :bit_or
-    :bit_xor => :bit_xor
-    :shift_left => :shift_left
-    :shift_right => :shift_right
-    :add_number => :add_number
-    :load => :load
-    :store => :store
-    :nop | :halt | :if_equal | :if_unequal | :if_less | :jump_link | :jump_back => {
-      panic("a trace doesn't run this")
-    }
-  }
+fn Code.add_choice(edit self, choice: Choice, edit before: Tally) {
+  Choice { test, if_true, if_false, extra } = choice
 
-  @ops.push(Op { kind, dest, left, right, number })
+  // If only the false way has steps, testing for that saves a flip.
+  is_negated = if_true.is_empty()
+  var counted = Tally {}
+  counted.add(extra, if is_negated { -1 } else { 1 })
+  kind = test_kind(if is_negated { test.negated().comparison } else { test.comparison })
+  number = @add_door(Exit { tally: counted, target: 0 }, Tally {})
+  @ops.push(Op { kind, left: test.left, right: test.right, number })
+  if is_negated { before.add(extra) }
+
+  for step in if_true { @add_step(step, edit before, is_masked: true) }
+  if not is_negated and not if_false.is_empty() { @ops.push(Op { kind: :flip }) }
+  for step in if_false { @add_step(step, edit before, is_masked: true) }
+}
+
+fn Code.add_instruction(edit self, instruction: Instruction, is_masked: Bool) {
+  Instruction { op, dest, left, right, number } = instruction
+  (kind, masked_kind) = kinds_of(op) else panic("a trace runs only arithmetic, loads and stores")
+  @ops.push(Op { kind: if is_masked { masked_kind } else { kind }, dest, left, right, number })
 
   // A load of r0 is kept because it can fault, so this clears r0 again.
   if op == :load and dest == zero_register { @ops.push(Op { kind: :bit_xor }) }
+}
+
+table kinds_of(op: instruction.Op) -> (Kind, Kind)? {
+  :add         => (:add, :add_if)
+  :subtract    => (:subtract, :subtract_if)
+  :multiply    => (:multiply, :multiply_if)
+  :bit_and     => (:bit_and, :bit_and_if)
+  :bit_or      => (:bit_or, :bit_or_if)
+  :bit_xor     => (:bit_xor, :bit_xor_if)
+  :shift_left  => (:shift_left, :shift_left_if)
+  :shift_right => (:shift_right, :shift_right_if)
+  :add_number  => (:add_number, :add_number_if)
+  :load        => (:load, :load_if)
+  :store       => (:store, :store_if)
+  else         => none
+}
+
+table test_kind(comparison: Comparison) -> Kind {
+  :equal    => :test_equal
+  :unequal  => :test_unequal
+  :less     => :test_less
+  :not_less => :test_not_less
+}
+
+table leave_kind(comparison: Comparison) -> Kind {
+  :equal    => :leave_if_equal
+  :unequal  => :leave_if_unequal
+  :less     => :leave_if_less
+  :not_less => :leave_if_not_less
+}
+
+// A bit for each outcome that passes: bit 0 for greater, bit 1 for less and bit 2 for equal.
+table outcomes(comparison: Comparison) -> Register {
+  :equal    => 0b100
+  :unequal  => 0b011
+  :less     => 0b010
+  :not_less => 0b101
 }
 
 fn Code.add_door(edit self, exit: Exit, before: Tally, expected: Word = 0) -> Word {
@@ -120,18 +172,19 @@ fn Code.add_door(edit self, exit: Exit, before: Tally, expected: Word = 0) -> Wo
   Word(@doors.size - 1)
 }
 
-// Goes from trace to trace for about `size` instructions, or until an address has none. Returns how
-// many it ran, or none if the program ended or faulted, which leaves the machine of no use.
+// Goes from trace to trace for about `size` instructions, or until an address has none. Returns
+// about how many it ran, or none if the program ended or faulted, which leaves the machine of no
+// use.
 pub fn Code.run(edit self, edit machine: Machine, size: Int) -> Int? {
   hint.no_inline()
 
   var done = 0
   while done < size {
     start = @starts[machine.next] else break
-    number = try run_trace(@ops[start..], @doors, edit machine.registers, edit machine.memory)
+    number = try run_trace(@ops[start..], edit @doors, edit machine.registers, edit machine.memory)
     edit door = @doors[number]
     door.uses += 1
-    done += door.exit.tally.completed
+    done += max(door.exit.tally.completed, 1)  // This leaves out what its choices add.
     target = door.exit.target + machine.registers[door.exit.register]
     if not (0 <= target < @starts.size) { return none }
     machine.next = target
@@ -152,7 +205,13 @@ pub fn Code.take_tally(edit self) -> Tally {
 }
 
 // Returns the door that it left by, or none for a fault.
-inline fn run_trace(ops: [Op], doors: [Door], edit r: Registers, edit memory: Memory) -> Word? {
+inline fn run_trace(
+  ops: [Op],
+  edit doors: [Door],
+  edit r: Registers,
+  edit memory: Memory,
+) -> Word? {
+  var mask = Word(0)  // All ones while it's on.
   for op in ops {
     match op.kind {
       :add => r[op.dest] = r[op.left] +% r[op.right]
@@ -166,6 +225,34 @@ inline fn run_trace(ops: [Op], doors: [Door], edit r: Registers, edit memory: Me
       :add_number => r[op.dest] = r[op.left] +% op.number
       :load => r[op.dest] = memory[try Cell.of(Int(r[op.left]) + op.number)]
       :store => memory[try Cell.of(Int(r[op.left]) + op.number)] = r[op.right]
+      :flip => mask = ~mask
+      :add_if => r[op.dest] = select(mask, r[op.left] +% r[op.right], r[op.dest])
+      :subtract_if => r[op.dest] = select(mask, r[op.left] -% r[op.right], r[op.dest])
+      :multiply_if => r[op.dest] = select(mask, r[op.left] *% r[op.right], r[op.dest])
+      :bit_and_if => r[op.dest] = select(mask, r[op.left] & r[op.right], r[op.dest])
+      :bit_or_if => r[op.dest] = select(mask, r[op.left] | r[op.right], r[op.dest])
+      :bit_xor_if => r[op.dest] = select(mask, r[op.left] ^ r[op.right], r[op.dest])
+      :shift_left_if => r[op.dest] = select(mask, r[op.left] <<% Int(r[op.right] & 31), r[op.dest])
+      :shift_right_if => r[op.dest] = select(mask, r[op.left] >> Int(r[op.right] & 31), r[op.dest])
+      :add_number_if => r[op.dest] = select(mask, r[op.left] +% op.number, r[op.dest])
+      :load_if => if Cell.of(Int(r[op.left]) + op.number) is some(cell) {
+        r[op.dest] = select(mask, memory[cell], r[op.dest])
+      } else if mask != 0 {
+        return none
+      }
+      :store_if => if Cell.of(Int(r[op.left]) + op.number) is some(cell) {
+        memory[cell] = select(mask, r[op.right], memory[cell])
+      } else if mask != 0 {
+        return none
+      }
+      :test_equal => mask = doors[op.number].count(r[op.left] == r[op.right])
+      :test_unequal => mask = doors[op.number].count(r[op.left] != r[op.right])
+      :test_less => mask = doors[op.number].count(r[op.left] < r[op.right])
+      :test_not_less => mask = doors[op.number].count(r[op.left] >= r[op.right])
+      :leave_if_on => {
+        outcome = Int(r[op.left] < r[op.right]) + 2 * Int(r[op.left] == r[op.right])
+        if Word(op.dest >> outcome) & mask & 1 != 0 { return op.number }
+      }
       :leave_if_equal => if r[op.left] == r[op.right] { return op.number }
       :leave_if_unequal => if r[op.left] != r[op.right] { return op.number }
       :leave_if_less => if r[op.left] < r[op.right] { return op.number }
@@ -176,4 +263,15 @@ inline fn run_trace(ops: [Op], doors: [Door], edit r: Registers, edit memory: Me
   }
 
   panic("every trace ends with a leave")
+}
+
+// Counts a test's outcome, and returns it as a mask.
+inline fn Door.count(edit self, is_true: Bool) -> Word {
+  @uses += Int(is_true)
+  -Word(Int(is_true))
+}
+
+// This has no branch, since it's for choices that can't be guessed.
+inline fn select(mask: Word, if_on: Word, if_off: Word) -> Word {
+  if_off ^ ((if_on ^ if_off) & mask)
 }

@@ -1,10 +1,11 @@
 // Watches a program run for a while, and picks the trace that it's likeliest to follow again.
+import ./habits { Habits }
 import ./hazards { Hazards }
 import ./machine { Machine }
 import ./program { Address, Program }
 import ./stretch
 import ./tally { Tally }
-import ./trace { Trace, Walk }
+import ./trace { Fork, Trace, Visit, Walk }
 
 // A pass of a loop can have this many instructions, with those of the loops and calls inside it.
 const max_pass = 256
@@ -15,76 +16,103 @@ const max_line = 64
 // The most passes that are compared to find the usual one.
 const max_votes = 32
 
-data Visit { address: Address, target: Address? }
-
 pub type Sample {
   program: read Program,
   hazards: read Hazards,
   visits: List<Visit>,
+  forks: Map<Address, Fork?> = Map(),  // What's been looked up so far.
   pub readonly tally: Tally,
 }
 
 // Runs whole stretches for at least `size` instructions. Returns none if the program ends or faults
 // first.
-pub fn record(program: Program, hazards: Hazards, edit machine: Machine, size: Int) -> Sample? {
+pub fn record(
+  program: Program,
+  hazards: Hazards,
+  edit habits: Habits,
+  edit machine: Machine,
+  size: Int,
+) -> Sample? {
   var visits = List<Visit>(), tally = Tally {}
   while tally.completed < size {
     first = machine.next
     last = try stretch.run(program, edit machine)
     tally.add_stretch(hazards, first, last)
     for address in first..min(last + 1, first + size) {
-      visits.push(Visit { address, target: if address == last { machine.next } else { none } })
+      visit = Visit { address, target: if address == last { machine.next } else { none } }
+      habits.note(visit)
+      visits.push(visit)
     }
   }
 
   Sample { program, hazards, visits, tally }
 }
 
-// For each address, whether a branch or a plain jump goes back to it.
-pub fn loop_heads(program: Program) -> List<Bool> {
-  var is_head = List.filled(program.size + 1, false)
-  for address, each in program {
-    is_jump = each.op.form == :branch or (each.op == :jump_link and each.dest == 0)
-    if is_jump and each.number <= address { is_head[each.number] = true }
-  }
-
-  is_head
-}
-
 // A trace from where the sample began. It's a whole pass if most passes of a loop went the same
 // way, and otherwise goes as far as the head of a loop.
-pub fn Sample.trace(self, is_head: [Bool]) -> Trace? {
-  if is_head[@visits[0].address] and @usual_pass() is some(pass) { return pass }
-  @walk_from(0, (address, length) => is_head[address] or length >= max_line)
-}
-
-fn Sample.usual_pass(self) -> Trace? {
+pub fn Sample.trace(edit self, habits: Habits) -> Trace? {
   head = @visits[0].address
-  var votes = List<(Trace, Int)>(), passes = 0, start = 0
-  for at in 1..@visits.size {
-    if @visits[at].address != head { continue }
-    if at - start <= max_pass and @walk_from(start, (address, _) => address == head) is some(pass) {
-      match votes.find_where(vote => vote.0 == pass) {
-        some(same) => votes[same].1 += 1
-        none => votes.push((pass, 1))
-      }
-    }
-
-    start = at
-    passes += 1
-    if passes == max_votes { break }
+  if habits.is_head(head)
+      and @usual_pass(habits) is some(start)
+      and @walk_from(start, habits, (address, _) => address == head) is some(pass) {
+    return pass
   }
 
-  (pass, count) = try votes.max_by(vote => vote.1)
-  if 2 * count > passes { pass } else { none }
+  @walk_from(0, habits, (address, length) => habits.is_head(address) or length >= max_line)
+}
+
+// Where in the sample a pass begins that goes the way that most do, apart from at forks.
+fn Sample.usual_pass(edit self, habits: Habits) -> Int? {
+  var ballots = List<(Int, List<Address>)>(), route = List<Address>(), start = 0, at = 0
+  while at < @visits.size and ballots.size < max_votes {
+    address = @visits[at].address
+    if address == @visits[0].address and at > start {
+      ballots.push((start, route.take()))
+      start = at
+    }
+
+    route.push(address)
+    at += @fork_size(at, habits) else 1
+  }
+
+  for (first, each) in ballots {
+    if 2 * ballots.count(other => other.1 == each) > ballots.size {
+      return if each.size <= max_pass { first } else { none }
+    }
+  }
+
+  none
+}
+
+// If the sample goes through a fork from here, how many visits that takes.
+fn Sample.fork_size(edit self, at: Int, habits: Habits) -> Int? {
+  Visit { address, target } = @visits[at]
+  program = @program
+  if program[address].op.form != :branch { return none }
+
+  fork = try @forks.get_or_insert_by(address, () => habits.fork_at(program, address))
+  way = if target is none { fork.passed } else { fork.taken }
+  if @visits[at..].starts_with(way) { way.size } else { none }
 }
 
 // Follows the sample until `is_end`, given the address and how far it has come, says to stop.
-fn Sample.walk_from(self, start: Int, is_end: fn(Address, Int) -> Bool) -> Trace? {
-  var walk = Walk(@program, @hazards, @visits[start].address)
-  for at in start..min(@visits.size, start + max_pass) {
-    walk.follow(@visits[at].target)
-    if is_end(walk.next, at + 1 - start) and walk.end() is not none { break }
+fn Sample.walk_from(
+  edit self,
+  start: Int,
+  habits: Habits,
+  is_end: fn(Address, Int) -> Bool,
+) -> Trace? {
+  var walk = Walk(@program, @hazards, @visits[start].address), at = start
+  for length in 1..=max_pass {
+    Visit { address, target } = @visits.get(at) else break
+    if @fork_size(at, habits) is some(size) and @forks[address] is some(fork) and walk.split(fork) {
+      at += size
+    } else {
+      walk.follow(target)
+      at += 1
+    }
+
+    if is_end(walk.next, length) and walk.end() is not none { break }
   }
 
   walk.finish()

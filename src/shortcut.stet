@@ -64,15 +64,15 @@ pub fn Shortcut.approach(edit self, cycle: Int) {
   }
 }
 
-// Runs at least `size` instructions. Changes nothing and returns false if that would reach the
+// Runs about `size` instructions. Changes nothing and returns false if that would reach the
 // program's end or a fault, or go past the cycle `goal`.
 fn Shortcut.try_batch(edit self, size: Int, goal: Int) -> Bool {
   var machine = copy @machine
   var tally = @tracer.run(@program, @hazards, edit machine, size) else return false
 
   // Traces can stop anywhere, so the plain loop goes on to a jump.
-  last_jump = stretch.run_many(@program, @hazards, edit machine, edit tally, size - tally.completed)
-    else return false
+  rest = min(size - tally.completed, min_batch)
+  last_jump = stretch.run_many(@program, @hazards, edit machine, edit tally, rest) else return false
   tally.add(@tally)
   if tally.cycles() > goal { return false }
   @machine = machine

@@ -27,8 +27,19 @@ pub type Step =
   | run(Instruction)  // Arithmetic, a load or a store.
   | leave_if(Test, Exit)
   | leave_unless_at(Address, Exit)  // A `jr` that's expected to go to this address.
+  | choose(Choice)
+
+// A branch whose two ways meet again, so that the trace has both. It's counted as if its test were
+// false, and `extra` is what to add each time that it's true. No choice has another inside it.
+pub data Choice { test: Test, if_true: List<Step>, if_false: List<Step>, extra: Tally }
 
 pub data Trace { steps: List<Step>, end: Exit }
+
+// An instruction, and where it jumps to if it does.
+pub data Visit { address: Address, target: Address? }
+
+// The two ways from a branch to where they meet. Each begins with the branch.
+pub data Fork { taken: List<Visit>, passed: List<Visit> }
 
 // Builds a trace, as it's told which way each instruction went.
 pub type Walk {
@@ -78,6 +89,43 @@ pub fn Walk.follow(edit self, target: Address?) {
   } else {
     @next += 1
   }
+}
+
+// Adds both ways from the next instruction. Returns false, and changes nothing, if it can't.
+pub fn Walk.split(edit self, fork: Fork) -> Bool {
+  test = test_of(@program[@next]) else panic("a fork begins with a branch")
+  taken = @along(fork.taken) else return false
+  passed = @along(fork.passed) else return false
+  Exit { tally, target: join, .. } = passed.end() else return false
+  var extra = (taken.end() else return false).tally
+  extra.add(tally, -1)
+
+  // Each way's first step is for the branch itself.
+  var if_true = copy taken.steps[1..]
+  for edit step in if_true {
+    if edit step is :leave_if(_, exit) { exit.tally.add(extra, -1) }
+  }
+
+  @steps.push(:choose(Choice { test, if_true, if_false: copy passed.steps[1..], extra }))
+  for register, link in taken.links {
+    @links[register] = if link == passed.links[register] { link } else { none }
+  }
+
+  (@first, @next, @tally) = (join, join, tally)
+  true
+}
+
+// A walk with just the steps of these visits. Returns none if it isn't sure where a `jr` goes.
+fn Walk.along(self, visits: [Visit]) -> Walk? {
+  var walk = Walk(@program, @hazards, @first)
+  (walk.next, walk.tally, walk.links) = (@next, @tally, @links)
+  for visit in visits {
+    instruction = @program[visit.address]
+    if instruction.op == :jump_back and walk.links[instruction.left] != visit.target { return none }
+    walk.follow(visit.target)
+  }
+
+  walk
 }
 
 // Where the trace would end if it ended here, or none if it can't.

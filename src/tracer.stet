@@ -1,5 +1,6 @@
 // Runs a program by its traces, and makes a trace wherever it finds that there's none.
 import ./code { Code }
+import ./habits { Habits }
 import ./hazards { Hazards }
 import ./machine { Machine }
 import ./program { Program }
@@ -14,12 +15,12 @@ const max_ops = 16_384
 // whenever the run has grown fourfold, and later after this many instructions.
 const max_lifetime = 128_000_000
 
-pub type Tracer { sample_size: Int, is_head: List<Bool>, code: Code, age: Int = 0, lifetime: Int }
+pub type Tracer { sample_size: Int, habits: Habits, code: Code, age: Int = 0, lifetime: Int }
 
 // Each trace is chosen by watching `sample_size` instructions.
 pub fn Tracer.new(program: Program, sample_size: Int) -> Tracer {
-  is_head = sample.loop_heads(program)
-  Tracer { sample_size, is_head, code: Code(program.size), lifetime: 256 * sample_size }
+  habits = Habits(program)
+  Tracer { sample_size, habits, code: Code(program.size), lifetime: 256 * sample_size }
 }
 
 // Runs about `size` instructions, and stops where a stretch can be counted as if it began there.
@@ -34,6 +35,7 @@ pub fn Tracer.run(
   if @age >= @lifetime {
     @code = Code(program.size)
     @lifetime = min(4 * @lifetime, max_lifetime)
+    @habits.fade()
     @age = 0
   }
 
@@ -52,27 +54,24 @@ fn Tracer.run_or_sample(
   edit machine: Machine,
   size: Int,
 ) -> Tally? {
-  var sampled = Tally {}, left = size
-  while left > 0 {
+  var sampled = Tally {}, traced = 0
+  loop {
     start = machine.next
-    if @code.has_trace_at(start) {
-      left -= try @code.run(edit machine, left)
-      continue
-    }
+    left = size - sampled.completed - traced
 
-    if left < @sample_size { break }
-    if @code.size() >= max_ops {
-      before = sampled.completed
+    // Each call begins with a sample, to keep up with the program's habits.
+    if @code.has_trace_at(start) and sampled.completed > 0 and left > 0 {
+      traced += try @code.run(edit machine, left)
+    } else if left < @sample_size {
+      return sampled
+    } else if @code.size() >= max_ops {
       _ = try stretch.run_many(program, hazards, edit machine, edit sampled, @sample_size)
-      left -= sampled.completed - before
-      continue
+    } else {
+      var seen = try sample.record(program, hazards, edit @habits, edit machine, @sample_size)
+      sampled.add(seen.tally)
+      if not @code.has_trace_at(start) and seen.trace(@habits) is some(trace) {
+        @code.add(start, trace)
+      }
     }
-
-    seen = try sample.record(program, hazards, edit machine, @sample_size)
-    sampled.add(seen.tally)
-    left -= seen.tally.completed
-    if seen.trace(@is_head) is some(trace) { @code.add(start, trace) }
   }
-
-  sampled
 }

@@ -49,3 +49,21 @@ test "traces do what the plain loop does, in any program" (seed: u64, sample_siz
 test "traces do what the plain loop does, in loops over data" (seed: u64) {
   expect_same_as_plain(samples.looping_program(seed), 200, 4_000)
 }
+
+// The loop runs r1 through pseudo-random numbers, and has these instructions, from address 5, where
+// r2 is 0 or -1 at random. They're followed by one that uses r4, and a jump back.
+fn expect_same_in_random_loop(body: [u32]) {
+  start: List<u32> = [0x20_30_6255, 0x20_50_001f, 0x12_11_0003, 0x20_11_3619, 0x17_21_0005]
+  bytes = samples.bytes_of(start + body + [0x10_66_0004, 0x50_00_0002])
+  expect_same_as_plain(bytes, 200, 4_000)
+}
+
+test "a load or store that's skipped doesn't fault" {
+  // r2 is only used as an address when it's 0.
+  expect_same_in_random_loop([0x42_20_0007, u32(each(0x30_42_0000, 0x31_12_0000, 0x30_02_0000))])
+}
+
+test "a forward across a branch that two ways meet at is counted only when it happens" {
+  // The addi is skipped at random, and the last add takes its r4 only if the blt isn't taken.
+  expect_same_in_random_loop([0x42_20_0007, 0x20_44_0001, 0x42_46_0009])
+}
