@@ -3,13 +3,18 @@
 import hint
 import ./alu { Cell }
 import ./instruction { Instruction, Register, Word, zero_register }
+import ./loops { Loop }
 import ./machine { Machine, Memory, Registers }
+import ./planner
 import ./program { Address }
 import ./tally { Tally }
 import ./trace { Choice, Comparison, Exit, Step, Trace }
 
 // A loop's pass is repeated until it has this many instructions, so that it seldom takes an exit.
 const unrolled_size = 64
+
+// Past this many ops, the rest of a large program is left to the plain loop.
+const max_ops = 16_384
 
 type Kind =
   | add
@@ -59,22 +64,36 @@ data Op {
 // too, that's never left by, to count how often it's true.
 data Door { exit: Exit, expected: Word = 0, uses: Int = 0 }
 
+// Where in `ops` a trace is, and where in `loops` its plan is if it has one.
+data Start { op: u16, loop_id: u16? }
+
 pub type Code {
   ops: List<Op> = [],
   doors: List<Door> = [],
-  starts: List<u32?>,  // For each address, where in `ops` its trace is.
+  loops: List<Loop> = [],
+  starts: List<Start?>,  // By address.
 }
 
 pub fn Code.new(program_size: Size) -> Code { Code { starts: List.filled(program_size, none) } }
 
-pub fn Code.size(self) -> Int { @ops.size }
+pub fn Code.is_full(self) -> Bool { @ops.size >= max_ops }
 
 pub fn Code.has_trace_at(self, address: Address) -> Bool { @starts.get(address) is some(some(_)) }
 
 pub fn Code.add(edit self, start: Address, trace: Trace) {
-  @starts[start] = u32(@ops.size)
+  require not @is_full()
+
   pass = trace.end.tally
-  passes = if trace.end.target == start { unrolled_size.ceil_div(pass.completed) } else { 1 }
+  var passes = 1, loop_id: u16? = none
+  if trace.end.target == start {
+    passes = unrolled_size.ceil_div(pass.completed)
+    if planner.plan_for(trace) is some(plan) {
+      loop_id = u16(@loops.size)
+      @loops.push(Loop(plan))
+    }
+  }
+
+  @starts[start] = Start { op: u16(@ops.size), loop_id }
   var before = Tally {}
   for _ in 0..passes {
     for step in trace.steps { @add_step(step, edit before) }
@@ -178,10 +197,16 @@ fn Code.add_door(edit self, exit: Exit, before: Tally, expected: Word = 0) -> Wo
 pub fn Code.run(edit self, edit machine: Machine, size: Int) -> Int? {
   hint.no_inline()
 
-  var done = 0
+  var done = 0, previous: u16? = none
   while done < size {
     start = @starts[machine.next] else break
-    number = try run_trace(@ops[start..], edit @doors, edit machine.registers, edit machine.memory)
+    if start.loop_id is some(id) {
+      done += @loops[id].try_run(edit machine, size - done, is_looping: previous == start.op)
+    }
+
+    previous = start.op
+    number =
+      try run_trace(@ops[start.op..], edit @doors, edit machine.registers, edit machine.memory)
     edit door = @doors[number]
     door.uses += 1
     done += max(door.exit.tally.completed, 1)  // This leaves out what its choices add.
@@ -201,6 +226,7 @@ pub fn Code.take_tally(edit self) -> Tally {
     door.uses = 0
   }
 
+  for edit each in @loops { each.move_tally(edit tally) }
   tally
 }
 

@@ -8,9 +8,6 @@ import ./sample
 import ./stretch
 import ./tally { Tally }
 
-// Past this many ops, the rest of a large program is left to the plain loop.
-const max_ops = 16_384
-
 // A program's habits change as it runs, so its traces are made afresh from time to time: at first
 // whenever the run has grown fourfold, and later after this many instructions.
 const max_lifetime = 128_000_000
@@ -64,7 +61,7 @@ fn Tracer.run_or_sample(
       traced += try @code.run(edit machine, left)
     } else if left < @sample_size {
       return sampled
-    } else if @code.size() >= max_ops {
+    } else if @code.is_full() {
       _ = try stretch.run_many(program, hazards, edit machine, edit sampled, @sample_size)
     } else {
       var seen = try sample.record(program, hazards, edit @habits, edit machine, @sample_size)

@@ -1,0 +1,35 @@
+// The loops that have plans, and when each plan is worth running. A plan takes longer to start than
+// a pass of its trace takes to run, so it loses on a loop that's soon left.
+import ./machine { Machine }
+import ./plan { Plan }
+import ./tally { Tally }
+
+// When a plan is run: whenever its loop is reached, once the trace has gone round a few times, or
+// not at all. One that keeps losing moves down this list.
+pub type Timing = on_arrival | once_looping | never_again
+
+// Time is in the host's cycles, roughly.
+const instruction_time = 3
+const max_credit = 50_000
+
+pub type Loop { plan: Plan, pub readonly timing: Timing, credit: Int = max_credit }
+
+pub fn Loop.new(take plan: Plan) -> Loop { Loop { plan, timing: :on_arrival } }
+
+// Runs the plan for up to about `size` instructions if it's due, and returns about how many it ran.
+pub inline fn Loop.try_run(edit self, edit machine: Machine, size: Int, is_looping: Bool) -> Int {
+  if @timing == :never_again or (@timing == :once_looping and not is_looping) { return 0 }
+
+  pass_size = @plan.pass.completed
+  passes = @plan.run(edit machine, (size >> pass_size.bit_width()) + 1)
+  @credit =
+    min(@credit + passes * pass_size * instruction_time - @plan.time_for(passes), max_credit)
+  if @credit < 0 {
+    @timing = if @timing == :on_arrival { :once_looping } else { :never_again }
+    @credit = max_credit
+  }
+
+  passes * pass_size
+}
+
+pub fn Loop.move_tally(edit self, edit tally: Tally) { @plan.move_tally(edit tally) }
