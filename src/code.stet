@@ -2,6 +2,7 @@
 // taken, and only an exit has to look up where it goes.
 import hint
 import ./alu { Cell }
+import ./columns { Column, block_size }
 import ./instruction { Instruction, Register, Word, zero_register }
 import ./loops { Loop }
 import ./machine { Machine, Memory, Registers }
@@ -12,6 +13,10 @@ import ./trace { Choice, Comparison, Exit, Step, Trace }
 
 // A loop's pass is repeated until it has this many instructions, so that it seldom takes an exit.
 const unrolled_size = 64
+
+// A block of a plan takes about as long as this many passes of its trace. If the block might be
+// wasted, the loop first has to go round that often.
+const min_trial_passes = 4
 
 // Past this many ops, the rest of a large program is left to the plain loop.
 const max_ops = 16_384
@@ -71,7 +76,8 @@ pub type Code {
   ops: List<Op> = [],
   doors: List<Door> = [],
   loops: List<Loop> = [],
-  starts: List<Start?>,  // By address.
+  scratch: List<Column> = [],  // As many as any plan needs.
+  starts: List<Start?>,        // By address.
 }
 
 pub fn Code.new(program_size: Size) -> Code { Code { starts: List.filled(program_size, none) } }
@@ -88,6 +94,8 @@ pub fn Code.add(edit self, start: Address, trace: Trace) {
   if trace.end.target == start {
     passes = unrolled_size.ceil_div(pass.completed)
     if planner.plan_for(trace) is some(plan) {
+      if plan.can_stop_early() { passes = max(passes, min_trial_passes) }
+      @scratch.grow_to(plan.column_count, [0; block_size])
       loop_id = u16(@loops.size)
       @loops.push(Loop(plan))
     }
@@ -201,7 +209,8 @@ pub fn Code.run(edit self, edit machine: Machine, size: Int) -> Int? {
   while done < size {
     start = @starts[machine.next] else break
     if start.loop_id is some(id) {
-      done += @loops[id].try_run(edit machine, size - done, is_looping: previous == start.op)
+      is_looping = previous == start.op
+      done += @loops[id].try_run(edit machine, edit @scratch, size - done, is_looping)
     }
 
     previous = start.op

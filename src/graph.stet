@@ -1,7 +1,7 @@
 // What one pass of a loop computes, as formulas in the values that the pass begins with.
 import ./instruction { Instruction, Op, Register, Word, register_count, zero_register }
 import ./tally { Tally }
-import ./trace { Comparison, Step, Trace }
+import ./trace { Choice, Comparison, Step, Test, Trace }
 
 pub type Operator =
   | add
@@ -12,6 +12,8 @@ pub type Operator =
   | bit_xor
   | shift_left
   | shift_right
+  | equal  // These two give a mask: all ones for true, and 0 for false.
+  | less
 
 pub inline fn Operator.apply(self, left: Word, right: Word) -> Word {
   match self {
@@ -23,13 +25,23 @@ pub inline fn Operator.apply(self, left: Word, right: Word) -> Word {
     :bit_xor => left ^ right
     :shift_left => left <<% Int(right & 31)
     :shift_right => left >> Int(right & 31)
+    :equal => if left == right { -1 } else { 0 }
+    :less => if left < right { -1 } else { 0 }
   }
 }
 
 // A node's place in its graph, which is after those of the nodes that it's made from.
 pub type Id = Int
 
-pub type Node = constant(Word) | register(Register) | binary(Operator, Id, Id)
+// The word of memory that's `offset` past a node's value.
+pub data Location { base: Id, offset: Word }
+
+pub type Node =
+  | constant(Word)
+  | register(Register)
+  | word(Location)  // What's there as the pass begins.
+  | binary(Operator, Id, Id)
+  | select(mask: Id, if_true: Id, if_false: Id)
 
 // The pass leaves the trace if this is true.
 pub data Check { comparison: Comparison, left: Id, right: Id }
@@ -45,7 +57,9 @@ pub type Graph {
   ids: Map<Node, Id> = Map(),
   pub readonly state: State = State { registers: [0; register_count] },  // When the pass ends.
   pub readonly checks: List<Check> = [],
+  pub readonly locations: List<Location> = [],  // All that the pass might use.
   pub readonly tally: Tally,
+  pub readonly extras: List<(Tally, Id)> = [],  // Each is added as often as its node is below 0.
 }
 
 pub const zero: Id = 0
@@ -62,27 +76,79 @@ pub fn Graph.new(pass: Trace) -> Graph fails Unfit {
     graph.state.registers[register] = graph.id_of(node)
   }
 
-  for step in pass.steps { graph.add_step(step) }
+  for step in pass.steps { graph.add_step(step, none) }
   graph
 }
 
-fn Graph.add_step(edit self, step: Step) fails Unfit {
+// `mask` says when the step runs, if it's inside a choice.
+fn Graph.add_step(edit self, step: Step, mask: Id?) fails Unfit {
   registers = @state.registers
   match step {
     :run(instruction) => @add_instruction(instruction)
-    :leave_if(test, _) => {
-      @checks.push(Check {
-        comparison: test.comparison,
-        left: registers[test.left],
-        right: registers[test.right],
-      })
+    :leave_if(test, _) if mask is some(is_on) => {
+      left = @binary(:bit_and, is_on, @mask_of(test))
+      @checks.push(Check { comparison: :unequal, left, right: zero })
+    }
+    :leave_if(Test { comparison, left, right }, _) => {
+      @checks.push(Check { comparison, left: registers[left], right: registers[right] })
     }
     :leave_unless_at(address, exit) => {
       right = @constant(Word(address))
       @checks.push(Check { comparison: :unequal, left: registers[exit.register], right })
     }
-    :choose(_) => fail Unfit {}
+    :choose(choice) if choice.test.comparison is :equal | :less => @add_choice(choice)
+    :choose(Choice { test, if_true, if_false, extra }) => {
+      // Turning it round saves negating its mask.
+      var opposite = Tally {}
+      opposite.add(extra, -1)
+      @tally.add(extra)
+      @add_choice(Choice {
+        test: test.negated(),
+        if_true: if_false,
+        if_false: if_true,
+        extra: opposite,
+      })
+    }
   }
+}
+
+fn Graph.add_choice(edit self, choice: Choice) fails Unfit {
+  mask = @mask_of(choice.test)
+  match @extras.find_where(each => each.0 == choice.extra) {
+    some(same) => @extras[same].1 = @binary(:add, @extras[same].1, mask)
+    none => @extras.push((choice.extra, mask))
+  }
+
+  before = copy @state
+  for step in choice.if_true { @add_step(step, mask) }
+  if_true = replace(edit @state, before)
+  for step in choice.if_false { @add_step(step, @negated(mask)) }
+
+  for register, value in if_true.registers {
+    @state.registers[register] = @select(mask, value, @state.registers[register])
+  }
+}
+
+fn Graph.mask_of(edit self, test: Test) -> Id {
+  (left, right) = (@state.registers[test.left], @state.registers[test.right])
+  match test.comparison {
+    :equal => @binary(:equal, left, right)
+    :less => @binary(:less, left, right)
+    :unequal | :not_less => @negated(@mask_of(test.negated()))
+  }
+}
+
+fn Graph.negated(edit self, mask: Id) -> Id { @binary(:bit_xor, mask, @constant(-1)) }
+
+fn Graph.select(edit self, mask: Id, if_true: Id, if_false: Id) -> Id {
+  if if_true == if_false { if_true } else { @id_of(:select(mask, if_true, if_false)) }
+}
+
+// An address can be worked out with wrapping, since one that wraps is outside memory either way.
+fn Graph.location(edit self, left: Id, number: Id) -> Location {
+  (base, offset) = @without_offset(@binary(:add, left, number))
+  @locations.push_unique(Location { base, offset })
+  Location { base, offset }
 }
 
 fn Graph.add_instruction(edit self, instruction: Instruction) fails Unfit {
@@ -90,6 +156,7 @@ fn Graph.add_instruction(edit self, instruction: Instruction) fails Unfit {
   right = @state.registers[instruction.right]
   number = @constant(instruction.number)
   value = match instruction.op {
+    :load => @word_at(@location(left, number))
     :add_number => @binary(:add, left, number)
     else => @binary(operator_of(instruction.op) else fail Unfit {}, left, right)
   }
@@ -116,6 +183,8 @@ fn Graph.id_of(edit self, node: Node) -> Id {
 }
 
 pub fn Graph.constant(edit self, value: Word) -> Id { @id_of(:constant(value)) }
+
+pub fn Graph.word_at(edit self, location: Location) -> Id { @id_of(:word(location)) }
 
 // A sum keeps its constant outermost, so that values a constant apart can be seen to be.
 pub fn Graph.binary(edit self, operator: Operator, left: Id, right: Id) -> Id {
@@ -165,6 +234,10 @@ pub fn Graph.increase(edit self, variable: Id, next: Id) -> Id? {
       :binary(:add, a, b) if links[a] is :free and links[b] is :simple(step) => {
         :simple(@binary(:add, a, step))
       }
+      :select(mask, a, b)
+        if links[mask] is :free
+          and links[a] is :simple(if_true)
+          and links[b] is :simple(if_false) => :simple(@select(mask, if_true, if_false))
       else => :tangled
     }
   }
@@ -173,9 +246,11 @@ pub fn Graph.increase(edit self, variable: Id, next: Id) -> Id? {
 }
 
 // It's padded with the constant zero.
-fn Node.inputs(self) -> [Id; 2] {
+fn Node.inputs(self) -> [Id; 3] {
   match self {
-    :constant(_) | :register(_) => [zero, zero]
-    :binary(_, a, b) => [a, b]
+    :constant(_) | :register(_) => [zero, zero, zero]
+    :binary(_, a, b) => [a, b, zero]
+    :select(mask, a, b) => [mask, a, b]
+    :word(location) => [location.base, zero, zero]
   }
 }

@@ -1,5 +1,6 @@
 // The loops that have plans, and when each plan is worth running. A plan takes longer to start than
 // a pass of its trace takes to run, so it loses on a loop that's soon left.
+import ./columns { Column }
 import ./machine { Machine }
 import ./plan { Plan }
 import ./tally { Tally }
@@ -14,14 +15,22 @@ const max_credit = 50_000
 
 pub type Loop { plan: Plan, pub readonly timing: Timing, credit: Int = max_credit }
 
-pub fn Loop.new(take plan: Plan) -> Loop { Loop { plan, timing: :on_arrival } }
+pub fn Loop.new(take plan: Plan) -> Loop {
+  Loop { timing: if plan.can_stop_early() { :once_looping } else { :on_arrival }, plan }
+}
 
 // Runs the plan for up to about `size` instructions if it's due, and returns about how many it ran.
-pub inline fn Loop.try_run(edit self, edit machine: Machine, size: Int, is_looping: Bool) -> Int {
+pub inline fn Loop.try_run(
+  edit self,
+  edit machine: Machine,
+  edit scratch: [Column],
+  size: Int,
+  is_looping: Bool,
+) -> Int {
   if @timing == :never_again or (@timing == :once_looping and not is_looping) { return 0 }
 
   pass_size = @plan.pass.completed
-  passes = @plan.run(edit machine, (size >> pass_size.bit_width()) + 1)
+  passes = @plan.run(edit machine, edit scratch, (size >> pass_size.bit_width()) + 1)
   @credit =
     min(@credit + passes * pass_size * instruction_time - @plan.time_for(passes), max_credit)
   if @credit < 0 {

@@ -1,27 +1,20 @@
 // A way to run many passes of a loop together.
 //
-// A value that changes by the same amount in each pass, such as a counter, is a *line*. Lines are
-// worked out once, however many passes there are, and they say how many can run before one of them
-// leaves the loop. That pass is always left to the trace.
+// Its lines are worked out once, however many passes there are, and say how many can run before one
+// leaves the loop. Whatever isn't a line is worked out in columns, which may stop it sooner. A pass
+// that leaves the loop or faults is always left to the trace.
+import ./alu { Cell }
+import ./columns { Column, ColumnOp, block_size }
 import ./graph { Operator }
 import ./instruction { Register, Word }
+import ./line { Line, LineId, Passes, Place, max_passes, passes_before }
 import ./machine { Machine }
 import ./tally { Tally }
 import ./trace { Comparison }
 
-// This keeps any count of passes, times a word, well inside an Int.
-const max_passes = 1 << 22
-
-pub type Passes = Int where 0 <= it <= max_passes
-
-// In pass n it's start + n × stride, wrapping at 32 bits. It's *fixed* if its stride is 0.
-pub data Line { start: Word = 0, stride: Word = 0 }
-
-// The place of a line in its plan.
-pub type LineId = u32
-
 pub type LineOp =
   | register(Register)
+  | load(Place)  // The word there in the first pass.
   | add(LineId, LineId)
   | subtract(LineId, LineId)
   | scale(LineId, factor: LineId)  // The factor is fixed, and so is the count below.
@@ -32,42 +25,63 @@ pub type LineOp =
 // A pass leaves the loop if this is true.
 pub data Limit { comparison: Comparison, left: LineId, right: LineId }
 
+// What a choice adds when it's true. Each run subtracts 1 from `counter` for each time that it is.
+pub data Extra { tally: Tally, counter: LineId, times: Int = 0 }
+
 pub data Plan {
-  lines: List<Line> = [],  // Those that `setup` doesn't write are constants.
+  lines: List<Line> = [],  // Those that nothing writes are constants.
   setup: List<(LineId, LineOp)> = [],
   limits: List<Limit> = [],
-  // What each pass leaves in the registers that it changes.
-  results: List<(Register, LineId)> = [],
+  places: List<Place> = [],  // All that it uses, apart from by `gather`.
+  ops: List<ColumnOp> = [],
+  column_count: Int = 0,
+  results: List<(Register, LineId)> = [],  // What a pass leaves in the registers that it changes.
   pass: Tally,
-  passes: Int = 0,  // Since the tally was last taken.
+  extras: List<Extra> = [],
+  passes: Int = 0,  // This and each `times` are since the tally was last moved.
 }
 
 // Runs as many whole passes as it safely can, up to `most`, and returns how many that was.
-pub fn Plan.run(edit self, edit machine: Machine, most: Int) -> Int {
-  for (id, op) in @setup { @lines[id] = line_from(op, @lines, machine) }
+pub fn Plan.run(edit self, edit machine: Machine, edit scratch: [Column], most: Int) -> Int {
+  for (id, op) in @setup { @lines[id] = line_from(op, @lines, machine) else return 0 }
 
   var passes = Passes(min(most, max_passes))
   for limit in @limits {
     passes = passes_before(limit.comparison, @lines[limit.left], @lines[limit.right], passes)
   }
 
+  for place in @places { passes = place.line(@lines).passes_in_memory(passes) }
+  if not @ops.is_empty() {
+    passes = columns.run(@ops, edit scratch, edit @lines, edit machine.memory, passes)
+  }
+
   if passes == 0 { return 0 }
   for (register, id) in @results { machine.registers[register] = @lines[id].at(passes - 1) }
+  for edit extra in @extras { extra.times -= @lines[extra.counter].start }
   @passes += passes
   passes
 }
 
+// Whether it may have to run a block to find that none of its passes are wanted.
+pub fn Plan.can_stop_early(self) -> Bool { @ops.any(op => op is :stop_if(_, _, _)) }
+
 // Roughly how many of the host's cycles a run of this many passes takes.
-pub fn Plan.time_for(self, _passes: Int) -> Int { 50 + 5 * @setup.size + 10 * @limits.size }
+pub fn Plan.time_for(self, passes: Int) -> Int {
+  blocks = passes / block_size + 1
+  50 + 5 * @setup.size + 10 * (@limits.size + @places.size) + 15 * @ops.size * blocks
+}
 
 // Adds what has run since this was last called.
-pub fn Plan.move_tally(edit self, edit tally: Tally) { tally.add(@pass, replace(edit @passes, 0)) }
+pub fn Plan.move_tally(edit self, edit tally: Tally) {
+  tally.add(@pass, replace(edit @passes, 0))
+  for edit extra in @extras { tally.add(extra.tally, replace(edit extra.times, 0)) }
+}
 
-pub inline fn Line.at(self, pass: Int) -> Word { @start +% (Word.wrap(pass) *% @stride) }
-
-inline fn line_from(op: LineOp, lines: [Line], machine: Machine) -> Line {
+// Returns none for a load from outside memory.
+inline fn line_from(op: LineOp, lines: [Line], machine: Machine) -> Line? {
   match op {
     :register(register) => Line { start: machine.registers[register] }
+    :load(place) => Line { start: machine.memory[try Cell.of(place.line(lines).start)] }
     :add(a, b) => each_part(lines[a], lines[b], (x, y) => x +% y)
     :subtract(a, b) => each_part(lines[a], lines[b], (x, y) => x -% y)
     :scale(a, factor) => each_part(lines[a], lines[a], (x, _) => x *% lines[factor].start)
@@ -79,32 +93,4 @@ inline fn line_from(op: LineOp, lines: [Line], machine: Machine) -> Line {
 
 inline fn each_part(a: Line, b: Line, f: fn(Word, Word) -> Word) -> Line {
   Line { start: f(a.start, b.start), stride: f(a.stride, b.stride) }
-}
-
-// How many passes, up to `most`, are sure to find the comparison false. It stops early where either
-// side wraps, or where two sides that mustn't be equal cross.
-inline fn passes_before(comparison: Comparison, left: Line, right: Line, most: Passes) -> Passes {
-  far = 1 << 32
-  gap = Int(left.start) - right.start
-  (low, high) = match comparison {
-    :less => (0, far)
-    :not_less => (-far, -1)
-    :unequal => (0, 0)
-    :equal => if gap > 0 { (1, far) } else { (-far, -1) }
-  }
-
-  passes = passes_within(gap, Int(left.stride) - right.stride, low, high, most)
-  before_wrap(right, before_wrap(left, passes))
-}
-
-inline fn before_wrap(line: Line, most: Passes) -> Passes {
-  passes_within(line.start, line.stride, Word.min_value(), Word.max_value(), most)
-}
-
-// How many passes, up to `most`, keep start + n × stride from `low` to `high`.
-inline fn passes_within(start: Int, stride: Int, low: Int, high: Int, most: Passes) -> Passes {
-  if most == 0 or start < low or start > high { return 0 }
-  last = start + (most - 1) * stride
-  if low <= last <= high { return most }
-  Passes((if last > high { high - start } else { low - start }) / stride + 1)
 }

@@ -1,19 +1,27 @@
 // Turns the graph of a loop's pass into a plan, by working out how each value varies between
 // passes.
-import ./graph { Graph, Id, Operator, Unfit }
-import ./instruction { Register, Word, register_count }
-import ./plan { Limit, Line, LineId, LineOp, Plan }
+import ./columns { ColumnId, ColumnOp }
+import ./graph { Check, Graph, Id, Location, Operator, Unfit }
+import ./instruction { Register, Word, register_count, zero_register }
+import ./line { Line, LineId, Place }
+import ./plan { Extra, Limit, LineOp, Plan }
 import ./trace { Trace }
 
 // `stride` is none if it's only known when the plan runs.
 data Linear { id: LineId, stride: Word? }
 
+type Value = linear(Linear) | varied(ColumnId)
+
 fn Linear.is_fixed(self) -> Bool { @stride == 0 }
+
+fn Value.is_fixed(self) -> Bool { self is :linear(linear) and linear.is_fixed() }
 
 type Planner {
   graph: Graph,
   plan: Plan,
-  values: Map<Id, Linear?> = Map(),  // It's none for a node that's being worked out.
+  values: Map<Id, Value?> = Map(),  // It's none for a node that's being worked out.
+  spreads: Map<LineId, ColumnId> = Map(),
+  commits: List<ColumnOp> = [],  // These go last, once it's known how many passes are wanted.
 }
 
 // Returns none if the loop's passes have to run one after another.
@@ -25,54 +33,147 @@ fn plan_or_fail(pass: Trace) -> Plan? fails Unfit {
   graph = Graph(pass)
   var planner = Planner { plan: Plan { pass: graph.tally }, graph }
   planner.add_checks()
+  planner.add_locations()
   planner.add_results()
+  planner.plan.ops.extend(planner.commits)
   take planner.plan
 }
 
 fn Planner.add_checks(edit self) fails Unfit {
   for check in copy @graph.checks {
-    (left, right) = (@value(check.left), @value(check.right))
-    @plan.limits.push(Limit { comparison: check.comparison, left: left.id, right: right.id })
+    Check { comparison, left, right } = check
+    if @value(left) is :linear(a) and @value(right) is :linear(b) {
+      @plan.limits.push(Limit { comparison, left: a.id, right: b.id })
+    } else {
+      op: ColumnOp = :stop_if(comparison, @column(left), @column(right))
+      @plan.ops.push(op)
+    }
+  }
+}
+
+// A load can fault even if nothing uses its word, so every location is checked.
+fn Planner.add_locations(edit self) fails Unfit {
+  for location in copy @graph.locations {
+    match @value(location.base) {
+      :linear(base) => @plan.places.push(Place { base: base.id, offset: location.offset })
+      :varied(_) => _ = @value(@graph.word_at(location))
+    }
   }
 }
 
 fn Planner.add_results(edit self) fails Unfit {
   for register in 0..register_count {
     last = @graph.state.registers[register]
-    if last != register { @plan.results.push((Register(register), @value(last).id)) }
+    if last == register { continue }
+    result = @last_of(last)
+    @plan.results.push((Register(register), result))
+  }
+
+  for (tally, count) in copy @graph.extras {
+    counter = @line(:register(zero_register), 0).id
+    op: ColumnOp = :add_up(counter, @column(count))
+    @commits.push(op)
+    @plan.extras.push(Extra { tally, counter })
+  }
+}
+
+// A line that has the node's value in the last pass.
+fn Planner.last_of(edit self, id: Id) -> LineId fails Unfit {
+  // A running total needs no column of its own.
+  for variable in 1..register_count {
+    if @next_of(variable) == id
+        and @graph.increase(variable, id) is some(increase)
+        and not @value(increase).is_fixed() {
+      total = @first_of(variable).id
+      op: ColumnOp = :add_up(total, @column(increase))
+      @commits.push(op)
+      return total
+    }
+  }
+
+  match @value(id) {
+    :linear(linear) => linear.id
+    :varied(column) => {
+      last = @new_line(0)
+      @commits.push(:keep_last(last, column))
+      last
+    }
   }
 }
 
 // A node's value in every pass. Only the nodes that something asks for get into the plan.
-fn Planner.value(edit self, id: Id) -> Linear fails Unfit {
+fn Planner.value(edit self, id: Id) -> Value fails Unfit {
   if @values.get(id) is some(known) { return known else fail Unfit {} }
 
   @values[id] = none
-  value = match @graph.nodes[id] {
-    :constant(start) => Linear { id: @new_line(start), stride: 0 }
-    :register(register) => {
-      @carried(id, @graph.state.registers[register], @line(:register(register), 0))
-    }
+  value: Value = match @graph.nodes[id] {
+    :constant(start) => :linear(Linear { id: @new_line(start), stride: 0 })
+    :register(_) => @carried(id)
     :binary(operator, left, right) => @binary(operator, left, right)
+    :select(mask, left, right) => {
+      (is_on, a, b) = (@column(mask), @column(left), @column(right))
+      @new_column(to => :select(to, is_on, a, b))
+    }
+    :word(location) => @word(location)
   }
 
   @values[id] = value
   value
 }
 
-// A variable that's `first` in the first pass, and that each pass leaves as `next`.
-fn Planner.carried(edit self, variable: Id, next: Id, first: Linear) -> Linear fails Unfit {
-  if next == variable { return first }
+fn Planner.column(edit self, id: Id) -> ColumnId fails Unfit {
+  match @value(id) {
+    :varied(column) => column
+    :linear(linear) => {
+      if not @spreads.has(linear.id) {
+        @spreads[linear.id] = ColumnId(@plan.column_count)
+        _ = @new_column(to => :spread(to, linear.id))
+      }
 
-  increase = @graph.increase(variable, next) else fail Unfit {}
-  step = @value(increase)
-  if not step.is_fixed() { fail Unfit {} }
-  @line(:counter(first.id, step.id), if @graph.nodes[increase] is :constant(n) { n } else { none })
+      @spreads[linear.id]
+    }
+  }
 }
 
-fn Planner.binary(edit self, operator: Operator, left: Id, right: Id) -> Linear fails Unfit {
-  (a, b) = (@value(left), @value(right))
-  @line_of(operator, a, b) else fail Unfit {}
+// What a pass leaves in a variable for the next.
+fn Planner.next_of(self, variable: Id) -> Id { @graph.state.registers[variable] }
+
+// A new line, with a variable's value in the first pass.
+fn Planner.first_of(edit self, variable: Id) -> Linear { @line(:register(Register(variable)), 0) }
+
+// The values of a variable that each pass hands on to the next.
+fn Planner.carried(edit self, variable: Id) -> Value fails Unfit {
+  next = @next_of(variable)
+  first = @first_of(variable)
+  if next == variable { return :linear(first) }
+
+  increase = @graph.increase(variable, next) else fail Unfit {}
+  :linear(step) = @value(increase) else fail Unfit {}
+  if not step.is_fixed() { fail Unfit {} }
+  stride = if @graph.nodes[increase] is :constant(n) { n } else { none }
+  :linear(@line(:counter(first.id, step.id), stride))
+}
+
+fn Planner.word(edit self, location: Location) -> Value fails Unfit {
+  match @value(location.base) {
+    :varied(base) => @new_column(to => :gather(to, base, location.offset))
+    :linear(base) => {
+      place = Place { base: base.id, offset: location.offset }
+      if base.is_fixed() { return :linear(@line(:load(place), 0)) }
+      @new_column(to => :load(to, place))
+    }
+  }
+}
+
+fn Planner.binary(edit self, operator: Operator, left: Id, right: Id) -> Value fails Unfit {
+  if @value(left) is :linear(a)
+      and @value(right) is :linear(b)
+      and @line_of(operator, a, b) is some(linear) {
+    return :linear(linear)
+  }
+
+  (first, second) = (@column(left), @column(right))
+  @new_column(to => :binary(to, operator, first, second))
 }
 
 // Returns none if the result isn't a line.
@@ -98,4 +199,11 @@ fn Planner.line(edit self, op: LineOp, stride: Word?) -> Linear {
 fn Planner.new_line(edit self, start: Word) -> LineId {
   @plan.lines.push(Line { start })
   LineId(@plan.lines.size - 1)
+}
+
+fn Planner.new_column(edit self, op: fn(ColumnId) -> ColumnOp) -> Value {
+  id = ColumnId(@plan.column_count)
+  @plan.column_count += 1
+  @plan.ops.push(op(id))
+  :varied(id)
 }

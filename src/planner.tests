@@ -4,14 +4,24 @@ import ./program
 import ./samples
 import ./stretch
 import ./tally { Tally }
-import ./trace { Walk }
+import ./trace { Fork, Visit, Walk }
 
-// The plan for a loop in which only the last instruction jumps, back to the first.
+// The plan for a loop whose last instruction jumps back to the first. A branch to another of its
+// instructions is a choice, and any other is a way out.
 fn plan_of(words: [u32]) -> Plan? {
   instructions = program.from_bytes(samples.bytes_of(words))
   hazards = Hazards(instructions)
   var walk = Walk(instructions, hazards, 0)
-  while walk.next < words.size - 1 { walk.follow(none) }
+  while walk.next < words.size - 1 {
+    (branch, target) = (walk.next, Int(instructions[walk.next].number))
+    if instructions[branch].op.form == :branch and target < words.size {
+      passed = List.filled_by(target - branch, at => Visit { address: branch + at, target: none })
+      expect walk.split(Fork { taken: [Visit { address: branch, target }], passed })
+    } else {
+      walk.follow(none)
+    }
+  }
+
   walk.follow(0)
   plan_for(walk.finish() else panic("it ends with a jump"))
 }
@@ -25,7 +35,8 @@ fn passes_run(words: [u32], registers: [Word], most: Int = 1_000) -> Int {
   for cell in 0..2_000 { planned.memory[cell] = Word(cell * cell * 89 % 257 % 256) }
 
   var plain = copy planned
-  passes = plan.run(edit planned, most)
+  var scratch = List.filled(plan.column_count, [Word(0); columns.block_size])
+  passes = plan.run(edit planned, edit scratch, most)
   plan.move_tally(edit tally)
   if passes > 0 {
     instructions = program.from_bytes(samples.bytes_of(words))
@@ -64,4 +75,37 @@ test "a plan agrees with the plain loop on any counter" (first: Word, step: Word
 test "values that feed each other, or are multiplied by themselves, have no plan" {
   expect plan_of([0x10_11_0002, 0x10_22_0001, 0x50_00_0000]) is none
   expect plan_of([0x12_11_0002, 0x50_00_0000]) is none
+}
+
+test "a dot product runs in blocks, whole or not" {
+  // lw r4, 0(r1); lw r5, 500(r2); mul r4, r4, r5; add r6, r6, r4; r1 += 1; r2 += 7; while r1 < r3.
+  words: List<u32> = [
+    0x30_41_0000, 0x30_52_01f4, 0x12_44_0005, 0x10_66_0004, 0x20_11_0001, 0x20_22_0007,
+    0x42_13_0000,
+  ]
+  size = each(1, 2, 64, 65, 66, 129, 200)
+  expect passes_run(words, [0, 0, Word(size)]) == size - 1
+}
+
+test "a search stops at the pass that finds its word" {
+  // lw r3, 0(r1); leave if r3 = r2; r1 += 1. Word 70 is the first that's 228.
+  words: List<u32> = [0x30_31_0000, 0x40_32_0004, 0x20_11_0001, 0x50_00_0000]
+  expect passes_run(words, [0, 228]) == 70
+  expect passes_run(words, [70, 228]) == 0
+}
+
+test "a choice is counted in each pass that takes it" {
+  // lw r3, 0(r1); skip the next two if r3 compares so with r2; r4 += r3; r5 += 1; r1 += 1.
+  branch = u32(each(0x40_32_0004, 0x41_32_0004, 0x42_32_0004))
+  words: List<u32> = [0x30_31_0000, branch, 0x10_44_0003, 0x20_55_0001, 0x20_11_0001, 0x50_00_0000]
+  expect passes_run(words, [0, 89], 300) == 300
+}
+
+test "a plan stops before a load from outside memory, even if its word isn't used" {
+  expect passes_run([0x30_01_0000, 0x20_11_0001, 0x50_00_0000], [65_436]) == 100
+  expect passes_run([0x30_21_0000, 0x20_11_fffd, 0x50_00_0000], [299]) == 100
+  expect passes_run([0x30_20_ffff, 0x50_00_0000], []) == 0
+
+  // lw r2, 0(r1); lw r0, -1(r2); r1 += 1. From word 100 on, the first that's 0 is word 105.
+  expect passes_run([0x30_21_0000, 0x30_02_ffff, 0x20_11_0001, 0x50_00_0000], [100]) == 5
 }

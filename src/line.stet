@@ -1,0 +1,65 @@
+// A value that changes by the same amount in each pass of a loop, such as a counter or an address.
+import ./alu { memory_words }
+import ./instruction { Word }
+import ./trace { Comparison }
+
+// This keeps any count of passes, times a word, well inside an Int.
+pub const max_passes = 1 << 22
+
+pub type Passes = Int where 0 <= it <= max_passes
+
+// In pass n it's start + n × stride, wrapping at 32 bits. It's *fixed* if its stride is 0.
+pub data Line { start: Word = 0, stride: Word = 0 }
+
+// The place of a line in its plan.
+pub type LineId = u32
+
+// The words of memory that are `offset` past a line's values.
+pub data Place { base: LineId, offset: Word }
+
+pub inline fn Place.line(self, lines: [Line]) -> Line {
+  Line { start: lines[@base].start +% @offset, stride: lines[@base].stride }
+}
+
+pub inline fn Line.at(self, pass: Int) -> Word { @start +% (Word.wrap(pass) *% @stride) }
+
+// The same line, with this pass as its first.
+pub inline fn Line.from(self, pass: Int) -> Line { Line { start: @at(pass), stride: @stride } }
+
+// How many passes, up to `most`, keep it inside memory.
+pub inline fn Line.passes_in_memory(self, most: Passes) -> Passes {
+  passes_within(@start, @stride, 0, memory_words - 1, most)
+}
+
+// How many passes, up to `most`, are sure to find the comparison false. It stops early where either
+// side wraps, or where two sides that mustn't be equal cross.
+pub inline fn passes_before(
+  comparison: Comparison,
+  left: Line,
+  right: Line,
+  most: Passes,
+) -> Passes {
+  far = 1 << 32
+  gap = Int(left.start) - right.start
+  (low, high) = match comparison {
+    :less => (0, far)
+    :not_less => (-far, -1)
+    :unequal => (0, 0)
+    :equal => if gap > 0 { (1, far) } else { (-far, -1) }
+  }
+
+  passes = passes_within(gap, Int(left.stride) - right.stride, low, high, most)
+  before_wrap(right, before_wrap(left, passes))
+}
+
+inline fn before_wrap(line: Line, most: Passes) -> Passes {
+  passes_within(line.start, line.stride, Word.min_value(), Word.max_value(), most)
+}
+
+// How many passes, up to `most`, keep start + n × stride from `low` to `high`.
+inline fn passes_within(start: Int, stride: Int, low: Int, high: Int, most: Passes) -> Passes {
+  if most == 0 or start < low or start > high { return 0 }
+  last = start + (most - 1) * stride
+  if low <= last <= high { return most }
+  Passes((if last > high { high - start } else { low - start }) / stride + 1)
+}
