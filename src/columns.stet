@@ -3,7 +3,7 @@
 import ./alu { Cell }
 import ./graph { Operator }
 import ./instruction { Word }
-import ./line { Line, LineId, Passes, Place }
+import ./line { Line, LineId, Passes, Place, Span }
 import ./machine { Memory }
 import ./trace { Comparison }
 
@@ -22,17 +22,20 @@ pub type ColumnOp =
   | binary(to: ColumnId, Operator, ColumnId, ColumnId)
   | select(to: ColumnId, mask: ColumnId, ColumnId, ColumnId)
   | load(to: ColumnId, Place)
-  | gather(to: ColumnId, base: ColumnId, offset: Word)  // It stops at an address outside memory.
+  | gather(to: ColumnId, base: ColumnId, offset: Word)  // It stops where it can't load.
   | stop_if(Comparison, ColumnId, ColumnId)
+  | store(Place, ColumnId)
   | add_up(to: LineId, ColumnId)
   | keep_last(to: LineId, ColumnId)
 
-// Runs up to `most` passes, and returns how many it did before one was stopped.
+// Runs up to `most` passes, and returns how many it did before one was stopped. All of its stores
+// are within `written`.
 pub simd fn run(
   ops: [ColumnOp],
   edit columns: [Column],
   edit lines: [Line],
   edit memory: Memory,
+  written: Span,
   most: Passes,
 ) -> Passes {
   var done: Passes = 0
@@ -49,13 +52,14 @@ pub simd fn run(
         :load(to, place) => load(edit columns[to], memory, place.line(lines).from(done), count)
         :gather(to, base, offset) => {
           columns[to] = filled_by(k => columns[base][k] +% offset)
-          count = gather(edit columns[to], memory, count)
+          count = gather(edit columns[to], memory, written, count)
           if count == 0 { return done }
         }
         :stop_if(comparison, a, b) => {
           count = first_where(comparison, columns[a], columns[b], count)
           if count == 0 { return done }
         }
+        :store(place, a) => store(edit memory, place.line(lines).from(done), columns[a], count)
         :add_up(to, a) => lines[to].start = lines[to].start +% sum(columns[a], count)
         :keep_last(to, a) => lines[to].start = columns[a][count - 1]
       }
@@ -107,9 +111,25 @@ inline fn load(edit column: Column, memory: Memory, place: Line, count: Count) {
   }
 }
 
-// Replaces each address with its word, as far as the first that's outside memory.
-inline fn gather(edit column: Column, memory: Memory, count: Count) -> Count {
-  for k in 0..count { column[k] = memory[Cell.of(column[k]) else return k] }
+inline fn store(edit memory: Memory, place: Line, column: Column, count: Count) {
+  Line { start, stride } = place
+  if stride == 1 and count == block_size {
+    edit words = memory[start..][..block_size]
+    for k in 0..block_size { words[k] = column[k] }
+  } else {
+    for k in 0..count { memory[start + k * stride] = column[k] }
+  }
+}
+
+// Replaces each address with its word, as far as the first that's outside memory, or that a store
+// might be about to change.
+inline fn gather(edit column: Column, memory: Memory, written: Span, count: Count) -> Count {
+  for k in 0..count {
+    cell = Cell.of(column[k]) else return k
+    if written.low <= cell <= written.high { return k }
+    column[k] = memory[cell]
+  }
+
   count
 }
 

@@ -46,10 +46,7 @@ pub type Node =
 // The pass leaves the trace if this is true.
 pub data Check { comparison: Comparison, left: Id, right: Id }
 
-pub data State { registers: [Id; register_count] }
-
-// The loop has something in it that keeps its passes from running together.
-pub data Unfit {}
+pub data State { registers: [Id; register_count], written: Map<Location, Id> = Map() }
 
 // Equal formulas are the same node, and each register's first value is the node of that number.
 pub type Graph {
@@ -64,7 +61,7 @@ pub type Graph {
 
 pub const zero: Id = 0
 
-pub fn Graph.new(pass: Trace) -> Graph fails Unfit {
+pub fn Graph.new(pass: Trace) -> Graph {
   var graph = Graph { tally: pass.end.tally }
   for register in 0..register_count {
     node: Node = if register == zero_register {
@@ -81,7 +78,7 @@ pub fn Graph.new(pass: Trace) -> Graph fails Unfit {
 }
 
 // `mask` says when the step runs, if it's inside a choice.
-fn Graph.add_step(edit self, step: Step, mask: Id?) fails Unfit {
+fn Graph.add_step(edit self, step: Step, mask: Id?) {
   registers = @state.registers
   match step {
     :run(instruction) => @add_instruction(instruction)
@@ -112,7 +109,7 @@ fn Graph.add_step(edit self, step: Step, mask: Id?) fails Unfit {
   }
 }
 
-fn Graph.add_choice(edit self, choice: Choice) fails Unfit {
+fn Graph.add_choice(edit self, choice: Choice) {
   mask = @mask_of(choice.test)
   match @extras.find_where(each => each.0 == choice.extra) {
     some(same) => @extras[same].1 = @binary(:add, @extras[same].1, mask)
@@ -126,6 +123,13 @@ fn Graph.add_choice(edit self, choice: Choice) fails Unfit {
 
   for register, value in if_true.registers {
     @state.registers[register] = @select(mask, value, @state.registers[register])
+  }
+
+  // A word that only one way stores is stored by the other too, with the value that it had.
+  for location in copy @locations {
+    if not if_true.written.has(location) and not @state.written.has(location) { continue }
+    value = if_true.written.get(location) else @word_at(location)
+    @state.written[location] = @select(mask, value, @load(location))
   }
 }
 
@@ -151,14 +155,24 @@ fn Graph.location(edit self, left: Id, number: Id) -> Location {
   Location { base, offset }
 }
 
-fn Graph.add_instruction(edit self, instruction: Instruction) fails Unfit {
+// Locations with different bases are taken to be different words. A plan checks that as it runs.
+fn Graph.load(edit self, location: Location) -> Id {
+  @state.written.get(location) else @word_at(location)
+}
+
+fn Graph.add_instruction(edit self, instruction: Instruction) {
   left = @state.registers[instruction.left]
   right = @state.registers[instruction.right]
   number = @constant(instruction.number)
   value = match instruction.op {
-    :load => @word_at(@location(left, number))
+    :load => @load(@location(left, number))
+    :store => {
+      location = @location(left, number)
+      @state.written[location] = right
+      zero
+    }
     :add_number => @binary(:add, left, number)
-    else => @binary(operator_of(instruction.op) else fail Unfit {}, left, right)
+    else => @binary(operator_of(instruction.op) else panic("a trace doesn't run this"), left, right)
   }
 
   if instruction.dest != zero_register { @state.registers[instruction.dest] = value }
@@ -185,6 +199,9 @@ fn Graph.id_of(edit self, node: Node) -> Id {
 pub fn Graph.constant(edit self, value: Word) -> Id { @id_of(:constant(value)) }
 
 pub fn Graph.word_at(edit self, location: Location) -> Id { @id_of(:word(location)) }
+
+// Whether anything may need what's there as the pass begins.
+pub fn Graph.reads(self, location: Location) -> Bool { @ids.has(:word(location)) }
 
 // A sum keeps its constant outermost, so that values a constant apart can be seen to be.
 pub fn Graph.binary(edit self, operator: Operator, left: Id, right: Id) -> Id {

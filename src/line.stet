@@ -26,6 +26,17 @@ pub inline fn Line.at(self, pass: Int) -> Word { @start +% (Word.wrap(pass) *% @
 // The same line, with this pass as its first.
 pub inline fn Line.from(self, pass: Int) -> Line { Line { start: @at(pass), stride: @stride } }
 
+// The lowest and highest of its values.
+pub data Span { low: Int, high: Int }
+
+// It mustn't wrap in these passes.
+pub inline fn Line.span(self, passes: Passes) -> Span {
+  last = @start + (passes - 1) * @stride
+  Span { low: min(Int(@start), last), high: max(Int(@start), last) }
+}
+
+pub inline fn Span.overlaps(self, other: Span) -> Bool { @low <= other.high and other.low <= @high }
+
 // How many passes, up to `most`, keep it inside memory.
 pub inline fn Line.passes_in_memory(self, most: Passes) -> Passes {
   passes_within(@start, @stride, 0, memory_words - 1, most)

@@ -3,11 +3,11 @@
 // Its lines are worked out once, however many passes there are, and say how many can run before one
 // leaves the loop. Whatever isn't a line is worked out in columns, which may stop it sooner. A pass
 // that leaves the loop or faults is always left to the trace.
-import ./alu { Cell }
+import ./alu { Cell, memory_words }
 import ./columns { Column, ColumnOp, block_size }
 import ./graph { Operator }
 import ./instruction { Register, Word }
-import ./line { Line, LineId, Passes, Place, max_passes, passes_before }
+import ./line { Line, LineId, Passes, Place, Span, max_passes, passes_before }
 import ./machine { Machine }
 import ./tally { Tally }
 import ./trace { Comparison }
@@ -33,9 +33,14 @@ pub data Plan {
   setup: List<(LineId, LineOp)> = [],
   limits: List<Limit> = [],
   places: List<Place> = [],  // All that it uses, apart from by `gather`.
+  written: List<Place> = [],
+  apart: List<(Place, Place)> = [],  // These mustn't have a word in common, in any passes.
+  moving: List<LineId> = [],         // These mustn't turn out to be fixed.
+  most: Passes = max_passes,         // With more, one pass might load what another stores.
   ops: List<ColumnOp> = [],
   column_count: Int = 0,
   results: List<(Register, LineId)> = [],  // What a pass leaves in the registers that it changes.
+  saves: List<(Place, LineId)> = [],       // The same, for fixed places in memory.
   pass: Tally,
   extras: List<Extra> = [],
   passes: Int = 0,  // This and each `times` are since the tally was last moved.
@@ -45,21 +50,49 @@ pub data Plan {
 pub fn Plan.run(edit self, edit machine: Machine, edit scratch: [Column], most: Int) -> Int {
   for (id, op) in @setup { @lines[id] = line_from(op, @lines, machine) else return 0 }
 
-  var passes = Passes(min(most, max_passes))
+  var passes = @safe_passes(most)
+  if passes > 0 and not @ops.is_empty() {
+    written = @written_span(passes)
+    passes = columns.run(@ops, edit scratch, edit @lines, edit machine.memory, written, passes)
+  }
+
+  if passes == 0 { return 0 }
+  for (register, id) in @results { machine.registers[register] = @lines[id].at(passes - 1) }
+  for (place, id) in @saves {
+    machine.memory[place.line(@lines).start] = @lines[id].at(passes - 1)
+  }
+
+  for edit extra in @extras { extra.times -= @lines[extra.counter].start }
+  @passes += passes
+  passes
+}
+
+// How many passes the lines say can run together.
+inline fn Plan.safe_passes(self, most: Int) -> Passes {
+  var passes = Passes(min(most, @most))
   for limit in @limits {
     passes = passes_before(limit.comparison, @lines[limit.left], @lines[limit.right], passes)
   }
 
   for place in @places { passes = place.line(@lines).passes_in_memory(passes) }
-  if not @ops.is_empty() {
-    passes = columns.run(@ops, edit scratch, edit @lines, edit machine.memory, passes)
+  if @moving.any(id => @lines[id].stride == 0) { return 0 }
+  for (a, b) in @apart {
+    while passes > 0 and a.line(@lines).span(passes).overlaps(b.line(@lines).span(passes)) {
+      passes /= 2
+    }
   }
 
-  if passes == 0 { return 0 }
-  for (register, id) in @results { machine.registers[register] = @lines[id].at(passes - 1) }
-  for edit extra in @extras { extra.times -= @lines[extra.counter].start }
-  @passes += passes
   passes
+}
+
+inline fn Plan.written_span(self, passes: Passes) -> Span {
+  var all = Span { low: memory_words, high: -1 }
+  for place in @written {
+    Span { low, high } = place.line(@lines).span(passes)
+    all = Span { low: min(all.low, low), high: max(all.high, high) }
+  }
+
+  all
 }
 
 // Whether it may have to run a block to find that none of its passes are wanted.
@@ -68,7 +101,7 @@ pub fn Plan.can_stop_early(self) -> Bool { @ops.any(op => op is :stop_if(_, _, _
 // Roughly how many of the host's cycles a run of this many passes takes.
 pub fn Plan.time_for(self, passes: Int) -> Int {
   blocks = passes / block_size + 1
-  50 + 5 * @setup.size + 10 * (@limits.size + @places.size) + 15 * @ops.size * blocks
+  50 + 5 * @setup.size + 10 * (@limits.size + @places.size + @apart.size) + 15 * @ops.size * blocks
 }
 
 // Adds what has run since this was last called.

@@ -1,9 +1,9 @@
 // Turns the graph of a loop's pass into a plan, by working out how each value varies between
 // passes.
 import ./columns { ColumnId, ColumnOp }
-import ./graph { Check, Graph, Id, Location, Operator, Unfit }
+import ./graph { Check, Graph, Id, Location, Operator }
 import ./instruction { Register, Word, register_count, zero_register }
-import ./line { Line, LineId, Place }
+import ./line { Line, LineId, Passes, Place }
 import ./plan { Extra, Limit, LineOp, Plan }
 import ./trace { Trace }
 
@@ -15,6 +15,9 @@ type Value = linear(Linear) | varied(ColumnId)
 fn Linear.is_fixed(self) -> Bool { @stride == 0 }
 
 fn Value.is_fixed(self) -> Bool { self is :linear(linear) and linear.is_fixed() }
+
+// The loop has something in it that keeps its passes from running together.
+type Unfit {}
 
 type Planner {
   graph: Graph,
@@ -34,6 +37,7 @@ fn plan_or_fail(pass: Trace) -> Plan? fails Unfit {
   var planner = Planner { plan: Plan { pass: graph.tally }, graph }
   planner.add_checks()
   planner.add_locations()
+  planner.add_stores()
   planner.add_results()
   planner.plan.ops.extend(planner.commits)
   take planner.plan
@@ -61,6 +65,48 @@ fn Planner.add_locations(edit self) fails Unfit {
   }
 }
 
+fn Planner.add_stores(edit self) fails Unfit {
+  var stores = List<(Int, ColumnOp)>()
+  for location, value in copy @graph.state.written {
+    :linear(base) = @value(location.base) else fail Unfit {}
+    place = Place { base: base.id, offset: location.offset }
+    @plan.written.push(place)
+    for other in copy @graph.locations { @keep_apart(location, base, other) }
+    if base.is_fixed() {
+      save = (place, @last_of(value))
+      @plan.saves.push(save)
+    } else {
+      // Where two stores reach the same word, the one that leads gets there in an earlier pass.
+      lead = Int(location.offset) * (base.stride else 0)
+      stores.push((lead, :store(place, @column(value))))
+    }
+  }
+
+  stores.sort_by(each => -each.0)
+  for (_, op) in stores { @commits.push(op) }
+}
+
+// A block does its loads before its stores, so no pass may use a word that an earlier one stores.
+// The exception is a word that `next_of` hands straight from one pass to the next.
+fn Planner.keep_apart(edit self, stored: Location, base: Linear, other: Location) fails Unfit {
+  :linear(other_base) = @value(other.base) else return  // A gather checks its own addresses.
+  if other.base == stored.base and base.stride is some(stride) {
+    gap = Int(stored.offset -% other.offset)
+    if stride != 0 and gap % stride == 0 and gap / stride >= 2 {
+      @plan.most = Passes(min(@plan.most, gap / stride))
+    }
+  } else if other != stored {
+    @plan.apart.push(
+      (
+        Place { base: base.id, offset: stored.offset },
+        Place { base: other_base.id, offset: other.offset },
+      )
+    )
+  } else if @graph.reads(stored) {
+    @plan.moving.push(base.id)
+  }
+}
+
 fn Planner.add_results(edit self) fails Unfit {
   for register in 0..register_count {
     last = @graph.state.registers[register]
@@ -80,10 +126,8 @@ fn Planner.add_results(edit self) fails Unfit {
 // A line that has the node's value in the last pass.
 fn Planner.last_of(edit self, id: Id) -> LineId fails Unfit {
   // A running total needs no column of its own.
-  for variable in 1..register_count {
-    if @next_of(variable) == id
-        and @graph.increase(variable, id) is some(increase)
-        and not @value(increase).is_fixed() {
+  for variable in @variables_left_as(id) {
+    if @graph.increase(variable, id) is some(increase) and not @value(increase).is_fixed() {
       total = @first_of(variable).id
       op: ColumnOp = :add_up(total, @column(increase))
       @commits.push(op)
@@ -108,13 +152,13 @@ fn Planner.value(edit self, id: Id) -> Value fails Unfit {
   @values[id] = none
   value: Value = match @graph.nodes[id] {
     :constant(start) => :linear(Linear { id: @new_line(start), stride: 0 })
-    :register(_) => @carried(id)
+    :register(register) => @carried(id, @graph.state.registers[register])
     :binary(operator, left, right) => @binary(operator, left, right)
     :select(mask, left, right) => {
       (is_on, a, b) = (@column(mask), @column(left), @column(right))
       @new_column(to => :select(to, is_on, a, b))
     }
-    :word(location) => @word(location)
+    :word(location) => @word(id, location)
   }
 
   @values[id] = value
@@ -135,15 +179,35 @@ fn Planner.column(edit self, id: Id) -> ColumnId fails Unfit {
   }
 }
 
-// What a pass leaves in a variable for the next.
-fn Planner.next_of(self, variable: Id) -> Id { @graph.state.registers[variable] }
+// What a pass stores in the word that the next pass has at this location, if anything.
+fn Planner.next_of(edit self, location: Location) -> Id? fails Unfit {
+  :linear(base) = @value(location.base) else return none
+  @graph.state.written.get(Location { ..location, offset: location.offset +% try base.stride })
+}
+
+// The registers and words that a pass hands on to the next with this value.
+fn Planner.variables_left_as(edit self, next: Id) -> List<Id> fails Unfit {
+  var variables = List<Id>()
+  for register, id in @graph.state.registers {
+    if id == next { variables.push(register) }
+  }
+
+  for location in copy @graph.locations {
+    if @next_of(location) == next { variables.push(@graph.word_at(location)) }
+  }
+
+  variables
+}
 
 // A new line, with a variable's value in the first pass.
-fn Planner.first_of(edit self, variable: Id) -> Linear { @line(:register(Register(variable)), 0) }
+fn Planner.first_of(edit self, variable: Id) -> Linear fails Unfit {
+  :word(location) = @graph.nodes[variable] else return @line(:register(Register(variable)), 0)
+  :linear(base) = @value(location.base) else fail Unfit {}
+  @line(:load(Place { base: base.id, offset: location.offset }), 0)
+}
 
 // The values of a variable that each pass hands on to the next.
-fn Planner.carried(edit self, variable: Id) -> Value fails Unfit {
-  next = @next_of(variable)
+fn Planner.carried(edit self, variable: Id, next: Id) -> Value fails Unfit {
   first = @first_of(variable)
   if next == variable { return :linear(first) }
 
@@ -154,7 +218,8 @@ fn Planner.carried(edit self, variable: Id) -> Value fails Unfit {
   :linear(@line(:counter(first.id, step.id), stride))
 }
 
-fn Planner.word(edit self, location: Location) -> Value fails Unfit {
+fn Planner.word(edit self, id: Id, location: Location) -> Value fails Unfit {
+  if @next_of(location) is some(next) { return @carried(id, next) }
   match @value(location.base) {
     :varied(base) => @new_column(to => :gather(to, base, location.offset))
     :linear(base) => {

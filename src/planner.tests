@@ -109,3 +109,56 @@ test "a plan stops before a load from outside memory, even if its word isn't use
   // lw r2, 0(r1); lw r0, -1(r2); r1 += 1. From word 100 on, the first that's 0 is word 105.
   expect passes_run([0x30_21_0000, 0x30_02_ffff, 0x20_11_0001, 0x50_00_0000], [100]) == 5
 }
+
+test "a loop can fill memory, forward or backward, as far as its edge" {
+  expect passes_run([0x31_11_0000, 0x20_11_0001, 0x50_00_0000], [65_336]) == 200
+  expect passes_run([0x31_21_0000, 0x11_11_0002, 0x50_00_0000], [299, 3]) == 100
+}
+
+test "of two stores to a word, the later pass's is kept" {
+  // sw r1, 0(r1); sw r2, 1(r1); r1 += 1 or -1.
+  step = u32(each(0x20_11_0001, 0x20_11_ffff))
+  expect passes_run([0x31_11_0000, 0x31_21_0001, step, 0x50_00_0000], [500, -7], 200) == 200
+}
+
+test "a copy runs only as many passes together as can't meet" {
+  // lw r3, 0(r1); sw r3, 100(r1); r1 += 1.
+  expect passes_run([0x30_31_0000, 0x31_31_0064, 0x20_11_0001, 0x50_00_0000], []) == 100
+
+  // lw r3, 0(r1); sw r3, 0(r2); r1 += 1; r2 += 1.
+  words: List<u32> = [0x30_31_0000, 0x31_32_0000, 0x20_11_0001, 0x20_22_0001, 0x50_00_0000]
+  expect passes_run(words, [0, 1_000]) == 1_000
+  expect passes_run(words, [0, 300]) == 250
+  expect passes_run(words, [0, 1]) == 1
+  expect passes_run(words, [5, 5]) == 0
+}
+
+test "a total or a counter can be kept in memory" {
+  // lw r1, 9(r0); lw r2, 100(r1); lw r3, 8(r0); r3 += r2; sw r3, 8(r0); r1 += 1; sw r1, 9(r0).
+  words: List<u32> = [
+    0x30_10_0009, 0x30_21_0064, 0x30_30_0008, 0x10_33_0002, 0x31_30_0008, 0x20_11_0001,
+    0x31_10_0009, 0x50_00_0000,
+  ]
+
+  expect passes_run(words, [], 300) == 300
+}
+
+test "a word that's changed in place needs a stride that isn't zero" {
+  // lw r3, 0(r1); r3 += r3; sw r3, 0(r1); r1 += r2.
+  words: List<u32> = [0x30_31_0000, 0x10_33_0003, 0x31_31_0000, 0x10_11_0002, 0x50_00_0000]
+  expect passes_run(words, [1, 3], 100) == 100
+  expect passes_run(words, [1, 0], 100) == 0
+}
+
+test "a table isn't read where the loop stores" {
+  // lw r2, 0(r1); lw r3, 0(r2); sw r3, 0(r4); r1 += 1; r4 += 1. Word 70 is the first that's 228.
+  words: List<u32> = [
+    0x30_21_0000, 0x30_32_0000, 0x31_34_0000, 0x20_11_0001, 0x20_44_0001, 0x50_00_0000,
+  ]
+  expect passes_run(words, [0, 0, 0, 1_000], 200) == 200
+  expect passes_run(words, [70, 0, 0, 200], 100) == 0
+}
+
+test "a store at an address that depends on the data has no plan" {
+  expect plan_of([0x30_21_0000, 0x31_12_0000, 0x20_11_0001, 0x50_00_0000]) is none
+}
