@@ -15,18 +15,24 @@ pub type ColumnId = u32
 // How many of a block's passes are wanted. The rest of each column has values of no meaning.
 type Count = Int where 0 <= it <= block_size
 
-// A mask is a column that's all ones where something is true, and 0 elsewhere. Ops that stop passes
-// come before any that changes memory or a line.
+// A mask is a column that's all ones where something is true, and 0 elsewhere. The ops from `store`
+// on have lasting effects, so they come after any that can stop a pass.
 pub type ColumnOp =
   | spread(to: ColumnId, LineId)
   | binary(to: ColumnId, Operator, ColumnId, ColumnId)
   | select(to: ColumnId, mask: ColumnId, ColumnId, ColumnId)
   | load(to: ColumnId, Place)
   | gather(to: ColumnId, base: ColumnId, offset: Word)  // It stops where it can't load.
+  | scan(to: ColumnId, Scan, carry: LineId, ColumnId)
   | stop_if(Comparison, ColumnId, ColumnId)
   | store(Place, ColumnId)
   | add_up(to: LineId, ColumnId)
   | keep_last(to: LineId, ColumnId)
+  | keep_last_where(to: LineId, mask: ColumnId, ColumnId)
+
+// How each pass changes a variable, given its own value from a column. A scan gives the variable as
+// each pass finds it, and its line carries it from block to block.
+pub type Scan = add | smaller | larger | replace_where(mask: ColumnId)
 
 // Runs up to `most` passes, and returns how many it did before one was stopped. All of its stores
 // are within `written`.
@@ -55,6 +61,15 @@ pub simd fn run(
           count = gather(edit columns[to], memory, written, count)
           if count == 0 { return done }
         }
+        :scan(to, how, carry, a) => {
+          columns[to] = match how {
+            :add => scan(:add, edit lines[carry].start, columns[a])
+            :smaller => scan(:smaller, edit lines[carry].start, columns[a])
+            :larger => scan(:larger, edit lines[carry].start, columns[a])
+            :replace_where(mask) =>
+              replace_where(columns[mask], edit lines[carry].start, columns[a])
+          }
+        }
         :stop_if(comparison, a, b) => {
           count = first_where(comparison, columns[a], columns[b], count)
           if count == 0 { return done }
@@ -62,6 +77,10 @@ pub simd fn run(
         :store(place, a) => store(edit memory, place.line(lines).from(done), columns[a], count)
         :add_up(to, a) => lines[to].start = lines[to].start +% sum(columns[a], count)
         :keep_last(to, a) => lines[to].start = columns[a][count - 1]
+        :keep_last_where(to, mask, a) => {
+          bits = bits_where(k => columns[mask][k] < 0) & (u64.max_value() >> (block_size - count))
+          if bits != 0 { lines[to].start = columns[a][bits.bit_width() - 1] }
+        }
       }
     }
 
@@ -91,6 +110,8 @@ inline fn binary(operator: Operator, a: Column, b: Column) -> Column {
     :shift_right => each_pair(:shift_right, a, b)
     :equal => each_pair(:equal, a, b)
     :less => each_pair(:less, a, b)
+    :smaller => each_pair(:smaller, a, b)
+    :larger => each_pair(:larger, a, b)
   }
 }
 
@@ -100,6 +121,28 @@ inline fn each_pair(operator: Operator, a: Column, b: Column) -> Column {
 
 inline fn select(mask: Column, a: Column, b: Column) -> Column {
   filled_by(k => if mask[k] < 0 { a[k] } else { b[k] })
+}
+
+inline fn scan(operator: Operator, edit carry: Word, values: Column) -> Column {
+  var found: Column = [0; block_size], value = carry
+  for k in 0..block_size {
+    found[k] = value
+    value = operator.apply(value, values[k])
+  }
+
+  carry = value
+  found
+}
+
+inline fn replace_where(mask: Column, edit carry: Word, values: Column) -> Column {
+  var found: Column = [0; block_size], value = carry
+  for k in 0..block_size {
+    found[k] = value
+    value = (value & ~mask[k]) | (values[k] & mask[k])
+  }
+
+  carry = value
+  found
 }
 
 inline fn load(edit column: Column, memory: Memory, place: Line, count: Count) {

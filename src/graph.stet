@@ -14,6 +14,8 @@ pub type Operator =
   | shift_right
   | equal  // These two give a mask: all ones for true, and 0 for false.
   | less
+  | smaller
+  | larger
 
 pub inline fn Operator.apply(self, left: Word, right: Word) -> Word {
   match self {
@@ -27,6 +29,8 @@ pub inline fn Operator.apply(self, left: Word, right: Word) -> Word {
     :shift_right => left >> Int(right & 31)
     :equal => if left == right { -1 } else { 0 }
     :less => if left < right { -1 } else { 0 }
+    :smaller => min(left, right)
+    :larger => max(left, right)
   }
 }
 
@@ -145,7 +149,14 @@ fn Graph.mask_of(edit self, test: Test) -> Id {
 fn Graph.negated(edit self, mask: Id) -> Id { @binary(:bit_xor, mask, @constant(-1)) }
 
 fn Graph.select(edit self, mask: Id, if_true: Id, if_false: Id) -> Id {
-  if if_true == if_false { if_true } else { @id_of(:select(mask, if_true, if_false)) }
+  if if_true == if_false { return if_true }
+  if @nodes[if_true] == :constant(-1) and if_false == zero { return mask }
+  if @nodes[mask] is :binary(:less, a, b) {
+    if (if_true, if_false) == (a, b) { return @binary(:smaller, a, b) }
+    if (if_true, if_false) == (b, a) { return @binary(:larger, a, b) }
+  }
+
+  @id_of(:select(mask, if_true, if_false))
 }
 
 // An address can be worked out with wrapping, since one that wraps is outside memory either way.
@@ -260,6 +271,51 @@ pub fn Graph.increase(edit self, variable: Id, next: Id) -> Id? {
   }
 
   if links[next] is :simple(step) { step } else { none }
+}
+
+// A variable becomes `value` where `mask` is on, and otherwise stays as it is.
+pub data Replacement { mask: Id, value: Id }
+
+// If `next` is `variable` or something that doesn't depend on it, and nor does which of the two it
+// is, says how.
+pub fn Graph.replacement(edit self, variable: Id, next: Id) -> Replacement? {
+  always = @constant(-1)
+  var links = List<Link<Replacement>>.filled(max(variable, next) + 1, :free)
+  links[variable] = :simple(Replacement { mask: zero, value: zero })
+  for id in variable + 1..=next {
+    node = @nodes[id]
+    if node.inputs().all(input => links[input] is :free) { continue }
+
+    links[id] = :tangled
+    if node is :select(mask, a, b)
+        and links[mask] is :free
+        and as_replacement(links[a], a, always) is some(if_true)
+        and as_replacement(links[b], b, always) is some(if_false) {
+      links[id] = :simple(@either(mask, if_true, if_false))
+    }
+  }
+
+  as_replacement(links[next], next, always)
+}
+
+fn as_replacement(link: Link<Replacement>, id: Id, always: Id) -> Replacement? {
+  match link {
+    :free => Replacement { mask: always, value: id }
+    :simple(replacement) => replacement
+    :tangled => none
+  }
+}
+
+fn Graph.either(edit self, mask: Id, if_true: Replacement, if_false: Replacement) -> Replacement {
+  value = if if_true.mask == zero {
+    if_false.value
+  } else if if_false.mask == zero {
+    if_true.value
+  } else {
+    @select(mask, if_true.value, if_false.value)
+  }
+
+  Replacement { mask: @select(mask, if_true.mask, if_false.mask), value }
 }
 
 // It's padded with the constant zero.

@@ -1,7 +1,7 @@
 // Turns the graph of a loop's pass into a plan, by working out how each value varies between
 // passes.
-import ./columns { ColumnId, ColumnOp }
-import ./graph { Check, Graph, Id, Location, Operator }
+import ./columns { ColumnId, ColumnOp, Scan }
+import ./graph { Check, Graph, Id, Location, Operator, Replacement }
 import ./instruction { Register, Word, register_count, zero_register }
 import ./line { Line, LineId, Passes, Place }
 import ./plan { Extra, Limit, LineOp, Plan }
@@ -125,14 +125,8 @@ fn Planner.add_results(edit self) fails Unfit {
 
 // A line that has the node's value in the last pass.
 fn Planner.last_of(edit self, id: Id) -> LineId fails Unfit {
-  // A running total needs no column of its own.
   for variable in @variables_left_as(id) {
-    if @graph.increase(variable, id) is some(increase) and not @value(increase).is_fixed() {
-      total = @first_of(variable).id
-      op: ColumnOp = :add_up(total, @column(increase))
-      @commits.push(op)
-      return total
-    }
+    if variable != id and @last_without_scan(variable, id) is some(last) { return last }
   }
 
   match @value(id) {
@@ -143,6 +137,22 @@ fn Planner.last_of(edit self, id: Id) -> LineId fails Unfit {
       last
     }
   }
+}
+
+// If only the last value of a total or a flag is wanted, it needs no column of its own.
+fn Planner.last_without_scan(edit self, variable: Id, next: Id) -> LineId? fails Unfit {
+  if @graph.increase(variable, next) is some(increase) {
+    if @value(increase).is_fixed() { return none }
+    (total, column) = (@first_of(variable).id, @column(increase))
+    @commits.push(:add_up(total, column))
+    return total
+  }
+
+  Replacement { mask, value } = try @graph.replacement(variable, next)
+  if value == next { return none }
+  (last, is_on, column) = (@first_of(variable).id, @column(mask), @column(value))
+  @commits.push(:keep_last_where(last, is_on, column))
+  last
 }
 
 // A node's value in every pass. Only the nodes that something asks for get into the plan.
@@ -211,11 +221,31 @@ fn Planner.carried(edit self, variable: Id, next: Id) -> Value fails Unfit {
   first = @first_of(variable)
   if next == variable { return :linear(first) }
 
-  increase = @graph.increase(variable, next) else fail Unfit {}
-  :linear(step) = @value(increase) else fail Unfit {}
-  if not step.is_fixed() { fail Unfit {} }
-  stride = if @graph.nodes[increase] is :constant(n) { n } else { none }
-  :linear(@line(:counter(first.id, step.id), stride))
+  if @graph.increase(variable, next) is some(increase) {
+    if @value(increase) is :linear(step) and step.is_fixed() {
+      stride = if @graph.nodes[increase] is :constant(n) { n } else { none }
+      return :linear(@line(:counter(first.id, step.id), stride))
+    }
+
+    return @scan(:add, first, increase)
+  }
+
+  if @graph.replacement(variable, next) is some(Replacement { mask, value }) {
+    return @scan(:replace_where(@column(mask)), first, value)
+  }
+
+  :binary(operator, a, b) = @graph.nodes[next] else fail Unfit {}
+  if operator is not :smaller | :larger or (variable != a and variable != b) { fail Unfit {} }
+  @scan(
+    if operator == :smaller { :smaller } else { :larger },
+    first,
+    if variable == a { b } else { a },
+  )
+}
+
+fn Planner.scan(edit self, how: Scan, first: Linear, values: Id) -> Value fails Unfit {
+  column = @column(values)
+  @new_column(to => :scan(to, how, first.id, column))
 }
 
 fn Planner.word(edit self, id: Id, location: Location) -> Value fails Unfit {

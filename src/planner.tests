@@ -162,3 +162,46 @@ test "a table isn't read where the loop stores" {
 test "a store at an address that depends on the data has no plan" {
   expect plan_of([0x30_21_0000, 0x31_12_0000, 0x20_11_0001, 0x50_00_0000]) is none
 }
+
+test "a pass can use a running total, a record or the value from the pass before" {
+  // lw r2, 0(r1); two instructions that change r3; sw r3, 1000(r1); r1 += 1.
+  (first, second) = each(
+    (0x10_33_0002, 0),             // r3 += r2
+    (0x42_23_0003, 0x10_32_0000),  // r3 = r2, unless r2 < r3
+    (0x42_32_0003, 0x10_32_0000),  // r3 = r2, unless r3 < r2
+    (0x42_24_0003, 0x10_31_0000),  // r3 = r1, unless r2 < r4
+    (0x11_35_0002, 0x10_52_0000),  // r3 = r5 - r2, and r5 = r2
+  )
+
+  words: List<u32> = [
+    0x30_21_0000,
+    u32(first),
+    u32(second),
+    0x31_31_03e8,
+    0x20_11_0001,
+    0x50_00_0000,
+  ]
+  expect passes_run(words, [3, 0, 100, 240], 150) == 150
+}
+
+test "a flag keeps its value from the last pass that set it, or from before the loop" {
+  // lw r2, 0(r1); r3 = r1 if r2 = r4; r1 += 1. Words 0 and 105 are the first that are 0.
+  words: List<u32> = [0x30_21_0000, 0x41_24_0003, 0x10_31_0000, 0x20_11_0001, 0x50_00_0000]
+  size = each(1, 64, 104, 105, 140)
+  expect passes_run(words, [1, 0, -1], size) == size
+}
+
+test "a sweep of a bubble sort runs together, in either direction" {
+  // lw r2, 0(r1); lw r3, 1(r1); swap the two words unless r2 < r3; r1 += 1 or -1.
+  step = u32(each(0x20_11_0001, 0x20_11_ffff))
+  words: List<u32> = [
+    0x30_21_0000,
+    0x30_31_0001,
+    0x42_23_0005,
+    0x31_31_0000,
+    0x31_21_0001,
+    step,
+    0x50_00_0000,
+  ]
+  expect passes_run(words, [500], 300) == 300
+}
