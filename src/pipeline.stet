@@ -7,6 +7,7 @@ import ./machine { Machine, Memory, Registers, Stop }
 import ./one_at_a_time { State, state_of, step, written }
 import ./program { Address, Program }
 import ./rules
+import ./window { Window }
 
 data Fetched { address: Address, instruction: Instruction }
 
@@ -150,6 +151,34 @@ pub fn Pipeline.after_jump(take program: Program, machine: Machine, discarded: I
     in_decode: :empty(if discarded == 2 { :discard } else { :end }),
     in_execute: :empty(if discarded >= 1 { :discard } else { :end }),
   }
+}
+
+pub fn Pipeline.window(self) -> Window {
+  claim [result.decode, result.execute, result.memory, result.write_back] == @slots()
+
+  Window {
+    next_fetch: @next_fetch,
+    decode: addressed(@in_decode, it => it.address),
+    execute: addressed(@in_execute, it => it.address),
+    memory: addressed(@in_memory, it => it.address),
+    write_back: addressed(@in_write_back, it => it.address),
+  }
+}
+
+// The machine as the next instruction to execute will see it.
+pub fn Pipeline.machine(self) -> Machine {
+  claim if @stop is none { state_of(result) == @settled() }
+
+  var machine = Machine { registers: @registers, memory: @memory, next: @next_fetch }
+  if @in_decode is :holds(held) { machine.next = held.address }
+  if @in_execute is :holds(held) { machine.next = held.address }
+  for slot in [@in_write_back, run_memory(@in_memory, @forward_to_memory(), edit machine.memory)] {
+    if slot is :holds(done) and done.dest != zero_register {
+      machine.registers[done.dest] = done.value
+    }
+  }
+
+  machine
 }
 
 pub fn Pipeline.is_finished(self) -> Bool {
