@@ -1,5 +1,6 @@
 // Draws the chart: a row for each cycle, a column for each stage, and notes on the right.
 import ./cycle { Cause, Cycle, Forward, Slot, Upset }
+import ./instruction { Register }
 import ./program { Address, Program }
 
 const gap = "  "
@@ -11,7 +12,7 @@ pub type Chart {
   short_names: List<Text>,
   fetch_width: Int,
   stage_width: Int,
-  number_width: Int = 0,  // This is 0 until the heading has been drawn.
+  pub readonly number_width: Int = 0,  // This is 0 until the heading has been drawn.
 }
 
 pub fn Chart.new(program: Program) -> Chart {
@@ -38,6 +39,23 @@ pub fn Chart.draw(edit self, number: Int, cycle: Cycle, edit out: Text) {
     @add_row("cycle", ["fetch", "decode", "execute", "memory", "write-back"], [], edit out)
   }
 
+  @add_cycle(digits, cycle, forward => "{forward.value}", edit out)
+}
+
+// A row without its number, cut at each forwarded value. Each value is given as the text before it
+// and the register that it's from.
+pub data Layout { values: List<(Text, Register)>, ending: Text }
+
+pub fn Chart.layout(self, cycle: Cycle) -> Layout {
+  var row = ""
+  @add_cycle("", cycle, _ => "?", edit row)
+  parts = row[@number_width..].split('?').list()
+  forwards = noted_forwards(cycle)
+  values = List.filled_by(forwards.size, at => ("{parts[at]}", forwards[at].register))
+  Layout { values, ending: parts[forwards.size] }
+}
+
+fn Chart.add_cycle(self, number: Str, cycle: Cycle, value: fn(Forward) -> Text, edit out: Text) {
   cells = [
     name_in(cycle.fetch, @full_names),
     name_in(cycle.decode, @short_names),
@@ -46,7 +64,9 @@ pub fn Chart.draw(edit self, number: Int, cycle: Cycle, edit out: Text) {
     name_in(cycle.write_back, @short_names),
   ]
 
-  @add_row(digits, cells, @notes(cycle), edit out)
+  var notes = noted_forwards(cycle).map(forward => @forward_note(forward, value(forward), cycle))
+  if cycle.upset is some(upset) { notes.push(@upset_note(upset, cycle)) }
+  @add_row(number, cells, notes, edit out)
 }
 
 fn name_in(slot: Slot<Address>, names: [Text]) -> Str {
@@ -83,28 +103,22 @@ fn add_spaces(count: Int, edit out: Text) {
   for _ in 0..count { out.push(' ') }
 }
 
-fn Chart.notes(self, cycle: Cycle) -> List<Text> {
-  var notes = List<Text>()
-  is_shared = cycle.left == cycle.right
-  if cycle.stored is some(forward) { notes.push(@forward_note(forward, cycle, false)) }
-  if cycle.left is some(forward) { notes.push(@forward_note(forward, cycle, is_shared)) }
-  if cycle.right is some(forward) and not is_shared {
-    notes.push(@forward_note(forward, cycle, false))
-  }
-
-  if cycle.upset is some(upset) { notes.push(@upset_note(upset, cycle)) }
-  notes
+// A register that's forwarded to both operands has one note.
+fn noted_forwards(cycle: Cycle) -> List<Forward> {
+  right = if cycle.right == cycle.left { none } else { cycle.right }
+  [cycle.stored, cycle.left, right].filter_map(each => each)
 }
 
-fn Chart.forward_note(self, forward: Forward, cycle: Cycle, is_for_both: Bool) -> Text {
+fn Chart.forward_note(self, forward: Forward, value: Str, cycle: Cycle) -> Text {
   (from, to) = match forward.route {
     :memory_to_execute => (cycle.memory, cycle.execute)
     :write_back_to_execute => (cycle.write_back, cycle.execute)
     :write_back_to_memory => (cycle.write_back, cycle.memory)
   }
 
+  is_for_both = cycle.left == forward and cycle.right == forward
   operands = if is_for_both { "both operands of " } else { "" }
-  "forward r{forward.register} = {forward.value} from {@name(from)} to {operands}{@name(to)}"
+  "forward r{forward.register} = {value} from {@name(from)} to {operands}{@name(to)}"
 }
 
 fn Chart.upset_note(self, upset: Upset, cycle: Cycle) -> Text {

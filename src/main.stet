@@ -2,8 +2,8 @@
 import cli
 import io
 import system
-import ./chart { Chart }
 import ./hex
+import ./printer
 import ./program { Program }
 import ./report
 import ./run { Run }
@@ -41,27 +41,12 @@ fn read_program(options: Options) -> Program {
   program.from_bytes(bytes)
 }
 
-// Prints each row as it's made, so a long run takes no more memory than a short one.
-fn print_chart(edit run: Run, first: CycleNumber, last: CycleNumber, add: fn([u8]) fails io.Error) {
-  run.skip_to(min(first - 1, last))
-
-  var chart = Chart(run.pipeline.program), row = ""
-  while run.is_before(last) {
-    cycle = run.tick()
-    row.clear()
-    chart.draw(run.totals.cycles, cycle, edit row)
-    add(row)
-  }
-
-  if not row.is_empty() { add("\n") }
-}
-
 // The chart is sent on before the rest of the run, which may never end.
 fn print_run(edit run: Run, options: Options) {
   limit = options.max_cycles else no_limit
   if not options.totals {
     last = min(options.to else no_limit, limit)
-    io.with_stdout(add => print_chart(edit run, options.from else 1, last, add))
+    io.with_stdout(add => printer.print_chart(edit run, options.from else 1, last, add))
   }
 
   run.skip_to(limit)
