@@ -1,6 +1,5 @@
 // Draws the chart: a row for each cycle, a column for each stage, and notes on the right.
 import ./cycle { Cause, Cycle, Forward, Slot, Upset }
-import ./instruction { Register }
 import ./program { Address, Program }
 
 const gap = "  "
@@ -42,17 +41,11 @@ pub fn Chart.draw(edit self, number: Int, cycle: Cycle, edit out: Text) {
   @add_cycle(digits, cycle, forward => "{forward.value}", edit out)
 }
 
-// A row without its number, cut at each forwarded value. Each value is given as the text before it
-// and the register that it's from.
-pub data Layout { values: List<(Text, Register)>, ending: Text }
-
-pub fn Chart.layout(self, cycle: Cycle) -> Layout {
+// A row with spaces for its number, cut where each forwarded value goes.
+pub fn Chart.layout(self, cycle: Cycle) -> List<Text> {
   var row = ""
   @add_cycle("", cycle, _ => "?", edit row)
-  parts = row[@number_width..].split('?').list()
-  forwards = noted_forwards(cycle)
-  values = List.filled_by(forwards.size, at => ("{parts[at]}", forwards[at].register))
-  Layout { values, ending: parts[forwards.size] }
+  row.split('?').map(part => "{part}")
 }
 
 fn Chart.add_cycle(self, number: Str, cycle: Cycle, value: fn(Forward) -> Text, edit out: Text) {
@@ -64,7 +57,7 @@ fn Chart.add_cycle(self, number: Str, cycle: Cycle, value: fn(Forward) -> Text, 
     name_in(cycle.write_back, @short_names),
   ]
 
-  var notes = noted_forwards(cycle).map(forward => @forward_note(forward, value(forward), cycle))
+  var notes = cycle.noted_forwards().map(forward => @forward_note(forward, value(forward), cycle))
   if cycle.upset is some(upset) { notes.push(@upset_note(upset, cycle)) }
   @add_row(number, cells, notes, edit out)
 }
@@ -101,12 +94,6 @@ fn Chart.add_row(self, first: Str, cells: [Str; 5], notes: [Text], edit out: Tex
 
 fn add_spaces(count: Int, edit out: Text) {
   for _ in 0..count { out.push(' ') }
-}
-
-// A register that's forwarded to both operands has one note.
-fn noted_forwards(cycle: Cycle) -> List<Forward> {
-  right = if cycle.right == cycle.left { none } else { cycle.right }
-  [cycle.stored, cycle.left, right].filter_map(each => each)
 }
 
 fn Chart.forward_note(self, forward: Forward, value: Str, cycle: Cycle) -> Text {

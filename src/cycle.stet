@@ -45,6 +45,11 @@ pub data Cycle {
 
 pub fn Cycle.forwards(self) -> [Forward?; 3] { [@stored, @left, @right] }
 
+// Those that get a note each. A register that's forwarded to both operands has just one.
+pub fn Cycle.noted_forwards(self) -> List<Forward> {
+  [@stored, @left, if @right == @left { none } else { @right }].filter_map(each => each)
+}
+
 // The addresses of the instructions that this cycle discards from execute, decode and fetch.
 pub fn Cycle.discarded(self) -> [Address?; 3] {
   match @upset {

@@ -12,21 +12,35 @@ pub inline fn write(value: Word, edit out: [u8], start: Int) -> Int {
   bytes[0] = '-'
   at = Int(value < 0)
   magnitude = u32(Int(value).abs())
-  if magnitude < 100_000_000 {
-    return start + write_trimmed(eight_digits(magnitude), edit bytes, at)
+  size = digit_count(magnitude)
+  if size <= 8 {
+    bytes.store_le64(at, (eight_digits(magnitude) | all_zeros) >> (64 - 8 * size))
+  } else {
+    high = u64(magnitude / 100_000_000)
+    bytes.store_le64(at, ((high / 10) | ((high % 10) << 8) | all_zeros) >> (80 - 8 * size))
+    bytes.store_le64(at + size - 8, eight_digits(magnitude % 100_000_000) | all_zeros)
   }
 
-  high = u64(magnitude / 100_000_000)
-  middle = write_trimmed(((high / 10) << 48) | ((high % 10) << 56), edit bytes, at)
-  bytes.store_le64(middle, eight_digits(magnitude % 100_000_000) | all_zeros)
-  start + middle + 8
+  start + at + size
 }
 
-// Leaves out the leading zeros, apart from one in the last place.
-inline fn write_trimmed(digits: u64, edit bytes: [u8], at: Int) -> Int {
-  zeros = (digits | (1 << 56)).trailing_zeros() / 8
-  bytes.store_le64(at, (digits | all_zeros) >> (8 * zeros))
-  at + 8 - zeros
+// For each bit width, how many digits its least number has, and the least that has one more.
+const lengths: [(u8, u64); 33] = lengths_by_width()
+
+fn lengths_by_width() -> [(u8, u64); 33] {
+  var by_width = [(u8(1), u64(10)); 33]
+  for width in 1..=32 {
+    size = "{1 << (width - 1)}".size
+    by_width[width] = (u8(size), u64(10.pow(size)))
+  }
+
+  by_width
+}
+
+// This is quicker than waiting for the digits, and what's written next depends on it.
+inline fn digit_count(number: u32) -> Int {
+  (least, longer) = lengths[number.bit_width()]
+  Int(least) + Int(number >= longer)
 }
 
 // A byte for each digit, with the first in the lowest. It halves the number into two lanes, and

@@ -1,11 +1,9 @@
 // Prints a run's chart, with each row from the pipeline or, once it's long, from a replay.
 import io
 import ./chart { Chart }
+import ./passages
 import ./replay { Replay }
 import ./run { Run }
-
-// Rows are sent on in pieces of at least this size, which is what a pipe holds.
-const piece_bytes = 65_536
 
 // Prints the rows from `first` to `last` as they're made, so a long run takes no more memory than a
 // short one. A replay takes over after `min_ticked` rows, or more if one has given up before.
@@ -16,7 +14,7 @@ pub fn print_chart(
   add: fn([u8]) fails io.Error,
   min_ticked: Int = 1_000,
 ) {
-  require min_ticked >= replay.group_size
+  require min_ticked >= replay.min_cycles
 
   run.skip_to(min(first - 1, last))
   if not run.is_before(last) { return }
@@ -33,8 +31,8 @@ pub fn print_chart(
     // A replay can't draw a heading, so it stops before the numbers outgrow their column.
     end = min(last, (10.checked_pow(chart.number_width) else Int.max_value()) - 1)
     if not run.is_before(end) { continue }
-    reached = print_replayed(Replay(run.pipeline, chart, run.totals.cycles + 1), end, add)
-    if reached < end { ticked *= 8 }
+    reached = print_replayed(Replay(run.pipeline, chart, run.totals.cycles, end), add)
+    if end - reached >= passages.max_rows { ticked *= 8 }
     run.skip_to(reached)
   }
 
@@ -52,16 +50,7 @@ fn print_ticked(edit run: Run, edit chart: Chart, last: Int, add: fn([u8]) fails
 }
 
 // Returns the number of the last row that it printed.
-fn print_replayed(take rows: Replay, last: Int, add: fn([u8]) fails io.Error) -> Int {
-  var buffer = List.filled(piece_bytes + replay.max_group_bytes, u8(0))
-  while rows.is_before(last) {
-    var size = 0
-    while size < piece_bytes and rows.is_before(last) {
-      size += rows.draw(last, edit buffer[size..])
-    }
-
-    add(buffer[..size])
-  }
-
-  rows.number - 1
+fn print_replayed(take rows: Replay, add: fn([u8]) fails io.Error) -> Int {
+  while not rows.is_over() { rows.draw(add) }
+  rows.cycles
 }

@@ -12,7 +12,7 @@ fn printed(bytes: [u8], first: Int, last: Int, min_ticked: Int) -> Printed {
 // Compares a chart that's replayed as soon as it can be with one that's all from the pipeline.
 fn expect_same_as_ticked(bytes: [u8], first: Int, size: Int) {
   last = first + size - 1
-  expect printed(bytes, first, last, replay.group_size) == printed(bytes, first, last, 1_000_000)
+  expect printed(bytes, first, last, replay.min_cycles) == printed(bytes, first, last, 1_000_000)
 }
 
 test "a replay draws what the pipeline does, in any program" (seed: u64, first: u8) {
@@ -45,7 +45,13 @@ test "a replay follows a jr to each of its targets" {
   expect_same_as_ticked(samples.bytes_of(words), 1, 300)
 }
 
-test "the pipeline takes over from a replay that has too many different rows" {
-  words = List.filled(9_000, u32(0x20_11_0001)) + [0x50_00_0000]
+test "the pipeline takes over from a replay that has too many passages" {
+  // Each branch, which is never taken, begins one.
+  words = List.filled(9_000, u32(0x41_00_0000)) + [0x50_00_0000]
   expect_same_as_ticked(samples.bytes_of(words), 1, 9_500)
+}
+
+test "a replay draws a long straight stretch" {
+  words = List.filled(100, u32(0x20_11_8001)) + [0x50_00_0000]
+  expect_same_as_ticked(samples.bytes_of(words), 1, 1_000)
 }
