@@ -35,7 +35,7 @@ pub fn Replay.new(pipeline: Pipeline, chart: Chart, cycles: Int, last: Int) -> R
 
 pub fn Replay.is_over(self) -> Bool { @junction is none }
 
-// Passes on the next few hundred rows.
+// Passes on the next thousand or two rows.
 pub fn Replay.draw<E>(edit self, add: fn([u8]) fails E) {
   var mark = Mark {}
   while @junction is some(id) and not mark.is_full() {
@@ -47,18 +47,19 @@ pub fn Replay.draw<E>(edit self, add: fn([u8]) fails E) {
       edit @sheet,
       edit mark,
     ) {
-      :full(next) => next
+      :filled(next) => next
       :unlinked(stuck, target) => if @passages.link(stuck, target) { stuck } else { none }
       :over => none
     }
+
+    @sheet.number(mark, @cycles + 1, @number_width)
+    @cycles += replace(edit mark.rows, 0)
   }
 
-  @sheet.number(mark, @cycles + 1, @number_width)
-  @cycles += mark.rows
   add(@sheet.text(mark))
 }
 
-type Pause = full(next: u16) | unlinked(junction: u16, target: Address?) | over
+type Pause = filled(next: u16) | unlinked(junction: u16, target: Address?) | over
 
 // Draws whole passages from this junction on, as long as they leave the sheet within `most` rows.
 simd fn draw_linked(
@@ -70,7 +71,7 @@ simd fn draw_linked(
   edit mark: Mark,
 ) -> Pause {
   var id = first, at = mark
-  while not at.is_full() {
+  while at.has_room() {
     junction = passages.junctions[id]
     var passage = junction.going_on
     match outcome_of(junction.branch, machine, passages.program.size) {
@@ -100,7 +101,7 @@ simd fn draw_linked(
     (id, mark) = (next, at)
   }
 
-  :full(id)
+  :filled(id)
 }
 
 inline fn outcome_of(instruction: Instruction, machine: Machine, end: Address) -> alu.Outcome {

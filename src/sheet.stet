@@ -3,40 +3,51 @@ import ./decimal
 import ./instruction { Word }
 import ./passages { Piece, chunk_size, max_rows }
 
-// It's full once it has this many bytes. Many more would leave the processor's first cache.
-const full_size = 24_576
+// It's full once it has this many bytes. Smaller writes take longer, and this is just short of
+// filling a pipe four times.
+const full_size = 252 * 1_024
 
-// No passage comes near the rest of this, even with the longest names and numbers in every row.
-const room = 1 << 16
+// Rows are numbered once there are this many, while they're still in the processor's first cache.
+const max_unnumbered = 128
 
-// Every row has over 50 bytes. After the last passage's, a piece may write as many starts again.
-const row_room = full_size / 50 + 2 * max_rows
+// No passage comes near this, even with the longest names and numbers in every row.
+const max_passage_size = 32_768
+
+// How far ahead of what's written the sheet is fetched into that cache.
+const look_ahead = 1_024
+
+const room = full_size + max_passage_size + chunk_size
+
+// After the last passage's rows, a piece may write as many starts again.
+const row_room = max_unnumbered + 2 * max_rows
 
 const digit_pairs: List<u16> = List.filled_by(100, n => "{n.zero_pad(2)}".bytes.load_le16(0))
 
-// How much of a sheet has been written.
-pub data Mark { size: u16 = 0, rows: u16 = 0 }
+// How many bytes have been written, and how many rows still need their numbers.
+pub data Mark { size: Place = 0, rows: u16 = 0 }
+
+type Place = Int where 0 <= it <= room
 
 pub fn Mark.is_full(self) -> Bool { @size >= full_size }
 
-pub type Sheet { bytes: Bytes, row_starts: RowStarts }
+pub fn Mark.has_room(self) -> Bool { not @is_full() and @rows < max_unnumbered }
 
-type Bytes = List<u8> where it.size == room + chunk_size
-type RowStarts = List<u16> where it.size == row_room
+pub type Sheet { bytes: Bytes, row_starts: [u32; row_room] = [0; row_room] }
 
-pub fn Sheet.new() -> Sheet {
-  Sheet { bytes: List.filled(room + chunk_size, u8(0)), row_starts: List.filled(row_room, u16(0)) }
-}
+type Bytes = List<u8> where it.size == room
+
+pub fn Sheet.new() -> Sheet { Sheet { bytes: List.filled(room, u8(0)) } }
 
 // It copies whole chunks, so the bytes after the piece are left as junk.
 pub inline fn Sheet.add_piece(edit self, text: [u8], piece: Piece, at: Mark) -> Mark {
   end = Mark { size: at.size + piece.size, rows: at.rows + piece.row_count }
   edit starts = @row_starts[at.rows..Int(at.rows) + max_rows]
-  for k in 0..max_rows { starts[k] = piece.row_starts[k] +% at.size }
+  for k in 0..max_rows { starts[k] = u32(piece.row_starts[k]) + u32(at.size) }
 
   from = text[piece.start..Int(piece.start) + piece.size + chunk_size]
-  edit to = @bytes[at.size..Int(end.size) + chunk_size]
+  edit to = @bytes[at.size..]
   for done in 0..Int(piece.size) by chunk_size {
+    to.prefetch(done + look_ahead)
     to[done..done + chunk_size].copy_from(from[done..done + chunk_size])
   }
 
@@ -44,12 +55,12 @@ pub inline fn Sheet.add_piece(edit self, text: [u8], piece: Piece, at: Mark) -> 
 }
 
 pub inline fn Sheet.add_value(edit self, value: Word, at: Mark) -> Mark {
-  Mark { ..at, size: u16(decimal.write(value, edit @bytes, at.size)) }
+  Mark { ..at, size: decimal.write(value, edit @bytes, at.size) }
 }
 
 pub fn Sheet.text(self, end: Mark) -> [u8] { @bytes[..end.size] }
 
-// Numbers the rows from `first`, in a column this wide.
+// Numbers the latest rows from `first`, in a column this wide.
 pub fn Sheet.number(edit self, end: Mark, first: Int, width: Int) {
   require first >= 100, 5 <= width <= 19
 
@@ -71,7 +82,7 @@ pub fn Sheet.number(edit self, end: Mark, first: Int, width: Int) {
 }
 
 // Writes `digits` at each start, four at a time, ending with that row's own pair.
-fn number_rows(starts: [u16], digits: [u8], pairs: [u16], edit bytes: Bytes) {
+fn number_rows(starts: [u32], digits: [u8], pairs: [u16], edit bytes: Bytes) {
   require pairs.size == starts.size, 5 <= digits.size <= 19
 
   last = digits.size - 4
