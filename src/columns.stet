@@ -1,5 +1,8 @@
 // Runs a loop's passes side by side, a block at a time. A *column* holds one value for each pass of
 // the block, and each op works on whole columns, in vector registers.
+import masks
+import cpu/simd
+import cpu/simd512
 import ./alu { Cell }
 import ./graph { Operator }
 import ./instruction { Word }
@@ -44,6 +47,9 @@ pub simd fn run(
   written: Span,
   most: Passes,
 ) -> Passes {
+  simd512.enable()
+  simd.enable_gathers()
+
   var done: Passes = 0
   while done < most {
     var count = Count(min(most - done, block_size))
@@ -53,9 +59,9 @@ pub simd fn run(
           Line { start, stride } = lines[id].from(done)
           columns[to] = filled_by(k => start +% (Word(k) *% stride))
         }
-        :binary(to, operator, a, b) => columns[to] = binary(operator, columns[a], columns[b])
+        :binary(to, operator, a, b) => binary(edit columns, to, operator, a, b)
         :select(to, mask, a, b) => columns[to] = select(columns[mask], columns[a], columns[b])
-        :load(to, place) => load(edit columns[to], memory, place.line(lines).from(done), count)
+        :load(to, place) => load(edit columns[to], memory, place.line(lines).from(done))
         :gather(to, base, offset) => {
           columns[to] = filled_by(k => columns[base][k] +% offset)
           count = gather(edit columns[to], memory, written, count)
@@ -63,9 +69,9 @@ pub simd fn run(
         }
         :scan(to, how, carry, a) => {
           columns[to] = match how {
-            :add => scan(:add, edit lines[carry].start, columns[a])
-            :smaller => scan(:smaller, edit lines[carry].start, columns[a])
-            :larger => scan(:larger, edit lines[carry].start, columns[a])
+            :add => scan(:add, 0, edit lines[carry].start, columns[a])
+            :smaller => scan(:smaller, Word.max_value(), edit lines[carry].start, columns[a])
+            :larger => scan(:larger, Word.min_value(), edit lines[carry].start, columns[a])
             :replace_where(mask) =>
               replace_where(columns[mask], edit lines[carry].start, columns[a])
           }
@@ -78,7 +84,8 @@ pub simd fn run(
         :add_up(to, a) => lines[to].start = lines[to].start +% sum(columns[a], count)
         :keep_last(to, a) => lines[to].start = columns[a][count - 1]
         :keep_last_where(to, mask, a) => {
-          bits = bits_where(k => columns[mask][k] < 0) & (u64.max_value() >> (block_size - count))
+          bits =
+            masks.bitmask_x64(k => columns[mask][k] < 0) & (u64.max_value() >> (block_size - count))
           if bits != 0 { lines[to].start = columns[a][bits.bit_width() - 1] }
         }
       }
@@ -98,20 +105,26 @@ inline fn filled_by(f: fn(Int) -> Word) -> Column {
 }
 
 // Each arm names its operator, so that it gets a loop of its own.
-inline fn binary(operator: Operator, a: Column, b: Column) -> Column {
+inline fn binary(
+  edit columns: [Column],
+  to: ColumnId,
+  operator: Operator,
+  a: ColumnId,
+  b: ColumnId,
+) {
   match operator {
-    :add => each_pair(:add, a, b)
-    :subtract => each_pair(:subtract, a, b)
-    :multiply => each_pair(:multiply, a, b)
-    :bit_and => each_pair(:bit_and, a, b)
-    :bit_or => each_pair(:bit_or, a, b)
-    :bit_xor => each_pair(:bit_xor, a, b)
-    :shift_left => each_pair(:shift_left, a, b)
-    :shift_right => each_pair(:shift_right, a, b)
-    :equal => each_pair(:equal, a, b)
-    :less => each_pair(:less, a, b)
-    :smaller => each_pair(:smaller, a, b)
-    :larger => each_pair(:larger, a, b)
+    :add => columns[to] = each_pair(:add, columns[a], columns[b])
+    :subtract => columns[to] = each_pair(:subtract, columns[a], columns[b])
+    :multiply => columns[to] = each_pair(:multiply, columns[a], columns[b])
+    :bit_and => columns[to] = each_pair(:bit_and, columns[a], columns[b])
+    :bit_or => columns[to] = each_pair(:bit_or, columns[a], columns[b])
+    :bit_xor => columns[to] = each_pair(:bit_xor, columns[a], columns[b])
+    :shift_left => columns[to] = each_pair(:shift_left, columns[a], columns[b])
+    :shift_right => columns[to] = each_pair(:shift_right, columns[a], columns[b])
+    :equal => columns[to] = each_pair(:equal, columns[a], columns[b])
+    :less => columns[to] = each_pair(:less, columns[a], columns[b])
+    :smaller => columns[to] = each_pair(:smaller, columns[a], columns[b])
+    :larger => columns[to] = each_pair(:larger, columns[a], columns[b])
   }
 }
 
@@ -123,15 +136,22 @@ inline fn select(mask: Column, a: Column, b: Column) -> Column {
   filled_by(k => if mask[k] < 0 { a[k] } else { b[k] })
 }
 
-inline fn scan(operator: Operator, edit carry: Word, values: Column) -> Column {
-  var found: Column = [0; block_size], value = carry
-  for k in 0..block_size {
-    found[k] = value
-    value = operator.apply(value, values[k])
-  }
+// Each step doubles how many earlier values a pass has taken in. `neutral` changes nothing.
+inline fn scan(operator: Operator, neutral: Word, edit carry: Word, values: Column) -> Column {
+  var so_far = with_earlier(operator, neutral, values, 1)
+  so_far = with_earlier(operator, neutral, so_far, 2)
+  so_far = with_earlier(operator, neutral, so_far, 4)
+  so_far = with_earlier(operator, neutral, so_far, 8)
+  so_far = with_earlier(operator, neutral, so_far, 16)
+  so_far = with_earlier(operator, neutral, so_far, 32)
 
-  carry = value
-  found
+  first = carry
+  carry = operator.apply(first, so_far[block_size - 1])
+  filled_by(k => operator.apply(first, if k >= 1 { so_far[k - 1] } else { neutral }))
+}
+
+inline fn with_earlier(operator: Operator, neutral: Word, column: Column, gap: Int) -> Column {
+  filled_by(k => operator.apply(column[k], if k >= gap { column[k - gap] } else { neutral }))
 }
 
 inline fn replace_where(mask: Column, edit carry: Word, values: Column) -> Column {
@@ -145,12 +165,14 @@ inline fn replace_where(mask: Column, edit carry: Word, values: Column) -> Colum
   found
 }
 
-inline fn load(edit column: Column, memory: Memory, place: Line, count: Count) {
+inline fn load(edit column: Column, memory: Memory, place: Line) {
   Line { start, stride } = place
   if stride == 1 and memory.slice(start, Int(start) + block_size) is some(words) {
     column = filled_by(k => words[k])
   } else {
-    for k in 0..count { column[k] = memory[start + k * stride] }
+    // Only a pass that isn't wanted can be outside memory, and any word will do for that.
+    cells = filled_by(k => start +% (Word(k) *% stride))
+    column = filled_by(k => memory[u16.wrap(cells[k])])
   }
 }
 
@@ -179,22 +201,14 @@ inline fn gather(edit column: Column, memory: Memory, written: Span, count: Coun
 // The first pass in which the comparison is true, or `count` if that comes sooner.
 inline fn first_where(comparison: Comparison, a: Column, b: Column, count: Count) -> Count {
   found = match comparison {
-    :equal => bits_where(k => a[k] == b[k])
-    :unequal => ~bits_where(k => a[k] == b[k])
-    :less => bits_where(k => a[k] < b[k])
-    :not_less => ~bits_where(k => a[k] < b[k])
+    :equal => masks.bitmask_x64(k => a[k] == b[k])
+    :unequal => ~masks.bitmask_x64(k => a[k] == b[k])
+    :less => masks.bitmask_x64(k => a[k] < b[k])
+    :not_less => ~masks.bitmask_x64(k => a[k] < b[k])
   }
 
-  min(found.trailing_zeros(), count)
-}
-
-inline fn bits_where(is_set: fn(Int) -> Bool) -> u64 {
-  var bits: u64 = 0
-  for k in 0..block_size {
-    bits |= if is_set(k) { u64(1) << k } else { 0 }
-  }
-
-  bits
+  // A branch, unlike `min`, lets the ops after this go ahead before the answer is known.
+  if found == 0 { count } else { min(found.trailing_zeros(), count) }
 }
 
 inline fn sum(column: Column, count: Count) -> Word {
