@@ -6,7 +6,7 @@ import ./columns { Column, block_size }
 import ./instruction { Instruction, Register, Word, zero_register }
 import ./loops { Loop }
 import ./machine { Machine, Memory, Registers }
-import ./planner
+import ./plan { Plan }
 import ./program { Address }
 import ./tally { Tally }
 import ./trace { Choice, Comparison, Exit, Step, Trace }
@@ -18,7 +18,7 @@ const unrolled_size = 64
 // wasted, the loop first has to go round that often.
 const min_trial_passes = 4
 
-// Past this many ops, the rest of a large program is left to the plain loop.
+// Past this many ops in traces and plans, the rest of a large program is left to the plain loop.
 const max_ops = 16_384
 
 type Kind =
@@ -76,29 +76,30 @@ pub type Code {
   ops: List<Op> = [],
   doors: List<Door> = [],
   loops: List<Loop> = [],
+  planned_ops: Int = 0,
   scratch: List<Column> = [],  // As many as any plan needs.
   starts: List<Start?>,        // By address.
 }
 
 pub fn Code.new(program_size: Size) -> Code { Code { starts: List.filled(program_size, none) } }
 
-pub fn Code.is_full(self) -> Bool { @ops.size >= max_ops }
+pub fn Code.is_full(self) -> Bool { @ops.size + @planned_ops >= max_ops }
 
 pub fn Code.has_trace_at(self, address: Address) -> Bool { @starts.get(address) is some(some(_)) }
 
-pub fn Code.add(edit self, start: Address, trace: Trace) {
+pub fn Code.add(edit self, start: Address, trace: Trace, take plan: Plan?) {
   require not @is_full()
 
   pass = trace.end.tally
-  var passes = 1, loop_id: u16? = none
-  if trace.end.target == start {
-    passes = unrolled_size.ceil_div(pass.completed)
-    if planner.plan_for(trace) is some(plan) {
-      if plan.can_stop_early() { passes = max(passes, min_trial_passes) }
-      @scratch.grow_to(plan.column_count, [0; block_size])
-      loop_id = u16(@loops.size)
-      @loops.push(Loop(plan))
-    }
+  is_loop = trace.end.target == start
+  var passes = if is_loop { unrolled_size.ceil_div(pass.completed) } else { 1 }
+  var loop_id: u16? = none
+  if take plan is some(found) {
+    if is_loop and found.can_stop_early() { passes = max(passes, min_trial_passes) }
+    @scratch.grow_to(found.column_count, [0; block_size])
+    @planned_ops += found.setup.size + found.ops.size
+    loop_id = u16(@loops.size)
+    @loops.push(Loop(found, is_traced: is_loop))
   }
 
   @starts[start] = Start { op: u16(@ops.size), loop_id }

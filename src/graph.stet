@@ -130,8 +130,7 @@ fn Graph.add_choice(edit self, choice: Choice) {
   }
 
   // A word that only one way stores is stored by the other too, with the value that it had.
-  for location in copy @locations {
-    if not if_true.written.has(location) and not @state.written.has(location) { continue }
+  for location in Set.of(if_true.written.keys() + @state.written.keys()) {
     value = if_true.written.get(location) else @word_at(location)
     @state.written[location] = @select(mask, value, @load(location))
   }

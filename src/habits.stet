@@ -50,21 +50,22 @@ fn Habit.strays_once_in(self, times: Int) -> Bool {
   Int(min(@taken, @passed)) * times > Int(@taken) + @passed
 }
 
-// The two ways from this instruction, if it's a branch that goes both ways so often, and they meet
-// again so soon, that running both is quicker than guessing.
+// The two ways from this branch, if they soon meet again.
 pub fn Habits.fork_at(self, program: Program, address: Address) -> Fork? {
-  habit = @by_address[address]
-  if not habit.strays_once_in(wrong_guess_cost) { return none }
-
   taken = @way_from(program, Visit { address, target: Address(program[address].number) })
   passed = @way_from(program, Visit { address, target: none })
   for size in 1..taken.size {
     other_size = passed[1..].find_where(each => each.address == taken[size].address) else continue
-    if not habit.strays_once_in(wrong_guess_cost / max(size + other_size - 1, 1)) { return none }
     return Fork { taken: copy taken[..size], passed: copy passed[..other_size + 1] }
   }
 
   none
+}
+
+// Whether it goes both ways so often that it's quicker for a trace to run both than to guess.
+pub fn Habits.is_hard_to_guess(self, fork: Fork) -> Bool {
+  size = max(fork.taken.size + fork.passed.size - 2, 1)
+  @by_address[fork.taken[0].address].strays_once_in(wrong_guess_cost / size)
 }
 
 // The branch, and the instructions that usually follow it, as far as they can be foreseen. It stops

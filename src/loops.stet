@@ -7,16 +7,23 @@ import ./tally { Tally }
 
 // When a plan is run: whenever its loop is reached, once the trace has gone round a few times, or
 // not at all. One that keeps losing moves down this list.
-pub type Timing = on_arrival | once_looping | never_again
+type Timing = on_arrival | once_looping | never_again
 
 // Time is in the host's cycles, roughly.
 const instruction_time = 3
 const max_credit = 50_000
 
-pub type Loop { plan: Plan, pub readonly timing: Timing, credit: Int = max_credit }
+pub type Loop { plan: Plan, pass_time: Int, timing: Timing, credit: Int = max_credit }
 
-pub fn Loop.new(take plan: Plan) -> Loop {
-  Loop { timing: if plan.can_stop_early() { :once_looping } else { :on_arrival }, plan }
+// A loop `is_traced` if its trace has a whole pass. If not, it probably has another loop inside it,
+// whose own plan is the one to beat.
+pub fn Loop.new(take plan: Plan, is_traced: Bool) -> Loop {
+  size = plan.pass.completed
+  Loop {
+    pass_time: if is_traced { size * instruction_time } else { size },
+    timing: if is_traced and plan.can_stop_early() { :once_looping } else { :on_arrival },
+    plan,
+  }
 }
 
 // Runs the plan for up to about `size` instructions if it's due, and returns about how many it ran.
@@ -31,8 +38,7 @@ pub inline fn Loop.try_run(
 
   pass_size = @plan.pass.completed
   passes = @plan.run(edit machine, edit scratch, (size >> pass_size.bit_width()) + 1)
-  @credit =
-    min(@credit + passes * pass_size * instruction_time - @plan.time_for(passes), max_credit)
+  @credit = min(@credit + passes * @pass_time - @plan.time_for(passes), max_credit)
   if @credit < 0 {
     @timing = if @timing == :on_arrival { :once_looping } else { :never_again }
     @credit = max_credit

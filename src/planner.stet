@@ -7,6 +7,9 @@ import ./line { Line, LineId, Passes, Place }
 import ./plan { Extra, Limit, LineOp, Plan }
 import ./trace { Trace }
 
+// Each store is checked against every other use of memory, which soon costs more than it saves.
+const max_pairs = 1_024
+
 // `stride` is none if it's only known when the plan runs.
 data Linear { id: LineId, stride: Word? }
 
@@ -34,6 +37,8 @@ pub fn plan_for(pass: Trace) -> Plan? {
 
 fn plan_or_fail(pass: Trace) -> Plan? fails Unfit {
   graph = Graph(pass)
+  if graph.state.written.size * graph.locations.size > max_pairs { fail Unfit {} }
+
   var planner = Planner { plan: Plan { pass: graph.tally }, graph }
   planner.add_checks()
   planner.add_locations()

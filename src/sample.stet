@@ -2,19 +2,27 @@
 import ./habits { Habits }
 import ./hazards { Hazards }
 import ./machine { Machine }
+import ./plan { Plan }
+import ./planner
 import ./program { Address, Program }
 import ./stretch
 import ./tally { Tally }
 import ./trace { Fork, Trace, Visit, Walk }
 
 // A pass of a loop can have this many instructions, with those of the loops and calls inside it.
-const max_pass = 256
+const max_traced_pass = 256
+
+// It can have this many if it's only for a plan.
+const max_planned_pass = 2_700
 
 // Any other trace has about this many.
 const max_line = 64
 
 // The most passes that are compared to find the usual one.
 const max_votes = 32
+
+// Which forks a trace has both ways of. The second way costs a plan next to nothing.
+type Forks = hard_to_guess | every_one
 
 pub type Sample {
   program: read Program,
@@ -51,18 +59,32 @@ pub fn record(
 // A trace from where the sample began. It's a whole pass if most passes of a loop went the same
 // way, and otherwise goes as far as the head of a loop.
 pub fn Sample.trace(edit self, habits: Habits) -> Trace? {
-  head = @visits[0].address
-  if habits.is_head(head)
-      and @usual_pass(habits) is some(start)
-      and @walk_from(start, habits, (address, _) => address == head) is some(pass) {
-    return pass
-  }
+  @usual_pass(habits, :hard_to_guess, max_traced_pass)
+    else @walk_from(0, habits, :hard_to_guess, max_traced_pass, (address, length) => {
+      habits.is_head(address) or length >= max_line
+    })
+}
 
-  @walk_from(0, habits, (address, length) => habits.is_head(address) or length >= max_line)
+// A plan for the loop whose head is where the sample began, if it can have one.
+pub fn Sample.plan(edit self, habits: Habits) -> Plan? {
+  widest = @usual_pass(habits, :every_one, max_planned_pass)
+  if widest is some(pass) and planner.plan_for(pass) is some(plan) { return plan }
+
+  narrower = try @usual_pass(habits, :hard_to_guess, max_planned_pass)
+  if widest == narrower { none } else { planner.plan_for(narrower) }
+}
+
+fn Sample.usual_pass(edit self, habits: Habits, forks: Forks, max_size: Int) -> Trace? {
+  head = @visits[0].address
+  if not habits.is_head(head) { return none }
+
+  start = try @usual_start(habits, forks, max_size)
+  pass = try @walk_from(start, habits, forks, max_size, (address, _) => address == head)
+  if pass.end.target == head { pass } else { none }
 }
 
 // Where in the sample a pass begins that goes the way that most do, apart from at forks.
-fn Sample.usual_pass(edit self, habits: Habits) -> Int? {
+fn Sample.usual_start(edit self, habits: Habits, forks: Forks, max_size: Int) -> Int? {
   var ballots = List<(Int, List<Address>)>(), route = List<Address>(), start = 0, at = 0
   while at < @visits.size and ballots.size < max_votes {
     address = @visits[at].address
@@ -72,12 +94,12 @@ fn Sample.usual_pass(edit self, habits: Habits) -> Int? {
     }
 
     route.push(address)
-    at += @fork_size(at, habits) else 1
+    at += @fork_size(at, habits, forks) else 1
   }
 
   for (first, each) in ballots {
     if 2 * ballots.count(other => other.1 == each) > ballots.size {
-      return if each.size <= max_pass { first } else { none }
+      return if each.size <= max_size { first } else { none }
     }
   }
 
@@ -85,12 +107,13 @@ fn Sample.usual_pass(edit self, habits: Habits) -> Int? {
 }
 
 // If the sample goes through a fork from here, how many visits that takes.
-fn Sample.fork_size(edit self, at: Int, habits: Habits) -> Int? {
+fn Sample.fork_size(edit self, at: Int, habits: Habits, forks: Forks) -> Int? {
   Visit { address, target } = @visits[at]
   program = @program
   if program[address].op.form != :branch { return none }
 
   fork = try @forks.get_or_insert_by(address, () => habits.fork_at(program, address))
+  if forks == :hard_to_guess and not habits.is_hard_to_guess(fork) { return none }
   way = if target is none { fork.passed } else { fork.taken }
   if @visits[at..].starts_with(way) { way.size } else { none }
 }
@@ -100,12 +123,16 @@ fn Sample.walk_from(
   edit self,
   start: Int,
   habits: Habits,
+  forks: Forks,
+  max_size: Int,
   is_end: fn(Address, Int) -> Bool,
 ) -> Trace? {
   var walk = Walk(@program, @hazards, @visits[start].address), at = start
-  for length in 1..=max_pass {
+  for length in 1..=max_size {
     Visit { address, target } = @visits.get(at) else break
-    if @fork_size(at, habits) is some(size) and @forks[address] is some(fork) and walk.split(fork) {
+    if @fork_size(at, habits, forks) is some(size)
+        and @forks[address] is some(fork)
+        and walk.split(fork) {
       at += size
     } else {
       walk.follow(target)

@@ -10,7 +10,10 @@ import ./tally { Tally }
 
 // A program's habits change as it runs, so its traces are made afresh from time to time: at first
 // whenever the run has grown fourfold, and later after this many instructions.
-const max_lifetime = 128_000_000
+const max_lifetime = 512_000_000
+
+// The head of a loop is watched for this many times as long as any other address.
+const loop_samples = 4
 
 pub type Tracer { sample_size: Int, habits: Habits, code: Code, age: Int = 0, lifetime: Int }
 
@@ -64,10 +67,18 @@ fn Tracer.run_or_sample(
     } else if @code.is_full() {
       _ = try stretch.run_many(program, hazards, edit machine, edit sampled, @sample_size)
     } else {
-      var seen = try sample.record(program, hazards, edit @habits, edit machine, @sample_size)
+      // An outer loop takes longer to show what its passes are like.
+      is_new = not @code.has_trace_at(start)
+      length = if is_new and @habits.is_head(start) {
+        min(loop_samples * @sample_size, left)
+      } else {
+        @sample_size
+      }
+
+      var seen = try sample.record(program, hazards, edit @habits, edit machine, length)
       sampled.add(seen.tally)
-      if not @code.has_trace_at(start) and seen.trace(@habits) is some(trace) {
-        @code.add(start, trace)
+      if is_new and seen.trace(@habits) is some(trace) {
+        @code.add(start, trace, seen.plan(@habits))
       }
     }
   }

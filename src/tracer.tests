@@ -1,3 +1,4 @@
+import ./hex
 import ./program
 import ./samples
 
@@ -66,4 +67,12 @@ test "a load or store that's skipped doesn't fault" {
 test "a forward across a branch that two ways meet at is counted only when it happens" {
   // The addi is skipped at random, and the last add takes its r4 only if the blt isn't taken.
   expect_same_in_random_loop([0x42_20_0007, 0x20_44_0001, 0x42_46_0009])
+}
+
+const matrix: [u8] = embed "../examples/matrix.hex"
+const primes: [u8] = embed "../examples/primes.hex"
+const sort: [u8] = embed "../examples/sort.hex"
+
+test "traces do what the plain loop does, in the long examples" {
+  expect_same_as_plain(hex.to_bytes(each(matrix, primes, sort)), 2_048, 200_000)
 }
