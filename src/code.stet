@@ -1,11 +1,11 @@
 // Traces, translated to run quickly. Nothing is counted as they run but how often each exit is
 // taken, and only an exit has to look up where it goes.
 import hint
-import ./alu { Cell }
 import ./columns { Column, block_size }
 import ./instruction { Instruction, Register, Word, zero_register }
 import ./loops { Loop }
-import ./machine { Machine, Memory, Registers }
+import ./machine { Machine }
+import ./ops { Door, Kind, Op, Pair }
 import ./plan { Plan }
 import ./program { Address }
 import ./tally { Tally }
@@ -21,59 +21,12 @@ const min_trial_passes = 4
 // Past this many ops in traces and plans, the rest of a large program is left to the plain loop.
 const max_ops = 16_384
 
-type Kind =
-  | add
-  | subtract
-  | multiply
-  | bit_and
-  | bit_or
-  | bit_xor
-  | shift_left
-  | shift_right
-  | add_number
-  | load
-  | store
-  | flip    // Turns the mask on if it's off, and off if it's on.
-  | add_if  // The ops that end in `_if` do nothing while the mask is off.
-  | subtract_if
-  | multiply_if
-  | bit_and_if
-  | bit_or_if
-  | bit_xor_if
-  | shift_left_if
-  | shift_right_if
-  | add_number_if
-  | load_if
-  | store_if
-  | test_equal  // A test sets the mask. From here on, `number` says which door the op has.
-  | test_unequal
-  | test_less
-  | test_not_less
-  | leave_if_on  // `dest` has its comparison's `outcomes`.
-  | leave_if_equal
-  | leave_if_unequal
-  | leave_if_less
-  | leave_if_not_less
-  | leave_unless_at
-  | leave
-
-data Op {
-  kind: Kind,
-  dest: Register = zero_register,
-  left: Register = zero_register,
-  right: Register = zero_register,
-  number: Word = 0,
-}
-
-// An exit, and how often it has been taken. `expected` is for `leave_unless_at`. A test has one
-// too, that's never left by, to count how often it's true.
-data Door { exit: Exit, expected: Word = 0, uses: Int = 0 }
-
-// Where in `ops` a trace is, and where in `loops` its plan is if it has one.
-data Start { op: u16, loop_id: u16? }
+// Where in `pairs` a trace is, and where in `loops` its plan is if it has one.
+data Start { pair: u16, loop_id: u16? }
 
 pub type Code {
-  ops: List<Op> = [],
+  pairs: List<Pair> = [],
+  draft: List<Op> = [],  // The trace that's being added.
   doors: List<Door> = [],
   loops: List<Loop> = [],
   planned_ops: Int = 0,
@@ -83,7 +36,7 @@ pub type Code {
 
 pub fn Code.new(program_size: Size) -> Code { Code { starts: List.filled(program_size, none) } }
 
-pub fn Code.is_full(self) -> Bool { @ops.size + @planned_ops >= max_ops }
+pub fn Code.is_full(self) -> Bool { @pairs.size + @planned_ops >= max_ops }
 
 pub fn Code.has_trace_at(self, address: Address) -> Bool { @starts.get(address) is some(some(_)) }
 
@@ -102,7 +55,7 @@ pub fn Code.add(edit self, start: Address, trace: Trace, take plan: Plan?) {
     @loops.push(Loop(found, is_traced: is_loop))
   }
 
-  @starts[start] = Start { op: u16(@ops.size), loop_id }
+  @starts[start] = Start { pair: u16(@pairs.size), loop_id }
   var before = Tally {}
   for _ in 0..passes {
     for step in trace.steps { @add_step(step, edit before) }
@@ -110,7 +63,9 @@ pub fn Code.add(edit self, start: Address, trace: Trace, take plan: Plan?) {
   }
 
   number = @add_door(Exit { tally: before, target: trace.end.target }, Tally {})
-  @ops.push(Op { kind: :leave, number })
+  @draft.push(Op { kind: :leave, number })
+  ops.add_pairs(@draft, edit @pairs)
+  @draft.clear()
 }
 
 fn Code.add_step(edit self, step: Step, edit before: Tally, is_masked: Bool = false) {
@@ -120,11 +75,11 @@ fn Code.add_step(edit self, step: Step, edit before: Tally, is_masked: Bool = fa
       kind = if is_masked { :leave_if_on } else { leave_kind(test.comparison) }
       number = @add_door(exit, before)
       dest = outcomes(test.comparison)
-      @ops.push(Op { kind, dest, left: test.left, right: test.right, number })
+      @draft.push(Op { kind, dest, left: test.left, right: test.right, number })
     }
     :leave_unless_at(address, exit) => {
       number = @add_door(exit, before, Word(address))
-      @ops.push(Op { kind: :leave_unless_at, left: exit.register, number })
+      @draft.push(Op { kind: :leave_unless_at, left: exit.register, number })
     }
     :choose(choice) => @add_choice(choice, edit before)
   }
@@ -139,21 +94,21 @@ fn Code.add_choice(edit self, choice: Choice, edit before: Tally) {
   counted.add(extra, if is_negated { -1 } else { 1 })
   kind = test_kind(if is_negated { test.negated().comparison } else { test.comparison })
   number = @add_door(Exit { tally: counted, target: 0 }, Tally {})
-  @ops.push(Op { kind, left: test.left, right: test.right, number })
+  @draft.push(Op { kind, left: test.left, right: test.right, number })
   if is_negated { before.add(extra) }
 
   for step in if_true { @add_step(step, edit before, is_masked: true) }
-  if not is_negated and not if_false.is_empty() { @ops.push(Op { kind: :flip }) }
+  if not is_negated and not if_false.is_empty() { @draft.push(Op { kind: :flip }) }
   for step in if_false { @add_step(step, edit before, is_masked: true) }
 }
 
 fn Code.add_instruction(edit self, instruction: Instruction, is_masked: Bool) {
   Instruction { op, dest, left, right, number } = instruction
   (kind, masked_kind) = kinds_of(op) else panic("a trace runs only arithmetic, loads and stores")
-  @ops.push(Op { kind: if is_masked { masked_kind } else { kind }, dest, left, right, number })
+  @draft.push(Op { kind: if is_masked { masked_kind } else { kind }, dest, left, right, number })
 
   // A load of r0 is kept because it can fault, so this clears r0 again.
-  if op == :load and dest == zero_register { @ops.push(Op { kind: :bit_xor }) }
+  if op == :load and dest == zero_register { @draft.push(Op { kind: :bit_xor }) }
 }
 
 table kinds_of(op: instruction.Op) -> (Kind, Kind)? {
@@ -185,7 +140,7 @@ table leave_kind(comparison: Comparison) -> Kind {
   :not_less => :leave_if_not_less
 }
 
-// A bit for each outcome that passes: bit 0 for greater, bit 1 for less and bit 2 for equal.
+// What `leave_if_on` has in its `dest`.
 table outcomes(comparison: Comparison) -> Register {
   :equal    => 0b100
   :unequal  => 0b011
@@ -206,25 +161,27 @@ fn Code.add_door(edit self, exit: Exit, before: Tally, expected: Word = 0) -> Wo
 pub fn Code.run(edit self, edit machine: Machine, size: Int) -> Int? {
   hint.no_inline()
 
-  var done = 0, previous: u16? = none
+  var done = 0, address = machine.next, previous: u16? = none
   while done < size {
-    start = @starts[machine.next] else break
+    start = @starts[address] else break
     if start.loop_id is some(id) {
-      is_looping = previous == start.op
+      is_looping = previous == start.pair
       done += @loops[id].try_run(edit machine, edit @scratch, size - done, is_looping)
     }
 
-    previous = start.op
+    previous = start.pair
     number =
-      try run_trace(@ops[start.op..], edit @doors, edit machine.registers, edit machine.memory)
+      try ops.run(@pairs[start.pair..], edit @doors, edit machine.registers, edit machine.memory)
     edit door = @doors[number]
     door.uses += 1
     done += max(door.exit.tally.completed, 1)  // This leaves out what its choices add.
-    target = door.exit.target + machine.registers[door.exit.register]
+    var target = Int(door.exit.target)
+    if door.exit.register != zero_register { target += machine.registers[door.exit.register] }
     if not (0 <= target < @starts.size) { return none }
-    machine.next = target
+    address = target
   }
 
+  machine.next = address
   done
 }
 
@@ -238,76 +195,4 @@ pub fn Code.take_tally(edit self) -> Tally {
 
   for edit each in @loops { each.move_tally(edit tally) }
   tally
-}
-
-// Returns the door that it left by, or none for a fault.
-inline fn run_trace(
-  ops: [Op],
-  edit doors: [Door],
-  edit r: Registers,
-  edit memory: Memory,
-) -> Word? {
-  var mask = Word(0)  // All ones while it's on.
-  for op in ops {
-    match op.kind {
-      :add => r[op.dest] = r[op.left] +% r[op.right]
-      :subtract => r[op.dest] = r[op.left] -% r[op.right]
-      :multiply => r[op.dest] = r[op.left] *% r[op.right]
-      :bit_and => r[op.dest] = r[op.left] & r[op.right]
-      :bit_or => r[op.dest] = r[op.left] | r[op.right]
-      :bit_xor => r[op.dest] = r[op.left] ^ r[op.right]
-      :shift_left => r[op.dest] = r[op.left] <<% Int(r[op.right] & 31)
-      :shift_right => r[op.dest] = r[op.left] >> Int(r[op.right] & 31)
-      :add_number => r[op.dest] = r[op.left] +% op.number
-      :load => r[op.dest] = memory[try Cell.of(Int(r[op.left]) + op.number)]
-      :store => memory[try Cell.of(Int(r[op.left]) + op.number)] = r[op.right]
-      :flip => mask = ~mask
-      :add_if => r[op.dest] = select(mask, r[op.left] +% r[op.right], r[op.dest])
-      :subtract_if => r[op.dest] = select(mask, r[op.left] -% r[op.right], r[op.dest])
-      :multiply_if => r[op.dest] = select(mask, r[op.left] *% r[op.right], r[op.dest])
-      :bit_and_if => r[op.dest] = select(mask, r[op.left] & r[op.right], r[op.dest])
-      :bit_or_if => r[op.dest] = select(mask, r[op.left] | r[op.right], r[op.dest])
-      :bit_xor_if => r[op.dest] = select(mask, r[op.left] ^ r[op.right], r[op.dest])
-      :shift_left_if => r[op.dest] = select(mask, r[op.left] <<% Int(r[op.right] & 31), r[op.dest])
-      :shift_right_if => r[op.dest] = select(mask, r[op.left] >> Int(r[op.right] & 31), r[op.dest])
-      :add_number_if => r[op.dest] = select(mask, r[op.left] +% op.number, r[op.dest])
-      :load_if => if Cell.of(Int(r[op.left]) + op.number) is some(cell) {
-        r[op.dest] = select(mask, memory[cell], r[op.dest])
-      } else if mask != 0 {
-        return none
-      }
-      :store_if => if Cell.of(Int(r[op.left]) + op.number) is some(cell) {
-        memory[cell] = select(mask, r[op.right], memory[cell])
-      } else if mask != 0 {
-        return none
-      }
-      :test_equal => mask = doors[op.number].count(r[op.left] == r[op.right])
-      :test_unequal => mask = doors[op.number].count(r[op.left] != r[op.right])
-      :test_less => mask = doors[op.number].count(r[op.left] < r[op.right])
-      :test_not_less => mask = doors[op.number].count(r[op.left] >= r[op.right])
-      :leave_if_on => {
-        outcome = Int(r[op.left] < r[op.right]) + 2 * Int(r[op.left] == r[op.right])
-        if Word(op.dest >> outcome) & mask & 1 != 0 { return op.number }
-      }
-      :leave_if_equal => if r[op.left] == r[op.right] { return op.number }
-      :leave_if_unequal => if r[op.left] != r[op.right] { return op.number }
-      :leave_if_less => if r[op.left] < r[op.right] { return op.number }
-      :leave_if_not_less => if r[op.left] >= r[op.right] { return op.number }
-      :leave_unless_at => if r[op.left] != doors[op.number].expected { return op.number }
-      :leave => return op.number
-    }
-  }
-
-  panic("every trace ends with a leave")
-}
-
-// Counts a test's outcome, and returns it as a mask.
-inline fn Door.count(edit self, is_true: Bool) -> Word {
-  @uses += Int(is_true)
-  -Word(Int(is_true))
-}
-
-// This has no branch, since it's for choices that can't be guessed.
-inline fn select(mask: Word, if_on: Word, if_off: Word) -> Word {
-  if_off ^ ((if_on ^ if_off) & mask)
 }
