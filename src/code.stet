@@ -185,14 +185,10 @@ pub fn Code.run(edit self, edit machine: Machine, size: Int) -> Int? {
   done
 }
 
-// What has run since this was last called.
-pub fn Code.take_tally(edit self) -> Tally {
-  var tally = Tally {}
-  for edit door in @doors {
-    tally.add(door.exit.tally, door.uses)
-    door.uses = 0
-  }
-
-  for edit each in @loops { each.move_tally(edit tally) }
-  tally
+// What the traces and the plans have each run since this was last called.
+pub fn Code.end_batch(edit self) -> (Tally, Tally) {
+  var traced = Tally {}, planned = Tally {}
+  for edit door in @doors { traced.add(door.exit.tally, replace(edit door.uses, 0)) }
+  for edit each in @loops { each.end_batch(edit planned) }
+  (traced, planned)
 }

@@ -6,24 +6,28 @@ import ./plan { Plan }
 import ./tally { Tally }
 
 // When a plan is run: whenever its loop is reached, once the trace has gone round a few times, or
-// not at all. One that keeps losing moves down this list.
-type Timing = on_arrival | once_looping | never_again
+// not for the rest of this batch. One that keeps losing moves down this list.
+type Timing = on_arrival | once_looping | resting
 
 // Time is in the host's cycles, roughly.
 const instruction_time = 3
-const max_credit = 50_000
+const max_credit = 20_000
 
-pub type Loop { plan: Plan, pass_time: Int, timing: Timing, credit: Int = max_credit }
+pub type Loop {
+  plan: Plan,
+  pass_time: Int,
+  best_timing: Timing,
+  timing: Timing,
+  credit: Int = max_credit,
+}
 
 // A loop `is_traced` if its trace has a whole pass. If not, it probably has another loop inside it,
 // whose own plan is the one to beat.
 pub fn Loop.new(take plan: Plan, is_traced: Bool) -> Loop {
   size = plan.pass.completed
-  Loop {
-    pass_time: if is_traced { size * instruction_time } else { size },
-    timing: if is_traced and plan.can_stop_early() { :once_looping } else { :on_arrival },
-    plan,
-  }
+  pass_time = if is_traced { size * instruction_time } else { size }
+  timing: Timing = if is_traced and plan.can_stop_early() { :once_looping } else { :on_arrival }
+  Loop { plan, pass_time, best_timing: timing, timing }
 }
 
 // Runs the plan for up to about `size` instructions if it's due, and returns about how many it ran.
@@ -34,17 +38,21 @@ pub inline fn Loop.try_run(
   size: Int,
   is_looping: Bool,
 ) -> Int {
-  if @timing == :never_again or (@timing == :once_looping and not is_looping) { return 0 }
+  if @timing == :resting or (@timing == :once_looping and not is_looping) { return 0 }
 
   pass_size = @plan.pass.completed
   passes = @plan.run(edit machine, edit scratch, (size >> pass_size.bit_width()) + 1)
   @credit = min(@credit + passes * @pass_time - @plan.time_for(passes), max_credit)
   if @credit < 0 {
-    @timing = if @timing == :on_arrival { :once_looping } else { :never_again }
+    @timing = if @timing == :on_arrival { :once_looping } else { :resting }
     @credit = max_credit
   }
 
   passes * pass_size
 }
 
-pub fn Loop.move_tally(edit self, edit tally: Tally) { @plan.move_tally(edit tally) }
+// Adds what the plan has run in this batch, and gives it another chance in the next.
+pub fn Loop.end_batch(edit self, edit tally: Tally) {
+  @plan.move_tally(edit tally)
+  @timing = @best_timing
+}

@@ -110,7 +110,8 @@ pub inline fn run(
   panic("every trace ends with a leave")
 }
 
-// Tries each in turn until one gives an answer.
+// Tries each in turn until one gives an answer. Keep its `inline`, though check warns that it's too
+// large: the build still inlines it, and without that a trace runs 40 times as slowly.
 inline fn with_common_kinds(attempt: fn(Kind) -> Next?) -> Next? {
   attempt(:add)
     else attempt(:subtract)

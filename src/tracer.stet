@@ -9,8 +9,10 @@ import ./stretch
 import ./tally { Tally }
 
 // A program's habits change as it runs, so its traces are made afresh from time to time: at first
-// whenever the run has grown fourfold, and later after this many instructions.
-const max_lifetime = 512_000_000
+// whenever the run has grown fourfold, and later after this many instructions. Those that
+// plans run take less time, and so count for less.
+const max_lifetime = 32_000_000
+const plan_speedup = 16
 
 // The head of a loop is watched for this many times as long as any other address.
 const loop_samples = 4
@@ -39,9 +41,12 @@ pub fn Tracer.run(
     @age = 0
   }
 
-  @age += size
   sampled = @run_or_sample(program, hazards, edit machine, size)
-  var tally = @code.take_tally()
+  (traced, planned) = @code.end_batch()
+  @age += max(size - planned.completed, 0) + planned.completed / plan_speedup
+
+  var tally = traced
+  tally.add(planned)
   tally.add(try sampled)
   tally
 }
