@@ -16,7 +16,7 @@ const unrolled_size = 64
 
 // A block of a plan takes about as long as this many passes of its trace. If the block might be
 // wasted, the loop first has to go round that often.
-const min_trial_passes = 4
+const min_trial_passes = 3
 
 // Past this many ops in traces and plans, the rest of a large program is left to the plain loop.
 const max_ops = 16_384

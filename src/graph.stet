@@ -150,6 +150,16 @@ fn Graph.negated(edit self, mask: Id) -> Id { @binary(:bit_xor, mask, @constant(
 fn Graph.select(edit self, mask: Id, if_true: Id, if_false: Id) -> Id {
   if if_true == if_false { return if_true }
   if @nodes[if_true] == :constant(-1) and if_false == zero { return mask }
+
+  // A test of a flag that an earlier choice has just set is that choice's own test.
+  if @nodes[mask] is :binary(:equal, flag, other)
+      and @nodes[flag] is :select(earlier, a, b)
+      and [a, b, other].all(id => @nodes[id] is :constant(_)) {
+    (then, otherwise) =
+      (if a == other { if_true } else { if_false }, if b == other { if_true } else { if_false })
+    return @select(earlier, then, otherwise)
+  }
+
   if @nodes[mask] is :binary(:less, a, b) {
     if (if_true, if_false) == (a, b) { return @binary(:smaller, a, b) }
     if (if_true, if_false) == (b, a) { return @binary(:larger, a, b) }

@@ -4,7 +4,7 @@ import ./program { Address, Program }
 import ./trace { Fork, Visit }
 
 // Each way from a fork can have this many instructions before the two meet again.
-const max_arm = 10
+const max_arm = 24
 
 // A wrong guess at a branch costs about as much as running this many instructions of its fork.
 const wrong_guess_cost = 48

@@ -101,7 +101,7 @@ pub fn Plan.can_stop_early(self) -> Bool { @ops.any(op => op is :stop_if(_, _, _
 // Roughly how many of the host's cycles a run of this many passes takes.
 pub fn Plan.time_for(self, passes: Int) -> Int {
   blocks = passes / block_size + 1
-  50 + 5 * @setup.size + 10 * (@limits.size + @places.size + @apart.size) + 15 * @ops.size * blocks
+  50 + 5 * @setup.size + 10 * (@limits.size + @places.size + @apart.size) + 10 * @ops.size * blocks
 }
 
 // Adds what has run since this was last called.

@@ -205,3 +205,22 @@ test "a sweep of a bubble sort runs together, in either direction" {
   ]
   expect passes_run(words, [500], 300) == 300
 }
+
+test "a sweep that swaps by a flag runs together too" {
+  // The same, but r4 is set to 0, and then to 1 unless r2 < r3, and the swap depends on r4.
+  branch = u32(each(0x40_40_0008, 0x41_40_0008))
+  words: List<u32> = [
+    0x30_21_0000,
+    0x30_31_0001,
+    0x20_40_0000,
+    0x42_23_0005,
+    0x20_40_0001,
+    branch,
+    0x31_31_0000,
+    0x31_21_0001,
+    0x20_11_0001,
+    0x50_00_0000,
+  ]
+
+  expect passes_run(words, [500], 300) == 300
+}
