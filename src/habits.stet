@@ -33,7 +33,7 @@ pub fn Habits.note(edit self, visit: Visit) {
   edit habit = @by_address[visit.address]
   if visit.target is some(target) {
     habit.taken += 1
-    habit.last_target = u16(target)
+    habit.last_target = target
   } else {
     habit.passed += 1
   }
@@ -52,8 +52,8 @@ fn Habit.strays_once_in(self, times: Int) -> Bool {
 
 // The two ways from this branch, if they soon meet again.
 pub fn Habits.fork_at(self, program: Program, address: Address) -> Fork? {
-  taken = @way_from(program, Visit { address, target: Address(program[address].number) })
-  passed = @way_from(program, Visit { address, target: none })
+  taken = @way_from(program, Visit(address, Address(program[address].number)))
+  passed = @way_from(program, Visit(address, none))
   for size in 1..taken.size {
     other_size = passed[1..].find_where(each => each.address == taken[size].address) else continue
     return Fork { taken: copy taken[..size], passed: copy passed[..other_size + 1] }
@@ -74,7 +74,7 @@ fn Habits.way_from(self, program: Program, branch: Visit) -> List<Visit> {
   var visits: List<Visit> = [branch], link: Address? = none
   while visits.size <= max_arm {
     previous = visits[visits.size - 1]
-    address = previous.target else (previous.address + 1)
+    address = previous.jump() else (Int(previous.address) + 1)
     instruction = program.get(address) else break
     habit = @by_address[address]
     if habit.is_head and address <= branch.address { break }
@@ -86,7 +86,7 @@ fn Habits.way_from(self, program: Program, branch: Visit) -> List<Visit> {
       else => none
     }
 
-    visits.push(Visit { address, target })
+    visits.push(Visit(address, target))
     if instruction.op == :halt or habit.strays_once_in(rarely) { break }
     if instruction.op == :jump_link and instruction.dest != zero_register { link = address + 1 }
     if instruction.op == :jump_back { link = none }

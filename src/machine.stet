@@ -14,3 +14,34 @@ pub data Machine { registers: Registers, memory: Memory, next: Address }
 pub fn Machine.new() -> Machine {
   Machine { registers: [0; register_count], memory: List.filled(memory_words, Word(0)), next: 0 }
 }
+
+const page_words = 1_024
+
+// Makes it the same as another. Most programs use little of memory, and a page takes up no room
+// until it's written, so this writes only the pages that differ.
+pub fn Machine.match_with(edit self, other: Machine) {
+  claim self == other
+
+  (@registers, @next) = (other.registers, other.next)
+  match_memory(edit @memory, other.memory)
+}
+
+// A copy, which takes up room only for the pages that aren't all zero.
+pub fn copy_of(memory: Memory) -> Memory {
+  claim result == memory
+
+  var fresh: Memory = List.filled(memory_words, Word(0))
+  match_memory(edit fresh, memory)
+  fresh
+}
+
+fn match_memory(edit memory: Memory, other: Memory) {
+  claim memory == other
+
+  for page in 0..memory_words / page_words {
+    invariant every cell in 0..page * page_words { memory[cell] == other[cell] }
+
+    (start, end) = (page * page_words, (page + 1) * page_words)
+    if memory[start..end] != other[start..end] { memory[start..end].copy_from(other[start..end]) }
+  }
+}

@@ -50,7 +50,10 @@ fn print_run(edit run: Run, options: Options) {
   }
 
   run.skip_to(limit)
-  io.with_stdout(add => add("{report.summary(run.totals)}\n{report.final_state(run.pipeline)}"))
+  io.with_stdout(add => {
+    add("{report.summary(run.totals)}\n")
+    report.add_final_state(run.pipeline, add)
+  })
 }
 
 // Prints the message on standard error, with any control characters escaped, and returns the code.

@@ -3,7 +3,7 @@
 import ./alu { Cell }
 import ./cycle { Cause, Cycle, Forward, Slot, Upset }
 import ./instruction { Instruction, Register, Word, zero_register }
-import ./machine { Machine, Memory, Registers, Stop }
+import ./machine { Machine, Memory, Registers, Stop, copy_of }
 import ./one_at_a_time { State, state_of, step, written }
 import ./program { Address, Program }
 import ./rules
@@ -146,7 +146,7 @@ pub fn Pipeline.after_jump(take program: Program, machine: Machine, discarded: I
   Pipeline {
     program,
     registers: machine.registers,
-    memory: machine.memory,
+    memory: copy_of(machine.memory),
     next_fetch: machine.next,
     in_decode: :empty(if discarded == 2 { :discard } else { :end }),
     in_execute: :empty(if discarded >= 1 { :discard } else { :end }),
@@ -169,7 +169,7 @@ pub fn Pipeline.window(self) -> Window {
 pub fn Pipeline.machine(self) -> Machine {
   claim if @stop is none { state_of(result) == @settled() }
 
-  var machine = Machine { registers: @registers, memory: @memory, next: @next_fetch }
+  var machine = Machine { registers: @registers, memory: copy_of(@memory), next: @next_fetch }
   if @in_decode is :holds(held) { machine.next = held.address }
   if @in_execute is :holds(held) { machine.next = held.address }
   for slot in [@in_write_back, run_memory(@in_memory, @forward_to_memory(), edit machine.memory)] {

@@ -15,8 +15,8 @@ fn plan_of(words: [u32]) -> Plan? {
   while walk.next < words.size - 1 {
     (branch, target) = (walk.next, Int(instructions[walk.next].number))
     if instructions[branch].op.form == :branch and target < words.size {
-      passed = List.filled_by(target - branch, at => Visit { address: branch + at, target: none })
-      expect walk.split(Fork { taken: [Visit { address: branch, target }], passed })
+      passed = List.filled_by(target - branch, at => Visit(branch + at, none))
+      expect walk.split(Fork { taken: [Visit(branch, target)], passed })
     } else {
       walk.follow(none)
     }

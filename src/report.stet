@@ -35,18 +35,21 @@ fn lined_up(rows: [(Text, Text)]) -> Text {
   text
 }
 
-pub fn final_state(pipeline: Pipeline) -> Text {
-  nonzero("registers", pipeline.registers, number => "r{number}")
-    + nonzero("memory", pipeline.memory, cell => "[{cell}]")
+// It's passed on a line at a time, since all of memory would take over a megabyte.
+pub fn add_final_state<E>(pipeline: Pipeline, add: fn([u8]) fails E) {
+  add_nonzero("registers", pipeline.registers, "r", "", add)
+  add_nonzero("memory", pipeline.memory, "[", "]", add)
 }
 
-fn nonzero(title: Str, words: [Word], name: fn(Int) -> Text) -> Text {
-  if words.all(word => word == 0) { return "{title}: all zero\n" }
+fn add_nonzero<E>(title: Str, words: [Word], open: Str, close: Str, add: fn([u8]) fails E) {
+  if words.all(word => word == 0) { return add("{title}: all zero\n") }
 
-  var text = "{title}:\n"
+  add("{title}:\n")
+  var line = ""
   for at, word in words {
-    if word != 0 { text.add("  {name(at)} = {word}\n") }
+    if word == 0 { continue }
+    line.clear()
+    line.add("  {open}{at}{close} = {word}\n")
+    add(line)
   }
-
-  text
 }

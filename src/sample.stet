@@ -42,12 +42,13 @@ pub fn record(
   size: Int,
 ) -> Sample? {
   var visits = List<Visit>(), tally = Tally {}
+  visits.reserve_exact(size)
   while tally.completed < size {
     first = machine.next
     last = try stretch.run(program, edit machine)
     tally.add_stretch(hazards, first, last)
-    for address in first..min(last + 1, first + size) {
-      visit = Visit { address, target: if address == last { machine.next } else { none } }
+    for address in first..min(last + 1, first + size - visits.size) {
+      visit = Visit(address, if address == last { machine.next } else { none })
       habits.note(visit)
       visits.push(visit)
     }
@@ -85,7 +86,7 @@ fn Sample.usual_pass(edit self, habits: Habits, forks: Forks, max_size: Int) -> 
 
 // Where in the sample a pass begins that goes the way that most do, apart from at forks.
 fn Sample.usual_start(edit self, habits: Habits, forks: Forks, max_size: Int) -> Int? {
-  var ballots = List<(Int, List<Address>)>(), route = List<Address>(), start = 0, at = 0
+  var ballots = List<(Int, List<u16>)>(), route = List<u16>(), start = 0, at = 0
   while at < @visits.size and ballots.size < max_votes {
     address = @visits[at].address
     if address == @visits[0].address and at > start {
@@ -98,7 +99,8 @@ fn Sample.usual_start(edit self, habits: Habits, forks: Forks, max_size: Int) ->
   }
 
   for (first, each) in ballots {
-    if 2 * ballots.count(other => other.1 == each) > ballots.size {
+    votes = ballots.count(other => other.1 == each)
+    if votes > 1 and 2 * votes > ballots.size {
       return if each.size <= max_size { first } else { none }
     }
   }
@@ -129,13 +131,13 @@ fn Sample.walk_from(
 ) -> Trace? {
   var walk = Walk(@program, @hazards, @visits[start].address), at = start
   for length in 1..=max_size {
-    Visit { address, target } = @visits.get(at) else break
+    visit = @visits.get(at) else break
     if @fork_size(at, habits, forks) is some(size)
-        and @forks[address] is some(fork)
+        and @forks[visit.address] is some(fork)
         and walk.split(fork) {
       at += size
     } else {
-      walk.follow(target)
+      walk.follow(visit.jump())
       at += 1
     }
 

@@ -32,6 +32,7 @@ pub type Shortcut {
   tracer: Tracer,
   max_batch: Int,
   machine: Machine,
+  draft: Machine = Machine(),  // What a batch runs on.
   tally: Tally = Tally {},  // From the start of the run, to the cycle that has a jump in execute.
   last_jump: Address = 0,
 }
@@ -67,15 +68,15 @@ pub fn Shortcut.approach(edit self, cycle: Int) {
 // Runs about `size` instructions. Changes nothing and returns false if that would reach the
 // program's end or a fault, or go past the cycle `goal`.
 fn Shortcut.try_batch(edit self, size: Int, goal: Int) -> Bool {
-  var machine = copy @machine
-  var tally = @tracer.run(@program, @hazards, edit machine, size) else return false
+  @draft.match_with(@machine)
+  var tally = @tracer.run(@program, @hazards, edit @draft, size) else return false
 
   // Traces can stop anywhere, so the plain loop goes on to a jump.
   rest = min(size - tally.completed, min_batch)
-  last_jump = stretch.run_many(@program, @hazards, edit machine, edit tally, rest) else return false
+  last_jump = stretch.run_many(@program, @hazards, edit @draft, edit tally, rest) else return false
   tally.add(@tally)
   if tally.cycles() > goal { return false }
-  @machine = machine
+  swap(edit @machine, edit @draft)
   @tally = tally
   @last_jump = last_jump
   true

@@ -35,8 +35,14 @@ pub data Choice { test: Test, if_true: List<Step>, if_false: List<Step>, extra: 
 
 pub data Trace { steps: List<Step>, end: Exit }
 
-// An instruction, and where it jumps to if it does.
-pub data Visit { address: Address, target: Address? }
+// An instruction, and where it jumps to if it does. It's small, since a sample has thousands.
+pub data Visit { address: u16, target: u16? }
+
+pub fn Visit.new(address: Address, target: Address?) -> Visit {
+  Visit { address: u16(address), target: target.map(each => u16(each)) }
+}
+
+pub fn Visit.jump(self) -> Address? { @target.map(each => Address(each)) }
 
 // The two ways from a branch to where they meet. Each begins with the branch.
 pub data Fork { taken: List<Visit>, passed: List<Visit> }
@@ -121,8 +127,8 @@ fn Walk.along(self, visits: [Visit]) -> Walk? {
   (walk.next, walk.tally, walk.links) = (@next, @tally, @links)
   for visit in visits {
     instruction = @program[visit.address]
-    if instruction.op == :jump_back and walk.links[instruction.left] != visit.target { return none }
-    walk.follow(visit.target)
+    if instruction.op == :jump_back and walk.links[instruction.left] != visit.jump() { return none }
+    walk.follow(visit.jump())
   }
 
   walk
