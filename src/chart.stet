@@ -3,6 +3,7 @@ import ./cycle { Cause, Cycle, Forward, Slot, Upset }
 import ./program { Address, Program }
 
 const gap = "  "
+const spaces = "                                "
 
 // An instruction is written out in full as it's fetched, and as its address and mnemonic after
 // that.
@@ -93,7 +94,7 @@ fn Chart.add_row(self, first: Str, cells: [Str; 5], notes: [Text], edit out: Tex
 }
 
 fn add_spaces(count: Int, edit out: Text) {
-  for _ in 0..count { out.push(' ') }
+  for done in 0..count by spaces.size { out.add(spaces[..min(count - done, spaces.size)]) }
 }
 
 fn Chart.forward_note(self, forward: Forward, value: Str, cycle: Cycle) -> Text {

@@ -9,7 +9,7 @@ import ./window { Window, instruction_in }
 pub const max_rows = 16
 
 // It gives up on a program with more passages than this, which would seldom come round.
-const max_passages = 2_048
+const max_passages = 1_024
 
 // Text is copied this many bytes at a time, so `Passages.text` has as many to spare.
 pub const chunk_size = 64

@@ -17,7 +17,18 @@ const plan_speedup = 16
 // The head of a loop is watched for this many times as long as any other address.
 const loop_samples = 4
 
-pub type Tracer { sample_size: Int, habits: Habits, code: Code, age: Int = 0, lifetime: Int }
+// Traces also last for this many times as long as it took to watch for them, which is what matters
+// in a large program.
+const min_payback = 64
+
+pub type Tracer {
+  sample_size: Int,
+  habits: Habits,
+  code: Code,
+  age: Int = 0,
+  watched: Int = 0,  // How many instructions were watched to make the traces in `code`.
+  lifetime: Int,
+}
 
 // Each trace is chosen by watching `sample_size` instructions.
 pub fn Tracer.new(program: Program, sample_size: Int) -> Tracer {
@@ -34,11 +45,11 @@ pub fn Tracer.run(
   edit machine: Machine,
   size: Int,
 ) -> Tally? {
-  if @age >= @lifetime {
+  if @age >= max(@lifetime, min_payback * @watched) {
     @code = Code(program.size)
     @lifetime = min(4 * @lifetime, max_lifetime)
     @habits.fade()
-    @age = 0
+    (@age, @watched) = (0, 0)
   }
 
   sampled = @run_or_sample(program, hazards, edit machine, size)
@@ -82,9 +93,10 @@ fn Tracer.run_or_sample(
 
       var seen = try sample.record(program, hazards, edit @habits, edit machine, length)
       sampled.add(seen.tally)
-      if is_new and seen.trace(@habits) is some(trace) {
-        @code.add(start, trace, seen.plan(@habits))
-      }
+      if not is_new { continue }
+
+      @watched += length
+      if seen.trace(@habits) is some(trace) { @code.add(start, trace, seen.plan(@habits)) }
     }
   }
 }
