@@ -1,6 +1,5 @@
 // Traces, translated to run quickly. Nothing is counted as they run but how often each exit is
 // taken, and only an exit has to look up where it goes.
-import hint
 import ./columns { Column, block_size }
 import ./instruction { Instruction, Register, Word, zero_register }
 import ./loops { Loop }
@@ -159,8 +158,6 @@ fn Code.add_door(edit self, exit: Exit, before: Tally, expected: Word = 0) -> Wo
 // about how many it ran, or none if the program ended or faulted, which leaves the machine of no
 // use.
 pub fn Code.run(edit self, edit machine: Machine, size: Int) -> Int? {
-  hint.no_inline()
-
   var done = 0, address = machine.next, previous: u16? = none
   while done < size {
     start = @starts[address] else break
