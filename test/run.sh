@@ -32,7 +32,7 @@ expect_text err 'the output is incomplete'
 # An endless program's chart arrives while the program is still running.
 echo '50 00 0000' > endless
 mkfifo rows
-"$PROGRAM" --hex endless --to 4 --max-cycles 10000000000 > rows &
+"$PROGRAM" --hex endless --to 4 --max-cycles 30000000000000 > rows &
 running=$!
 head -n 5 rows > out
 kill "$running" || { echo "the chart was held back until the run was over"; exit 1; }
