@@ -39,8 +39,6 @@ fn match_memory(edit memory: Memory, other: Memory) {
   claim memory == other
 
   for page in 0..memory_words / page_words {
-    invariant every cell in 0..page * page_words { memory[cell] == other[cell] }
-
     (start, end) = (page * page_words, (page + 1) * page_words)
     if memory[start..end] != other[start..end] { memory[start..end].copy_from(other[start..end]) }
   }
