@@ -28,7 +28,7 @@ The totals and the final registers and memory come after the chart. A long run c
     tmp/pipeline --hex examples/primes.hex --totals
     tmp/pipeline --hex examples/primes.hex --from 50000000 --to 50000020
 
-That program takes 96 million cycles, and either command under half a second. `--max-cycles N` gives up on a program that doesn't end. The exit code is 1 for that or a fault, 2 for bad input or options, and 3 if output was lost.
+That program takes 96 million cycles, and either command a few hundredths of a second. `--max-cycles N` gives up on a program that doesn't end. The exit code is 1 for that or a fault, 2 for bad input or options, and 3 if output was lost.
 
 ## Reading the chart
 Each row is a cycle. An instruction is shown with its address, and in full while it's fetched. An empty slot has its cause, which moves on with it:
@@ -70,17 +70,40 @@ Below, `x`, `y` and `z` are registers, `nnnn` is a signed number and `tttt` is a
 
 Using a word outside memory, or jumping outside the program, is a fault. The instructions ahead finish, and that one and those behind it change nothing.
 
+## How it's fast
+| Run | Cycles | Time | Peak memory |
+|-|-|-|-|
+| examples/sort.hex, `--totals` | 1.3 billion | 0.15 s | 1.4 MB |
+| examples/matrix.hex, `--totals` | 1.8 billion | 0.2 s | 1.7 MB |
+| examples/primes.hex with a limit of 2^19, `--totals` | 2.9 billion | 0.4 s | 1.4 MB |
+| Recursive Fibonacci, `--totals` | 1.9 billion | 1.7 s | 1.3 MB |
+| The chart of sort.hex, which is 3 GB | 30 million | 0.3 s, or 1.5 s into a file | 2 MB |
+
+Those are from a 2.5 GHz Xeon with AVX-512. A few late rows cost about the same as the totals.
+
+- **Traces.** Cycles that aren't charted take a shortcut (src/shortcut.stet). It watches which way the program goes, and lays the usual paths out straight, with their stalls and forwards counted ahead (src/tracer.stet).
+- **Plans.** A loop whose passes depend on each other only by counters, totals, flags or a largest or smallest value gets a plan, which runs 64 passes side by side (src/planner.stet). Other code stays on its traces, as the Fibonacci does, and is several times slower.
+- **Replays.** The pipeline draws a chart's first 1,000 rows and its end. In between, rows that come round again are copied, with new numbers and values (src/replay.stet).
+
+A program with tens of thousands of instructions in its loop gains nothing from these.
+
 ## What's proved
-For every program:
-- When a run finishes, its registers, memory and fault are those of running one instruction at a time, however much of it was charted. So a discarded instruction changes nothing.
+For every program, of the cycles that go through the pipeline:
+- Each cycle has the effect of running one instruction, or none. So a discarded instruction changes nothing.
+- When a run finishes without taking the shortcut, its registers, memory and fault are those of running one instruction at a time. That covers a whole chart of up to 1,000 rows, but no long run.
 - An operand is forwarded from the newest instruction in flight that writes it, with the value that it would have one at a time. Nothing else is forwarded.
 - An instruction stalls only behind a load whose value it would need in execute, and is discarded only by a real jump, halt or fault.
 - Each empty slot has exactly one cause. From one cycle to the next it keeps that cause, and a new one appears only with the event that it names.
+
+And of the faster routes:
 - The totals count each cycle once, for an instruction or for one cause.
+- The layout of a replayed row follows the same rules for which operands are forwarded, when a stall is allowed, and how slots move on. Its values, and whether it jumps, are only tested.
+- The shortcut's plain loop (src/stretch.stet) leaves the registers and memory as one instruction at a time does. Most of a long run goes by traces and plans, which are only tested.
 
 The proofs are about the cycles that the pipeline reports, and not the text that's printed. They take as given what each opcode computes (src/alu.stet) and the state at the start, which both sides share.
 
 ## What's only tested
 - What each opcode computes, that a run ends when the program does, and the cycle of every event. Random programs are compared with a plain version that shares no code (src/model.tests).
-- Cycles that aren't charted mostly take a faster route (src/shortcut.stet). Its registers and memory are proved, but its totals and the place where the chart picks up are only compared with the pipeline's.
+- The registers, memory, fault and totals of a run that takes the shortcut, and the place where the chart picks up. Traces and plans are compared with the plain loop, on random programs, generated loops and the examples, and the whole shortcut with the pipeline.
+- Replayed rows, which are compared with the pipeline's byte for byte.
 - Reading bytes and hex, the options, and the printed chart and totals.

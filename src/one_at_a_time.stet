@@ -1,5 +1,5 @@
 // What it means to run a program one instruction at a time. This is never built into the command.
-// It's the standard that the pipeline and the shortcut are proved to meet.
+// It's the standard that the pipeline and the shortcut's plain loop are proved to meet.
 import ./alu
 import ./instruction { Register, Word, zero_register }
 import ./machine { Machine, Memory, Registers, Stop }

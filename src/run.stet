@@ -24,8 +24,9 @@ pub type Run {
   // Every cycle is counted once, for an instruction or for one cause.
   claim @totals.cycles == @totals.completed + @totals.empty.sum()
 
-// Once a run has finished, its registers, memory and fault are those of running the same number of
-// instructions one at a time, and that has reached the program's end too.
+// Once a run has finished without the shortcut, its registers, memory and fault are those of
+// running the same number of instructions one at a time, and that has reached the program's end
+// too.
 pub proof fn final_state_matches(run: Run) {
   require run.pipeline.is_finished(), not run.took_shortcut
 
