@@ -224,3 +224,37 @@ test "a sweep that swaps by a flag runs together too" {
 
   expect passes_run(words, [500], 300) == 300
 }
+
+test "a table isn't read at the lowest or the highest word that the loop stores" {
+  // lw r2, 0(r1); lw r3, 0(r2); r5 += r3; sw r1, 0(r4); r1 += 1; r4 += 1 or -1. Word 70 is the
+  // first that's 228.
+  step = u32(each(0x20_44_0001, 0x20_44_ffff))
+  words: List<u32> = [
+    0x30_21_0000,
+    0x30_32_0000,
+    0x10_55_0003,
+    0x31_14_0000,
+    0x20_11_0001,
+    step,
+    0x50_00_0000,
+  ]
+  expect passes_run(words, [69, 0, 0, 228], 2) == 1
+}
+
+test "a flag that only one way sets may keep any value" {
+  // r4 = the word at r1, masked by r6, and then 1 unless r2 < r3. r5 += r2 depends on r4 = r7.
+  first = u32(each(0x42_23_0004, 0x41_23_0004))
+  second = u32(each(0x40_47_0007, 0x41_47_0007))
+  words: List<u32> = [
+    0x30_21_0000,
+    0x13_42_0006,
+    first,
+    0x20_40_0001,
+    0x20_70_0000,
+    second,
+    0x10_55_0002,
+    0x20_11_0001,
+    0x50_00_0000,
+  ]
+  expect passes_run(words, [0, 0, 89, 0, 0, 1], 300) == 300
+}

@@ -62,7 +62,7 @@ fn Writer.access(edit self, opcode: Int, register: Int, counter: Int) {
 
 fn Writer.statement(edit self, counter: Int, depth: Int) {
   (x, y, z) = (@worked(), @operand(counter), @operand(counter))
-  match @rng.below(if depth > 0 { 18 } else { 13 }) {
+  match @rng.below(if depth > 0 { 21 } else { 14 }) {
     0..=2 => @access(0x30, x, counter)
     3 => @access(0x31, y, counter)
     4..=6 => @emit(0x10 + @rng.below(8), x, y, z)
@@ -96,8 +96,28 @@ fn Writer.statement(edit self, counter: Int, depth: Int) {
       @emit(0x31, 4, counter, 1 - a)
     }
     13 => {
+      // It sets a flag on one way of a branch, and then tests it.
+      if @rng.below(2) == 0 { @emit(0x20, x, 0, 0) } else { @emit(0x13, x, y, 14) }
+      @emit(0x40 + @rng.below(3), y, z, @words.size + 2)
+      @emit(0x20, x, 0, 1)
+      @emit(0x40 + @rng.below(2), x, 0, @words.size + 2)
+      @emit(0x10, 8, 8, counter)
+    }
+    14 | 15 => {
+      // The subroutine may skip the instruction after its call.
       @calls.push(@words.size)
       @emit(0x50, 15, 0, 0)
+      @emit(0x20, x, x, 1)
+    }
+    16 => {
+      // Each way of a branch has a call, and the two may share a subroutine.
+      @emit(0x42, y, z, @words.size + 4)
+      @calls.extend([@words.size, @words.size + 3])
+      @emit(0x50, 15, 0, 0)
+      @emit(0x20, x, x, 1)
+      @emit(0x50, 0, 0, @words.size + 3)
+      @emit(0x50, 15, 0, 0)
+      @emit(0x20, x, x, -1)
     }
     else => @choice(counter, depth)
   }
@@ -175,13 +195,28 @@ pub fn looping_program(seed: u64) -> List<u8> {
   for _ in 0..=writer.rng.below(2) { writer.counted_loop(1, 1 + writer.rng.below(150)) }
   writer.emit(0x50, 0, 0, start)
 
-  // Half of the subroutines keep their link in memory.
+  // Half of the subroutines keep their link in memory, and some add 0 or 1 to it.
+  var entry: Int? = none
   for call in copy writer.calls {
+    if entry is some(earlier) and writer.rng.below(2) == 0 {
+      writer.words[call] |= u32(earlier)
+      continue
+    }
+
+    entry = writer.words.size
     writer.land(call)
     is_link_saved = writer.rng.below(2) == 0
     if is_link_saved { writer.emit(0x31, 15, 0, 900) }
     writer.block(1, 0, 2)
     if is_link_saved { writer.emit(0x30, 15, 0, 900) }
+    if writer.rng.below(3) == 0 {
+      writer.emit(0x20, 9, 0, writer.pick([0, 5]))
+      writer.emit(0x17, 8, writer.pick([1, 4]), 9)
+      writer.emit(0x20, 9, 0, 1)
+      writer.emit(0x13, 9, 8, 9)
+      writer.emit(0x10, 15, 15, 9)
+    }
+
     writer.emit(0x51, 15, 0, 0)
   }
 

@@ -69,6 +69,28 @@ test "a forward across a branch that two ways meet at is counted only when it ha
   expect_same_in_random_loop([0x42_20_0007, 0x20_44_0001, 0x42_46_0009])
 }
 
+test "a subroutine may change its return address" {
+  // The subroutine at 8 skips the instruction after its call when r2 is -1.
+  expect_same_in_random_loop([0x50_f0_0008, 0x20_44_0001, 0x50_00_000a, 0x11_ff_0002, 0x51_f0_0000])
+}
+
+test "a subroutine that both ways of a branch call returns to the way that called it" {
+  // The two ways meet at 11, with 7 or 9 in r15.
+  expect_same_in_random_loop([
+    0x42_20_0008, 0x50_f0_000b, 0x50_00_000d, 0x50_f0_000b, 0x20_44_0001, 0x50_00_000d,
+    0x20_77_0001, 0x51_f0_0000,
+  ])
+}
+
+test "a plan stops when a jr goes somewhere new" {
+  // r1 counts the passes. The jr goes to 7 or 8, and changes between them every 512.
+  bytes = samples.bytes_of([
+    0x20_50_0009, 0x20_60_0001, 0x20_11_0001, 0x17_21_0005, 0x13_22_0006, 0x20_f2_0007,
+    0x51_f0_0000, 0x20_44_0001, 0x50_00_0002,
+  ])
+  expect_same_as_plain(bytes, 200, 8_000)
+}
+
 const matrix: [u8] = embed "../examples/matrix.hex"
 const primes: [u8] = embed "../examples/primes.hex"
 const sort: [u8] = embed "../examples/sort.hex"
