@@ -1,0 +1,43 @@
+#!/bin/sh
+# Checks that each fast route of $PROGRAM is still fast, which no other test would notice. Each is
+# timed against a slower route of the same build, in processor time, so a slow or busy machine
+# passes too. Each limit leaves at least three times the room that's needed.
+set -eu
+
+examples=$(dirname "$0")/../examples
+
+# Prints the hundredths of a second that this many cycles of a program take.
+time_of() {
+  program=$1
+  cycles=$2
+  shift 2
+  (
+    "$PROGRAM" --hex "$program" --max-cycles "$cycles" "$@" > /dev/null 2> err || true
+    times > spent
+  )
+  grep -qF 'still running at --max-cycles' err || { echo "$program: $(cat err)" >&2; exit 1; }
+  tail -n 1 spent | tr 'ms' '  ' | awk '{ printf "%d\n", 100 * (60 * ($1 + $3) + $2 + $4) }'
+}
+
+expect_within() {
+  [ "$2" -le "$(($3 + 3))" ] || { echo "$1 took $2 hundredths of a second, and the limit is $3"; exit 1; }
+}
+
+# The yardstick is a chart that the pipeline draws, since its loop has too many passages to replay.
+{ yes '41 00 0000' | head -n 60000; echo '50 00 0000'; } > branches
+ticked=$(time_of branches 2000000)
+
+replayed=$(time_of "$examples/sort.hex" 8000000)
+expect_within 'A replayed chart' "$replayed" "$ticked"
+
+# The add and the sub feed each other, so this loop has no plan. None of its branches is taken. It's
+# over 20 times as slow if with_common_kinds (src/ops.stet) isn't inlined.
+body='10 11 0002  42 00 0000  31 10 0000  41 00 0000  11 22 0001  42 11 0000'
+{ yes "$body" | head -n 4; echo '50 00 0000'; } > tangled
+traced=$(time_of tangled 200000000 --totals)
+expect_within 'A traced loop' "$traced" "$((4 * ticked))"
+
+for example in sort matrix; do
+  planned=$(time_of "$examples/$example.hex" 600000000 --totals)
+  expect_within "The plans of $example.hex" "$planned" "$((3 * traced / 2))"
+done
