@@ -130,7 +130,7 @@ pub spec fn Pipeline.settled(self) -> State {
 
 pub fn Pipeline.new(take program: Program) -> Pipeline {
   claim result.program == old program and result.settled() == state_of(Machine())
-  claim result.stop is none
+  claim result.stop is none and result.window().next_fetch == 0
   claim every slot in result.slots() { slot == :empty(:start) }
 
   Machine { registers, memory, next } = Machine()
@@ -210,6 +210,10 @@ pub fn Pipeline.tick(edit self) -> Cycle {
   claim [result.decode, result.execute, result.memory, result.write_back] == (old self).slots()
   claim @slots() == rules.next_slots(result)
   claim if result.fetch is :empty(cause) { cause == :end and old @next_fetch == @program.size }
+
+  // Nothing about a row is left open, not even what fetch shows on its way to being discarded.
+  claim result == rules.row(@program, (old self).window(), (old self).settled().registers)
+  claim @window() == rules.next_window(@program, (old self).window(), result)
 
   // An instruction is discarded only behind one that really jumps, halts or faults.
   claim if result.upset is some(upset) and upset is not :stall(_) {

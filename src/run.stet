@@ -5,6 +5,7 @@ import ./pipeline { Pipeline }
 import ./program { Program }
 import ./shortcut { Shortcut }
 import ./totals { Totals }
+import ./whole_chart { Snapshot }
 
 pub type Run {
   pub readonly pipeline: Pipeline,
@@ -21,8 +22,17 @@ pub type Run {
         == one_at_a_time.run(@pipeline.program, @totals.completed + @pipeline.past_execute())
   }
 
+  claim if not @took_shortcut {
+    @totals.cycles >= 0
+      and snapshot_of(@pipeline, @totals) == whole_chart.after(@pipeline.program, @totals.cycles)
+  }
+
   // Every cycle is counted once, for an instruction or for one cause.
   claim @totals.cycles == @totals.completed + @totals.empty.sum()
+
+pub spec fn snapshot_of(pipeline: Pipeline, totals: Totals) -> Snapshot {
+  Snapshot { state: pipeline.settled(), window: pipeline.window(), sums: totals.sums() }
+}
 
 // Once a run has finished without the shortcut, its registers, memory and fault are those of
 // running the same number of instructions one at a time, and that has reached the program's end

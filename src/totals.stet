@@ -1,5 +1,6 @@
 // Counts over a whole run.
 import ./cycle { Cause, Cycle }
+import ./whole_chart { Sums }
 
 // In each cycle, write-back either completes an instruction or is empty for one cause.
 pub data Totals {
@@ -11,7 +12,24 @@ pub data Totals {
   discarded: Int = 0,
 }
 
+pub spec fn Totals.sums(self) -> Sums {
+  Sums {
+    completed: @completed,
+    start: @empty[0],
+    stall: @empty[1],
+    discard: @empty[2],
+    end: @empty[3],
+    memory_to_execute: @forwarded[0],
+    write_back_to_execute: @forwarded[1],
+    write_back_to_memory: @forwarded[2],
+    stalls: @stalls,
+    discarded: @discarded,
+  }
+}
+
 pub fn Totals.add(edit self, cycle: Cycle) {
+  claim @cycles == old @cycles + 1 and @sums() == (old self).sums().with_row(cycle)
+
   @cycles += 1
   match cycle.write_back {
     :holds(_) => @completed += 1
