@@ -5,6 +5,7 @@
 // stretch, what happens to an instruction depends only on the two before it, and never on a value.
 import ./instruction { Instruction }
 import ./program { Address, Program }
+import ./timing { Cost, jumping, over, straight }
 
 pub data Counts {
   stalls: Int = 0,
@@ -13,15 +14,38 @@ pub data Counts {
   write_back_to_memory: Int = 0,
 }
 
+// Their cost, along with this many instructions.
+pub spec fn Counts.cost(self, completed: Int) -> Cost {
+  Cost {
+    completed,
+    stalls: @stalls,
+    memory_to_execute: @memory_to_execute,
+    write_back_to_execute: @write_back_to_execute,
+    write_back_to_memory: @write_back_to_memory,
+  }
+}
+
 // `so_far` counts up to and including an instruction, in a stretch from the start of the program.
 // `over_head` is what that instruction's predecessor forwards to its successor.
 data Entry { so_far: Counts, over_head: Int }
 
-pub type Hazards { entries: List<Entry> }
+spec fn Entry.is_for(self, program: Program, address: Int) -> Bool {
+  @so_far.cost(address) == straight(program, 0, address)
+    and @over_head == over(program, address).write_back_to_execute
+}
+
+pub type Hazards { entries: List<Entry>, pub readonly program: ProofOnly<Program> }
+  claim @entries.size == @program.size
+  claim every address, entry in @entries { entry.is_for(@program, address) }
 
 pub fn Hazards.new(program: Program) -> Hazards {
+  claim result.program == program
+
   var entries = List<Entry>(), so_far = Counts {}
   for address, current in program {
+    invariant entries.size == address and every at, entry in entries { entry.is_for(program, at) }
+    invariant so_far == if address == 0 { Counts {} } else { entries[address - 1].so_far }
+
     var over_head = 0
     if address > 0 {
       previous = program[address - 1]
@@ -32,16 +56,22 @@ pub fn Hazards.new(program: Program) -> Hazards {
       }
     }
 
+    prove Entry { so_far, over_head }.is_for(program, address)
     entries.push(Entry { so_far, over_head })
   }
 
-  Hazards { entries }
+  Hazards { entries, program: proof_only(program) }
 }
 
 // Adds what happens in the stretch from `first` to `last`, which includes both.
 pub inline fn Hazards.count(self, first: Address, last: Address, edit counts: Counts) {
+  claim if first <= last {
+    counts.cost(last - first) == (old counts).cost(0).plus(straight(@program, first, last))
+  }
+
   if first == last { return }
 
+  proof if first < last { is_a_difference(@program, first, last) }
   Entry { so_far: before, over_head } = @entries[first]
   after = @entries[last].so_far
   counts.stalls += after.stalls - before.stalls
@@ -52,8 +82,22 @@ pub inline fn Hazards.count(self, first: Address, last: Address, edit counts: Co
   counts.write_back_to_memory += after.write_back_to_memory - before.write_back_to_memory
 }
 
+proof fn is_a_difference(program: Program, first: Int, last: Int) {
+  require 0 <= first < last
+  decreases last
+  claim straight(program, first, last)
+    == straight(program, 0, last).minus(straight(program, 0, first)).minus(over(program, first))
+
+  if first < last - 1 { is_a_difference(program, first, last - 1) }
+}
+
 // What the stretch from `first` to `last` has that the one from `middle` to `last` doesn't.
 pub fn Hazards.before(self, first: Address, middle: Address, last: Address) -> Counts {
+  claim if first <= middle <= last {
+    result.cost(middle - first)
+      == straight(@program, first, last).minus(straight(@program, middle, last))
+  }
+
   var whole = Counts {}, rest = Counts {}
   @count(first, last, edit whole)
   @count(middle, last, edit rest)
@@ -62,7 +106,11 @@ pub fn Hazards.before(self, first: Address, middle: Address, last: Address) -> C
 }
 
 // How many instructions are in the two slots behind the one at this address.
-pub fn Hazards.fetched_behind(self, address: Address) -> Int { min(2, @entries.size - 1 - address) }
+pub fn Hazards.fetched_behind(self, address: Address) -> Int {
+  claim result == jumping(@program, address).discarded
+
+  min(2, @entries.size - 1 - address)
+}
 
 pub inline fn Counts.add(edit self, other: Counts, times: Int) {
   @stalls += times * other.stalls

@@ -3,9 +3,10 @@ import ./alu { Cell }
 import ./hazards { Hazards }
 import ./instruction { Word, zero_register }
 import ./machine { Machine }
-import ./one_at_a_time { run_from, state_of }
+import ./one_at_a_time { run_from, state_of, step }
 import ./program { Address, Program }
 import ./tally { Tally }
+import ./timing { Cost, ends_with_jump, is_partway, leads_to, of_stretch }
 
 // Runs whole stretches, at least one, for at least `size` instructions, and returns the address of
 // the last jump. Returns none if the program ends or faults first.
@@ -16,11 +17,36 @@ pub fn run_many(
   edit tally: Tally,
   size: Int,
 ) -> Address? {
+  proved require hazards.program == program
+  spec start = state_of(old machine)
+  claim if result is some(last) {
+    cost = tally.cost().minus((old tally).cost())
+    leads_to(program, start, state_of(machine), cost)
+      and ends_with_jump(program, start, cost, last)
+      and machine.next < program.size
+  }
+
   goal = tally.completed + size
+  proof timing.stays(program, start)
   loop {
+    invariant leads_to(program, start, state_of(machine), tally.cost().minus((old tally).cost()))
+
+    spec (before, cost) = (state_of(machine), tally.cost().minus((old tally).cost()))
     first = machine.next
     last = try run(program, edit machine)
     tally.add_stretch(hazards, first, last)
+    proof {
+      timing.joins(
+        program,
+        start,
+        before,
+        state_of(machine),
+        cost,
+        of_stretch(program, first, last),
+      )
+      timing.keeps_jump(program, start, before, cost, of_stretch(program, first, last), last)
+    }
+
     if tally.completed >= goal { return last }
   }
 }
@@ -34,12 +60,37 @@ pub inline fn run(program: Program, edit machine: Machine) -> Address? {
       and state_of(machine) == run_from(program, state_of(old machine), last - old machine.next + 1)
   }
 
+  claim if result is some(last) {
+    cost = of_stretch(program, old machine.next, last)
+    old machine.next <= last
+      and machine.next < program.size
+      and leads_to(program, state_of(old machine), state_of(machine), cost)
+      and ends_with_jump(program, state_of(old machine), cost, last)
+  }
+
+  spec start = state_of(machine)
+  proof {
+    timing.stays(program, start)
+    timing.sets_out(program, start, Cost {}, start)
+  }
+
   var address = machine.next
   while address < program.size {
     invariant machine.next == old machine.next and address >= machine.next
     invariant machine.registers[zero_register] == 0
     invariant state_of(Machine { ..machine, next: address })
       == run_from(program, state_of(old machine), address - machine.next)
+    invariant is_partway(program, start, Cost {}, start.next, state_of(Machine {
+      ..machine,
+      next: address,
+    }))
+
+    spec now = state_of(Machine { ..machine, next: address })
+    proof if timing.jumps(program, now) {
+      timing.jumps_on(program, start, Cost {}, start.next, now)
+    } else if step(program, now).next == address + 1 {
+      timing.goes_on(program, start, Cost {}, start.next, now)
+    }
 
     instruction = program[address]
     left = machine.registers[instruction.left]

@@ -45,6 +45,8 @@ pub fn Tracer.run(
   edit machine: Machine,
   size: Int,
 ) -> Tally? {
+  proved require hazards.program == program
+
   if @age >= max(@lifetime, min_payback * @watched) {
     @code = Code(program.size)
     @lifetime = min(4 * @lifetime, max_lifetime)
@@ -70,6 +72,8 @@ fn Tracer.run_or_sample(
   edit machine: Machine,
   size: Int,
 ) -> Tally? {
+  proved require hazards.program == program
+
   var sampled = Tally {}, traced = 0
   loop {
     start = machine.next
