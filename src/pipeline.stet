@@ -2,6 +2,7 @@
 // the last cycle for the next to work on in this one.
 import ./alu { Cell }
 import ./cycle { Cause, Cycle, Forward, Slot, Upset }
+import ./handover
 import ./instruction { Instruction, Register, Word, zero_register }
 import ./machine { Machine, Memory, Registers, Stop, copy_of }
 import ./one_at_a_time { State, state_of, step, written }
@@ -137,19 +138,24 @@ pub fn Pipeline.new(take program: Program) -> Pipeline {
   Pipeline { program, registers, memory, next_fetch: next }
 }
 
-// Picks up a run just after a jump to `machine.next`, which discarded this many instructions.
-pub fn Pipeline.after_jump(take program: Program, machine: Machine, discarded: Int) -> Pipeline {
-  require machine.registers[zero_register] == 0, machine.next <= program.size
+// Picks up a run once the target of the jump at this address, which is `machine.next`, is about to
+// execute. Nothing from before the jump is still in flight then.
+pub fn Pipeline.after_jump(take program: Program, machine: Machine, jump: Address) -> Pipeline {
+  require machine.registers[zero_register] == 0, machine.next < program.size
   claim result.program == old program and result.settled() == state_of(machine)
+  claim handover.is_in_execute(old program, result.window(), machine.next)
+  claim handover.is_after_jump(old program, result.window(), jump)
   claim result.past_execute() == 0
 
   Pipeline {
-    program,
     registers: machine.registers,
     memory: copy_of(machine.memory),
-    next_fetch: machine.next,
-    in_decode: :empty(if discarded == 2 { :discard } else { :end }),
-    in_execute: :empty(if discarded >= 1 { :discard } else { :end }),
+    next_fetch: min(machine.next + 2, program.size),
+    in_decode: fetch(program, machine.next + 1),
+    in_execute: run_decode(fetch(program, machine.next), machine.registers),
+    in_memory: :empty(cause_once_discarded(fetch(program, Int(jump) + 2))),
+    in_write_back: :empty(cause_once_discarded(fetch(program, Int(jump) + 1))),
+    program,
   }
 }
 
@@ -221,7 +227,7 @@ pub fn Pipeline.tick(edit self) -> Cycle {
       and rules.is_caused(upset, @program, address, (old self).settled().registers)
   }
 
-  fetched = @fetch()
+  fetched = fetch(@program, @next_fetch)
   (left, right) = @forwards_to_execute()
   stored = @forward_to_memory()
   (executed, redirect) = run_execute(@in_execute, left, right, @program.size)
@@ -279,9 +285,9 @@ fn addressed<T>(slot: Slot<T>, address: fn(T) -> Address) -> Slot<Address> {
   }
 }
 
-fn Pipeline.fetch(self) -> Slot<Fetched> {
-  instruction = @program.get(@next_fetch) else return :empty(:end)
-  :holds(Fetched { address: @next_fetch, instruction })
+fn fetch(program: Program, address: Int) -> Slot<Fetched> {
+  instruction = program.get(address) else return :empty(:end)
+  :holds(Fetched { address, instruction })
 }
 
 fn run_decode(slot: Slot<Fetched>, registers: Registers) -> Slot<Decoded> {

@@ -1,5 +1,6 @@
 // A program's run: the pipeline and its totals, kept in step.
 import ./cycle { Cycle }
+import ./handover
 import ./one_at_a_time
 import ./pipeline { Pipeline }
 import ./program { Program }
@@ -48,6 +49,20 @@ pub proof fn final_state_matches(run: Run) {
       and state.stop == stop
       and state.next == program.size
   }
+}
+
+// A program that ends after `count` instructions, one at a time, has finished its run by the time
+// that each could have taken three cycles.
+pub proof fn ends_with_program(run: Run, count: Int) {
+  spec program = run.pipeline.program
+
+  require count >= 0, one_at_a_time.run(program, count).next >= program.size
+  require run.totals.cycles >= 3 * count + 2, not run.took_shortcut
+
+  claim run.pipeline.is_finished()
+
+  handover.chart_ends(program, count)
+  handover.stays_over(program, 3 * count + 2, run.totals.cycles)
 }
 
 pub fn Run.new(program: Program, max_batch: Int = 8_000_000, sample_size: Int = 2_048) -> Run {

@@ -9,10 +9,7 @@ fn Run.tick_to(edit self, cycle: Int) -> List<Cycle> {
 
 fn expect_same(skipped: Run, ticked: Run) {
   expect skipped.totals == ticked.totals
-  expect skipped.pipeline.registers == ticked.pipeline.registers
-  expect skipped.pipeline.memory == ticked.pipeline.memory
-  expect skipped.pipeline.stop == ticked.pipeline.stop
-  expect skipped.pipeline.is_finished() == ticked.pipeline.is_finished()
+  expect skipped.pipeline == ticked.pipeline
 }
 
 // Skips to `from`, ticks to `to` and skips to `limit`, as the command does, and compares each part

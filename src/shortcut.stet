@@ -3,18 +3,18 @@
 // It runs with no latches, mostly by traces (see tracer.stet), whose timing is worked out ahead
 // (see hazards.stet). It only stops just after a jump, where the pipeline is nearly empty and so
 // can take over. A program's end or fault is always left to the pipeline.
+import ./handover { fill_cycles }
 import ./hazards { Hazards }
 import ./machine { Machine }
+import ./one_at_a_time { state_of }
 import ./pipeline { Pipeline }
 import ./program { Address, Program }
 import ./stretch
 import ./tally { Tally }
+import ./timing { ends_with_jump, leads_to }
 import ./totals { Totals }
 import ./tracer { Tracer }
-
-// A pipeline that takes over lacks the jump and the instruction before it, which have run already.
-// It shows them as (start), so its rows and totals are only right once they've left it.
-const settling_cycles = 2
+import ./whole_chart { Snapshot }
 
 // An instruction takes up to three cycles, so a batch with a quarter as many instructions as there
 // are cycles left seldom goes too far.
@@ -47,11 +47,11 @@ pub fn Shortcut.new(take program: Program, max_batch: Int, sample_size: Int) -> 
   Shortcut { hazards: Hazards(program), tracer, program, max_batch, machine: Machine() }
 }
 
-// Goes as far as it can while a pipeline that takes over would still be right by `cycle`.
+// Goes as far as it can while a pipeline can take over by `cycle`.
 pub fn Shortcut.approach(edit self, cycle: Int) {
   claim @program == old @program
 
-  goal = cycle - settling_cycles
+  goal = cycle - fill_cycles
   var size = min(min_batch, @max_batch), ceiling = @max_batch
   while @cycles() < goal {
     size = min(size, max((goal - @cycles()) / cycles_allowed_each, 1))
@@ -85,23 +85,37 @@ fn Shortcut.try_batch(edit self, size: Int, goal: Int) -> Bool {
 
 pub fn Shortcut.cycles(self) -> Int { @tally.cycles() }
 
-// Returns a pipeline to carry on with, and the totals so far.
+// It has got as far as running one instruction at a time does, at the same cost, and has just
+// jumped.
+pub spec fn Shortcut.is_right(self) -> Bool {
+  start = state_of(Machine())
+  leads_to(@program, start, state_of(@machine), @tally.cost())
+    and ends_with_jump(@program, start, @tally.cost(), @last_jump)
+}
+
+// Returns a pipeline that has the last jump's target in execute, and the totals up to then.
 pub fn Shortcut.hand_over(self) -> (Pipeline, Totals) {
   require @cycles() > 0
+  spec pipeline = result.0
+  spec totals = result.1
+  claim pipeline.program == @program and totals.cycles == @cycles() + fill_cycles
+  claim totals.cycles == totals.completed + totals.empty.sum()
+  claim if @is_right() {
+    Snapshot { state: pipeline.settled(), window: pipeline.window(), sums: totals.sums() }
+      == whole_chart.after(@program, totals.cycles)
+  }
 
   Tally { completed, counts, jumps, discarded } = @tally
+  proof if @is_right() and @machine.next < @program.size {
+    handover.matches_chart(@program, state_of(@machine), @tally.cost(), @last_jump)
+  }
 
-  // The two empty slots behind the last jump haven't reached write-back yet.
+  // The two empty slots behind the last jump haven't been through write-back yet.
   pending = @hazards.fetched_behind(@last_jump)
-  totals = Totals {
-    cycles: @cycles(),
+  so_far = Totals {
+    cycles: @cycles() + fill_cycles,
     completed,
-    empty: [
-      settling_cycles,
-      counts.stalls,
-      discarded - pending,
-      2 * (jumps - 1) - (discarded - pending),
-    ],
+    empty: [4, counts.stalls, discarded - pending, 2 * (jumps - 1) - (discarded - pending)],
     forwarded: [
       counts.memory_to_execute,
       counts.write_back_to_execute,
@@ -111,5 +125,5 @@ pub fn Shortcut.hand_over(self) -> (Pipeline, Totals) {
     discarded,
   }
 
-  (Pipeline.after_jump(@program, @machine, discarded: pending), totals)
+  (Pipeline.after_jump(@program, @machine, @last_jump), so_far)
 }
