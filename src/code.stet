@@ -57,7 +57,13 @@ pub fn Code.add(edit self, start: Address, trace: Trace, take plan: Plan?) {
   @starts[start] = Start { pair: u16(@pairs.size), loop_id }
   var before = Tally {}
   for _ in 0..passes {
-    for step in trace.steps { @add_step(step, edit before) }
+    for part in trace.parts {
+      match part {
+        :step(step) => @add_step(step, before)
+        :choose(choice) => @add_choice(choice, edit before)
+      }
+    }
+
     before.add(pass)
   }
 
@@ -67,7 +73,7 @@ pub fn Code.add(edit self, start: Address, trace: Trace, take plan: Plan?) {
   @draft.clear()
 }
 
-fn Code.add_step(edit self, step: Step, edit before: Tally, is_masked: Bool = false) {
+fn Code.add_step(edit self, step: Step, before: Tally, is_masked: Bool = false) {
   match step {
     :run(instruction) => @add_instruction(instruction, is_masked)
     :leave_if(test, exit) => {
@@ -80,7 +86,6 @@ fn Code.add_step(edit self, step: Step, edit before: Tally, is_masked: Bool = fa
       number = @add_door(exit, before, Word(address))
       @draft.push(Op { kind: :leave_unless_at, left: exit.register, number })
     }
-    :choose(choice) => @add_choice(choice, edit before)
   }
 }
 
@@ -96,9 +101,11 @@ fn Code.add_choice(edit self, choice: Choice, edit before: Tally) {
   @draft.push(Op { kind, left: test.left, right: test.right, number })
   if is_negated { before.add(extra) }
 
-  for step in if_true { @add_step(step, edit before, is_masked: true) }
+  var without_extra = copy before
+  without_extra.add(extra, -1)
+  for step in if_true { @add_step(step, without_extra, is_masked: true) }
   if not is_negated and not if_false.is_empty() { @draft.push(Op { kind: :flip }) }
-  for step in if_false { @add_step(step, edit before, is_masked: true) }
+  for step in if_false { @add_step(step, before, is_masked: true) }
 }
 
 fn Code.add_instruction(edit self, instruction: Instruction, is_masked: Bool) {

@@ -1,7 +1,7 @@
 // What one pass of a loop computes, as formulas in the values that the pass begins with.
 import ./instruction { Instruction, Op, Register, Word, register_count, zero_register }
 import ./tally { Tally }
-import ./trace { Choice, Comparison, Step, Test, Trace }
+import ./trace { Choice, Comparison, Part, Step, Test, Trace }
 
 pub type Operator =
   | add
@@ -77,7 +77,7 @@ pub fn Graph.new(pass: Trace) -> Graph {
     graph.state.registers[register] = graph.id_of(node)
   }
 
-  for step in pass.steps { graph.add_step(step, none) }
+  for part in pass.parts { graph.add_part(part) }
   graph
 }
 
@@ -97,6 +97,12 @@ fn Graph.add_step(edit self, step: Step, mask: Id?) {
       right = @constant(Word(address))
       @checks.push(Check { comparison: :unequal, left: registers[exit.register], right })
     }
+  }
+}
+
+fn Graph.add_part(edit self, part: Part) {
+  match part {
+    :step(step) => @add_step(step, none)
     :choose(choice) if choice.test.comparison is :equal | :less => @add_choice(choice)
     :choose(Choice { test, if_true, if_false, extra }) => {
       // Turning it round saves negating its mask.

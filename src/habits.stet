@@ -1,7 +1,7 @@
 // What has been seen of which way a program's branches go, and which of them are best not guessed.
 import ./instruction { zero_register }
 import ./program { Address, Program }
-import ./trace { Fork, Visit }
+import ./walk { Fork, Visit }
 
 // Each way from a fork can have this many instructions before the two meet again.
 const max_arm = 24

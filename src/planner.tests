@@ -4,7 +4,7 @@ import ./program
 import ./samples
 import ./stretch
 import ./tally { Tally }
-import ./trace { Fork, Visit, Walk }
+import ./walk { Fork, Visit, Walk }
 
 // The plan for a loop whose last instruction jumps back to the first. A branch to another of its
 // instructions is a choice, and any other is a way out.
@@ -12,8 +12,8 @@ fn plan_of(words: [u32]) -> Plan? {
   instructions = program.from_bytes(samples.bytes_of(words))
   hazards = Hazards(instructions)
   var walk = Walk(instructions, hazards, 0)
-  while walk.next < words.size - 1 {
-    (branch, target) = (walk.next, Int(instructions[walk.next].number))
+  while walk.next() < words.size - 1 {
+    (branch, target) = (walk.next(), Int(instructions[walk.next()].number))
     if instructions[branch].op.form == :branch and target < words.size {
       passed = List.filled_by(target - branch, at => Visit(branch + at, none))
       expect walk.split(Fork { taken: [Visit(branch, target)], passed })

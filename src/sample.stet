@@ -7,7 +7,8 @@ import ./planner
 import ./program { Address, Program }
 import ./stretch
 import ./tally { Tally }
-import ./trace { Fork, Trace, Visit, Walk }
+import ./trace { Trace }
+import ./walk { Fork, Visit, Walk }
 
 // A pass of a loop can have this many instructions, with those of the loops and calls inside it.
 const max_traced_pass = 256
@@ -25,12 +26,13 @@ const max_votes = 32
 type Forks = hard_to_guess | every_one
 
 pub type Sample {
-  program: read Program,
+  pub readonly program: read Program,
   hazards: read Hazards,
   visits: List<Visit>,
   forks: Map<Address, Fork?> = Map(),  // What's been looked up so far.
   pub readonly tally: Tally,
 }
+  claim @hazards.program == @program
 
 // Runs whole stretches for at least `size` instructions. Returns none if the program ends or faults
 // first.
@@ -41,6 +43,8 @@ pub fn record(
   edit machine: Machine,
   size: Int,
 ) -> Sample? {
+  proved require hazards.program == program
+
   var visits = List<Visit>(), tally = Tally {}
   visits.reserve_exact(size)
   while tally.completed < size {
@@ -141,7 +145,7 @@ fn Sample.walk_from(
       at += 1
     }
 
-    if is_end(walk.next, length) and walk.end() is not none { break }
+    if is_end(walk.next(), length) and walk.end() is not none { break }
   }
 
   walk.finish()

@@ -82,7 +82,10 @@ pub spec fn outcome(program: Program, state: State) -> alu.Outcome {
   alu.outcome_of(next, state.registers[next.left], state.registers[next.right], program.size)
 }
 
-pub spec fn jumps(program: Program, state: State) -> Bool { outcome(program, state) is :jumps(_) }
+// Whether the next instruction jumps, or tries to.
+pub spec fn jumps(program: Program, state: State) -> Bool {
+  outcome(program, state) is :jumps(_) | :faults(:bad_target(_))
+}
 
 // The cost of the next instruction, unless it halts or faults.
 pub spec fn cost_of(program: Program, state: State) -> Cost {

@@ -1,9 +1,12 @@
 // A trace is one path through a program, laid out straight, with a way out wherever a run could
 // turn off it. Its timing doesn't depend on any value, so each way out has its tally ready.
-import ./hazards { Hazards }
-import ./instruction { Instruction, Register, Word, register_count, zero_register }
+import ./alu
+import ./instruction { Instruction, Register, Word, zero_register }
+import ./machine { Machine, Memory, Registers }
+import ./one_at_a_time { State, written }
 import ./program { Address, Program }
 import ./tally { Tally }
+import ./timing { Cost, leads_to }
 
 pub type Comparison = equal | unequal | less | not_less
 
@@ -27,151 +30,132 @@ pub type Step =
   | run(Instruction)  // Arithmetic, a load or a store.
   | leave_if(Test, Exit)
   | leave_unless_at(Address, Exit)  // A `jr` that's expected to go to this address.
-  | choose(Choice)
 
 // A branch whose two ways meet again, so that the trace has both. It's counted as if its test were
-// false, and `extra` is what to add each time that it's true. No choice has another inside it.
+// false, and `extra` is what to add each time that it gets through the true way.
 pub data Choice { test: Test, if_true: List<Step>, if_false: List<Step>, extra: Tally }
 
-pub data Trace { steps: List<Step>, end: Exit }
+pub type Part = step(Step) | choose(Choice)
 
-// An instruction, and where it jumps to if it does. It's small, since a sample has thousands.
-pub data Visit { address: u16, target: u16? }
+pub data Trace { parts: List<Part>, end: Exit }
 
-pub fn Visit.new(address: Address, target: Address?) -> Visit {
-  Visit { address: u16(address), target: target.map(each => u16(each)) }
+// The rest of this file says what a trace does, and when that's right. It's never built.
+
+pub spec type Ending = going | left(next: Int) | faulted
+
+// A run of a trace so far. Of the pass that it's in, its cost has only what the choices have added.
+pub spec data Live { registers: Registers, memory: Memory, cost: Cost, ending: Ending }
+
+pub spec fn live_of(machine: Machine, cost: Cost) -> Live {
+  Live { registers: machine.registers, memory: machine.memory, cost, ending: :going }
 }
 
-pub fn Visit.jump(self) -> Address? { @target.map(each => Address(each)) }
+pub spec fn Live.fault(self) -> Live { Live { ..self, cost: Cost {}, ending: :faulted } }
 
-// The two ways from a branch to where they meet. Each begins with the branch.
-pub data Fork { taken: List<Visit>, passed: List<Visit> }
-
-// Builds a trace, as it's told which way each instruction went.
-pub type Walk {
-  program: read Program,
-  hazards: read Hazards,
-  first: Address,  // Where the current stretch began.
-  pub readonly next: Address,
-  tally: Tally = Tally {},  // Of the stretches before the current one.
-  links: [Address?; register_count] = [none; register_count],  // What each `jal` has left.
-  steps: List<Step> = [],
+pub spec fn Live.at(self, next: Int) -> State {
+  State { registers: @registers, memory: @memory, next, stop: none }
 }
 
-pub fn Walk.new(program: Program, hazards: Hazards, start: Address) -> Walk {
-  Walk { program, hazards, first: start, next: start }
+pub spec fn Live.plus(self, cost: Cost) -> Live {
+  if @ending is :going { Live { ..self, cost: @cost.plus(cost) } } else { self }
 }
 
-// Adds the next instruction, which jumps to `target` if there is one.
-pub fn Walk.follow(edit self, target: Address?) {
-  instruction = @program[@next]
-  Instruction { op, dest, left, number, .. } = instruction
-  if test_of(instruction) is some(test) {
-    @steps.push(
-      if target is none {
-        :leave_if(test, Exit { tally: @after_jump(), target: Address(number) })
-      } else {
-        :leave_if(test.negated(), @cut_at(@next + 1) else panic("a branch forwards nothing"))
-      }
-    )
-  } else if op == :jump_back {
-    if @links[left] is none {
-      exit = Exit { tally: @after_jump(), target: 0, register: left }
-      @steps.push(:leave_unless_at(target else panic("a jr always jumps"), exit))
+pub spec fn Live.leave(self, exit: Exit) -> Live {
+  if @ending is not :going { return self }
+  offset = if exit.register == zero_register { 0 } else { Int(@registers[exit.register]) }
+  Live { ..self, cost: @cost.plus(exit.tally.cost()), ending: :left(exit.target + offset) }
+}
+
+pub spec fn Comparison.is_true(self, left: Word, right: Word) -> Bool {
+  match self {
+    :equal => left == right
+    :unequal => left != right
+    :less => left < right
+    :not_less => left >= right
+  }
+}
+
+pub spec fn Test.is_true(self, registers: Registers) -> Bool {
+  @comparison.is_true(registers[@left], registers[@right])
+}
+
+pub spec fn Live.run(self, instruction: Instruction) -> Live {
+  (left, right) = (@registers[instruction.left], @registers[instruction.right])
+  var after = self
+  match alu.outcome_of(instruction, left, right, 0) {
+    :computes(value) => after.registers = written(@registers, instruction.dest, value)
+    :loads(cell) => after.registers = written(@registers, instruction.dest, @memory[cell])
+    :stores(cell) => after.memory[cell] = right
+    else => after = @fault()
+  }
+
+  after
+}
+
+pub spec fn Live.step(self, step: Step) -> Live {
+  if @ending is not :going { return self }
+  match step {
+    :run(instruction) => @run(instruction)
+    :leave_if(test, exit) => if test.is_true(@registers) { @leave(exit) } else { self }
+    :leave_unless_at(address, exit) => {
+      if @registers[exit.register] != address { @leave(exit) } else { self }
     }
-  } else if op == :jump_link {
-    if dest != zero_register {
-      @steps.push(:run(Instruction { op: :add_number, dest, number: Word(@next + 1) }))
-      @links[dest] = @next + 1
+  }
+}
+
+// After the first `count` of these steps.
+pub spec fn Live.steps(self, steps: [Step], count: Int) -> Live {
+  decreases count
+  claim if @ending is not :going { result == self }
+
+  if 0 < count <= steps.size { @steps(steps, count - 1).step(steps[count - 1]) } else { self }
+}
+
+pub spec fn Live.part(self, part: Part) -> Live {
+  match part {
+    :step(step) => @step(step)
+    :choose(Choice { test, if_true, if_false, extra }) => if test.is_true(@registers) {
+      @steps(if_true, if_true.size).plus(extra.cost())
+    } else {
+      @steps(if_false, if_false.size)
     }
-  } else if dest != zero_register or op is :load | :store {
-    @steps.push(:run(instruction))
-    @links[dest] = none
-  }
-
-  if target is some(address) {
-    @tally = @after_jump()
-    (@first, @next) = (address, address)
-  } else {
-    @next += 1
   }
 }
 
-// Adds both ways from the next instruction. Returns false, and changes nothing, if it can't.
-pub fn Walk.split(edit self, fork: Fork) -> Bool {
-  test = test_of(@program[@next]) else panic("a fork begins with a branch")
-  taken = @along(fork.taken) else return false
-  passed = @along(fork.passed) else return false
-  Exit { tally, target: join, .. } = passed.end() else return false
-  var extra = (taken.end() else return false).tally
-  extra.add(tally, -1)
+pub spec fn Live.parts(self, parts: [Part], count: Int) -> Live {
+  decreases count
+  claim if @ending is not :going { result == self }
 
-  // Each way's first step is for the branch itself.
-  var if_true = copy taken.steps[1..]
-  for edit step in if_true {
-    if edit step is :leave_if(_, exit) { exit.tally.add(extra, -1) }
-  }
-
-  @steps.push(:choose(Choice { test, if_true, if_false: copy passed.steps[1..], extra }))
-  for register, link in taken.links {
-    @links[register] = if link == passed.links[register] { link } else { none }
-  }
-
-  (@first, @next, @tally) = (join, join, tally)
-  true
+  if 0 < count <= parts.size { @parts(parts, count - 1).part(parts[count - 1]) } else { self }
 }
 
-// A walk with just the steps of these visits. Returns none if it isn't sure where a `jr` goes.
-fn Walk.along(self, visits: [Visit]) -> Walk? {
-  var walk = Walk(@program, @hazards, @first)
-  (walk.next, walk.tally, walk.links) = (@next, @tally, @links)
-  for visit in visits {
-    instruction = @program[visit.address]
-    if instruction.op == :jump_back and walk.links[instruction.left] != visit.jump() { return none }
-    walk.follow(visit.jump())
+// It has done what one instruction at a time does, and got to this address. Nothing is said of one
+// that's outside the program.
+pub spec fn Live.is_at(self, program: Program, from: State, address: Int) -> Bool {
+  @registers[zero_register] == 0
+    and (not (0 <= address < program.size) or leads_to(program, from, @at(address), @cost))
+}
+
+// It's at this address, or else wherever it has left for. A fault is left to the pipeline.
+pub spec fn Live.is_right(self, program: Program, from: State, address: Int) -> Bool {
+  match @ending {
+    :going => @is_at(program, from, address)
+    :left(next) => @is_at(program, from, next)
+    :faulted => true
   }
-
-  walk
 }
 
-// Where the trace would end if it ended here, or none if it can't.
-pub fn Walk.end(self) -> Exit? { @cut_at(@next) }
-
-pub fn Walk.finish(take self) -> Trace? {
-  end = try @end()
-  Trace { steps: take @steps, end }
+pub spec fn Trace.pass(self, live: Live) -> Live {
+  live.parts(@parts, @parts.size).plus(@end.tally.cost())
 }
 
-fn test_of(instruction: Instruction) -> Test? {
-  comparison: Comparison = match instruction.op {
-    :if_equal => :equal
-    :if_unequal => :unequal
-    :if_less => :less
-    else => return none
+// Whatever the registers and memory hold, it does what the program does from this address.
+pub spec fn Trace.is_right(self, program: Program, start: Int) -> Bool {
+  opaque
+
+  @end.register == zero_register and every from: State {
+    every live: Live {
+      if live.is_right(program, from, start) { @pass(live).is_right(program, from, @end.target) }
+    }
   }
-
-  Test { comparison, left: instruction.left, right: instruction.right }
-}
-
-fn Walk.after_jump(self) -> Tally {
-  var tally = @tally
-  tally.add_stretch(@hazards, @first, @next)
-  tally
-}
-
-// Whatever runs from `address` on counts as if a jump had led there. So an exit in the middle of a
-// stretch also counts the stalls and forwards that reach across it. Returns none if those depend on
-// whether the branch at `address` is taken.
-fn Walk.cut_at(self, address: Address) -> Exit? {
-  var tally = @tally
-  tally.completed += address - @first
-  if address < @program.size {
-    form = @program[address].op.form
-    stops_there = @hazards.before(@first, address, address)
-    goes_on = @hazards.before(@first, address, min(address + 1, @program.size - 1))
-    if form == :branch and goes_on != stops_there { return none }
-    tally.counts.add(if form is :link | :indirect { stops_there } else { goes_on }, 1)
-  }
-
-  Exit { tally, target: address }
 }
