@@ -1,14 +1,16 @@
 // Traces, translated to run quickly. Nothing is counted as they run but how often each exit is
 // taken, and only an exit has to look up where it goes.
 import ./columns { Column, block_size }
-import ./instruction { Instruction, Register, Word, zero_register }
+import ./instruction { zero_register }
 import ./loops { Loop }
 import ./machine { Machine }
-import ./ops { Door, Kind, Op, Pair }
+import ./ops { Door, Pair, keeps_doors, orders_in }
+import ./orders
+import ./timing { Cost }
 import ./plan { Plan }
-import ./program { Address }
+import ./program { Address, Program }
 import ./tally { Tally }
-import ./trace { Choice, Comparison, Exit, Step, Trace }
+import ./trace { Trace }
 
 // A loop's pass is repeated until it has this many instructions, so that it seldom takes an exit.
 const unrolled_size = 64
@@ -21,19 +23,31 @@ const min_trial_passes = 3
 const max_ops = 16_384
 
 // Where in `pairs` a trace is, and where in `loops` its plan is if it has one.
-data Start { pair: u16, loop_id: u16? }
+data Start { pair: u16, end: u16, loop_id: u16? }
 
 pub type Code {
+  pub readonly program: ProofOnly<Program>,
   pairs: List<Pair> = [],
-  draft: List<Op> = [],  // The trace that's being added.
   doors: List<Door> = [],
   loops: List<Loop> = [],
   planned_ops: Int = 0,
   scratch: List<Column> = [],  // As many as any plan needs.
   starts: List<Start?>,        // By address.
 }
+  claim @starts.size == @program.size
+  claim every pair in @pairs { pair.is_linked(@doors) }
+  claim every address, each in @starts {
+    if each is some(start) {
+      start.pair <= start.end <= @pairs.size
+        and orders.are_right(orders_in(@pairs[start.pair..start.end]), @program, address)
+    }
+  }
 
-pub fn Code.new(program_size: Size) -> Code { Code { starts: List.filled(program_size, none) } }
+pub fn Code.new(program: Program) -> Code {
+  claim result.program == program
+
+  Code { program: proof_only(program), starts: List.filled(program.size, none) }
+}
 
 pub fn Code.is_full(self) -> Bool { @pairs.size + @planned_ops >= max_ops }
 
@@ -41,6 +55,8 @@ pub fn Code.has_trace_at(self, address: Address) -> Bool { @starts.get(address) 
 
 pub fn Code.add(edit self, start: Address, trace: Trace, take plan: Plan?) {
   require not @is_full()
+  proved require trace.is_right(@program, start)
+  claim @program == old @program
 
   pass = trace.end.tally
   is_loop = trace.end.target == start
@@ -54,119 +70,28 @@ pub fn Code.add(edit self, start: Address, trace: Trace, take plan: Plan?) {
     @loops.push(Loop(found, is_traced: is_loop))
   }
 
-  @starts[start] = Start { pair: u16(@pairs.size), loop_id }
-  var before = Tally {}
-  for _ in 0..passes {
-    for part in trace.parts {
-      match part {
-        :step(step) => @add_step(step, before)
-        :choose(choice) => @add_choice(choice, edit before)
-      }
-    }
-
-    before.add(pass)
+  spec earlier = @pairs
+  added = ops.pairs_for(orders.of_trace(trace, passes, @program, proof_only(start)), edit @doors)
+  pair = u16(@pairs.size)
+  @pairs.extend(added)
+  prove @pairs[pair..@pairs.size] == added
+  prove every end in 0..=earlier.size {
+    every first in 0..=end { @pairs[first..end] == earlier[first..end] }
   }
 
-  number = @add_door(Exit { tally: before, target: trace.end.target }, Tally {})
-  @draft.push(Op { kind: :leave, number })
-  ops.add_pairs(@draft, edit @pairs)
-  @draft.clear()
-}
-
-fn Code.add_step(edit self, step: Step, before: Tally, is_masked: Bool = false) {
-  match step {
-    :run(instruction) => @add_instruction(instruction, is_masked)
-    :leave_if(test, exit) => {
-      kind = if is_masked { :leave_if_on } else { leave_kind(test.comparison) }
-      number = @add_door(exit, before)
-      dest = outcomes(test.comparison)
-      @draft.push(Op { kind, dest, left: test.left, right: test.right, number })
-    }
-    :leave_unless_at(address, exit) => {
-      number = @add_door(exit, before, Word(address))
-      @draft.push(Op { kind: :leave_unless_at, left: exit.register, number })
-    }
-  }
-}
-
-fn Code.add_choice(edit self, choice: Choice, edit before: Tally) {
-  Choice { test, if_true, if_false, extra } = choice
-
-  // If only the false way has steps, testing for that saves a flip.
-  is_negated = if_true.is_empty()
-  var counted = Tally {}
-  counted.add(extra, if is_negated { -1 } else { 1 })
-  kind = test_kind(if is_negated { test.negated().comparison } else { test.comparison })
-  number = @add_door(Exit { tally: counted, target: 0 }, Tally {})
-  @draft.push(Op { kind, left: test.left, right: test.right, number })
-  if is_negated { before.add(extra) }
-
-  var without_extra = copy before
-  without_extra.add(extra, -1)
-  for step in if_true { @add_step(step, without_extra, is_masked: true) }
-  if not is_negated and not if_false.is_empty() { @draft.push(Op { kind: :flip }) }
-  for step in if_false { @add_step(step, before, is_masked: true) }
-}
-
-fn Code.add_instruction(edit self, instruction: Instruction, is_masked: Bool) {
-  Instruction { op, dest, left, right, number } = instruction
-  (kind, masked_kind) = kinds_of(op) else panic("a trace runs only arithmetic, loads and stores")
-  @draft.push(Op { kind: if is_masked { masked_kind } else { kind }, dest, left, right, number })
-
-  // A load of r0 is kept because it can fault, so this clears r0 again.
-  if op == :load and dest == zero_register { @draft.push(Op { kind: :bit_xor }) }
-}
-
-table kinds_of(op: instruction.Op) -> (Kind, Kind)? {
-  :add         => (:add, :add_if)
-  :subtract    => (:subtract, :subtract_if)
-  :multiply    => (:multiply, :multiply_if)
-  :bit_and     => (:bit_and, :bit_and_if)
-  :bit_or      => (:bit_or, :bit_or_if)
-  :bit_xor     => (:bit_xor, :bit_xor_if)
-  :shift_left  => (:shift_left, :shift_left_if)
-  :shift_right => (:shift_right, :shift_right_if)
-  :add_number  => (:add_number, :add_number_if)
-  :load        => (:load, :load_if)
-  :store       => (:store, :store_if)
-  else         => none
-}
-
-table test_kind(comparison: Comparison) -> Kind {
-  :equal    => :test_equal
-  :unequal  => :test_unequal
-  :less     => :test_less
-  :not_less => :test_not_less
-}
-
-table leave_kind(comparison: Comparison) -> Kind {
-  :equal    => :leave_if_equal
-  :unequal  => :leave_if_unequal
-  :less     => :leave_if_less
-  :not_less => :leave_if_not_less
-}
-
-// What `leave_if_on` has in its `dest`.
-table outcomes(comparison: Comparison) -> Register {
-  :equal    => 0b100
-  :unequal  => 0b011
-  :less     => 0b010
-  :not_less => 0b101
-}
-
-fn Code.add_door(edit self, exit: Exit, before: Tally, expected: Word = 0) -> Word {
-  var door = Door { exit, expected }
-  door.exit.tally.add(before)
-  @doors.push(door)
-  Word(@doors.size - 1)
+  @starts[start] = Start { pair, end: u16(@pairs.size), loop_id }
 }
 
 // Goes from trace to trace for about `size` instructions, or until an address has none. Returns
 // about how many it ran, or none if the program ended or faulted, which leaves the machine of no
 // use.
 pub fn Code.run(edit self, edit machine: Machine, size: Int) -> Int? {
+  claim @program == old @program
+
   var done = 0, address = machine.next, previous: u16? = none
   while done < size {
+    invariant keeps_doors(old @doors, @doors)
+
     start = @starts[address] else break
     if start.loop_id is some(id) {
       is_looping = previous == start.pair
@@ -174,10 +99,15 @@ pub fn Code.run(edit self, edit machine: Machine, size: Int) -> Int? {
     }
 
     previous = start.pair
-    number =
-      try ops.run(@pairs[start.pair..], edit @doors, edit machine.registers, edit machine.memory)
-    edit door = @doors[number]
-    door.uses += 1
+    number = try ops.run(
+      @pairs[start.pair..start.end],
+      edit @doors,
+      edit machine.registers,
+      edit machine.memory,
+      proof_only(Cost {}),
+    )
+    _ = ops.count(edit @doors, number, true)
+    door = @doors[number]
     done += max(door.exit.tally.completed, 1)  // This leaves out what its choices add.
     var target = Int(door.exit.target)
     if door.exit.register != zero_register { target += machine.registers[door.exit.register] }
@@ -191,6 +121,8 @@ pub fn Code.run(edit self, edit machine: Machine, size: Int) -> Int? {
 
 // What the traces and the plans have each run since this was last called.
 pub fn Code.end_batch(edit self) -> (Tally, Tally) {
+  claim @program == old @program
+
   var traced = Tally {}, planned = Tally {}
   for edit door in @doors { traced.add(door.exit.tally, replace(edit door.uses, 0)) }
   for edit each in @loops { each.end_batch(edit planned) }

@@ -1,75 +1,91 @@
-// The ops that traces are translated to, and the loop that runs them. Choosing what to do next
-// takes about as long as an op does, so the common ones are chosen two at a time.
+// The ops that orders are packed into, and the loop that runs them. Choosing what to do next takes
+// about as long as an op does, so the common ones are chosen two at a time.
 import ./alu { Cell }
-import ./instruction { Register, Word, zero_register }
+import ./instruction { Register, Word }
 import ./machine { Memory, Registers }
-import ./trace { Exit }
+import ./orders { Kind, Order, Running, is_among, runs_in_turn }
+import ./timing { Cost, total }
+import ./trace { Exit, Live }
 
-// A `test` sets the mask, and `flip` turns it over. An op that ends in `_if` does nothing while the
-// mask is off, and nor does `leave_if_on`. The first `common_kinds` can be in a pair.
-pub type Kind =
-  | add
-  | subtract
-  | multiply
-  | bit_and
-  | shift_left
-  | shift_right
-  | add_number
-  | load
-  | store
-  | add_if
-  | subtract_if
-  | add_number_if
-  | store_if
-  | test_less
-  | test_not_less
-  | leave_if_equal
-  | leave_if_unequal
-  | leave_if_less
-  | leave_if_not_less
-  | leave_unless_at
-  | leave
-  | bit_or
-  | bit_xor
-  | multiply_if
-  | bit_and_if
-  | bit_or_if
-  | bit_xor_if
-  | shift_left_if
-  | shift_right_if
-  | load_if
-  | flip
-  | test_equal
-  | test_unequal
-  | leave_if_on
-
+// This many of the first kinds can be in a pair.
 const common_kinds = 21
 
-// For a `test` or a `leave`, `number` says which door it has. For `leave_if_on`, `dest` has a bit
-// for each outcome that leaves: bit 0 for greater, bit 1 for less and bit 2 for equal.
-pub data Op {
+// An order, with the number of its door in place of its own if it has an exit.
+data Op {
   kind: Kind,
-  dest: Register = zero_register,
-  left: Register = zero_register,
-  right: Register = zero_register,
-  number: Word = 0,
+  dest: Register,
+  left: Register,
+  right: Register,
+  number: Word,
+  order: ProofOnly<Order>,
 }
 
-// An exit, and how often it has been taken. `expected` is for `leave_unless_at`. A test has one
-// too, that's never left by, to count how often it's true.
-pub data Door { exit: Exit, expected: Word = 0, uses: Int = 0 }
+// An order's exit and number, and how often it has been taken or its test has been true.
+pub data Door { exit: Exit, expected: Word, uses: Int = 0 }
 
 // Two ops, or just the first if `code` is `alone`.
 pub type Pair { code: u16, first: Op, second: Op }
+  claim @code == alone
+    or (max(Int(@first.kind), Int(@second.kind)) < common_kinds
+      and @code == Int(@first.kind) * common_kinds + Int(@second.kind))
 
 const alone = u16(common_kinds * common_kinds)
 
 inline fn code_of(first: Kind, second: Kind) -> u16 { u16(Int(first) * common_kinds + Int(second)) }
 
-pub fn add_pairs(ops: [Op], edit pairs: List<Pair>) {
-  var at = 0
-  while ops.get(at) is some(first) {
-    if ops.get(at + 1) is some(second) and max(Int(first.kind), Int(second.kind)) < common_kinds {
+spec fn Op.is_linked(self, doors: [Door]) -> Bool {
+  Order { kind, dest, left, right, number, exit } = @order
+  (@kind, @dest, @left, @right) == (kind, dest, left, right)
+    and if kind.has_exit() {
+      0 <= @number < doors.size
+        and doors[@number].exit == exit
+        and doors[@number].expected == number
+    } else {
+      @number == number
+    }
+}
+
+pub spec fn Pair.is_linked(self, doors: [Door]) -> Bool {
+  @first.is_linked(doors) and @second.is_linked(doors)
+}
+
+spec fn Pair.orders(self) -> [Order] {
+  if @code == alone { [@first.order] } else { [@first.order, @second.order] }
+}
+
+pub spec fn orders_in(pairs: [Pair]) -> [Order] { pairs.flat_map(pair => pair.orders()) }
+
+// The doors that were there still are, however often they've been used.
+pub spec fn keeps_doors(before: [Door], after: [Door]) -> Bool {
+  before.size <= after.size and every at in 0..before.size {
+    after[at].exit == before[at].exit and after[at].expected == before[at].expected
+  }
+}
+
+pub spec fn costs_of(doors: [Door]) -> [Cost] {
+  doors.map(door => door.exit.tally.cost().times(door.uses))
+}
+
+// What the doors have counted.
+pub spec fn counted(doors: [Door]) -> Cost {
+  opaque
+
+  total(costs_of(doors))
+}
+
+pub fn pairs_for(orders: [Order], edit doors: List<Door>) -> List<Pair> {
+  claim orders_in(result) == orders and every pair in result { pair.is_linked(doors) }
+  claim keeps_doors(old doors, doors) and counted(doors) == counted(old doors)
+
+  var pairs = List<Pair>(), at = 0
+  while at < orders.size {
+    invariant 0 <= at <= orders.size and orders_in(pairs) == orders[..at]
+    invariant every pair in pairs { pair.is_linked(doors) }
+    invariant keeps_doors(old doors, doors) and counted(doors) == counted(old doors)
+
+    first = op_for(orders[at], edit doors)
+    if orders.get(at + 1) is some(next) and max(Int(first.kind), Int(next.kind)) < common_kinds {
+      second = op_for(next, edit doors)
       pairs.push(Pair { code: code_of(first.kind, second.kind), first, second })
       at += 2
     } else {
@@ -77,9 +93,46 @@ pub fn add_pairs(ops: [Op], edit pairs: List<Pair>) {
       at += 1
     }
   }
+
+  pairs
+}
+
+fn op_for(order: Order, edit doors: List<Door>) -> Op {
+  claim result.order == order and result.is_linked(doors)
+  claim keeps_doors(old doors, doors) and counted(doors) == counted(old doors)
+
+  Order { kind, dest, left, right, number, exit } = order
+  op = Op { kind, dest, left, right, number, order: proof_only(order) }
+  if not kind.has_exit() { return op }
+
+  spec before = doors
+  doors.push(Door { exit, expected: number })
+  proof timing.total_with_zeros(costs_of(before), costs_of(doors))
+  Op { ..op, number: Word(doors.size - 1) }
 }
 
 type Next = goes_on | left(door: Word) | faulted
+
+// `base` is what the run has cost, apart from what the doors have counted.
+pub spec fn running(
+  mask: Word,
+  doors: [Door],
+  r: Registers,
+  memory: Memory,
+  base: Cost,
+) -> Running {
+  live = Live { registers: r, memory, cost: base.plus(counted(doors)), ending: :going }
+  Running { live, is_on: mask != 0 }
+}
+
+// The ops have done what their orders would, though a door that they leave by isn't yet counted.
+spec fn Next.is_like(self, wanted: Running, now: Running, mask: Word, doors: [Door]) -> Bool {
+  match self {
+    :goes_on => now == wanted and (mask == 0 or mask == -1)
+    :left(door) => 0 <= door < doors.size and now.live.leave(doors[door].exit) == wanted.live
+    :faulted => true
+  }
+}
 
 // Runs a trace. Returns the door that it left by, or none for a fault.
 pub inline fn run(
@@ -87,20 +140,30 @@ pub inline fn run(
   edit doors: [Door],
   edit r: Registers,
   edit memory: Memory,
+  base: ProofOnly<Cost>,
 ) -> Word? {
-  var mask = Word(0)  // All ones while it's on.
-  for pair in pairs {
-    // The compiler makes these tests of `code` into one jump, to code that's just for the two
-    // kinds.
-    paired = with_common_kinds(first => with_common_kinds(second => {
-      if pair.code != code_of(first, second) { return none }
-      next = run_op(first, pair.first, edit mask, edit doors, edit r, edit memory)
-      if next is not :goes_on { return next }
-      run_op(second, pair.second, edit mask, edit doors, edit r, edit memory)
-    }))
+  proved require every pair in pairs { pair.is_linked(doors) }
+  spec wanted = running(0, old doors, old r, old memory, base).orders(orders_in(pairs))
+  claim keeps_doors(old doors, doors)
+  claim if result is some(door) {
+    0 <= door < doors.size
+      and running(0, doors, r, memory, base).live.leave(doors[door].exit) == wanted.live
+  }
 
-    match paired
-        else run_op(pair.first.kind, pair.first, edit mask, edit doors, edit r, edit memory) {
+  var mask = Word(0)  // All ones while it's on.
+  for at, pair in pairs {
+    invariant (mask == 0 or mask == -1) and keeps_doors(old doors, doors)
+    invariant running(mask, doors, r, memory, base).orders(orders_in(pairs[at..])) == wanted
+
+    proof {
+      prove pairs[at..] == [pair] + pairs[at + 1..]
+      prove orders_in(pairs[at..]) == pair.orders() + orders_in(pairs[at + 1..])
+      runs_in_turn(pair.orders(), orders_in(pairs[at + 1..]))
+      runs_pair(running(mask, doors, r, memory, base), pair)
+      prove pair.is_linked(doors)
+    }
+
+    match run_pair(pair, edit mask, edit doors, edit r, edit memory, base) {
       :goes_on => {}
       :left(door) => return door
       :faulted => return none
@@ -108,6 +171,86 @@ pub inline fn run(
   }
 
   panic("every trace ends with a leave")
+}
+
+spec fn Pair.after(self, run: Running) -> Running {
+  if @code == alone {
+    run.order(@first.order)
+  } else {
+    run.order(@first.order).order(@second.order)
+  }
+}
+
+proof fn runs_pair(run: Running, pair: Pair) {
+  claim run.orders(pair.orders()) == pair.after(run)
+
+  unfold run.orders(pair.orders()) 3
+}
+
+inline fn run_pair(
+  pair: Pair,
+  edit mask: Word,
+  edit doors: [Door],
+  edit r: Registers,
+  edit memory: Memory,
+  base: ProofOnly<Cost>,
+) -> Next {
+  proved require pair.is_linked(doors), mask == 0 or mask == -1
+  spec wanted = pair.after(running(old mask, old doors, old r, old memory, base))
+  claim keeps_doors(old doors, doors)
+  claim result.is_like(wanted, running(mask, doors, r, memory, base), mask, doors)
+
+  // The compiler makes these tests of `code` into one jump, to code that's just for the two kinds.
+  with_common_kinds(
+    first => run_if_first(first, pair, edit mask, edit doors, edit r, edit memory, base)
+  ) else run_op(pair.first.kind, pair.first, edit mask, edit doors, edit r, edit memory, base)
+}
+
+// Runs a pair of two ops if the first is of this kind. Otherwise it returns none.
+inline fn run_if_first(
+  first: Kind,
+  pair: Pair,
+  edit mask: Word,
+  edit doors: [Door],
+  edit r: Registers,
+  edit memory: Memory,
+  base: ProofOnly<Cost>,
+) -> Next? {
+  proved require pair.is_linked(doors), mask == 0 or mask == -1, Int(first) < common_kinds
+  spec wanted = pair.after(running(old mask, old doors, old r, old memory, base))
+  claim (result is none) == (pair.code == alone or pair.first.kind != first)
+  claim if result is some(next) {
+    keeps_doors(old doors, doors)
+      and next.is_like(wanted, running(mask, doors, r, memory, base), mask, doors)
+  } else {
+    mask == old mask and doors == old doors and r == old r and memory == old memory
+  }
+
+  with_common_kinds(second => {
+    if pair.code != code_of(first, second) { return none }
+    run_both(first, second, pair, edit mask, edit doors, edit r, edit memory, base)
+  })
+}
+
+inline fn run_both(
+  first: Kind,
+  second: Kind,
+  pair: Pair,
+  edit mask: Word,
+  edit doors: [Door],
+  edit r: Registers,
+  edit memory: Memory,
+  base: ProofOnly<Cost>,
+) -> Next {
+  proved require pair.is_linked(doors), mask == 0 or mask == -1
+  proved require pair.code != alone, first == pair.first.kind, second == pair.second.kind
+  spec wanted = pair.after(running(old mask, old doors, old r, old memory, base))
+  claim keeps_doors(old doors, doors)
+  claim result.is_like(wanted, running(mask, doors, r, memory, base), mask, doors)
+
+  next = run_op(first, pair.first, edit mask, edit doors, edit r, edit memory, base)
+  if next is not :goes_on { return next }
+  run_op(second, pair.second, edit mask, edit doors, edit r, edit memory, base)
 }
 
 // Tries each in turn until one gives an answer. Keep its `inline`, though check warns that it's too
@@ -143,7 +286,13 @@ inline fn run_op(
   edit doors: [Door],
   edit r: Registers,
   edit memory: Memory,
+  base: ProofOnly<Cost>,
 ) -> Next {
+  proved require op.is_linked(doors), kind == op.kind, mask == 0 or mask == -1
+  spec wanted = running(old mask, old doors, old r, old memory, base).order(op.order)
+  claim keeps_doors(old doors, doors)
+  claim result.is_like(wanted, running(mask, doors, r, memory, base), mask, doors)
+
   match kind {
     :add => r[op.dest] = r[op.left] +% r[op.right]
     :subtract => r[op.dest] = r[op.left] -% r[op.right]
@@ -176,14 +325,11 @@ inline fn run_op(
     } else if mask != 0 {
       return :faulted
     }
-    :test_equal => mask = doors[op.number].count(r[op.left] == r[op.right])
-    :test_unequal => mask = doors[op.number].count(r[op.left] != r[op.right])
-    :test_less => mask = doors[op.number].count(r[op.left] < r[op.right])
-    :test_not_less => mask = doors[op.number].count(r[op.left] >= r[op.right])
-    :leave_if_on => {
-      outcome = Int(r[op.left] < r[op.right]) + 2 * Int(r[op.left] == r[op.right])
-      if Word(op.dest >> outcome) & mask & 1 != 0 { return :left(op.number) }
-    }
+    :test_equal => mask = count(edit doors, op.number, r[op.left] == r[op.right])
+    :test_unequal => mask = count(edit doors, op.number, r[op.left] != r[op.right])
+    :test_less => mask = count(edit doors, op.number, r[op.left] < r[op.right])
+    :test_not_less => mask = count(edit doors, op.number, r[op.left] >= r[op.right])
+    :leave_if_on => if leaves(op.dest, r[op.left], r[op.right], mask) { return :left(op.number) }
     :leave_if_equal => if r[op.left] == r[op.right] { return :left(op.number) }
     :leave_if_unequal => if r[op.left] != r[op.right] { return :left(op.number) }
     :leave_if_less => if r[op.left] < r[op.right] { return :left(op.number) }
@@ -197,13 +343,35 @@ inline fn run_op(
 
 inline fn cell_of(op: Op, r: Registers) -> Cell? { Cell.of(Int(r[op.left]) + op.number) }
 
-// Counts a test's outcome, and returns it as a mask.
-inline fn Door.count(edit self, is_true: Bool) -> Word {
-  @uses += Int(is_true)
+inline fn leaves(outcomes: Register, left: Word, right: Word, mask: Word) -> Bool {
+  claim if mask == 0 { not result }
+  claim if mask == -1 { result == is_among(outcomes, left, right) }
+
+  outcome = Int(left < right) + 2 * Int(left == right)
+  Word(outcomes >> outcome) & mask & 1 != 0
+}
+
+// Counts a use of a door if this is true, and returns that as a mask.
+pub inline fn count(edit doors: [Door], door: Word, is_true: Bool) -> Word {
+  claim 0 <= door < doors.size and result == if is_true { -1 } else { 0 }
+  claim keeps_doors(old doors, doors)
+  claim counted(doors)
+    == if is_true {
+      counted(old doors).plus(doors[door].exit.tally.cost())
+    } else {
+      counted(old doors)
+    }
+
+  spec before = doors
+  doors[door].uses += Int(is_true)
+  proof timing.total_after_change(costs_of(before), costs_of(doors), door)
   -Word(Int(is_true))
 }
 
 // This has no branch, since it's for choices that can't be guessed.
 inline fn select(mask: Word, if_on: Word, if_off: Word) -> Word {
+  claim if mask == 0 { result == if_off }
+  claim if mask == -1 { result == if_on }
+
   if_off ^ ((if_on ^ if_off) & mask)
 }

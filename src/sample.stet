@@ -2,6 +2,8 @@
 import ./habits { Habits }
 import ./hazards { Hazards }
 import ./machine { Machine }
+import ./one_at_a_time { state_of }
+import ./timing { leads_to, of_stretch }
 import ./plan { Plan }
 import ./planner
 import ./program { Address, Program }
@@ -31,8 +33,13 @@ pub type Sample {
   visits: List<Visit>,
   forks: Map<Address, Fork?> = Map(),  // What's been looked up so far.
   pub readonly tally: Tally,
+  pub readonly start: Address,
 }
   claim @hazards.program == @program
+
+spec fn Sample.is_like(self, other: Sample) -> Bool {
+  @program == other.program and @start == other.start
+}
 
 // Runs whole stretches for at least `size` instructions. Returns none if the program ends or faults
 // first.
@@ -43,14 +50,35 @@ pub fn record(
   edit machine: Machine,
   size: Int,
 ) -> Sample? {
+  require machine.next < program.size
   proved require hazards.program == program
+  claim if result is some(seen) {
+    seen.program == program
+      and seen.start == old machine.next
+      and machine.next < program.size
+      and leads_to(program, state_of(old machine), state_of(machine), seen.tally.cost())
+  }
 
+  start = machine.next
+  proof timing.stays(program, state_of(machine))
   var visits = List<Visit>(), tally = Tally {}
   visits.reserve_exact(size)
   while tally.completed < size {
+    invariant leads_to(program, state_of(old machine), state_of(machine), tally.cost())
+    invariant machine.next < program.size
+
+    spec (before, cost) = (state_of(machine), tally.cost())
     first = machine.next
     last = try stretch.run(program, edit machine)
     tally.add_stretch(hazards, first, last)
+    proof timing.joins(
+      program,
+      state_of(old machine),
+      before,
+      state_of(machine),
+      cost,
+      of_stretch(program, first, last),
+    )
     for address in first..min(last + 1, first + size - visits.size) {
       visit = Visit(address, if address == last { machine.next } else { none })
       habits.note(visit)
@@ -58,12 +86,15 @@ pub fn record(
     }
   }
 
-  Sample { program, hazards, visits, tally }
+  Sample { program, hazards, visits, tally, start }
 }
 
 // A trace from where the sample began. It's a whole pass if most passes of a loop went the same
 // way, and otherwise goes as far as the head of a loop.
 pub fn Sample.trace(edit self, habits: Habits) -> Trace? {
+  claim @is_like(old self)
+  claim if result is some(trace) { trace.is_right(@program, @start) }
+
   @usual_pass(habits, :hard_to_guess, max_traced_pass)
     else @walk_from(0, habits, :hard_to_guess, max_traced_pass, (address, length) => {
       habits.is_head(address) or length >= max_line
@@ -72,6 +103,8 @@ pub fn Sample.trace(edit self, habits: Habits) -> Trace? {
 
 // A plan for the loop whose head is where the sample began, if it can have one.
 pub fn Sample.plan(edit self, habits: Habits) -> Plan? {
+  claim @is_like(old self)
+
   widest = @usual_pass(habits, :every_one, max_planned_pass)
   if widest is some(pass) and planner.plan_for(pass) is some(plan) { return plan }
 
@@ -80,7 +113,12 @@ pub fn Sample.plan(edit self, habits: Habits) -> Plan? {
 }
 
 fn Sample.usual_pass(edit self, habits: Habits, forks: Forks, max_size: Int) -> Trace? {
-  head = @visits[0].address
+  claim @is_like(old self)
+  claim if result is some(pass) {
+    pass.is_right(@program, @start) and pass.end.target == @start
+  }
+
+  head = @start
   if not habits.is_head(head) { return none }
 
   start = try @usual_start(habits, forks, max_size)
@@ -90,6 +128,8 @@ fn Sample.usual_pass(edit self, habits: Habits, forks: Forks, max_size: Int) -> 
 
 // Where in the sample a pass begins that goes the way that most do, apart from at forks.
 fn Sample.usual_start(edit self, habits: Habits, forks: Forks, max_size: Int) -> Int? {
+  claim @is_like(old self)
+
   var ballots = List<(Int, List<u16>)>(), route = List<u16>(), start = 0, at = 0
   while at < @visits.size and ballots.size < max_votes {
     address = @visits[at].address
@@ -114,6 +154,8 @@ fn Sample.usual_start(edit self, habits: Habits, forks: Forks, max_size: Int) ->
 
 // If the sample goes through a fork from here, how many visits that takes.
 fn Sample.fork_size(edit self, at: Int, habits: Habits, forks: Forks) -> Int? {
+  claim @is_like(old self)
+
   Visit { address, target } = @visits[at]
   program = @program
   if program[address].op.form != :branch { return none }
@@ -133,8 +175,14 @@ fn Sample.walk_from(
   max_size: Int,
   is_end: fn(Address, Int) -> Bool,
 ) -> Trace? {
-  var walk = Walk(@program, @hazards, @visits[start].address), at = start
+  require @visits[start].address == @start
+  claim @is_like(old self)
+  claim if result is some(trace) { trace.is_right(@program, @start) }
+
+  var walk = Walk(@program, @hazards, @start), at = start
   for length in 1..=max_size {
+    invariant @is_like(old self) and walk.program == @program and walk.start == @start
+
     visit = @visits.get(at) else break
     if @fork_size(at, habits, forks) is some(size)
         and @forks[visit.address] is some(fork)

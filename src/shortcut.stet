@@ -36,7 +36,7 @@ pub type Shortcut {
   tally: Tally = Tally {},  // From the start of the run, to the cycle that has a jump in execute.
   last_jump: Address = 0,
 }
-  claim @hazards.program == @program
+  claim @hazards.program == @program and @tracer.program() == @program
 
 // Work is done in batches of up to `max_batch` instructions or so, each on a copy of the machine,
 // so that one which goes too far can be dropped.

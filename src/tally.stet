@@ -25,6 +25,14 @@ pub inline fn Tally.add(edit self, other: Tally, times: Int = 1) {
   @discarded += times * other.discarded
 }
 
+pub fn Tally.negated(self) -> Tally {
+  claim result.cost() == @cost().times(-1)
+
+  var negated = Tally {}
+  negated.add(self, -1)
+  negated
+}
+
 // Adds the instructions from `first` to `last`, which is a jump that's taken.
 pub inline fn Tally.add_stretch(edit self, hazards: Hazards, first: Address, last: Address) {
   claim if first <= last {

@@ -222,3 +222,40 @@ pub proof fn jumps_on(program: Program, from: State, cost: Cost, first: Int, now
   unfold is_partway(program, from, cost, first, now)
   takes_a_step(program, from, now, cost.plus(straight(program, first, now.next)))
 }
+
+pub spec fn total(costs: [Cost]) -> Cost {
+  decreases costs.size
+
+  if costs.size == 0 { Cost {} } else { total(costs[..costs.size - 1]).plus(costs[costs.size - 1]) }
+}
+
+pub proof fn total_after_change(before: [Cost], after: [Cost], at: Int) {
+  require 0 <= at < before.size, before.size == after.size
+  require every other in 0..before.size { other == at or before[other] == after[other] }
+  decreases before.size
+  claim total(after) == total(before).minus(before[at]).plus(after[at])
+
+  last = before.size - 1
+  if at < last {
+    total_after_change(before[..last], after[..last], at)
+  } else {
+    prove before[..last] == after[..last]
+  }
+}
+
+// Costs of nothing make no difference.
+pub proof fn total_with_zeros(before: [Cost], after: [Cost]) {
+  require before.size <= after.size
+  require every at in 0..after.size {
+    after[at] == if at < before.size { before[at] } else { Cost {} }
+  }
+
+  decreases after.size
+  claim total(after) == total(before)
+
+  if before.size < after.size {
+    total_with_zeros(before, after[..after.size - 1])
+  } else {
+    prove before == after
+  }
+}

@@ -26,6 +26,12 @@ pub fn Test.negated(self) -> Test {
 // It goes to `target` plus what's in `register`, and `tally` counts from the start of the trace.
 pub data Exit { tally: Tally, target: Address, register: Register = zero_register }
 
+pub fn Exit.after(self, before: Tally) -> Exit {
+  var exit = self
+  exit.tally.add(before)
+  exit
+}
+
 pub type Step =
   | run(Instruction)  // Arithmetic, a load or a store.
   | leave_if(Test, Exit)

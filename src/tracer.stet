@@ -30,10 +30,14 @@ pub type Tracer {
   lifetime: Int,
 }
 
+pub spec fn Tracer.program(self) -> Program { @code.program }
+
 // Each trace is chosen by watching `sample_size` instructions.
 pub fn Tracer.new(program: Program, sample_size: Int) -> Tracer {
+  claim result.program() == program
+
   habits = Habits(program)
-  Tracer { sample_size, habits, code: Code(program.size), lifetime: 256 * sample_size }
+  Tracer { sample_size, habits, code: Code(program), lifetime: 256 * sample_size }
 }
 
 // Runs about `size` instructions, and stops where a stretch can be counted as if it began there.
@@ -45,10 +49,11 @@ pub fn Tracer.run(
   edit machine: Machine,
   size: Int,
 ) -> Tally? {
-  proved require hazards.program == program
+  proved require hazards.program == program, @program() == program
+  claim @program() == program
 
   if @age >= max(@lifetime, min_payback * @watched) {
-    @code = Code(program.size)
+    @code = Code(program)
     @lifetime = min(4 * @lifetime, max_lifetime)
     @habits.fade()
     (@age, @watched) = (0, 0)
@@ -72,10 +77,13 @@ fn Tracer.run_or_sample(
   edit machine: Machine,
   size: Int,
 ) -> Tally? {
-  proved require hazards.program == program
+  proved require hazards.program == program, @program() == program
+  claim @program() == program
 
   var sampled = Tally {}, traced = 0
   loop {
+    invariant @program() == program
+
     start = machine.next
     left = size - sampled.completed - traced
 
