@@ -1,6 +1,6 @@
 // Traces, translated to run quickly. Nothing is counted as they run but how often each exit is
 // taken, and only an exit has to look up where it goes.
-import ./columns { Column, block_size }
+import ./columns { Scratch }
 import ./instruction { zero_register }
 import ./loops { Loop }
 import ./machine { Machine }
@@ -31,8 +31,9 @@ pub type Code {
   doors: List<Door> = [],
   loops: List<Loop> = [],
   planned_ops: Int = 0,
-  scratch: List<Column> = [],  // As many as any plan needs.
-  starts: List<Start?>,        // By address.
+  planned: Tally = Tally {},  // What the plans have run in this batch.
+  scratch: Scratch = Scratch {},
+  starts: List<Start?>,  // By address.
 }
   claim @starts.size == @program.size
   claim every pair in @pairs { pair.is_linked(@doors) }
@@ -64,8 +65,8 @@ pub fn Code.add(edit self, start: Address, trace: Trace, take plan: Plan?) {
   var loop_id: u16? = none
   if take plan is some(found) {
     if is_loop and found.can_stop_early() { passes = max(passes, min_trial_passes) }
-    @scratch.grow_to(found.column_count, [0; block_size])
-    @planned_ops += found.setup.size + found.ops.size
+    @scratch.make_room(found.recipe)
+    @planned_ops += found.size()
     loop_id = u16(@loops.size)
     @loops.push(Loop(found, is_traced: is_loop))
   }
@@ -95,7 +96,13 @@ pub fn Code.run(edit self, edit machine: Machine, size: Int) -> Int? {
     start = @starts[address] else break
     if start.loop_id is some(id) {
       is_looping = previous == start.pair
-      done += @loops[id].try_run(edit machine, edit @scratch, size - done, is_looping)
+      done += @loops[id].try_run(
+        edit machine,
+        edit @scratch,
+        edit @planned,
+        size - done,
+        is_looping,
+      )
     }
 
     previous = start.pair
@@ -123,8 +130,8 @@ pub fn Code.run(edit self, edit machine: Machine, size: Int) -> Int? {
 pub fn Code.end_batch(edit self) -> (Tally, Tally) {
   claim @program == old @program
 
-  var traced = Tally {}, planned = Tally {}
+  var traced = Tally {}
   for edit door in @doors { traced.add(door.exit.tally, replace(edit door.uses, 0)) }
-  for edit each in @loops { each.end_batch(edit planned) }
-  (traced, planned)
+  for edit each in @loops { each.end_batch() }
+  (traced, replace(edit @planned, Tally {}))
 }

@@ -4,45 +4,40 @@ import masks
 import cpu/simd
 import cpu/simd512
 import ./alu { Cell }
-import ./graph { Operator }
+import ./formulas { Operator }
 import ./instruction { Word }
-import ./line { Line, LineId, Passes, Place, Span }
+import ./line { Line, Passes, Span }
 import ./machine { Memory }
+import ./recipe { ColumnId, ColumnOp, Fold, Recipe }
 import ./trace { Comparison }
 
 pub const block_size = 64
 
 pub type Column = [Word; block_size]
-pub type ColumnId = u32
 
 // How many of a block's passes are wanted. The rest of each column has values of no meaning.
 type Count = Int where 0 <= it <= block_size
 
-// A mask is a column that's all ones where something is true, and 0 elsewhere. The ops from `store`
-// on have lasting effects, so they come after any that can stop a pass.
-pub type ColumnOp =
-  | spread(to: ColumnId, LineId)
-  | binary(to: ColumnId, Operator, ColumnId, ColumnId)
-  | select(to: ColumnId, mask: ColumnId, ColumnId, ColumnId)
-  | load(to: ColumnId, Place)
-  | gather(to: ColumnId, base: ColumnId, offset: Word)  // It stops where it can't load.
-  | scan(to: ColumnId, Scan, carry: LineId, ColumnId)
-  | stop_if(Comparison, ColumnId, ColumnId)
-  | store(Place, ColumnId)
-  | add_up(to: LineId, ColumnId)
-  | keep_last(to: LineId, ColumnId)
-  | keep_last_where(to: LineId, mask: ColumnId, ColumnId)
+// Room for a plan to work in. `carries` takes each scan's variable from one block to the next.
+pub data Scratch {
+  lines: List<Line> = [],
+  columns: List<Column> = [],
+  carries: List<Word> = [],
+  kept: List<Word> = [],
+}
 
-// How each pass changes a variable, given its own value from a column. A scan gives the variable as
-// each pass finds it, and its line carries it from block to block.
-pub type Scan = add | smaller | larger | replace_where(mask: ColumnId)
+pub fn Scratch.make_room(edit self, recipe: Recipe) {
+  @lines.grow_to(recipe.setup.size, Line {})
+  @columns.grow_to(recipe.works.size, [0; block_size])
+  @carries.grow_to(recipe.works.size, 0)
+  @kept.grow_to(recipe.kept.size, 0)
+}
 
 // Runs up to `most` passes, and returns how many it did before one was stopped. All of its stores
 // are within `written`.
 pub simd fn run(
-  ops: [ColumnOp],
-  edit columns: [Column],
-  edit lines: [Line],
+  recipe: Recipe,
+  edit scratch: Scratch,
   edit memory: Memory,
   written: Span,
   most: Passes,
@@ -50,45 +45,25 @@ pub simd fn run(
   simd512.enable()
   simd.enable_gathers()
 
+  lines = scratch.lines[..]
+  edit columns = scratch.columns[..]
+  edit carries = scratch.carries[..]
+  edit kept = scratch.kept[..]
   var done: Passes = 0
   while done < most {
     var count = Count(min(most - done, block_size))
-    for op in ops {
-      match op {
-        :spread(to, id) => {
-          Line { start, stride } = lines[id].from(done)
-          columns[to] = filled_by(k => start +% (Word(k) *% stride))
-        }
-        :binary(to, operator, a, b) => binary(edit columns, to, operator, a, b)
-        :select(to, mask, a, b) => columns[to] = select(columns[mask], columns[a], columns[b])
-        :load(to, place) => load(edit columns[to], memory, place.line(lines).from(done))
-        :gather(to, base, offset) => {
-          columns[to] = filled_by(k => columns[base][k] +% offset)
-          count = gather(edit columns[to], memory, written, count)
-          if count == 0 { return done }
-        }
-        :scan(to, how, carry, a) => {
-          columns[to] = match how {
-            :add => scan(:add, 0, edit lines[carry].start, columns[a])
-            :smaller => scan(:smaller, Word.max_value(), edit lines[carry].start, columns[a])
-            :larger => scan(:larger, Word.min_value(), edit lines[carry].start, columns[a])
-            :replace_where(mask) =>
-              replace_where(columns[mask], edit lines[carry].start, columns[a])
-          }
-        }
-        :stop_if(comparison, a, b) => {
-          count = first_where(comparison, columns[a], columns[b], count)
-          if count == 0 { return done }
-        }
-        :store(place, a) => store(edit memory, place.line(lines).from(done), columns[a], count)
-        :add_up(to, a) => lines[to].start = lines[to].start +% sum(columns[a], count)
-        :keep_last(to, a) => lines[to].start = columns[a][count - 1]
-        :keep_last_where(to, mask, a) => {
-          bits =
-            masks.bitmask_x64(k => columns[mask][k] < 0) & (u64.max_value() >> (block_size - count))
-          if bits != 0 { lines[to].start = columns[a][bits.bit_width() - 1] }
-        }
-      }
+    for to, work in recipe.works {
+      count = work_out(work.op, to, lines, edit columns, edit carries, memory, written, done, count)
+      if count == 0 { return done }
+    }
+
+    for at, column in recipe.stores {
+      store(edit memory, recipe.writes[at].place.line(lines).from(done), columns[column], count)
+    }
+
+    for at, fold in recipe.kept {
+      kept[at] =
+        folded(fold, columns, if done == 0 { lines[fold.first].start } else { kept[at] }, count)
     }
 
     done += count
@@ -98,6 +73,68 @@ pub simd fn run(
   done
 }
 
+// Makes the column `to`, and returns how many of the passes are still wanted.
+inline fn work_out(
+  op: ColumnOp,
+  to: Size,
+  lines: [Line],
+  edit columns: [Column],
+  edit carries: [Word],
+  memory: Memory,
+  written: Span,
+  done: Passes,
+  count: Count,
+) -> Count {
+  match op {
+    :spread(id) => {
+      Line { start, stride } = lines[id].from(done)
+      columns[to] = filled_by(k => start +% (Word(k) *% stride))
+    }
+    :binary(operator, a, b) => binary(edit columns, to, operator, a, b)
+    :select(mask, a, b) => columns[to] = select(columns[mask], columns[a], columns[b])
+    :load(place) => load(edit columns[to], memory, place.line(lines).from(done))
+    :gather(base, offset) => {
+      columns[to] = filled_by(k => columns[base][k] +% offset)
+      return gather(edit columns[to], memory, written, count)
+    }
+    :scan(Fold { how, first, column }) => {
+      var carry = if done == 0 { lines[first].start } else { carries[to] }
+      columns[to] = match how {
+        :add => scan(:add, 0, edit carry, columns[column])
+        :smaller => scan(:smaller, Word.max_value(), edit carry, columns[column])
+        :larger => scan(:larger, Word.min_value(), edit carry, columns[column])
+        :replace_where(mask) => replace_where(columns[mask], edit carry, columns[column])
+        :replace => panic("a scan replaces only where a mask says")
+      }
+
+      carries[to] = carry
+    }
+    :stop_if(comparison, a, b) => return first_where(comparison, columns[a], columns[b], count)
+  }
+
+  count
+}
+
+// A fold's variable after this block.
+inline fn folded(fold: Fold, columns: [Column], before: Word, count: Count) -> Word {
+  values = columns[fold.column]
+  match fold.how {
+    :add => before +% sum(values, count)
+    :replace => values[count - 1]
+    :replace_where(mask) => if last_on(columns[mask], count) is some(k) {
+      values[k]
+    } else {
+      before
+    }
+    :smaller | :larger => panic("a record is kept by a scan")
+  }
+}
+
+inline fn last_on(mask: Column, count: Count) -> Int? {
+  bits = masks.bitmask_x64(k => mask[k] < 0) & (u64.max_value() >> (block_size - count))
+  if bits == 0 { none } else { bits.bit_width() - 1 }
+}
+
 inline fn filled_by(f: fn(Int) -> Word) -> Column {
   var column: Column = [0; block_size]
   for k in 0..block_size { column[k] = f(k) }
@@ -105,13 +142,7 @@ inline fn filled_by(f: fn(Int) -> Word) -> Column {
 }
 
 // Each arm names its operator, so that it gets a loop of its own.
-inline fn binary(
-  edit columns: [Column],
-  to: ColumnId,
-  operator: Operator,
-  a: ColumnId,
-  b: ColumnId,
-) {
+inline fn binary(edit columns: [Column], to: Size, operator: Operator, a: ColumnId, b: ColumnId) {
   match operator {
     :add => columns[to] = each_pair(:add, columns[a], columns[b])
     :subtract => columns[to] = each_pair(:subtract, columns[a], columns[b])
@@ -158,7 +189,8 @@ inline fn replace_where(mask: Column, edit carry: Word, values: Column) -> Colum
   var found: Column = [0; block_size], value = carry
   for k in 0..block_size {
     found[k] = value
-    value = (value & ~mask[k]) | (values[k] & mask[k])
+    is_on = mask[k] >> 31
+    value = (value & ~is_on) | (values[k] & is_on)
   }
 
   carry = value

@@ -1,211 +1,670 @@
 // What one pass of a loop computes, as formulas in the values that the pass begins with.
-import ./instruction { Instruction, Op, Register, Word, register_count, zero_register }
+import ./alu { memory_words }
+import ./formulas { Formulas, Id, Location, Operator, World, zero }
+import ./instruction { Instruction, Op, Word, register_count, zero_register }
+import ./one_at_a_time { written }
 import ./tally { Tally }
-import ./trace { Choice, Comparison, Part, Step, Test, Trace }
-
-pub type Operator =
-  | add
-  | subtract
-  | multiply
-  | bit_and
-  | bit_or
-  | bit_xor
-  | shift_left
-  | shift_right
-  | equal  // These two give a mask: all ones for true, and 0 for false.
-  | less
-  | smaller
-  | larger
-
-pub inline fn Operator.apply(self, left: Word, right: Word) -> Word {
-  match self {
-    :add => left +% right
-    :subtract => left -% right
-    :multiply => left *% right
-    :bit_and => left & right
-    :bit_or => left | right
-    :bit_xor => left ^ right
-    :shift_left => left <<% Int(right & 31)
-    :shift_right => left >> Int(right & 31)
-    :equal => if left == right { -1 } else { 0 }
-    :less => if left < right { -1 } else { 0 }
-    :smaller => min(left, right)
-    :larger => max(left, right)
-  }
-}
-
-// A node's place in its graph, which is after those of the nodes that it's made from.
-pub type Id = Int
-
-// The word of memory that's `offset` past a node's value.
-pub data Location { base: Id, offset: Word }
-
-pub type Node =
-  | constant(Word)
-  | register(Register)
-  | word(Location)  // What's there as the pass begins.
-  | binary(Operator, Id, Id)
-  | select(mask: Id, if_true: Id, if_false: Id)
+import ./timing { Cost, total }
+import ./trace { Choice, Comparison, Live, Part, Step, Test, Trace }
 
 // The pass leaves the trace if this is true.
 pub data Check { comparison: Comparison, left: Id, right: Id }
 
 pub data State { registers: [Id; register_count], written: Map<Location, Id> = Map() }
 
-// Equal formulas are the same node, and each register's first value is the node of that number.
-pub type Graph {
-  pub readonly nodes: List<Node> = [],
-  ids: Map<Node, Id> = Map(),
-  pub readonly state: State = State { registers: [0; register_count] },  // When the pass ends.
-  pub readonly checks: List<Check> = [],
-  pub readonly locations: List<Location> = [],  // All that the pass might use.
-  pub readonly tally: Tally,
-  pub readonly extras: List<(Tally, Id)> = [],  // Each is added as often as its node is below 0.
+// So many choices can share a count, which then fits in a word however many passes add to it.
+pub const max_choices = 256
+
+// What each of some choices adds when it's true. `count` is the sum of their masks.
+pub data Extra { tally: Tally, count: Id, choices: Int }
+
+pub data Graph {
+  formulas: Formulas,
+  state: State,  // When the pass ends.
+  checks: List<Check> = [],
+  locations: List<Location> = [],  // All that the pass might use.
+  tally: Tally,
+  extras: List<Extra> = [],
 }
 
-pub const zero: Id = 0
+// A pass that begins in this world stays on the trace and inside memory, and stores no word that it
+// also uses under another name. A plan checks all that as it runs.
+pub spec fn Graph.is_clean(self, w: World) -> Bool {
+  opaque
+
+  w.fits(@formulas.nodes)
+    and (every check in @checks {
+      not check.comparison.is_true(w.of(check.left), w.of(check.right))
+    })
+    and (every location in @locations { 0 <= w.cell(location) < memory_words })
+    and every stored, _ in @state.written {
+      every other in @locations { other == stored or w.cell(other) != w.cell(stored) }
+    }
+}
+
+// A pass that began in this world has these registers and this memory.
+pub spec fn State.describes(self, w: World, live: Live) -> Bool {
+  opaque
+
+  live.ending is :going
+    and (every register in 0..register_count {
+      live.registers[register] == w.of(@registers[register])
+    })
+    and (every location, value in @written { live.memory.get(w.cell(location)) == w.of(value) })
+    and every cell in 0..memory_words {
+      live.memory[cell] == w.memory[cell]
+        or any location, _ in @written { w.cell(location) == cell }
+    }
+}
+
+pub spec fn costs_in(extras: [Extra], w: World) -> [Cost] {
+  extras.map(extra => extra.tally.cost().times(-Int(w.of(extra.count))))
+}
+
+pub spec fn Graph.cost_in(self, w: World) -> Cost {
+  @tally.cost().plus(total(costs_in(@extras, w)))
+}
+
+pub spec fn Graph.counts_fit(self) -> Bool {
+  every w: World {
+    if w.fits(@formulas.nodes) {
+      every extra in @extras { 0 <= -Int(w.of(extra.count)) <= extra.choices <= max_choices }
+    }
+  }
+}
+
+pub spec fn start_of(w: World, cost: Cost) -> Live {
+  Live { registers: w.registers, memory: w.memory, cost, ending: :going }
+}
+
+// In any clean world, it says just what the trace's pass does and costs.
+pub spec fn Graph.is_for(self, pass: Trace) -> Bool {
+  opaque
+
+  @counts_fit() and every w: World {
+    every cost: Cost {
+      after = pass.pass(start_of(w, cost))
+      if @is_clean(w) and w.registers[zero_register] == 0 {
+        @state.describes(w, after) and after.cost == cost.plus(@cost_in(w))
+      }
+    }
+  }
+}
 
 pub fn Graph.new(pass: Trace) -> Graph {
-  var graph = Graph { tally: pass.end.tally }
-  for register in 0..register_count {
-    node: Node = if register == zero_register {
-      :constant(0)
-    } else {
-      :register(Register(register))
-    }
+  claim result.is_for(pass)
 
-    graph.state.registers[register] = graph.id_of(node)
+  var registers = [0; register_count]
+  for register in 0..register_count {
+    invariant every at in 0..register { registers[at] == at }
+
+    registers[register] = register
   }
 
-  for part in pass.parts { graph.add_part(part) }
+  var graph = Graph { formulas: Formulas(), state: State { registers }, tally: pass.end.tally }
+  prove every w: World {
+    every cost: Cost {
+      if graph.is_clean(w) and w.registers[zero_register] == 0 {
+        graph.state.describes(w, start_of(w, cost))
+      }
+    }
+  } by {
+    unfold graph.is_clean(w)
+    unfold w.fits(graph.formulas.nodes)
+    unfold graph.state.describes(w, start_of(w, cost))
+  }
+
+  for at, part in pass.parts {
+    invariant graph.counts_fit() and graph.lists_its_stores()
+    invariant every w: World {
+      every cost: Cost {
+        after = start_of(w, cost).parts(pass.parts, at)
+        if graph.is_clean(w) and w.registers[zero_register] == 0 {
+          graph.state.describes(w, after)
+            and after.cost.plus(pass.end.tally.cost()) == cost.plus(graph.cost_in(w))
+        }
+      }
+    }
+
+    spec earlier = graph
+    graph.add_part(part)
+    proof was_clean(earlier, graph)
+  }
+
+  prove every w: World {
+    every live: Live {
+      if graph.state.describes(w, live) {
+        live.ending is :going and graph.state.describes(w, live.plus(pass.end.tally.cost()))
+      }
+    }
+  }
+
   graph
+}
+
+// Takes formulas that have been added to since it was made.
+pub fn Graph.adopt(edit self, take formulas: Formulas, pass: ProofOnly<Trace>) {
+  require formulas.nodes.starts_with(@formulas.nodes)
+  proved require @is_for(pass)
+  claim @is_for(pass)
+
+  spec earlier = self
+  @formulas = formulas
+  proof unfold earlier.is_for(pass)
+  prove every w: World {
+    if w.fits(@formulas.nodes) { w.fits(earlier.formulas.nodes) }
+  }
+
+  prove every w: World {
+    if @is_clean(w) { earlier.is_clean(w) }
+  }
+}
+
+spec fn Graph.lists_its_stores(self) -> Bool {
+  every location, _ in @state.written { @locations.has(location) }
+}
+
+// It asks at least as much of a world as the earlier graph did.
+spec fn Graph.extends(self, earlier: Graph) -> Bool {
+  @formulas.extends(earlier.formulas)
+    and @lists_its_stores()
+    and (every check in earlier.checks { @checks.has(check) })
+    and (every location in earlier.locations { @locations.has(location) })
+    and every location, _ in earlier.state.written { @state.written.has(location) }
+}
+
+proof fn was_clean(earlier: Graph, later: Graph) {
+  require later.extends(earlier)
+  claim every w: World {
+    if later.is_clean(w) { earlier.is_clean(w) and w.fits(later.formulas.nodes) }
+  }
+}
+
+spec fn Graph.counts_as(self, other: Graph) -> Bool {
+  @tally == other.tally and @extras == other.extras
+}
+
+fn Graph.add_part(edit self, part: Part) {
+  proved require @lists_its_stores(), @counts_fit()
+  claim @extends(old self) and @counts_fit()
+  claim every w: World {
+    every live: Live {
+      if @is_clean(w) and (old @state).describes(w, live) {
+        @state.describes(w, live.part(part))
+          and live.part(part).cost.plus((old self).cost_in(w)) == live.cost.plus(@cost_in(w))
+      }
+    }
+  }
+
+  match part {
+    :step(step) => @add_step(step, none)
+    :choose(Choice { test, if_true, if_false, extra }) => {
+      // Turning it round saves negating its mask.
+      is_turned = test.comparison is :unequal | :not_less
+      spec before = self
+      mask = @mask_of(if is_turned { test.negated() } else { test })
+      if is_turned { @tally.add(extra) }
+      @add_extra(if is_turned { extra.negated() } else { extra }, mask)
+      spec counted = self
+      if is_turned {
+        @add_ways(mask, if_false, if_true)
+      } else {
+        @add_ways(mask, if_true, if_false)
+      }
+
+      prove every w: World {
+        every live: Live {
+          if @is_clean(w) and before.state.describes(w, live) {
+            @state.describes(w, live.part(part))
+              and live.part(part).cost.plus(before.cost_in(w)) == live.cost.plus(@cost_in(w))
+          }
+        }
+      } by {
+        was_clean(counted, self)
+        reads_registers(before.state, w, live)
+        prove w.of(mask) == if test.is_true(live.registers) != is_turned { -1 } else { 0 }
+        if test.is_true(live.registers) {
+          prove @state.describes(w, live.steps(if_true, if_true.size))
+          ignores_cost(@state, w, live.steps(if_true, if_true.size), extra.cost())
+        }
+      }
+    }
+  }
+}
+
+proof fn reads_registers(state: State, w: World, live: Live) {
+  require state.describes(w, live)
+  claim live.ending is :going
+  claim every register in 0..register_count {
+    live.registers[register] == w.of(state.registers[register])
+  }
+}
+
+proof fn ignores_cost(state: State, w: World, live: Live, cost: Cost) {
+  require state.describes(w, live)
+  claim live.ending is :going and state.describes(w, live.plus(cost))
+}
+
+spec fn Graph.is_mask(self, id: Id) -> Bool {
+  every w: World {
+    if w.fits(@formulas.nodes) { w.of(id) == 0 or w.of(id) == -1 }
+  }
+}
+
+fn Graph.add_extra(edit self, tally: Tally, mask: Id) {
+  proved require @counts_fit(), @is_mask(mask)
+  claim @formulas.extends(old @formulas) and @counts_fit()
+  claim identical(self, Graph { ..old self, formulas: @formulas, extras: @extras })
+  claim every w: World {
+    if w.fits(@formulas.nodes) {
+      @cost_in(w)
+        == if w.of(mask) < 0 {
+          (old self).cost_in(w).plus(tally.cost())
+        } else {
+          (old self).cost_in(w)
+        }
+    }
+  }
+
+  spec earlier = @extras
+  if @extras.find_where(each => each.tally == tally and each.choices < max_choices) is some(same) {
+    Extra { count, choices, .. } = @extras[same]
+    sum = @formulas.binary(:add, count, mask)
+    @extras[same] = Extra { tally, count: sum, choices: choices + 1 }
+    prove every w: World {
+      if w.fits(@formulas.nodes) {
+        total(costs_in(@extras, w))
+          == total(costs_in(earlier, w)).plus(tally.cost().times(-Int(w.of(mask))))
+      }
+    } by {
+      prove Int(w.of(sum)) == Int(w.of(count)) + w.of(mask)
+      timing.total_after_change(costs_in(earlier, w), costs_in(@extras, w), same)
+      cases w.of(mask) == 0
+    }
+  } else {
+    @extras.push(Extra { tally, count: mask, choices: 1 })
+    prove every w: World { costs_in(@extras, w)[..earlier.size] == costs_in(earlier, w) }
+  }
+}
+
+fn Graph.add_ways(edit self, mask: Id, if_on: [Step], if_off: [Step]) {
+  proved require @lists_its_stores(), @is_mask(mask)
+  claim @extends(old self) and @counts_as(old self)
+  claim every w: World {
+    every live: Live {
+      after = if w.of(mask) < 0 {
+        live.steps(if_on, if_on.size)
+      } else {
+        live.steps(if_off, if_off.size)
+      }
+
+      if @is_clean(w) and (old @state).describes(w, live) {
+        @state.describes(w, after) and after.cost == live.cost
+      }
+    }
+  }
+
+  before = copy @state
+  @add_steps(if_on, mask)
+  spec first = self
+  on = replace(edit @state, before)
+  opposite = @negated(mask)
+  @add_steps(if_off, opposite)
+  spec second = self
+  @merge(mask, on)
+  proof {
+    was_clean(first, self)
+    was_clean(second, self)
+  }
+}
+
+// Makes the state what it is or what `on` is, as the mask says.
+fn Graph.merge(edit self, mask: Id, on: State) {
+  proved require @lists_its_stores(), every location, _ in on.written { @locations.has(location) }
+  claim @extends(old self) and @counts_as(old self)
+  claim every location, _ in on.written { @state.written.has(location) }
+  claim every w: World {
+    every live: Live {
+      chosen = if w.of(mask) < 0 { on } else { old @state }
+      if @is_clean(w) and chosen.describes(w, live) { @state.describes(w, live) }
+    }
+  }
+
+  spec off = @state
+  @state = merged(edit @formulas, mask, on, @state)
+  prove every w: World {
+    every live: Live {
+      if @is_clean(w) and (if w.of(mask) < 0 { on } else { off }).describes(w, live) {
+        @state.describes(w, live)
+      }
+    }
+  } by {
+    unfold @is_clean(w)
+    widens(self, if w.of(mask) < 0 { on } else { off }, w, live)
+  }
+}
+
+proof fn widens(graph: Graph, way: State, w: World, live: Live) {
+  require graph.is_clean(w), graph.lists_its_stores(), way.describes(w, live)
+  require every location, _ in way.written { graph.state.written.has(location) }
+  require every at in 0..register_count {
+    w.of(graph.state.registers[at]) == w.of(way.registers[at])
+  }
+
+  require every location, value in graph.state.written { w.of(value) == way.word(w, location) }
+  claim graph.state.describes(w, live)
+
+  unfold graph.is_clean(w)
+  unfold way.describes(w, live)
+  unfold graph.state.describes(w, live)
+}
+
+spec fn State.word(self, w: World, location: Location) -> Word {
+  if @written.get(location) is some(value) { w.of(value) } else { w.word(w.cell(location)) }
+}
+
+fn merged(edit formulas: Formulas, mask: Id, on: State, off: State) -> State {
+  claim formulas.extends(old formulas)
+  claim every location: Location {
+    result.written.has(location) == (on.written.has(location) or off.written.has(location))
+  }
+
+  claim every w: World {
+    chosen = if w.of(mask) < 0 { on } else { off }
+    if w.fits(formulas.nodes) {
+      (every at in 0..register_count { w.of(result.registers[at]) == w.of(chosen.registers[at]) })
+        and every location, value in result.written { w.of(value) == chosen.word(w, location) }
+    }
+  }
+
+  var registers = off.registers
+  for register in 0..register_count {
+    invariant formulas.extends(old formulas)
+    invariant every w: World {
+      chosen = if w.of(mask) < 0 { on } else { off }
+      if w.fits(formulas.nodes) {
+        every at in 0..register { w.of(registers[at]) == w.of(chosen.registers[at]) }
+      }
+    }
+
+    registers[register] = formulas.select(mask, on.registers[register], off.registers[register])
+  }
+
+  // A word that only one way stores is stored by the other too, with the value that it had.
+  spec middle = formulas
+  var stored = Map<Location, Id>()
+  locations = on.written.keys() + off.written.keys()
+  for at, location in locations {
+    invariant formulas.extends(middle)
+    invariant every each: Location { stored.has(each) == locations[..at].has(each) }
+    invariant every w: World {
+      chosen = if w.of(mask) < 0 { on } else { off }
+      if w.fits(formulas.nodes) {
+        every each, value in stored { w.of(value) == chosen.word(w, each) }
+      }
+    }
+
+    if_on = on.load(edit formulas, location)
+    if_off = off.load(edit formulas, location)
+    stored[location] = formulas.select(mask, if_on, if_off)
+  }
+
+  State { registers, written: stored }
+}
+
+// Locations with different bases are taken to be different words.
+fn State.load(self, edit formulas: Formulas, location: Location) -> Id {
+  claim formulas.extends(old formulas)
+  claim every w: World {
+    if w.fits(formulas.nodes) { w.of(result) == @word(w, location) }
+  }
+
+  @written.get(location) else formulas.id_of(:word(location))
+}
+
+fn Graph.add_steps(edit self, steps: [Step], mask: Id) {
+  proved require @lists_its_stores()
+  claim @extends(old self) and @counts_as(old self)
+  claim every w: World {
+    every live: Live {
+      after = live.steps(steps, steps.size)
+      if @is_clean(w) and (old @state).describes(w, live) and w.of(mask) == -1 {
+        @state.describes(w, after) and after.cost == live.cost
+      }
+    }
+  }
+
+  for at, step in steps {
+    invariant @extends(old self) and @counts_as(old self)
+    invariant every w: World {
+      every live: Live {
+        after = live.steps(steps, at)
+        if @is_clean(w) and (old @state).describes(w, live) and w.of(mask) == -1 {
+          @state.describes(w, after) and after.cost == live.cost
+        }
+      }
+    }
+
+    spec earlier = self
+    @add_step(step, mask)
+    proof was_clean(earlier, self)
+  }
 }
 
 // `mask` says when the step runs, if it's inside a choice.
 fn Graph.add_step(edit self, step: Step, mask: Id?) {
+  proved require @lists_its_stores()
+  claim @extends(old self) and @counts_as(old self)
+  claim every w: World {
+    every live: Live {
+      if @is_clean(w)
+          and (old @state).describes(w, live)
+          and (if mask is some(id) { w.of(id) == -1 } else { true }) {
+        @state.describes(w, live.step(step)) and live.step(step).cost == live.cost
+      }
+    }
+  }
+
   registers = @state.registers
-  match step {
-    :run(instruction) => @add_instruction(instruction)
+  check = match step {
+    :run(instruction) => {
+      @add_instruction(instruction)
+      prove every w: World {
+        every live: Live {
+          if (old @state).describes(w, live) { live.ending is :going }
+        }
+      }
+
+      return
+    }
     :leave_if(test, _) if mask is some(is_on) => {
-      left = @binary(:bit_and, is_on, @mask_of(test))
-      @checks.push(Check { comparison: :unequal, left, right: zero })
+      is_true = @mask_of(test)
+      Check { comparison: :unequal, left: @formulas.binary(:bit_and, is_on, is_true), right: zero }
     }
     :leave_if(Test { comparison, left, right }, _) => {
-      @checks.push(Check { comparison, left: registers[left], right: registers[right] })
+      Check { comparison, left: registers[left], right: registers[right] }
     }
     :leave_unless_at(address, exit) => {
-      right = @constant(Word(address))
-      @checks.push(Check { comparison: :unequal, left: registers[exit.register], right })
+      right = @formulas.constant(Word(address))
+      Check { comparison: :unequal, left: registers[exit.register], right }
     }
   }
-}
 
-fn Graph.add_part(edit self, part: Part) {
-  match part {
-    :step(step) => @add_step(step, none)
-    :choose(choice) if choice.test.comparison is :equal | :less => @add_choice(choice)
-    :choose(Choice { test, if_true, if_false, extra }) => {
-      // Turning it round saves negating its mask.
-      var opposite = Tally {}
-      opposite.add(extra, -1)
-      @tally.add(extra)
-      @add_choice(Choice {
-        test: test.negated(),
-        if_true: if_false,
-        if_false: if_true,
-        extra: opposite,
-      })
+  @checks.push(check)
+  prove every w: World {
+    every live: Live {
+      if @is_clean(w)
+          and @state.describes(w, live)
+          and (if mask is some(id) { w.of(id) == -1 } else { true }) {
+        live.step(step) == live
+      }
     }
-  }
-}
-
-fn Graph.add_choice(edit self, choice: Choice) {
-  mask = @mask_of(choice.test)
-  match @extras.find_where(each => each.0 == choice.extra) {
-    some(same) => @extras[same].1 = @binary(:add, @extras[same].1, mask)
-    none => @extras.push((choice.extra, mask))
-  }
-
-  before = copy @state
-  for step in choice.if_true { @add_step(step, mask) }
-  if_true = replace(edit @state, before)
-  for step in choice.if_false { @add_step(step, @negated(mask)) }
-
-  for register, value in if_true.registers {
-    @state.registers[register] = @select(mask, value, @state.registers[register])
-  }
-
-  // A word that only one way stores is stored by the other too, with the value that it had.
-  for location in Set.of(if_true.written.keys() + @state.written.keys()) {
-    value = if_true.written.get(location) else @word_at(location)
-    @state.written[location] = @select(mask, value, @load(location))
+  } by {
+    unfold @is_clean(w)
+    reads_registers(@state, w, live)
+    prove not check.comparison.is_true(w.of(check.left), w.of(check.right))
   }
 }
 
 fn Graph.mask_of(edit self, test: Test) -> Id {
-  (left, right) = (@state.registers[test.left], @state.registers[test.right])
-  match test.comparison {
-    :equal => @binary(:equal, left, right)
-    :less => @binary(:less, left, right)
-    :unequal | :not_less => @negated(@mask_of(test.negated()))
+  claim @formulas.extends(old @formulas)
+    and identical(self, Graph { ..old self, formulas: @formulas })
+  claim every w: World {
+    is_true =
+      test.comparison.is_true(w.of(@state.registers[test.left]), w.of(@state.registers[test.right]))
+    if w.fits(@formulas.nodes) {
+      w.of(result) == if is_true { -1 } else { 0 }
+    }
   }
+
+  operator: Operator = if test.comparison is :equal | :unequal { :equal } else { :less }
+  mask = @formulas.binary(operator, @state.registers[test.left], @state.registers[test.right])
+  if test.comparison is :equal | :less { mask } else { @negated(mask) }
 }
 
-fn Graph.negated(edit self, mask: Id) -> Id { @binary(:bit_xor, mask, @constant(-1)) }
-
-fn Graph.select(edit self, mask: Id, if_true: Id, if_false: Id) -> Id {
-  if if_true == if_false { return if_true }
-  if @nodes[if_true] == :constant(-1) and if_false == zero { return mask }
-
-  // A test of a flag that an earlier choice has just set is that choice's own test.
-  if @nodes[mask] is :binary(:equal, flag, other)
-      and @nodes[flag] is :select(earlier, a, b)
-      and [a, b, other].all(id => @nodes[id] is :constant(_)) {
-    (then, otherwise) =
-      (if a == other { if_true } else { if_false }, if b == other { if_true } else { if_false })
-    return @select(earlier, then, otherwise)
+fn Graph.negated(edit self, mask: Id) -> Id {
+  claim @formulas.extends(old @formulas)
+    and identical(self, Graph { ..old self, formulas: @formulas })
+  claim every w: World {
+    if w.fits(@formulas.nodes) and -1 <= w.of(mask) <= 0 { w.of(result) == -1 - w.of(mask) }
   }
 
-  if @nodes[mask] is :binary(:less, a, b) {
-    if (if_true, if_false) == (a, b) { return @binary(:smaller, a, b) }
-    if (if_true, if_false) == (b, a) { return @binary(:larger, a, b) }
-  }
-
-  @id_of(:select(mask, if_true, if_false))
+  all_ones = @formulas.constant(-1)
+  @formulas.binary(:bit_xor, mask, all_ones)
 }
 
 // An address can be worked out with wrapping, since one that wraps is outside memory either way.
-fn Graph.location(edit self, left: Id, number: Id) -> Location {
-  (base, offset) = @without_offset(@binary(:add, left, number))
+fn Graph.location(edit self, left: Id, number: Word) -> Location {
+  proved require @lists_its_stores()
+  claim @extends(old self)
+    and @counts_as(old self)
+    and identical(@state, old @state)
+    and @locations.has(result)
+  claim every w: World {
+    if w.fits(@formulas.nodes) { w.cell(result) == w.of(left) +% number }
+  }
+
+  constant = @formulas.constant(number)
+  sum = @formulas.binary(:add, left, constant)
+  (base, offset) = @formulas.without_offset(sum)
   @locations.push_unique(Location { base, offset })
   Location { base, offset }
 }
 
-// Locations with different bases are taken to be different words. A plan checks that as it runs.
-fn Graph.load(edit self, location: Location) -> Id {
-  @state.written.get(location) else @word_at(location)
-}
-
 fn Graph.add_instruction(edit self, instruction: Instruction) {
-  left = @state.registers[instruction.left]
-  right = @state.registers[instruction.right]
-  number = @constant(instruction.number)
-  value = match instruction.op {
-    :load => @load(@location(left, number))
-    :store => {
-      location = @location(left, number)
-      @state.written[location] = right
-      zero
+  proved require @lists_its_stores()
+  claim @extends(old self) and @counts_as(old self)
+  claim every w: World {
+    every live: Live {
+      if @is_clean(w) and (old @state).describes(w, live) {
+        @state.describes(w, live.run(instruction)) and live.run(instruction).cost == live.cost
+      }
     }
-    :add_number => @binary(:add, left, number)
-    else => @binary(operator_of(instruction.op) else panic("a trace doesn't run this"), left, right)
   }
 
+  spec before = @state
+  left = @state.registers[instruction.left]
+  right = @state.registers[instruction.right]
+  if instruction.op == :store {
+    location = @location(left, instruction.number)
+    @state.written[location] = right
+    prove every w: World {
+      every live: Live {
+        if @is_clean(w) and before.describes(w, live) {
+          @state.describes(w, live.run(instruction)) and live.run(instruction).cost == live.cost
+        }
+      }
+    } by {
+      unfold @is_clean(w)
+      unfold before.describes(w, live)
+      prove Int(live.registers[instruction.left]) + instruction.number == w.cell(location)
+      unfold @state.describes(w, live.run(instruction))
+    }
+
+    return
+  }
+
+  value = @value_of(instruction)
+  spec valued = self
   if instruction.dest != zero_register { @state.registers[instruction.dest] = value }
+  prove every w: World {
+    every live: Live {
+      if @is_clean(w) and before.describes(w, live) {
+        @state.describes(w, live.run(instruction)) and live.run(instruction).cost == live.cost
+      }
+    }
+  } by {
+    was_clean(valued, self)
+    prove live.run(instruction)
+      == Live { ..live, registers: written(live.registers, instruction.dest, w.of(value)) }
+    unfold before.describes(w, live)
+    unfold @state.describes(w, live.run(instruction))
+  }
+}
+
+// What arithmetic or a load gives.
+fn Graph.value_of(edit self, instruction: Instruction) -> Id {
+  proved require @lists_its_stores()
+  claim @extends(old self) and @counts_as(old self) and identical(@state, old @state)
+  claim every w: World {
+    every live: Live {
+      if @is_clean(w) and @state.describes(w, live) {
+        live.run(instruction)
+          == Live { ..live, registers: written(live.registers, instruction.dest, w.of(result)) }
+      }
+    }
+  }
+
+  left = @state.registers[instruction.left]
+  if instruction.op == :load {
+    location = @location(left, instruction.number)
+    word = @state.load(edit @formulas, location)
+    prove every w: World {
+      every live: Live {
+        if @is_clean(w) and @state.describes(w, live) {
+          Int(live.registers[instruction.left]) + instruction.number == w.cell(location)
+            and live.memory.get(w.cell(location)) == w.of(word)
+        }
+      }
+    } by {
+      unfold @is_clean(w)
+      unfold @state.describes(w, live)
+    }
+
+    return word
+  }
+
+  operator = operator_of(instruction.op) else panic("a trace doesn't run this")
+  right = if instruction.op == :add_number {
+    @formulas.constant(instruction.number)
+  } else {
+    @state.registers[instruction.right]
+  }
+
+  value = @formulas.binary(operator, left, right)
+  prove every w: World {
+    every live: Live {
+      if @is_clean(w) and @state.describes(w, live) {
+        alu.outcome_of(
+          instruction,
+          live.registers[instruction.left],
+          live.registers[instruction.right],
+          0,
+        ) == :computes(w.of(value))
+      }
+    }
+  } by {
+    unfold @is_clean(w)
+    reads_registers(@state, w, live)
+    cases instruction.op
+  }
+
+  value
 }
 
 table operator_of(op: Op) -> Operator? {
   :add         => :add
+  :add_number  => :add
   :subtract    => :subtract
   :multiply    => :multiply
   :bit_and     => :bit_and
@@ -214,131 +673,4 @@ table operator_of(op: Op) -> Operator? {
   :shift_left  => :shift_left
   :shift_right => :shift_right
   else         => none
-}
-
-fn Graph.id_of(edit self, node: Node) -> Id {
-  id = @ids.get_or_insert(node, @nodes.size)
-  if id == @nodes.size { @nodes.push(node) }
-  id
-}
-
-pub fn Graph.constant(edit self, value: Word) -> Id { @id_of(:constant(value)) }
-
-pub fn Graph.word_at(edit self, location: Location) -> Id { @id_of(:word(location)) }
-
-// Whether anything may need what's there as the pass begins.
-pub fn Graph.reads(self, location: Location) -> Bool { @ids.has(:word(location)) }
-
-// A sum keeps its constant outermost, so that values a constant apart can be seen to be.
-pub fn Graph.binary(edit self, operator: Operator, left: Id, right: Id) -> Id {
-  if @nodes[left] is :constant(a) and @nodes[right] is :constant(b) {
-    return @constant(operator.apply(a, b))
-  }
-
-  if operator is not :add | :subtract { return @id_of(:binary(operator, left, right)) }
-
-  (a, a_offset) = @without_offset(left)
-  (b, b_offset) = @without_offset(right)
-  base = if b == zero {
-    a
-  } else if operator == :add {
-    if a == zero { b } else { @id_of(:binary(:add, min(a, b), max(a, b))) }
-  } else {
-    @id_of(:binary(:subtract, a, b))
-  }
-
-  offset = @constant(operator.apply(a_offset, b_offset))
-  if offset == zero { base } else { @id_of(:binary(:add, base, offset)) }
-}
-
-// A value as another plus a constant.
-pub fn Graph.without_offset(self, id: Id) -> (Id, Word) {
-  match @nodes[id] {
-    :constant(value) => (zero, value)
-    :binary(:add, base, other) if @nodes[other] is :constant(offset) => (base, offset)
-    else => (id, 0)
-  }
-}
-
-// How a node depends on a variable: not at all, in the way that's being looked for, or otherwise.
-type Link<T> = free | simple(T) | tangled
-
-// If `next` is `variable` plus something that doesn't depend on it, returns that.
-pub fn Graph.increase(edit self, variable: Id, next: Id) -> Id? {
-  var links = List<Link<Id>>.filled(max(variable, next) + 1, :free)
-  links[variable] = :simple(zero)
-  for id in variable + 1..=next {
-    node = @nodes[id]
-    if node.inputs().all(input => links[input] is :free) { continue }
-    links[id] = match node {
-      :binary(operator, a, b)
-        if operator is :add | :subtract and links[a] is :simple(step) and links[b] is :free =>
-          :simple(@binary(operator, step, b))
-      :binary(:add, a, b) if links[a] is :free and links[b] is :simple(step) => {
-        :simple(@binary(:add, a, step))
-      }
-      :select(mask, a, b)
-        if links[mask] is :free
-          and links[a] is :simple(if_true)
-          and links[b] is :simple(if_false) => :simple(@select(mask, if_true, if_false))
-      else => :tangled
-    }
-  }
-
-  if links[next] is :simple(step) { step } else { none }
-}
-
-// A variable becomes `value` where `mask` is on, and otherwise stays as it is.
-pub data Replacement { mask: Id, value: Id }
-
-// If `next` is `variable` or something that doesn't depend on it, and nor does which of the two it
-// is, says how.
-pub fn Graph.replacement(edit self, variable: Id, next: Id) -> Replacement? {
-  always = @constant(-1)
-  var links = List<Link<Replacement>>.filled(max(variable, next) + 1, :free)
-  links[variable] = :simple(Replacement { mask: zero, value: zero })
-  for id in variable + 1..=next {
-    node = @nodes[id]
-    if node.inputs().all(input => links[input] is :free) { continue }
-
-    links[id] = :tangled
-    if node is :select(mask, a, b)
-        and links[mask] is :free
-        and as_replacement(links[a], a, always) is some(if_true)
-        and as_replacement(links[b], b, always) is some(if_false) {
-      links[id] = :simple(@either(mask, if_true, if_false))
-    }
-  }
-
-  as_replacement(links[next], next, always)
-}
-
-fn as_replacement(link: Link<Replacement>, id: Id, always: Id) -> Replacement? {
-  match link {
-    :free => Replacement { mask: always, value: id }
-    :simple(replacement) => replacement
-    :tangled => none
-  }
-}
-
-fn Graph.either(edit self, mask: Id, if_true: Replacement, if_false: Replacement) -> Replacement {
-  value = if if_true.mask == zero {
-    if_false.value
-  } else if if_false.mask == zero {
-    if_true.value
-  } else {
-    @select(mask, if_true.value, if_false.value)
-  }
-
-  Replacement { mask: @select(mask, if_true.mask, if_false.mask), value }
-}
-
-// It's padded with the constant zero.
-fn Node.inputs(self) -> [Id; 3] {
-  match self {
-    :constant(_) | :register(_) => [zero, zero, zero]
-    :binary(_, a, b) => [a, b, zero]
-    :select(mask, a, b) => [mask, a, b]
-    :word(location) => [location.base, zero, zero]
-  }
 }

@@ -58,7 +58,8 @@ pub data Instruction {
 }
   where op.form.writes or dest == zero_register,
     op.form.reads_left or left == zero_register,
-    op.form.reads_right or right == zero_register
+    op.form.reads_right or right == zero_register,
+    -32_768 <= number <= 65_535
 
 // How many of its operands depend on what's written to this register.
 pub fn Instruction.uses_of(self, register: Register) -> Int {

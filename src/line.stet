@@ -21,16 +21,54 @@ pub inline fn Place.line(self, lines: [Line]) -> Line {
   Line { start: lines[@base].start +% @offset, stride: lines[@base].stride }
 }
 
-pub inline fn Line.at(self, pass: Int) -> Word { @start +% (Word.wrap(pass) *% @stride) }
+pub inline fn Line.at(self, pass: Int) -> Word {
+  claim result == @in_pass(pass)
+
+  proof wraps_once(self, pass)
+  @start +% (Word.wrap(pass) *% @stride)
+}
+
+pub spec fn Line.exactly(self, pass: Int) -> Int { @start + pass * @stride }
+
+pub spec fn wrapped(n: Int) -> Word { Word((n + (1 << 31)).floor_mod(1 << 32) - (1 << 31)) }
+
+pub spec fn Line.in_pass(self, pass: Int) -> Word {
+  opaque
+
+  wrapped(@exactly(pass))
+}
+
+proof fn wraps_once(line: Line, pass: Int) {
+  require Int.min_value() <= pass <= Int.max_value()
+  claim line.start +% (Word.wrap(pass) *% line.stride) == line.in_pass(pass)
+
+  unfold line.in_pass(pass)
+}
+
+pub proof fn steps_on(line: Line, pass: Int) {
+  claim line.in_pass(pass + 1) == line.in_pass(pass) +% line.stride
+  claim if pass == 0 or line.stride == 0 { line.in_pass(pass) == line.start }
+
+  unfold line.in_pass(pass)
+  unfold line.in_pass(pass + 1)
+  prove line.exactly(pass + 1) == line.exactly(pass) + line.stride
+}
 
 // The same line, with this pass as its first.
-pub inline fn Line.from(self, pass: Int) -> Line { Line { start: @at(pass), stride: @stride } }
+pub inline fn Line.from(self, pass: Int) -> Line {
+  claim result.stride == @stride and result.start == @in_pass(pass)
+
+  Line { start: @at(pass), stride: @stride }
+}
 
 // The lowest and highest of its values.
 pub data Span { low: Int, high: Int }
 
 // It mustn't wrap in these passes.
 pub inline fn Line.span(self, passes: Passes) -> Span {
+  claim every pass in 0..passes { result.low <= @exactly(pass) <= result.high }
+
+  proof lies_between(@start, @stride, passes)
   last = @start + (passes - 1) * @stride
   Span { low: min(Int(@start), last), high: max(Int(@start), last) }
 }
@@ -39,6 +77,8 @@ pub inline fn Span.overlaps(self, other: Span) -> Bool { @low <= other.high and 
 
 // How many passes, up to `most`, keep it inside memory.
 pub inline fn Line.passes_in_memory(self, most: Passes) -> Passes {
+  claim result <= most and every pass in 0..result { 0 <= @exactly(pass) < memory_words }
+
   passes_within(@start, @stride, 0, memory_words - 1, most)
 }
 
@@ -50,6 +90,11 @@ pub inline fn passes_before(
   right: Line,
   most: Passes,
 ) -> Passes {
+  claim result <= most
+  claim every pass in 0..result {
+    not comparison.is_true(left.in_pass(pass), right.in_pass(pass))
+  }
+
   far = 1 << 32
   gap = Int(left.start) - right.start
   (low, high) = match comparison {
@@ -60,17 +105,36 @@ pub inline fn passes_before(
   }
 
   passes = passes_within(gap, Int(left.stride) - right.stride, low, high, most)
+  prove every pass in 0..passes { low <= left.exactly(pass) - right.exactly(pass) <= high } by {
+    prove left.exactly(pass) - right.exactly(pass) == gap + pass * (Int(left.stride) - right.stride)
+  }
+
   before_wrap(right, before_wrap(left, passes))
 }
 
 inline fn before_wrap(line: Line, most: Passes) -> Passes {
+  claim result <= most and every pass in 0..result { line.in_pass(pass) == line.exactly(pass) }
+
   passes_within(line.start, line.stride, Word.min_value(), Word.max_value(), most)
 }
 
 // How many passes, up to `most`, keep start + n × stride from `low` to `high`.
 inline fn passes_within(start: Int, stride: Int, low: Int, high: Int, most: Passes) -> Passes {
+  claim result <= most and every pass in 0..result { low <= start + pass * stride <= high }
+
+  proof lies_between(start, stride, most)
   if most == 0 or start < low or start > high { return 0 }
   last = start + (most - 1) * stride
   if low <= last <= high { return most }
-  Passes((if last > high { high - start } else { low - start }) / stride + 1)
+  passes = Passes((if last > high { high - start } else { low - start }) / stride + 1)
+  prove passes <= most and low <= start + (passes - 1) * stride <= high
+  proof lies_between(start, stride, passes)
+  passes
+}
+
+proof fn lies_between(start: Int, stride: Int, passes: Int) {
+  spec last = start + (passes - 1) * stride
+  claim every pass in 0..passes {
+    min(start, last) <= start + pass * stride <= max(start, last)
+  }
 }

@@ -1,6 +1,6 @@
 // The loops that have plans, and when each plan is worth running. A plan takes longer to start than
 // a pass of its trace takes to run, so it loses on a loop that's soon left.
-import ./columns { Column }
+import ./columns { Scratch }
 import ./machine { Machine }
 import ./plan { Plan }
 import ./tally { Tally }
@@ -24,7 +24,7 @@ pub type Loop {
 // A loop `is_traced` if its trace has a whole pass. If not, it probably has another loop inside it,
 // whose own plan is the one to beat.
 pub fn Loop.new(take plan: Plan, is_traced: Bool) -> Loop {
-  size = plan.pass.completed
+  size = plan.recipe.pass.completed
   pass_time = if is_traced { size * instruction_time } else { size }
   timing: Timing = if is_traced and plan.can_stop_early() { :once_looping } else { :on_arrival }
   Loop { plan, pass_time, best_timing: timing, timing }
@@ -34,14 +34,15 @@ pub fn Loop.new(take plan: Plan, is_traced: Bool) -> Loop {
 pub inline fn Loop.try_run(
   edit self,
   edit machine: Machine,
-  edit scratch: [Column],
+  edit scratch: Scratch,
+  edit tally: Tally,
   size: Int,
   is_looping: Bool,
 ) -> Int {
   if @timing == :resting or (@timing == :once_looping and not is_looping) { return 0 }
 
-  pass_size = @plan.pass.completed
-  passes = @plan.run(edit machine, edit scratch, (size >> pass_size.bit_width()) + 1)
+  pass_size = @plan.recipe.pass.completed
+  passes = @plan.run(edit machine, edit scratch, edit tally, (size >> pass_size.bit_width()) + 1)
   @credit = min(@credit + passes * @pass_time - @plan.time_for(passes), max_credit)
   if @credit < 0 {
     @timing = if @timing == :on_arrival { :once_looping } else { :resting }
@@ -51,8 +52,5 @@ pub inline fn Loop.try_run(
   passes * pass_size
 }
 
-// Adds what the plan has run in this batch, and gives it another chance in the next.
-pub fn Loop.end_batch(edit self, edit tally: Tally) {
-  @plan.move_tally(edit tally)
-  @timing = @best_timing
-}
+// Gives the plan another chance in the next batch.
+pub fn Loop.end_batch(edit self) { @timing = @best_timing }

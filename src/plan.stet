@@ -4,80 +4,84 @@
 // leaves the loop. Whatever isn't a line is worked out in columns, which may stop it sooner. A pass
 // that leaves the loop or faults is always left to the trace.
 import ./alu { Cell, memory_words }
-import ./columns { Column, ColumnOp, block_size }
-import ./graph { Operator }
-import ./instruction { Register, Word }
-import ./line { Line, LineId, Passes, Place, Span, max_passes, passes_before }
+import ./columns { Scratch, block_size }
+import ./instruction { Word }
+import ./line { Line, Passes, Span, passes_before }
 import ./machine { Machine }
+import ./proposal { Proposal }
+import ./recipe { Last, LineOp, Recipe }
 import ./tally { Tally }
-import ./trace { Comparison }
+import ./trace { Trace }
 
-pub type LineOp =
-  | register(Register)
-  | load(Place)  // The word there in the first pass.
-  | add(LineId, LineId)
-  | subtract(LineId, LineId)
-  | scale(LineId, factor: LineId)  // The factor is fixed, and so is the count below.
-  | shift(LineId, count: LineId)
-  | fixed(Operator, LineId, LineId)
-  | counter(first: LineId, step: LineId)
+// A recipe that has passed the check, for a loop whose pass is `trace`.
+pub type Plan {
+  pub readonly recipe: Recipe,
+  pub readonly trace: ProofOnly<Trace>,
+  proposal: ProofOnly<Proposal>,
+}
+  claim @proposal.recipe == @recipe and @proposal.is_sound() and @proposal.graph.is_for(@trace)
 
-// A pass leaves the loop if this is true.
-pub data Limit { comparison: Comparison, left: LineId, right: LineId }
+pub fn Plan.checked(proposal: Proposal, trace: ProofOnly<Trace>) -> Plan? {
+  proved require proposal.graph.is_for(trace)
+  claim if result is some(plan) { plan.trace == trace }
 
-// What a choice adds when it's true. Each run subtracts 1 from `counter` for each time that it is.
-pub data Extra { tally: Tally, counter: LineId, times: Int = 0 }
-
-pub data Plan {
-  lines: List<Line> = [],  // Those that nothing writes are constants.
-  setup: List<(LineId, LineOp)> = [],
-  limits: List<Limit> = [],
-  places: List<Place> = [],  // All that it uses, apart from by `gather`.
-  written: List<Place> = [],
-  apart: List<(Place, Place)> = [],  // These mustn't have a word in common, in any passes.
-  moving: List<LineId> = [],         // These mustn't turn out to be fixed.
-  most: Passes = max_passes,         // With more, one pass might load what another stores.
-  ops: List<ColumnOp> = [],
-  column_count: Int = 0,
-  results: List<(Register, LineId)> = [],  // What a pass leaves in the registers that it changes.
-  saves: List<(Place, LineId)> = [],       // The same, for fixed places in memory.
-  pass: Tally,
-  extras: List<Extra> = [],
-  passes: Int = 0,  // This and each `times` are since the tally was last moved.
+  if not proposal.is_sound() { return none }
+  Plan { recipe: proposal.recipe, trace, proposal: proof_only(proposal) }
 }
 
-// Runs as many whole passes as it safely can, up to `most`, and returns how many that was.
-pub fn Plan.run(edit self, edit machine: Machine, edit scratch: [Column], most: Int) -> Int {
-  for (id, op) in @setup { @lines[id] = line_from(op, @lines, machine) else return 0 }
+// Runs as many whole passes as it safely can, up to `most`, adds them to the tally, and returns how
+// many that was.
+pub fn Plan.run(
+  self,
+  edit machine: Machine,
+  edit scratch: Scratch,
+  edit tally: Tally,
+  most: Int,
+) -> Int {
+  recipe = @recipe
+  for id, setup in recipe.setup {
+    scratch.lines[id] = line_from(setup.op, scratch.lines, machine) else return 0
+  }
 
-  var passes = @safe_passes(most)
-  if passes > 0 and not @ops.is_empty() {
-    written = @written_span(passes)
-    passes = columns.run(@ops, edit scratch, edit @lines, edit machine.memory, written, passes)
+  var passes = safe_passes(recipe, scratch.lines, most)
+  if passes > 0 and not recipe.works.is_empty() {
+    written = written_span(recipe, scratch.lines, passes)
+    passes = columns.run(recipe, edit scratch, edit machine.memory, written, passes)
   }
 
   if passes == 0 { return 0 }
-  for (register, id) in @results { machine.registers[register] = @lines[id].at(passes - 1) }
-  for (place, id) in @saves {
-    machine.memory[place.line(@lines).start] = @lines[id].at(passes - 1)
+  for (register, last) in recipe.results {
+    machine.registers[register] = last_value(last, scratch, passes)
   }
 
-  for edit extra in @extras { extra.times -= @lines[extra.counter].start }
-  @passes += passes
+  for at, last in recipe.saves {
+    place = recipe.writes[recipe.stores.size + at].place
+    machine.memory[place.line(scratch.lines).start] = last_value(last, scratch, passes)
+  }
+
+  tally.add(recipe.pass, passes)
+  for (extra, id) in recipe.extras { tally.add(extra, -Int(scratch.kept[id])) }
   passes
 }
 
+inline fn last_value(last: Last, scratch: Scratch, passes: Passes) -> Word {
+  match last {
+    :line(id) => scratch.lines[id].at(passes - 1)
+    :kept(id) => scratch.kept[id]
+  }
+}
+
 // How many passes the lines say can run together.
-inline fn Plan.safe_passes(self, most: Int) -> Passes {
-  var passes = Passes(min(most, @most))
-  for limit in @limits {
-    passes = passes_before(limit.comparison, @lines[limit.left], @lines[limit.right], passes)
+inline fn safe_passes(recipe: Recipe, lines: [Line], most: Int) -> Passes {
+  var passes = Passes(min(most, recipe.most))
+  for limit in recipe.limits {
+    passes = passes_before(limit.comparison, lines[limit.left], lines[limit.right], passes)
   }
 
-  for place in @places { passes = place.line(@lines).passes_in_memory(passes) }
-  if @moving.any(id => @lines[id].stride == 0) { return 0 }
-  for (a, b) in @apart {
-    while passes > 0 and a.line(@lines).span(passes).overlaps(b.line(@lines).span(passes)) {
+  for place in recipe.places { passes = place.line(lines).passes_in_memory(passes) }
+  if recipe.moving.any(id => lines[id].stride == 0) { return 0 }
+  for (a, b) in recipe.apart {
+    while passes > 0 and a.line(lines).span(passes).overlaps(b.line(lines).span(passes)) {
       passes /= 2
     }
   }
@@ -85,10 +89,10 @@ inline fn Plan.safe_passes(self, most: Int) -> Passes {
   passes
 }
 
-inline fn Plan.written_span(self, passes: Passes) -> Span {
+inline fn written_span(recipe: Recipe, lines: [Line], passes: Passes) -> Span {
   var all = Span { low: memory_words, high: -1 }
-  for place in @written {
-    Span { low, high } = place.line(@lines).span(passes)
+  for write in recipe.writes {
+    Span { low, high } = write.place.line(lines).span(passes)
     all = Span { low: min(all.low, low), high: max(all.high, high) }
   }
 
@@ -96,23 +100,26 @@ inline fn Plan.written_span(self, passes: Passes) -> Span {
 }
 
 // Whether it may have to run a block to find that none of its passes are wanted.
-pub fn Plan.can_stop_early(self) -> Bool { @ops.any(op => op is :stop_if(_, _, _)) }
+pub fn Plan.can_stop_early(self) -> Bool { @recipe.works.any(work => work.op is :stop_if(_, _, _)) }
+
+pub fn Plan.size(self) -> Int { @recipe.setup.size + @ops_per_block() }
+
+fn Plan.ops_per_block(self) -> Int { @recipe.works.size + @recipe.kept.size + @recipe.stores.size }
 
 // Roughly how many of the host's cycles a run of this many passes takes.
 pub fn Plan.time_for(self, passes: Int) -> Int {
+  Recipe { setup, limits, places, apart, .. } = @recipe
   blocks = passes / block_size + 1
-  50 + 5 * @setup.size + 10 * (@limits.size + @places.size + @apart.size) + 10 * @ops.size * blocks
-}
-
-// Adds what has run since this was last called.
-pub fn Plan.move_tally(edit self, edit tally: Tally) {
-  tally.add(@pass, replace(edit @passes, 0))
-  for edit extra in @extras { tally.add(extra.tally, replace(edit extra.times, 0)) }
+  50
+    + 4 * setup.size
+    + 10 * (limits.size + places.size + apart.size)
+    + 10 * @ops_per_block() * blocks
 }
 
 // Returns none for a load from outside memory.
 inline fn line_from(op: LineOp, lines: [Line], machine: Machine) -> Line? {
   match op {
+    :constant(start) => Line { start }
     :register(register) => Line { start: machine.registers[register] }
     :load(place) => Line { start: machine.memory[try Cell.of(place.line(lines).start)] }
     :add(a, b) => each_part(lines[a], lines[b], (x, y) => x +% y)

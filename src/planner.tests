@@ -1,6 +1,9 @@
+import ./columns { Scratch }
+import ./habits { Habits }
 import ./hazards { Hazards }
 import ./machine { Machine, Registers }
 import ./program
+import ./sample
 import ./samples
 import ./stretch
 import ./tally { Tally }
@@ -29,15 +32,15 @@ fn plan_of(words: [u32]) -> Plan? {
 // Returns how many passes the plan runs, having checked them against the plain loop. r1 and on
 // begin with these values, and the first 2,000 words of memory are scattered from 0 to 255.
 fn passes_run(words: [u32], registers: [Word], most: Int = 1_000) -> Int {
-  var plan = plan_of(words) else panic("the loop has no plan")
+  plan = plan_of(words) else panic("the loop has no plan")
   var planned = Machine(), tally = Tally {}, expected = Tally {}
   for at, value in registers { planned.registers[at + 1] = value }
   for cell in 0..2_000 { planned.memory[cell] = Word(cell * cell * 89 % 257 % 256) }
 
   var plain = copy planned
-  var scratch = List.filled(plan.column_count, [Word(0); columns.block_size])
-  passes = plan.run(edit planned, edit scratch, most)
-  plan.move_tally(edit tally)
+  var scratch = Scratch {}
+  scratch.make_room(plan.recipe)
+  passes = plan.run(edit planned, edit scratch, edit tally, most)
   if passes > 0 {
     instructions = program.from_bytes(samples.bytes_of(words))
     hazards = Hazards(instructions)
@@ -257,4 +260,17 @@ test "a flag that only one way sets may keep any value" {
     0x50_00_0000,
   ]
   expect passes_run(words, [0, 0, 89, 0, 0, 1], 300) == 300
+}
+
+// A refusal would only make a loop slow, so nothing else would show it.
+test "the check accepts what the planner proposes" (seed: u64) {
+  instructions = program.from_bytes(samples.looping_program(seed))
+  hazards = Hazards(instructions)
+  var habits = Habits(instructions), machine = Machine()
+  for _ in 0..20 {
+    var seen = sample.record(instructions, hazards, edit habits, edit machine, 300) else return
+    if seen.trace(habits) is some(pass) and propose(pass) is some(proposal) {
+      expect proposal.is_sound()
+    }
+  }
 }
