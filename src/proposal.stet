@@ -9,7 +9,8 @@ import ./recipe { ColumnId, Fold, Last, Recipe, Setup, Work, Write }
 pub data Proposal { graph: Graph, recipe: Recipe }
 
 pub fn Proposal.is_sound(self) -> Bool {
-  @are_lines_sound()
+  max(@recipe.setup.size, @recipe.works.size) <= u32.max_value()
+    and @are_lines_sound()
     and @are_columns_sound()
     and @are_writes_sound()
     and @covers_the_graph()

@@ -1,0 +1,978 @@
+// Proves that a recipe which has passed the check follows its loop, pass by pass: first its lines,
+// then its columns, and then the whole of each pass.
+import ./alu { memory_words }
+import ./course { Course, can_gather }
+import ./formulas { Id, Location, Node, World, first_value }
+import ./graph { Check, costs_in, max_choices, start_of }
+import ./instruction { Word, register_count }
+import ./line { LineId, Place, Span, steps_on }
+import ./one_at_a_time { State }
+import ./program { Program }
+import ./recipe { ColumnId, Fold, Last, Setup, Work }
+import ./timing { Cost, total }
+import ./trace { Live, Trace, live_of }
+
+proof fn fits(c: Course, pass: Int) {
+  claim c.world(pass).fits(c.plan.graph.formulas.nodes)
+  claim if pass == 0 {
+    c.world(0).registers == c.machine.registers and c.world(0).memory == c.machine.memory
+  }
+
+  claim if pass > 0 {
+    c.world(pass).memory == c.memory_after(pass - 1, c.world(pass - 1))
+      and every at in 0..register_count {
+        c.world(pass).registers[at] == c.value(c.plan.graph.state.registers[at], pass - 1)
+      }
+  }
+
+  unfold c.world(pass)
+  unfold c.world(pass).fits(c.plan.graph.formulas.nodes)
+}
+
+proof fn has_value(c: Course, id: Id, node: Node, pass: Int) {
+  require c.plan.has_node(id, node)
+  claim c.value(id, pass) == c.world(pass).work_out(node)
+
+  fits(c, pass)
+  formulas.looks_up(c.plan.graph.formulas.nodes, id)
+}
+
+pub proof fn line_is_sound(c: Course, passes: Int, written: Span, id: Int) {
+  require c.can_run(passes, written), 0 <= id < c.plan.recipe.setup.size
+  claim c.plan.is_line_sound(id, c.plan.recipe.setup[id])
+
+  unfold c.can_run(passes, written)
+}
+
+pub proof fn write_is_sound(c: Course, passes: Int, written: Span, at: Int) {
+  require c.can_run(passes, written), 0 <= at < c.plan.recipe.writes.size
+  claim c.plan.is_write_sound(at, c.write(at)) and c.plan.recipe.places.has(c.write(at).place)
+
+  unfold c.can_run(passes, written)
+}
+
+pub proof fn work_is_sound(c: Course, passes: Int, written: Span, id: Int) {
+  require c.can_run(passes, written), 0 <= id < c.plan.recipe.works.size
+  claim c.plan.is_work_sound(id, c.plan.recipe.works[id])
+
+  unfold c.can_run(passes, written)
+}
+
+// A stride that's known before the plan runs is the real one.
+proof fn has_stride(c: Course, passes: Int, written: Span, id: LineId) {
+  require c.can_run(passes, written)
+  decreases id
+  claim if c.plan.stride(id) is some(stride) { c.line(id).stride == stride }
+
+  if c.plan.recipe.setup.get(id) is some(setup) {
+    line_is_sound(c, passes, written, id)
+    unfold c.line(id)
+    if setup.op is :add(a, b) | :subtract(a, b) {
+      has_stride(c, passes, written, a)
+      has_stride(c, passes, written, b)
+    } else if setup.op is :counter(_, step) {
+      unfold c.line(step)
+    }
+  }
+}
+
+// A place's word is inside memory, so its line doesn't wrap.
+pub proof fn is_in_memory(c: Course, passes: Int, written: Span, place: Place, pass: Int) {
+  require c.can_run(passes, written), c.plan.recipe.places.has(place), 0 <= pass < passes
+  claim 0 <= c.cell(place, pass) < memory_words and c.plan.lasts(place.base)
+  claim c.cell(place, pass) == c.place(place).in_pass(pass)
+  claim c.cell(place, pass) == c.line(place.base).in_pass(pass) +% place.offset
+
+  unfold c.can_run(passes, written)
+  unfold c.is_safe(passes)
+  prove c.stays_in_memory(place, passes)
+  prove 0 <= c.cell(place, pass) < memory_words
+  unfold c.cell(place, pass)
+  unfold c.place(place).in_pass(pass)
+  unfold c.line(place.base).in_pass(pass)
+}
+
+// How far apart two places on the same line are.
+proof fn has_gap(c: Course, passes: Int, written: Span, a: Place, b: Place, one: Int, other: Int) {
+  require c.can_run(passes, written), c.plan.recipe.places.has(a), c.plan.recipe.places.has(b)
+  require a.base == b.base, passes > 0
+  claim c.cell(a, one) - c.cell(b, other)
+    == Int(a.offset -% b.offset) - (other - one) * c.line(a.base).stride
+
+  is_in_memory(c, passes, written, a, 0)
+  is_in_memory(c, passes, written, b, 0)
+  unfold c.cell(a, 0)
+  unfold c.cell(b, 0)
+  unfold c.cell(a, one)
+  unfold c.cell(b, other)
+  prove Int(c.place(a).start) - c.place(b).start == Int(a.offset -% b.offset)
+}
+
+proof fn are_apart(
+  c: Course,
+  passes: Int,
+  written: Span,
+  a: Place,
+  b: Place,
+  one: Int,
+  other: Int,
+) {
+  require c.can_run(passes, written), 0 <= one < passes, 0 <= other < passes
+  claim if c.plan.recipe.apart.has((a, b)) { c.cell(a, one) != c.cell(b, other) }
+  claim if c.plan.recipe.moving.has(a.base) { c.line(a.base).stride != 0 }
+  claim passes <= c.plan.recipe.most
+
+  unfold c.can_run(passes, written)
+  unfold c.is_safe(passes)
+  prove if c.plan.recipe.apart.has((a, b)) { c.are_apart(a, b, passes) }
+}
+
+// Within a pass, a write's word is at no other place.
+proof fn is_alone(c: Course, passes: Int, written: Span, at: Int, other: Place, pass: Int) {
+  require c.can_run(passes, written), 0 <= at < c.plan.recipe.writes.size, 0 <= pass < passes
+  require c.plan.recipe.places.has(other)
+  claim c.hits(at, pass, c.cell(other, pass)) == (c.write(at).place == other)
+
+  write_is_sound(c, passes, written, at)
+  are_apart(c, passes, written, c.write(at).place, other, pass, pass)
+  if other.base == c.write(at).place.base {
+    has_gap(c, passes, written, c.write(at).place, other, pass, pass)
+  }
+}
+
+proof fn divides(gap: Int, stride: Int, times: Int) {
+  require stride != 0, gap == times * stride
+  claim gap % stride == 0 and gap / stride == times
+}
+
+proof fn is_not_fed(
+  c: Course,
+  passes: Int,
+  written: Span,
+  at: Int,
+  place: Place,
+  earlier: Int,
+  pass: Int,
+) {
+  require c.can_run(passes, written),
+    0 <= at < c.plan.recipe.writes.size,
+    0 <= earlier < pass < passes
+  require c.plan.recipe.places.has(place), c.plan.is_untouched(place)
+  claim not c.hits(at, earlier, c.cell(place, pass))
+
+  stored = c.write(at).place
+  write_is_sound(c, passes, written, at)
+  prove c.plan.never_feeds(stored, place)
+  are_apart(c, passes, written, stored, place, earlier, pass)
+  if stored.base == place.base {
+    has_gap(c, passes, written, stored, place, earlier, pass)
+    has_stride(c, passes, written, place.base)
+    (gap, stride) = (Int(stored.offset -% place.offset), Int(c.line(place.base).stride))
+    if stride != 0 and gap == (pass - earlier) * stride { divides(gap, stride, pass - earlier) }
+  }
+}
+
+// Of two stores to a word, the one that a block makes later is from the later pass.
+proof fn are_in_order(
+  c: Course,
+  passes: Int,
+  written: Span,
+  first: Int,
+  second: Int,
+  earlier: Int,
+  later: Int,
+) {
+  require c.can_run(passes, written), 0 <= first < second < c.plan.recipe.stores.size
+  require 0 <= earlier < later < passes
+
+  spec a = c.write(first).place
+  spec b = c.write(second).place
+  claim c.cell(a, later) != c.cell(b, earlier)
+
+  prove second < c.plan.recipe.writes.size by { unfold c.can_run(passes, written) }
+  write_is_sound(c, passes, written, first)
+  write_is_sound(c, passes, written, second)
+  prove c.plan.can_go_first(a, b)
+  are_apart(c, passes, written, a, b, later, earlier)
+  if a.base == b.base {
+    has_gap(c, passes, written, a, b, later, earlier)
+    has_stride(c, passes, written, a.base)
+  }
+}
+
+// So a block can make each store for all of its passes in turn.
+pub proof fn stores_in_turn(
+  c: Course,
+  passes: Int,
+  written: Span,
+  at: Int,
+  from: Int,
+  to: Int,
+  cell: Int,
+  word: Word,
+) {
+  require c.can_run(passes, written), 0 <= at < c.plan.recipe.stores.size, 0 <= from <= to <= passes
+  decreases to
+  claim c.in_passes(0, at + 1, from, to, cell, word)
+    == c.in_passes(at, at + 1, from, to, cell, c.in_passes(0, at, from, to, cell, word))
+
+  if to == from { return }
+  stores_in_turn(c, passes, written, at, from, to - 1, cell, word)
+  (w, before) = (c.world(to - 1), c.in_passes(0, at, from, to - 1, cell, word))
+  if not c.hits(at, to - 1, cell)
+      and range_list(0, at).first_where(other => c.hits(other, to - 1, cell)) is some(other) {
+    prove every pass in from..to - 1 { not c.hits(at, pass, cell) } by {
+      are_in_order(c, passes, written, other, at, pass, to - 1)
+    }
+
+    misses(c, at, at + 1, from, to, cell, c.in_passes(0, at, from, to, cell, word))
+    overwrites(
+      c,
+      0,
+      at,
+      other,
+      to - 1,
+      w,
+      cell,
+      before,
+      c.in_passes(0, at + 1, from, to - 1, cell, word),
+    )
+  } else if not c.hits(at, to - 1, cell) {
+    prove every other in 0..at { not c.hits(other, to - 1, cell) } by {
+      prove range_list(0, at)[other] == other
+    }
+  }
+}
+
+proof fn overwrites(
+  c: Course,
+  first: Int,
+  end: Int,
+  at: Int,
+  pass: Int,
+  w: World,
+  cell: Int,
+  a: Word,
+  b: Word,
+) {
+  require first <= at < end, c.hits(at, pass, cell)
+  decreases end - first
+  claim c.in_pass(first, end, pass, w, cell, a) == c.in_pass(first, end, pass, w, cell, b)
+
+  if at < end - 1 { overwrites(c, first, end - 1, at, pass, w, cell, a, b) }
+}
+
+pub proof fn misses(c: Course, first: Int, end: Int, from: Int, to: Int, cell: Int, word: Word) {
+  require every pass in from..to {
+    every at in first..end { not c.hits(at, pass, cell) }
+  }
+
+  decreases to - from
+  claim c.in_passes(first, end, from, to, cell, word) == word
+
+  if from < to { misses(c, first, end, from, to - 1, cell, word) }
+}
+
+pub proof fn goes_on(c: Course, end: Int, from: Int, to: Int, cell: Int, word: Word) {
+  require 0 <= from <= to
+  decreases to
+  claim c.in_passes(0, end, 0, to, cell, word)
+    == c.in_passes(0, end, from, to, cell, c.in_passes(0, end, 0, from, cell, word))
+
+  if from < to { goes_on(c, end, from, to - 1, cell, word) }
+}
+
+proof fn has_word(c: Course, pass: Int, cell: Int) {
+  require pass >= 0, 0 <= cell < memory_words
+  decreases pass
+  claim c.world(pass).memory[cell]
+    == c.in_passes(0, c.plan.recipe.writes.size, 0, pass, cell, c.machine.memory[cell])
+
+  fits(c, pass)
+  if pass > 0 { has_word(c, pass - 1, cell) }
+}
+
+// A word that no earlier pass writes is as it was at first.
+proof fn is_fresh(c: Course, passes: Int, written: Span, pass: Int, cell: Int) {
+  require c.can_run(passes, written), pass >= 0, 0 <= cell < memory_words
+  require every earlier in 0..pass {
+    every at in 0..c.plan.recipe.writes.size { not c.hits(at, earlier, cell) }
+  }
+
+  claim c.world(pass).memory[cell] == c.machine.memory[cell]
+    and c.finds(pass, cell, c.machine.memory[cell])
+
+  prove c.plan.recipe.stores.size <= c.plan.recipe.writes.size by {
+    unfold c.can_run(passes, written)
+  }
+
+  has_word(c, pass, cell)
+  misses(c, 0, c.plan.recipe.writes.size, 0, pass, cell, c.machine.memory[cell])
+  prove every done in 0..=pass { c.stored(done, cell) == c.machine.memory[cell] } by {
+    misses(c, 0, c.plan.recipe.stores.size, 0, done, cell, c.machine.memory[cell])
+  }
+}
+
+proof fn is_untouched(c: Course, passes: Int, written: Span, place: Place, pass: Int) {
+  require c.can_run(passes, written),
+    0 <= pass < passes,
+    c.plan.recipe.places.has(place),
+    c.plan.is_untouched(place)
+
+  spec cell = c.cell(place, pass)
+  claim 0 <= cell < memory_words
+    and c.world(pass).memory[cell] == c.machine.memory[cell]
+    and c.finds(pass, cell, c.machine.memory[cell])
+
+  is_in_memory(c, passes, written, place, pass)
+  prove every earlier in 0..pass {
+    every at in 0..c.plan.recipe.writes.size { not c.hits(at, earlier, cell) }
+  } by {
+    is_not_fed(c, passes, written, at, place, earlier, pass)
+  }
+
+  is_fresh(c, passes, written, pass, cell)
+}
+
+proof fn is_only_hit(c: Course, end: Int, at: Int, pass: Int, w: World, cell: Int, word: Word) {
+  require 0 <= at < end,
+    c.hits(at, pass, cell),
+    every later in at + 1..end { not c.hits(later, pass, cell) }
+  decreases end
+  claim c.in_pass(0, end, pass, w, cell, word) == w.of(c.write(at).node)
+
+  if at < end - 1 { is_only_hit(c, end - 1, at, pass, w, cell, word) }
+}
+
+// The next pass finds what a write has left.
+proof fn is_left(c: Course, passes: Int, written: Span, at: Int, pass: Int) {
+  require c.can_run(passes, written), 0 <= at < c.plan.recipe.writes.size, 0 <= pass < passes
+
+  spec cell = c.cell(c.write(at).place, pass)
+  claim 0 <= cell < memory_words
+    and c.world(pass + 1).memory[cell] == c.value(c.write(at).node, pass)
+
+  write_is_sound(c, passes, written, at)
+  is_in_memory(c, passes, written, c.write(at).place, pass)
+  prove every later in at + 1..c.plan.recipe.writes.size { not c.hits(later, pass, cell) } by {
+    write_is_sound(c, passes, written, later)
+    is_alone(c, passes, written, later, c.write(at).place, pass)
+  }
+
+  fits(c, pass + 1)
+  is_only_hit(
+    c,
+    c.plan.recipe.writes.size,
+    at,
+    pass,
+    c.world(pass),
+    cell,
+    c.world(pass).memory[cell],
+  )
+}
+
+// The first `count` lines have their nodes' values in this pass, as far as they're meant to.
+spec fn have_values(c: Course, count: Int, pass: Int) -> Bool {
+  every id, setup in c.plan.recipe.setup {
+    if id < count and (pass == 0 or setup.lasts) {
+      c.line(id).in_pass(pass) == c.value(setup.node, pass)
+    }
+  }
+}
+
+proof fn is_at_place(
+  c: Course,
+  passes: Int,
+  written: Span,
+  count: Int,
+  node: Id,
+  place: Place,
+  pass: Int,
+) {
+  require c.can_run(passes, written),
+    0 <= pass < passes,
+    have_values(c, count, pass),
+    place.base < count
+  require c.plan.is_word_at(node, place)
+
+  spec cell = c.cell(place, pass)
+  claim 0 <= cell < memory_words and c.value(node, pass) == c.world(pass).memory[cell]
+
+  is_in_memory(c, passes, written, place, pass)
+  has_value(c, node, :word(c.plan.location(place)), pass)
+}
+
+// A variable has what the pass before handed on.
+proof fn hands_on(c: Course, passes: Int, written: Span, id: LineId, next: Id, pass: Int) {
+  require c.can_run(passes, written),
+    0 < pass < passes,
+    have_values(c, id, pass),
+    c.plan.next_of_line(id) == next
+  claim c.value(c.plan.line_node(id), pass) == c.value(next, pass - 1)
+
+  line_is_sound(c, passes, written, id)
+  Setup { op, node, .. } = c.plan.recipe.setup[id]
+  if op is :register(register) {
+    fits(c, pass)
+    has_value(c, node, :register(register), pass)
+  } else if op is :load(place) and c.plan.stride(place.base) is some(stride) {
+    ahead = Place { base: place.base, offset: place.offset +% stride }
+    if c.plan.recipe.writes.find_where(write => write.place == ahead) is some(at) {
+      prove c.write(at).node == next
+      write_is_sound(c, passes, written, at)
+      is_at_place(c, passes, written, id, node, place, pass)
+      has_stride(c, passes, written, place.base)
+      has_gap(c, passes, written, ahead, place, pass - 1, pass)
+      is_left(c, passes, written, at, pass - 1)
+    }
+  }
+}
+
+proof fn distributes(a: Word, b: Word, factor: Word) {
+  claim (a +% b) *% factor == (a *% factor) +% (b *% factor)
+  claim a *% factor == factor *% a and (a +% b) *% factor == factor *% (a +% b)
+}
+
+proof fn shifts(a: Word, b: Word, count: Int) {
+  require 0 <= count < 32
+  claim (a +% b) <<% count == (a <<% count) +% (b <<% count)
+
+  cases count
+}
+
+proof fn regroups(a: Word, b: Word, c: Word, d: Word) {
+  claim (a +% b) +% (c +% d) == (a +% c) +% (b +% d)
+  claim (a +% b) -% (c +% d) == (a -% c) +% (b -% d)
+}
+
+proof fn starts_right(c: Course, passes: Int, written: Span, id: LineId) {
+  require c.can_run(passes, written),
+    passes > 0,
+    id < c.plan.recipe.setup.size,
+    have_values(c, id, 0)
+  claim c.line(id).in_pass(0) == c.value(c.plan.line_node(id), 0)
+
+  line_is_sound(c, passes, written, id)
+  Setup { op, node, .. } = c.plan.recipe.setup[id]
+  prove every other in 0..=Int(id) { c.line(other).in_pass(0) == c.line(other).start } by {
+    steps_on(c.line(other), 0)
+  }
+
+  fits(c, 0)
+  unfold c.line(id)
+  if op is not :counter(_, _) { has_value(c, node, c.plan.graph.formulas.nodes[node], 0) }
+  if op is :load(place) { is_in_memory(c, passes, written, place, 0) }
+  if op is :scale(a, b) { distributes(c.line(a).start, 0, c.line(b).start) }
+}
+
+// A line that's made from two others keeps up with its node.
+proof fn combines_right(
+  c: Course,
+  passes: Int,
+  written: Span,
+  id: LineId,
+  a: LineId,
+  b: LineId,
+  pass: Int,
+) {
+  require c.can_run(passes, written), 0 < pass < passes, id < c.plan.recipe.setup.size
+  require have_values(c, id, pass), have_values(c, id, pass - 1)
+  require c.plan.recipe.setup[id].op is :add(x, y)
+      | :subtract(x, y)
+      | :scale(x, y)
+      | :shift(x, y)
+      | :fixed(_, x, y)
+    and x == a
+    and y == b
+
+  spec node = c.plan.line_node(id)
+  claim c.value(node, pass) == c.value(node, pass - 1) +% c.line(id).stride
+
+  line_is_sound(c, passes, written, id)
+  op = c.plan.recipe.setup[id].op
+  (left, right) = (c.value(c.plan.line_node(a), pass - 1), c.value(c.plan.line_node(b), pass - 1))
+  prove c.value(c.plan.line_node(a), pass) == left +% c.line(a).stride by {
+    steps_on(c.line(a), pass - 1)
+  }
+
+  prove c.value(c.plan.line_node(b), pass) == right +% c.line(b).stride by {
+    steps_on(c.line(b), pass - 1)
+  }
+
+  prove c.line(b).stride != 0 or right == c.line(b).start by { steps_on(c.line(b), pass - 1) }
+  has_stride(c, passes, written, a)
+  has_stride(c, passes, written, b)
+  has_value(c, node, c.plan.graph.formulas.nodes[node], pass)
+  has_value(c, node, c.plan.graph.formulas.nodes[node], pass - 1)
+  unfold c.line(id)
+  if op is :add(_, _) | :subtract(_, _) {
+    regroups(left, c.line(a).stride, right, c.line(b).stride)
+  } else if op is :scale(_, _) {
+    distributes(left, c.line(a).stride, right)
+  } else if op is :shift(_, _) {
+    shifts(left, c.line(a).stride, Int(right & 31))
+  }
+}
+
+proof fn keeps_up(c: Course, passes: Int, written: Span, id: LineId, pass: Int) {
+  require c.can_run(passes, written), 0 < pass < passes, c.plan.lasts(id)
+  require have_values(c, id, pass), have_values(c, c.plan.recipe.setup.size, pass - 1)
+
+  spec node = c.plan.line_node(id)
+  claim c.value(node, pass) == c.value(node, pass - 1) +% c.line(id).stride
+
+  line_is_sound(c, passes, written, id)
+  has_stride(c, passes, written, id)
+  op = c.plan.recipe.setup[id].op
+  if op is :add(a, b) | :subtract(a, b) | :scale(a, b) | :shift(a, b) | :fixed(_, a, b) {
+    combines_right(c, passes, written, id, a, b, pass)
+  } else if op is :counter(first, step) and c.plan.next_of_line(first) is some(next) {
+    hands_on(c, passes, written, first, next, pass)
+    fits(c, pass - 1)
+    prove c.world(pass - 1).obeys(:adds(node, next, c.plan.line_node(step)))
+    has_stride(c, passes, written, step)
+    steps_on(c.line(step), pass - 1)
+    unfold c.line(id)
+  } else if op is :constant(value) {
+    has_value(c, node, :constant(value), pass)
+    has_value(c, node, :constant(value), pass - 1)
+  } else if c.plan.next_of_line(id) == node {
+    hands_on(c, passes, written, id, node, pass)
+  } else if op is :load(place) {
+    is_at_place(c, passes, written, id, node, place, pass)
+    is_at_place(c, passes, written, id, node, place, pass - 1)
+    is_untouched(c, passes, written, place, pass)
+    is_untouched(c, passes, written, place, pass - 1)
+    has_stride(c, passes, written, place.base)
+    has_gap(c, passes, written, place, place, pass - 1, pass)
+  }
+}
+
+proof fn lines_follow(c: Course, passes: Int, written: Span, count: Int, pass: Int) {
+  require c.can_run(passes, written), 0 <= pass < passes, 0 <= count <= c.plan.recipe.setup.size
+  decreases (pass, count)
+  claim have_values(c, count, pass)
+
+  if count == 0 { return }
+  unfold c.can_run(passes, written)
+  id = LineId(count - 1)
+  lines_follow(c, passes, written, count - 1, pass)
+  if pass == 0 {
+    starts_right(c, passes, written, id)
+  } else if c.plan.lasts(id) {
+    lines_follow(c, passes, written, c.plan.recipe.setup.size, pass - 1)
+    keeps_up(c, passes, written, id, pass)
+    steps_on(c.line(id), pass - 1)
+  }
+}
+
+proof fn line_follows(c: Course, passes: Int, written: Span, id: LineId, pass: Int) {
+  require c.can_run(passes, written), 0 <= pass < passes, id < c.plan.recipe.setup.size
+  claim if pass == 0 or c.plan.lasts(id) {
+    c.line(id).in_pass(pass) == c.value(c.plan.line_node(id), pass)
+  }
+
+  lines_follow(c, passes, written, c.plan.recipe.setup.size, pass)
+}
+
+// A fold has its variable's value as each pass begins, and what the pass hands on as it ends.
+proof fn fold_follows(c: Course, passes: Int, written: Span, fold: Fold, next: Id, pass: Int) {
+  require c.can_run(passes, written), 0 <= pass < passes, c.plan.folds_to(fold) == next
+  decreases pass
+
+  spec variable = c.plan.line_node(fold.first)
+  claim c.folded(fold, pass) == c.value(variable, pass)
+    and c.folded(fold, pass + 1) == c.value(next, pass)
+
+  prove c.plan.next_of_line(fold.first) == next
+  lines_follow(c, passes, written, c.plan.recipe.setup.size, pass)
+  if pass == 0 {
+    steps_on(c.line(fold.first), 0)
+  } else {
+    fold_follows(c, passes, written, fold, next, pass - 1)
+    hands_on(c, passes, written, fold.first, next, pass)
+  }
+
+  prove c.folded(fold, pass) == c.value(variable, pass)
+  fits(c, pass)
+  unfold c.column(fold.column, pass)
+  if fold.how is :replace_where(mask) { unfold c.column(mask, pass) }
+  if fold.how is :smaller | :larger { has_value(c, next, c.plan.graph.formulas.nodes[next], pass) }
+}
+
+proof fn is_not_written(c: Course, passes: Int, written: Span, cell: Word) {
+  require c.can_run(passes, written), can_gather(cell, written)
+  claim every pass in 0..passes {
+    every at in 0..c.plan.recipe.writes.size { not c.hits(at, pass, cell) }
+  }
+
+  unfold c.can_run(passes, written)
+}
+
+pub proof fn column_follows(c: Course, passes: Int, written: Span, id: ColumnId, pass: Int) {
+  require c.can_run(passes, written), 0 <= pass < passes, id < c.plan.recipe.works.size
+  claim c.works_out(id, c.plan.recipe.works[id], written, pass)
+
+  work_is_sound(c, passes, written, id)
+  Work { op, node } = c.plan.recipe.works[id]
+  unfold c.column(id, pass)
+  if op is :spread(line) {
+    line_follows(c, passes, written, line, pass)
+  } else if op is :binary(_, a, b) {
+    has_value(c, node, c.plan.graph.formulas.nodes[node], pass)
+    unfold c.column(a, pass)
+    unfold c.column(b, pass)
+  } else if op is :select(mask, a, b) {
+    has_value(c, node, c.plan.graph.formulas.nodes[node], pass)
+    unfold c.column(mask, pass)
+    unfold c.column(a, pass)
+    unfold c.column(b, pass)
+  } else if op is :load(place) {
+    lines_follow(c, passes, written, c.plan.recipe.setup.size, pass)
+    is_in_memory(c, passes, written, place, pass)
+    is_at_place(c, passes, written, c.plan.recipe.setup.size, node, place, pass)
+    is_untouched(c, passes, written, place, pass)
+  } else if op is :gather(base, offset) and can_gather(c.column(base, pass) +% offset, written) {
+    has_value(c, node, c.plan.graph.formulas.nodes[node], pass)
+    unfold c.column(base, pass)
+    is_not_written(c, passes, written, c.column(base, pass) +% offset)
+    is_fresh(c, passes, written, pass, c.column(base, pass) +% offset)
+  } else if op is :scan(fold) and c.plan.folds_to(fold) is some(next) {
+    fold_follows(c, passes, written, fold, next, pass)
+  }
+}
+
+pub proof fn ends_right(c: Course, passes: Int, written: Span, last: Last, node: Id, done: Int) {
+  require c.can_run(passes, written), 0 < done <= passes, c.plan.ends_as(last, node)
+  claim c.last(last, done) == c.value(node, done - 1)
+
+  if last is :line(id) {
+    line_follows(c, passes, written, id, done - 1)
+  } else if last is :kept(id) and c.plan.recipe.kept.get(id) is some(fold) {
+    unfold c.column(fold.column, done - 1)
+    if fold.how != :replace { fold_follows(c, passes, written, fold, node, done - 1) }
+  }
+}
+
+proof fn is_located(c: Course, passes: Int, written: Span, place: Place, pass: Int) {
+  require c.can_run(passes, written), 0 <= pass < passes, c.plan.recipe.places.has(place)
+  claim c.world(pass).cell(c.plan.location(place)) == c.cell(place, pass)
+    and 0 <= c.cell(place, pass) < memory_words
+
+  is_in_memory(c, passes, written, place, pass)
+  line_follows(c, passes, written, place.base, pass)
+}
+
+proof fn passes_check(c: Course, passes: Int, written: Span, check: Check, pass: Int) {
+  require c.can_run(passes, written),
+    0 <= pass < passes,
+    c.goes_round(written, pass + 1),
+    c.plan.makes_check(check)
+  claim not check.comparison.is_true(c.value(check.left, pass), c.value(check.right, pass))
+
+  prove every limit in c.plan.recipe.limits {
+    if c.plan.lasts(limit.left) and c.plan.lasts(limit.right) {
+      not limit.comparison.is_true(
+        c.value(c.plan.line_node(limit.left), pass),
+        c.value(c.plan.line_node(limit.right), pass),
+      )
+    }
+  } by {
+    unfold c.can_run(passes, written)
+    unfold c.is_safe(passes)
+    line_follows(c, passes, written, limit.left, pass)
+    line_follows(c, passes, written, limit.right, pass)
+  }
+
+  prove every work in c.plan.recipe.works {
+    if work.op is :stop_if(comparison, a, b) {
+      not comparison.is_true(
+        c.value(c.plan.column_node(a), pass),
+        c.value(c.plan.column_node(b), pass),
+      )
+    }
+  } by {
+    prove c.gets_past(work, written, pass)
+  }
+}
+
+// A location is inside memory, and a write reaches its word only by that name.
+spec fn is_clear(c: Course, location: Location, pass: Int) -> Bool {
+  cell = c.world(pass).cell(location)
+  0 <= cell < memory_words and every at in 0..c.plan.recipe.writes.size {
+    not c.hits(at, pass, cell) or c.plan.location(c.write(at).place) == location
+  }
+}
+
+proof fn clears(c: Course, passes: Int, written: Span, location: Location, pass: Int) {
+  require c.can_run(passes, written),
+    0 <= pass < passes,
+    c.goes_round(written, pass + 1),
+    c.plan.looks_at(location)
+  claim is_clear(c, location, pass)
+
+  cell = c.world(pass).cell(location)
+  if c.plan.recipe.places.first_where(place => c.plan.location(place) == location) is some(place) {
+    is_located(c, passes, written, place, pass)
+    prove every at in 0..c.plan.recipe.writes.size {
+      not c.hits(at, pass, cell) or c.write(at).place == place
+    } by {
+      is_alone(c, passes, written, at, place, pass)
+    }
+  } else {
+    prove every work in c.plan.recipe.works {
+      if work.op is :gather(base, offset) {
+        can_gather(c.value(c.plan.column_node(base), pass) +% offset, written)
+      }
+    } by {
+      prove c.gets_past(work, written, pass)
+    }
+
+    is_not_written(c, passes, written, cell)
+  }
+}
+
+// Each of the graph's stores is one of the recipe's writes.
+spec fn write_for(c: Course, location: Location) -> Int {
+  c.plan.recipe.writes.find_where(write => c.plan.location(write.place) == location) else -1
+}
+
+proof fn is_written(c: Course, passes: Int, written: Span, location: Location, pass: Int) {
+  require c.can_run(passes, written), 0 <= pass < passes, c.plan.graph.state.written.has(location)
+
+  spec at = write_for(c, location)
+  claim 0 <= at < c.plan.recipe.writes.size and c.plan.location(c.write(at).place) == location
+  claim c.hits(at, pass, c.world(pass).cell(location))
+    and c.plan.graph.state.written.get(location) == c.write(at).node
+
+  prove c.plan.covers_the_graph() by { unfold c.can_run(passes, written) }
+  write_is_sound(c, passes, written, at)
+  is_located(c, passes, written, c.write(at).place, pass)
+}
+
+proof fn is_clean(c: Course, passes: Int, written: Span, pass: Int) {
+  require c.can_run(passes, written), 0 <= pass < passes, c.goes_round(written, pass + 1)
+  claim c.plan.graph.is_clean(c.world(pass))
+
+  (graph, w) = (c.plan.graph, c.world(pass))
+  prove c.plan.covers_the_graph() by { unfold c.can_run(passes, written) }
+  fits(c, pass)
+  prove every check in graph.checks {
+    not check.comparison.is_true(w.of(check.left), w.of(check.right))
+  } by {
+    passes_check(c, passes, written, check, pass)
+  }
+
+  prove every location in graph.locations { is_clear(c, location, pass) } by {
+    clears(c, passes, written, location, pass)
+  }
+
+  prove every stored, _ in graph.state.written {
+    every other in graph.locations { other == stored or w.cell(other) != w.cell(stored) }
+  } by {
+    is_written(c, passes, written, stored, pass)
+  }
+
+  unfold graph.is_clean(w)
+}
+
+// What the graph says of a pass is how the next one begins.
+proof fn is_next_world(c: Course, passes: Int, written: Span, live: Live, pass: Int) {
+  require c.can_run(passes, written),
+    0 <= pass < passes,
+    c.plan.graph.state.describes(c.world(pass), live)
+  claim live == start_of(c.world(pass + 1), live.cost)
+
+  (w, next) = (c.world(pass), c.world(pass + 1))
+  unfold c.plan.graph.state.describes(w, live)
+  fits(c, pass + 1)
+  prove live.registers == next.registers
+  prove every cell in 0..memory_words { live.memory[cell] == next.memory[cell] } by {
+    if range_list(0, c.plan.recipe.writes.size).first_where(at => c.hits(at, pass, cell))
+        is some(at) {
+      write_is_sound(c, passes, written, at)
+      is_located(c, passes, written, c.write(at).place, pass)
+      is_left(c, passes, written, at, pass)
+    } else {
+      prove every at in 0..c.plan.recipe.writes.size { not c.hits(at, pass, cell) } by {
+        prove range_list(0, c.plan.recipe.writes.size)[at] == at
+      }
+
+      prove every location, _ in c.plan.graph.state.written { w.cell(location) != cell } by {
+        is_written(c, passes, written, location, pass)
+      }
+    }
+  }
+
+  prove live.memory == next.memory
+}
+
+// An extra's total doesn't wrap.
+proof fn counts_up(c: Course, passes: Int, written: Span, at: Int, pass: Int) {
+  require c.can_run(passes, written), c.plan.graph.counts_fit(), 0 <= pass < passes
+  require 0 <= at < c.plan.recipe.extras.size, at < c.plan.graph.extras.size
+  decreases pass
+
+  spec id = c.plan.recipe.extras[at].1
+  claim Int(c.last(:kept(id), pass + 1))
+    == Int(c.last(:kept(id), pass)) + c.value(c.plan.graph.extras[at].count, pass)
+  claim -max_choices * (pass + 1) <= c.last(:kept(id), pass + 1) <= 0 and c.last(:kept(id), 0) == 0
+
+  prove c.plan.is_extra_sound(at) by { unfold c.can_run(passes, written) }
+  are_apart(c, passes, written, c.write(0).place, c.write(0).place, 0, 0)
+  fold = c.plan.recipe.kept[id]
+  unfold c.line(fold.first)
+  unfold c.column(fold.column, pass)
+  fits(c, pass)
+  prove -max_choices <= c.column(fold.column, pass) <= 0
+  if pass > 0 { counts_up(c, passes, written, at, pass - 1) }
+}
+
+proof fn times_adds_up(cost: Cost, a: Int, b: Int) {
+  claim cost.times(a + b) == cost.times(a).plus(cost.times(b))
+}
+
+proof fn extras_add_up(c: Course, passes: Int, written: Span, count: Int, pass: Int) {
+  require c.can_run(passes, written), c.plan.graph.counts_fit(), 0 <= pass < passes
+  require 0 <= count <= c.plan.recipe.extras.size, count <= c.plan.graph.extras.size
+  decreases count
+
+  spec costs = costs_in(c.plan.graph.extras, c.world(pass))
+  claim c.extra_cost(count, pass + 1) == c.extra_cost(count, pass).plus(total(costs[..count]))
+  claim c.extra_cost(count, 0) == Cost {}
+
+  if count == 0 { return }
+  extras_add_up(c, passes, written, count - 1, pass)
+  counts_up(c, passes, written, count - 1, pass)
+  prove c.plan.is_extra_sound(count - 1) by { unfold c.can_run(passes, written) }
+  (tally, id) = c.plan.recipe.extras[count - 1]
+  times_adds_up(
+    tally.cost(),
+    -Int(c.last(:kept(id), pass)),
+    -Int(c.value(c.plan.graph.extras[count - 1].count, pass)),
+  )
+  prove costs[..count][..count - 1] == costs[..count - 1]
+}
+
+proof fn costs_add_up(c: Course, passes: Int, written: Span, pass: Int) {
+  require c.can_run(passes, written), c.plan.graph.counts_fit(), 0 <= pass < passes
+  claim c.cost(pass + 1) == c.cost(pass).plus(c.plan.graph.cost_in(c.world(pass)))
+    and c.cost(0) == Cost {}
+
+  prove c.plan.are_extras_sound() by { unfold c.can_run(passes, written) }
+
+  extras_add_up(c, passes, written, c.plan.graph.extras.size, pass)
+  costs = costs_in(c.plan.graph.extras, c.world(pass))
+  prove costs[..c.plan.graph.extras.size] == costs
+  times_adds_up(c.plan.recipe.pass.cost(), pass, 1)
+}
+
+// The passes that have gone round are the trace's own, so they do what the program does.
+pub proof fn follows_loop(
+  c: Course,
+  passes: Int,
+  written: Span,
+  done: Int,
+  trace: Trace,
+  program: Program,
+  from: State,
+  cost: Cost,
+) {
+  require c.can_run(passes, written), 0 <= done <= passes, passes > 0, c.goes_round(written, done)
+  require c.plan.graph.is_for(trace), trace.is_right(program, trace.end.target)
+  require live_of(c.machine, cost).is_at(program, from, trace.end.target)
+  decreases done
+  claim start_of(c.world(done), cost.plus(c.cost(done))).is_at(program, from, trace.end.target)
+
+  unfold c.plan.graph.is_for(trace)
+  costs_add_up(c, passes, written, max(done - 1, 0))
+  if done == 0 {
+    fits(c, 0)
+    return
+  }
+
+  follows_loop(c, passes, written, done - 1, trace, program, from, cost)
+  before = start_of(c.world(done - 1), cost.plus(c.cost(done - 1)))
+  is_clean(c, passes, written, done - 1)
+  prove c.plan.graph.state.describes(c.world(done - 1), trace.pass(before))
+  prove trace.pass(before).cost == cost.plus(c.cost(done))
+  is_next_world(c, passes, written, trace.pass(before), done - 1)
+  unfold trace.is_right(program, trace.end.target)
+  prove trace.pass(before).is_right(program, from, trace.end.target)
+}
+
+// A register that has no result is left alone.
+pub proof fn is_left_alone(c: Course, register: Int, done: Int) {
+  require 0 <= register < register_count, done >= 0, c.machine.registers[0] == 0
+  decreases done
+  claim if done > 0 {
+    c.world(done).registers[register] == c.value(c.plan.graph.state.registers[register], done - 1)
+  }
+
+  claim if c.plan.graph.state.registers[register] == register {
+    c.world(done).registers[register] == c.machine.registers[register]
+  }
+
+  fits(c, done)
+  if done > 0 {
+    is_left_alone(c, register, done - 1)
+    has_value(c, register, first_value(register), done - 1)
+  }
+}
+
+proof fn splits(c: Course, middle: Int, end: Int, pass: Int, w: World, cell: Int, word: Word) {
+  require 0 <= middle <= end
+  decreases end
+  claim c.in_pass(0, end, pass, w, cell, word)
+    == c.in_pass(middle, end, pass, w, cell, c.in_pass(0, middle, pass, w, cell, word))
+
+  if middle < end { splits(c, middle, end - 1, pass, w, cell, word) }
+}
+
+pub proof fn is_fixed(c: Course, passes: Int, written: Span, at: Int, pass: Int) {
+  require c.can_run(passes, written), c.plan.recipe.stores.size <= at < c.plan.recipe.writes.size
+  claim c.cell(c.write(at).place, pass) == c.place(c.write(at).place).start
+
+  write_is_sound(c, passes, written, at)
+  has_stride(c, passes, written, c.write(at).place.base)
+  unfold c.cell(c.write(at).place, pass)
+}
+
+// Only the last pass's saves have to be made.
+pub proof fn saves_last(c: Course, passes: Int, written: Span, done: Int, cell: Int) {
+  require c.can_run(passes, written), done > 0, 0 <= cell < memory_words
+  decreases done
+
+  spec stores = c.plan.recipe.stores.size
+  spec writes = c.plan.recipe.writes.size
+  claim c.world(done).memory[cell]
+    == c.in_pass(stores, writes, done - 1, c.world(done - 1), cell, c.stored(done, cell))
+
+  prove stores <= writes by { unfold c.can_run(passes, written) }
+  w = c.world(done - 1)
+  fits(c, done)
+  splits(c, stores, writes, done - 1, w, cell, w.memory[cell])
+  if range_list(stores, writes).first_where(at => c.hits(at, done - 1, cell)) is some(at) {
+    overwrites(
+      c,
+      stores,
+      writes,
+      at,
+      done - 1,
+      w,
+      cell,
+      c.stored(done, cell),
+      c.in_pass(0, stores, done - 1, w, cell, w.memory[cell]),
+    )
+  } else if done == 1 {
+    fits(c, 0)
+  } else {
+    prove every at in stores..writes { not c.hits(at, done - 2, cell) } by {
+      prove range_list(stores, writes)[at - stores] == at
+      is_fixed(c, passes, written, at, done - 1)
+      is_fixed(c, passes, written, at, done - 2)
+    }
+
+    saves_last(c, passes, written, done - 1, cell)
+  }
+}
