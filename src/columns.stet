@@ -1,22 +1,17 @@
-// Runs a loop's passes side by side, a block at a time. A *column* holds one value for each pass of
-// the block, and each op works on whole columns, in vector registers.
-import masks
+// Runs a loop's passes side by side, a block at a time, and is proved to follow their course.
 import cpu/simd
 import cpu/simd512
-import ./alu { Cell }
-import ./formulas { Operator }
+import ./alu { memory_words }
+import ./course { Course, can_gather }
+import ./course_proof
 import ./instruction { Word }
-import ./line { Line, Passes, Span }
+import ./lanes {
+  Column, Count, after_store, binary, block_size, combined, first_where, gather, last_on, load,
+  moved_by, replace_where, scan, select, spread, store, sum,
+}
+import ./line { Line, Passes, Place, Span }
 import ./machine { Memory }
-import ./recipe { ColumnId, ColumnOp, Fold, Recipe }
-import ./trace { Comparison }
-
-pub const block_size = 64
-
-pub type Column = [Word; block_size]
-
-// How many of a block's passes are wanted. The rest of each column has values of no meaning.
-type Count = Int where 0 <= it <= block_size
+import ./recipe { Fold, Recipe, Work, Write }
 
 // Room for a plan to work in. `carries` takes each scan's variable from one block to the next.
 pub data Scratch {
@@ -41,7 +36,15 @@ pub simd fn run(
   edit memory: Memory,
   written: Span,
   most: Passes,
+  c: ProofOnly<Course>,
 ) -> Passes {
+  proved require c.can_run(most, written),
+    c.plan.recipe == recipe,
+    c.has_lines(scratch.lines),
+    memory == c.machine.memory
+  claim result <= most and c.goes_round(written, result) and scratch.lines == old scratch.lines
+  claim c.has_stored(memory, result) and (result == 0 or c.has_kept(scratch.kept, result))
+
   simd512.enable()
   simd.enable_gathers()
 
@@ -51,21 +54,16 @@ pub simd fn run(
   edit kept = scratch.kept[..]
   var done: Passes = 0
   while done < most {
-    var count = Count(min(most - done, block_size))
-    for to, work in recipe.works {
-      count = work_out(work.op, to, lines, edit columns, edit carries, memory, written, done, count)
-      if count == 0 { return done }
-    }
+    invariant done <= most and c.goes_round(written, done) and c.has_stored(memory, done)
+    invariant done == 0
+      or (c.has_kept(kept, done) and are_carried(c, carries, 0, recipe.works.size, done))
 
-    for at, column in recipe.stores {
-      store(edit memory, recipe.writes[at].place.line(lines).from(done), columns[column], count)
-    }
+    count =
+      work_out_all(recipe.works, lines, edit columns, edit carries, memory, written, done, most, c)
+    if count == 0 { break }
 
-    for at, fold in recipe.kept {
-      kept[at] =
-        folded(fold, columns, if done == 0 { lines[fold.first].start } else { kept[at] }, count)
-    }
-
+    store_all(recipe, lines, columns, edit memory, done, count, c, proof_only((most, written)))
+    keep_all(recipe.kept, lines, columns, edit kept, done, count, c, proof_only((most, written)))
     done += count
     if count < block_size { break }
   }
@@ -73,9 +71,75 @@ pub simd fn run(
   done
 }
 
+// It's the column with this id, in the passes that are wanted.
+spec fn holds(c: Course, column: Column, id: Int, done: Int, count: Int) -> Bool {
+  every k in 0..block_size { k >= count or column[k] == c.column(id, done + k) }
+}
+
+// Each column before `end` has been made.
+spec fn are_made(c: Course, columns: [Column], end: Int, done: Int, count: Int) -> Bool {
+  every id, work in c.plan.recipe.works {
+    if id < end and work.op is not :stop_if(_, _, _) {
+      id < columns.size and holds(c, columns[id], id, done, count)
+    }
+  }
+}
+
+// Each scan from `first` up to `end` carries its variable as it is after this many passes.
+spec fn are_carried(c: Course, carries: [Word], first: Int, end: Int, done: Int) -> Bool {
+  every id, work in c.plan.recipe.works {
+    if first <= id < end and work.op is :scan(fold) { carries.get(id) == c.folded(fold, done) }
+  }
+}
+
+spec fn get_past(c: Course, work: Work, written: Span, done: Int, count: Int) -> Bool {
+  every pass in done..done + count { c.gets_past(work, written, pass) }
+}
+
+// Makes a block's columns, and returns how many of its passes are wanted.
+inline fn work_out_all(
+  works: [Work],
+  lines: [Line],
+  edit columns: [Column],
+  edit carries: [Word],
+  memory: Memory,
+  written: Span,
+  done: Passes,
+  most: Passes,
+  c: ProofOnly<Course>,
+) -> Count {
+  proved require c.can_run(most, written),
+    c.plan.recipe.works == works,
+    c.has_lines(lines),
+    done < most
+  proved require c.has_stored(memory, done),
+    done == 0 or are_carried(c, carries, 0, works.size, done)
+  claim done + result <= most and every work in works { get_past(c, work, written, done, result) }
+  claim if result > 0 { are_made(c, columns, works.size, done, result) }
+  claim if result == block_size { are_carried(c, carries, 0, works.size, done + block_size) }
+
+  var count = Count(min(most - done, block_size))
+  for to, work in works {
+    invariant 0 < count <= most - done and are_made(c, columns, to, done, count)
+    invariant every earlier in 0..to { get_past(c, works[earlier], written, done, count) }
+    invariant done == 0 or are_carried(c, carries, to, works.size, done)
+    invariant count < block_size or are_carried(c, carries, 0, to, done + block_size)
+
+    proof course_proof.work_is_sound(c, most, written, to)
+    prove every pass in done..done + count { c.works_out(to, work, written, pass) } by {
+      course_proof.column_follows(c, most, written, to, pass)
+    }
+
+    count = work_out(work, to, lines, edit columns, edit carries, memory, written, done, count, c)
+    if count == 0 { return 0 }
+  }
+
+  count
+}
+
 // Makes the column `to`, and returns how many of the passes are still wanted.
 inline fn work_out(
-  op: ColumnOp,
+  work: Work,
   to: Size,
   lines: [Line],
   edit columns: [Column],
@@ -84,170 +148,344 @@ inline fn work_out(
   written: Span,
   done: Passes,
   count: Count,
+  c: ProofOnly<Course>,
 ) -> Count {
-  match op {
-    :spread(id) => {
-      Line { start, stride } = lines[id].from(done)
-      columns[to] = filled_by(k => start +% (Word(k) *% stride))
-    }
+  proved require c.plan.is_work_sound(to, work), c.has_lines(lines), c.has_stored(memory, done)
+  proved require are_made(c, columns, to, done, count)
+  proved require every pass in done..done + count { c.works_out(to, work, written, pass) }
+  proved require if work.op is :scan(fold) and done > 0 { carries.get(to) == c.folded(fold, done) }
+  claim result <= count and get_past(c, work, written, done, result)
+  claim columns.size == old columns.size
+    and every id in 0..columns.size { id == to or columns[id] == (old columns)[id] }
+  claim carries.size == old carries.size
+    and every id in 0..carries.size { id == to or carries[id] == (old carries)[id] }
+  claim if work.op is not :stop_if(_, _, _) {
+    to < columns.size and holds(c, columns[to], to, done, result)
+  }
+
+  claim if work.op is :scan(fold) and count == block_size {
+    carries.get(to) == c.folded(fold, done + block_size)
+  }
+
+  prove every k in 0..count { c.works_out(to, work, written, done + k) }
+  match work.op {
+    :spread(id) => columns[to] = spread(lines[id], done)
     :binary(operator, a, b) => binary(edit columns, to, operator, a, b)
     :select(mask, a, b) => columns[to] = select(columns[mask], columns[a], columns[b])
-    :load(place) => load(edit columns[to], memory, place.line(lines).from(done))
-    :gather(base, offset) => {
-      columns[to] = filled_by(k => columns[base][k] +% offset)
-      return gather(edit columns[to], memory, written, count)
+    :load(place) => {
+      load_place(edit columns[to], memory, place, lines, done, c)
+      prove every k in 0..count { columns[to][k] == c.column(to, done + k) } by {
+        prove c.finds(done + k, c.cell(place, done + k), c.column(to, done + k))
+        prove c.stored(done, c.cell(place, done + k)) == c.column(to, done + k)
+      }
     }
-    :scan(Fold { how, first, column }) => {
-      var carry = if done == 0 { lines[first].start } else { carries[to] }
-      columns[to] = match how {
-        :add => scan(:add, 0, edit carry, columns[column])
-        :smaller => scan(:smaller, Word.max_value(), edit carry, columns[column])
-        :larger => scan(:larger, Word.min_value(), edit carry, columns[column])
-        :replace_where(mask) => replace_where(columns[mask], edit carry, columns[column])
-        :replace => panic("a scan replaces only where a mask says")
+    :gather(base, offset) => {
+      columns[to] = moved_by(columns[base], offset)
+      found = gather(edit columns[to], memory, written, count)
+      prove every k in 0..found {
+        columns[to][k] == c.column(to, done + k) and c.gets_past(work, written, done + k)
+      } by {
+        cell = c.column(base, done + k) +% offset
+        prove can_gather(cell, written) and columns[to][k] == memory[cell]
+        prove c.finds(done + k, cell, c.column(to, done + k))
+        prove c.stored(done, cell) == c.column(to, done + k)
       }
 
+      prove every pass in done..done + found { c.gets_past(work, written, pass) } by {
+        prove c.gets_past(work, written, done + (pass - done))
+      }
+
+      return found
+    }
+    :scan(fold) => {
+      var carry = if done == 0 { lines[fold.first].start } else { carries[to] }
+      columns[to] = scanned(fold, columns, edit carry, proof_only((done, count)), c)
       carries[to] = carry
     }
-    :stop_if(comparison, a, b) => return first_where(comparison, columns[a], columns[b], count)
+    :stop_if(comparison, a, b) => {
+      found = first_where(comparison, columns[a], columns[b], count)
+      prove every pass in done..done + found { c.gets_past(work, written, pass) } by {
+        prove columns[a][pass - done] == c.column(a, pass)
+          and columns[b][pass - done] == c.column(b, pass)
+      }
+
+      return found
+    }
   }
 
   count
 }
 
+inline fn load_place(
+  edit column: Column,
+  memory: Memory,
+  place: Place,
+  lines: [Line],
+  done: Passes,
+  c: ProofOnly<Course>,
+) {
+  proved require c.has_lines(lines), c.plan.has_line(place.base)
+  claim every k in 0..block_size {
+    if 0 <= c.cell(place, done + k) < memory_words { column[k] == memory[c.cell(place, done + k)] }
+  }
+
+  line = place.line(lines)
+  prove line == c.place(place)
+  prove every k in 0..block_size { c.cell(place, done + k) == line.exactly(done + k) } by {
+    unfold c.cell(place, done + k)
+  }
+
+  load(edit column, memory, line, done)
+}
+
+// A fold's inputs have been made.
+spec fn can_fold(c: Course, fold: Fold, columns: [Column], done: Int, count: Int) -> Bool {
+  fold.column < columns.size
+    and holds(c, columns[fold.column], fold.column, done, count)
+    and if fold.how is :replace_where(mask) {
+      mask < columns.size and holds(c, columns[mask], mask, done, count)
+    } else {
+      true
+    }
+}
+
+// A fold's variable as each pass of the block finds it.
+inline fn scanned(
+  fold: Fold,
+  columns: [Column],
+  edit carry: Word,
+  block: ProofOnly<(Int, Int)>,
+  c: ProofOnly<Course>,
+) -> Column {
+  spec done = block.0
+  spec count = block.1
+  proved require done >= 0,
+    count <= block_size,
+    can_fold(c, fold, columns, done, count),
+    carry == c.folded(fold, done)
+  claim every k in 0..count { result[k] == c.folded(fold, done + k) }
+  claim if count == block_size { carry == c.folded(fold, done + block_size) }
+
+  values = columns[fold.column]
+  found = match fold.how {
+    :add => scan(:add, 0, edit carry, values)
+    :smaller => scan(:smaller, Word.max_value(), edit carry, values)
+    :larger => scan(:larger, Word.min_value(), edit carry, values)
+    :replace_where(mask) => replace_where(columns[mask], edit carry, values)
+    :replace => panic("a scan replaces only where a mask says")
+  }
+
+  prove every k in 0..count {
+    before_next(found, carry, k) == c.next(fold, done + k, found[k])
+  }
+
+  proof is_folded(c, fold, found, carry, done, count)
+  found
+}
+
+// What the pass after this one finds.
+spec fn before_next(found: Column, carry: Word, k: Int) -> Word { found.get(k + 1) else carry }
+
+proof fn is_folded(c: Course, fold: Fold, found: Column, carry: Word, done: Int, count: Int) {
+  require done >= 0, count <= block_size, found[0] == c.folded(fold, done)
+  require every k in 0..count {
+    before_next(found, carry, k) == c.next(fold, done + k, found[k])
+  }
+
+  decreases count
+  claim every k in 0..count { found[k] == c.folded(fold, done + k) }
+  claim if count >= 0 {
+    before_next(found, carry, count - 1) == c.folded(fold, done + count)
+  }
+
+  if count > 0 { is_folded(c, fold, found, carry, done, count - 1) }
+}
+
+inline fn store_all(
+  recipe: Recipe,
+  lines: [Line],
+  columns: [Column],
+  edit memory: Memory,
+  done: Passes,
+  count: Count,
+  c: ProofOnly<Course>,
+  limits: ProofOnly<(Int, Span)>,
+) {
+  spec most = limits.0
+  spec written = limits.1
+  proved require c.can_run(most, written),
+    c.plan.recipe == recipe,
+    c.has_lines(lines),
+    done + count <= most,
+    count > 0
+  proved require are_made(c, columns, recipe.works.size, done, count), c.has_stored(memory, done)
+  claim c.has_stored(memory, done + count)
+
+  spec end = done + count
+  prove every cell in 0..memory_words {
+    c.in_passes(0, 0, done, end, cell, memory[cell]) == memory[cell]
+  } by {
+    course_proof.misses(c, 0, 0, done, end, cell, memory[cell])
+  }
+
+  for at, column in recipe.stores {
+    invariant every cell in 0..memory_words {
+      memory[cell] == c.in_passes(0, at, done, end, cell, (old memory)[cell])
+    }
+
+    Write { place, .. } = recipe.writes[at]
+    proof {
+      course_proof.write_is_sound(c, most, written, at)
+      course_proof.is_in_memory(c, most, written, place, done)
+    }
+
+    prove c.plan.is_input(recipe.works.size, column)
+      and c.plan.column_node(column) == c.write(at).node
+    prove holds(c, columns[column], column, done, count)
+    line = place.line(lines).from(done)
+    prove every k in 0..count {
+      line.exactly(k) == c.cell(c.write(at).place, done + k)
+        and columns[column][k] == c.value(c.write(at).node, done + k)
+    } by {
+      unfold c.cell(place, done)
+      unfold c.cell(place, done + k)
+      unfold c.column(column, done + k)
+    }
+
+    spec before = memory
+    store(edit memory, line, columns[column], count)
+    prove every cell in 0..memory_words {
+      memory[cell] == c.in_passes(0, at + 1, done, end, cell, (old memory)[cell])
+    } by {
+      is_one_write(c, at, done, line, columns[column], count, cell, before[cell])
+      course_proof.stores_in_turn(c, most, written, at, done, end, cell, (old memory)[cell])
+    }
+  }
+
+  prove every cell in 0..memory_words { memory[cell] == c.stored(end, cell) } by {
+    course_proof.goes_on(c, recipe.stores.size, done, end, cell, c.machine.memory[cell])
+  }
+}
+
+proof fn is_one_write(
+  c: Course,
+  at: Int,
+  done: Int,
+  line: Line,
+  column: Column,
+  count: Int,
+  cell: Int,
+  word: Word,
+) {
+  require 0 <= count <= block_size
+  require every k in 0..count {
+    line.exactly(k) == c.cell(c.write(at).place, done + k)
+      and column[k] == c.value(c.write(at).node, done + k)
+  }
+
+  decreases count
+  claim after_store(line, column, count, cell, word)
+    == c.in_passes(at, at + 1, done, done + count, cell, word)
+
+  if count > 0 {
+    is_one_write(c, at, done, line, column, count - 1, cell, word)
+    prove column[count - 1] == c.value(c.write(at).node, done + count - 1)
+  }
+}
+
+inline fn keep_all(
+  folds: [Fold],
+  lines: [Line],
+  columns: [Column],
+  edit kept: [Word],
+  done: Passes,
+  count: Count,
+  c: ProofOnly<Course>,
+  limits: ProofOnly<(Int, Span)>,
+) {
+  proved require c.can_run(limits.0, limits.1),
+    c.plan.recipe.kept == folds,
+    c.has_lines(lines),
+    count > 0
+  proved require are_made(c, columns, c.plan.recipe.works.size, done, count),
+    done == 0 or c.has_kept(kept, done)
+  claim c.has_kept(kept, done + count)
+
+  for at, fold in folds {
+    invariant every other, each in folds {
+      if other < at {
+        kept.get(other) == c.folded(each, done + count)
+      } else {
+        done == 0 or kept.get(other) == c.folded(each, done)
+      }
+    }
+
+    prove c.plan.can_fold(c.plan.recipe.works.size, fold) by {
+      unfold c.can_run(limits.0, limits.1)
+    }
+
+    before = if done == 0 { lines[fold.first].start } else { kept[at] }
+    kept[at] = folded(fold, columns, before, count, proof_only(done), c)
+  }
+}
+
 // A fold's variable after this block.
-inline fn folded(fold: Fold, columns: [Column], before: Word, count: Count) -> Word {
+inline fn folded(
+  fold: Fold,
+  columns: [Column],
+  before: Word,
+  count: Count,
+  done: ProofOnly<Int>,
+  c: ProofOnly<Course>,
+) -> Word {
+  proved require done >= 0,
+    count > 0,
+    can_fold(c, fold, columns, done, count),
+    before == c.folded(fold, done)
+  claim result == c.folded(fold, done + count)
+
   values = columns[fold.column]
   match fold.how {
-    :add => before +% sum(values, count)
+    :add => {
+      proof is_total(c, fold, values, done, count)
+      before +% sum(values, count)
+    }
     :replace => values[count - 1]
-    :replace_where(mask) => if last_on(columns[mask], count) is some(k) {
-      values[k]
-    } else {
-      before
+    :replace_where(mask) => {
+      last = last_on(columns[mask], count)
+      proof is_unchanged(
+        c,
+        fold,
+        columns[mask],
+        done,
+        if last is some(k) { k + 1 } else { 0 },
+        count,
+      )
+      if last is some(k) { values[k] } else { before }
     }
     :smaller | :larger => panic("a record is kept by a scan")
   }
 }
 
-inline fn last_on(mask: Column, count: Count) -> Int? {
-  bits = masks.bitmask_x64(k => mask[k] < 0) & (u64.max_value() >> (block_size - count))
-  if bits == 0 { none } else { bits.bit_width() - 1 }
+proof fn is_total(c: Course, fold: Fold, values: Column, done: Int, count: Int) {
+  require done >= 0,
+    0 <= count <= block_size,
+    fold.how == :add,
+    holds(c, values, fold.column, done, count)
+  decreases count
+  claim c.folded(fold, done + count) == c.folded(fold, done) +% combined(:add, 0, values, 0, count)
+
+  if count > 0 { is_total(c, fold, values, done, count - 1) }
 }
 
-inline fn filled_by(f: fn(Int) -> Word) -> Column {
-  var column: Column = [0; block_size]
-  for k in 0..block_size { column[k] = f(k) }
-  column
-}
+proof fn is_unchanged(c: Course, fold: Fold, mask: Column, done: Int, first: Int, count: Int) {
+  require done >= 0, 0 <= first <= count <= block_size, every k in first..count { mask[k] >= 0 }
+  require fold.how is :replace_where(id) and holds(c, mask, id, done, count)
+  decreases count
+  claim c.folded(fold, done + count) == c.folded(fold, done + first)
 
-// Each arm names its operator, so that it gets a loop of its own.
-inline fn binary(edit columns: [Column], to: Size, operator: Operator, a: ColumnId, b: ColumnId) {
-  match operator {
-    :add => columns[to] = each_pair(:add, columns[a], columns[b])
-    :subtract => columns[to] = each_pair(:subtract, columns[a], columns[b])
-    :multiply => columns[to] = each_pair(:multiply, columns[a], columns[b])
-    :bit_and => columns[to] = each_pair(:bit_and, columns[a], columns[b])
-    :bit_or => columns[to] = each_pair(:bit_or, columns[a], columns[b])
-    :bit_xor => columns[to] = each_pair(:bit_xor, columns[a], columns[b])
-    :shift_left => columns[to] = each_pair(:shift_left, columns[a], columns[b])
-    :shift_right => columns[to] = each_pair(:shift_right, columns[a], columns[b])
-    :equal => columns[to] = each_pair(:equal, columns[a], columns[b])
-    :less => columns[to] = each_pair(:less, columns[a], columns[b])
-    :smaller => columns[to] = each_pair(:smaller, columns[a], columns[b])
-    :larger => columns[to] = each_pair(:larger, columns[a], columns[b])
+  if first < count {
+    is_unchanged(c, fold, mask, done, first, count - 1)
+    prove mask[count - 1] >= 0
   }
-}
-
-inline fn each_pair(operator: Operator, a: Column, b: Column) -> Column {
-  filled_by(k => operator.apply(a[k], b[k]))
-}
-
-inline fn select(mask: Column, a: Column, b: Column) -> Column {
-  filled_by(k => if mask[k] < 0 { a[k] } else { b[k] })
-}
-
-// Each step doubles how many earlier values a pass has taken in. `neutral` changes nothing.
-inline fn scan(operator: Operator, neutral: Word, edit carry: Word, values: Column) -> Column {
-  var so_far = with_earlier(operator, neutral, values, 1)
-  so_far = with_earlier(operator, neutral, so_far, 2)
-  so_far = with_earlier(operator, neutral, so_far, 4)
-  so_far = with_earlier(operator, neutral, so_far, 8)
-  so_far = with_earlier(operator, neutral, so_far, 16)
-  so_far = with_earlier(operator, neutral, so_far, 32)
-
-  first = carry
-  carry = operator.apply(first, so_far[block_size - 1])
-  filled_by(k => operator.apply(first, if k >= 1 { so_far[k - 1] } else { neutral }))
-}
-
-inline fn with_earlier(operator: Operator, neutral: Word, column: Column, gap: Int) -> Column {
-  filled_by(k => operator.apply(column[k], if k >= gap { column[k - gap] } else { neutral }))
-}
-
-inline fn replace_where(mask: Column, edit carry: Word, values: Column) -> Column {
-  var found: Column = [0; block_size], value = carry
-  for k in 0..block_size {
-    found[k] = value
-    is_on = mask[k] >> 31
-    value = (value & ~is_on) | (values[k] & is_on)
-  }
-
-  carry = value
-  found
-}
-
-inline fn load(edit column: Column, memory: Memory, place: Line) {
-  Line { start, stride } = place
-  if stride == 1 and memory.slice(start, Int(start) + block_size) is some(words) {
-    column = filled_by(k => words[k])
-  } else {
-    // Only a pass that isn't wanted can be outside memory, and any word will do for that.
-    cells = filled_by(k => start +% (Word(k) *% stride))
-    column = filled_by(k => memory[u16.wrap(cells[k])])
-  }
-}
-
-inline fn store(edit memory: Memory, place: Line, column: Column, count: Count) {
-  Line { start, stride } = place
-  if stride == 1 and count == block_size {
-    edit words = memory[start..][..block_size]
-    for k in 0..block_size { words[k] = column[k] }
-  } else {
-    for k in 0..count { memory[start + k * stride] = column[k] }
-  }
-}
-
-// Replaces each address with its word, as far as the first that's outside memory, or that a store
-// might be about to change.
-inline fn gather(edit column: Column, memory: Memory, written: Span, count: Count) -> Count {
-  for k in 0..count {
-    cell = Cell.of(column[k]) else return k
-    if written.low <= cell <= written.high { return k }
-    column[k] = memory[cell]
-  }
-
-  count
-}
-
-// The first pass in which the comparison is true, or `count` if that comes sooner.
-inline fn first_where(comparison: Comparison, a: Column, b: Column, count: Count) -> Count {
-  found = match comparison {
-    :equal => masks.bitmask_x64(k => a[k] == b[k])
-    :unequal => ~masks.bitmask_x64(k => a[k] == b[k])
-    :less => masks.bitmask_x64(k => a[k] < b[k])
-    :not_less => ~masks.bitmask_x64(k => a[k] < b[k])
-  }
-
-  // A branch, unlike `min`, lets the ops after this go ahead before the answer is known.
-  if found == 0 { count } else { min(found.trailing_zeros(), count) }
-}
-
-inline fn sum(column: Column, count: Count) -> Word {
-  var total = Word(0)
-  for k in 0..block_size {
-    total = total +% if Word(k) < Word(count) { column[k] } else { 0 }
-  }
-
-  total
 }

@@ -8,7 +8,7 @@ import ./instruction { Word }
 import ./line { Line, LineId, Place, Span }
 import ./machine { Machine, Memory }
 import ./proposal { Proposal }
-import ./recipe { ColumnId, Fold, Last, Work, Write }
+import ./recipe { Fold, Last, Limit, Work, Write }
 import ./timing { Cost }
 
 pub spec data Course { plan: Proposal, machine: Machine }
@@ -132,10 +132,10 @@ pub spec fn Course.memory_after(self, pass: Int, w: World) -> Memory {
 
 pub spec fn Course.value(self, node: Id, pass: Int) -> Word { @world(pass).of(node) }
 
-pub spec fn Course.column(self, id: ColumnId, pass: Int) -> Word {
+pub spec fn Course.column(self, id: Int, pass: Int) -> Word {
   opaque
 
-  @value(@plan.column_node(id), pass)
+  @value(@plan.recipe.works.get(id)?.node else -1, pass)
 }
 
 // What becomes of a word when those writes are made in each pass from `from` up to `to`.
@@ -166,6 +166,10 @@ pub spec fn Course.stored(self, passes: Int, cell: Int) -> Word {
   @in_passes(0, @plan.recipe.stores.size, 0, passes, cell, @machine.memory.get(cell) else 0)
 }
 
+pub spec fn Course.has_stored(self, memory: Memory, passes: Int) -> Bool {
+  every cell in 0..memory_words { memory[cell] == @stored(passes, cell) }
+}
+
 // Whichever block this pass is in, the word is there when that block begins.
 pub spec fn Course.finds(self, pass: Int, cell: Int, word: Word) -> Bool {
   every done in 0..=pass { @stored(done, cell) == word }
@@ -193,6 +197,10 @@ pub spec fn Course.folded(self, fold: Fold, passes: Int) -> Word {
   }
 }
 
+pub spec fn Course.has_kept(self, kept: [Word], passes: Int) -> Bool {
+  every at, fold in @plan.recipe.kept { kept.get(at) == @folded(fold, passes) }
+}
+
 pub spec fn Course.last(self, last: Last, passes: Int) -> Word {
   match last {
     :line(id) => @line(id).in_pass(passes - 1)
@@ -218,17 +226,16 @@ pub spec fn Course.is_safe(self, passes: Int) -> Bool {
 
   recipe = @plan.recipe
   0 < passes <= recipe.most
-    and (every limit in recipe.limits {
-      every pass in 0..passes {
-        not limit.comparison.is_true(
-          @line(limit.left).in_pass(pass),
-          @line(limit.right).in_pass(pass),
-        )
-      }
-    })
+    and (every limit in recipe.limits { @stays_within(limit, passes) })
     and (every place in recipe.places { @stays_in_memory(place, passes) })
     and (every id in recipe.moving { @line(id).stride != 0 })
     and every pair in recipe.apart { @are_apart(pair.0, pair.1, passes) }
+}
+
+pub spec fn Course.stays_within(self, limit: Limit, passes: Int) -> Bool {
+  every pass in 0..passes {
+    not limit.comparison.is_true(@line(limit.left).in_pass(pass), @line(limit.right).in_pass(pass))
+  }
 }
 
 pub spec fn Course.stays_in_memory(self, place: Place, passes: Int) -> Bool {
@@ -248,7 +255,7 @@ pub spec fn Course.writes_within(self, span: Span, passes: Int) -> Bool {
 }
 
 // The op at `id` gives its column's value in this pass, if it's given those of its inputs.
-pub spec fn Course.works_out(self, id: ColumnId, work: Work, written: Span, pass: Int) -> Bool {
+pub spec fn Course.works_out(self, id: Int, work: Work, written: Span, pass: Int) -> Bool {
   value = @column(id, pass)
   match work.op {
     :spread(line) => value == @line(line).in_pass(pass)

@@ -8,7 +8,7 @@ import ./instruction { Word, register_count }
 import ./line { LineId, Place, Span, steps_on }
 import ./one_at_a_time { State }
 import ./program { Program }
-import ./recipe { ColumnId, Fold, Last, Setup, Work }
+import ./recipe { Fold, Last, Setup, Work }
 import ./timing { Cost, total }
 import ./trace { Live, Trace, live_of }
 
@@ -609,8 +609,8 @@ proof fn is_not_written(c: Course, passes: Int, written: Span, cell: Word) {
   unfold c.can_run(passes, written)
 }
 
-pub proof fn column_follows(c: Course, passes: Int, written: Span, id: ColumnId, pass: Int) {
-  require c.can_run(passes, written), 0 <= pass < passes, id < c.plan.recipe.works.size
+pub proof fn column_follows(c: Course, passes: Int, written: Span, id: Int, pass: Int) {
+  require c.can_run(passes, written), 0 <= pass < passes, 0 <= id < c.plan.recipe.works.size
   claim c.works_out(id, c.plan.recipe.works[id], written, pass)
 
   work_is_sound(c, passes, written, id)

@@ -75,6 +75,18 @@ pub inline fn Line.span(self, passes: Passes) -> Span {
 
 pub inline fn Span.overlaps(self, other: Span) -> Bool { @low <= other.high and other.low <= @high }
 
+// How many passes, up to `most`, are sure to have no value on both lines.
+pub inline fn Line.passes_apart(self, other: Line, most: Passes) -> Passes {
+  claim result <= most
+  claim every one in 0..result {
+    every another in 0..result { @exactly(one) != other.exactly(another) }
+  }
+
+  var passes = most
+  while passes > 0 and @span(passes).overlaps(other.span(passes)) { passes /= 2 }
+  passes
+}
+
 // How many passes, up to `most`, keep it inside memory.
 pub inline fn Line.passes_in_memory(self, most: Passes) -> Passes {
   claim result <= most and every pass in 0..result { 0 <= @exactly(pass) < memory_words }

@@ -4,14 +4,21 @@
 // leaves the loop. Whatever isn't a line is worked out in columns, which may stop it sooner. A pass
 // that leaves the loop or faults is always left to the trace.
 import ./alu { Cell, memory_words }
-import ./columns { Scratch, block_size }
-import ./instruction { Word }
-import ./line { Line, Passes, Span, passes_before }
-import ./machine { Machine }
+import ./columns { Scratch }
+import ./course { Course }
+import ./course_proof
+import ./formulas { Id }
+import ./lanes { block_size }
+import ./one_at_a_time { State }
+import ./program { Program }
+import ./timing { Cost }
+import ./instruction { Word, register_count, zero_register }
+import ./line { Line, Passes, Place, Span, max_passes, passes_before }
+import ./machine { Machine, Memory, Registers }
 import ./proposal { Proposal }
 import ./recipe { Last, LineOp, Recipe }
 import ./tally { Tally }
-import ./trace { Trace }
+import ./trace { Trace, live_of }
 
 // A recipe that has passed the check, for a loop whose pass is `trace`.
 pub type Plan {
@@ -38,65 +45,317 @@ pub fn Plan.run(
   edit tally: Tally,
   most: Int,
 ) -> Int {
+  claim machine.next == old machine.next
+  claim runs_on(@trace, old machine, machine, tally.cost().minus((old tally).cost()))
+
+  spec c = Course { plan: @proposal, machine }
   recipe = @recipe
-  for id, setup in recipe.setup {
-    scratch.lines[id] = line_from(setup.op, scratch.lines, machine) else return 0
+  if not set_up(recipe, edit scratch.lines, machine, proof_only(c)) { return 0 }
+  safe = safe_passes(recipe, scratch.lines, most, proof_only(c))
+  if safe == 0 or machine.registers[zero_register] != 0 { return 0 }
+
+  written = written_span(recipe, scratch.lines, safe, proof_only(c))
+  prove c.can_run(safe, written)
+  var passes = safe
+  if recipe.works.is_empty() {
+    proof has_no_columns(c, safe, written)
+  } else {
+    passes = columns.run(recipe, edit scratch, edit machine.memory, written, safe, proof_only(c))
   }
 
-  var passes = safe_passes(recipe, scratch.lines, most)
-  if passes > 0 and not recipe.works.is_empty() {
-    written = written_span(recipe, scratch.lines, passes)
-    passes = columns.run(recipe, edit scratch, edit machine.memory, written, passes)
+  if passes == 0 {
+    prove machine.memory == old machine.memory
+    return 0
   }
 
-  if passes == 0 { return 0 }
-  for (register, last) in recipe.results {
-    machine.registers[register] = last_value(last, scratch, passes)
-  }
-
-  for at, last in recipe.saves {
-    place = recipe.writes[recipe.stores.size + at].place
-    machine.memory[place.line(scratch.lines).start] = last_value(last, scratch, passes)
-  }
-
-  tally.add(recipe.pass, passes)
-  for (extra, id) in recipe.extras { tally.add(extra, -Int(scratch.kept[id])) }
+  set_results(
+    recipe,
+    scratch,
+    passes,
+    edit machine.registers,
+    proof_only(c),
+    proof_only((safe, written)),
+  )
+  save(recipe, scratch, passes, edit machine.memory, proof_only(c), proof_only((safe, written)))
+  count(recipe, scratch, passes, edit tally, proof_only(c))
+  proof has_run_on(c, safe, written, passes, @trace, machine)
   passes
 }
 
-inline fn last_value(last: Last, scratch: Scratch, passes: Passes) -> Word {
+// If the trace is a right one for some loop, a run that was at its head still is, at this much more
+// cost.
+pub spec fn runs_on(trace: Trace, before: Machine, after: Machine, added: Cost) -> Bool {
+  head = trace.end.target
+  every program: Program {
+    every from: State {
+      every cost: Cost {
+        if trace.is_right(program, head) and live_of(before, cost).is_at(program, from, head) {
+          live_of(after, cost.plus(added)).is_at(program, from, head)
+        }
+      }
+    }
+  }
+}
+
+proof fn has_run_on(
+  c: Course,
+  safe: Int,
+  written: Span,
+  passes: Int,
+  trace: Trace,
+  after: Machine,
+) {
+  require c.can_run(safe, written),
+    0 < passes <= safe,
+    c.goes_round(written, passes),
+    c.plan.graph.is_for(trace)
+  require after.registers == c.world(passes).registers, after.memory == c.world(passes).memory
+  claim runs_on(trace, c.machine, after, c.cost(passes))
+
+  head = trace.end.target
+  prove every program: Program {
+    every from: State {
+      every cost: Cost {
+        if trace.is_right(program, head) and live_of(c.machine, cost).is_at(program, from, head) {
+          live_of(after, cost.plus(c.cost(passes))).is_at(program, from, head)
+        }
+      }
+    }
+  } by {
+    course_proof.follows_loop(c, safe, written, passes, trace, program, from, cost)
+  }
+}
+
+proof fn has_no_columns(c: Course, passes: Int, written: Span) {
+  require c.can_run(passes, written), c.plan.recipe.works.size == 0
+  claim c.has_stored(c.machine.memory, passes) and c.plan.recipe.kept.size == 0
+
+  unfold c.can_run(passes, written)
+  if c.plan.recipe.kept.size > 0 { prove c.plan.can_fold(0, c.plan.recipe.kept[0]) }
+  if c.plan.recipe.stores.size > 0 { course_proof.write_is_sound(c, passes, written, 0) }
+  prove every cell in 0..memory_words { c.stored(passes, cell) == c.machine.memory[cell] } by {
+    course_proof.misses(c, 0, 0, 0, passes, cell, c.machine.memory[cell])
+  }
+}
+
+// Works out the lines. Returns false if one would load from outside memory.
+inline fn set_up(
+  recipe: Recipe,
+  edit lines: [Line],
+  machine: Machine,
+  c: ProofOnly<Course>,
+) -> Bool {
+  proved require c.plan.is_sound(), c.plan.recipe == recipe, c.machine == machine
+  claim if result { c.has_lines(lines) }
+
+  for id, setup in recipe.setup {
+    invariant id <= lines.size and every earlier in 0..id { lines[earlier] == c.line(earlier) }
+
+    prove c.plan.is_line_sound(id, setup)
+    proof unfold c.line(id)
+    lines[id] = line_from(setup.op, lines, machine) else return false
+  }
+
+  true
+}
+
+// How many passes the lines say can run together.
+inline fn safe_passes(recipe: Recipe, lines: [Line], most: Int, c: ProofOnly<Course>) -> Passes {
+  proved require c.plan.is_sound(), c.plan.recipe == recipe, c.has_lines(lines)
+  claim result == 0 or c.is_safe(result)
+
+  var passes = Passes(min(most, recipe.most))
+  for at, limit in recipe.limits {
+    invariant passes <= recipe.most
+      and every earlier in 0..at { c.stays_within(recipe.limits[earlier], passes) }
+
+    prove c.plan.has_line(limit.left) and c.plan.has_line(limit.right)
+    passes = passes_before(limit.comparison, lines[limit.left], lines[limit.right], passes)
+  }
+
+  spec within_limits = passes
+  for at, place in recipe.places {
+    invariant passes <= within_limits
+      and every earlier in 0..at { c.stays_in_memory(recipe.places[earlier], passes) }
+
+    prove c.plan.lasts(place.base)
+    passes = line_at(place, lines, c).passes_in_memory(passes)
+  }
+
+  if recipe.moving.any(id => lines[id].stride == 0) { return 0 }
+  prove every id in recipe.moving { c.plan.has_line(id) and c.line(id).stride != 0 }
+  spec within_memory = passes
+  for at, (a, b) in recipe.apart {
+    invariant passes <= within_memory
+    invariant every earlier in 0..at {
+      c.are_apart(recipe.apart[earlier].0, recipe.apart[earlier].1, passes)
+    }
+
+    prove c.plan.has_line(a.base) and c.plan.has_line(b.base)
+    passes = line_at(a, lines, c).passes_apart(line_at(b, lines, c), passes)
+  }
+
+  passes
+}
+
+inline fn line_at(place: Place, lines: [Line], c: ProofOnly<Course>) -> Line {
+  proved require c.has_lines(lines), c.plan.has_line(place.base)
+  claim every pass in 0..max_passes { c.cell(place, pass) == result.exactly(pass) }
+
+  place.line(lines)
+}
+
+inline fn written_span(
+  recipe: Recipe,
+  lines: [Line],
+  passes: Passes,
+  c: ProofOnly<Course>,
+) -> Span {
+  proved require c.plan.is_sound(), c.plan.recipe == recipe, c.has_lines(lines)
+  claim c.writes_within(result, passes)
+
+  var all = Span { low: memory_words, high: -1 }
+  for at, write in recipe.writes {
+    invariant every earlier in 0..at {
+      every pass in 0..passes { all.low <= c.cell(c.write(earlier).place, pass) <= all.high }
+    }
+
+    prove c.plan.is_write_sound(at, write) and c.plan.lasts(write.place.base)
+    Span { low, high } = line_at(write.place, lines, c).span(passes)
+    all = Span { low: min(all.low, low), high: max(all.high, high) }
+  }
+
+  all
+}
+
+// The columns have run this many passes, out of those that the limits allowed.
+spec fn has_run(
+  c: Course,
+  recipe: Recipe,
+  scratch: Scratch,
+  passes: Int,
+  limits: (Int, Span),
+) -> Bool {
+  c.can_run(limits.0, limits.1)
+    and 0 < passes <= limits.0
+    and c.plan.recipe == recipe
+    and c.has_lines(scratch.lines)
+    and c.has_kept(scratch.kept, passes)
+}
+
+inline fn set_results(
+  recipe: Recipe,
+  scratch: Scratch,
+  passes: Passes,
+  edit registers: Registers,
+  c: ProofOnly<Course>,
+  limits: ProofOnly<(Int, Span)>,
+) {
+  proved require has_run(c, recipe, scratch, passes, limits), registers == c.machine.registers
+  claim registers == c.world(passes).registers
+
+  spec wanted = c.world(passes).registers
+  prove c.plan.are_results_sound() and registers[0] == 0 by { unfold c.can_run(limits.0, limits.1) }
+  for at, (register, last) in recipe.results {
+    invariant every other in 0..register_count {
+      registers[other] == wanted[other]
+        or (registers[other] == c.machine.registers[other]
+          and every earlier in 0..at { recipe.results[earlier].0 != other })
+    }
+
+    proof course_proof.is_left_alone(c, register, passes)
+    registers[register] = last_value(
+      last,
+      scratch,
+      passes,
+      proof_only(c.plan.graph.state.registers[register]),
+      c,
+      limits,
+    )
+  }
+
+  prove every other in 0..register_count { registers[other] == wanted[other] } by {
+    course_proof.is_left_alone(c, other, passes)
+  }
+}
+
+inline fn save(
+  recipe: Recipe,
+  scratch: Scratch,
+  passes: Passes,
+  edit memory: Memory,
+  c: ProofOnly<Course>,
+  limits: ProofOnly<(Int, Span)>,
+) {
+  proved require has_run(c, recipe, scratch, passes, limits), c.has_stored(memory, passes)
+  claim memory == c.world(passes).memory
+
+  first = recipe.stores.size
+  prove recipe.writes.size == first + recipe.saves.size by { unfold c.can_run(limits.0, limits.1) }
+  for at, last in recipe.saves {
+    invariant every cell in 0..memory_words {
+      memory[cell] == c.in_pass(
+        first,
+        first + at,
+        passes - 1,
+        c.world(passes - 1),
+        cell,
+        c.stored(passes, cell),
+      )
+    }
+
+    write = recipe.writes[first + at]
+    proof {
+      course_proof.write_is_sound(c, limits.0, limits.1, first + at)
+      course_proof.is_fixed(c, limits.0, limits.1, first + at, passes - 1)
+      course_proof.is_in_memory(c, limits.0, limits.1, write.place, passes - 1)
+    }
+
+    memory[write.place.line(scratch.lines).start] =
+      last_value(last, scratch, passes, proof_only(write.node), c, limits)
+  }
+
+  prove every cell in 0..memory_words { memory[cell] == c.world(passes).memory[cell] } by {
+    course_proof.saves_last(c, limits.0, limits.1, passes, cell)
+  }
+}
+
+inline fn last_value(
+  last: Last,
+  scratch: Scratch,
+  passes: Passes,
+  node: ProofOnly<Id>,
+  c: ProofOnly<Course>,
+  limits: ProofOnly<(Int, Span)>,
+) -> Word {
+  proved require has_run(c, c.plan.recipe, scratch, passes, limits), c.plan.ends_as(last, node)
+  claim result == c.value(node, passes - 1)
+
+  proof course_proof.ends_right(c, limits.0, limits.1, last, node, passes)
   match last {
     :line(id) => scratch.lines[id].at(passes - 1)
     :kept(id) => scratch.kept[id]
   }
 }
 
-// How many passes the lines say can run together.
-inline fn safe_passes(recipe: Recipe, lines: [Line], most: Int) -> Passes {
-  var passes = Passes(min(most, recipe.most))
-  for limit in recipe.limits {
-    passes = passes_before(limit.comparison, lines[limit.left], lines[limit.right], passes)
+inline fn count(
+  recipe: Recipe,
+  scratch: Scratch,
+  passes: Passes,
+  edit tally: Tally,
+  c: ProofOnly<Course>,
+) {
+  proved require c.plan.is_sound(), c.plan.recipe == recipe, c.has_kept(scratch.kept, passes)
+  claim tally.cost() == (old tally).cost().plus(c.cost(passes))
+
+  tally.add(recipe.pass, passes)
+  spec counted = tally.cost()
+  for at, (extra, id) in recipe.extras {
+    invariant tally.cost() == counted.plus(c.extra_cost(at, passes))
+
+    prove c.plan.is_extra_sound(at) and scratch.kept.get(id) == c.last(:kept(id), passes)
+    tally.add(extra, -Int(scratch.kept[id]))
   }
-
-  for place in recipe.places { passes = place.line(lines).passes_in_memory(passes) }
-  if recipe.moving.any(id => lines[id].stride == 0) { return 0 }
-  for (a, b) in recipe.apart {
-    while passes > 0 and a.line(lines).span(passes).overlaps(b.line(lines).span(passes)) {
-      passes /= 2
-    }
-  }
-
-  passes
-}
-
-inline fn written_span(recipe: Recipe, lines: [Line], passes: Passes) -> Span {
-  var all = Span { low: memory_words, high: -1 }
-  for write in recipe.writes {
-    Span { low, high } = write.place.line(lines).span(passes)
-    all = Span { low: min(all.low, low), high: max(all.high, high) }
-  }
-
-  all
 }
 
 // Whether it may have to run a block to find that none of its passes are wanted.

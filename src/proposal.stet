@@ -20,6 +20,8 @@ pub fn Proposal.is_sound(self) -> Bool {
 
 pub fn Proposal.has_node(self, id: Id, node: Node) -> Bool { @graph.formulas.nodes.get(id) == node }
 
+pub fn Proposal.has_line(self, id: LineId) -> Bool { id < @recipe.setup.size }
+
 // These two give -1, which is no node, for a line or a column that isn't there.
 pub fn Proposal.line_node(self, id: LineId) -> Id { @recipe.setup.get(id)?.node else -1 }
 
@@ -38,6 +40,9 @@ pub fn Proposal.location(self, place: Place) -> Location {
 pub fn Proposal.are_lines_sound(self) -> Bool {
   (every id, line in @recipe.setup { @is_line_sound(id, line) })
     and @recipe.places.all(place => @lasts(place.base))
+    and @recipe.limits.all(limit => @has_line(limit.left) and @has_line(limit.right))
+    and @recipe.apart.all(pair => @has_line(pair.0.base) and @has_line(pair.1.base))
+    and @recipe.moving.all(id => @has_line(id))
 }
 
 pub fn Proposal.is_line_sound(self, id: Int, line: Setup) -> Bool {
@@ -92,7 +97,7 @@ fn Proposal.has_stride(self, stride: Word?, operator: Operator, a: LineId, b: Li
 }
 
 pub fn Proposal.is_word_at(self, node: Id, place: Place) -> Bool {
-  @recipe.places.has(place) and @has_node(node, :word(@location(place)))
+  @has_line(place.base) and @recipe.places.has(place) and @has_node(node, :word(@location(place)))
 }
 
 // What each pass hands on to the next in the register or the word that this line begins with.
@@ -140,7 +145,7 @@ pub fn Proposal.is_input(self, id: Int, column: ColumnId) -> Bool {
 }
 
 pub fn Proposal.can_fold(self, id: Int, fold: Fold) -> Bool {
-  fold.first < @recipe.setup.size
+  @has_line(fold.first)
     and @is_input(id, fold.column)
     and (if fold.how is :replace_where(mask) { @is_input(id, mask) } else { true })
 }
