@@ -4,13 +4,14 @@ import ./columns { Scratch }
 import ./instruction { zero_register }
 import ./loops { Loop }
 import ./machine { Machine }
-import ./ops { Door, Pair, keeps_doors, orders_in }
-import ./orders
-import ./timing { Cost }
+import ./one_at_a_time { State, state_of }
+import ./ops { Door, Pair, counted, keeps_doors, orders_in, running }
+import ./orders { are_right }
 import ./plan { Plan }
 import ./program { Address, Program }
 import ./tally { Tally }
-import ./trace { Trace }
+import ./timing { Cost, leads_to }
+import ./trace { Trace, live_of }
 
 // A loop's pass is repeated until it has this many instructions, so that it seldom takes an exit.
 const unrolled_size = 64
@@ -37,15 +38,25 @@ pub type Code {
 }
   claim @starts.size == @program.size
   claim every pair in @pairs { pair.is_linked(@doors) }
+
+  // Each trace and each plan does what the program does from its address.
   claim every address, each in @starts {
     if each is some(start) {
       start.pair <= start.end <= @pairs.size
-        and orders.are_right(orders_in(@pairs[start.pair..start.end]), @program, address)
+        and are_right(orders_in(@pairs[start.pair..start.end]), @program, address)
+    }
+  }
+  claim every address, each in @starts {
+    if each?.loop_id is some(id) {
+      id < @loops.size and @loops[id].plan.is_for(@program, address)
     }
   }
 
+// The cost of what it has run in this batch.
+pub spec fn Code.cost(self) -> Cost { counted(@doors).plus(@planned.cost()) }
+
 pub fn Code.new(program: Program) -> Code {
-  claim result.program == program
+  claim result.program == program and result.cost() == Cost {}
 
   Code { program: proof_only(program), starts: List.filled(program.size, none) }
 }
@@ -57,7 +68,8 @@ pub fn Code.has_trace_at(self, address: Address) -> Bool { @starts.get(address) 
 pub fn Code.add(edit self, start: Address, trace: Trace, take plan: Plan?) {
   require not @is_full()
   proved require trace.is_right(@program, start)
-  claim @program == old @program
+  proved require if plan is some(found) { found.is_for(@program, start) }
+  claim @program == old @program and @cost() == (old self).cost()
 
   pass = trace.end.tally
   is_loop = trace.end.target == start
@@ -87,14 +99,27 @@ pub fn Code.add(edit self, start: Address, trace: Trace, take plan: Plan?) {
 // about how many it ran, or none if the program ended or faulted, which leaves the machine of no
 // use.
 pub fn Code.run(edit self, edit machine: Machine, size: Int) -> Int? {
+  require machine.registers[zero_register] == 0, machine.next < @starts.size
+  spec from = state_of(old machine)
+  spec before = (old self).cost()
   claim @program == old @program
+  claim if result is not none {
+    machine.next < @program.size
+      and leads_to(@program, from, state_of(machine), @cost().minus(before))
+  }
 
+  proof timing.stays(@program, from)
   var done = 0, address = machine.next, previous: u16? = none
   while done < size {
-    invariant keeps_doors(old @doors, @doors)
+    invariant keeps_doors(old @doors, @doors) and address < @program.size
+    invariant @loops.size == old @loops.size
+      and every id, each in @loops { each.plan.trace == (old @loops)[id].plan.trace }
+    invariant live_of(machine, counted(@doors).plus(@planned.cost()).minus(before))
+      .is_at(@program, from, address)
 
     start = @starts[address] else break
     if start.loop_id is some(id) {
+      prove (old @loops)[id].plan.is_for(@program, address)
       is_looping = previous == start.pair
       done += @loops[id].try_run(
         edit machine,
@@ -105,20 +130,14 @@ pub fn Code.run(edit self, edit machine: Machine, size: Int) -> Int? {
       )
     }
 
+    prove live_of(machine, counted(@doors).plus(@planned.cost()).minus(before))
+      .is_at(@program, from, address)
     previous = start.pair
-    number = try ops.run(
-      @pairs[start.pair..start.end],
-      edit @doors,
-      edit machine.registers,
-      edit machine.memory,
-      proof_only(Cost {}),
-    )
-    _ = ops.count(edit @doors, number, true)
-    door = @doors[number]
-    done += max(door.exit.tally.completed, 1)  // This leaves out what its choices add.
-    var target = Int(door.exit.target)
-    if door.exit.register != zero_register { target += machine.registers[door.exit.register] }
+    spec known = Known { program: @program, from, address, base: @planned.cost().minus(before) }
+    (target, completed) =
+      try run_trace(@pairs[start.pair..start.end], edit @doors, edit machine, proof_only(known))
     if not (0 <= target < @starts.size) { return none }
+    done += max(completed, 1)
     address = target
   }
 
@@ -126,12 +145,60 @@ pub fn Code.run(edit self, edit machine: Machine, size: Int) -> Int? {
   done
 }
 
+// A run has come from a state to this address, at the cost of `base` and what the doors have
+// counted.
+spec data Known { program: Program, from: State, address: Int, base: Cost }
+
+spec fn Known.holds(self, machine: Machine, doors: [Door], address: Int) -> Bool {
+  live_of(machine, @base.plus(counted(doors))).is_at(@program, @from, address)
+}
+
+// Returns where the trace left for, and how many instructions it ran, apart from what its choices
+// add.
+inline fn run_trace(
+  pairs: [Pair],
+  edit doors: [Door],
+  edit machine: Machine,
+  known: ProofOnly<Known>,
+) -> (Int, Int)? {
+  proved require every pair in pairs { pair.is_linked(doors) }
+  proved require are_right(orders_in(pairs), known.program, known.address),
+    known.holds(machine, doors, known.address)
+  claim keeps_doors(old doors, doors)
+  claim if result is some((target, _)) { known.holds(machine, doors, target) }
+
+  spec end =
+    running(0, doors, machine.registers, machine.memory, known.base).orders(orders_in(pairs)).live
+  prove end.is_right(known.program, known.from, known.address) by {
+    unfold are_right(orders_in(pairs), known.program, known.address)
+  }
+
+  number = try ops.run(
+    pairs,
+    edit doors,
+    edit machine.registers,
+    edit machine.memory,
+    proof_only(known.base),
+  )
+  _ = ops.count(edit doors, number, true)
+  exit = doors[number].exit
+  var target = Int(exit.target)
+  if exit.register != zero_register { target += machine.registers[exit.register] }
+  (target, exit.tally.completed)
+}
+
 // What the traces and the plans have each run since this was last called.
 pub fn Code.end_batch(edit self) -> (Tally, Tally) {
-  claim @program == old @program
+  claim @program == old @program and @cost() == Cost {}
+  claim result.0.cost().plus(result.1.cost()) == (old self).cost()
 
-  var traced = Tally {}
-  for edit door in @doors { traced.add(door.exit.tally, replace(edit door.uses, 0)) }
-  for edit each in @loops { each.end_batch() }
+  traced = ops.take_counts(edit @doors)
+  for id in 0..@loops.size {
+    invariant @loops.size == old @loops.size
+      and every at, each in @loops { each.plan.trace == (old @loops)[at].plan.trace }
+
+    @loops[id].end_batch()
+  }
+
   (traced, replace(edit @planned, Tally {}))
 }

@@ -2,7 +2,7 @@
 // a pass of its trace takes to run, so it loses on a loop that's soon left.
 import ./columns { Scratch }
 import ./machine { Machine }
-import ./plan { Plan }
+import ./plan { Plan, runs_on }
 import ./tally { Tally }
 
 // When a plan is run: whenever its loop is reached, once the trace has gone round a few times, or
@@ -14,7 +14,7 @@ const instruction_time = 3
 const max_credit = 20_000
 
 pub type Loop {
-  plan: Plan,
+  pub readonly plan: Plan,
   pass_time: Int,
   best_timing: Timing,
   timing: Timing,
@@ -24,6 +24,8 @@ pub type Loop {
 // A loop `is_traced` if its trace has a whole pass. If not, it probably has another loop inside it,
 // whose own plan is the one to beat.
 pub fn Loop.new(take plan: Plan, is_traced: Bool) -> Loop {
+  claim result.plan.trace == plan.trace
+
   size = plan.recipe.pass.completed
   pass_time = if is_traced { size * instruction_time } else { size }
   timing: Timing = if is_traced and plan.can_stop_early() { :once_looping } else { :on_arrival }
@@ -39,6 +41,9 @@ pub inline fn Loop.try_run(
   size: Int,
   is_looping: Bool,
 ) -> Int {
+  claim @plan.trace == old @plan.trace and machine.next == old machine.next
+  claim runs_on(@plan.trace, old machine, machine, tally.cost().minus((old tally).cost()))
+
   if @timing == :resting or (@timing == :once_looping and not is_looping) { return 0 }
 
   pass_size = @plan.recipe.pass.completed
@@ -53,4 +58,8 @@ pub inline fn Loop.try_run(
 }
 
 // Gives the plan another chance in the next batch.
-pub fn Loop.end_batch(edit self) { @timing = @best_timing }
+pub fn Loop.end_batch(edit self) {
+  claim @plan.trace == old @plan.trace
+
+  @timing = @best_timing
+}

@@ -4,6 +4,7 @@ import ./alu { Cell }
 import ./instruction { Register, Word }
 import ./machine { Memory, Registers }
 import ./orders { Kind, Order, Running, is_among, runs_in_turn }
+import ./tally { Tally }
 import ./timing { Cost, total }
 import ./trace { Exit, Live }
 
@@ -62,7 +63,7 @@ pub spec fn keeps_doors(before: [Door], after: [Door]) -> Bool {
   }
 }
 
-pub spec fn costs_of(doors: [Door]) -> [Cost] {
+spec fn costs_of(doors: [Door]) -> [Cost] {
   doors.map(door => door.exit.tally.cost().times(door.uses))
 }
 
@@ -109,6 +110,28 @@ fn op_for(order: Order, edit doors: List<Door>) -> Op {
   doors.push(Door { exit, expected: number })
   proof timing.total_with_zeros(costs_of(before), costs_of(doors))
   Op { ..op, number: Word(doors.size - 1) }
+}
+
+// Returns what the doors have counted, and starts them again from nothing.
+pub fn take_counts(edit doors: [Door]) -> Tally {
+  claim result.cost() == counted(old doors)
+    and counted(doors) == Cost {}
+    and keeps_doors(old doors, doors)
+
+  var tally = Tally {}
+  for at in 0..doors.size {
+    invariant keeps_doors(old doors, doors)
+      and tally.cost().plus(counted(doors)) == counted(old doors)
+    invariant every earlier in 0..at { doors[earlier].uses == 0 }
+
+    spec before = doors
+    tally.add(doors[at].exit.tally, doors[at].uses)
+    doors[at].uses = 0
+    proof timing.total_after_change(costs_of(before), costs_of(doors), at)
+  }
+
+  proof timing.total_with_zeros([], costs_of(doors))
+  tally
 }
 
 type Next = goes_on | left(door: Word) | faulted

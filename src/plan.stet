@@ -82,6 +82,11 @@ pub fn Plan.run(
   passes
 }
 
+// It's a plan for the loop whose head is at this address.
+pub spec fn Plan.is_for(self, program: Program, head: Int) -> Bool {
+  @trace.is_right(program, head) and @trace.end.target == head
+}
+
 // If the trace is a right one for some loop, a run that was at its head still is, at this much more
 // cost.
 pub spec fn runs_on(trace: Trace, before: Machine, after: Machine, added: Cost) -> Bool {

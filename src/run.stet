@@ -5,41 +5,31 @@ import ./one_at_a_time
 import ./pipeline { Pipeline }
 import ./program { Program }
 import ./shortcut { Shortcut }
-import ./totals { Totals }
-import ./whole_chart { Snapshot }
+import ./totals { Totals, snapshot_of }
+import ./whole_chart
 
-pub type Run {
-  pub readonly pipeline: Pipeline,
-  pub readonly totals: Totals,
-  shortcut: Shortcut,
-  took_shortcut: Bool = false,
-}
-  claim @shortcut.program == @pipeline.program
+// These claims hold however a run has got here, with the shortcut or without.
+pub type Run { pub readonly pipeline: Pipeline, pub readonly totals: Totals, shortcut: Shortcut }
+  claim @shortcut.program == @pipeline.program and @shortcut.reached() <= @totals.cycles
 
-  // That this also holds after the shortcut is only tested.
-  claim if not @took_shortcut {
-    @totals.completed >= 0
-      and @pipeline.settled()
-        == one_at_a_time.run(@pipeline.program, @totals.completed + @pipeline.past_execute())
-  }
+  // It has done what running its instructions one at a time does.
+  claim @totals.completed >= 0
+    and @pipeline.settled()
+      == one_at_a_time.run(@pipeline.program, @totals.completed + @pipeline.past_execute())
 
-  claim if not @took_shortcut {
-    @totals.cycles >= 0
-      and snapshot_of(@pipeline, @totals) == whole_chart.after(@pipeline.program, @totals.cycles)
-  }
+  // Its stages and totals are those of the whole chart after this many rows, and it has no row
+  // past that chart's end.
+  claim @totals.cycles >= 0
+    and snapshot_of(@pipeline, @totals) == whole_chart.after(@pipeline.program, @totals.cycles)
+  claim @totals.cycles == 0 or not whole_chart.is_over(@pipeline.program, @totals.cycles - 1)
 
   // Every cycle is counted once, for an instruction or for one cause.
   claim @totals.cycles == @totals.completed + @totals.empty.sum()
 
-pub spec fn snapshot_of(pipeline: Pipeline, totals: Totals) -> Snapshot {
-  Snapshot { state: pipeline.settled(), window: pipeline.window(), sums: totals.sums() }
-}
-
-// Once a run has finished without the shortcut, its registers, memory and fault are those of
-// running the same number of instructions one at a time, and that has reached the program's end
-// too.
+// Once a run has finished, its registers, memory and fault are those of running the same number of
+// instructions one at a time, and that has reached the program's end too.
 pub proof fn final_state_matches(run: Run) {
-  require run.pipeline.is_finished(), not run.took_shortcut
+  require run.pipeline.is_finished()
 
   claim {
     Pipeline { program, registers, memory, stop, .. } = run.pipeline
@@ -51,18 +41,20 @@ pub proof fn final_state_matches(run: Run) {
   }
 }
 
-// A program that ends after `count` instructions, one at a time, has finished its run by the time
+// If a program ends after `count` instructions, one at a time, its run has finished by the time
 // that each could have taken three cycles.
 pub proof fn ends_with_program(run: Run, count: Int) {
   spec program = run.pipeline.program
 
   require count >= 0, one_at_a_time.run(program, count).next >= program.size
-  require run.totals.cycles >= 3 * count + 2, not run.took_shortcut
 
-  claim run.pipeline.is_finished()
+  claim run.totals.cycles < 3 * count + 2
+    or (run.totals.cycles == 3 * count + 2 and run.pipeline.is_finished())
 
   handover.chart_ends(program, count)
-  handover.stays_over(program, 3 * count + 2, run.totals.cycles)
+  if run.totals.cycles > 3 * count + 2 {
+    handover.stays_over(program, 3 * count + 2, run.totals.cycles - 1)
+  }
 }
 
 pub fn Run.new(program: Program, max_batch: Int = 8_000_000, sample_size: Int = 2_048) -> Run {
@@ -78,7 +70,9 @@ pub fn Run.is_before(self, cycle: Int) -> Bool {
 }
 
 pub fn Run.tick(edit self) -> Cycle {
-  claim @pipeline.program == old @pipeline.program
+  require not @pipeline.is_finished()
+  claim @pipeline.program == old @pipeline.program and @totals.cycles == old @totals.cycles + 1
+  claim result == whole_chart.row(@pipeline.program, @totals.cycles)
 
   cycle = @pipeline.tick()
   @totals.add(cycle)
@@ -88,13 +82,19 @@ pub fn Run.tick(edit self) -> Cycle {
 // Does the same as calling `tick` while `is_before(cycle)`.
 pub fn Run.skip_to(edit self, cycle: Int) {
   claim @pipeline.program == old @pipeline.program
+  claim not @is_before(cycle)
+    and old @totals.cycles <= @totals.cycles <= max(cycle, old @totals.cycles)
 
   if not @is_before(cycle) { return }
 
   @shortcut.approach(cycle)
   if @shortcut.cycles() > @totals.cycles {
-    (@pipeline, @totals) = @shortcut.hand_over()
-    @took_shortcut = true
+    (pipeline, totals) = @shortcut.hand_over()
+    proof if whole_chart.is_over(pipeline.program, totals.cycles - 1) {
+      handover.stays_over(pipeline.program, totals.cycles - 1, totals.cycles)
+    }
+
+    (@pipeline, @totals) = (pipeline, totals)
   }
 
   while @is_before(cycle) { _ = @tick() }

@@ -37,7 +37,7 @@ pub type Sample {
 }
   claim @hazards.program == @program
 
-spec fn Sample.is_like(self, other: Sample) -> Bool {
+pub spec fn Sample.is_like(self, other: Sample) -> Bool {
   @program == other.program and @start == other.start
 }
 
@@ -50,12 +50,10 @@ pub fn record(
   edit machine: Machine,
   size: Int,
 ) -> Sample? {
-  require machine.next < program.size
   proved require hazards.program == program
   claim if result is some(seen) {
     seen.program == program
       and seen.start == old machine.next
-      and machine.next < program.size
       and leads_to(program, state_of(old machine), state_of(machine), seen.tally.cost())
   }
 
@@ -65,7 +63,6 @@ pub fn record(
   visits.reserve_exact(size)
   while tally.completed < size {
     invariant leads_to(program, state_of(old machine), state_of(machine), tally.cost())
-    invariant machine.next < program.size
 
     spec (before, cost) = (state_of(machine), tally.cost())
     first = machine.next
@@ -104,6 +101,7 @@ pub fn Sample.trace(edit self, habits: Habits) -> Trace? {
 // A plan for the loop whose head is where the sample began, if it can have one.
 pub fn Sample.plan(edit self, habits: Habits) -> Plan? {
   claim @is_like(old self)
+  claim if result is some(plan) { plan.is_for(@program, @start) }
 
   widest = @usual_pass(habits, :every_one, max_planned_pass)
   if widest is some(pass) and planner.plan_for(pass) is some(plan) { return plan }

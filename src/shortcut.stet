@@ -6,15 +6,15 @@
 import ./handover { fill_cycles }
 import ./hazards { Hazards }
 import ./machine { Machine }
-import ./one_at_a_time { state_of }
+import ./one_at_a_time { run, state_of }
 import ./pipeline { Pipeline }
 import ./program { Address, Program }
 import ./stretch
 import ./tally { Tally }
 import ./timing { ends_with_jump, leads_to }
-import ./totals { Totals }
+import ./totals { Totals, snapshot_of }
 import ./tracer { Tracer }
-import ./whole_chart { Snapshot }
+import ./whole_chart
 
 // An instruction takes up to three cycles, so a batch with a quarter as many instructions as there
 // are cycles left seldom goes too far.
@@ -38,11 +38,18 @@ pub type Shortcut {
 }
   claim @hazards.program == @program and @tracer.program() == @program
 
+  // It has got where running one instruction at a time does, at the same cost, and has just jumped.
+  claim leads_to(@program, state_of(Machine()), state_of(@machine), @tally.cost())
+  claim @tally == Tally {}
+    or (@machine.next < @program.size
+      and ends_with_jump(@program, state_of(Machine()), @tally.cost(), @last_jump))
+
 // Work is done in batches of up to `max_batch` instructions or so, each on a copy of the machine,
 // so that one which goes too far can be dropped.
 pub fn Shortcut.new(take program: Program, max_batch: Int, sample_size: Int) -> Shortcut {
   claim result.program == old program
 
+  proof timing.stays(program, state_of(Machine()))
   tracer = Tracer(program, sample_size)
   Shortcut { hazards: Hazards(program), tracer, program, max_batch, machine: Machine() }
 }
@@ -50,6 +57,7 @@ pub fn Shortcut.new(take program: Program, max_batch: Int, sample_size: Int) -> 
 // Goes as far as it can while a pipeline can take over by `cycle`.
 pub fn Shortcut.approach(edit self, cycle: Int) {
   claim @program == old @program
+  claim @reached() <= max((old self).reached(), cycle - fill_cycles)
 
   goal = cycle - fill_cycles
   var size = min(min_batch, @max_batch), ceiling = @max_batch
@@ -69,12 +77,22 @@ pub fn Shortcut.approach(edit self, cycle: Int) {
 // Runs about `size` instructions. Changes nothing and returns false if that would reach the
 // program's end or a fault, or go past the cycle `goal`.
 fn Shortcut.try_batch(edit self, size: Int, goal: Int) -> Bool {
+  claim @program == old @program and @reached() <= max((old self).reached(), goal)
+
   @draft.match_with(@machine)
   var tally = @tracer.run(@program, @hazards, edit @draft, size) else return false
 
   // Traces can stop anywhere, so the plain loop goes on to a jump.
+  spec (middle, traced) = (state_of(@draft), tally.cost())
   rest = min(size - tally.completed, min_batch)
   last_jump = stretch.run_many(@program, @hazards, edit @draft, edit tally, rest) else return false
+  proof {
+    (start, before, plain) = (state_of(Machine()), @tally.cost(), tally.cost().minus(traced))
+    timing.joins(@program, start, state_of(@machine), middle, before, traced)
+    timing.joins(@program, start, middle, state_of(@draft), before.plus(traced), plain)
+    timing.keeps_jump(@program, start, middle, before.plus(traced), plain, last_jump)
+  }
+
   tally.add(@tally)
   if tally.cycles() > goal { return false }
   swap(edit @machine, edit @draft)
@@ -83,32 +101,23 @@ fn Shortcut.try_batch(edit self, size: Int, goal: Int) -> Bool {
   true
 }
 
-pub fn Shortcut.cycles(self) -> Int { @tally.cycles() }
+pub spec fn Shortcut.reached(self) -> Int { @tally.cost().cycles() }
 
-// It has got as far as running one instruction at a time does, at the same cost, and has just
-// jumped.
-pub spec fn Shortcut.is_right(self) -> Bool {
-  start = state_of(Machine())
-  leads_to(@program, start, state_of(@machine), @tally.cost())
-    and ends_with_jump(@program, start, @tally.cost(), @last_jump)
-}
+pub fn Shortcut.cycles(self) -> Int { @tally.cycles() }
 
 // Returns a pipeline that has the last jump's target in execute, and the totals up to then.
 pub fn Shortcut.hand_over(self) -> (Pipeline, Totals) {
   require @cycles() > 0
   spec pipeline = result.0
   spec totals = result.1
-  claim pipeline.program == @program and totals.cycles == @cycles() + fill_cycles
+  claim pipeline.program == @program and totals.cycles == @reached() + fill_cycles
   claim totals.cycles == totals.completed + totals.empty.sum()
-  claim if @is_right() {
-    Snapshot { state: pipeline.settled(), window: pipeline.window(), sums: totals.sums() }
-      == whole_chart.after(@program, totals.cycles)
-  }
+  claim snapshot_of(pipeline, totals) == whole_chart.after(@program, totals.cycles)
+  claim pipeline.settled() == run(@program, totals.completed) and totals.completed >= 0
+  claim pipeline.past_execute() == 0 and not pipeline.is_finished()
 
   Tally { completed, counts, jumps, discarded } = @tally
-  proof if @is_right() and @machine.next < @program.size {
-    handover.matches_chart(@program, state_of(@machine), @tally.cost(), @last_jump)
-  }
+  proof handover.matches_chart(@program, state_of(@machine), @tally.cost(), @last_jump)
 
   // The two empty slots behind the last jump haven't been through write-back yet.
   pending = @hazards.fetched_behind(@last_jump)

@@ -1,6 +1,7 @@
 // Counts over a whole run.
 import ./cycle { Cause, Cycle }
-import ./whole_chart { Sums }
+import ./pipeline { Pipeline }
+import ./whole_chart { Snapshot, Sums }
 
 // In each cycle, write-back either completes an instruction or is empty for one cause.
 pub data Totals {
@@ -25,6 +26,10 @@ pub spec fn Totals.sums(self) -> Sums {
     stalls: @stalls,
     discarded: @discarded,
   }
+}
+
+pub spec fn snapshot_of(pipeline: Pipeline, totals: Totals) -> Snapshot {
+  Snapshot { state: pipeline.settled(), window: pipeline.window(), sums: totals.sums() }
 }
 
 pub fn Totals.add(edit self, cycle: Cycle) {

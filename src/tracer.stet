@@ -3,10 +3,12 @@ import ./code { Code }
 import ./habits { Habits }
 import ./hazards { Hazards }
 import ./machine { Machine }
+import ./one_at_a_time { state_of }
 import ./program { Program }
 import ./sample
 import ./stretch
 import ./tally { Tally }
+import ./timing { Cost, leads_to }
 
 // A program's habits change as it runs, so its traces are made afresh from time to time: at first
 // whenever the run has grown fourfold, and later after this many instructions. Those that
@@ -29,6 +31,7 @@ pub type Tracer {
   watched: Int = 0,  // How many instructions were watched to make the traces in `code`.
   lifetime: Int,
 }
+  claim @code.cost() == Cost {}
 
 pub spec fn Tracer.program(self) -> Program { @code.program }
 
@@ -51,6 +54,9 @@ pub fn Tracer.run(
 ) -> Tally? {
   proved require hazards.program == program, @program() == program
   claim @program() == program
+  claim if result is some(tally) {
+    leads_to(program, state_of(old machine), state_of(machine), tally.cost())
+  }
 
   if @age >= max(@lifetime, min_payback * @watched) {
     @code = Code(program)
@@ -59,7 +65,16 @@ pub fn Tracer.run(
     (@age, @watched) = (0, 0)
   }
 
-  sampled = @run_or_sample(program, hazards, edit machine, size)
+  sampled = run_or_sample(
+    program,
+    hazards,
+    @sample_size,
+    edit @habits,
+    edit @code,
+    edit @watched,
+    edit machine,
+    size,
+  )
   (traced, planned) = @code.end_batch()
   @age += max(size - planned.completed, 0) + planned.completed / plan_speedup
 
@@ -69,46 +84,65 @@ pub fn Tracer.run(
   tally
 }
 
-// Returns the tally of the samples alone.
-fn Tracer.run_or_sample(
-  edit self,
+// Returns the tally of the samples alone. `code` has the rest.
+fn run_or_sample(
   program: Program,
   hazards: Hazards,
+  sample_size: Int,
+  edit habits: Habits,
+  edit code: Code,
+  edit watched: Int,
   edit machine: Machine,
   size: Int,
 ) -> Tally? {
-  proved require hazards.program == program, @program() == program
-  claim @program() == program
+  proved require hazards.program == program, code.program == program, code.cost() == Cost {}
+  spec from = state_of(old machine)
+  claim code.program == program
+  claim if result is some(tally) {
+    leads_to(program, from, state_of(machine), tally.cost().plus(code.cost()))
+  }
 
+  proof timing.stays(program, from)
   var sampled = Tally {}, traced = 0
   loop {
-    invariant @program() == program
+    invariant code.program == program
+    invariant leads_to(program, from, state_of(machine), sampled.cost().plus(code.cost()))
 
+    spec (before, cost) = (state_of(machine), sampled.cost().plus(code.cost()))
     start = machine.next
     left = size - sampled.completed - traced
 
     // Each call begins with a sample, to keep up with the program's habits.
-    if @code.has_trace_at(start) and sampled.completed > 0 and left > 0 {
-      traced += try @code.run(edit machine, left)
-    } else if left < @sample_size {
+    if code.has_trace_at(start) and sampled.completed > 0 and left > 0 {
+      traced += try code.run(edit machine, left)
+    } else if left < sample_size {
       return sampled
-    } else if @code.is_full() {
-      _ = try stretch.run_many(program, hazards, edit machine, edit sampled, @sample_size)
+    } else if code.is_full() {
+      _ = try stretch.run_many(program, hazards, edit machine, edit sampled, sample_size)
     } else {
       // An outer loop takes longer to show what its passes are like.
-      is_new = not @code.has_trace_at(start)
-      length = if is_new and @habits.is_head(start) {
-        min(loop_samples * @sample_size, left)
+      is_new = not code.has_trace_at(start)
+      length = if is_new and habits.is_head(start) {
+        min(loop_samples * sample_size, left)
       } else {
-        @sample_size
+        sample_size
       }
 
-      var seen = try sample.record(program, hazards, edit @habits, edit machine, length)
+      var seen = try sample.record(program, hazards, edit habits, edit machine, length)
       sampled.add(seen.tally)
-      if not is_new { continue }
-
-      @watched += length
-      if seen.trace(@habits) is some(trace) { @code.add(start, trace, seen.plan(@habits)) }
+      if is_new {
+        watched += length
+        if seen.trace(habits) is some(trace) { code.add(start, trace, seen.plan(habits)) }
+      }
     }
+
+    proof timing.joins(
+      program,
+      from,
+      before,
+      state_of(machine),
+      cost,
+      sampled.cost().plus(code.cost()).minus(cost),
+    )
   }
 }
