@@ -47,8 +47,25 @@ pub fn Cycle.forwards(self) -> [Forward?; 3] { [@stored, @left, @right] }
 
 // Those that get a note each. A register that's forwarded to both operands has just one.
 pub fn Cycle.noted_forwards(self) -> List<Forward> {
+  claim result == @notes()
+
   [@stored, @left, if @right == @left { none } else { @right }].filter_map(each => each)
 }
+
+pub spec fn Cycle.notes(self) -> [Forward] {
+  listed(@stored) + listed(@left) + listed(if @right == @left { none } else { @right })
+}
+
+spec fn listed(forward: Forward?) -> [Forward] {
+  if forward is some(each) { [each] } else { [] }
+}
+
+// The same row, with 0 for each value that it forwards.
+pub spec fn Cycle.layout(self) -> Cycle {
+  Cycle { ..self, left: blank(@left), right: blank(@right), stored: blank(@stored) }
+}
+
+spec fn blank(forward: Forward?) -> Forward? { forward.map(each => Forward { ..each, value: 0 }) }
 
 // The addresses of the instructions that this cycle discards from execute, decode and fetch.
 pub fn Cycle.discarded(self) -> [Address?; 3] {

@@ -173,6 +173,7 @@ pub fn Pipeline.window(self) -> Window {
 
 // The machine as the next instruction to execute will see it.
 pub fn Pipeline.machine(self) -> Machine {
+  claim result.registers == @settled().registers and result.memory == @settled().memory
   claim if @stop is none { state_of(result) == @settled() }
 
   var machine = Machine { registers: @registers, memory: copy_of(@memory), next: @next_fetch }

@@ -31,7 +31,7 @@ pub fn print_chart(
     // A replay can't draw a heading, so it stops before the numbers outgrow their column.
     end = min(last, (10.checked_pow(chart.number_width) else Int.max_value()) - 1)
     if not run.is_before(end) { continue }
-    reached = print_replayed(Replay(run.pipeline, chart, run.totals.cycles, end), add)
+    reached = print_replayed(Replay(run, chart, end), add)
     if end - reached >= passages.max_rows { ticked *= 8 }
     run.skip_to(reached)
   }

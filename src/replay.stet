@@ -4,10 +4,12 @@ import ./alu
 import ./chart { Chart }
 import ./instruction { Instruction, zero_register }
 import ./machine { Machine }
-import ./passages { Passage, Passages }
-import ./pipeline { Pipeline }
-import ./program { Address }
+import ./passage_proof { Showing, catches_up, is_due, is_passage, shown_after }
+import ./passages { Passage, Passages, Step, fits }
+import ./program { Address, Program }
+import ./run { Run }
 import ./sheet { Mark, Sheet }
+import ./whole_chart { Drawn, after, drawn, is_over }
 
 // A replay can begin only after this many cycles.
 pub const min_cycles = 100
@@ -21,15 +23,28 @@ pub type Replay {
   pub readonly cycles: Int,  // The number of the last row that was drawn.
   last: Int,
 }
+  claim if @junction is some(id) { is_at(@passages, id, @machine, @cycles) }
 
-// Carries on from a pipeline that has run this many cycles, to near the cycle `last`. The chart's
-// column of numbers has to be wide enough for that.
-pub fn Replay.new(pipeline: Pipeline, chart: Chart, cycles: Int, last: Int) -> Replay {
-  require min_cycles <= cycles <= last
+// The junction and the machine are those of the whole chart, after this many rows.
+spec fn is_at(passages: Passages, id: Int, machine: Machine, cycles: Int) -> Bool {
+  cycles >= 0
+    and passages.windows.get(id) == after(passages.program, cycles).window
+    and showing(machine) == shown_after(passages.program, cycles)
+}
 
-  var passages = Passages(pipeline.program, chart)
-  junction = passages.junction_at(pipeline.window())
-  machine = pipeline.machine()
+spec fn showing(machine: Machine) -> Showing {
+  Showing { registers: machine.registers, memory: machine.memory }
+}
+
+// Carries on from where a run has got to, to near the cycle `last`. The chart's column of numbers
+// has to be wide enough for that.
+pub fn Replay.new(from: Run, chart: Chart, last: Int) -> Replay {
+  require min_cycles <= from.totals.cycles <= last
+  claim result.passages.program == from.pipeline.program and result.cycles == from.totals.cycles
+
+  var passages = Passages(from.pipeline.program, chart)
+  junction = passages.junction_at(from.pipeline.window())
+  (machine, cycles) = (from.pipeline.machine(), from.totals.cycles)
   Replay { passages, machine, number_width: chart.number_width, junction, cycles, last }
 }
 
@@ -37,15 +52,34 @@ pub fn Replay.is_over(self) -> Bool { @junction is none }
 
 // Passes on the next thousand or two rows.
 pub fn Replay.draw<E>(edit self, add: fn([u8]) fails E) {
+  mark = @fill()
+  add(@sheet.text(mark))
+}
+
+// Puts those rows on the sheet.
+fn Replay.fill(edit self) -> Mark {
+  spec program = (old self).passages.program
+  claim @passages.program == program
+
+  // They're the whole chart's next rows, and each value is the one that's forwarded there.
+  claim are_next(program, old @cycles, result.drawn, @cycles)
+
   var mark = Mark {}
   while @junction is some(id) and not mark.is_full() {
+    invariant @passages.program == program
+      and mark.rows == 0
+      and are_next(program, old @cycles, mark.drawn, @cycles)
+    invariant if @junction is some(at) { is_at(@passages, at, @machine, @cycles) }
+
     @junction = match draw_linked(
       @passages,
       id,
-      @last - @cycles,
+      @cycles,
+      @last,
       edit @machine,
       edit @sheet,
       edit mark,
+      proof_only(old @cycles),
     ) {
       :filled(next) => next
       :unlinked(stuck, target) => if @passages.link(stuck, target) { stuck } else { none }
@@ -56,52 +90,125 @@ pub fn Replay.draw<E>(edit self, add: fn([u8]) fails E) {
     @cycles += replace(edit mark.rows, 0)
   }
 
-  add(@sheet.text(mark))
+  mark
+}
+
+// These are the chart's rows after `first`, up to `last`, and none is past its end.
+spec fn are_next(program: Program, first: Int, rows: Drawn, last: Int) -> Bool {
+  drawn(program, last) == drawn(program, first).then(rows)
+    and first <= last
+    and (first == last or not is_over(program, last - 1))
 }
 
 type Pause = filled(next: u16) | unlinked(junction: u16, target: Address?) | over
 
-// Draws whole passages from this junction on, as long as they leave the sheet within `most` rows.
+// Draws whole passages from this junction on, after the row `cycles`, and no further than `last`.
 simd fn draw_linked(
   passages: Passages,
   first: u16,
-  most: Int,
+  cycles: Int,
+  last: Int,
   edit machine: Machine,
   edit sheet: Sheet,
   edit mark: Mark,
+  began: ProofOnly<Int>,
 ) -> Pause {
+  spec program = passages.program
+  proved require is_at(passages, first, machine, cycles),
+    mark.rows == 0,
+    are_next(program, began, mark.drawn, cycles)
+  claim are_next(program, began, mark.drawn, cycles + mark.rows)
+  claim if result is :filled(id) | :unlinked(id, _) {
+    is_at(passages, id, machine, cycles + mark.rows)
+  }
+
+  most = last - cycles
   var id = first, at = mark
   while at.has_room() {
+    invariant at == mark and is_at(passages, id, machine, cycles + at.rows)
+    invariant are_next(program, began, at.drawn, cycles + at.rows)
+
     junction = passages.junctions[id]
-    var passage = junction.going_on
+    var found = junction.going_on
+    spec var jump: Address? = none
     match outcome_of(junction.branch, machine, passages.program.size) {
       :jumps(target) => {
         if junction.jumping is none or target != junction.target { return :unlinked(id, target) }
-        passage = junction.jumping
+        found = junction.jumping
+        spec jump = target
       }
       :computes(_) => {}
       else => return :over
     }
 
-    Passage { first_step, end_step, last_piece, row_count, next } =
-      passage else return :unlinked(id, none)
-    if Int(at.rows) + row_count > most { return :over }
+    passage = found else return :unlinked(id, none)
+    if Int(at.rows) + passage.row_count > most { return :over }
 
-    for step in passages.steps[first_step..end_step] {
-      match step {
-        :run(instruction) => if not run(instruction, edit machine) { return :over }
-        :show(piece, register) => {
-          at = sheet.add_piece(passages.text, passages.pieces[piece], at)
-          at = sheet.add_value(machine.registers[register], at)
-        }
-      }
+    spec now = cycles + at.rows
+    steps = passages.steps[passage.first_step..passage.end_step]
+    prove fits(passage, id, jump, program, passages.windows, passages.steps)
+      and is_due(program, now, passages.windows[id], jump)
+    prove catches_up(
+      program,
+      now,
+      showing(machine).steps(steps),
+      passage.layouts,
+      passages.windows[passage.next],
+    ) by {
+      unfold is_passage(
+        program,
+        passages.windows[id],
+        jump,
+        steps,
+        passage.layouts,
+        passages.windows[passage.next],
+      )
     }
 
-    at = sheet.add_piece(passages.text, passages.pieces[last_piece], at)
-    (id, mark) = (next, at)
+    at = draw_passage(passages, passage, steps, edit machine, edit sheet, at) else return :over
+    (id, mark) = (passage.next, at)
   }
 
   :filled(id)
+}
+
+// Returns none for a fault.
+inline fn draw_passage(
+  passages: Passages,
+  passage: Passage,
+  steps: [Step],
+  edit machine: Machine,
+  edit sheet: Sheet,
+  start: Mark,
+) -> Mark? {
+  spec end = showing(old machine).steps(steps)
+  claim if result is some(mark) {
+    end == Showing { ..showing(machine), values: end.values }
+      and mark.drawn == start.drawn.then(Drawn { layouts: passage.layouts, values: end.values })
+      and mark.rows == start.rows + passage.row_count
+  }
+
+  var at = start
+  for done, step in steps {
+    spec so_far = showing(old machine).steps(steps[..done])
+
+    invariant so_far == Showing { ..showing(machine), values: so_far.values }
+    invariant at.drawn == start.drawn.then(Drawn { values: so_far.values })
+
+    prove steps[..done + 1][..done] == steps[..done]
+    match step {
+      :run(instruction) => if not carry_out(instruction, edit machine) { return none }
+      :show(piece, register) => {
+        at = sheet.add_piece(passages.text, passages.pieces[piece], at)
+        at = sheet.add_value(machine.registers[register], at)
+      }
+    }
+  }
+
+  prove steps[..steps.size] == steps
+  at = sheet.add_piece(passages.text, passages.pieces[passage.last_piece], at)
+  if at.rows != start.rows + passage.row_count { panic("a passage's pieces have just its rows") }
+  Mark { ..at, drawn: proof_only(at.drawn.then(Drawn { layouts: passage.layouts })) }
 }
 
 inline fn outcome_of(instruction: Instruction, machine: Machine, end: Address) -> alu.Outcome {
@@ -110,7 +217,9 @@ inline fn outcome_of(instruction: Instruction, machine: Machine, end: Address) -
 }
 
 // Runs arithmetic, a load or a store. Returns false for a fault.
-inline fn run(instruction: Instruction, edit machine: Machine) -> Bool {
+inline fn carry_out(instruction: Instruction, edit machine: Machine) -> Bool {
+  claim if result { showing(machine) == showing(old machine).run(instruction) }
+
   match outcome_of(instruction, machine, 0) {
     :computes(value) => machine.registers[instruction.dest] = value
     :loads(cell) if instruction.dest != zero_register => {

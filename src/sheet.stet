@@ -2,6 +2,7 @@
 import ./decimal
 import ./instruction { Word }
 import ./passages { Piece, chunk_size, max_rows }
+import ./whole_chart { Drawn }
 
 // It's full once it has this many bytes. Smaller writes take longer, and this is just short of
 // filling a pipe four times.
@@ -23,8 +24,8 @@ const row_room = max_unnumbered + 2 * max_rows
 
 const digit_pairs: List<u16> = List.filled_by(100, n => "{n.zero_pad(2)}".bytes.load_le16(0))
 
-// How many bytes have been written, and how many rows still need their numbers.
-pub data Mark { size: Place = 0, rows: u16 = 0 }
+// How many bytes have been written, how many rows still need their numbers, and what they show.
+pub data Mark { size: Place = 0, rows: u16 = 0, drawn: ProofOnly<Drawn> = proof_only(Drawn {}) }
 
 type Place = Int where 0 <= it <= room
 
@@ -40,7 +41,9 @@ pub fn Sheet.new() -> Sheet { Sheet { bytes: List.filled(room, u8(0)) } }
 
 // It copies whole chunks, so the bytes after the piece are left as junk.
 pub inline fn Sheet.add_piece(edit self, text: [u8], piece: Piece, at: Mark) -> Mark {
-  end = Mark { size: at.size + piece.size, rows: at.rows + piece.row_count }
+  claim result.drawn == at.drawn
+
+  end = Mark { ..at, size: at.size + piece.size, rows: at.rows + piece.row_count }
   edit starts = @row_starts[at.rows..Int(at.rows) + max_rows]
   for k in 0..max_rows { starts[k] = u32(piece.row_starts[k]) + u32(at.size) }
 
@@ -55,7 +58,10 @@ pub inline fn Sheet.add_piece(edit self, text: [u8], piece: Piece, at: Mark) -> 
 }
 
 pub inline fn Sheet.add_value(edit self, value: Word, at: Mark) -> Mark {
-  Mark { ..at, size: decimal.write(value, edit @bytes, at.size) }
+  claim result.drawn == at.drawn.then(Drawn { values: [value] })
+
+  size = decimal.write(value, edit @bytes, at.size)
+  Mark { ..at, size, drawn: proof_only(at.drawn.then(Drawn { values: [value] })) }
 }
 
 pub fn Sheet.text(self, end: Mark) -> [u8] { @bytes[..end.size] }

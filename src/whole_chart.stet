@@ -1,6 +1,7 @@
 // A program's whole chart, row by row from its first cycle, and what those rows add up to. This is
 // never built. It's the standard that every route to a row or a total is proved to meet.
 import ./cycle { Cycle, Route, Slot }
+import ./instruction { Word, zero_register }
 import ./machine { Machine }
 import ./one_at_a_time { State, state_of, step }
 import ./program { Address, Program }
@@ -85,4 +86,44 @@ pub spec fn row(program: Program, number: Int) -> Cycle { after(program, number 
 pub spec fn is_over(program: Program, cycles: Int) -> Bool {
   Window { next_fetch, decode, execute, memory, write_back } = after(program, cycles).window
   next_fetch == program.size and held(decode) + held(execute) + held(memory) + held(write_back) == 0
+}
+
+// What's printed of some rows: how each is laid out, and the values in their notes, in order.
+pub spec data Drawn { layouts: List<Cycle> = [], values: List<Word> = [] }
+
+pub spec fn Drawn.then(self, more: Drawn) -> Drawn {
+  Drawn { layouts: @layouts + more.layouts, values: @values + more.values }
+}
+
+// That, for the first `cycles` rows.
+pub spec fn drawn(program: Program, cycles: Int) -> Drawn {
+  decreases cycles
+
+  if cycles <= 0 { return Drawn {} }
+  last = row(program, cycles)
+  drawn(program, cycles - 1)
+    .then(Drawn { layouts: [last.layout()], values: last.notes().map(each => each.value) })
+}
+
+// Fetch, decode and execute have the next instructions of a straight line from the state's own.
+pub spec fn Snapshot.is_in_line(self, program: Program) -> Bool {
+  Window { next_fetch, decode, execute, .. } = @window
+  second = if decode is :holds(address) { address } else { next_fetch }
+  next_fetch <= program.size
+    and (decode is :empty(_) or second + 1 == next_fetch)
+    and if execute is :holds(first) {
+      first == @state.next and first + 1 == second
+    } else {
+      second == @state.next
+    }
+}
+
+// Execute has the instruction that's next to run one at a time, if it has any.
+pub proof fn executes_next(program: Program, cycles: Int) {
+  decreases cycles
+
+  spec now = after(program, cycles)
+  claim now.is_in_line(program) and now.state.registers[zero_register] == 0
+
+  if cycles > 0 { executes_next(program, cycles - 1) }
 }

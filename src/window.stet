@@ -1,7 +1,9 @@
 // Which instruction each stage has, with no values. That and whether the one in execute jumps are
 // enough to say what a row of the chart looks like, apart from the values in its notes.
+import ./alu
 import ./cycle { Cycle, Forward, Route, Slot, Upset }
 import ./instruction { Instruction, Register, register_count, zero_register }
+import ./machine { Registers }
 import ./program { Address, Program }
 import ./rules
 
@@ -23,11 +25,35 @@ pub fn Window.is_draining(self, program: Program) -> Bool {
   @next_fetch == program.size and @decode is :empty(_) and @execute is :empty(_)
 }
 
+// The instruction neither halts nor faults, and jumps to `target` if there is one.
+pub spec fn goes_to(
+  instruction: Instruction,
+  registers: Registers,
+  end: Address,
+  target: Address?,
+) -> Bool {
+  match alu.outcome_of(
+    instruction,
+    registers[instruction.left],
+    registers[instruction.right],
+    end,
+  ) {
+    :jumps(address) => target == address
+    :halts | :faults(_) => false
+    :computes(_) | :loads(_) | :stores(_) => target is none
+  }
+}
+
 // The cycle that comes next, if execute neither halts nor faults, and jumps to `target` if there is
 // one. Each value that it forwards is given as 0.
 pub fn Window.cycle(self, program: Program, target: Address?) -> Cycle {
   claim rules.forwards_are_newest(result, program, [0; register_count])
   claim rules.stall_is_needed(result, program)
+  claim every registers: Registers {
+    if goes_to(rules.instruction_in(@execute, program), registers, program.size, target) {
+      result == rules.row(program, self, registers).layout()
+    }
+  }
 
   executing = instruction_in(@execute, program)
   newer = instruction_in(@memory, program)
@@ -58,6 +84,7 @@ pub fn Window.cycle(self, program: Program, target: Address?) -> Cycle {
 pub fn Window.after(self, program: Program, target: Address?) -> Window {
   claim [result.decode, result.execute, result.memory, result.write_back]
     == rules.next_slots(@cycle(program, target))
+  claim result == rules.next_window(program, self, @cycle(program, target))
 
   Cycle { fetch, decode, execute, memory, upset, .. } = @cycle(program, target)
   var next = Window { ..self, memory: execute, write_back: memory }
