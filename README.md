@@ -82,28 +82,40 @@ Using a word outside memory, or jumping outside the program, is a fault. The ins
 Those are from a 2.5 GHz Xeon with AVX-512. A few late rows cost about the same as the totals.
 
 - **Traces.** Cycles that aren't charted take a shortcut (src/shortcut.stet). It watches which way the program goes, and lays the usual paths out straight, with their stalls and forwards counted ahead (src/tracer.stet).
-- **Plans.** A loop whose passes depend on each other only by counters, totals, flags or a largest or smallest value gets a plan, which runs 64 passes side by side (src/planner.stet). Other code stays on its traces, as the Fibonacci does, and is several times slower.
+- **Plans.** A loop whose passes depend on each other only by counters, totals, flags or a largest or smallest value gets a plan, which runs 64 passes side by side (src/planner.stet). Each plan is checked before it's used (src/proposal.stet). Other code stays on its traces, as the Fibonacci does, and is several times slower.
 - **Replays.** The pipeline draws a chart's first 1,000 rows and its end. In between, rows that come round again are copied, with new numbers and values (src/replay.stet).
 
 A program with tens of thousands of instructions in its loop gains nothing from these.
 
 ## What's proved
-For every program, of the cycles that go through the pipeline:
-- Each cycle has the effect of running one instruction, or none. So a discarded instruction changes nothing.
-- When a run finishes without taking the shortcut, its registers, memory and fault are those of running one instruction at a time. That covers a whole chart of up to 1,000 rows, but no long run.
+These hold for every program and for a run of any length, whether it goes through the pipeline, the plain loop, traces or plans (the claims on `Run`, in src/run.stet):
+- When a run finishes, its registers, memory and fault are those of running one instruction at a time. So a discarded instruction changes nothing.
+- The totals count just what the whole chart has up to that cycle, shown or not. Each cycle is counted once, for an instruction or for one cause.
+- Each row that the pipeline reports is the whole chart's row of that number, including after a part that was skipped.
+- If a program ends after n instructions, its run ends within 3n + 2 cycles. It has no row after the last in which anything is in flight.
+
+The whole chart is the only one that these rules allow (src/rules.stet and src/whole_chart.stet):
 - An operand is forwarded from the newest instruction in flight that writes it, with the value that it would have one at a time. Nothing else is forwarded.
-- An instruction stalls only behind a load whose value it would need in execute, and is discarded only by a real jump, halt or fault.
+- An instruction stalls just when it's behind a load whose value it would need in execute, and is discarded only by a real jump, halt or fault.
 - Each empty slot has exactly one cause. From one cycle to the next it keeps that cause, and a new one appears only with the event that it names.
+- Fetch shows the next instruction in a straight line, even one that will be discarded, until it waits or execute sends it elsewhere.
 
-And of the faster routes:
-- The totals count each cycle once, for an instruction or for one cause.
-- The layout of a replayed row follows the same rules for which operands are forwarded, when a stall is allowed, and how slots move on. Its values, and whether it jumps, are only tested.
-- The shortcut's plain loop (src/stretch.stet) leaves the registers and memory as one instruction at a time does. Most of a long run goes by traces and plans, which are only tested.
+A replay is proved to lay out the whole chart's next rows, and to write the value that each of their notes has there, in order (`Replay.fill`). That it copies as many rows as it laid out is checked as each passage is drawn.
 
-The proofs are about the cycles that the pipeline reports, and not the text that's printed. They take as given what each opcode computes (src/alu.stet) and the state at the start, which both sides share.
+| Part | How it's proved |
+|-|-|
+| The shortcut's totals and handover | src/timing.stet gives each instruction a cost, and src/handover.stet proves that the costs are the chart's. |
+| Traces | src/trace.stet says what one means. Building it, translating it and running it each keep that (src/walk.stet, src/orders.stet, src/ops.stet). |
+| Plans | A loop's graph says what its trace does (src/graph.stet). The planner isn't proved, but what it proposes is checked once, and a loop whose plan fails stays on its trace. Any plan that passes is proved right (src/course_proof.stet, src/plan.stet). |
+
+### Where the proofs stop
+- They're about rows, values and totals, and not the text that's printed from them.
+- They take as given what each opcode computes (src/alu.stet) and the state at the start, which both sides share.
+- They cover calls that return. They don't rule out a panic, or a fast route that loops forever or is never taken.
 
 ## What's only tested
-- What each opcode computes, that a run ends when the program does, and the cycle of every event. Random programs are compared with a plain version that shares no code (src/model.tests).
-- The registers, memory, fault and totals of a run that takes the shortcut, and the place where the chart picks up. Traces and plans are compared with the plain loop, on random programs, generated loops and the examples, and the whole shortcut with the pipeline.
-- Replayed rows, which are compared with the pipeline's byte for byte.
-- Reading bytes and hex, the options, and the printed chart and totals.
+- What each opcode computes. Random programs are compared with a plain version that shares no code (src/model.tests), which also checks the cycle of every event.
+- Reading bytes and hex, the options, which rows are printed, and the text of the chart and the totals. Replayed rows are compared with the pipeline's byte for byte.
+- The registers and memory that are printed at `--max-cycles`, with instructions still in flight.
+- That the fast routes return without a panic, on random programs, generated loops and the examples, and that the check accepts what the planner proposes.
+- That traces, plans and replays are still fast (test/speed.sh).
