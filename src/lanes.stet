@@ -294,21 +294,40 @@ pub inline fn store(edit memory: Memory, place: Line, column: Column, count: Cou
 
   Line { start, stride } = place
   if stride == 1 and count == block_size {
-    memory[start..Int(start) + block_size].copy_from(column)
+    copy_row(edit memory[start..Int(start) + block_size], column)
     prove every cell in 0..memory_words {
       memory[cell] == after_store(place, column, count, cell, (old memory)[cell])
     } by {
       stores_a_row(place, column, count, cell, (old memory)[cell])
     }
   } else {
-    for k in 0..count {
-      invariant every cell in 0..memory_words {
-        memory[cell] == after_store(place, column, k, cell, (old memory)[cell])
-      }
-
-      memory[start + k * stride] = column[k]
-    }
+    store_each(edit memory, place, column, count)
   }
+}
+
+// This isn't inline, since setting up its loop would slow every block down.
+fn store_each(edit memory: Memory, place: Line, column: Column, count: Count) {
+  claim every cell in 0..memory_words {
+    memory[cell] == after_store(place, column, count, cell, (old memory)[cell])
+  }
+
+  var cell = Int(place.start)
+  for k in 0..count {
+    invariant cell == place.exactly(k)
+    invariant every other in 0..memory_words {
+      memory[other] == after_store(place, column, k, other, (old memory)[other])
+    }
+
+    memory[cell] = column[k]
+    cell += place.stride
+  }
+}
+
+inline fn copy_row(edit words: [Word], column: Column) {
+  require words.size == block_size
+  claim words == column
+
+  for k in 0..block_size { words[k] = column[k] }
 }
 
 proof fn stores_a_row(place: Line, column: Column, count: Int, cell: Int, word: Word) {
