@@ -1,12 +1,11 @@
 // What a recipe's lines and columns ought to hold in each pass, when it's run on some machine. This
 // is never built. The code is proved to follow it, and it to follow the loop (see
 // course_proof.stet).
-import arrays
 import ./alu { memory_words }
 import ./formulas { Id, World, world_of }
-import ./instruction { Word }
+import ./instruction { Word, register_count }
 import ./line { Line, LineId, Place, Span }
-import ./machine { Machine, Memory }
+import ./machine { Machine, Memory, Registers }
 import ./proposal { Proposal }
 import ./recipe { Fold, Last, Limit, Work, Write }
 import ./timing { Cost }
@@ -115,8 +114,18 @@ pub spec fn Course.world(self, pass: Int) -> World {
   }
 
   w = @world(pass - 1)
-  registers = arrays.map(@plan.graph.state.registers, id => w.of(id))
+  registers = @registers_after(w)
   world_of(formulas, registers, @memory_after(pass - 1, w), formulas.nodes.size)
+}
+
+spec fn Course.registers_after(self, w: World) -> Registers {
+  opaque
+
+  claim every at in 0..register_count { result[at] == w.of(@plan.graph.state.registers[at]) }
+
+  var registers = w.registers
+  for at in 0..register_count { registers[at] = w.of(@plan.graph.state.registers[at]) }
+  registers
 }
 
 pub spec fn Course.memory_after(self, pass: Int, w: World) -> Memory {
