@@ -83,14 +83,9 @@ pub fn Code.add(edit self, start: Address, trace: Trace, take plan: Plan?) {
     @loops.push(Loop(found, is_traced: is_loop))
   }
 
-  spec earlier = @pairs
   added = ops.pairs_for(orders.of_trace(trace, passes, @program, proof_only(start)), edit @doors)
   pair = u16(@pairs.size)
   @pairs.extend(added)
-  prove @pairs[pair..@pairs.size] == added
-  prove every end in 0..=earlier.size {
-    every first in 0..=end { @pairs[first..end] == earlier[first..end] }
-  }
 
   @starts[start] = Start { pair, end: u16(@pairs.size), loop_id }
 }
@@ -108,12 +103,10 @@ pub fn Code.run(edit self, edit machine: Machine, size: Int) -> Int? {
       and leads_to(@program, from, state_of(machine), @cost().minus(before))
   }
 
+  // Running nothing costs nothing, which starts the invariant off.
   proof timing.stays(@program, from)
   var done = 0, address = machine.next, previous: u16? = none
   while done < size {
-    invariant keeps_doors(old @doors, @doors) and address < @program.size
-    invariant @loops.size == old @loops.size
-      and every id, each in @loops { each.plan.trace == (old @loops)[id].plan.trace }
     invariant live_of(machine, counted(@doors).plus(@planned.cost()).minus(before))
       .is_at(@program, from, address)
 
@@ -169,9 +162,7 @@ inline fn run_trace(
 
   spec end =
     running(0, doors, machine.registers, machine.memory, known.base).orders(orders_in(pairs)).live
-  prove end.is_right(known.program, known.from, known.address) by {
-    unfold are_right(orders_in(pairs), known.program, known.address)
-  }
+  prove end.is_right(known.program, known.from, known.address)
 
   number = try ops.run(
     pairs,
@@ -193,12 +184,7 @@ pub fn Code.end_batch(edit self) -> (Tally, Tally) {
   claim result.0.cost().plus(result.1.cost()) == (old self).cost()
 
   traced = ops.take_counts(edit @doors)
-  for id in 0..@loops.size {
-    invariant @loops.size == old @loops.size
-      and every at, each in @loops { each.plan.trace == (old @loops)[at].plan.trace }
-
-    @loops[id].end_batch()
-  }
+  for id in 0..@loops.size { @loops[id].end_batch() }
 
   (traced, replace(edit @planned, Tally {}))
 }

@@ -54,10 +54,6 @@ pub simd fn run(
   edit kept = scratch.kept[..]
   var done: Passes = 0
   while done < most {
-    invariant done <= most and c.goes_round(written, done) and c.has_stored(memory, done)
-    invariant done == 0
-      or (c.has_kept(kept, done) and are_carried(c, carries, 0, recipe.works.size, done))
-
     count =
       work_out_all(recipe.works, lines, edit columns, edit carries, memory, written, done, most, c)
     if count == 0 { break }
@@ -120,12 +116,8 @@ inline fn work_out_all(
 
   var count = Count(min(most - done, block_size))
   for to, work in works {
-    invariant 0 < count <= most - done and are_made(c, columns, to, done, count)
-    invariant every earlier in 0..to { get_past(c, works[earlier], written, done, count) }
     invariant done == 0 or are_carried(c, carries, to, works.size, done)
-    invariant count < block_size or are_carried(c, carries, 0, to, done + block_size)
 
-    proof course_proof.work_is_sound(c, most, written, to)
     prove every pass in done..done + count { c.works_out(to, work, written, pass) } by {
       course_proof.column_follows(c, most, written, to, pass)
     }
@@ -167,33 +159,14 @@ inline fn work_out(
     carries.get(to) == c.folded(fold, done + block_size)
   }
 
-  prove every k in 0..count { c.works_out(to, work, written, done + k) }
   match work.op {
     :spread(id) => columns[to] = spread(lines[id], done)
     :binary(operator, a, b) => binary(edit columns, to, operator, a, b)
     :select(mask, a, b) => columns[to] = select(columns[mask], columns[a], columns[b])
-    :load(place) => {
-      load_place(edit columns[to], memory, place, lines, done, c)
-      prove every k in 0..count { columns[to][k] == c.column(to, done + k) } by {
-        prove c.finds(done + k, c.cell(place, done + k), c.column(to, done + k))
-        prove c.stored(done, c.cell(place, done + k)) == c.column(to, done + k)
-      }
-    }
+    :load(place) => load_place(edit columns[to], memory, place, lines, done, c)
     :gather(base, offset) => {
       columns[to] = moved_by(columns[base], offset)
       found = gather(edit columns[to], memory, written, count)
-      prove every k in 0..found {
-        columns[to][k] == c.column(to, done + k) and c.gets_past(work, written, done + k)
-      } by {
-        cell = c.column(base, done + k) +% offset
-        prove can_gather(cell, written) and columns[to][k] == memory[cell]
-        prove c.finds(done + k, cell, c.column(to, done + k))
-        prove c.stored(done, cell) == c.column(to, done + k)
-      }
-
-      prove every pass in done..done + found { c.gets_past(work, written, pass) } by {
-        prove c.gets_past(work, written, done + (pass - done))
-      }
 
       return found
     }
@@ -204,10 +177,6 @@ inline fn work_out(
     }
     :stop_if(comparison, a, b) => {
       found = first_where(comparison, columns[a], columns[b], count)
-      prove every pass in done..done + found { c.gets_past(work, written, pass) } by {
-        prove columns[a][pass - done] == c.column(a, pass)
-          and columns[b][pass - done] == c.column(b, pass)
-      }
 
       return found
     }
@@ -230,10 +199,6 @@ inline fn load_place(
   }
 
   line = place.line(lines)
-  prove line == c.place(place)
-  prove every k in 0..block_size { c.cell(place, done + k) == line.exactly(done + k) } by {
-    unfold c.cell(place, done + k)
-  }
 
   load(edit column, memory, line, done)
 }
@@ -275,30 +240,7 @@ inline fn scanned(
     :replace => panic("a scan replaces only where a mask says")
   }
 
-  prove every k in 0..count {
-    before_next(found, carry, k) == c.next(fold, done + k, found[k])
-  }
-
-  proof is_folded(c, fold, found, carry, done, count)
   found
-}
-
-// What the pass after this one finds.
-spec fn before_next(found: Column, carry: Word, k: Int) -> Word { found.get(k + 1) else carry }
-
-proof fn is_folded(c: Course, fold: Fold, found: Column, carry: Word, done: Int, count: Int) {
-  require done >= 0, count <= block_size, found[0] == c.folded(fold, done)
-  require every k in 0..count {
-    before_next(found, carry, k) == c.next(fold, done + k, found[k])
-  }
-
-  decreases count
-  claim every k in 0..count { found[k] == c.folded(fold, done + k) }
-  claim if count >= 0 {
-    before_next(found, carry, count - 1) == c.folded(fold, done + count)
-  }
-
-  if count > 0 { is_folded(c, fold, found, carry, done, count - 1) }
 }
 
 inline fn store_all(
@@ -347,7 +289,6 @@ inline fn store_all(
       line.exactly(k) == c.cell(c.write(at).place, done + k)
         and columns[column][k] == c.value(c.write(at).node, done + k)
     } by {
-      unfold c.cell(place, done)
       unfold c.cell(place, done + k)
       unfold c.column(column, done + k)
     }
@@ -389,7 +330,6 @@ proof fn is_one_write(
 
   if count > 0 {
     is_one_write(c, at, done, line, column, count - 1, cell, word)
-    prove column[count - 1] == c.value(c.write(at).node, done + count - 1)
   }
 }
 
@@ -418,10 +358,6 @@ inline fn keep_all(
       } else {
         done == 0 or kept.get(other) == c.folded(each, done)
       }
-    }
-
-    prove c.plan.can_fold(c.plan.recipe.works.size, fold) by {
-      unfold c.can_run(limits.0, limits.1)
     }
 
     before = if done == 0 { lines[fold.first].start } else { kept[at] }
@@ -484,8 +420,5 @@ proof fn is_unchanged(c: Course, fold: Fold, mask: Column, done: Int, first: Int
   decreases count
   claim c.folded(fold, done + count) == c.folded(fold, done + first)
 
-  if first < count {
-    is_unchanged(c, fold, mask, done, first, count - 1)
-    prove mask[count - 1] >= 0
-  }
+  if first < count { is_unchanged(c, fold, mask, done, first, count - 1) }
 }

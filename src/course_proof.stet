@@ -25,37 +25,27 @@ proof fn fits(c: Course, pass: Int) {
       }
   }
 
-  unfold c.world(pass)
   unfold c.world(pass).fits(c.plan.graph.formulas.nodes)
 }
 
 proof fn has_value(c: Course, id: Id, node: Node, pass: Int) {
   require c.plan.has_node(id, node)
   claim c.value(id, pass) == c.world(pass).work_out(node)
-
-  fits(c, pass)
-  formulas.looks_up(c.plan.graph.formulas.nodes, id)
 }
 
 pub proof fn line_is_sound(c: Course, passes: Int, written: Span, id: Int) {
   require c.can_run(passes, written), 0 <= id < c.plan.recipe.setup.size
   claim c.plan.is_line_sound(id, c.plan.recipe.setup[id])
-
-  unfold c.can_run(passes, written)
 }
 
 pub proof fn write_is_sound(c: Course, passes: Int, written: Span, at: Int) {
   require c.can_run(passes, written), 0 <= at < c.plan.recipe.writes.size
   claim c.plan.is_write_sound(at, c.write(at)) and c.plan.recipe.places.has(c.write(at).place)
-
-  unfold c.can_run(passes, written)
 }
 
 pub proof fn work_is_sound(c: Course, passes: Int, written: Span, id: Int) {
   require c.can_run(passes, written), 0 <= id < c.plan.recipe.works.size
   claim c.plan.is_work_sound(id, c.plan.recipe.works[id])
-
-  unfold c.can_run(passes, written)
 }
 
 // A stride that's known before the plan runs is the real one.
@@ -66,12 +56,9 @@ proof fn has_stride(c: Course, passes: Int, written: Span, id: LineId) {
 
   if c.plan.recipe.setup.get(id) is some(setup) {
     line_is_sound(c, passes, written, id)
-    unfold c.line(id)
     if setup.op is :add(a, b) | :subtract(a, b) {
       has_stride(c, passes, written, a)
       has_stride(c, passes, written, b)
-    } else if setup.op is :counter(_, step) {
-      unfold c.line(step)
     }
   }
 }
@@ -82,14 +69,6 @@ pub proof fn is_in_memory(c: Course, passes: Int, written: Span, place: Place, p
   claim 0 <= c.cell(place, pass) < memory_words and c.plan.lasts(place.base)
   claim c.cell(place, pass) == c.place(place).in_pass(pass)
   claim c.cell(place, pass) == c.line(place.base).in_pass(pass) +% place.offset
-
-  unfold c.can_run(passes, written)
-  unfold c.is_safe(passes)
-  prove c.stays_in_memory(place, passes)
-  prove 0 <= c.cell(place, pass) < memory_words
-  unfold c.cell(place, pass)
-  unfold c.place(place).in_pass(pass)
-  unfold c.line(place.base).in_pass(pass)
 }
 
 // How far apart two places on the same line are.
@@ -98,14 +77,6 @@ proof fn has_gap(c: Course, passes: Int, written: Span, a: Place, b: Place, one:
   require a.base == b.base, passes > 0
   claim c.cell(a, one) - c.cell(b, other)
     == Int(a.offset -% b.offset) - (other - one) * c.line(a.base).stride
-
-  is_in_memory(c, passes, written, a, 0)
-  is_in_memory(c, passes, written, b, 0)
-  unfold c.cell(a, 0)
-  unfold c.cell(b, 0)
-  unfold c.cell(a, one)
-  unfold c.cell(b, other)
-  prove Int(c.place(a).start) - c.place(b).start == Int(a.offset -% b.offset)
 }
 
 proof fn are_apart(
@@ -122,8 +93,6 @@ proof fn are_apart(
   claim if c.plan.recipe.moving.has(a.base) { c.line(a.base).stride != 0 }
   claim passes <= c.plan.recipe.most
 
-  unfold c.can_run(passes, written)
-  unfold c.is_safe(passes)
   prove if c.plan.recipe.apart.has((a, b)) { c.are_apart(a, b, passes) }
 }
 
@@ -133,11 +102,7 @@ proof fn is_alone(c: Course, passes: Int, written: Span, at: Int, other: Place, 
   require c.plan.recipe.places.has(other)
   claim c.hits(at, pass, c.cell(other, pass)) == (c.write(at).place == other)
 
-  write_is_sound(c, passes, written, at)
   are_apart(c, passes, written, c.write(at).place, other, pass, pass)
-  if other.base == c.write(at).place.base {
-    has_gap(c, passes, written, c.write(at).place, other, pass, pass)
-  }
 }
 
 proof fn divides(gap: Int, stride: Int, times: Int) {
@@ -161,8 +126,6 @@ proof fn is_not_fed(
   claim not c.hits(at, earlier, c.cell(place, pass))
 
   stored = c.write(at).place
-  write_is_sound(c, passes, written, at)
-  prove c.plan.never_feeds(stored, place)
   are_apart(c, passes, written, stored, place, earlier, pass)
   if stored.base == place.base {
     has_gap(c, passes, written, stored, place, earlier, pass)
@@ -189,9 +152,6 @@ proof fn are_in_order(
   spec b = c.write(second).place
   claim c.cell(a, later) != c.cell(b, earlier)
 
-  prove second < c.plan.recipe.writes.size by { unfold c.can_run(passes, written) }
-  write_is_sound(c, passes, written, first)
-  write_is_sound(c, passes, written, second)
   prove c.plan.can_go_first(a, b)
   are_apart(c, passes, written, a, b, later, earlier)
   if a.base == b.base {
@@ -238,9 +198,7 @@ pub proof fn stores_in_turn(
       c.in_passes(0, at + 1, from, to - 1, cell, word),
     )
   } else if not c.hits(at, to - 1, cell) {
-    prove every other in 0..at { not c.hits(other, to - 1, cell) } by {
-      prove range_list(0, at)[other] == other
-    }
+    prove every other in 0..at { not c.hits(other, to - 1, cell) }
   }
 }
 
@@ -282,16 +240,6 @@ pub proof fn goes_on(c: Course, end: Int, from: Int, to: Int, cell: Int, word: W
   if from < to { goes_on(c, end, from, to - 1, cell, word) }
 }
 
-proof fn has_word(c: Course, pass: Int, cell: Int) {
-  require pass >= 0, 0 <= cell < memory_words
-  decreases pass
-  claim c.world(pass).memory[cell]
-    == c.in_passes(0, c.plan.recipe.writes.size, 0, pass, cell, c.machine.memory[cell])
-
-  fits(c, pass)
-  if pass > 0 { has_word(c, pass - 1, cell) }
-}
-
 // A word that no earlier pass writes is as it was at first.
 proof fn is_fresh(c: Course, passes: Int, written: Span, pass: Int, cell: Int) {
   require c.can_run(passes, written), pass >= 0, 0 <= cell < memory_words
@@ -301,16 +249,6 @@ proof fn is_fresh(c: Course, passes: Int, written: Span, pass: Int, cell: Int) {
 
   claim c.world(pass).memory[cell] == c.machine.memory[cell]
     and c.finds(pass, cell, c.machine.memory[cell])
-
-  prove c.plan.recipe.stores.size <= c.plan.recipe.writes.size by {
-    unfold c.can_run(passes, written)
-  }
-
-  has_word(c, pass, cell)
-  misses(c, 0, c.plan.recipe.writes.size, 0, pass, cell, c.machine.memory[cell])
-  prove every done in 0..=pass { c.stored(done, cell) == c.machine.memory[cell] } by {
-    misses(c, 0, c.plan.recipe.stores.size, 0, done, cell, c.machine.memory[cell])
-  }
 }
 
 proof fn is_untouched(c: Course, passes: Int, written: Span, place: Place, pass: Int) {
@@ -324,7 +262,6 @@ proof fn is_untouched(c: Course, passes: Int, written: Span, place: Place, pass:
     and c.world(pass).memory[cell] == c.machine.memory[cell]
     and c.finds(pass, cell, c.machine.memory[cell])
 
-  is_in_memory(c, passes, written, place, pass)
   prove every earlier in 0..pass {
     every at in 0..c.plan.recipe.writes.size { not c.hits(at, earlier, cell) }
   } by {
@@ -353,13 +290,10 @@ proof fn is_left(c: Course, passes: Int, written: Span, at: Int, pass: Int) {
     and c.world(pass + 1).memory[cell] == c.value(c.write(at).node, pass)
 
   write_is_sound(c, passes, written, at)
-  is_in_memory(c, passes, written, c.write(at).place, pass)
   prove every later in at + 1..c.plan.recipe.writes.size { not c.hits(later, pass, cell) } by {
-    write_is_sound(c, passes, written, later)
     is_alone(c, passes, written, later, c.write(at).place, pass)
   }
 
-  fits(c, pass + 1)
   is_only_hit(
     c,
     c.plan.recipe.writes.size,
@@ -399,7 +333,6 @@ proof fn is_at_place(
   claim 0 <= cell < memory_words and c.value(node, pass) == c.world(pass).memory[cell]
 
   is_in_memory(c, passes, written, place, pass)
-  has_value(c, node, :word(c.plan.location(place)), pass)
 }
 
 // A variable has what the pass before handed on.
@@ -410,19 +343,12 @@ proof fn hands_on(c: Course, passes: Int, written: Span, id: LineId, next: Id, p
     c.plan.next_of_line(id) == next
   claim c.value(c.plan.line_node(id), pass) == c.value(next, pass - 1)
 
-  line_is_sound(c, passes, written, id)
   Setup { op, node, .. } = c.plan.recipe.setup[id]
-  if op is :register(register) {
-    fits(c, pass)
-    has_value(c, node, :register(register), pass)
-  } else if op is :load(place) and c.plan.stride(place.base) is some(stride) {
+  if op is :load(place) and c.plan.stride(place.base) is some(stride) {
     ahead = Place { base: place.base, offset: place.offset +% stride }
     if c.plan.recipe.writes.find_where(write => write.place == ahead) is some(at) {
-      prove c.write(at).node == next
-      write_is_sound(c, passes, written, at)
       is_at_place(c, passes, written, id, node, place, pass)
       has_stride(c, passes, written, place.base)
-      has_gap(c, passes, written, ahead, place, pass - 1, pass)
       is_left(c, passes, written, at, pass - 1)
     }
   }
@@ -436,8 +362,6 @@ proof fn distributes(a: Word, b: Word, factor: Word) {
 proof fn shifts(a: Word, b: Word, count: Int) {
   require 0 <= count < 32
   claim (a +% b) <<% count == (a <<% count) +% (b <<% count)
-
-  cases count
 }
 
 proof fn regroups(a: Word, b: Word, c: Word, d: Word) {
@@ -454,15 +378,11 @@ proof fn starts_right(c: Course, passes: Int, written: Span, id: LineId) {
 
   line_is_sound(c, passes, written, id)
   Setup { op, node, .. } = c.plan.recipe.setup[id]
-  prove every other in 0..=Int(id) { c.line(other).in_pass(0) == c.line(other).start } by {
-    steps_on(c.line(other), 0)
-  }
+  prove every other in 0..=Int(id) { c.line(other).in_pass(0) == c.line(other).start }
 
   fits(c, 0)
   unfold c.line(id)
   if op is not :counter(_, _) { has_value(c, node, c.plan.graph.formulas.nodes[node], 0) }
-  if op is :load(place) { is_in_memory(c, passes, written, place, 0) }
-  if op is :scale(a, b) { distributes(c.line(a).start, 0, c.line(b).start) }
 }
 
 // A line that's made from two others keeps up with its node.
@@ -491,20 +411,16 @@ proof fn combines_right(
   line_is_sound(c, passes, written, id)
   op = c.plan.recipe.setup[id].op
   (left, right) = (c.value(c.plan.line_node(a), pass - 1), c.value(c.plan.line_node(b), pass - 1))
-  prove c.value(c.plan.line_node(a), pass) == left +% c.line(a).stride by {
-    steps_on(c.line(a), pass - 1)
-  }
+  prove c.value(c.plan.line_node(a), pass) == left +% c.line(a).stride
 
   prove c.value(c.plan.line_node(b), pass) == right +% c.line(b).stride by {
     steps_on(c.line(b), pass - 1)
   }
 
-  prove c.line(b).stride != 0 or right == c.line(b).start by { steps_on(c.line(b), pass - 1) }
-  has_stride(c, passes, written, a)
+  prove c.line(b).stride != 0 or right == c.line(b).start
   has_stride(c, passes, written, b)
   has_value(c, node, c.plan.graph.formulas.nodes[node], pass)
   has_value(c, node, c.plan.graph.formulas.nodes[node], pass - 1)
-  unfold c.line(id)
   if op is :add(_, _) | :subtract(_, _) {
     regroups(left, c.line(a).stride, right, c.line(b).stride)
   } else if op is :scale(_, _) {
@@ -522,13 +438,11 @@ proof fn keeps_up(c: Course, passes: Int, written: Span, id: LineId, pass: Int) 
   claim c.value(node, pass) == c.value(node, pass - 1) +% c.line(id).stride
 
   line_is_sound(c, passes, written, id)
-  has_stride(c, passes, written, id)
   op = c.plan.recipe.setup[id].op
   if op is :add(a, b) | :subtract(a, b) | :scale(a, b) | :shift(a, b) | :fixed(_, a, b) {
     combines_right(c, passes, written, id, a, b, pass)
   } else if op is :counter(first, step) and c.plan.next_of_line(first) is some(next) {
     hands_on(c, passes, written, first, next, pass)
-    fits(c, pass - 1)
     prove c.world(pass - 1).obeys(:adds(node, next, c.plan.line_node(step)))
     has_stride(c, passes, written, step)
     steps_on(c.line(step), pass - 1)
@@ -554,7 +468,6 @@ proof fn lines_follow(c: Course, passes: Int, written: Span, count: Int, pass: I
   claim have_values(c, count, pass)
 
   if count == 0 { return }
-  unfold c.can_run(passes, written)
   id = LineId(count - 1)
   lines_follow(c, passes, written, count - 1, pass)
   if pass == 0 {
@@ -562,7 +475,6 @@ proof fn lines_follow(c: Course, passes: Int, written: Span, count: Int, pass: I
   } else if c.plan.lasts(id) {
     lines_follow(c, passes, written, c.plan.recipe.setup.size, pass - 1)
     keeps_up(c, passes, written, id, pass)
-    steps_on(c.line(id), pass - 1)
   }
 }
 
@@ -586,27 +498,13 @@ proof fn fold_follows(c: Course, passes: Int, written: Span, fold: Fold, next: I
 
   prove c.plan.next_of_line(fold.first) == next
   lines_follow(c, passes, written, c.plan.recipe.setup.size, pass)
-  if pass == 0 {
-    steps_on(c.line(fold.first), 0)
-  } else {
+  if pass > 0 {
     fold_follows(c, passes, written, fold, next, pass - 1)
     hands_on(c, passes, written, fold.first, next, pass)
   }
 
   prove c.folded(fold, pass) == c.value(variable, pass)
   fits(c, pass)
-  unfold c.column(fold.column, pass)
-  if fold.how is :replace_where(mask) { unfold c.column(mask, pass) }
-  if fold.how is :smaller | :larger { has_value(c, next, c.plan.graph.formulas.nodes[next], pass) }
-}
-
-proof fn is_not_written(c: Course, passes: Int, written: Span, cell: Word) {
-  require c.can_run(passes, written), can_gather(cell, written)
-  claim every pass in 0..passes {
-    every at in 0..c.plan.recipe.writes.size { not c.hits(at, pass, cell) }
-  }
-
-  unfold c.can_run(passes, written)
 }
 
 pub proof fn column_follows(c: Course, passes: Int, written: Span, id: Int, pass: Int) {
@@ -626,16 +524,11 @@ pub proof fn column_follows(c: Course, passes: Int, written: Span, id: Int, pass
     has_value(c, node, c.plan.graph.formulas.nodes[node], pass)
     unfold c.column(mask, pass)
     unfold c.column(a, pass)
-    unfold c.column(b, pass)
   } else if op is :load(place) {
     lines_follow(c, passes, written, c.plan.recipe.setup.size, pass)
     is_in_memory(c, passes, written, place, pass)
-    is_at_place(c, passes, written, c.plan.recipe.setup.size, node, place, pass)
     is_untouched(c, passes, written, place, pass)
   } else if op is :gather(base, offset) and can_gather(c.column(base, pass) +% offset, written) {
-    has_value(c, node, c.plan.graph.formulas.nodes[node], pass)
-    unfold c.column(base, pass)
-    is_not_written(c, passes, written, c.column(base, pass) +% offset)
     is_fresh(c, passes, written, pass, c.column(base, pass) +% offset)
   } else if op is :scan(fold) and c.plan.folds_to(fold) is some(next) {
     fold_follows(c, passes, written, fold, next, pass)
@@ -649,7 +542,6 @@ pub proof fn ends_right(c: Course, passes: Int, written: Span, last: Last, node:
   if last is :line(id) {
     line_follows(c, passes, written, id, done - 1)
   } else if last is :kept(id) and c.plan.recipe.kept.get(id) is some(fold) {
-    unfold c.column(fold.column, done - 1)
     if fold.how != :replace { fold_follows(c, passes, written, fold, node, done - 1) }
   }
 }
@@ -679,20 +571,7 @@ proof fn passes_check(c: Course, passes: Int, written: Span, check: Check, pass:
     }
   } by {
     unfold c.can_run(passes, written)
-    unfold c.is_safe(passes)
     line_follows(c, passes, written, limit.left, pass)
-    line_follows(c, passes, written, limit.right, pass)
-  }
-
-  prove every work in c.plan.recipe.works {
-    if work.op is :stop_if(comparison, a, b) {
-      not comparison.is_true(
-        c.value(c.plan.column_node(a), pass),
-        c.value(c.plan.column_node(b), pass),
-      )
-    }
-  } by {
-    prove c.gets_past(work, written, pass)
   }
 }
 
@@ -719,35 +598,7 @@ proof fn clears(c: Course, passes: Int, written: Span, location: Location, pass:
     } by {
       is_alone(c, passes, written, at, place, pass)
     }
-  } else {
-    prove every work in c.plan.recipe.works {
-      if work.op is :gather(base, offset) {
-        can_gather(c.value(c.plan.column_node(base), pass) +% offset, written)
-      }
-    } by {
-      prove c.gets_past(work, written, pass)
-    }
-
-    is_not_written(c, passes, written, cell)
   }
-}
-
-// Each of the graph's stores is one of the recipe's writes.
-spec fn write_for(c: Course, location: Location) -> Int {
-  c.plan.recipe.writes.find_where(write => c.plan.location(write.place) == location) else -1
-}
-
-proof fn is_written(c: Course, passes: Int, written: Span, location: Location, pass: Int) {
-  require c.can_run(passes, written), 0 <= pass < passes, c.plan.graph.state.written.has(location)
-
-  spec at = write_for(c, location)
-  claim 0 <= at < c.plan.recipe.writes.size and c.plan.location(c.write(at).place) == location
-  claim c.hits(at, pass, c.world(pass).cell(location))
-    and c.plan.graph.state.written.get(location) == c.write(at).node
-
-  prove c.plan.covers_the_graph() by { unfold c.can_run(passes, written) }
-  write_is_sound(c, passes, written, at)
-  is_located(c, passes, written, c.write(at).place, pass)
 }
 
 proof fn is_clean(c: Course, passes: Int, written: Span, pass: Int) {
@@ -755,8 +606,6 @@ proof fn is_clean(c: Course, passes: Int, written: Span, pass: Int) {
   claim c.plan.graph.is_clean(c.world(pass))
 
   (graph, w) = (c.plan.graph, c.world(pass))
-  prove c.plan.covers_the_graph() by { unfold c.can_run(passes, written) }
-  fits(c, pass)
   prove every check in graph.checks {
     not check.comparison.is_true(w.of(check.left), w.of(check.right))
   } by {
@@ -765,12 +614,6 @@ proof fn is_clean(c: Course, passes: Int, written: Span, pass: Int) {
 
   prove every location in graph.locations { is_clear(c, location, pass) } by {
     clears(c, passes, written, location, pass)
-  }
-
-  prove every stored, _ in graph.state.written {
-    every other in graph.locations { other == stored or w.cell(other) != w.cell(stored) }
-  } by {
-    is_written(c, passes, written, stored, pass)
   }
 
   unfold graph.is_clean(w)
@@ -784,9 +627,6 @@ proof fn is_next_world(c: Course, passes: Int, written: Span, live: Live, pass: 
   claim live == start_of(c.world(pass + 1), live.cost)
 
   (w, next) = (c.world(pass), c.world(pass + 1))
-  unfold c.plan.graph.state.describes(w, live)
-  fits(c, pass + 1)
-  prove live.registers == next.registers
   prove every cell in 0..memory_words { live.memory[cell] == next.memory[cell] } by {
     if range_list(0, c.plan.recipe.writes.size).first_where(at => c.hits(at, pass, cell))
         is some(at) {
@@ -794,17 +634,9 @@ proof fn is_next_world(c: Course, passes: Int, written: Span, live: Live, pass: 
       is_located(c, passes, written, c.write(at).place, pass)
       is_left(c, passes, written, at, pass)
     } else {
-      prove every at in 0..c.plan.recipe.writes.size { not c.hits(at, pass, cell) } by {
-        prove range_list(0, c.plan.recipe.writes.size)[at] == at
-      }
-
-      prove every location, _ in c.plan.graph.state.written { w.cell(location) != cell } by {
-        is_written(c, passes, written, location, pass)
-      }
+      prove every at in 0..c.plan.recipe.writes.size { not c.hits(at, pass, cell) }
     }
   }
-
-  prove live.memory == next.memory
 }
 
 // An extra's total doesn't wrap.
@@ -818,13 +650,7 @@ proof fn counts_up(c: Course, passes: Int, written: Span, at: Int, pass: Int) {
     == Int(c.last(:kept(id), pass)) + c.value(c.plan.graph.extras[at].count, pass)
   claim -max_choices * (pass + 1) <= c.last(:kept(id), pass + 1) <= 0 and c.last(:kept(id), 0) == 0
 
-  prove c.plan.is_extra_sound(at) by { unfold c.can_run(passes, written) }
-  are_apart(c, passes, written, c.write(0).place, c.write(0).place, 0, 0)
-  fold = c.plan.recipe.kept[id]
-  unfold c.line(fold.first)
-  unfold c.column(fold.column, pass)
-  fits(c, pass)
-  prove -max_choices <= c.column(fold.column, pass) <= 0
+  prove c.plan.is_extra_sound(at)
   if pass > 0 { counts_up(c, passes, written, at, pass - 1) }
 }
 
@@ -851,7 +677,6 @@ proof fn extras_add_up(c: Course, passes: Int, written: Span, count: Int, pass: 
     -Int(c.last(:kept(id), pass)),
     -Int(c.value(c.plan.graph.extras[count - 1].count, pass)),
   )
-  prove costs[..count][..count - 1] == costs[..count - 1]
 }
 
 proof fn costs_add_up(c: Course, passes: Int, written: Span, pass: Int) {
@@ -859,12 +684,11 @@ proof fn costs_add_up(c: Course, passes: Int, written: Span, pass: Int) {
   claim c.cost(pass + 1) == c.cost(pass).plus(c.plan.graph.cost_in(c.world(pass)))
     and c.cost(0) == Cost {}
 
-  prove c.plan.are_extras_sound() by { unfold c.can_run(passes, written) }
+  prove c.plan.are_extras_sound()
 
   extras_add_up(c, passes, written, c.plan.graph.extras.size, pass)
   costs = costs_in(c.plan.graph.extras, c.world(pass))
   prove costs[..c.plan.graph.extras.size] == costs
-  times_adds_up(c.plan.recipe.pass.cost(), pass, 1)
 }
 
 // The passes that have gone round are the trace's own, so they do what the program does.
@@ -886,19 +710,13 @@ pub proof fn follows_loop(
 
   unfold c.plan.graph.is_for(trace)
   costs_add_up(c, passes, written, max(done - 1, 0))
-  if done == 0 {
-    fits(c, 0)
-    return
-  }
+  if done == 0 { return }
 
   follows_loop(c, passes, written, done - 1, trace, program, from, cost)
   before = start_of(c.world(done - 1), cost.plus(c.cost(done - 1)))
   is_clean(c, passes, written, done - 1)
-  prove c.plan.graph.state.describes(c.world(done - 1), trace.pass(before))
   prove trace.pass(before).cost == cost.plus(c.cost(done))
   is_next_world(c, passes, written, trace.pass(before), done - 1)
-  unfold trace.is_right(program, trace.end.target)
-  prove trace.pass(before).is_right(program, from, trace.end.target)
 }
 
 // A register that has no result is left alone.
@@ -913,11 +731,7 @@ pub proof fn is_left_alone(c: Course, register: Int, done: Int) {
     c.world(done).registers[register] == c.machine.registers[register]
   }
 
-  fits(c, done)
-  if done > 0 {
-    is_left_alone(c, register, done - 1)
-    has_value(c, register, first_value(register), done - 1)
-  }
+  if done > 0 { is_left_alone(c, register, done - 1) }
 }
 
 proof fn splits(c: Course, middle: Int, end: Int, pass: Int, w: World, cell: Int, word: Word) {
@@ -933,9 +747,7 @@ pub proof fn is_fixed(c: Course, passes: Int, written: Span, at: Int, pass: Int)
   require c.can_run(passes, written), c.plan.recipe.stores.size <= at < c.plan.recipe.writes.size
   claim c.cell(c.write(at).place, pass) == c.place(c.write(at).place).start
 
-  write_is_sound(c, passes, written, at)
   has_stride(c, passes, written, c.write(at).place.base)
-  unfold c.cell(c.write(at).place, pass)
 }
 
 // Only the last pass's saves have to be made.
@@ -948,9 +760,7 @@ pub proof fn saves_last(c: Course, passes: Int, written: Span, done: Int, cell: 
   claim c.world(done).memory[cell]
     == c.in_pass(stores, writes, done - 1, c.world(done - 1), cell, c.stored(done, cell))
 
-  prove stores <= writes by { unfold c.can_run(passes, written) }
   w = c.world(done - 1)
-  fits(c, done)
   splits(c, stores, writes, done - 1, w, cell, w.memory[cell])
   if range_list(stores, writes).first_where(at => c.hits(at, done - 1, cell)) is some(at) {
     overwrites(
@@ -964,13 +774,10 @@ pub proof fn saves_last(c: Course, passes: Int, written: Span, done: Int, cell: 
       c.stored(done, cell),
       c.in_pass(0, stores, done - 1, w, cell, w.memory[cell]),
     )
-  } else if done == 1 {
-    fits(c, 0)
-  } else {
+  } else if done > 1 {
     prove every at in stores..writes { not c.hits(at, done - 2, cell) } by {
       prove range_list(stores, writes)[at - stores] == at
       is_fixed(c, passes, written, at, done - 1)
-      is_fixed(c, passes, written, at, done - 2)
     }
 
     saves_last(c, passes, written, done - 1, cell)

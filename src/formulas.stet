@@ -130,7 +130,6 @@ pub fn Formulas.new() -> Formulas {
     ids[first_value(register)] = register
   }
 
-  proof looks_up(nodes, zero)
   Formulas { nodes, ids }
 }
 
@@ -148,19 +147,11 @@ pub fn Formulas.id_of(edit self, node: Node) -> Id {
     if w.fits(@nodes) { w.of(result) == w.work_out(node) }
   }
 
-  if @ids.get(node) is some(id) {
-    proof looks_up(@nodes, id)
-    return id
-  }
+  if @ids.get(node) is some(id) { return id }
 
-  spec earlier = @nodes
   id = @nodes.size
   @ids[node] = id
   @nodes.push(node)
-  proof looks_up(@nodes, id)
-  prove every w: World {
-    if w.fits(@nodes) { w.fits(earlier) }
-  }
 
   id
 }
@@ -184,7 +175,6 @@ fn Formulas.node(self, id: Id) -> Node {
   }
 
   node = @nodes[id]
-  proof looks_up(@nodes, id)
   node
 }
 
@@ -220,16 +210,9 @@ pub fn Formulas.binary(edit self, operator: Operator, left: Id, right: Id) -> Id
     if w.fits(@nodes) {
       w.of(base) +% w.of(offset) == operator.apply(w.of(left), w.of(right))
     }
-  } by {
-    regroups(w.of(a), a_offset, w.of(b), b_offset)
   }
 
   if offset == zero { base } else { @id_of(:binary(:add, base, offset)) }
-}
-
-proof fn regroups(a: Word, b: Word, c: Word, d: Word) {
-  claim (a +% b) +% (c +% d) == (a +% c) +% (b +% d)
-  claim (a +% b) -% (c +% d) == (a -% c) +% (b -% d)
 }
 
 // A value as another plus a constant.
@@ -294,8 +277,6 @@ pub fn Formulas.increase(edit self, variable: Id, next: Id) -> Id? {
   var links = List<Link<Id>>.filled(max(variable, next) + 1, :free)
   links[variable] = :simple(zero)
   for id in variable + 1..=next {
-    invariant @extends(old self) and are_increases(@nodes, variable, links)
-
     if @nodes[id].inputs().all(input => links[input] is :free) { continue }
     link = @increase_in(id, links, proof_only(variable))
     links[id] = link
@@ -361,12 +342,6 @@ pub fn Formulas.replacement(edit self, variable: Id, next: Id) -> Replacement? {
         and links[mask] is :free
         and as_replacement(links[a], a, always) is some(if_true)
         and as_replacement(links[b], b, always) is some(if_false) {
-      prove every w: World {
-        if w.fits(@nodes) {
-          w.obeys(:replaces(variable, a, if_true)) and w.obeys(:replaces(variable, b, if_false))
-        }
-      }
-
       either = @either(mask, if_true, if_false)
       prove every w: World {
         if w.fits(@nodes) { w.obeys(:replaces(variable, id, either)) }

@@ -108,10 +108,6 @@ pub fn Graph.new(pass: Trace) -> Graph {
         graph.state.describes(w, start_of(w, cost))
       }
     }
-  } by {
-    unfold graph.is_clean(w)
-    unfold w.fits(graph.formulas.nodes)
-    unfold graph.state.describes(w, start_of(w, cost))
   }
 
   for at, part in pass.parts {
@@ -148,16 +144,7 @@ pub fn Graph.adopt(edit self, take formulas: Formulas, pass: ProofOnly<Trace>) {
   proved require @is_for(pass)
   claim @is_for(pass)
 
-  spec earlier = self
   @formulas = formulas
-  proof unfold earlier.is_for(pass)
-  prove every w: World {
-    if w.fits(@formulas.nodes) { w.fits(earlier.formulas.nodes) }
-  }
-
-  prove every w: World {
-    if @is_clean(w) { earlier.is_clean(w) }
-  }
 }
 
 spec fn Graph.lists_its_stores(self) -> Bool {
@@ -205,7 +192,6 @@ fn Graph.add_part(edit self, part: Part) {
       mask = @mask_of(if is_turned { test.negated() } else { test })
       if is_turned { @tally.add(extra) }
       @add_extra(if is_turned { extra.negated() } else { extra }, mask)
-      spec counted = self
       if is_turned {
         @add_ways(mask, if_false, if_true)
       } else {
@@ -219,14 +205,6 @@ fn Graph.add_part(edit self, part: Part) {
               and live.part(part).cost.plus(before.cost_in(w)) == live.cost.plus(@cost_in(w))
           }
         }
-      } by {
-        was_clean(counted, self)
-        reads_registers(before.state, w, live)
-        prove w.of(mask) == if test.is_true(live.registers) != is_turned { -1 } else { 0 }
-        if test.is_true(live.registers) {
-          prove @state.describes(w, live.steps(if_true, if_true.size))
-          ignores_cost(@state, w, live.steps(if_true, if_true.size), extra.cost())
-        }
       }
     }
   }
@@ -238,11 +216,6 @@ proof fn reads_registers(state: State, w: World, live: Live) {
   claim every register in 0..register_count {
     live.registers[register] == w.of(state.registers[register])
   }
-}
-
-proof fn ignores_cost(state: State, w: World, live: Live, cost: Cost) {
-  require state.describes(w, live)
-  claim live.ending is :going and state.describes(w, live.plus(cost))
 }
 
 spec fn Graph.is_mask(self, id: Id) -> Bool {
@@ -277,9 +250,7 @@ fn Graph.add_extra(edit self, tally: Tally, mask: Id) {
           == total(costs_in(earlier, w)).plus(tally.cost().times(-Int(w.of(mask))))
       }
     } by {
-      prove Int(w.of(sum)) == Int(w.of(count)) + w.of(mask)
       timing.total_after_change(costs_in(earlier, w), costs_in(@extras, w), same)
-      cases w.of(mask) == 0
     }
   } else {
     @extras.push(Extra { tally, count: mask, choices: 1 })
@@ -306,16 +277,10 @@ fn Graph.add_ways(edit self, mask: Id, if_on: [Step], if_off: [Step]) {
 
   before = copy @state
   @add_steps(if_on, mask)
-  spec first = self
   on = replace(edit @state, before)
   opposite = @negated(mask)
   @add_steps(if_off, opposite)
-  spec second = self
   @merge(mask, on)
-  proof {
-    was_clean(first, self)
-    was_clean(second, self)
-  }
 }
 
 // Makes the state what it is or what `on` is, as the mask says.
@@ -330,33 +295,7 @@ fn Graph.merge(edit self, mask: Id, on: State) {
     }
   }
 
-  spec off = @state
   @state = merged(edit @formulas, mask, on, @state)
-  prove every w: World {
-    every live: Live {
-      if @is_clean(w) and (if w.of(mask) < 0 { on } else { off }).describes(w, live) {
-        @state.describes(w, live)
-      }
-    }
-  } by {
-    unfold @is_clean(w)
-    widens(self, if w.of(mask) < 0 { on } else { off }, w, live)
-  }
-}
-
-proof fn widens(graph: Graph, way: State, w: World, live: Live) {
-  require graph.is_clean(w), graph.lists_its_stores(), way.describes(w, live)
-  require every location, _ in way.written { graph.state.written.has(location) }
-  require every at in 0..register_count {
-    w.of(graph.state.registers[at]) == w.of(way.registers[at])
-  }
-
-  require every location, value in graph.state.written { w.of(value) == way.word(w, location) }
-  claim graph.state.describes(w, live)
-
-  unfold graph.is_clean(w)
-  unfold way.describes(w, live)
-  unfold graph.state.describes(w, live)
 }
 
 spec fn State.word(self, w: World, location: Location) -> Word {
@@ -379,30 +318,14 @@ fn merged(edit formulas: Formulas, mask: Id, on: State, off: State) -> State {
 
   var registers = off.registers
   for register in 0..register_count {
-    invariant formulas.extends(old formulas)
-    invariant every w: World {
-      chosen = if w.of(mask) < 0 { on } else { off }
-      if w.fits(formulas.nodes) {
-        every at in 0..register { w.of(registers[at]) == w.of(chosen.registers[at]) }
-      }
-    }
-
     registers[register] = formulas.select(mask, on.registers[register], off.registers[register])
   }
 
   // A word that only one way stores is stored by the other too, with the value that it had.
-  spec middle = formulas
   var stored = Map<Location, Id>()
   locations = on.written.keys() + off.written.keys()
   for at, location in locations {
-    invariant formulas.extends(middle)
     invariant every each: Location { stored.has(each) == locations[..at].has(each) }
-    invariant every w: World {
-      chosen = if w.of(mask) < 0 { on } else { off }
-      if w.fits(formulas.nodes) {
-        every each, value in stored { w.of(value) == chosen.word(w, each) }
-      }
-    }
 
     if_on = on.load(edit formulas, location)
     if_off = off.load(edit formulas, location)
@@ -435,7 +358,6 @@ fn Graph.add_steps(edit self, steps: [Step], mask: Id) {
   }
 
   for at, step in steps {
-    invariant @extends(old self) and @counts_as(old self)
     invariant every w: World {
       every live: Live {
         after = live.steps(steps, at)
@@ -445,9 +367,7 @@ fn Graph.add_steps(edit self, steps: [Step], mask: Id) {
       }
     }
 
-    spec earlier = self
     @add_step(step, mask)
-    proof was_clean(earlier, self)
   }
 }
 
@@ -469,11 +389,6 @@ fn Graph.add_step(edit self, step: Step, mask: Id?) {
   check = match step {
     :run(instruction) => {
       @add_instruction(instruction)
-      prove every w: World {
-        every live: Live {
-          if (old @state).describes(w, live) { live.ending is :going }
-        }
-      }
 
       return
     }
@@ -500,7 +415,6 @@ fn Graph.add_step(edit self, step: Step, mask: Id?) {
       }
     }
   } by {
-    unfold @is_clean(w)
     reads_registers(@state, w, live)
     prove not check.comparison.is_true(w.of(check.left), w.of(check.right))
   }
@@ -562,44 +476,17 @@ fn Graph.add_instruction(edit self, instruction: Instruction) {
     }
   }
 
-  spec before = @state
   left = @state.registers[instruction.left]
   right = @state.registers[instruction.right]
   if instruction.op == :store {
     location = @location(left, instruction.number)
     @state.written[location] = right
-    prove every w: World {
-      every live: Live {
-        if @is_clean(w) and before.describes(w, live) {
-          @state.describes(w, live.run(instruction)) and live.run(instruction).cost == live.cost
-        }
-      }
-    } by {
-      unfold @is_clean(w)
-      unfold before.describes(w, live)
-      prove Int(live.registers[instruction.left]) + instruction.number == w.cell(location)
-      unfold @state.describes(w, live.run(instruction))
-    }
 
     return
   }
 
   value = @value_of(instruction)
-  spec valued = self
   if instruction.dest != zero_register { @state.registers[instruction.dest] = value }
-  prove every w: World {
-    every live: Live {
-      if @is_clean(w) and before.describes(w, live) {
-        @state.describes(w, live.run(instruction)) and live.run(instruction).cost == live.cost
-      }
-    }
-  } by {
-    was_clean(valued, self)
-    prove live.run(instruction)
-      == Live { ..live, registers: written(live.registers, instruction.dest, w.of(value)) }
-    unfold before.describes(w, live)
-    unfold @state.describes(w, live.run(instruction))
-  }
 }
 
 // What arithmetic or a load gives.
@@ -619,17 +506,6 @@ fn Graph.value_of(edit self, instruction: Instruction) -> Id {
   if instruction.op == :load {
     location = @location(left, instruction.number)
     word = @state.load(edit @formulas, location)
-    prove every w: World {
-      every live: Live {
-        if @is_clean(w) and @state.describes(w, live) {
-          Int(live.registers[instruction.left]) + instruction.number == w.cell(location)
-            and live.memory.get(w.cell(location)) == w.of(word)
-        }
-      }
-    } by {
-      unfold @is_clean(w)
-      unfold @state.describes(w, live)
-    }
 
     return word
   }
@@ -642,22 +518,6 @@ fn Graph.value_of(edit self, instruction: Instruction) -> Id {
   }
 
   value = @formulas.binary(operator, left, right)
-  prove every w: World {
-    every live: Live {
-      if @is_clean(w) and @state.describes(w, live) {
-        alu.outcome_of(
-          instruction,
-          live.registers[instruction.left],
-          live.registers[instruction.right],
-          0,
-        ) == :computes(w.of(value))
-      }
-    }
-  } by {
-    unfold @is_clean(w)
-    reads_registers(@state, w, live)
-    cases instruction.op
-  }
 
   value
 }

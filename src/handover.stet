@@ -186,12 +186,10 @@ pub proof fn chart_ends(program: Program, count: Int) {
     stays_over(program, 0, fill_cycles)
   } else if run(program, count - 1).next >= program.size {
     chart_ends(program, count - 1)
-    stays_over(program, 3 * count - 1, 3 * count + fill_cycles)
   } else {
     stays_in_step(program, count - 1)
     cycles = cost_from(program, state_of(Machine()), count - 1).cycles() + fill_cycles
     drains(program, cycles)
-    stays_over(program, cycles + 3, 3 * count + fill_cycles)
   }
 }
 

@@ -56,7 +56,6 @@ pub fn Hazards.new(program: Program) -> Hazards {
       }
     }
 
-    prove Entry { so_far, over_head }.is_for(program, address)
     entries.push(Entry { so_far, over_head })
   }
 

@@ -28,11 +28,6 @@ pub inline fn spread(line: Line, done: Passes) -> Column {
   claim every k in 0..block_size { result[k] == line.in_pass(done + k) }
 
   Line { start, stride } = line.from(done)
-  prove every k in 0..block_size { start +% (Word(k) *% stride) == line.in_pass(done + k) } by {
-    unfold line.in_pass(done)
-    unfold line.in_pass(done + k)
-    prove line.exactly(done + k) == line.exactly(done) + k * stride
-  }
 
   filled_by(k => start +% (Word(k) *% stride))
 }
@@ -155,7 +150,6 @@ pub inline fn scan(operator: Operator, neutral: Word, edit carry: Word, values: 
     (result.get(k + 1) else carry) == operator.apply(result[k], values[k])
   }
 
-  prove has_taken(operator, neutral, values, values, 1)
   var so_far = with_earlier(operator, neutral, values, 1, proof_only(values))
   so_far = with_earlier(operator, neutral, so_far, 2, proof_only(values))
   so_far = with_earlier(operator, neutral, so_far, 4, proof_only(values))
@@ -163,12 +157,7 @@ pub inline fn scan(operator: Operator, neutral: Word, edit carry: Word, values: 
   so_far = with_earlier(operator, neutral, so_far, 16, proof_only(values))
   so_far = with_earlier(operator, neutral, so_far, 32, proof_only(values))
   prove every k in 0..block_size { so_far[k] == combined(operator, neutral, values, 0, k + 1) } by {
-    unfold has_taken(operator, neutral, values, so_far, 64)
     combines(operator, neutral, values, k + 1 - block_size, 0, k + 1)
-  }
-
-  prove every k in 0..block_size {
-    so_far[k] == operator.apply(so_far.get(k - 1) else neutral, values[k])
   }
 
   from_carry(operator, neutral, edit carry, so_far, proof_only(values))
@@ -260,13 +249,10 @@ pub inline fn load(edit column: Column, memory: Memory, line: Line, done: Passes
     if 0 <= line.exactly(done + k) < memory_words {
       line.in_pass(done + k) == line.exactly(done + k)
     }
-  } by {
-    unfold line.in_pass(done + k)
   }
 
   start = line.at(done)
   if line.stride == 1 and memory.slice(start, Int(start) + block_size) is some(words) {
-    proof unfold line.in_pass(done)
     column = filled_by(k => words[k])
   } else {
     // Only a pass that isn't wanted can be outside memory, and any word will do for that.
@@ -295,11 +281,6 @@ pub inline fn store(edit memory: Memory, place: Line, column: Column, count: Cou
   Line { start, stride } = place
   if stride == 1 and count == block_size {
     copy_row(edit memory[start..Int(start) + block_size], column)
-    prove every cell in 0..memory_words {
-      memory[cell] == after_store(place, column, count, cell, (old memory)[cell])
-    } by {
-      stores_a_row(place, column, count, cell, (old memory)[cell])
-    }
   } else {
     store_each(edit memory, place, column, count)
   }
@@ -314,9 +295,6 @@ fn store_each(edit memory: Memory, place: Line, column: Column, count: Count) {
   var cell = Int(place.start)
   for k in 0..count {
     invariant cell == place.exactly(k)
-    invariant every other in 0..memory_words {
-      memory[other] == after_store(place, column, k, other, (old memory)[other])
-    }
 
     memory[cell] = column[k]
     cell += place.stride
@@ -330,15 +308,6 @@ inline fn copy_row(edit words: [Word], column: Column) {
   for k in 0..block_size { words[k] = column[k] }
 }
 
-proof fn stores_a_row(place: Line, column: Column, count: Int, cell: Int, word: Word) {
-  require place.stride == 1, 0 <= count <= block_size
-  decreases count
-  claim after_store(place, column, count, cell, word)
-    == if 0 <= cell - place.start < count { column[cell - place.start] } else { word }
-
-  if count > 0 { stores_a_row(place, column, count - 1, cell, word) }
-}
-
 // Replaces each address with its word, as far as the first that's outside memory, or that a store
 // might be about to change.
 pub inline fn gather(edit column: Column, memory: Memory, written: Span, count: Count) -> Count {
@@ -348,12 +317,6 @@ pub inline fn gather(edit column: Column, memory: Memory, written: Span, count: 
   }
 
   for k in 0..count {
-    invariant every j in 0..k {
-      can_gather((old column)[j], written) and column[j] == memory[(old column)[j]]
-    }
-
-    invariant every j in k..block_size { column[j] == (old column)[j] }
-
     cell = Cell.of(column[k]) else return k
     if written.low <= cell <= written.high { return k }
     column[k] = memory[cell]
@@ -373,7 +336,6 @@ pub inline fn first_where(comparison: Comparison, a: Column, b: Column, count: C
     :not_less => flipped(masks.bitmask_x64(k => a[k] < b[k]))
   }
 
-  prove every k in 0..block_size { has_bit(found, k) == comparison.is_true(a[k], b[k]) }
   first_bit(found, count)
 }
 
@@ -397,7 +359,6 @@ pub inline fn last_on(mask: Column, count: Count) -> Int? {
   claim every k in 0..count { mask[k] >= 0 or (result is some(last) and k <= last) }
 
   bits = masks.bitmask_x64(k => mask[k] < 0)
-  prove every k in 0..block_size { has_bit(bits, k) == (mask[k] < 0) }
   last_bit(bits, count)
 }
 

@@ -24,7 +24,6 @@ pub inline fn Place.line(self, lines: [Line]) -> Line {
 pub inline fn Line.at(self, pass: Int) -> Word {
   claim result == @in_pass(pass)
 
-  proof wraps_once(self, pass)
   @start +% (Word.wrap(pass) *% @stride)
 }
 
@@ -38,20 +37,9 @@ pub spec fn Line.in_pass(self, pass: Int) -> Word {
   wrapped(@exactly(pass))
 }
 
-proof fn wraps_once(line: Line, pass: Int) {
-  require Int.min_value() <= pass <= Int.max_value()
-  claim line.start +% (Word.wrap(pass) *% line.stride) == line.in_pass(pass)
-
-  unfold line.in_pass(pass)
-}
-
 pub proof fn steps_on(line: Line, pass: Int) {
   claim line.in_pass(pass + 1) == line.in_pass(pass) +% line.stride
   claim if pass == 0 or line.stride == 0 { line.in_pass(pass) == line.start }
-
-  unfold line.in_pass(pass)
-  unfold line.in_pass(pass + 1)
-  prove line.exactly(pass + 1) == line.exactly(pass) + line.stride
 }
 
 // The same line, with this pass as its first.
@@ -68,7 +56,6 @@ pub data Span { low: Int, high: Int }
 pub inline fn Line.span(self, passes: Passes) -> Span {
   claim every pass in 0..passes { result.low <= @exactly(pass) <= result.high }
 
-  proof lies_between(@start, @stride, passes)
   last = @start + (passes - 1) * @stride
   Span { low: min(Int(@start), last), high: max(Int(@start), last) }
 }
@@ -117,9 +104,6 @@ pub inline fn passes_before(
   }
 
   passes = passes_within(gap, Int(left.stride) - right.stride, low, high, most)
-  prove every pass in 0..passes { low <= left.exactly(pass) - right.exactly(pass) <= high } by {
-    prove left.exactly(pass) - right.exactly(pass) == gap + pass * (Int(left.stride) - right.stride)
-  }
 
   before_wrap(right, before_wrap(left, passes))
 }
@@ -134,19 +118,9 @@ inline fn before_wrap(line: Line, most: Passes) -> Passes {
 inline fn passes_within(start: Int, stride: Int, low: Int, high: Int, most: Passes) -> Passes {
   claim result <= most and every pass in 0..result { low <= start + pass * stride <= high }
 
-  proof lies_between(start, stride, most)
   if most == 0 or start < low or start > high { return 0 }
   last = start + (most - 1) * stride
   if low <= last <= high { return most }
   passes = Passes((if last > high { high - start } else { low - start }) / stride + 1)
-  prove passes <= most and low <= start + (passes - 1) * stride <= high
-  proof lies_between(start, stride, passes)
   passes
-}
-
-proof fn lies_between(start: Int, stride: Int, passes: Int) {
-  spec last = start + (passes - 1) * stride
-  claim every pass in 0..passes {
-    min(start, last) <= start + pass * stride <= max(start, last)
-  }
 }

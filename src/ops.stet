@@ -80,10 +80,6 @@ pub fn pairs_for(orders: [Order], edit doors: List<Door>) -> List<Pair> {
 
   var pairs = List<Pair>(), at = 0
   while at < orders.size {
-    invariant 0 <= at <= orders.size and orders_in(pairs) == orders[..at]
-    invariant every pair in pairs { pair.is_linked(doors) }
-    invariant keeps_doors(old doors, doors) and counted(doors) == counted(old doors)
-
     first = op_for(orders[at], edit doors)
     if orders.get(at + 1) is some(next) and max(Int(first.kind), Int(next.kind)) < common_kinds {
       second = op_for(next, edit doors)
@@ -106,9 +102,7 @@ fn op_for(order: Order, edit doors: List<Door>) -> Op {
   op = Op { kind, dest, left, right, number, order: proof_only(order) }
   if not kind.has_exit() { return op }
 
-  spec before = doors
   doors.push(Door { exit, expected: number })
-  proof timing.total_with_zeros(costs_of(before), costs_of(doors))
   Op { ..op, number: Word(doors.size - 1) }
 }
 
@@ -120,10 +114,6 @@ pub fn take_counts(edit doors: [Door]) -> Tally {
 
   var tally = Tally {}
   for at in 0..doors.size {
-    invariant keeps_doors(old doors, doors)
-      and tally.cost().plus(counted(doors)) == counted(old doors)
-    invariant every earlier in 0..at { doors[earlier].uses == 0 }
-
     spec before = doors
     tally.add(doors[at].exit.tally, doors[at].uses)
     doors[at].uses = 0
@@ -175,15 +165,12 @@ pub inline fn run(
 
   var mask = Word(0)  // All ones while it's on.
   for at, pair in pairs {
-    invariant (mask == 0 or mask == -1) and keeps_doors(old doors, doors)
     invariant running(mask, doors, r, memory, base).orders(orders_in(pairs[at..])) == wanted
 
     proof {
-      prove pairs[at..] == [pair] + pairs[at + 1..]
       prove orders_in(pairs[at..]) == pair.orders() + orders_in(pairs[at + 1..])
       runs_in_turn(pair.orders(), orders_in(pairs[at + 1..]))
       runs_pair(running(mask, doors, r, memory, base), pair)
-      prove pair.is_linked(doors)
     }
 
     match run_pair(pair, edit mask, edit doors, edit r, edit memory, base) {
@@ -204,11 +191,7 @@ spec fn Pair.after(self, run: Running) -> Running {
   }
 }
 
-proof fn runs_pair(run: Running, pair: Pair) {
-  claim run.orders(pair.orders()) == pair.after(run)
-
-  unfold run.orders(pair.orders()) 3
-}
+proof fn runs_pair(run: Running, pair: Pair) { claim run.orders(pair.orders()) == pair.after(run) }
 
 inline fn run_pair(
   pair: Pair,

@@ -149,12 +149,7 @@ pub proof fn runs_in_turn(first: [Order], second: [Order]) {
     run.orders(first + second) == run.orders(first).orders(second)
   }
 
-  if second.size > 0 {
-    runs_in_turn(first, second[..second.size - 1])
-    prove (first + second)[..first.size + second.size - 1] == first + second[..second.size - 1]
-  } else {
-    prove first + second == first
-  }
+  if second.size > 0 { runs_in_turn(first, second[..second.size - 1]) }
 }
 
 // From this address, they always leave, and have done what the program does.
@@ -233,32 +228,13 @@ proof fn goes_round(
 
   claim get_to(earlier + added, now, program, start, trace.end.target)
 
-  unfold trace.is_right(program, start)
   runs_in_turn(earlier, added)
-  prove every from: State {
-    every run: Running {
-      if run.live.is_right(program, from, start) {
-        run.orders(earlier + added).live.plus(now.cost()).is_right(program, from, trace.end.target)
-      }
-    }
-  } by {
-    middle = run.orders(earlier)
-    prove middle.live.plus(was.cost()).is_right(program, from, start)
-    prove is_sound(middle)
-    prove trace.pass(middle.live.plus(was.cost())).is_right(program, from, trace.end.target)
-  }
 }
 
 proof fn ends(orders: [Order], before: Tally, last: Order, program: Program, start: Int) {
   require get_to(orders, before, program, start, last.exit.target)
   require last.kind == :leave, last.exit.tally == before, last.exit.register == zero_register
   claim are_right(orders + [last], program, start)
-
-  prove every run: Running {
-    run.orders(orders + [last]) == run.orders(orders).order(last)
-  } by {
-    prove (orders + [last])[..orders.size] == orders
-  }
 }
 
 spec fn is_sound(run: Running) -> Bool {
@@ -431,7 +407,6 @@ fn of_step(step: Step, before: Tally, is_masked: Bool) -> List<Order> {
     :leave_if(Test { comparison, left, right }, exit) => {
       kind = if is_masked { :leave_if_on } else { leave_kind(comparison) }
       order = Order { kind, dest: outcomes(comparison), left, right, exit: exit.after(before) }
-      proof runs_one(order)
       prove every run: Running {
         if is_sound(run) {
           does(
@@ -443,7 +418,6 @@ fn of_step(step: Step, before: Tally, is_masked: Bool) -> List<Order> {
           )
         }
       } by {
-        unfold run.order(order)
         cases comparison
       }
 
@@ -509,8 +483,6 @@ fn of_instruction(
       )
     }
   } by {
-    runs_one(order)
-    runs_one(clear)
     runs_in_turn([order], [clear])
     runs_instruction(run, instruction, order, is_masked, before)
     clears(run.order(order))
@@ -523,11 +495,7 @@ spec fn cleared(run: Running) -> Running {
   if run.live.ending is :going { run.set(zero_register, 0) } else { run }
 }
 
-proof fn clears(run: Running) {
-  claim run.order(Order { kind: :bit_xor }) == cleared(run)
-
-  unfold run.order(Order { kind: :bit_xor })
-}
+proof fn clears(run: Running) { claim run.order(Order { kind: :bit_xor }) == cleared(run) }
 
 proof fn runs_instruction(
   run: Running,

@@ -45,8 +45,6 @@ pub spec fn Showing.steps(self, steps: [Step]) -> Showing {
 
 pub proof fn takes_one_more(steps: [Step], step: Step) {
   claim every shown: Showing { shown.steps(steps + [step]) == shown.steps(steps).step(step) }
-
-  prove (steps + [step])[..steps.size] == steps
 }
 
 // Shows what the registers of these notes hold.
@@ -190,7 +188,6 @@ proof fn draws_row(
   require end.has_faulted or is_due(program, cycles + layouts.size, window, jump)
   claim catches_up(program, cycles, end.row(program, layout), layouts + [layout], next)
 
-  if end.has_faulted { unfold end.row(program, layout) }
   if end.has_faulted or end.row(program, layout).has_faulted { return }
 
   last = cycles + layouts.size
@@ -231,7 +228,6 @@ pub proof fn grows(
 
   claim is_passage(program, from, target, steps, layouts + [layout], next)
 
-  unfold is_passage(program, from, target, before, layouts, window)
   prove every cycles: Int {
     if is_due(program, cycles, from, target) {
       catches_up(

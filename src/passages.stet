@@ -200,18 +200,15 @@ fn Passages.add_row(edit self, layout: Cycle, edit draft: Draft, edit steps: Lis
   draft.text.add(parts[0])
   notes = layout.noted_forwards()
   for at, forward in notes {
-    invariant @extends(old self)
     invariant every shown: Showing {
       shown.steps(steps) == shown.steps(old steps).notes(notes[..at])
     }
 
     piece = @add_piece(replace(edit draft, Draft { text: parts[at + 1] }))
-    proof passage_proof.takes_one_more(steps, :show(piece, forward.register))
     steps.push(:show(piece, forward.register))
   }
 
   if layout.execute is :holds(address) and effect_of(@program[address], address) is some(effect) {
-    proof passage_proof.takes_one_more(steps, :run(effect))
     steps.push(:run(effect))
   }
 }

@@ -55,7 +55,6 @@ pub fn Plan.run(
   if safe == 0 or machine.registers[zero_register] != 0 { return 0 }
 
   written = written_span(recipe, scratch.lines, safe, proof_only(c))
-  prove c.can_run(safe, written)
   var passes = safe
   if recipe.works.is_empty() {
     proof has_no_columns(c, safe, written)
@@ -63,10 +62,7 @@ pub fn Plan.run(
     passes = columns.run(recipe, edit scratch, edit machine.memory, written, safe, proof_only(c))
   }
 
-  if passes == 0 {
-    prove machine.memory == old machine.memory
-    return 0
-  }
+  if passes == 0 { return 0 }
 
   set_results(
     recipe,
@@ -135,8 +131,6 @@ proof fn has_no_columns(c: Course, passes: Int, written: Span) {
   require c.can_run(passes, written), c.plan.recipe.works.size == 0
   claim c.has_stored(c.machine.memory, passes) and c.plan.recipe.kept.size == 0
 
-  unfold c.can_run(passes, written)
-  if c.plan.recipe.kept.size > 0 { prove c.plan.can_fold(0, c.plan.recipe.kept[0]) }
   if c.plan.recipe.stores.size > 0 { course_proof.write_is_sound(c, passes, written, 0) }
   prove every cell in 0..memory_words { c.stored(passes, cell) == c.machine.memory[cell] } by {
     course_proof.misses(c, 0, 0, 0, passes, cell, c.machine.memory[cell])
@@ -157,7 +151,6 @@ inline fn set_up(
     invariant id <= lines.size and every earlier in 0..id { lines[earlier] == c.line(earlier) }
 
     prove c.plan.is_line_sound(id, setup)
-    proof unfold c.line(id)
     lines[id] = line_from(setup.op, lines, machine) else return false
   }
 
@@ -183,12 +176,10 @@ inline fn safe_passes(recipe: Recipe, lines: [Line], most: Int, c: ProofOnly<Cou
     invariant passes <= within_limits
       and every earlier in 0..at { c.stays_in_memory(recipe.places[earlier], passes) }
 
-    prove c.plan.lasts(place.base)
     passes = line_at(place, lines, c).passes_in_memory(passes)
   }
 
   if recipe.moving.any(id => lines[id].stride == 0) { return 0 }
-  prove every id in recipe.moving { c.plan.has_line(id) and c.line(id).stride != 0 }
   spec within_memory = passes
   for at, (a, b) in recipe.apart {
     invariant passes <= within_memory
@@ -196,7 +187,6 @@ inline fn safe_passes(recipe: Recipe, lines: [Line], most: Int, c: ProofOnly<Cou
       c.are_apart(recipe.apart[earlier].0, recipe.apart[earlier].1, passes)
     }
 
-    prove c.plan.has_line(a.base) and c.plan.has_line(b.base)
     passes = line_at(a, lines, c).passes_apart(line_at(b, lines, c), passes)
   }
 
@@ -220,12 +210,7 @@ inline fn written_span(
   claim c.writes_within(result, passes)
 
   var all = Span { low: memory_words, high: -1 }
-  for at, write in recipe.writes {
-    invariant every earlier in 0..at {
-      every pass in 0..passes { all.low <= c.cell(c.write(earlier).place, pass) <= all.high }
-    }
-
-    prove c.plan.is_write_sound(at, write) and c.plan.lasts(write.place.base)
+  for write in recipe.writes {
     Span { low, high } = line_at(write.place, lines, c).span(passes)
     all = Span { low: min(all.low, low), high: max(all.high, high) }
   }
@@ -260,7 +245,7 @@ inline fn set_results(
   claim registers == c.world(passes).registers
 
   spec wanted = c.world(passes).registers
-  prove c.plan.are_results_sound() and registers[0] == 0 by { unfold c.can_run(limits.0, limits.1) }
+  prove c.plan.are_results_sound() and registers[0] == 0
   for at, (register, last) in recipe.results {
     invariant every other in 0..register_count {
       registers[other] == wanted[other]
@@ -296,7 +281,7 @@ inline fn save(
   claim memory == c.world(passes).memory
 
   first = recipe.stores.size
-  prove recipe.writes.size == first + recipe.saves.size by { unfold c.can_run(limits.0, limits.1) }
+  prove recipe.writes.size == first + recipe.saves.size
   for at, last in recipe.saves {
     invariant every cell in 0..memory_words {
       memory[cell] == c.in_pass(
@@ -311,7 +296,6 @@ inline fn save(
 
     write = recipe.writes[first + at]
     proof {
-      course_proof.write_is_sound(c, limits.0, limits.1, first + at)
       course_proof.is_fixed(c, limits.0, limits.1, first + at, passes - 1)
       course_proof.is_in_memory(c, limits.0, limits.1, write.place, passes - 1)
     }
@@ -358,7 +342,6 @@ inline fn count(
   for at, (extra, id) in recipe.extras {
     invariant tally.cost() == counted.plus(c.extra_cost(at, passes))
 
-    prove c.plan.is_extra_sound(at) and scratch.kept.get(id) == c.last(:kept(id), passes)
     tally.add(extra, -Int(scratch.kept[id]))
   }
 }

@@ -66,10 +66,8 @@ fn Replay.fill(edit self) -> Mark {
 
   var mark = Mark {}
   while @junction is some(id) and not mark.is_full() {
-    invariant @passages.program == program
-      and mark.rows == 0
-      and are_next(program, old @cycles, mark.drawn, @cycles)
-    invariant if @junction is some(at) { is_at(@passages, at, @machine, @cycles) }
+    // The sheet has the chart's rows so far, and they've all been numbered.
+    invariant mark.rows == 0 and are_next(program, old @cycles, mark.drawn, @cycles)
 
     @junction = match draw_linked(
       @passages,
@@ -154,16 +152,7 @@ simd fn draw_linked(
       showing(machine).steps(steps),
       passage.layouts,
       passages.windows[passage.next],
-    ) by {
-      unfold is_passage(
-        program,
-        passages.windows[id],
-        jump,
-        steps,
-        passage.layouts,
-        passages.windows[passage.next],
-      )
-    }
+    )
 
     at = draw_passage(passages, passage, steps, edit machine, edit sheet, at) else return :over
     (id, mark) = (passage.next, at)
@@ -205,7 +194,6 @@ inline fn draw_passage(
     }
   }
 
-  prove steps[..steps.size] == steps
   at = sheet.add_piece(passages.text, passages.pieces[passage.last_piece], at)
   if at.rows != start.rows + passage.row_count { panic("a passage's pieces have just its rows") }
   Mark { ..at, drawn: proof_only(at.drawn.then(Drawn { layouts: passage.layouts })) }

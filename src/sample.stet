@@ -58,12 +58,9 @@ pub fn record(
   }
 
   start = machine.next
-  proof timing.stays(program, state_of(machine))
   var visits = List<Visit>(), tally = Tally {}
   visits.reserve_exact(size)
   while tally.completed < size {
-    invariant leads_to(program, state_of(old machine), state_of(machine), tally.cost())
-
     spec (before, cost) = (state_of(machine), tally.cost())
     first = machine.next
     last = try stretch.run(program, edit machine)
@@ -179,8 +176,6 @@ fn Sample.walk_from(
 
   var walk = Walk(@program, @hazards, @start), at = start
   for length in 1..=max_size {
-    invariant @is_like(old self) and walk.program == @program and walk.start == @start
-
     visit = @visits.get(at) else break
     if @fork_size(at, habits, forks) is some(size)
         and @forks[visit.address] is some(fork)

@@ -49,7 +49,6 @@ pub type Shortcut {
 pub fn Shortcut.new(take program: Program, max_batch: Int, sample_size: Int) -> Shortcut {
   claim result.program == old program
 
-  proof timing.stays(program, state_of(Machine()))
   tracer = Tracer(program, sample_size)
   Shortcut { hazards: Hazards(program), tracer, program, max_batch, machine: Machine() }
 }

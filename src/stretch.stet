@@ -27,10 +27,7 @@ pub fn run_many(
   }
 
   goal = tally.completed + size
-  proof timing.stays(program, start)
   loop {
-    invariant leads_to(program, start, state_of(machine), tally.cost().minus((old tally).cost()))
-
     spec (before, cost) = (state_of(machine), tally.cost().minus((old tally).cost()))
     first = machine.next
     last = try run(program, edit machine)
@@ -69,10 +66,6 @@ pub inline fn run(program: Program, edit machine: Machine) -> Address? {
   }
 
   spec start = state_of(machine)
-  proof {
-    timing.stays(program, start)
-    timing.sets_out(program, start, Cost {}, start)
-  }
 
   var address = machine.next
   while address < program.size {

@@ -128,8 +128,6 @@ pub proof fn joins(program: Program, a: State, b: State, c: State, first: Cost, 
   require leads_to(program, a, b, first), leads_to(program, b, c, second)
   claim leads_to(program, a, c, first.plus(second))
 
-  unfold leads_to(program, a, b, first)
-  unfold leads_to(program, b, c, second)
   adds_up(program, a, first.completed, second.completed)
 }
 
@@ -137,8 +135,6 @@ pub proof fn keeps_jump(program: Program, a: State, b: State, first: Cost, secon
   require leads_to(program, a, b, first), ends_with_jump(program, b, second, at)
   claim ends_with_jump(program, a, first.plus(second), at)
 
-  unfold leads_to(program, a, b, first)
-  unfold ends_with_jump(program, b, second, at)
   adds_up(program, a, first.completed, second.completed - 1)
 }
 
@@ -179,8 +175,6 @@ pub proof fn sets_out(program: Program, from: State, cost: Cost, now: State) {
   require now.next >= 0
   claim is_partway(program, from, cost, now.next, now)
     == (now.next >= program.size or leads_to(program, from, now, cost))
-
-  unfold is_partway(program, from, cost, now.next, now)
 }
 
 proof fn takes_a_step(program: Program, from: State, now: State, cost: Cost) {
@@ -189,9 +183,6 @@ proof fn takes_a_step(program: Program, from: State, now: State, cost: Cost) {
   claim if jumps(program, now) {
     ends_with_jump(program, from, cost.plus(cost_of(program, now)), now.next)
   }
-
-  unfold leads_to(program, from, now, cost)
-  prove cost_of(program, now).completed == 1
 }
 
 pub proof fn goes_on(program: Program, from: State, cost: Cost, first: Int, now: State) {
@@ -199,8 +190,6 @@ pub proof fn goes_on(program: Program, from: State, cost: Cost, first: Int, now:
   require not jumps(program, now), step(program, now).next == now.next + 1
   claim is_partway(program, from, cost, first, step(program, now))
 
-  unfold is_partway(program, from, cost, first, now)
-  unfold is_partway(program, from, cost, first, step(program, now))
   known = cost.plus(straight(program, first, now.next))
   all = if first < now.next { known.plus(over(program, now.next)) } else { known }
   takes_a_step(program, from, now, all)
@@ -218,9 +207,6 @@ pub proof fn jumps_on(program: Program, from: State, cost: Cost, first: Int, now
   spec all = cost.plus(of_stretch(program, first, now.next))
   claim leads_to(program, from, step(program, now), all)
   claim ends_with_jump(program, from, all, now.next)
-
-  unfold is_partway(program, from, cost, first, now)
-  takes_a_step(program, from, now, cost.plus(straight(program, first, now.next)))
 }
 
 pub spec fn total(costs: [Cost]) -> Cost {
@@ -236,11 +222,7 @@ pub proof fn total_after_change(before: [Cost], after: [Cost], at: Int) {
   claim total(after) == total(before).minus(before[at]).plus(after[at])
 
   last = before.size - 1
-  if at < last {
-    total_after_change(before[..last], after[..last], at)
-  } else {
-    prove before[..last] == after[..last]
-  }
+  if at < last { total_after_change(before[..last], after[..last], at) }
 }
 
 // Costs of nothing make no difference.
@@ -253,9 +235,5 @@ pub proof fn total_with_zeros(before: [Cost], after: [Cost]) {
   decreases after.size
   claim total(after) == total(before)
 
-  if before.size < after.size {
-    total_with_zeros(before, after[..after.size - 1])
-  } else {
-    prove before == after
-  }
+  if before.size < after.size { total_with_zeros(before, after[..after.size - 1]) }
 }

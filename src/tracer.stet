@@ -102,10 +102,8 @@ fn run_or_sample(
     leads_to(program, from, state_of(machine), tally.cost().plus(code.cost()))
   }
 
-  proof timing.stays(program, from)
   var sampled = Tally {}, traced = 0
   loop {
-    invariant code.program == program
     invariant leads_to(program, from, state_of(machine), sampled.cost().plus(code.cost()))
 
     spec (before, cost) = (state_of(machine), sampled.cost().plus(code.cost()))

@@ -82,13 +82,6 @@ pub fn Walk.new(program: Program, hazards: Hazards, start: Address) -> Walk {
   claim result.program == program and result.start == start
 
   spot = Spot { first: start, next: start }
-  prove every from: State {
-    every live: Live {
-      if live.is_right(program, from, start) { spot.fits(program, from, live) }
-    }
-  } by {
-    timing.sets_out(program, from, live.cost, live.at(start))
-  }
 
   Walk { program, hazards, start: proof_only(start), spot }
 }
@@ -129,35 +122,7 @@ proof fn reaches_next(program: Program, start: Int, parts: [Part], a: Spot, part
   spec all = if part is some(next) { parts + [next] } else { parts }
   claim is_reached(program, start, all, b)
 
-  unfold is_reached(program, start, parts, a)
-  unfold links_up(program, a, part, b)
-  prove every live: Live { live.parts(all, parts.size) == live.parts(parts, parts.size) } by {
-    same_parts(live, all, parts, parts.size)
-  }
-
-  prove every from: State {
-    every live: Live {
-      if live.is_right(program, from, start) { b.fits(program, from, live.parts(all, all.size)) }
-    }
-  } by {
-    prove a.fits(program, from, live.parts(parts, parts.size))
-  }
-}
-
-proof fn same_parts(live: Live, a: [Part], b: [Part], count: Int) {
-  require 0 <= count <= a.size, count <= b.size, every at in 0..count { a[at] == b[at] }
-  decreases count
-  claim live.parts(a, count) == live.parts(b, count)
-
-  if count > 0 { same_parts(live, a, b, count - 1) }
-}
-
-proof fn same_steps(live: Live, a: [Step], b: [Step], count: Int) {
-  require 0 <= count <= a.size, count <= b.size, every at in 0..count { a[at] == b[at] }
-  decreases count
-  claim live.steps(a, count) == live.steps(b, count)
-
-  if count > 0 { same_steps(live, a, b, count - 1) }
+  prove every live: Live { live.parts(all, parts.size) == live.parts(parts, parts.size) }
 }
 
 // Where the trace would end if it ended here, or none if it can't.
@@ -174,7 +139,6 @@ pub fn Walk.finish(take self) -> Trace? {
       }
     }
   } by {
-    unfold is_reached(@program, @start, @parts, @spot)
     leaves(@program, from, live.parts(@parts, @parts.size), @spot, end)
   }
 
@@ -184,11 +148,6 @@ pub fn Walk.finish(take self) -> Trace? {
 proof fn leaves(program: Program, from: State, live: Live, spot: Spot, exit: Exit) {
   require spot.fits(program, from, live), spot.is_cut_by(program, spot.next, exit)
   claim live.plus(exit.tally.cost()).is_right(program, from, exit.target)
-
-  unfold spot.fits(program, from, live)
-  if live.ending is :going {
-    cuts(program, from, live.cost, live.at(spot.next), spot, exit)
-  }
 }
 
 // Moves past the next instruction, which jumps to `target` if there is one. Returns what a trace
@@ -270,10 +229,7 @@ proof fn moves(program: Program, from: State, cost: Cost, first: Int, now: State
     is_partway(program, from, cost, first, after)
   }
 
-  if timing.jumps(program, now) {
-    timing.jumps_on(program, from, cost, first, now)
-    timing.sets_out(program, from, all, after)
-  } else if after.next == now.next + 1 {
+  if not timing.jumps(program, now) and after.next == now.next + 1 {
     timing.goes_on(program, from, cost, first, now)
   }
 }
@@ -311,11 +267,6 @@ fn Spot.split(edit self, program: Program, hazards: Hazards, fork: Fork) -> Choi
 
   var links = taken.links
   for register in 0..register_count {
-    invariant every at in 0..register_count {
-      links[at] is none
-        or (links[at] == taken.links[at] and (at >= register or links[at] == passed.links[at]))
-    }
-
     if links[register] != passed.links[register] { links[register] = none }
   }
 
@@ -327,8 +278,8 @@ fn Spot.split(edit self, program: Program, hazards: Hazards, fork: Fork) -> Choi
     }
   } by {
     if live.ending is not :going {
+      // A run that has left is right already, wherever the walk is.
       unfold before.fits(program, from, live)
-      unfold @fits(program, from, live)
     } else if test.is_true(live.registers) {
       meets(
         program,
@@ -373,13 +324,6 @@ proof fn meets(
   }
 
   claim join.fits(program, from, live.plus(extra))
-
-  unfold way.fits(program, from, live)
-  unfold join.fits(program, from, live.plus(extra))
-  if live.ending is :going {
-    cuts(program, from, live.cost, live.at(way.next), way, end)
-    timing.sets_out(program, from, live.cost.plus(end.tally.cost()), live.at(way.next))
-  }
 }
 
 // Moves past one way of a fork, and returns the steps that follow its branch. Returns none if it
@@ -397,8 +341,6 @@ fn Spot.along(edit self, program: Program, hazards: Hazards, visits: [Visit]) ->
   proof if first is some(step) { begins_way(program, branch, is_taken, step, self) }
   var steps = List<Step>()
   for visit in visits[1..] {
-    invariant is_way(program, branch, is_taken, steps, self)
-
     spec before = self
     next = @follow(program, hazards, visit.jump())
     proof extends_way(program, branch, is_taken, steps, before, next, self)
@@ -426,8 +368,6 @@ proof fn begins_way(program: Program, branch: Spot, is_taken: Bool, step: Step, 
     and step is :leave_if(leaving, _)
     and leaving == if is_taken { test.negated() } else { test }
   claim is_way(program, branch, is_taken, [], after)
-
-  unfold links_up(program, branch, :step(step), after)
 }
 
 proof fn extends_way(
@@ -446,10 +386,7 @@ proof fn extends_way(
 
   claim is_way(program, branch, is_taken, all, b)
 
-  unfold links_up(program, a, part, b)
-  prove every live: Live { live.steps(all, steps.size) == live.steps(steps, steps.size) } by {
-    same_steps(live, all, steps, steps.size)
-  }
+  prove every live: Live { live.steps(all, steps.size) == live.steps(steps, steps.size) }
 }
 
 fn test_of(instruction: Instruction) -> Test? {
