@@ -41,3 +41,13 @@ for example in sort matrix; do
   planned=$(time_of "$examples/$example.hex" 600000000 --totals)
   expect_within "The plans of $example.hex" "$planned" "$((3 * traced / 2))"
 done
+
+# 500 branches each skip a store, and after each is one that could go back but never does. So the
+# one loop seems to have 500 heads, and any of them would be slow to plan.
+awk 'BEGIN {
+  print "20 22 0001"
+  for (at = 1; at < 1500; at += 3) printf "40 20 %04x  31 20 %04x  42 20 %04x\n", at + 2, at, at
+  print "50 00 0000"
+}' > heads
+many_heads=$(time_of heads 10000000 --totals)
+expect_within 'A loop with many heads' "$many_heads" "$((3 * ticked))"
