@@ -51,3 +51,46 @@ awk 'BEGIN {
 }' > heads
 many_heads=$(time_of heads 10000000 --totals)
 expect_within 'A loop with many heads' "$many_heads" "$((3 * ticked))"
+
+# Writes a large endless loop, in which a few kinds of block come in proportions that the seed
+# chooses. r1 counts the passes, so it's never 0 or less. A short loop comes first, so that the large
+# one is met in a full batch.
+draw_program() {
+  awk -v seed="$1" '
+    function below(n) { seed = (seed * 48271) % 2147483647; return int(seed / 16) % n }
+    function emit(code, number) { printf "%s %04x\n", code, number; at++ }
+    function work(  kind) {
+      kind = below(4) ? usual_work : below(4)
+      if (kind == 0) emit("31 10", below(30000))  # sw r1, n(r0)
+      if (kind == 1) emit("30 20", below(30000))  # lw r2, n(r0)
+      if (kind == 2) emit("15 22", 1)             # xor r2, r2, r1
+      if (kind == 3) emit("41 00", 65535)         # a branch far away, never taken
+    }
+    function branch_over(code, size) {
+      emit(code, at + size + 2)
+      while (size--) work()
+      emit("00 00", 0)
+    }
+    BEGIN {
+      below(2); below(2)
+      usual_work = below(4)
+      blocks = 75 * 2 ^ below(6)
+      for (kind = 0; kind < 5; kind++) share[kind] = below(2) ? 100 : 10 * below(2)
+      emit("20 90", 20000); emit("20 99", 65535); emit("41 90", 1); emit("20 11", 1)
+      while (blocks-- && at < 65000) {
+        if (below(100) < share[0]) work()
+        if (below(100) < share[1]) branch_over("40 10", 1)   # never taken
+        if (below(100) < share[2]) branch_over("41 10", 22)  # always taken
+        if (below(100) < share[3]) emit("42 10", at)         # a head, never gone back to
+        if (below(100) < share[4]) emit("50 00", at + 1)
+      }
+      emit("50 00", 3)
+    }'
+}
+
+# Whatever a program is like, looking for a fast route through it mustn't make its totals slow.
+for seed in $(seq 40); do
+  draw_program "$seed" > drawn
+  totaled=$(time_of drawn 10000000 --totals)
+  expect_within "The program drawn from seed $seed" "$totaled" "$((3 * ticked))"
+done
