@@ -85,7 +85,7 @@ Those are from a 2.5 GHz Xeon with AVX-512. A few late rows cost about the same 
 - **Plans.** A loop whose passes depend on each other only by counters, totals, flags or a largest or smallest value gets a plan, which runs 64 passes side by side (src/planner.stet). Each plan is checked before it's used (src/proposal.stet). Other code stays on its traces, as the Fibonacci does, and is several times slower.
 - **Replays.** The pipeline draws a chart's first 1,000 rows and its end. In between, rows that come round again are copied, with new numbers and values (src/replay.stet).
 
-A program with tens of thousands of instructions in its loop gains nothing from these.
+A program with tens of thousands of instructions in its loop gains nothing from these. The search for traces and plans is rationed by how far the run has got, so such a program doesn't lose much by them either.
 
 ## What's proved
 These hold for every program and for a run of any length, whether it goes through the pipeline, the plain loop, traces or plans (the claims on `Run`, in src/run.stet):
@@ -118,4 +118,4 @@ A replay is proved to lay out the whole chart's next rows, and to write the valu
 - Reading bytes and hex, the options, which rows are printed, and the text of the chart and the totals. Replayed rows are compared with the pipeline's byte for byte.
 - The registers and memory that are printed at `--max-cycles`, with instructions still in flight.
 - That the fast routes return without a panic, on random programs, generated loops and the examples, and that the check accepts what the planner proposes.
-- That traces, plans and replays are still fast (test/speed.sh).
+- That traces, plans and replays are still fast, and so are the totals of large generated programs (test/speed.sh).

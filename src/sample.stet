@@ -15,8 +15,12 @@ import ./walk { Fork, Visit, Walk }
 // A pass of a loop can have this many instructions, with those of the loops and calls inside it.
 const max_traced_pass = 256
 
-// It can have this many if it's only for a plan.
+// It can have this many if it's only for a plan, counting both ways of each fork.
 const max_planned_pass = 2_700
+
+// Planning can take time for each pair of a pass's steps. This many pairs take about as long as
+// looking for a fork.
+const pairs_per_fork = 64
 
 // Any other trace has about this many.
 const max_line = 64
@@ -32,6 +36,7 @@ pub type Sample {
   hazards: read Hazards,
   visits: List<Visit>,
   forks: Map<Address, Fork?> = Map(),  // What's been looked up so far.
+  planned_pairs: Int = 0,
   pub readonly tally: Tally,
   pub readonly start: Address,
 }
@@ -101,11 +106,24 @@ pub fn Sample.plan(edit self, habits: Habits) -> Plan? {
   claim if result is some(plan) { plan.is_for(@program, @start) }
 
   widest = @usual_pass(habits, :every_one, max_planned_pass)
-  if widest is some(pass) and planner.plan_for(pass) is some(plan) { return plan }
+  if widest is some(pass) and @plan_for(pass) is some(plan) { return plan }
 
   narrower = try @usual_pass(habits, :hard_to_guess, max_planned_pass)
-  if widest == narrower { none } else { planner.plan_for(narrower) }
+  if widest == narrower { none } else { @plan_for(narrower) }
 }
+
+fn Sample.plan_for(edit self, pass: Trace) -> Plan? {
+  claim @is_like(old self)
+  claim if result is some(plan) { plan.trace == pass }
+
+  // A pass that's too long counts too, for the time that it took to lay out.
+  size = pass.size()
+  @planned_pairs += min(size, max_planned_pass).pow(2)
+  if size <= max_planned_pass { planner.plan_for(pass) } else { none }
+}
+
+// Roughly how long its trace and plan have taken to make, where looking for a fork counts as 1.
+pub fn Sample.effort(self) -> Int { @forks.size + @planned_pairs / pairs_per_fork }
 
 fn Sample.usual_pass(edit self, habits: Habits, forks: Forks, max_size: Int) -> Trace? {
   claim @is_like(old self)

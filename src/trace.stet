@@ -45,6 +45,14 @@ pub type Part = step(Step) | choose(Choice)
 
 pub data Trace { parts: List<Part>, end: Exit }
 
+// How many steps and tests it has, on both ways of its choices.
+pub fn Trace.size(self) -> Int {
+  @parts.sum(part => match part {
+    :step(_) => 1
+    :choose(choice) => 1 + choice.if_true.size + choice.if_false.size
+  })
+}
+
 // The rest of this file says what a trace does, and when that's right. It's never built.
 
 pub spec type Ending = going | left(next: Int) | faulted

@@ -23,12 +23,19 @@ const loop_samples = 4
 // in a large program.
 const min_payback = 64
 
+// Looking for forks and plans can take far longer than running the instructions that were watched
+// (see `Sample.effort`). So it's paid for from an allowance, which gains one for this many that are
+// run. While that's spent, the plain loop runs whatever has no trace.
+const instructions_per_effort = 64
+const max_allowance = 200_000
+
 pub type Tracer {
   sample_size: Int,
   habits: Habits,
   code: Code,
   age: Int = 0,
   watched: Int = 0,  // How many instructions were watched to make the traces in `code`.
+  allowance: Int = max_allowance,
   lifetime: Int,
 }
   claim @code.cost() == Cost {}
@@ -72,11 +79,14 @@ pub fn Tracer.run(
     edit @habits,
     edit @code,
     edit @watched,
+    edit @allowance,
     edit machine,
     size,
   )
   (traced, planned) = @code.end_batch()
-  @age += max(size - planned.completed, 0) + planned.completed / plan_speedup
+  elapsed = max(size - planned.completed, 0) + planned.completed / plan_speedup
+  @age += elapsed
+  @allowance = min(@allowance + elapsed / instructions_per_effort, max_allowance)
 
   var tally = traced
   tally.add(planned)
@@ -92,6 +102,7 @@ fn run_or_sample(
   edit habits: Habits,
   edit code: Code,
   edit watched: Int,
+  edit allowance: Int,
   edit machine: Machine,
   size: Int,
 ) -> Tally? {
@@ -115,7 +126,7 @@ fn run_or_sample(
       traced += try code.run(edit machine, left)
     } else if left < sample_size {
       return sampled
-    } else if code.is_full() {
+    } else if code.is_full() or allowance <= 0 {
       _ = try stretch.run_many(program, hazards, edit machine, edit sampled, sample_size)
     } else {
       // An outer loop takes longer to show what its passes are like.
@@ -131,6 +142,7 @@ fn run_or_sample(
       if is_new {
         watched += length
         if seen.trace(habits) is some(trace) { code.add(start, trace, seen.plan(habits)) }
+        allowance -= seen.effort()
       }
     }
 
