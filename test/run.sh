@@ -26,6 +26,18 @@ expect_text out 'r1 = 5'
 expect_exit 2 "$PROGRAM" - < /dev/zero
 expect_text err 'at most 65,535 instructions'
 
+# So is endless hex, and what isn't hex is refused at once. These 20 MB stand for no end, so that a
+# mistake here can't use up the machine's memory.
+expect_refused_early() {
+  expect_exit 2 sh -c "{ $1 | head -c 20000000 && touch all_read; } | \"\$PROGRAM\" --hex -"
+  [ ! -e all_read ] || { echo "$1: it was all read before it was refused"; exit 1; }
+  expect_text err "$2"
+}
+
+expect_refused_early 'yes 00 00 0000' 'at most 65,535 instructions'
+expect_refused_early 'tr -c 0 0 < /dev/zero' 'at most 65,535 instructions'
+expect_refused_early 'cat /dev/zero' 'line 1 has something other than pairs of hex digits'
+
 expect_exit 3 sh -c '"$PROGRAM" in > /dev/full'
 expect_text err 'the output is incomplete'
 
