@@ -62,6 +62,9 @@ fn report_error(exit_code: u8, message: Str) -> u8 {
 }
 
 fn main() -> u8 {
+  // Input may have no end, so it's only read whole up to the size of the longest program.
+  claim before io.Reader.read_all(_, most) { most <= program.max_bytes }
+
   options = cli.read<Options>("pipeline") catch e { return cli.report(e) }
   instructions = read_program(options) catch e { return report_error(exit_bad_input, "{e}") }
   var run = Run(instructions)
