@@ -1,5 +1,5 @@
-// Reads bytes that are written in hex, so that a program can be typed and have comments.
-import codec
+// Reads a program's bytes from hex, so that it can be typed and have comments.
+import ./program { Invalid, max_bytes }
 
 pub type NotHex { line: Int }
 
@@ -7,14 +7,36 @@ NotHex is Shown {
   fn text(self) -> Text { "line {@line} has something other than pairs of hex digits" }
 }
 
-// Spaces may come between any two bytes, and # begins a comment.
-pub fn to_bytes(text: [u8]) -> List<u8> fails NotHex {
-  var bytes = List<u8>()
-  for index, line in text.lines() {
-    for group in line.cut('#').0.words() {
-      bytes.append(codec.from_hex(group) else fail NotHex { line: index + 1 })
+type Place = between_bytes | after_digit(u8) | in_comment
+
+// Takes the text a piece at a time, and keeps none of it. Spaces may come between any two bytes,
+// and # begins a comment.
+pub type Decoder { bytes: List<u8> = [], line: Int = 1, place: Place = :between_bytes }
+  // However long the text goes on, it holds no more than the longest program.
+  claim @bytes.size <= max_bytes
+
+pub fn Decoder.new() -> Decoder { Decoder {} }
+
+pub fn Decoder.add(edit self, text: [u8]) {
+  for char in text {
+    match @place {
+      :after_digit(high) => {
+        low = @digit(char)
+        if @bytes.size == max_bytes { fail Invalid.too_long }
+        @bytes.push(16 * high + low)
+        @place = :between_bytes
+      }
+      _ if char == '\n' => (@line, @place) = (@line + 1, :between_bytes)
+      :in_comment => {}
+      :between_bytes if char == '#' => @place = :in_comment
+      :between_bytes => if not char.is_space() { @place = :after_digit(@digit(char)) }
     }
   }
+}
 
-  bytes
+fn Decoder.digit(self, char: u8) -> u8 { u8(char.to_digit(16) else fail NotHex { line: @line }) }
+
+pub fn Decoder.finish(take self) -> List<u8> {
+  if @place is :after_digit(_) { fail NotHex { line: @line } }
+  take @bytes
 }

@@ -31,8 +31,12 @@ const exit_bad_input: u8 = 2
 const exit_output_lost: u8 = 3
 
 fn read_program(options: Options) -> Program {
-  reader = io.reader_or_stdin(options.file.path())
-  if options.hex { return program.from_bytes(hex.to_bytes(reader.read_all())) }
+  var reader = io.reader_or_stdin(options.file.path())
+  if options.hex {
+    var decoder = hex.Decoder()
+    while reader.next() is some(piece) { decoder.add(piece) }
+    return program.from_bytes(decoder.finish())
+  }
 
   bytes = reader.read_all(program.max_bytes) catch io.Error { reason: :too_large, .. } {
     fail program.Invalid.too_long

@@ -83,7 +83,7 @@ test "a program can be written in hex" with scenarios {
 test "the comments in the examples say what their bytes do" {
   for (_, text) in examples {
     lines = text.lines().filter(line => not line.is_empty() and line[0] != '#')
-    for address, each in program.from_bytes(hex.to_bytes(text)) {
+    for address, each in program.from_bytes(samples.from_hex(text)) {
       comment = lines[address].cut('#').1 else panic("an instruction has no comment")
       expect concat([comment, " "]).contains(" {address}  {each} ")
     }

@@ -1,7 +1,14 @@
 // Makes programs for other tests.
 import random
+import ./hex
 
 pub fn bytes_of(words: [u32]) -> List<u8> { words.flat_map(word => copy word.be_bytes()[..]) }
+
+pub fn from_hex(text: [u8]) -> List<u8> {
+  var decoder = hex.Decoder()
+  decoder.add(text)
+  decoder.finish()
+}
 
 fn word(opcode: Int, x: Int, y: Int, n: Int) -> u32 {
   u32((opcode << 24) | (x << 20) | (y << 16) | (n & 0xffff))

@@ -1,4 +1,3 @@
-import ./hex
 import ./program
 import ./samples
 
@@ -96,5 +95,5 @@ const primes: [u8] = embed "../examples/primes.hex"
 const sort: [u8] = embed "../examples/sort.hex"
 
 test "traces do what the plain loop does, in the long examples" {
-  expect_same_as_plain(hex.to_bytes(each(matrix, primes, sort)), 2_048, 200_000)
+  expect_same_as_plain(samples.from_hex(each(matrix, primes, sort)), 2_048, 200_000)
 }
