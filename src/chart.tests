@@ -43,6 +43,12 @@ test "a halt and a fault say what they discard" {
     .contains("  discard 0 lw, 1 nop as 0 lw faults\n")
 }
 
+test "a store isn't said to take both operands because the instruction behind it does" {
+  chart = chart_of(samples.bytes_of([0x30_10_0000, 0x31_10_0001, 0x10_21_0001]))
+  expect chart.contains("  forward r1 = 0 from 0 lw to 1 sw\n")
+  expect chart.contains("  forward r1 = 0 from 0 lw to both operands of 2 add\n")
+}
+
 test "the heading is drawn again when the numbers outgrow their column" {
   expect chart_of(samples.bytes_of([0]), 99_999).lines()[..4] == [
     "cycle  fetch       decode      execute     memory      write-back",

@@ -1,5 +1,6 @@
 // These tests run the real main on a simulated machine.
 import server/scenarios { CommandResult, run_command }
+import ./model { Handover }
 import ./samples
 
 const examples = embed "../examples/"
@@ -72,6 +73,16 @@ test "a fault is reported, with the state just before it" with scenarios {
   })
 }
 
+test "a fault names its own instruction, and the whole of its address" with scenarios {
+  (last, message) = each(
+    (0x51_10_0000, "(jr r1) jumps to 90000, which is outside the program"),
+    (0x30_21_0001, "(lw r2, 1(r1)) uses word 90001, which is outside memory"),
+  )
+  with_program([0x20_10_012c, 0x12_11_0001, u32(last)], () => {
+    expect run_command("in").stderr == "pipeline: instruction 2 {message}\n"
+  })
+}
+
 test "a program can be written in hex" with scenarios {
   with_program([], () => {
     stdout = run_command("- --hex --totals", input: fibonacci).stdout
@@ -138,5 +149,97 @@ test "options that make no sense are refused" with scenarios {
     result =
       run_command("in {each("--from 0", "--max-cycles 0", "--from 3 --to 2", "--totals --to 2")}")
     expect result.exit_code == 2 and result.stdout == ""
+  })
+}
+
+test "--to can be the first cycle" with scenarios {
+  with_program([0], () => {
+    expect run_command("in --to 1") == run_command("in --from 1 --to 1")
+  })
+}
+
+// What a student would read off the output.
+data Reading {
+  rows: List<Int> = [],
+  handovers: List<Handover> = [],
+  totals: Map<Text, Text> = Map(),
+  state: Map<Text, Int> = Map(),
+}
+
+fn number_in(word: Str) -> Int {
+  word.trim_prefix("r").to_int() else panic("it isn't a number")
+}
+
+fn read_output(output: Str) -> Reading {
+  var reading = Reading {}
+  for line in output.lines() {
+    if line.first_bytes(5).trim().to_int() is some(number) { reading.rows.push(number) }
+    if line.cut_text("  forward ").1 is some(note) {
+      words = note.words().list()
+      handover = Handover {
+        cycle: reading.rows[reading.rows.size - 1],
+        from: number_in(words[4]),
+        to: number_in(words[words.size - 2]),
+        register: number_in(words[0]),
+        value: number_in(words[2]),
+      }
+
+      reading.handovers.grow_by(if note.contains("both") { 2 } else { 1 }, handover)
+    } else if line.trim().cut_text(" = ") is (name, some(value)) {
+      reading.state[name] = number_in(value)
+    } else if line.cut_last(' ') is (label, some(count)) {
+      reading.totals[label.trim()] = count
+    }
+  }
+
+  reading
+}
+
+// What the model has for a run that stops at `limit`, with its rows from `from` to `to`.
+fn expected_reading(bytes: [u8], from: Int, to: Int, limit: Int) -> Reading {
+  trace = model.run_one_at_a_time(bytes, limit).trace
+  timing = model.timing_of(trace, bytes.size / 4)
+  cycles = min(limit, timing.last_cycle)
+  var state = Map<Text, Int>(), completed = 0
+  for at, ran in trace {
+    stages_past_execute = cycles - timing.executes_in[at]
+    if ran.faults or stages_past_execute < 1 { break }
+    if ran.stores is some(place) { state["[{place}]"] = ran.value }
+    if stages_past_execute < 2 { break }
+    if ran.writes != 0 { state["r{ran.writes}"] = ran.value }
+    completed += 1
+  }
+
+  state.retain((_, value) => value != 0)
+  handovers = timing.handovers.filter(each => each.cycle <= cycles)
+  var totals = Map<Text, Text>()
+  totals["cycles, by what was in write-back"] = "{cycles}"
+  totals["an instruction"] = "{completed}"
+  totals["forwarded operands"] = "{handovers.size}"
+  totals["stalls"] = "{timing.stalls.count(each => each.0 <= cycles)}"
+  totals["discarded instructions"] = "{timing.discards.count(each => each.0 <= cycles)}"
+  if completed > 0 {
+    totals["cycles per instruction"] = (F64(cycles) / F64(completed)).to_fixed(2)
+  }
+
+  rows = List.filled_by(cycles, at => at + 1).filter(number => from <= number <= to)
+  Reading { rows, handovers: handovers.filter(each => rows.has(each.cycle)), totals, state }
+}
+
+type Early = Int where 1 <= it <= 40
+
+test "the rows, forwards, totals and state that are printed are the model's, wherever it stops" (
+  seed: u64,
+  from: Early,
+  size: Early,
+  limit: Early,
+) with scenarios {
+  (bytes, to) = (samples.random_program(seed), from + size - 1)
+  expected = expected_reading(bytes, from, to, limit)
+  scenarios.run(main, autostart: false, files: [("in", bytes)], () => {
+    printed = read_output(run_command("in --from {from} --to {to} --max-cycles {limit}").stdout)
+    expect printed.rows == expected.rows and printed.handovers == expected.handovers
+    expect printed.state == expected.state
+    for label, count in expected.totals { expect printed.totals.get(label) == count }
   })
 }
