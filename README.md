@@ -90,6 +90,7 @@ A program with tens of thousands of instructions in its loop gains nothing from 
 ## What's proved
 These hold for every program and for a run of any length, whether it goes through the pipeline, the plain loop, traces or plans (the claims on `Run`, in src/run.stet):
 - When a run finishes, its registers, memory and fault are those of running one instruction at a time. So a discarded instruction changes nothing.
+- When it's stopped early, as by `--max-cycles`, its registers are those after just the instructions that have been through write-back, and its memory after just those that have been through memory.
 - The totals count just what the whole chart has up to that cycle, shown or not. Each cycle is counted once, for an instruction or for one cause.
 - Each row that the pipeline reports is the whole chart's row of that number, including after a part that was skipped.
 - If a program ends after n instructions, its run ends within 3n + 2 cycles. It has no row after the last in which anything is in flight.
@@ -115,7 +116,6 @@ A replay is proved to lay out the whole chart's next rows, and to write the valu
 
 ## What's only tested
 - What each opcode computes. Random programs are compared with a plain version that shares no code (src/model.tests), which also checks the cycle of every event.
-- Reading bytes and hex, the options, which rows are printed, and the text of the chart and the totals. Replayed rows are compared with the pipeline's byte for byte.
-- The registers and memory that are printed at `--max-cycles`, with instructions still in flight.
+- Reading bytes and hex, the options, which rows are printed, where the run stops, and the text of the chart, the totals and the final state. What's printed for random programs is compared with the plain version. Replayed rows are compared with the pipeline's byte for byte.
 - That the fast routes return without a panic, on random programs, generated loops and the examples, and that the check accepts what the planner proposes.
 - That traces, plans and replays are still fast, and so are the totals of large generated programs (test/speed.sh).

@@ -96,6 +96,11 @@ pub spec fn Pipeline.past_execute(self) -> Int {
   Int(@in_memory is :holds(_)) + Int(@in_write_back is :holds(_)) + Int(@stop is not none)
 }
 
+// The registers once the instruction in write-back, if there is one, has finished.
+pub spec fn Pipeline.next_registers(self) -> Registers {
+  after_write_back(@registers, @in_write_back)
+}
+
 // What decode, execute, memory and write-back will show in the next cycle.
 pub spec fn Pipeline.slots(self) -> [Slot<Address>; 4] {
   [
@@ -209,6 +214,11 @@ pub fn Pipeline.tick(edit self) -> Cycle {
 
   claim @past_execute() + Int(result.write_back is :holds(_))
     == (old self).past_execute() + Int(result.execute is :holds(_))
+
+  // It reaches memory in the next cycle, and the registers in the one after that.
+  claim @memory == (old self).settled().memory
+    and @next_registers() == (old self).settled().registers
+    and @registers == (old self).next_registers()
 
   claim rules.forwards_are_newest(result, @program, (old self).settled().registers)
   claim rules.stall_is_needed(result, @program)

@@ -17,6 +17,19 @@ pub type Run { pub readonly pipeline: Pipeline, pub readonly totals: Totals, sho
     and @pipeline.settled()
       == one_at_a_time.run(@pipeline.program, @totals.completed + @pipeline.past_execute())
 
+  // Even with instructions in flight, its registers are those after just the instructions that have
+  // been through write-back, and its memory after just those that have been through memory.
+  claim {
+    Pipeline { program, registers, memory, .. } = @pipeline
+    past_memory = @totals.completed + whole_chart.held(@pipeline.window().write_back)
+    past_execute = past_memory + whole_chart.held(@pipeline.window().memory)
+    registers == one_at_a_time.run(program, @totals.completed).registers
+      and memory == one_at_a_time.run(program, past_memory).memory
+      and @pipeline.next_registers() == one_at_a_time.run(program, past_memory).registers
+      and @pipeline.settled().registers == one_at_a_time.run(program, past_execute).registers
+      and @pipeline.settled().memory == one_at_a_time.run(program, past_execute).memory
+  }
+
   // Its stages and totals are those of the whole chart after this many rows, and it has no row
   // past that chart's end.
   claim @totals.cycles >= 0
