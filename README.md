@@ -101,7 +101,7 @@ The whole chart is the only one that these rules allow (src/rules.stet and src/w
 - Each empty slot has exactly one cause. From one cycle to the next it keeps that cause, and a new one appears only with the event that it names.
 - Fetch shows the next instruction in a straight line, even one that will be discarded, until it waits or execute sends it elsewhere.
 
-A replay is proved to lay out the whole chart's next rows, and to write the value that each of their notes has there, in order (`Replay.fill`). That it copies as many rows as it laid out is checked as each passage is drawn.
+A replay is proved to work out the whole chart's next rows, and the value that each of their notes has there, in order (`Replay.fill`). That it copies as many rows as it worked out is checked as each passage is drawn. That it copies the right text, and writes those values into it, is only tested.
 
 | Part | How it's proved |
 |-|-|

@@ -24,7 +24,8 @@ const row_room = max_unnumbered + 2 * max_rows
 
 const digit_pairs: List<u16> = List.filled_by(100, n => "{n.zero_pad(2)}".bytes.load_le16(0))
 
-// How many bytes have been written, how many rows still need their numbers, and what they show.
+// How many bytes have been written, how many rows still need their numbers, and what they're meant
+// to show. No claim ties `drawn` to the bytes, so printer.tests compares those.
 pub data Mark { size: Place = 0, rows: u16 = 0, drawn: ProofOnly<Drawn> = proof_only(Drawn {}) }
 
 type Place = Int where 0 <= it <= room
