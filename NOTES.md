@@ -6,6 +6,9 @@ SPEC.md leaves these to the programmer. Each has the answer that the program giv
 - **What is the processor?** It has 16 registers of 32 bits, four-byte instructions, and a data memory that is separate from the program, so a program can't rewrite itself.
 - **When must an instruction stall?** Only when it needs, in execute, a value that the load just ahead of it hasn't read yet. A store needs its value only in memory, so storing what was just loaded doesn't stall.
 - **Where are branches decided?** In execute. Until then, fetch carries on in a straight line.
+- **Is an empty program a mistake?** No. It takes 0 cycles and exits with 0. It could be refused instead.
+- **What ends a line of hex?** LF or CR LF. A lone CR is only a space, so in a file with those endings the first comment hides all that follows. It could end the line instead.
+- **May hex begin with a byte-order mark?** No, it's refused as a mistake on line 1. Some Windows editors write one, so it could be skipped instead.
 
 ## Rules that must always hold
 1. The final registers and memory are what I'd get by running one instruction at a time.
@@ -17,6 +20,7 @@ SPEC.md leaves these to the programmer. Each has the answer that the program giv
 
 ## Other rules that a user would notice
 - A program with an unknown opcode, or a bit set that its instruction doesn't use, is refused before it runs, even if that instruction is never reached.
+- Input is refused as soon as it's too long, or at its first mistake in hex, without waiting for its end. Comments and spaces have no limit.
 - A jump to the very next instruction still discards the two slots behind it.
 - A run ends as soon as no instruction is in flight or left to fetch. The slots behind a last `halt` never reach write-back, so the totals can have more discarded instructions than `(discard)` cycles.
 - A register that's forwarded to both operands of an instruction has one note, and counts as two forwarded operands.
