@@ -260,7 +260,7 @@ inline fn run_both(
 }
 
 // Tries each in turn until one gives an answer. Keep its `inline`, though check warns that it's too
-// large: the build still inlines it, and without that a trace runs 40 times as slowly.
+// large: an optimized build still inlines it, and without that a trace runs 40 times as slowly.
 // test/speed.sh would notice.
 inline fn with_common_kinds(attempt: fn(Kind) -> Next?) -> Next? {
   attempt(:add)

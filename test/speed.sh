@@ -2,6 +2,8 @@
 # Checks that each fast route of $PROGRAM is still fast, which no other test would notice. Each is
 # timed against a slower route of the same build, in processor time, so a slow or busy machine
 # passes too. Each limit leaves at least three times the room that's needed.
+#
+# It needs `stet test --thorough --scripts`. A development build's traces are too slow to pass.
 set -eu
 
 examples=$(dirname "$0")/../examples
