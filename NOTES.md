@@ -3,9 +3,6 @@
 ## Open questions
 SPEC.md leaves these to the programmer. Each has the answer that the program gives today.
 
-- **What is the processor?** It has 16 registers of 32 bits, four-byte instructions, and a data memory that is separate from the program, so a program can't rewrite itself.
-- **When must an instruction stall?** Only when it needs, in execute, a value that the load just ahead of it hasn't read yet. A store needs its value only in memory, so storing what was just loaded doesn't stall.
-- **Where are branches decided?** In execute. Until then, fetch carries on in a straight line.
 - **Is an empty program a mistake?** No. It takes 0 cycles and exits with 0. It could be refused instead.
 - **What ends a line of hex?** LF or CR LF. A lone CR is only a space, so in a file with those endings the first comment hides all that follows. It could end the line instead.
 - **May hex begin with a byte-order mark?** No, it's refused as a mistake on line 1. Some Windows editors write one, so it could be skipped instead.
