@@ -6,10 +6,12 @@ import ./samples
 const examples = embed "../examples/"
 const fibonacci: [u8] = embed "../examples/fibonacci.hex"
 
-// Runs a test's commands on a machine whose file `in` has these instructions.
-fn with_program(words: [u32], scene: fn()) {
-  scenarios.run(main, autostart: false, files: [("in", samples.bytes_of(words))], scene)
+// Runs a test's commands on a machine whose file `in` has these bytes.
+fn with_file(bytes: [u8], scene: fn()) {
+  scenarios.run(main, autostart: false, files: [("in", bytes)], scene)
 }
+
+fn with_program(words: [u32], scene: fn()) { with_file(samples.bytes_of(words), scene) }
 
 fn refusal(message: Str) -> CommandResult {
   CommandResult { exit_code: 2, stderr: "pipeline: {message}\n" }
@@ -88,6 +90,50 @@ test "a program can be written in hex" with scenarios {
     stdout = run_command("- --hex --totals", input: fibonacci).stdout
     expect stdout.contains("  [7] = 13\n  [8] = 21\n  [9] = 34\n")
     expect stdout.lines().any(line => line.words().list() == ["stalls", "8"])
+  })
+}
+
+test "a lone CR ends a comment" with scenarios {
+  text = "20 10 0005 # r1 = 5\r20 21 0001 # r2 = r1 + 1\r"
+  with_file(text, () => {
+    stdout = """
+      cycle  fetch             decode      execute     memory      write-back
+          1  0 addi r1, r0, 5  (start)     (start)     (start)     (start)
+          2  1 addi r2, r1, 1  0 addi      (start)     (start)     (start)
+          3  (end)             1 addi      0 addi      (start)     (start)
+          4  (end)             (end)       1 addi      0 addi      (start)     forward r1 = 5 from 0 addi to 1 addi
+          5  (end)             (end)       (end)       1 addi      0 addi
+          6  (end)             (end)       (end)       (end)       1 addi
+
+      cycles, by what was in write-back            6
+        an instruction                             2
+        (start) no instruction had come that far   4
+        (stall) an instruction waited for a load   0
+        (discard) an instruction was thrown away   0
+        (end) fetch was past the last instruction  0
+      cycles per instruction                    3.00
+      forwarded operands                           1
+        memory to execute                          1
+        write-back to execute                      0
+        write-back to memory                       0
+      stalls                                       0
+      discarded instructions                       0
+
+      registers:
+        r1 = 5
+        r2 = 6
+      memory: all zero
+
+      """
+
+    expect run_command("in --hex") == CommandResult { stdout }
+  })
+}
+
+test "CR LF counts as one line ending, and LF CR as two" with scenarios {
+  with_program([], () => {
+    expect run_command("- --hex", input: "# one\r\n20 10 0005\r# three\n\r20 2g 0001\n")
+      == refusal("line 5 has something other than pairs of hex digits")
   })
 }
 
