@@ -1,4 +1,5 @@
 import codec
+import random
 import ./samples { from_hex }
 
 test "spaces, comments and line endings are skipped" {
@@ -28,4 +29,66 @@ test "the text may be cut anywhere" {
 test "the longest program is accepted, and a longer one isn't" {
   expect from_hex("00".repeat(4 * 65_535)).size == 4 * 65_535
   expect from_hex("00".repeat(4 * 65_535 + 1)) fails Invalid.too_long
+}
+
+type Answer = bytes(List<u8>) | bad_line(Int)
+
+// A plain version, which has the whole text at once, and splits it into lines as an editor does.
+fn as_shown(text: [u8]) -> Answer {
+  var bytes = List<u8>()
+  shown = text.replace("\r\n", "\n").replace("\r", "\n")
+  for at, line in shown.split('\n').list() {
+    for word in line.cut('#').0.words() {
+      bytes.append(codec.from_hex(word) else return :bad_line(at + 1))
+    }
+  }
+
+  :bytes(bytes)
+}
+
+fn as_decoded(pieces: [List<u8>]) -> Answer {
+  var decoder = Decoder()
+  {
+    for piece in pieces { decoder.add(piece) }
+    Answer.bytes(decoder.finish())
+  } catch NotHex { line } {
+    :bad_line(line)
+  }
+}
+
+const common_parts: List<Text> = ["\r", "\n", "\r\n", "#", " ", "\t", "20", "aF"]
+
+// Any other byte is rare, so that many texts have no mistake, or only a late one.
+fn random_text(edit rng: random.Rng) -> List<u8> {
+  var text = List<u8>()
+  for _ in 0..rng.below(20) {
+    match rng.below(20) {
+      0 => text.extend(rng.bytes(1))
+      1 => text.push('7')
+      else => text.extend(common_parts[rng.below(common_parts.size)])
+    }
+  }
+
+  text
+}
+
+// Breaks the text up as a slow pipe might.
+fn random_pieces(text: [u8], edit rng: random.Rng) -> List<List<u8>> {
+  var pieces = List<List<u8>>(), at = 0
+  while at < text.size {
+    piece = text[at..].first_items(rng.between(1, 4))
+    pieces.push(piece)
+    at += piece.size
+  }
+
+  pieces
+}
+
+test "any text gives the bytes or the bad line that an editor shows, however it's cut" (seed: u64) {
+  var rng = random.new(seed)
+  for _ in 0..200 {
+    text = random_text(edit rng)
+    expect as_decoded([text]) == as_shown(text)
+    expect as_decoded(random_pieces(text, edit rng)) == as_shown(text)
+  }
 }

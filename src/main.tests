@@ -1,10 +1,11 @@
 // These tests run the real main on a simulated machine.
-import server/scenarios { CommandResult, run_command }
+import server/scenarios { CommandResult, HostProcess, run_command, start_command }
 import ./model { Handover }
 import ./samples
 
 const examples = embed "../examples/"
 const fibonacci: [u8] = embed "../examples/fibonacci.hex"
+const hazards: [u8] = embed "../examples/hazards.hex"
 
 // Runs a test's commands on a machine whose file `in` has these bytes.
 fn with_file(bytes: [u8], scene: fn()) {
@@ -134,6 +135,38 @@ test "CR LF counts as one line ending, and LF CR as two" with scenarios {
   with_program([], () => {
     expect run_command("- --hex", input: "# one\r\n20 10 0005\r# three\n\r20 2g 0001\n")
       == refusal("line 5 has something other than pairs of hex digits")
+  })
+}
+
+// Gives the command time to read each byte by itself, and leaves its input open.
+fn pipe_hex(text: [u8]) -> HostProcess {
+  command = start_command("- --hex")
+  for byte in text {
+    command.type_bytes([byte])
+    scenarios.wait(10ms)
+  }
+
+  command
+}
+
+fn result_of(command: HostProcess) -> CommandResult {
+  exit_code = command.wait_for_exit(1s) else panic("the command is still running")
+  CommandResult { exit_code, stdout: command.stdout(), stderr: command.stderr() }
+}
+
+test "the answer is the same however the hex was saved, from a file or a pipe" with scenarios {
+  // The example runs to its end, or to a fault, or has a mistake on its last line.
+  (last, exit_code) = each(("", 0), ("30 10 ffff\n", 1), ("20 1\n", 2))
+  text = concat([hazards, last])
+  saved = text.replace("\n", each("\n", "\r\n", "\r"))
+  with_file(saved, () => {
+    expected = run_command("- --hex", input: text)
+    expect expected.exit_code == exit_code
+    expect run_command("in --hex") == expected
+
+    command = pipe_hex(saved)
+    command.close_input()
+    expect result_of(command) == expected
   })
 }
 
