@@ -7,10 +7,10 @@ NotHex is Shown {
   fn text(self) -> Text { "line {@line} has something other than pairs of hex digits" }
 }
 
-type Place = between_bytes | after_digit(u8) | in_comment
+type Place = between_bytes | after_digit(u8) | in_comment | after_cr
 
 // Takes the text a piece at a time, and keeps none of it. Spaces may come between any two bytes,
-// and # begins a comment.
+// and # begins a comment. A line ends at LF, CR LF or a lone CR.
 pub type Decoder { bytes: List<u8> = [], line: Int = 1, place: Place = :between_bytes }
   // However long the text goes on, it holds no more than the longest program.
   claim @bytes.size <= max_bytes
@@ -26,10 +26,13 @@ pub fn Decoder.add(edit self, text: [u8]) {
         @bytes.push(16 * high + low)
         @place = :between_bytes
       }
+      :after_cr if char == '\n' => @place = :between_bytes
       _ if char == '\n' => (@line, @place) = (@line + 1, :between_bytes)
+      _ if char == '\r' => (@line, @place) = (@line + 1, :after_cr)
       :in_comment => {}
-      :between_bytes if char == '#' => @place = :in_comment
-      :between_bytes => if not char.is_space() { @place = :after_digit(@digit(char)) }
+      _ if char == '#' => @place = :in_comment
+      _ if char.is_space() => @place = :between_bytes
+      :between_bytes | :after_cr => @place = :after_digit(@digit(char))
     }
   }
 }
