@@ -138,6 +138,50 @@ test "CR LF counts as one line ending, and LF CR as two" with scenarios {
   })
 }
 
+test "hex may begin with a byte-order mark" with scenarios {
+  with_file("\u{feff}# a load, then its use\r\n30 10 0000\r\n20 21 0007\r\n", () => {
+    stdout = """
+      cycle  fetch             decode      execute     memory      write-back
+          1  0 lw r1, 0(r0)    (start)     (start)     (start)     (start)
+          2  1 addi r2, r1, 7  0 lw        (start)     (start)     (start)
+          3  (end)             1 addi      0 lw        (start)     (start)     stall 1 addi until 0 lw has r1
+          4  (end)             1 addi      (stall)     0 lw        (start)
+          5  (end)             (end)       1 addi      (stall)     0 lw        forward r1 = 0 from 0 lw to 1 addi
+          6  (end)             (end)       (end)       1 addi      (stall)
+          7  (end)             (end)       (end)       (end)       1 addi
+
+      cycles, by what was in write-back            7
+        an instruction                             2
+        (start) no instruction had come that far   4
+        (stall) an instruction waited for a load   1
+        (discard) an instruction was thrown away   0
+        (end) fetch was past the last instruction  0
+      cycles per instruction                    3.50
+      forwarded operands                           1
+        memory to execute                          0
+        write-back to execute                      1
+        write-back to memory                       0
+      stalls                                       1
+      discarded instructions                       0
+
+      registers:
+        r2 = 7
+      memory: all zero
+
+      """
+
+    expect run_command("in --hex") == CommandResult { stdout }
+  })
+}
+
+test "the mark isn't skipped later on, or without --hex" with scenarios {
+  with_file("\u{feff}20 10 0005 # \u{feff}\n\u{feff}20 21 0001\n", () => {
+    expect run_command("in --hex") == refusal("line 2 has something other than pairs of hex digits")
+    expect run_command("-", input: [0xef, 0xbb, 0xbf, 0x20, 0x10, 0x01, 0x01])
+      == refusal("each instruction takes 4 bytes, but the program has 7")
+  })
+}
+
 // Gives the command time to read each byte by itself, and leaves its input open.
 fn pipe_hex(text: [u8]) -> HostProcess {
   command = start_command("- --hex")
