@@ -31,12 +31,14 @@ test "the longest program is accepted, and a longer one isn't" {
   expect from_hex("00".repeat(4 * 65_535 + 1)) fails Invalid.too_long
 }
 
+const mark: [u8] = [0xef, 0xbb, 0xbf]
+
 type Answer = bytes(List<u8>) | bad_line(Int)
 
 // A plain version, which has the whole text at once, and splits it into lines as an editor does.
 fn as_shown(text: [u8]) -> Answer {
   var bytes = List<u8>()
-  shown = text.replace("\r\n", "\n").replace("\r", "\n")
+  shown = (text.strip_prefix(mark) else text).replace("\r\n", "\n").replace("\r", "\n")
   for at, line in shown.split('\n').list() {
     for word in line.cut('#').0.words() {
       bytes.append(codec.from_hex(word) else return :bad_line(at + 1))
@@ -58,13 +60,22 @@ fn as_decoded(pieces: [List<u8>]) -> Answer {
 
 const common_parts: List<Text> = ["\r", "\n", "\r\n", "#", " ", "\t", "20", "aF"]
 
+// It's the whole mark at least half of the time, and otherwise any part of it.
+fn random_mark(edit rng: random.Rng) -> List<u8> {
+  if rng.below(2) == 0 { return mark }
+  start = rng.below(mark.size)
+  mark[start..rng.between(start + 1, mark.size)]
+}
+
 // Any other byte is rare, so that many texts have no mistake, or only a late one.
 fn random_text(edit rng: random.Rng) -> List<u8> {
   var text = List<u8>()
+  for _ in 0..rng.below(5) / 2 { text.extend(random_mark(edit rng)) }
   for _ in 0..rng.below(20) {
-    match rng.below(20) {
+    match rng.below(30) {
       0 => text.extend(rng.bytes(1))
       1 => text.push('7')
+      2 => text.extend(random_mark(edit rng))
       else => text.extend(common_parts[rng.below(common_parts.size)])
     }
   }

@@ -202,7 +202,7 @@ test "the answer is the same however the hex was saved, from a file or a pipe" w
   // The example runs to its end, or to a fault, or has a mistake on its last line.
   (last, exit_code) = each(("", 0), ("30 10 ffff\n", 1), ("20 1\n", 2))
   text = concat([hazards, last])
-  saved = text.replace("\n", each("\n", "\r\n", "\r"))
+  saved = concat([each("", "\u{feff}"), text.replace("\n", each("\n", "\r\n", "\r"))])
   with_file(saved, () => {
     expected = run_command("- --hex", input: text)
     expect expected.exit_code == exit_code
@@ -211,6 +211,15 @@ test "the answer is the same however the hex was saved, from a file or a pipe" w
     command = pipe_hex(saved)
     command.close_input()
     expect result_of(command) == expected
+  })
+}
+
+test "a mistake is refused while the pipe is open, even in the first three bytes" with scenarios {
+  text: List<u8> =
+    each(['g'], ['0', '\r'], [0xef, '0'], [0xef, 0xbb, '#'], [0xef, 0xbb, 0xbf, 0xef])
+  with_program([], () => {
+    expect result_of(pipe_hex(text))
+      == refusal("line 1 has something other than pairs of hex digits")
   })
 }
 
