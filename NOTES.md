@@ -4,7 +4,6 @@
 SPEC.md leaves these to the programmer. Each has the answer that the program gives today.
 
 - **Is an empty program a mistake?** No. It takes 0 cycles and exits with 0. It could be refused instead.
-- **May hex begin with a byte-order mark?** No, it's refused as a mistake on line 1. Some Windows editors write one, so it could be skipped instead.
 
 ## Rules that must always hold
 1. The final registers and memory are what I'd get by running one instruction at a time.
@@ -13,13 +12,14 @@ SPEC.md leaves these to the programmer. Each has the answer that the program giv
 4. An instruction stalls only when it must.
 5. A discarded instruction changes nothing.
 6. The totals count just what the chart shows, whether or not I ask to see it.
-7. Changing a hex file's line endings to LF, CR LF or CR changes neither its output, its exit code nor its message.
+7. Changing a hex file's line endings to LF, CR LF or CR, or saving it with the UTF-8 byte-order mark, changes neither its output, its exit code nor its message.
 8. The answer is the same from a file as from a pipe, however the pipe breaks the input up.
 9. Input is refused as soon as it's too long, or at its first mistake in hex, without waiting for its end.
 
 ## Other rules that a user would notice
 - A program with an unknown opcode, or a bit set that its instruction doesn't use, is refused before it runs, even if that instruction is never reached.
 - Comments and spaces in hex have no limit.
+- Outside comments, a second byte-order mark, a later one or a part of one is a mistake on its line. Without `--hex`, a mark is part of the program, like any other bytes.
 - A jump to the very next instruction still discards the two slots behind it.
 - A run ends as soon as no instruction is in flight or left to fetch. The slots behind a last `halt` never reach write-back, so the totals can have more discarded instructions than `(discard)` cycles.
 - A register that's forwarded to both operands of an instruction has one note, and counts as two forwarded operands.

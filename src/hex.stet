@@ -7,11 +7,18 @@ NotHex is Shown {
   fn text(self) -> Text { "line {@line} has something other than pairs of hex digits" }
 }
 
-type Place = between_bytes | after_digit(u8) | in_comment | after_cr
+type Place =
+  | at_start
+  | in_mark(previous: u8)
+  | between_bytes
+  | after_digit(u8)
+  | in_comment
+  | after_cr
 
 // Takes the text a piece at a time, and keeps none of it. Spaces may come between any two bytes,
-// and # begins a comment. A line ends at LF, CR LF or a lone CR.
-pub type Decoder { bytes: List<u8> = [], line: Int = 1, place: Place = :between_bytes }
+// and # begins a comment. A line ends at LF, CR LF or a lone CR. UTF-8's byte-order mark may come
+// first.
+pub type Decoder { bytes: List<u8> = [], line: Int = 1, place: Place = :at_start }
   // However long the text goes on, it holds no more than the longest program.
   claim @bytes.size <= max_bytes
 
@@ -20,6 +27,8 @@ pub fn Decoder.new() -> Decoder { Decoder {} }
 pub fn Decoder.add(edit self, text: [u8]) {
   for char in text {
     match @place {
+      :at_start if char == 0xef => @place = :in_mark(char)
+      :in_mark(previous) => @place = continue_mark(previous, char)
       :after_digit(high) => {
         low = @digit(char)
         if @bytes.size == max_bytes { fail Invalid.too_long }
@@ -32,14 +41,23 @@ pub fn Decoder.add(edit self, text: [u8]) {
       :in_comment => {}
       _ if char == '#' => @place = :in_comment
       _ if char.is_space() => @place = :between_bytes
-      :between_bytes | :after_cr => @place = :after_digit(@digit(char))
+      :at_start | :between_bytes | :after_cr => @place = :after_digit(@digit(char))
     }
+  }
+}
+
+// The byte-order mark is EF BB BF.
+fn continue_mark(previous: u8, char: u8) -> Place {
+  match (previous, char) {
+    (0xef, 0xbb) => :in_mark(char)
+    (0xbb, 0xbf) => :between_bytes
+    else => fail NotHex { line: 1 }
   }
 }
 
 fn Decoder.digit(self, char: u8) -> u8 { u8(char.to_digit(16) else fail NotHex { line: @line }) }
 
 pub fn Decoder.finish(take self) -> List<u8> {
-  if @place is :after_digit(_) { fail NotHex { line: @line } }
+  if @place is :in_mark(_) | :after_digit(_) { fail NotHex { line: @line } }
   take @bytes
 }
