@@ -45,7 +45,7 @@ Each row is a cycle. An instruction is shown with its address, and in full while
 - Branches and jumps are decided in execute. One that's taken empties the two slots behind it.
 
 ## Writing a program
-A program is a file of bytes, or `-` for standard input. With `--hex` the bytes are written in hex, and `#` begins a comment. A line ends at LF, CR LF or a lone CR, and a file may mix them. A UTF-8 byte-order mark at the very start of the hex is skipped.
+A program is a file of bytes, or `-` for standard input. With `--hex` the bytes are written in hex, and `#` begins a comment. A line ends at LF, CR LF or a lone CR, and a file may mix them. A UTF-8 byte-order mark at the very start of the hex is skipped, and hex that begins with UTF-16's is refused, with advice to save it as UTF-8.
 
     printf '\040\020\000\052' | tmp/pipeline -
 

@@ -7,6 +7,12 @@ NotHex is Shown {
   fn text(self) -> Text { "line {@line} has something other than pairs of hex digits" }
 }
 
+pub type Utf16 {}
+
+Utf16 is Shown {
+  fn text(self) -> Text { "the file is UTF-16, so save it as UTF-8" }
+}
+
 type Place =
   | at_start
   | in_mark(previous: u8)
@@ -27,7 +33,7 @@ pub fn Decoder.new() -> Decoder { Decoder {} }
 pub fn Decoder.add(edit self, text: [u8]) {
   for char in text {
     match @place {
-      :at_start if char == 0xef => @place = :in_mark(char)
+      :at_start if char is 0xef | 0xfe | 0xff => @place = :in_mark(char)
       :in_mark(previous) => @place = continue_mark(previous, char)
       :after_digit(high) => {
         low = @digit(char)
@@ -46,11 +52,12 @@ pub fn Decoder.add(edit self, text: [u8]) {
   }
 }
 
-// The byte-order mark is EF BB BF.
+// The byte-order mark is EF BB BF in UTF-8, and FF FE or FE FF in UTF-16.
 fn continue_mark(previous: u8, char: u8) -> Place {
   match (previous, char) {
     (0xef, 0xbb) => :in_mark(char)
     (0xbb, 0xbf) => :between_bytes
+    (0xff, 0xfe) | (0xfe, 0xff) => fail Utf16 {}
     else => fail NotHex { line: 1 }
   }
 }

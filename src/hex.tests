@@ -31,14 +31,17 @@ test "the longest program is accepted, and a longer one isn't" {
   expect from_hex("00".repeat(4 * 65_535 + 1)) fails Invalid.too_long
 }
 
-const mark: [u8] = [0xef, 0xbb, 0xbf]
+const utf8_mark: List<u8> = [0xef, 0xbb, 0xbf]
+const utf16_marks: List<List<u8>> = [[0xff, 0xfe], [0xfe, 0xff]]
 
-type Answer = bytes(List<u8>) | bad_line(Int)
+type Answer = bytes(List<u8>) | bad_line(Int) | utf16
 
 // A plain version, which has the whole text at once, and splits it into lines as an editor does.
 fn as_shown(text: [u8]) -> Answer {
+  if utf16_marks.any(mark => text.starts_with(mark)) { return :utf16 }
+
   var bytes = List<u8>()
-  shown = (text.strip_prefix(mark) else text).replace("\r\n", "\n").replace("\r", "\n")
+  shown = (text.strip_prefix(utf8_mark) else text).replace("\r\n", "\n").replace("\r", "\n")
   for at, line in shown.split('\n').list() {
     for word in line.cut('#').0.words() {
       bytes.append(codec.from_hex(word) else return :bad_line(at + 1))
@@ -53,15 +56,20 @@ fn as_decoded(pieces: [List<u8>]) -> Answer {
   {
     for piece in pieces { decoder.add(piece) }
     Answer.bytes(decoder.finish())
-  } catch NotHex { line } {
-    :bad_line(line)
+  } catch e {
+    match e {
+      NotHex { line } => :bad_line(line)
+      Utf16(_) => :utf16
+      Invalid(reason) => fail reason
+    }
   }
 }
 
 const common_parts: List<Text> = ["\r", "\n", "\r\n", "#", " ", "\t", "20", "aF"]
 
-// It's the whole mark at least half of the time, and otherwise any part of it.
+// It's a whole mark at least half of the time, and otherwise any part of it.
 fn random_mark(edit rng: random.Rng) -> List<u8> {
+  mark = if rng.below(4) == 0 { utf16_marks[rng.below(2)] } else { utf8_mark }
   if rng.below(2) == 0 { return mark }
   start = rng.below(mark.size)
   mark[start..rng.between(start + 1, mark.size)]

@@ -223,6 +223,16 @@ test "a mistake is refused while the pipe is open, even in the first three bytes
   })
 }
 
+test "UTF-16 is refused by its first two bytes, with what to do about it" with scenarios {
+  text: List<u8> = each([0xff, 0xfe, '2', 0, '0', 0], [0xfe, 0xff, 0, '2', 0, '0'])
+  with_file(text, () => {
+    expected = refusal("the file is UTF-16, so save it as UTF-8")
+    expect run_command("in --hex") == expected
+    expect result_of(pipe_hex(text[..2])) == expected
+    expect run_command("in") == refusal("each instruction takes 4 bytes, but the program has 6")
+  })
+}
+
 test "the comments in the examples say what their bytes do" {
   for (_, text) in examples {
     lines = text.lines().filter(line => not line.is_empty() and line[0] != '#')
