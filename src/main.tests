@@ -66,6 +66,41 @@ test "what isn't a program is refused" with scenarios {
   })
 }
 
+test "a program with no instructions is refused" with scenarios {
+  with_file("\u{feff}# to do\r\n \t\r\n# 20 10 0005", () => {
+    expect run_command("-", input: "") == refusal("the program has no instructions")
+    expect run_command("in --hex --totals") == refusal("the program has no instructions")
+  })
+}
+
+test "a lone nop or halt is a program" with scenarios {
+  with_program([each(0x00_00_0000, 0x01_00_0000)], () => {
+    stdout = """
+      cycles, by what was in write-back            5
+        an instruction                             1
+        (start) no instruction had come that far   4
+        (stall) an instruction waited for a load   0
+        (discard) an instruction was thrown away   0
+        (end) fetch was past the last instruction  0
+      cycles per instruction                    5.00
+      forwarded operands                           0
+        memory to execute                          0
+        write-back to execute                      0
+        write-back to memory                       0
+      stalls                                       0
+      discarded instructions                       0
+
+      registers: all zero
+      memory: all zero
+
+      """
+
+    expect run_command("in --totals") == CommandResult { stdout }
+    expect run_command("- --hex --totals", input: "\u{feff}#\r01 00 0000")
+      == CommandResult { stdout }
+  })
+}
+
 test "a fault is reported, with the state just before it" with scenarios {
   with_program([0x20_10_ffff, 0x51_10_0000, 0x20_20_0001], () => {
     result = run_command("in")
