@@ -69,6 +69,9 @@ fn main() -> u8 {
   // Input may have no end, so it's only read whole up to the size of the longest program.
   claim before io.Reader.read_all(_, most) { most <= program.max_bytes }
 
+  // An empty program would look like a success, so it's never run, however it was read.
+  claim before Run.new(instructions, _, _) { not instructions.is_empty() }
+
   options = cli.read<Options>("pipeline") catch e { return cli.report(e) }
   instructions = read_program(options) catch e { return report_error(exit_bad_input, "{e}") }
   var run = Run(instructions)
