@@ -1,9 +1,7 @@
 # Notes
 
 ## Open questions
-SPEC.md leaves these to the programmer. Each has the answer that the program gives today.
-
-- **Is an empty program a mistake?** No. It takes 0 cycles and exits with 0. It could be refused instead.
+None.
 
 ## Rules that must always hold
 1. The final registers and memory are what I'd get by running one instruction at a time.

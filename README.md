@@ -49,7 +49,7 @@ A program is a file of bytes, or `-` for standard input. With `--hex` the bytes 
 
     printf '\040\020\000\052' | tmp/pipeline -
 
-There are 16 registers of 32 bits, and r0 is always zero. Data memory has 65,536 words, and is separate from the program. All of them start at zero. Addresses count words or instructions, and not bytes. A program has up to 65,535 instructions, starts at 0, and ends at a `halt` or on reaching the address after its last instruction.
+There are 16 registers of 32 bits, and r0 is always zero. Data memory has 65,536 words, and is separate from the program. All of them start at zero. Addresses count words or instructions, and not bytes. A program has 1 to 65,535 instructions, starts at 0, and ends at a `halt` or on reaching the address after its last instruction. An empty file is refused, and so is hex with only comments and spaces.
 
 Below, `x`, `y` and `z` are registers, `nnnn` is a signed number and `tttt` is an address in the program.
 
@@ -102,6 +102,8 @@ The whole chart is the only one that these rules allow (src/rules.stet and src/w
 - Fetch shows the next instruction in a straight line, even one that will be discarded, until it waits or execute sends it elsewhere.
 
 A replay is proved to work out the whole chart's next rows, and the value that each of their notes has there, in order (`Replay.fill`). That it copies as many rows as it worked out is checked as each passage is drawn. That it copies the right text, and writes those values into it, is only tested.
+
+The command never runs a program with no instructions (`main`). The message and exit code that it gives instead are only tested.
 
 | Part | How it's proved |
 |-|-|

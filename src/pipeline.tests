@@ -109,7 +109,7 @@ test "results and timing match the plain version" (seed: u64) {
 
 test "one instruction takes five cycles, and none take none" {
   expect watch_words([0x20_10_0007]).cycles.size == 5
-  expect watch_words([]).cycles.is_empty()
+  expect Pipeline([]).is_finished()
 }
 
 test "of two writers in flight, the newer is forwarded" {

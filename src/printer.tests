@@ -17,7 +17,7 @@ fn expect_same_as_ticked(bytes: [u8], first: Int, size: Int) {
 
 test "a replay draws what the pipeline does, in any program" (seed: u64, first: u8) {
   // With a jump back to the start, most programs run for long enough to be replayed.
-  expect_same_as_ticked(samples.random_program(seed) + [0x50, 0, 0, 0], Int(first) + 1, 250)
+  expect_same_as_ticked(samples.repeating_program(seed), Int(first) + 1, 250)
 }
 
 test "a replay draws what the pipeline does, in loops over data" (seed: u64, size: u8) {

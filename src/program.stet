@@ -10,6 +10,7 @@ pub type Address = Int where 0 <= it <= max_instructions
 pub type Program = List<Instruction> where it.size <= max_instructions
 
 pub type Invalid =
+  | empty
   | too_long
   | cut_short(size: Size)
   | bad_instruction(address: Size, word: u32, flaw: Flaw)
@@ -17,6 +18,7 @@ pub type Invalid =
 Invalid is Shown {
   fn text(self) -> Text {
     match self {
+      :empty => "the program has no instructions"
       :too_long => "a program can have at most {max_instructions.with_commas()} instructions"
       :cut_short(size) => "each instruction takes 4 bytes, but the program has {size}"
       :bad_instruction(address, word, flaw) => {
@@ -27,6 +29,7 @@ Invalid is Shown {
 }
 
 pub fn from_bytes(bytes: [u8]) -> Program fails Invalid {
+  if bytes.is_empty() { fail :empty }
   if bytes.size > max_bytes { fail :too_long }
   if bytes.size % 4 != 0 { fail :cut_short(bytes.size) }
 

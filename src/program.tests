@@ -1,10 +1,10 @@
 test "each four bytes are an instruction" {
-  expect from_bytes([]).is_empty()
   expect from_bytes([0x20, 0x10, 0x01, 0x02, 0, 0, 0, 0]).map(each => "{each}")
     == ["addi r1, r0, 258", "nop"]
 }
 
 test "a failure says what's wrong, and where" {
+  expect from_bytes([]) fails :empty
   expect from_bytes([0, 0, 0, 0, 0]) fails :cut_short(5)
   expect from_bytes([0, 0, 0, 0, 0xee, 0, 0, 1]) fails :bad_instruction(
     1,

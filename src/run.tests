@@ -33,11 +33,11 @@ type Span = Int where 0 <= it <= 80
 
 test "skipping ends up where ticking does" (seed: u64, batch: Batch, a: Span, b: Span, c: Span) {
   for offset in 0..5 {
-    bytes = samples.random_program(seed +% u64(offset))
-    _ = compare(bytes, batch, a, a + b, a + b + c)
+    next_seed = seed +% u64(offset)
+    _ = compare(samples.random_program(next_seed), batch, a, a + b, a + b + c)
 
     // With a jump back to the start, most programs run for long enough to take the shortcut.
-    _ = compare(bytes + [0x50, 0, 0, 0], batch, a, a + b, a + b + c)
+    _ = compare(samples.repeating_program(next_seed), batch, a, a + b, a + b + c)
   }
 }
 

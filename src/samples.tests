@@ -15,9 +15,9 @@ fn word(opcode: Int, x: Int, y: Int, n: Int) -> u32 {
 }
 
 // It mostly uses four registers, so that neighbors often depend on each other.
-pub fn random_program(seed: u64) -> List<u8> {
+pub fn random_program(seed: u64, min_size: Int = 1) -> List<u8> {
   var rng = random.new(seed), words = List<u32>()
-  size = rng.below(24)
+  size = rng.between(min_size, 23)
   for _ in 0..size {
     registers = if rng.below(8) == 0 { 16 } else { 4 }
     (x, y, z) = (rng.below(registers), rng.below(registers), rng.below(registers))
@@ -37,6 +37,11 @@ pub fn random_program(seed: u64) -> List<u8> {
   }
 
   bytes_of(words)
+}
+
+// It ends with a jump back to the start, which may be all that it has.
+pub fn repeating_program(seed: u64) -> List<u8> {
+  random_program(seed, min_size: 0) + [0x50, 0, 0, 0]
 }
 
 // Writes loops of the kinds that students do, with arrays, sums, calls and branches on the data.

@@ -41,7 +41,7 @@ type SampleSize = Int where 1 <= it <= 40
 test "traces do what the plain loop does, in any program" (seed: u64, sample_size: SampleSize) {
   for offset in 0..5 {
     // With a jump back to the start, most programs run for long enough to have traces.
-    bytes = samples.random_program(seed +% u64(offset)) + [0x50, 0, 0, 0]
+    bytes = samples.repeating_program(seed +% u64(offset))
     expect_same_as_plain(bytes, sample_size, 300)
   }
 }

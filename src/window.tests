@@ -7,7 +7,7 @@ fn without_value(forward: Forward?) -> Forward? {
 }
 
 test "a window foretells the pipeline's next cycle, and its machine has the values" (seed: u64) {
-  instructions = program.from_bytes(samples.random_program(seed) + [0x50, 0, 0, 0])
+  instructions = program.from_bytes(samples.repeating_program(seed))
   var pipeline = Pipeline(instructions)
   for _ in 0..60 {
     (window, registers) = (pipeline.window(), pipeline.machine().registers)
