@@ -40,6 +40,13 @@ expect_line '65539 (end) (end) (end) (end) 65534 addi'
 expect_line ' memory to execute 65,534'
 expect_line ' r1 = 65535'
 
+# It gives the same output with a byte-order mark, comments and the other line endings.
+for ending in '\r\n' '\r'; do
+  { printf '\357\273\277'; awk -v ORS="$ending" '{ print $0 " # add 1" }' longest; } > saved
+  "$PROGRAM" --hex saved | cmp - out
+  cat saved | "$PROGRAM" --hex - | cmp - out
+done
+
 # Fills all of memory, and then faults on the word after it.
 printf '20 21 0001  31 21 0000  20 11 0001  50 00 0000' > fill
 code=0

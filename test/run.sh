@@ -35,6 +35,7 @@ expect_refused_early() {
 }
 
 expect_refused_early 'yes 00 00 0000' 'at most 65,535 instructions'
+expect_refused_early "yes '00 00 0000 # nop' | tr '\n' '\r'" 'at most 65,535 instructions'
 expect_refused_early 'tr -c 0 0 < /dev/zero' 'at most 65,535 instructions'
 expect_refused_early 'cat /dev/zero' 'line 1 has something other than pairs of hex digits'
 
