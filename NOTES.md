@@ -15,7 +15,7 @@ None.
 9. Input is refused as soon as it's too long, or at its first mistake in hex, without waiting for its end.
 
 ## Other rules that a user would notice
-- A program with an unknown opcode, or a bit set that its instruction doesn't use, is refused before it runs, even if that instruction is never reached.
+- A program with an unknown opcode, or a bit set that its instruction doesn't use, is refused before it runs, even if that instruction is never reached. Those two are only looked for once the input has ended.
 - Comments and spaces in hex have no limit.
 - Outside comments, a second byte-order mark, a later one or a part of one is a mistake on its line. Without `--hex`, a mark is part of the program, like any other bytes.
 - A jump to the very next instruction still discards the two slots behind it.

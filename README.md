@@ -118,7 +118,7 @@ The command never runs a program with no instructions (`main`). The message and 
 
 ## What's only tested
 - What each opcode computes. Random programs are compared with a plain version that shares no code (src/model.tests), which also checks the cycle of every event.
-- Reading bytes and hex. Random hex, with any line endings and byte-order marks, is cut into random pieces and compared with a plain version that has it whole (src/hex.tests). That bad input is refused before its end is tried on open pipes.
+- Reading bytes and hex. Random hex, with any line endings and byte-order marks, is cut into random pieces and compared with a plain version that has it whole (src/hex.tests). Input that's too long, or isn't hex, is also tried on a pipe that stays open.
 - The options, which rows are printed, where the run stops, and the text of the chart, the totals and the final state. What's printed for random programs is compared with src/model.tests. Replayed rows are compared with the pipeline's byte for byte.
 - That the fast routes return without a panic, on random programs, generated loops and the examples, and that the check accepts what the planner proposes.
 - That traces, plans and replays are still fast, and so are the totals of large generated programs (test/speed.sh).
