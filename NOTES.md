@@ -10,14 +10,22 @@ None.
 4. An instruction stalls only when it must.
 5. A discarded instruction changes nothing.
 6. The totals count just what the chart shows, whether or not I ask to see it.
-7. Changing a hex file's line endings to LF, CR LF or CR, or saving it with the UTF-8 byte-order mark, changes neither its output, its exit code nor its message.
+7. Changing a hex or assembly file's line endings to LF, CR LF or CR, or saving it with the UTF-8 byte-order mark, changes neither its output, its exit code nor its message.
 8. The answer is the same from a file as from a pipe, however the pipe breaks the input up.
-9. Input is refused as soon as it's too long, or at its first mistake in hex, without waiting for its end.
+9. Input is refused as soon as it's too long, or at its first mistake in hex or assembly, without waiting for its end. Only the uses of labels wait until then.
+10. Running a program's listing with `--hex` gives just the output and exit code that the program itself gives.
+11. Any instruction, typed as the chart shows it, assembles to that very instruction. No number is ever wrapped or cut to fit.
 
 ## Other rules that a user would notice
 - A program with an unknown opcode, or a bit set that its instruction doesn't use, is refused before it runs, even if that instruction is never reached. Those two are only looked for once the input has ended.
-- Comments and spaces in hex have no limit.
-- Outside comments, a second byte-order mark, a later one or a part of one is a mistake on its line. Without `--hex`, a mark is part of the program, like any other bytes.
+- Comments and spaces in hex and assembly have no limit.
+- Outside comments, a second byte-order mark, a later one or a part of one is a mistake on its line. Without `--hex` or `--asm`, a mark is part of the program, like any other bytes.
+- Outside comments, assembly has only printable ASCII and tabs. So a form feed, which hex takes as a space, is a mistake.
+- A line of assembly is read from the left, and its first mistake is refused without waiting for the line's end. An operand is judged where it ends. A word that may begin an instruction is judged once what follows shows whether it's a label.
+- A number's minus and `0x` count toward its 64 characters, and no space may follow them. `-0` is 0, even as a target, and `r01` is r1.
+- A label as an offset into memory is refused at once, since no definition could make it right.
+- Assembly with too many instructions or labels is refused on the line of the first extra one. The messages for UTF-16 and for no instructions name no line, as in hex.
+- A file that can't be read gets no advice to give `--asm` or `--hex`.
 - A jump to the very next instruction still discards the two slots behind it.
 - A run ends as soon as no instruction is in flight or left to fetch. The slots behind a last `halt` never reach write-back, so the totals can have more discarded instructions than `(discard)` cycles.
 - A register that's forwarded to both operands of an instruction has one note, and counts as two forwarded operands.
