@@ -4,21 +4,25 @@ import io
 import system
 import ./hex
 import ./printer
-import ./program { Program }
+import ./program
 import ./report
 import ./run { Run }
+import ./source { Source }
 
 // Runs a program through a five-stage pipeline.
 data Options {
   file: cli.FileOrDash,
   hex: Bool,                 // the file has the bytes in hex, and may have # comments
+  list: Bool,                // print the program as hex, and don't run it
   totals: Bool,              // leave out the chart
   from: CycleNumber?,        // begin the chart at cycle N
   to: CycleNumber?,          // end the chart at cycle N, and run on without it
   max_cycles: CycleNumber?,  // give up on a program that's still running after N cycles
 }
   where (from else 1) <= (to else no_limit), "--from is after --to",
-    not totals or (from is none and to is none), "--totals has no chart for --from or --to"
+    not totals or (from is none and to is none), "--totals has no chart for --from or --to",
+    not list or (not totals and from is none and to is none and max_cycles is none),
+    "--list has no run for --totals, --from, --to or --max-cycles"
 
 type CycleNumber = Int where it >= 1, "has to be 1 or more"
 
@@ -30,19 +34,19 @@ const exit_unfinished: u8 = 1
 const exit_bad_input: u8 = 2
 const exit_output_lost: u8 = 3
 
-fn read_program(options: Options) -> Program {
+fn read_source(options: Options) -> Source {
   var reader = io.reader_or_stdin(options.file.path())
   if options.hex {
     var decoder = hex.Decoder()
     while reader.next() is some(piece) { decoder.add(piece) }
-    return program.from_bytes(decoder.finish())
+    return Source(decoder.finish())
   }
 
   bytes = reader.read_all(program.max_bytes) catch io.Error { reason: :too_large, .. } {
     fail program.Invalid.too_long
   }
 
-  program.from_bytes(bytes)
+  Source(bytes)
 }
 
 // The chart is sent on before the rest of the run, which may never end.
@@ -65,6 +69,10 @@ fn report_error(exit_code: u8, message: Str) -> u8 {
   io.report(exit_code, "pipeline: {system.unquoted_line(message)}")
 }
 
+fn report_lost_output(error: io.Error) -> u8 {
+  report_error(exit_output_lost, "the output is incomplete: {error}")
+}
+
 fn main() -> u8 {
   // Input may have no end, so it's only read whole up to the size of the longest program.
   claim before io.Reader.read_all(_, most) { most <= program.max_bytes }
@@ -73,11 +81,14 @@ fn main() -> u8 {
   claim before Run.new(instructions, _, _) { not instructions.is_empty() }
 
   options = cli.read<Options>("pipeline") catch e { return cli.report(e) }
-  instructions = read_program(options) catch e { return report_error(exit_bad_input, "{e}") }
-  var run = Run(instructions)
-  print_run(edit run, options) catch e {
-    return report_error(exit_output_lost, "the output is incomplete: {e}")
+  source = read_source(options) catch e { return report_error(exit_bad_input, "{e}") }
+  if options.list {
+    io.with_stdout(add => source.add_listing(add)) catch e { return report_lost_output(e) }
+    return 0
   }
+
+  var run = Run(source.instructions)
+  print_run(edit run, options) catch e { return report_lost_output(e) }
 
   pipeline = run.pipeline
   if not pipeline.is_finished() {

@@ -278,6 +278,46 @@ test "the comments in the examples say what their bytes do" {
   }
 }
 
+test "--list prints a program as hex, without running it" with scenarios {
+  nops = "00000000 ".repeat(8)
+  text = "# it never ends\n{nops}\n3021FFFC 50 00 0000\n"
+  with_file(samples.from_hex(text), () => {
+    stdout = """
+      00 00 0000  # 0  nop
+      00 00 0000  # 1  nop
+      00 00 0000  # 2  nop
+      00 00 0000  # 3  nop
+      00 00 0000  # 4  nop
+      00 00 0000  # 5  nop
+      00 00 0000  # 6  nop
+      00 00 0000  # 7  nop
+      30 21 fffc  # 8  lw r2, -4(r1)
+      50 00 0000  # 9  jal r0, 0
+
+      """
+
+    expect run_command("--hex --list -", input: text) == CommandResult { stdout }
+    expect run_command("--list in") == CommandResult { stdout }
+  })
+}
+
+test "--list refuses what a run does" with scenarios {
+  with_file(each("", "00", "ee 00 0000", "00 00 0001", "text"), () => {
+    command = "in{each("", " --hex")}"
+    refused = run_command(command)
+    expect refused.exit_code == 2
+    expect run_command("{command} --list") == refused
+  })
+}
+
+test "--list is refused with the options of a run" with scenarios {
+  with_program([0], () => {
+    result = run_command("in --list {each("--totals", "--from 1", "--to 9", "--max-cycles 9")}")
+    expect result.exit_code == 2 and result.stdout == ""
+    expect result.stderr.contains("--list has no run for --totals, --from, --to or --max-cycles")
+  })
+}
+
 // Returns the lines of the chart, without its heading, that belong to these cycles.
 fn rows_between(chart: Str, from: Int, to: Int) -> List<Str> {
   var rows = List<Str>(), number = 0

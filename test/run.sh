@@ -41,6 +41,8 @@ expect_refused_early 'cat /dev/zero' 'line 1 has something other than pairs of h
 
 expect_exit 3 sh -c '"$PROGRAM" in > /dev/full'
 expect_text err 'the output is incomplete'
+expect_exit 3 sh -c '"$PROGRAM" --list in > /dev/full'
+expect_text err 'the output is incomplete'
 
 # An endless program's chart arrives while the program is still running.
 echo '50 00 0000' > endless
