@@ -1,5 +1,6 @@
 import codec
 import random
+import ./mark { Utf16 }
 import ./samples { from_hex }
 
 test "spaces, comments and line endings are skipped" {
