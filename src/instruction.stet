@@ -106,6 +106,41 @@ table unused_bits(form: Form) -> u32 {
   :immediate or :load or :store or :branch => 0
 }
 
+// The numbers that an instruction has room for.
+pub data Limits { low: Word, high: Word }
+
+pub fn Limits.has(self, number: Int) -> Bool { @low <= number <= @high }
+
+pub table limits_of(form: Form) -> Limits {
+  :immediate or :load or :store    => Limits { low: -32_768, high: 32_767 }
+  :branch or :link                 => Limits { low: 0, high: 65_535 }
+  :bare or :registers or :indirect => Limits { low: 0, high: 0 }
+}
+
+// An instruction's parts, with its registers in the order that they're written and stored.
+pub data Fields {
+  op: Op,
+  x: Register = zero_register,
+  y: Register = zero_register,
+  z: Register = zero_register,
+  number: Int = 0,
+} where limits_of(op.form).has(number), op.form == :registers or z == zero_register
+
+pub fn encode(fields: Fields) -> u32 {
+  // Each field can be read back, so none is cut or spills into another.
+  claim result >> 24 == fields.op.opcode
+  claim (result >> 20) & 15 == fields.x and (result >> 16) & 15 == fields.y
+  claim match fields.op.form {
+    :registers => u16.wrap(result) == fields.z
+    :immediate | :load | :store => i16.wrap(result) == fields.number
+    :branch | :link | :bare | :indirect => u16.wrap(result) == fields.number
+  }
+
+  Fields { op, x, y, z, number } = fields
+  low = if op.form == :registers { u16(z) } else { u16.wrap(number) }  // It's two's complement.
+  (u32(op.opcode) << 24) | (u32(x) << 20) | (u32(y) << 16) | u32(low)
+}
+
 Instruction is Shown {
   fn text(self) -> Text {
     name = @op.mnemonic

@@ -32,3 +32,13 @@ test "every bit either changes the instruction or is refused" {
   text = shown(flipped) catch e { "{e}" }
   expect text != shown(word)
 }
+
+test encode {
+  Fields { op: :halt }                                   => 0x01_00_0000
+  Fields { op: :subtract, x: 15, y: 14, z: 13 }          => 0x11_fe_000d
+  Fields { op: :add_number, x: 1, number: 32_767 }       => 0x20_10_7fff
+  Fields { op: :load, x: 1, y: 2, number: -32_768 }      => 0x30_12_8000
+  Fields { op: :store, x: 1, y: 2, number: -1 }          => 0x31_12_ffff
+  Fields { op: :if_unequal, x: 1, y: 2, number: 65_535 } => 0x41_12_ffff
+  Fields { op: :jump_back, x: 15 }                       => 0x51_f0_0000
+}
