@@ -49,6 +49,11 @@ fn read_source(options: Options) -> Source {
   Source(bytes)
 }
 
+// Text that's read as plain bytes is refused for reasons that wouldn't help whoever wrote it.
+fn advice_for(invalid: program.Invalid, options: Options) -> Str {
+  if options.hex or invalid is :empty { "" } else { "; if it's text, give --asm or --hex" }
+}
+
 // The chart is sent on before the rest of the run, which may never end.
 fn print_run(edit run: Run, options: Options) {
   limit = options.max_cycles else no_limit
@@ -81,7 +86,11 @@ fn main() -> u8 {
   claim before Run.new(instructions, _, _) { not instructions.is_empty() }
 
   options = cli.read<Options>("pipeline") catch e { return cli.report(e) }
-  source = read_source(options) catch e { return report_error(exit_bad_input, "{e}") }
+  source = read_source(options) catch e {
+    advice = if e is program.Invalid(invalid) { advice_for(invalid, options) } else { "" }
+    return report_error(exit_bad_input, "{e}{advice}")
+  }
+
   if options.list {
     io.with_stdout(add => source.add_listing(add)) catch e { return report_lost_output(e) }
     return 0

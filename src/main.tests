@@ -18,6 +18,10 @@ fn refusal(message: Str) -> CommandResult {
   CommandResult { exit_code: 2, stderr: "pipeline: {message}\n" }
 }
 
+fn refusal_of_bytes(message: Str) -> CommandResult {
+  refusal("{message}; if it's text, give --asm or --hex")
+}
+
 test "the chart is printed, and then the totals and the final registers and memory" with scenarios {
   with_program([0x20_10_0005, 0x31_11_0003], () => {
     stdout = """
@@ -57,12 +61,22 @@ test "the chart is printed, and then the totals and the final registers and memo
 
 test "what isn't a program is refused" with scenarios {
   with_program([0x00_00_0000, 0xee_00_0000], () => {
-    expect run_command("in") == refusal("instruction 1 (ee000000) has an unknown opcode")
+    expect run_command("in") == refusal_of_bytes("instruction 1 (ee000000) has an unknown opcode")
     expect run_command("-", input: "abcde")
-      == refusal("each instruction takes 4 bytes, but the program has 5")
+      == refusal_of_bytes("each instruction takes 4 bytes, but the program has 5")
     expect run_command("- --hex", input: "00 00 0000\nnop")
       == refusal("line 2 has something other than pairs of hex digits")
     expect run_command("x") == refusal(`"x": no such file or folder`)
+  })
+}
+
+test "only input that's read as plain bytes gets advice about text" with scenarios {
+  with_file("a".repeat(4 * 65_535 + 1), () => {
+    expect run_command("in") == refusal_of_bytes("a program can have at most 65,535 instructions")
+    expect run_command("-", input: "addi r1, r0, 21\n")
+      == refusal_of_bytes("instruction 0 (61646469) has an unknown opcode")
+    expect run_command("- --hex", input: "61646469")
+      == refusal("instruction 0 (61646469) has an unknown opcode")
   })
 }
 
@@ -213,7 +227,7 @@ test "the mark isn't skipped later on, or without --hex" with scenarios {
   with_file("\u{feff}20 10 0005 # \u{feff}\n\u{feff}20 21 0001\n", () => {
     expect run_command("in --hex") == refusal("line 2 has something other than pairs of hex digits")
     expect run_command("-", input: [0xef, 0xbb, 0xbf, 0x20, 0x10, 0x01, 0x01])
-      == refusal("each instruction takes 4 bytes, but the program has 7")
+      == refusal_of_bytes("each instruction takes 4 bytes, but the program has 7")
   })
 }
 
@@ -264,7 +278,8 @@ test "UTF-16 is refused by its first two bytes, with what to do about it" with s
     expected = refusal("the file is UTF-16, so save it as UTF-8")
     expect run_command("in --hex") == expected
     expect result_of(pipe_hex(text[..2])) == expected
-    expect run_command("in") == refusal("each instruction takes 4 bytes, but the program has 6")
+    expect run_command("in")
+      == refusal_of_bytes("each instruction takes 4 bytes, but the program has 6")
   })
 }
 
