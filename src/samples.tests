@@ -1,6 +1,8 @@
 // Makes programs for other tests.
 import random
+import ./assembly
 import ./hex
+import ./source { Source }
 
 pub fn bytes_of(words: [u32]) -> List<u8> { words.flat_map(word => copy word.be_bytes()[..]) }
 
@@ -8,6 +10,12 @@ pub fn from_hex(text: [u8]) -> List<u8> {
   var decoder = hex.Decoder()
   decoder.add(text)
   decoder.finish()
+}
+
+pub fn from_assembly(text: [u8]) -> Source {
+  var assembler = assembly.Assembler()
+  assembler.add(text)
+  assembler.finish()
 }
 
 fn word(opcode: Int, x: Int, y: Int, n: Int) -> u32 {

@@ -1,0 +1,137 @@
+// Reads a program from assembly, so that nobody has to encode instructions or count addresses.
+import ./instruction { Fields, Limits }
+import ./mark
+import ./operand
+import ./program { Address, Invalid, max_instructions }
+import ./source { Source }
+import ./statement { Parser, Statement }
+import ./tokens { Splitter, Token }
+
+const max_labels = 100_000
+
+pub type Mistake { line: Int, message: Text }
+
+Mistake is Shown {
+  fn text(self) -> Text { "line {@line}: {@message}" }
+}
+
+type Problem =
+  | stray_punctuation
+  | not_a_label(word: Text)
+  | defined_twice(name: Text, first_line: Int)
+  | too_many_labels
+  | undefined(name: Text)
+  | too_far(name: Text, address: Address, limits: Limits)
+
+Problem is Shown {
+  fn text(self) -> Text {
+    match self {
+      :stray_punctuation => "expected a label or an instruction"
+      :not_a_label(word) => "{word} can't be a label"
+      :defined_twice(name, first_line) => "{name} is already defined on line {first_line}"
+      :too_many_labels => "a program can have at most {max_labels.with_commas()} labels"
+      :undefined(name) => "{name} isn't defined"
+      :too_far(name, address, limits) => {
+        "{operand.Misfit.number(name, limits)}, since it stands for {address}"
+      }
+    }
+  }
+}
+
+data Definition { address: Address, line: Int }
+
+// A word that comes first may be a label or an instruction's name, and the next token says which.
+type Place = before_word | after_word(Text) | in_statement(Parser)
+
+// The program so far, in which the uses of labels are still names.
+type Draft {
+  statements: List<(Statement, Int)> = [],  // Each has its line.
+  labels: Map<Text, Definition> = Map(),
+  place: Place = :before_word,
+}
+  // However long the text goes on, it holds no more than the longest program and its labels.
+  claim @statements.size <= max_instructions and @labels.size <= max_labels
+
+fn Draft.add(edit self, token: Token, line: Int) {
+  match (replace(edit @place, :before_word), token) {
+    (:before_word, :end) => {}
+    (:before_word, :word(word)) => @place = :after_word(word)
+    (:before_word, :punctuation(_)) => fail Problem.stray_punctuation
+    (:after_word(word), :punctuation(':')) => @define(word, line)
+    (:after_word(word), _) => @add_to_statement(Parser(word), token, line)
+    (:in_statement(parser), _) => @add_to_statement(parser, token, line)
+  }
+}
+
+fn Draft.add_to_statement(edit self, take parser: Parser, token: Token, line: Int) {
+  if parser.add(token) is some(statement) {
+    if @statements.size == max_instructions { fail Invalid.too_long }
+    @statements.push((statement, line))
+  } else {
+    @place = :in_statement(parser)
+  }
+}
+
+fn Draft.define(edit self, name: Str, line: Int) {
+  // A label stands for the next instruction's address, and never comes to mean another.
+  claim if succeeds {
+    @labels.get(name) is some(label) and label.address == @statements.size
+  }
+
+  claim every other, label in old @labels { @labels.get(other) == label }
+
+  if not operand.is_label(name) { fail Problem.not_a_label(name) }
+  if @labels.get(name) is some(first) { fail Problem.defined_twice(name, first.line) }
+  if @labels.size == max_labels { fail Problem.too_many_labels }
+  @labels[name] = Definition { address: @statements.size, line }
+}
+
+fn Draft.resolve(self, statement: Statement) -> Fields fails Problem {
+  // A label's address goes in whole, and nothing else changes.
+  claim if succeeds {
+    if statement.label is some(name) {
+      @labels.get(name) is some(label)
+        and result == Fields { ..statement.fields, number: label.address }
+    } else {
+      result == statement.fields
+    }
+  }
+
+  name = statement.label else return statement.fields
+  address = (@labels.get(name) else fail :undefined(name)).address
+  limits = instruction.limits_of(statement.fields.op.form)
+  if not limits.has(address) { fail :too_far(name, address, limits) }
+  Fields { ..statement.fields, number: address }
+}
+
+// It's read back from its bytes, as any other program is, so a run and a listing can't differ.
+fn Draft.source(self) -> Source {
+  var bytes = List<u8>()
+  for (statement, line) in @statements {
+    fields = @resolve(statement) catch e { fail Mistake { line, message: "{e}" } }
+    bytes.put_be32(instruction.encode(fields))
+  }
+
+  Source(bytes)
+}
+
+// Takes the text a piece at a time, and fails at its first mistake. Only the uses of labels are
+// left until `finish`.
+pub type Assembler { splitter: Splitter = Splitter(), draft: Draft = Draft {} }
+
+pub fn Assembler.new() -> Assembler { Assembler {} }
+
+pub fn Assembler.add(edit self, text: [u8]) {
+  @splitter.add(text, (token, line) => @draft.add(token, line)) catch e {
+    if e is mark.Utf16(utf16) { fail utf16 }
+    fail Mistake { line: @splitter.line, message: "{e}" }
+  }
+}
+
+pub fn Assembler.finish(take self) -> Source {
+  @splitter.finish((token, line) => @draft.add(token, line)) catch e {
+    fail Mistake { line: @splitter.line, message: "{e}" }
+  }
+
+  @draft.source()
+}
