@@ -2,6 +2,7 @@
 import cli
 import io
 import system
+import ./assembly
 import ./hex
 import ./printer
 import ./program
@@ -12,6 +13,7 @@ import ./source { Source }
 // Runs a program through a five-stage pipeline.
 data Options {
   file: cli.FileOrDash,
+  asm: Bool,                 // the file has the program in assembly
   hex: Bool,                 // the file has the bytes in hex, and may have # comments
   list: Bool,                // print the program as hex, and don't run it
   totals: Bool,              // leave out the chart
@@ -19,7 +21,8 @@ data Options {
   to: CycleNumber?,          // end the chart at cycle N, and run on without it
   max_cycles: CycleNumber?,  // give up on a program that's still running after N cycles
 }
-  where (from else 1) <= (to else no_limit), "--from is after --to",
+  where not (asm and hex), "give --asm or --hex, but not both",
+    (from else 1) <= (to else no_limit), "--from is after --to",
     not totals or (from is none and to is none), "--totals has no chart for --from or --to",
     not list or (not totals and from is none and to is none and max_cycles is none),
     "--list has no run for --totals, --from, --to or --max-cycles"
@@ -36,6 +39,12 @@ const exit_output_lost: u8 = 3
 
 fn read_source(options: Options) -> Source {
   var reader = io.reader_or_stdin(options.file.path())
+  if options.asm {
+    var assembler = assembly.Assembler()
+    while reader.next() is some(piece) { assembler.add(piece) }
+    return assembler.finish()
+  }
+
   if options.hex {
     var decoder = hex.Decoder()
     while reader.next() is some(piece) { decoder.add(piece) }
@@ -51,7 +60,8 @@ fn read_source(options: Options) -> Source {
 
 // Text that's read as plain bytes is refused for reasons that wouldn't help whoever wrote it.
 fn advice_for(invalid: program.Invalid, options: Options) -> Str {
-  if options.hex or invalid is :empty { "" } else { "; if it's text, give --asm or --hex" }
+  if options.asm or options.hex or invalid is :empty { return "" }
+  "; if it's text, give --asm or --hex"
 }
 
 // The chart is sent on before the rest of the run, which may never end.

@@ -84,6 +84,7 @@ test "a program with no instructions is refused" with scenarios {
   with_file("\u{feff}# to do\r\n \t\r\n# 20 10 0005", () => {
     expect run_command("-", input: "") == refusal("the program has no instructions")
     expect run_command("in --hex --totals") == refusal("the program has no instructions")
+    expect run_command("in --asm") == refusal("the program has no instructions")
   })
 }
 
@@ -232,8 +233,8 @@ test "the mark isn't skipped later on, or without --hex" with scenarios {
 }
 
 // Gives the command time to read each byte by itself, and leaves its input open.
-fn pipe_hex(text: [u8]) -> HostProcess {
-  command = start_command("- --hex")
+fn pipe(option: Str, text: [u8]) -> HostProcess {
+  command = start_command("- {option}")
   for byte in text {
     command.type_bytes([byte])
     scenarios.wait(10ms)
@@ -257,7 +258,7 @@ test "the answer is the same however the hex was saved, from a file or a pipe" w
     expect expected.exit_code == exit_code
     expect run_command("in --hex") == expected
 
-    command = pipe_hex(saved)
+    command = pipe("--hex", saved)
     command.close_input()
     expect result_of(command) == expected
   })
@@ -267,7 +268,7 @@ test "a mistake is refused while the pipe is open, even in the first three bytes
   text: List<u8> =
     each(['g'], ['0', '\r'], [0xef, '0'], [0xef, 0xbb, '#'], [0xef, 0xbb, 0xbf, 0xef])
   with_program([], () => {
-    expect result_of(pipe_hex(text))
+    expect result_of(pipe("--hex", text))
       == refusal("line 1 has something other than pairs of hex digits")
   })
 }
@@ -276,10 +277,135 @@ test "UTF-16 is refused by its first two bytes, with what to do about it" with s
   text: List<u8> = each([0xff, 0xfe, '2', 0, '0', 0], [0xfe, 0xff, 0, '2', 0, '0'])
   with_file(text, () => {
     expected = refusal("the file is UTF-16, so save it as UTF-8")
-    expect run_command("in --hex") == expected
-    expect result_of(pipe_hex(text[..2])) == expected
+    option = each("--hex", "--asm")
+    expect run_command("in {option}") == expected
+    expect result_of(pipe(option, text[..2])) == expected
     expect run_command("in")
       == refusal_of_bytes("each instruction takes 4 bytes, but the program has 6")
+  })
+}
+
+test "a program can be written in assembly" with scenarios {
+  text = """
+            li r1, 2
+    loop:   addi r1, r1, -1   # count down
+            bgt r1, r0, loop
+            j end
+            li r2, 9
+    end:
+
+    """
+
+  with_file(text, () => {
+    stdout = """
+      cycle  fetch              decode      execute     memory      write-back
+          1  0 addi r1, r0, 2   (start)     (start)     (start)     (start)
+          2  1 addi r1, r1, -1  0 addi      (start)     (start)     (start)
+          3  2 blt r0, r1, 1    1 addi      0 addi      (start)     (start)
+          4  3 jal r0, 5        2 blt       1 addi      0 addi      (start)     forward r1 = 2 from 0 addi to 1 addi
+          5  4 addi r2, r0, 9   3 jal       2 blt       1 addi      0 addi      forward r1 = 1 from 1 addi to 2 blt
+                                                                                discard 3 jal, 4 addi as 2 blt jumps to 1
+          6  1 addi r1, r1, -1  (discard)   (discard)   2 blt       1 addi
+          7  2 blt r0, r1, 1    1 addi      (discard)   (discard)   2 blt
+          8  3 jal r0, 5        2 blt       1 addi      (discard)   (discard)
+          9  4 addi r2, r0, 9   3 jal       2 blt       1 addi      (discard)   forward r1 = 0 from 1 addi to 2 blt
+         10  (end)              4 addi      3 jal       2 blt       1 addi      discard 4 addi as 3 jal jumps to 5
+         11  (end)              (end)       (discard)   3 jal       2 blt
+         12  (end)              (end)       (end)       (discard)   3 jal
+
+      cycles, by what was in write-back           12
+        an instruction                             6
+        (start) no instruction had come that far   4
+        (stall) an instruction waited for a load   0
+        (discard) an instruction was thrown away   2
+        (end) fetch was past the last instruction  0
+      cycles per instruction                    2.00
+      forwarded operands                           3
+        memory to execute                          3
+        write-back to execute                      0
+        write-back to memory                       0
+      stalls                                       0
+      discarded instructions                       3
+
+      registers: all zero
+      memory: all zero
+
+      """
+
+    expect run_command("--asm in") == CommandResult { stdout }
+  })
+}
+
+test "a label's address can be put in a register, and jumped to" with scenarios {
+  text = """
+    li r1, 21
+    li r5, double
+    li r15, back
+    jr r5
+    back: sw r1, 0x10(r0)
+    bne r0, r0, 999
+    halt
+    double: add r1, r1, r1
+    jr r15
+
+    """
+
+  with_program([], () => {
+    stdout = """
+      cycles, by what was in write-back           17
+        an instruction                             9
+        (start) no instruction had come that far   4
+        (stall) an instruction waited for a load   0
+        (discard) an instruction was thrown away   2
+        (end) fetch was past the last instruction  2
+      cycles per instruction                    1.89
+      forwarded operands                           1
+        memory to execute                          0
+        write-back to execute                      1
+        write-back to memory                       0
+      stalls                                       0
+      discarded instructions                       4
+
+      registers:
+        r1 = 42
+        r5 = 7
+        r15 = 4
+      memory:
+        [16] = 42
+
+      """
+
+    expect run_command("--asm --totals -", input: text) == CommandResult { stdout }
+  })
+}
+
+test "a mistake in assembly names its line, and the uses of labels come last" with scenarios {
+  with_program([], () => {
+    expect run_command("--asm -", input: "j nowhere\nli r1, -32768\nli r2, 0xffff\nmov r1, r2\n")
+      == refusal("line 3: 0xffff isn't between -32768 and 32767")
+    expect run_command(
+      "--asm --list -",
+      input: "loop: nop\nbeq r1, r2, done\nj Loop\nj lopp\ndone:\n",
+    ) == refusal("line 3: Loop isn't defined")
+  })
+}
+
+test "a mistake in assembly is refused while the pipe is open, even in mid-line" with scenarios {
+  (text, message) = each(
+    ("nop\rmov\r", "line 2: unknown instruction mov"),
+    ("j later\nlw r1 # a comment that", "line 2: expected lw x, n(y)"),
+    ("a: a:", "line 1: a is already defined on line 1"),
+    ("li r1, 32768 ", "line 1: 32768 isn't between -32768 and 32767"),
+    ("\u{feff}\u{feff}", "line 1: expected only printable ASCII outside a comment"),
+  )
+  with_program([], () => { expect result_of(pipe("--asm", text)) == refusal(message) })
+}
+
+test "--asm is refused with --hex" with scenarios {
+  with_file("add: nop", () => {
+    result = run_command("in --asm --hex")
+    expect result.exit_code == 2 and result.stdout == ""
+    expect result.stderr.contains("give --asm or --hex, but not both")
   })
 }
 
@@ -318,7 +444,7 @@ test "--list prints a program as hex, without running it" with scenarios {
 
 test "--list refuses what a run does" with scenarios {
   with_file(each("", "00", "ee 00 0000", "00 00 0001", "text"), () => {
-    command = "in{each("", " --hex")}"
+    command = "in{each("", " --hex", " --asm")}"
     refused = run_command(command)
     expect refused.exit_code == 2
     expect run_command("{command} --list") == refused
