@@ -112,7 +112,7 @@ fn Draft.source(self) -> Source {
     bytes.put_be32(instruction.encode(fields))
   }
 
-  Source(bytes)
+  Source(bytes, @statements.map(((_, line)) => line))
 }
 
 // Takes the text a piece at a time, and fails at its first mistake. Only the uses of labels are

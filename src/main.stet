@@ -115,8 +115,7 @@ fn main() -> u8 {
   }
 
   if pipeline.stop is some(stop) {
-    culprit = pipeline.program[stop.address]
-    return report_error(exit_unfinished, "instruction {stop.address} ({culprit}) {stop.fault}")
+    return report_error(exit_unfinished, "{source.describe(stop.address)} {stop.fault}")
   }
 
   0

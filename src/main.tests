@@ -379,6 +379,35 @@ test "a label's address can be put in a register, and jumped to" with scenarios 
   })
 }
 
+test "a fault in assembly names its line" with scenarios {
+  with_file("# one\r\nstart:\n\rlw r2, -1(r0)\n", () => {
+    stdout = """
+      cycles, by what was in write-back            3
+        an instruction                             0
+        (start) no instruction had come that far   3
+        (stall) an instruction waited for a load   0
+        (discard) an instruction was thrown away   0
+        (end) fetch was past the last instruction  0
+      forwarded operands                           0
+        memory to execute                          0
+        write-back to execute                      0
+        write-back to memory                       0
+      stalls                                       0
+      discarded instructions                       1
+
+      registers: all zero
+      memory: all zero
+
+      """
+
+    stderr =
+      "pipeline: line 4: instruction 0 (lw r2, -1(r0)) uses word -1, which is outside memory\n"
+    expect run_command("--asm --totals in") == CommandResult { exit_code: 1, stdout, stderr }
+    expect run_command("--asm -", input: "bne r0, r0, 9\n\nj 9\nnop").stderr
+      == "pipeline: line 3: instruction 1 (jal r0, 9) jumps to 9, which is outside the program\n"
+  })
+}
+
 test "a mistake in assembly names its line, and the uses of labels come last" with scenarios {
   with_program([], () => {
     expect run_command("--asm -", input: "j nowhere\nli r1, -32768\nli r2, 0xffff\nmov r1, r2\n")

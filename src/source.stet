@@ -1,11 +1,22 @@
-// A program as it was read, with what's needed to list it.
+// A program as it was read, with what's needed to list it and to say where a fault is.
 import ./program { Program }
 
-pub type Source { pub readonly bytes: List<u8>, pub readonly instructions: Program }
+// Only assembly has `lines`, which are those of its instructions.
+pub type Source {
+  pub readonly bytes: List<u8>,
+  pub readonly instructions: Program,
+  lines: List<Int>,
+}
 
-pub fn Source.new(take bytes: List<u8>) -> Source {
+pub fn Source.new(take bytes: List<u8>, take lines: List<Int> = []) -> Source {
   instructions = program.from_bytes(bytes)
-  Source { bytes, instructions }
+  Source { bytes, instructions, lines }
+}
+
+// Names an instruction in a message.
+pub fn Source.describe(self, address: Size) -> Text {
+  name = "instruction {address} ({@instructions[address]})"
+  if @lines.is_empty() { name } else { "line {@lines[address]}: {name}" }
 }
 
 // The listing is the very bytes that a run decodes, in hex, and all else in it is a comment.
