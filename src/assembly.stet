@@ -3,7 +3,7 @@ import ./instruction { Fields, Limits }
 import ./mark
 import ./operand
 import ./program { Address, Invalid, max_instructions }
-import ./source { Source }
+import ./source { Label, Source }
 import ./statement { Parser, Statement }
 import ./tokens { Splitter, Token }
 
@@ -112,7 +112,8 @@ fn Draft.source(self) -> Source {
     bytes.put_be32(instruction.encode(fields))
   }
 
-  Source(bytes, @statements.map(((_, line)) => line))
+  labels = @labels.map((name, definition) => Label { name, address: definition.address })
+  Source(bytes, @statements.map(((_, line)) => line), labels)
 }
 
 // Takes the text a piece at a time, and fails at its first mistake. Only the uses of labels are

@@ -471,6 +471,35 @@ test "--list prints a program as hex, without running it" with scenarios {
   })
 }
 
+test "a listing of assembly has each label where it stands, and no comments" with scenarios {
+  text = "\u{feff}# every form\r\nmain: Start :LI R1,0X7fFF\r\n\tli r2, add\r mv r3 , r1\n\n"
+    + "lw r4,(r3)\nsw r4, -0x8000 ( r15 )\naddi r5, r0, 010\nadd:\nAdd: xor r6, r7, r15\n"
+    + "bgt r1, r2, Add\njal r15, 65535\njr r2\nhalt # done\n_end:"
+  with_file(text, () => {
+    stdout = """
+      # main:
+      # Start:
+      20 10 7fff  #  0  addi r1, r0, 32767
+      20 20 0006  #  1  addi r2, r0, 6
+      20 31 0000  #  2  addi r3, r1, 0
+      30 43 0000  #  3  lw r4, 0(r3)
+      31 4f 8000  #  4  sw r4, -32768(r15)
+      20 50 000a  #  5  addi r5, r0, 10
+      # add:
+      # Add:
+      15 67 000f  #  6  xor r6, r7, r15
+      42 21 0006  #  7  blt r2, r1, 6
+      50 f0 ffff  #  8  jal r15, 65535
+      51 20 0000  #  9  jr r2
+      01 00 0000  # 10  halt
+      # _end:
+
+      """
+
+    expect run_command("--asm --list in") == CommandResult { stdout }
+  })
+}
+
 test "--list refuses what a run does" with scenarios {
   with_file(each("", "00", "ee 00 0000", "00 00 0001", "text"), () => {
     command = "in{each("", " --hex", " --asm")}"

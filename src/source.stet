@@ -1,16 +1,24 @@
 // A program as it was read, with what's needed to list it and to say where a fault is.
-import ./program { Program }
+import ./program { Address, Program }
 
-// Only assembly has `lines`, which are those of its instructions.
+pub data Label { name: Text, address: Address }
+
+// Only assembly has `lines`, which are those of its instructions, and `labels`, which are in the
+// order that they were written.
 pub type Source {
   pub readonly bytes: List<u8>,
   pub readonly instructions: Program,
   lines: List<Int>,
+  labels: List<Label>,
 }
 
-pub fn Source.new(take bytes: List<u8>, take lines: List<Int> = []) -> Source {
+pub fn Source.new(
+  take bytes: List<u8>,
+  take lines: List<Int> = [],
+  take labels: List<Label> = [],
+) -> Source {
   instructions = program.from_bytes(bytes)
-  Source { bytes, instructions, lines }
+  Source { bytes, instructions, lines, labels }
 }
 
 // Names an instruction in a message.
@@ -22,9 +30,20 @@ pub fn Source.describe(self, address: Size) -> Text {
 // The listing is the very bytes that a run decodes, in hex, and all else in it is a comment.
 pub fn Source.add_listing<E>(self, add: fn([u8]) fails E) {
   width = "{@instructions.size - 1}".size
+  var listed_labels = 0
   for address, instruction in @instructions {
+    @add_labels(address, edit listed_labels, add)
     digits = @bytes.load_be32(4 * address).hex(8)
     shown_address = "{address}".pad_start(width)
     add("{digits[..2]} {digits[2..4]} {digits[4..]}  # {shown_address}  {instruction}\n")
+  }
+
+  @add_labels(@instructions.size, edit listed_labels, add)
+}
+
+fn Source.add_labels<E>(self, address: Int, edit listed: Int, add: fn([u8]) fails E) {
+  while @labels.get(listed) is some(label) and label.address == address {
+    add("# {label.name}:\n")
+    listed += 1
   }
 }
