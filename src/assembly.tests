@@ -1,4 +1,6 @@
-import ./samples { from_assembly }
+import random
+import ./plain_assembly
+import ./samples { from_assembly, random_pieces }
 
 // The instructions as the chart shows them, or else the mistake.
 fn shown(text: Str) -> Text {
@@ -39,4 +41,137 @@ test "there are at most 100,000 labels" {
   labels = List.filled_by(100_000, at => "a{at}:\n").join("")
   expect shown("{labels}j a99999") == "jal r0, 0"
   expect shown("{labels}b: nop") == "line 100001: a program can have at most 100,000 labels"
+}
+
+// Each capital letter stands for an operand.
+const templates: List<Text> = [
+  "nop", "halt", "add R , R , R", "sub R , R , R", "mul R , R , R", "and R , R , R",
+  "or R , R , R", "xor R , R , R", "shl R , R , R", "shr R , R , R", "addi R , R , N",
+  "addi R , R , L", "lw R , N ( R )", "sw R , N ( R )", "lw R , ( R )", "sw R , ( R )",
+  "beq R , R , L", "bne R , R , T", "blt R , R , L", "jal R , L", "jal R , T", "jr R", "li R , N",
+  "li R , L", "mv R , R", "j L", "j T", "bgt R , R , L",
+]
+
+const label_names: List<Text> = ["loop", "Loop", "add", "r", "_1"]
+
+const odd_words: List<Text> = [
+  "",
+  ",",
+  ":",
+  "(",
+  ")",
+  "#",
+  "-",
+  "\n",
+  "r16",
+  "r007",
+  "loop",
+  "nop",
+  "mov",
+  "-0",
+  "-1",
+  "32767",
+  "32768",
+  "-32768",
+  "-32769",
+  "0xffff",
+  "65536",
+  "0x10000000000000001",
+  "0x",
+  "1a",
+  "é",
+  "\u{feff}",
+  "\u{c}",
+  "0".repeat(64),
+  "0".repeat(65),
+]
+
+fn pick(choices: [Text], edit rng: random.Rng) -> Text { choices[rng.below(choices.size)] }
+
+fn random_number(low: Int, edit rng: random.Rng) -> Text {
+  number = low + rng.below(65_536)
+  digits = pick(["{number.abs()}", "0{number.abs()}", "0x{number.abs().hex(1)}"], edit rng)
+  if number < 0 { "-{digits}" } else { digits }
+}
+
+fn random_word(part: Str, edit rng: random.Rng) -> Text {
+  word = match part {
+    "L" => return pick(label_names, edit rng)
+    "R" => "r{rng.below(16)}"
+    "N" => random_number(-32_768, edit rng)
+    "T" => random_number(0, edit rng)
+    else => "{part}"
+  }
+
+  if rng.below(4) == 0 { word.upper_ascii() } else { word }
+}
+
+// Most labels are defined, and odd words are rare, so that many texts have no mistake.
+fn random_text(edit rng: random.Rng) -> Text {
+  var lines = List.filled_by(rng.between(1, 6), _ => List<Text>())
+  for name in label_names {
+    if rng.below(8) != 0 { lines[rng.below(lines.size)].extend([name, ":"]) }
+  }
+
+  var text = ""
+  for edit words in lines {
+    if rng.below(5) != 0 {
+      for part in pick(templates, edit rng).words() { words.push(random_word(part, edit rng)) }
+    }
+
+    if rng.below(4) == 0 { words.push("# a: é, (") }
+    for at, word in words {
+      is_tight = at == 0 or ",:()#".has(word[0]) or ",:()".has(words[at - 1][0])
+      text.add(pick([" ", "\t", " \t ", if is_tight { "" } else { " " }], edit rng))
+      text.add(if rng.below(40) == 0 { pick(odd_words, edit rng) } else { word })
+    }
+
+    text.add("\n")
+  }
+
+  if rng.below(2) == 0 { text.trim_end() } else { text }
+}
+
+// The listing and what a fault would say of each instruction, or else the mistake.
+fn outcome(pieces: [List<u8>]) -> Text {
+  var assembler = Assembler()
+  source = {
+    for piece in pieces { assembler.add(piece) }
+    assembler.finish()
+  } catch e {
+    return "{e}"
+  }
+
+  var text = ""
+  source.add_listing(line => text.add(line.utf8_lossy()))
+  for address in 0..source.instructions.size { text.add(source.describe(address)) }
+  text
+}
+
+test "any text gives the plain version's program, or a mistake on the same line" (seed: u64) {
+  var rng = random.new(seed)
+  for _ in 0..50 {
+    text = random_text(edit rng)
+    match plain_assembly.assemble(text) {
+      :empty => expect from_assembly(text) fails Invalid.empty
+      :bad_line(line) => expect shown(text).starts_with("line {line}: ")
+      :assembled(plain) => {
+        source = from_assembly(text)
+        expect source.bytes == samples.bytes_of(plain.words)
+        for address, line in plain.lines {
+          expect source.describe(address).starts_with("line {line}: ")
+        }
+      }
+    }
+  }
+}
+
+test "line endings, the mark and how the text is cut change nothing" (seed: u64) {
+  var rng = random.new(seed)
+  for _ in 0..50 {
+    text = random_text(edit rng)
+    mark = if rng.below(2) == 0 and not text.starts_with("\u{feff}") { "\u{feff}" } else { "" }
+    saved = concat([mark, text.replace("\n", pick(["\n", "\r\n", "\r"], edit rng))])
+    expect outcome(random_pieces(saved, edit rng)) == outcome([copy text.bytes])
+  }
 }

@@ -1,7 +1,7 @@
 import codec
 import random
 import ./mark { Utf16 }
-import ./samples { from_hex }
+import ./samples { from_hex, random_pieces }
 
 test "spaces, comments and line endings are skipped" {
   expect from_hex("# a title\r\n\r\n20 1F\t00aB  # 0: addi\n01#x") == [0x20, 0x1f, 0x00, 0xab, 0x01]
@@ -90,18 +90,6 @@ fn random_text(edit rng: random.Rng) -> List<u8> {
   }
 
   text
-}
-
-// Breaks the text up as a slow pipe might.
-fn random_pieces(text: [u8], edit rng: random.Rng) -> List<List<u8>> {
-  var pieces = List<List<u8>>(), at = 0
-  while at < text.size {
-    piece = text[at..].first_items(rng.between(1, 4))
-    pieces.push(piece)
-    at += piece.size
-  }
-
-  pieces
 }
 
 test "any text gives the bytes or the bad line that an editor shows, however it's cut" (seed: u64) {

@@ -18,6 +18,18 @@ pub fn from_assembly(text: [u8]) -> Source {
   assembler.finish()
 }
 
+// Breaks the text up as a slow pipe might.
+pub fn random_pieces(text: [u8], edit rng: random.Rng) -> List<List<u8>> {
+  var pieces = List<List<u8>>(), at = 0
+  while at < text.size {
+    piece = text[at..].first_items(rng.between(1, 4))
+    pieces.push(piece)
+    at += piece.size
+  }
+
+  pieces
+}
+
 fn word(opcode: Int, x: Int, y: Int, n: Int) -> u32 {
   u32((opcode << 24) | (x << 20) | (y << 16) | (n & 0xffff))
 }
