@@ -438,8 +438,21 @@ test "--asm is refused with --hex" with scenarios {
   })
 }
 
+test "each example has a version in assembly, with the same instructions" {
+  var from_hex = Map<Text, List<u8>>(), from_assembly = Map<Text, List<u8>>()
+  for (name, text) in examples {
+    match name.cut('.') {
+      (stem, some("s")) => from_assembly[stem] = samples.from_assembly(text).bytes
+      (stem, _) => from_hex[stem] = samples.from_hex(text)
+    }
+  }
+
+  expect from_assembly == from_hex
+}
+
 test "the comments in the examples say what their bytes do" {
-  for (_, text) in examples {
+  for (name, text) in examples {
+    if name.ends_with(".s") { continue }
     lines = text.lines().filter(line => not line.is_empty() and line[0] != '#')
     for address, each in program.from_bytes(samples.from_hex(text)) {
       comment = lines[address].cut('#').1 else panic("an instruction has no comment")
