@@ -6,6 +6,7 @@ import ./samples
 const examples = embed "../examples/"
 const fibonacci: [u8] = embed "../examples/fibonacci.hex"
 const hazards: [u8] = embed "../examples/hazards.hex"
+const hazards_in_assembly: [u8] = embed "../examples/hazards.s"
 
 // Runs a test's commands on a machine whose file `in` has these bytes.
 fn with_file(bytes: [u8], scene: fn()) {
@@ -248,17 +249,24 @@ fn result_of(command: HostProcess) -> CommandResult {
   CommandResult { exit_code, stdout: command.stdout(), stderr: command.stderr() }
 }
 
-test "the answer is the same however the hex was saved, from a file or a pipe" with scenarios {
+test "the answer is the same however the text was saved, from a file or a pipe" with scenarios {
   // The example runs to its end, or to a fault, or has a mistake on its last line.
-  (last, exit_code) = each(("", 0), ("30 10 ffff\n", 1), ("20 1\n", 2))
-  text = concat([hazards, last])
+  (option, last, exit_code) = each(
+    ("--hex", "", 0),
+    ("--hex", "30 10 ffff\n", 1),
+    ("--hex", "20 1\n", 2),
+    ("--asm", "", 0),
+    ("--asm", "lw r1, -1(r0)\n", 1),
+    ("--asm", "j nowhere\n", 2),
+  )
+  text = concat([if option == "--hex" { hazards } else { hazards_in_assembly }, last])
   saved = concat([each("", "\u{feff}"), text.replace("\n", each("\n", "\r\n", "\r"))])
   with_file(saved, () => {
-    expected = run_command("- --hex", input: text)
+    expected = run_command("- {option}", input: text)
     expect expected.exit_code == exit_code
-    expect run_command("in --hex") == expected
+    expect run_command("in {option}") == expected
 
-    command = pipe("--hex", saved)
+    command = pipe(option, saved)
     command.close_input()
     expect result_of(command) == expected
   })
@@ -510,6 +518,21 @@ test "a listing of assembly has each label where it stands, and no comments" wit
       """
 
     expect run_command("--asm --list in") == CommandResult { stdout }
+  })
+}
+
+test "a program runs the same as bytes, as assembly and from either's listing" (seed: u64)
+    with scenarios {
+  bytes = samples.random_program(seed)
+  lines = program.from_bytes(bytes).map(each => "{each}\n")
+  text = "first:\n{lines.join("")}last:"
+  scenarios.run(main, autostart: false, files: [("in", bytes), ("in.s", text.bytes)], () => {
+    expected = run_command("in --max-cycles 40")
+    assembled = run_command("in.s --asm --max-cycles 40")
+    expect assembled.stdout == expected.stdout and assembled.exit_code == expected.exit_code
+    for command in ["in --list", "in.s --asm --list"] {
+      expect run_command("- --hex --max-cycles 40", input: run_command(command).stdout) == expected
+    }
   })
 }
 
