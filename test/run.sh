@@ -29,15 +29,22 @@ expect_text err 'at most 65,535 instructions'
 # So is endless hex, and what isn't hex is refused at once. These 20 MB stand for no end, so that a
 # mistake here can't use up the machine's memory.
 expect_refused_early() {
-  expect_exit 2 sh -c "{ $1 | head -c 20000000 && touch all_read; } | \"\$PROGRAM\" --hex -"
-  [ ! -e all_read ] || { echo "$1: it was all read before it was refused"; exit 1; }
-  expect_text err "$2"
+  expect_exit 2 sh -c "{ $2 | head -c 20000000 && touch all_read; } | \"\$PROGRAM\" $1 -"
+  [ ! -e all_read ] || { echo "$2: it was all read before it was refused"; exit 1; }
+  expect_text err "$3"
 }
 
-expect_refused_early 'yes 00 00 0000' 'at most 65,535 instructions'
-expect_refused_early "yes '00 00 0000 # nop' | tr '\n' '\r'" 'at most 65,535 instructions'
-expect_refused_early 'tr -c 0 0 < /dev/zero' 'at most 65,535 instructions'
-expect_refused_early 'cat /dev/zero' 'line 1 has something other than pairs of hex digits'
+expect_refused_early --hex 'yes 00 00 0000' 'at most 65,535 instructions'
+expect_refused_early --hex "yes '00 00 0000 # nop' | tr '\n' '\r'" 'at most 65,535 instructions'
+expect_refused_early --hex 'tr -c 0 0 < /dev/zero' 'at most 65,535 instructions'
+expect_refused_early --hex 'cat /dev/zero' 'line 1 has something other than pairs of hex digits'
+
+# The same goes for assembly.
+expect_refused_early --asm 'yes j later' 'line 65536: a program can have at most 65,535 instructions'
+expect_refused_early --asm "seq 9000000 | sed 's/.*/a&:/' | tr -d '\n'" 'at most 100,000 labels'
+expect_refused_early --asm 'tr -c 0 0 < /dev/zero' 'line 1: a word or number can have at most 64'
+expect_refused_early --asm "yes 'add r1, ' | tr -d '\n'" 'line 1: expected add x, y, z'
+expect_refused_early --asm 'cat /dev/zero' 'line 1: expected only printable ASCII'
 
 expect_exit 3 sh -c '"$PROGRAM" in > /dev/full'
 expect_text err 'the output is incomplete'
