@@ -24,7 +24,7 @@ None.
 - A line of assembly is read from the left, and its first mistake is refused without waiting for the line's end. An operand is judged where it ends. A word that may begin an instruction is judged once what follows shows whether it's a label.
 - A number's minus and `0x` count toward its 64 characters, and no space may follow them. `-0` is 0, even as a target, and `r01` is r1.
 - A label as an offset into memory is refused at once, since no definition could make it right.
-- Assembly with too many instructions or labels is refused on the line of the first extra one. The messages for UTF-16 and for no instructions name no line, as in hex.
+- Assembly with too many instructions or labels is refused on the line of the first extra one, once that's whole. The messages for UTF-16 and for no instructions name no line, as in hex.
 - A file that can't be read gets no advice to give `--asm` or `--hex`.
 - A jump to the very next instruction still discards the two slots behind it.
 - A run ends as soon as no instruction is in flight or left to fetch. The slots behind a last `halt` never reach write-back, so the totals can have more discarded instructions than `(discard)` cycles.

@@ -2,8 +2,22 @@
 
 Runs a program for an invented processor through fetch, decode, execute, memory and write-back, and charts every forwarded value, stall and discarded instruction.
 
+```text
+# One of each: a forwarded value, a stall, and a branch that discards what's behind it.
+        li r1, 21
+        sw r1, 4(r0)      # r1 is forwarded
+        lw r2, 4(r0)
+        add r3, r2, r1    # stalls until r2 is loaded
+        blt r1, r3, done  # is taken
+        li r3, 0          # is discarded
+        li r1, 0          # is discarded
+done:   sw r3, 5(r0)
+```
+
+That's examples/hazards.s. To chart it:
+
     stet build -o tmp/pipeline
-    tmp/pipeline --hex examples/hazards.hex
+    tmp/pipeline --asm examples/hazards.s
 
 ```text
 cycle  fetch              decode      execute     memory      write-back
@@ -25,8 +39,8 @@ cycle  fetch              decode      execute     memory      write-back
 
 The totals and the final registers and memory come after the chart. A long run can leave the chart out, or show a part of it:
 
-    tmp/pipeline --hex examples/primes.hex --totals
-    tmp/pipeline --hex examples/primes.hex --from 50000000 --to 50000020
+    tmp/pipeline --asm examples/primes.s --totals
+    tmp/pipeline --asm examples/primes.s --from 50000000 --to 50000020
 
 That program takes 96 million cycles, and either command a few hundredths of a second. `--max-cycles N` gives up on a program that doesn't end. The exit code is 1 for that or a fault, 2 for bad input or options, and 3 if output was lost.
 
@@ -45,11 +59,13 @@ Each row is a cycle. An instruction is shown with its address, and in full while
 - Branches and jumps are decided in execute. One that's taken empties the two slots behind it.
 
 ## Writing a program
-A program is a file of bytes, or `-` for standard input. With `--hex` the bytes are written in hex, and `#` begins a comment. A line ends at LF, CR LF or a lone CR, and a file may mix them. A UTF-8 byte-order mark at the very start of the hex is skipped, and hex that begins with UTF-16's is refused, with advice to save it as UTF-8.
+A program is a file, or `-` for standard input. It's in assembly with `--asm`, has its bytes written in hex with `--hex`, and is otherwise plain bytes. Each example comes in both assembly and hex.
+
+In either kind of text, `#` begins a comment. A line ends at LF, CR LF or a lone CR, and a file may mix them. A UTF-8 byte-order mark at the very start is skipped, and text that begins with UTF-16's is refused, with advice to save it as UTF-8.
 
     printf '\040\020\000\052' | tmp/pipeline -
 
-There are 16 registers of 32 bits, and r0 is always zero. Data memory has 65,536 words, and is separate from the program. All of them start at zero. Addresses count words or instructions, and not bytes. A program has 1 to 65,535 instructions, starts at 0, and ends at a `halt` or on reaching the address after its last instruction. An empty file is refused, and so is hex with only comments and spaces.
+There are 16 registers of 32 bits, and r0 is always zero. Data memory has 65,536 words, and is separate from the program. All of them start at zero. Addresses count words or instructions, and not bytes. A program has 1 to 65,535 instructions, starts at 0, and ends at a `halt` or on reaching the address after its last instruction. An empty file is refused, and so is text with no instructions.
 
 Below, `x`, `y` and `z` are registers, `nnnn` is a signed number and `tttt` is an address in the program.
 
@@ -70,6 +86,39 @@ Below, `x`, `y` and `z` are registers, `nnnn` is a signed number and `tttt` is a
 
 Using a word outside memory, or jumping outside the program, is a fault. The instructions ahead finish, and that one and those behind it change nothing.
 
+### Assembly
+A line has any number of labels, each followed by a colon, and then at most one instruction, written as the chart shows it. Spaces and tabs may surround any word, comma, colon or parenthesis. A word or number has at most 64 characters. Case matters only in labels.
+
+- **Numbers** are decimal, or hex after `0x`, with an optional minus. `010` is ten. `n` is from -32768 to 32767, so `0xffff` is refused, and `t` is from 0 to 65535. `(r1)` means `0(r1)`.
+- **Labels** have ASCII letters, digits and underscores. One can't begin with a digit, or be `r` or `R` followed by digits alone. It stands for the next instruction's address, or the address after the last, and is defined once, before or after its uses. It may be a target, or the number in `addi` if it fits, but not an offset into memory. A program has at most 100,000.
+- **Short forms** are one instruction each, and are shown as what they stand for:
+
+| Written | Stands for |
+|-|-|
+| `li x, n` | `addi x, r0, n` |
+| `mv x, y` | `addi x, y, 0` |
+| `j t` | `jal r0, t` |
+| `bgt x, y, t` | `blt y, x, t` |
+
+The first mistake is refused with its line, as in `line 4: expected lw x, n(y)`. The uses of labels are checked last, from the top. A fault's message names its line too.
+
+### Listing
+`--list` prints a program of any kind as hex, without running it. The listing can be run with `--hex`.
+
+    tmp/pipeline --asm --list examples/hazards.s
+
+```text
+20 10 0015  # 0  addi r1, r0, 21
+31 10 0004  # 1  sw r1, 4(r0)
+30 20 0004  # 2  lw r2, 4(r0)
+10 32 0001  # 3  add r3, r2, r1
+42 13 0007  # 4  blt r1, r3, 7
+20 30 0000  # 5  addi r3, r0, 0
+20 10 0000  # 6  addi r1, r0, 0
+# done:
+31 30 0005  # 7  sw r3, 5(r0)
+```
+
 ## How it's fast
 | Run | Cycles | Time | Peak memory |
 |-|-|-|-|
@@ -79,7 +128,7 @@ Using a word outside memory, or jumping outside the program, is a fault. The ins
 | Recursive Fibonacci, `--totals` | 1.9 billion | 1.7 s | 1.3 MB |
 | The chart of sort.hex, which is 3 GB | 30 million | 0.3 s, or 1.5 s into a file | 2 MB |
 
-Those are from a 2.5 GHz Xeon with AVX-512. A few late rows cost about the same as the totals.
+Those are from a 2.5 GHz Xeon with AVX-512. A few late rows cost about the same as the totals. Assembly with the most instructions and labels, and the longest names, is 12 MB, and takes about 0.1 s and 30 MB.
 
 - **Traces.** Cycles that aren't charted take a shortcut (src/shortcut.stet). It watches which way the program goes, and lays the usual paths out straight, with their stalls and forwards counted ahead (src/tracer.stet).
 - **Plans.** A loop whose passes depend on each other only by counters, totals, flags or a largest or smallest value gets a plan, which runs 64 passes side by side (src/planner.stet). Each plan is checked before it's used (src/proposal.stet). Other code stays on its traces, as the Fibonacci does, and is several times slower.
@@ -105,6 +154,11 @@ A replay is proved to work out the whole chart's next rows, and the value that e
 
 The command never runs a program with no instructions (`main`). The message and exit code that it gives instead are only tested.
 
+These steps of assembly are proved, each by itself. Putting them together is only tested, and so is which field and which limits each operand gets.
+- A number is read as just what's written, however long it is, and is refused just when it's outside its limits (`number_in`). A register that's accepted is the one that's written (`register_in`).
+- A label that's accepted gets the next instruction's address, and defining it moves no other (`Draft.define`). A use that's accepted gets that whole address (`Draft.resolve`).
+- Encoding keeps the opcode, the registers and the number whole, so none is wrapped or cut (`encode`).
+
 | Part | How it's proved |
 |-|-|
 | The shortcut's totals and handover | src/timing.stet gives each instruction a cost, and src/handover.stet proves that the costs are the chart's. |
@@ -119,6 +173,9 @@ The command never runs a program with no instructions (`main`). The message and 
 ## What's only tested
 - What each opcode computes. Random programs are compared with a plain version that shares no code (src/model.tests), which also checks the cycle of every event.
 - Reading bytes and hex. Random hex, with any line endings and byte-order marks, is cut into random pieces and compared with a plain version that has it whole (src/hex.tests). Input that's too long, or isn't hex, is also tried on a pipe that stays open.
+- Reading assembly, and its messages. Random assembly, with and without mistakes, is compared with a plain assembler that shares no code (src/plain_assembly.tests). It's also saved with each line ending and the mark, and cut into random pieces. Mistakes and endless input are tried on a pipe that stays open.
+- That an instruction, typed as the chart shows it, assembles to itself. Every opcode is tried with random operands, and with every number that it can have (test/assembly.sh).
+- Listings. Random programs and the largest one give the same output from their listings.
 - The options, which rows are printed, where the run stops, and the text of the chart, the totals and the final state. What's printed for random programs is compared with src/model.tests. Replayed rows are compared with the pipeline's byte for byte.
 - That the fast routes return without a panic, on random programs, generated loops and the examples, and that the check accepts what the planner proposes.
 - That traces, plans and replays are still fast, and so are the totals of large generated programs (test/speed.sh).
