@@ -1,7 +1,7 @@
 # Notes
 
 ## Open questions
-None.
+- Should hex get a way to give data? A listing has to run just as its program does (rule 10), and hex has only instructions. So for now `--list` refuses a program whose `.data` gives any word other than zero.
 
 ## Rules that must always hold
 1. The final registers and memory are what I'd get by running one instruction at a time.
@@ -15,6 +15,8 @@ None.
 9. Input is refused as soon as it's too long, or at its first mistake in hex or assembly, without waiting for its end. Only the uses of labels wait until then.
 10. Running a program's listing with `--hex` gives just the output and exit code that the program itself gives.
 11. Any instruction, typed as the chart shows it, assembles to that very instruction. No number is ever wrapped or cut to fit.
+12. A program starts with just the words that its `.data` lines give, and zero elsewhere, however long it runs and whichever rows are shown.
+13. Giving data adds no row to the chart and nothing to the totals.
 
 ## Other rules that a user would notice
 - A program with an unknown opcode, or a bit set that its instruction doesn't use, is refused before it runs, even if that instruction is never reached. Those two are only looked for once the input has ended.
@@ -23,6 +25,8 @@ None.
 - Outside comments, assembly has only printable ASCII and tabs. So a form feed, which hex takes as a space, is a mistake.
 - A line of assembly is read from the left, and its first mistake is refused without waiting for the line's end. An operand is judged where it ends. A word that may begin an instruction is judged once what follows shows whether it's a label.
 - A number's minus and `0x` count toward its 64 characters, and no space may follow them. `-0` is 0, even as a target, and `r01` is r1.
+- `.data` is never a label, so it's judged where it ends, and `.data: 1` is a `.data` line with no address.
+- Each value of a `.data` line is judged where it ends: first its range, and then whether its word is outside memory or already given.
 - A label as an offset into memory is refused at once, since no definition could make it right.
 - Assembly with too many instructions or labels is refused on the line of the first extra one, once that's whole. The messages for UTF-16 and for no instructions name no line, as in hex.
 - A file that can't be read gets no advice to give `--asm` or `--hex`.
