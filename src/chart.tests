@@ -1,9 +1,10 @@
+import ./machine { blank_memory }
 import ./pipeline { Pipeline }
 import ./program
 import ./samples
 
 fn chart_of(bytes: [u8], first_number: Int = 1) -> Text {
-  var pipeline = Pipeline(program.from_bytes(bytes)), out = ""
+  var pipeline = Pipeline(program.from_bytes(bytes), blank_memory()), out = ""
   var chart = Chart(pipeline.program)
   for number in first_number..first_number + 60 {
     if not pipeline.is_finished() { chart.draw(number, pipeline.tick(), edit out) }

@@ -1,8 +1,8 @@
 // Proves that the costs in timing.stet are the chart's, so that a pipeline can take over from code
 // that has only counted them. That also shows that the chart ends when the program does.
 import ./cycle { Cause, Slot }
-import ./machine { Machine }
-import ./one_at_a_time { State, run, state_of, step }
+import ./machine { Memory }
+import ./one_at_a_time { State, run, start, step }
 import ./program { Address, Program }
 import ./timing {
   Cost, cost_from, cost_of, ends_with_jump, going_on, instruction_at, jumps, leads_to,
@@ -103,29 +103,29 @@ proof fn jumps_on(program: Program, now: Snapshot, cost: Cost) {
 }
 
 // Each instruction is in execute in the cycle that the cost of those before it says.
-proof fn stays_in_step(program: Program, count: Int) {
-  require count >= 0, run(program, count).next < program.size
+proof fn stays_in_step(program: Program, preset: Memory, count: Int) {
+  require count >= 0, run(program, preset, count).next < program.size
   decreases count
 
-  spec cost = cost_from(program, state_of(Machine()), count)
-  spec now = after(program, cost.cycles() + fill_cycles)
-  spec last = run(program, count - 1)
-  claim now.state == run(program, count) and is_in_step(program, now, cost)
+  spec cost = cost_from(program, start(preset), count)
+  spec now = after(program, preset, cost.cycles() + fill_cycles)
+  spec last = run(program, preset, count - 1)
+  claim now.state == run(program, preset, count) and is_in_step(program, now, cost)
   claim count <= cost.cycles() <= 3 * count and now.state.stop is none
   claim if count > 0 and jumps(program, last) { is_after_jump(program, now.window, last.next) }
 
   if count == 0 {
-    unfold after(program, 2) 3
+    unfold after(program, preset, 2) 3
     return
   }
 
-  stays_in_step(program, count - 1)
-  before = cost_from(program, state_of(Machine()), count - 1)
+  stays_in_step(program, preset, count - 1)
+  before = cost_from(program, start(preset), count - 1)
   cycles = before.cycles() + fill_cycles
-  earlier = after(program, cycles)
-  prove after(program, cycles + 1) == earlier.next(program)
-  prove after(program, cycles + 2) == earlier.next(program).next(program)
-  prove after(program, cycles + 3) == earlier.next(program).next(program).next(program)
+  earlier = after(program, preset, cycles)
+  prove after(program, preset, cycles + 1) == earlier.next(program)
+  prove after(program, preset, cycles + 2) == earlier.next(program).next(program)
+  prove after(program, preset, cycles + 3) == earlier.next(program).next(program).next(program)
   prove cost == before.plus(cost_of(program, last))
   if jumps(program, last) {
     prove cost.cycles() + fill_cycles == cycles + 3
@@ -140,13 +140,13 @@ proof fn stays_in_step(program: Program, count: Int) {
 }
 
 // What the chart has come to once a jump's target is in execute.
-pub proof fn matches_chart(program: Program, state: State, cost: Cost, jump: Int) {
-  require leads_to(program, state_of(Machine()), state, cost), state.next < program.size
-  require ends_with_jump(program, state_of(Machine()), cost, jump)
+pub proof fn matches_chart(program: Program, preset: Memory, state: State, cost: Cost, jump: Int) {
+  require leads_to(program, start(preset), state, cost), state.next < program.size
+  require ends_with_jump(program, start(preset), cost, jump)
 
-  spec now = after(program, cost.cycles() + fill_cycles)
+  spec now = after(program, preset, cost.cycles() + fill_cycles)
   spec behind = timing.jumping(program, jump).discarded
-  claim now.state == state and state == run(program, cost.completed) and cost.completed > 0
+  claim now.state == state and state == run(program, preset, cost.completed) and cost.completed > 0
   claim is_in_execute(program, now.window, state.next) and is_after_jump(program, now.window, jump)
   claim cost.cycles() > 0 and 0 <= jump < program.size
   claim now.sums == Sums {
@@ -162,46 +162,46 @@ pub proof fn matches_chart(program: Program, state: State, cost: Cost, jump: Int
     discarded: cost.discarded,
   }
 
-  unfold leads_to(program, state_of(Machine()), state, cost)
-  unfold ends_with_jump(program, state_of(Machine()), cost, jump)
-  stays_in_step(program, cost.completed)
+  unfold leads_to(program, start(preset), state, cost)
+  unfold ends_with_jump(program, start(preset), cost, jump)
+  stays_in_step(program, preset, cost.completed)
 }
 
-pub proof fn stays_over(program: Program, cycles: Int, later: Int) {
-  require is_over(program, cycles), 0 <= cycles <= later
+pub proof fn stays_over(program: Program, preset: Memory, cycles: Int, later: Int) {
+  require is_over(program, preset, cycles), 0 <= cycles <= later
   decreases later
-  claim is_over(program, later)
+  claim is_over(program, preset, later)
 
-  if later > cycles { stays_over(program, cycles, later - 1) }
+  if later > cycles { stays_over(program, preset, cycles, later - 1) }
 }
 
 // If a program has ended after `count` instructions, one at a time, its chart is over by the time
 // that each could have taken three cycles.
-pub proof fn chart_ends(program: Program, count: Int) {
-  require count >= 0, run(program, count).next >= program.size
+pub proof fn chart_ends(program: Program, preset: Memory, count: Int) {
+  require count >= 0, run(program, preset, count).next >= program.size
   decreases count
-  claim is_over(program, 3 * count + fill_cycles)
+  claim is_over(program, preset, 3 * count + fill_cycles)
 
   if count == 0 {
-    stays_over(program, 0, fill_cycles)
-  } else if run(program, count - 1).next >= program.size {
-    chart_ends(program, count - 1)
+    stays_over(program, preset, 0, fill_cycles)
+  } else if run(program, preset, count - 1).next >= program.size {
+    chart_ends(program, preset, count - 1)
   } else {
-    stays_in_step(program, count - 1)
-    cycles = cost_from(program, state_of(Machine()), count - 1).cycles() + fill_cycles
-    drains(program, cycles)
+    stays_in_step(program, preset, count - 1)
+    cycles = cost_from(program, start(preset), count - 1).cycles() + fill_cycles
+    drains(program, preset, cycles)
   }
 }
 
-proof fn drains(program: Program, cycles: Int) {
-  spec now = after(program, cycles)
+proof fn drains(program: Program, preset: Memory, cycles: Int) {
+  spec now = after(program, preset, cycles)
 
   require cycles >= 0, is_in_execute(program, now.window, now.state.next)
   require step(program, now.state).next >= program.size
 
-  claim is_over(program, cycles + 3)
+  claim is_over(program, preset, cycles + 3)
 
-  prove after(program, cycles + 1) == now.next(program)
-  prove after(program, cycles + 2) == now.next(program).next(program)
-  prove after(program, cycles + 3) == now.next(program).next(program).next(program)
+  prove after(program, preset, cycles + 1) == now.next(program)
+  prove after(program, preset, cycles + 2) == now.next(program).next(program)
+  prove after(program, preset, cycles + 3) == now.next(program).next(program).next(program)
 }

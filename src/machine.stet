@@ -11,8 +11,11 @@ pub data Stop { address: Address, fault: Fault }
 
 pub data Machine { registers: Registers, memory: Memory, next: Address }
 
-pub fn Machine.new() -> Machine {
-  Machine { registers: [0; register_count], memory: List.filled(memory_words, Word(0)), next: 0 }
+pub fn blank_memory() -> Memory { List.filled(memory_words, Word(0)) }
+
+// `preset` is what memory holds before the first cycle.
+pub fn Machine.new(preset: Memory) -> Machine {
+  Machine { registers: [0; register_count], memory: copy_of(preset), next: 0 }
 }
 
 const page_words = 1_024
@@ -30,7 +33,7 @@ pub fn Machine.match_with(edit self, other: Machine) {
 pub fn copy_of(memory: Memory) -> Memory {
   claim result == memory
 
-  var fresh: Memory = List.filled(memory_words, Word(0))
+  var fresh: Memory = blank_memory()
   match_memory(edit fresh, memory)
   fresh
 }

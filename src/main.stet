@@ -4,6 +4,7 @@ import io
 import system
 import ./assembly
 import ./hex
+import ./machine
 import ./printer
 import ./program
 import ./report
@@ -93,7 +94,7 @@ fn main() -> u8 {
   claim before io.Reader.read_all(_, most) { most <= program.max_bytes }
 
   // An empty program would look like a success, so it's never run, however it was read.
-  claim before Run.new(instructions, _, _) { not instructions.is_empty() }
+  claim before Run.new(instructions, _, _, _) { not instructions.is_empty() }
 
   options = cli.read<Options>("pipeline") catch e { return cli.report(e) }
   source = read_source(options) catch e {
@@ -106,7 +107,7 @@ fn main() -> u8 {
     return 0
   }
 
-  var run = Run(source.instructions)
+  var run = Run(source.instructions, machine.blank_memory())
   print_run(edit run, options) catch e { return report_lost_output(e) }
 
   pipeline = run.pipeline

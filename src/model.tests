@@ -17,7 +17,7 @@ pub data Ran {
 pub data Run {
   trace: List<Ran>,
   registers: List<Int>,
-  memory: Map<Int, Int> = Map(),
+  memory: Map<Int, Int>,
   is_finished: Bool = false,
 }
 
@@ -63,8 +63,9 @@ fn Run.work_out(self, bytes: [u8], address: Int) -> Ran {
   }
 }
 
-pub fn run_one_at_a_time(bytes: [u8], max_steps: Int) -> Run {
-  var run = Run { trace: [], registers: List.filled(16, 0) }, address = 0
+// `given` has the words that memory starts with.
+pub fn run_one_at_a_time(bytes: [u8], max_steps: Int, given: Map<Int, Int> = Map()) -> Run {
+  var run = Run { trace: [], registers: List.filled(16, 0), memory: given }, address = 0
   end = bytes.size / 4
   while address != end and run.trace.size < max_steps {
     var ran = run.work_out(bytes, address)

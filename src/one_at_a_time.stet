@@ -1,7 +1,7 @@
 // What it means to run a program one instruction at a time. This is never built into the command.
 // It's the standard that the pipeline and the shortcut's plain loop are proved to meet.
 import ./alu
-import ./instruction { Register, Word, zero_register }
+import ./instruction { Register, Word, register_count, zero_register }
 import ./machine { Machine, Memory, Registers, Stop }
 import ./program { Program }
 
@@ -51,7 +51,12 @@ pub spec fn run_from(program: Program, state: State, count: Int) -> State {
   if count <= 0 { state } else { step(program, run_from(program, state, count - 1)) }
 }
 
+// A program starts with just the memory that's been preset for it.
+pub spec fn start(preset: Memory) -> State {
+  State { registers: [0; register_count], memory: preset, next: 0, stop: none }
+}
+
 // The state after a program's first `count` instructions.
-pub spec fn run(program: Program, count: Int) -> State {
-  run_from(program, state_of(Machine()), count)
+pub spec fn run(program: Program, preset: Memory, count: Int) -> State {
+  run_from(program, start(preset), count)
 }

@@ -67,15 +67,21 @@ pub spec fn Showing.row(self, program: Program, layout: Cycle) -> Showing {
 }
 
 // The registers and memory after this many rows of the chart.
-pub spec fn shown_after(program: Program, cycles: Int) -> Showing {
-  state = after(program, cycles).state
+pub spec fn shown_after(program: Program, preset: Memory, cycles: Int) -> Showing {
+  state = after(program, preset, cycles).state
   Showing { registers: state.registers, memory: state.memory }
 }
 
 // After this many rows the chart has this window, and whatever is in execute goes to `target`. One
 // that can't leave may still fault.
-pub spec fn is_due(program: Program, cycles: Int, window: Window, target: Address?) -> Bool {
-  now = after(program, cycles)
+pub spec fn is_due(
+  program: Program,
+  preset: Memory,
+  cycles: Int,
+  window: Window,
+  target: Address?,
+) -> Bool {
+  now = after(program, preset, cycles)
   executing = rules.instruction_in(window.execute, program)
   cycles >= 0
     and now.window == window
@@ -86,7 +92,8 @@ pub spec fn is_due(program: Program, cycles: Int, window: Window, target: Addres
     }
 }
 
-// Wherever it's due in the chart, and doesn't fault, these are the chart's next rows and values.
+// Wherever it's due in the chart, and doesn't fault, these are the chart's next rows and values,
+// whatever memory began with.
 pub spec fn is_passage(
   program: Program,
   from: Window,
@@ -97,15 +104,23 @@ pub spec fn is_passage(
 ) -> Bool {
   opaque
 
-  every cycles: Int {
-    if is_due(program, cycles, from, target) {
-      catches_up(program, cycles, shown_after(program, cycles).steps(steps), layouts, to)
+  every preset: Memory, cycles: Int {
+    if is_due(program, preset, cycles, from, target) {
+      catches_up(
+        program,
+        preset,
+        cycles,
+        shown_after(program, preset, cycles).steps(steps),
+        layouts,
+        to,
+      )
     }
   }
 }
 
 pub spec fn catches_up(
   program: Program,
+  preset: Memory,
   cycles: Int,
   end: Showing,
   layouts: [Cycle],
@@ -113,10 +128,11 @@ pub spec fn catches_up(
 ) -> Bool {
   last = cycles + layouts.size
   end.has_faulted
-    or (end == Showing { ..shown_after(program, last), values: end.values }
-      and after(program, last).window == to
-      and drawn(program, last) == drawn(program, cycles).then(Drawn { layouts, values: end.values })
-      and (layouts.size == 0 or not is_over(program, last - 1)))
+    or (end == Showing { ..shown_after(program, preset, last), values: end.values }
+      and after(program, preset, last).window == to
+      and drawn(program, preset, last)
+        == drawn(program, preset, cycles).then(Drawn { layouts, values: end.values })
+      and (layouts.size == 0 or not is_over(program, preset, last - 1)))
 }
 
 pub proof fn begins(program: Program, window: Window, target: Address?) {
@@ -149,31 +165,35 @@ proof fn has_values(program: Program, window: Window, registers: Registers) {
 
 proof fn runs_row(
   program: Program,
+  preset: Memory,
   cycles: Int,
   window: Window,
   jump: Address?,
   layout: Cycle,
   shown: Showing,
 ) {
-  require is_due(program, cycles, window, jump), layout.execute == window.execute
-  require shown == Showing { ..shown_after(program, cycles), values: shown.values }
+  require is_due(program, preset, cycles, window, jump), layout.execute == window.execute
+  require shown == Showing { ..shown_after(program, preset, cycles), values: shown.values }
 
   spec end = shown.row(program, layout)
 
   require not end.has_faulted
 
   claim goes_to(rules.instruction_in(window.execute, program), shown.registers, program.size, jump)
-  claim end
-    == Showing { ..shown_after(program, cycles + 1), values: shown.notes(layout.notes()).values }
+  claim end == Showing {
+    ..shown_after(program, preset, cycles + 1),
+    values: shown.notes(layout.notes()).values,
+  }
 
-  whole_chart.executes_next(program, cycles)
+  whole_chart.executes_next(program, preset, cycles)
   unfold shown.row(program, layout)
-  prove after(program, cycles + 1) == after(program, cycles).next(program)
+  prove after(program, preset, cycles + 1) == after(program, preset, cycles).next(program)
   cases rules.instruction_in(window.execute, program).op
 }
 
 proof fn draws_row(
   program: Program,
+  preset: Memory,
   cycles: Int,
   end: Showing,
   layouts: [Cycle],
@@ -183,20 +203,20 @@ proof fn draws_row(
   next: Window,
 ) {
   require cycles >= 0,
-    catches_up(program, cycles, end, layouts, window),
+    catches_up(program, preset, cycles, end, layouts, window),
     is_row(program, window, jump, layout, next)
-  require end.has_faulted or is_due(program, cycles + layouts.size, window, jump)
-  claim catches_up(program, cycles, end.row(program, layout), layouts + [layout], next)
+  require end.has_faulted or is_due(program, preset, cycles + layouts.size, window, jump)
+  claim catches_up(program, preset, cycles, end.row(program, layout), layouts + [layout], next)
 
   if end.has_faulted or end.row(program, layout).has_faulted { return }
 
   last = cycles + layouts.size
-  runs_row(program, last, window, jump, layout, end)
+  runs_row(program, preset, last, window, jump, layout, end)
   row = rules.row(program, window, end.registers)
-  prove row == whole_chart.row(program, last + 1) and layout == row.layout()
+  prove row == whole_chart.row(program, preset, last + 1) and layout == row.layout()
   has_values(program, window, end.registers)
-  prove after(program, last + 1).window == next
-  prove drawn(program, last + 1) == drawn(program, last)
+  prove after(program, preset, last + 1).window == next
+  prove drawn(program, preset, last + 1) == drawn(program, preset, last)
     .then(Drawn { layouts: [layout], values: row.notes().map(each => each.value) })
 }
 
@@ -228,12 +248,13 @@ pub proof fn grows(
 
   claim is_passage(program, from, target, steps, layouts + [layout], next)
 
-  prove every cycles: Int {
-    if is_due(program, cycles, from, target) {
+  prove every preset: Memory, cycles: Int {
+    if is_due(program, preset, cycles, from, target) {
       catches_up(
         program,
+        preset,
         cycles,
-        shown_after(program, cycles).steps(steps),
+        shown_after(program, preset, cycles).steps(steps),
         layouts + [layout],
         next,
       )
@@ -241,8 +262,9 @@ pub proof fn grows(
   } by {
     draws_row(
       program,
+      preset,
       cycles,
-      shown_after(program, cycles).steps(before),
+      shown_after(program, preset, cycles).steps(before),
       layouts,
       window,
       jump,

@@ -5,7 +5,7 @@ import ./cycle { Cause, Cycle, Forward, Slot, Upset }
 import ./handover
 import ./instruction { Instruction, Register, Word, zero_register }
 import ./machine { Machine, Memory, Registers, Stop, copy_of }
-import ./one_at_a_time { State, state_of, step, written }
+import ./one_at_a_time { State, start, state_of, step, written }
 import ./program { Address, Program }
 import ./rules
 import ./window { Window }
@@ -134,12 +134,12 @@ pub spec fn Pipeline.settled(self) -> State {
   state
 }
 
-pub fn Pipeline.new(take program: Program) -> Pipeline {
-  claim result.program == old program and result.settled() == state_of(Machine())
+pub fn Pipeline.new(take program: Program, preset: Memory) -> Pipeline {
+  claim result.program == old program and result.settled() == start(preset)
   claim result.stop is none and result.window().next_fetch == 0
   claim every slot in result.slots() { slot == :empty(:start) }
 
-  Machine { registers, memory, next } = Machine()
+  Machine { registers, memory, next } = Machine(preset)
   Pipeline { program, registers, memory, next_fetch: next }
 }
 

@@ -1,12 +1,12 @@
 import ./cycle { Route }
 import ./model { Handover }
 import ./program
-import ./samples
+import ./samples { Data, memory_with }
 
 data Watched { pipeline: Pipeline, cycles: List<Cycle> }
 
-fn watch(bytes: [u8], max_cycles: Int) -> Watched {
-  var pipeline = Pipeline(program.from_bytes(bytes)), cycles = List<Cycle>()
+fn watch(bytes: [u8], max_cycles: Int, given: Data = Map()) -> Watched {
+  var pipeline = Pipeline(program.from_bytes(bytes), memory_with(given)), cycles = List<Cycle>()
   while not pipeline.is_finished() and cycles.size < max_cycles { cycles.push(pipeline.tick()) }
   Watched { pipeline, cycles }
 }
@@ -77,10 +77,10 @@ fn Watched.stalls(self) -> List<(Int, Int)> {
 // A program that goes on longer is compared up to the write-back of this many instructions.
 const max_steps = 60
 
-fn expect_same_as_model(bytes: [u8]) {
-  run = model.run_one_at_a_time(bytes, max_steps)
+fn expect_same_as_model(bytes: [u8], given: Data = Map()) {
+  run = model.run_one_at_a_time(bytes, max_steps, given)
   timing = model.timing_of(run.trace, bytes.size / 4)
-  watched = watch(bytes, timing.last_cycle)
+  watched = watch(bytes, timing.last_cycle, given)
   expect watched.pipeline.registers.map(value => Int(value)) == run.registers
   if run.is_finished {
     expect watched.pipeline.is_finished() and watched.cycles.size == timing.last_cycle
@@ -91,7 +91,7 @@ fn expect_same_as_model(bytes: [u8]) {
   }
 
   // By then, a few instructions that the model didn't run have reached execute.
-  longer = model.run_one_at_a_time(bytes, max_steps + 3)
+  longer = model.run_one_at_a_time(bytes, max_steps + 3, given)
   expected = model.timing_of(longer.trace, bytes.size / 4)
   executed =
     List.filled_by(longer.trace.size, at => (expected.executes_in[at], longer.trace[at].address))
@@ -107,9 +107,16 @@ test "results and timing match the plain version" (seed: u64) {
   }
 }
 
+test "they match it with data in memory too" (seed: u64) {
+  for offset in 0..10 {
+    next_seed = seed +% u64(offset)
+    expect_same_as_model(samples.random_program(next_seed), samples.random_data(next_seed))
+  }
+}
+
 test "one instruction takes five cycles, and none take none" {
   expect watch_words([0x20_10_0007]).cycles.size == 5
-  expect Pipeline([]).is_finished()
+  expect Pipeline([], machine.blank_memory()).is_finished()
 }
 
 test "of two writers in flight, the newer is forwarded" {

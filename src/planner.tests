@@ -1,7 +1,7 @@
 import ./columns { Scratch }
 import ./habits { Habits }
 import ./hazards { Hazards }
-import ./machine { Machine, Registers }
+import ./machine { Machine, Registers, blank_memory }
 import ./program
 import ./sample
 import ./samples
@@ -33,7 +33,7 @@ fn plan_of(words: [u32]) -> Plan? {
 // begin with these values, and the first 2,000 words of memory are scattered from 0 to 255.
 fn passes_run(words: [u32], registers: [Word], most: Int = 1_000) -> Int {
   plan = plan_of(words) else panic("the loop has no plan")
-  var planned = Machine(), tally = Tally {}, expected = Tally {}
+  var planned = Machine(blank_memory()), tally = Tally {}, expected = Tally {}
   for at, value in registers { planned.registers[at + 1] = value }
   for cell in 0..2_000 { planned.memory[cell] = Word(cell * cell * 89 % 257 % 256) }
 
@@ -266,7 +266,7 @@ test "a flag that only one way sets may keep any value" {
 test "the check accepts what the planner proposes" (seed: u64) {
   instructions = program.from_bytes(samples.looping_program(seed))
   hazards = Hazards(instructions)
-  var habits = Habits(instructions), machine = Machine()
+  var habits = Habits(instructions), machine = Machine(blank_memory())
   for _ in 0..20 {
     var seen = sample.record(instructions, hazards, edit habits, edit machine, 300) else return
     if seen.trace(habits) is some(pass) and propose(pass) is some(proposal) {

@@ -1,18 +1,19 @@
 import ./program
-import ./samples
+import ./samples { Data, memory_with }
 
 data Printed { chart: List<u8>, cycles: Int }
 
-fn printed(bytes: [u8], first: Int, last: Int, min_ticked: Int) -> Printed {
-  var run = Run(program.from_bytes(bytes)), chart = List<u8>()
+fn printed(bytes: [u8], given: Data, first: Int, last: Int, min_ticked: Int) -> Printed {
+  var run = Run(program.from_bytes(bytes), memory_with(given)), chart = List<u8>()
   print_chart(edit run, first, last, piece => chart.extend(piece), min_ticked)
   Printed { chart, cycles: run.totals.cycles }
 }
 
 // Compares a chart that's replayed as soon as it can be with one that's all from the pipeline.
-fn expect_same_as_ticked(bytes: [u8], first: Int, size: Int) {
+fn expect_same_as_ticked(bytes: [u8], first: Int, size: Int, given: Data = Map()) {
   last = first + size - 1
-  expect printed(bytes, first, last, replay.min_cycles) == printed(bytes, first, last, 1_000_000)
+  expect printed(bytes, given, first, last, replay.min_cycles)
+    == printed(bytes, given, first, last, 1_000_000)
 }
 
 test "a replay draws what the pipeline does, in any program" (seed: u64, first: u8) {
@@ -22,6 +23,11 @@ test "a replay draws what the pipeline does, in any program" (seed: u64, first: 
 
 test "a replay draws what the pipeline does, in loops over data" (seed: u64, size: u8) {
   expect_same_as_ticked(samples.looping_program(seed), 1_300, 400 + Int(size))
+}
+
+test "a replay draws what the pipeline does, with data in memory" (seed: u64, first: u8) {
+  given = samples.random_data(seed)
+  expect_same_as_ticked(samples.repeating_program(seed), Int(first) + 1, 250, given)
 }
 
 test "a replay leaves a new heading to the pipeline" {

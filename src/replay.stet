@@ -3,7 +3,7 @@
 import ./alu
 import ./chart { Chart }
 import ./instruction { Instruction, zero_register }
-import ./machine { Machine }
+import ./machine { Machine, Memory }
 import ./passage_proof { Showing, catches_up, is_due, is_passage, shown_after }
 import ./passages { Passage, Passages, Step, fits }
 import ./program { Address, Program }
@@ -16,6 +16,7 @@ pub const min_cycles = 100
 
 pub type Replay {
   passages: Passages,
+  preset: ProofOnly<Memory>,
   machine: Machine,
   sheet: Sheet = Sheet(),
   number_width: Int,
@@ -23,13 +24,13 @@ pub type Replay {
   pub readonly cycles: Int,  // The number of the last row that was drawn.
   last: Int,
 }
-  claim if @junction is some(id) { is_at(@passages, id, @machine, @cycles) }
+  claim if @junction is some(id) { is_at(@passages, @preset, id, @machine, @cycles) }
 
 // The junction and the machine are those of the whole chart, after this many rows.
-spec fn is_at(passages: Passages, id: Int, machine: Machine, cycles: Int) -> Bool {
+spec fn is_at(passages: Passages, preset: Memory, id: Int, machine: Machine, cycles: Int) -> Bool {
   cycles >= 0
-    and passages.windows.get(id) == after(passages.program, cycles).window
-    and showing(machine) == shown_after(passages.program, cycles)
+    and passages.windows.get(id) == after(passages.program, preset, cycles).window
+    and showing(machine) == shown_after(passages.program, preset, cycles)
 }
 
 spec fn showing(machine: Machine) -> Showing {
@@ -40,12 +41,21 @@ spec fn showing(machine: Machine) -> Showing {
 // has to be wide enough for that.
 pub fn Replay.new(from: Run, chart: Chart, last: Int) -> Replay {
   require min_cycles <= from.totals.cycles <= last
-  claim result.passages.program == from.pipeline.program and result.cycles == from.totals.cycles
+  claim result.passages.program == from.pipeline.program and result.preset == from.preset
+  claim result.cycles == from.totals.cycles
 
   var passages = Passages(from.pipeline.program, chart)
   junction = passages.junction_at(from.pipeline.window())
   (machine, cycles) = (from.pipeline.machine(), from.totals.cycles)
-  Replay { passages, machine, number_width: chart.number_width, junction, cycles, last }
+  Replay {
+    passages,
+    preset: from.preset,
+    machine,
+    number_width: chart.number_width,
+    junction,
+    cycles,
+    last,
+  }
 }
 
 pub fn Replay.is_over(self) -> Bool { @junction is none }
@@ -59,15 +69,16 @@ pub fn Replay.draw<E>(edit self, add: fn([u8]) fails E) {
 // Puts those rows on the sheet.
 fn Replay.fill(edit self) -> Mark {
   spec program = (old self).passages.program
-  claim @passages.program == program
+  spec preset = (old self).preset
+  claim @passages.program == program and @preset == preset
 
   // They're the whole chart's next rows, and each value is the one that's forwarded there.
-  claim are_next(program, old @cycles, result.drawn, @cycles)
+  claim are_next(program, preset, old @cycles, result.drawn, @cycles)
 
   var mark = Mark {}
   while @junction is some(id) and not mark.is_full() {
     // The sheet has the chart's rows so far, and they've all been numbered.
-    invariant mark.rows == 0 and are_next(program, old @cycles, mark.drawn, @cycles)
+    invariant mark.rows == 0 and are_next(program, preset, old @cycles, mark.drawn, @cycles)
 
     @junction = match draw_linked(
       @passages,
@@ -77,6 +88,7 @@ fn Replay.fill(edit self) -> Mark {
       edit @machine,
       edit @sheet,
       edit mark,
+      @preset,
       proof_only(old @cycles),
     ) {
       :filled(next) => next
@@ -92,10 +104,10 @@ fn Replay.fill(edit self) -> Mark {
 }
 
 // These are the chart's rows after `first`, up to `last`, and none is past its end.
-spec fn are_next(program: Program, first: Int, rows: Drawn, last: Int) -> Bool {
-  drawn(program, last) == drawn(program, first).then(rows)
+spec fn are_next(program: Program, preset: Memory, first: Int, rows: Drawn, last: Int) -> Bool {
+  drawn(program, preset, last) == drawn(program, preset, first).then(rows)
     and first <= last
-    and (first == last or not is_over(program, last - 1))
+    and (first == last or not is_over(program, preset, last - 1))
 }
 
 type Pause = filled(next: u16) | unlinked(junction: u16, target: Address?) | over
@@ -109,22 +121,23 @@ simd fn draw_linked(
   edit machine: Machine,
   edit sheet: Sheet,
   edit mark: Mark,
+  preset: ProofOnly<Memory>,
   began: ProofOnly<Int>,
 ) -> Pause {
   spec program = passages.program
-  proved require is_at(passages, first, machine, cycles),
+  proved require is_at(passages, preset, first, machine, cycles),
     mark.rows == 0,
-    are_next(program, began, mark.drawn, cycles)
-  claim are_next(program, began, mark.drawn, cycles + mark.rows)
+    are_next(program, preset, began, mark.drawn, cycles)
+  claim are_next(program, preset, began, mark.drawn, cycles + mark.rows)
   claim if result is :filled(id) | :unlinked(id, _) {
-    is_at(passages, id, machine, cycles + mark.rows)
+    is_at(passages, preset, id, machine, cycles + mark.rows)
   }
 
   most = last - cycles
   var id = first, at = mark
   while at.has_room() {
-    invariant at == mark and is_at(passages, id, machine, cycles + at.rows)
-    invariant are_next(program, began, at.drawn, cycles + at.rows)
+    invariant at == mark and is_at(passages, preset, id, machine, cycles + at.rows)
+    invariant are_next(program, preset, began, at.drawn, cycles + at.rows)
 
     junction = passages.junctions[id]
     var found = junction.going_on
@@ -145,9 +158,10 @@ simd fn draw_linked(
     spec now = cycles + at.rows
     steps = passages.steps[passage.first_step..passage.end_step]
     prove fits(passage, id, jump, program, passages.windows, passages.steps)
-      and is_due(program, now, passages.windows[id], jump)
+      and is_due(program, preset, now, passages.windows[id], jump)
     prove catches_up(
       program,
+      preset,
       now,
       showing(machine).steps(steps),
       passage.layouts,

@@ -1,5 +1,5 @@
 import ./program
-import ./samples
+import ./samples { Data, memory_with }
 
 fn Run.tick_to(edit self, cycle: Int) -> List<Cycle> {
   var cycles = List<Cycle>()
@@ -14,9 +14,16 @@ fn expect_same(skipped: Run, ticked: Run) {
 
 // Skips to `from`, ticks to `to` and skips to `limit`, as the command does, and compares each part
 // with a run that only ticks. Returns how far the shortcut went.
-fn compare(bytes: [u8], batch_size: Int, from: Int, to: Int, limit: Int) -> Int {
-  var skipped = Run(program.from_bytes(bytes), batch_size, sample_size: 4)
-  var ticked = Run(program.from_bytes(bytes))
+fn compare(
+  bytes: [u8],
+  batch_size: Int,
+  from: Int,
+  to: Int,
+  limit: Int,
+  given: Data = Map(),
+) -> Int {
+  var skipped = Run(program.from_bytes(bytes), memory_with(given), batch_size, sample_size: 4)
+  var ticked = Run(program.from_bytes(bytes), memory_with(given))
   skipped.skip_to(from)
   _ = ticked.tick_to(from)
   expect_same(skipped, ticked)
@@ -39,6 +46,11 @@ test "skipping ends up where ticking does" (seed: u64, batch: Batch, a: Span, b:
     // With a jump back to the start, most programs run for long enough to take the shortcut.
     _ = compare(samples.repeating_program(next_seed), batch, a, a + b, a + b + c)
   }
+}
+
+test "it does with data in memory too" (seed: u64, batch: Batch, a: Span, b: Span, c: Span) {
+  given = samples.random_data(seed)
+  _ = compare(samples.repeating_program(seed), batch, a, a + b, a + b + c, given)
 }
 
 test "the shortcut is taken, and can hand over at every cycle" {

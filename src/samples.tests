@@ -2,6 +2,8 @@
 import random
 import ./assembly
 import ./hex
+import ./instruction { Word }
+import ./machine { Memory, blank_memory }
 import ./source { Source }
 
 pub fn bytes_of(words: [u32]) -> List<u8> { words.flat_map(word => copy word.be_bytes()[..]) }
@@ -62,6 +64,27 @@ pub fn random_program(seed: u64, min_size: Int = 1) -> List<u8> {
 // It ends with a jump back to the start, which may be all that it has.
 pub fn repeating_program(seed: u64) -> List<u8> {
   random_program(seed, min_size: 0) + [0x50, 0, 0, 0]
+}
+
+// The words that memory starts with, by their places.
+pub type Data = Map<Int, Int>
+
+pub fn memory_with(words: Data) -> Memory {
+  var memory = blank_memory()
+  for place, value in words { memory[place] = Word(value) }
+  memory
+}
+
+// It has most of the words that random programs use, and a few from anywhere. Most values are
+// small, so that they can be addresses too.
+pub fn random_data(seed: u64) -> Data {
+  var rng = random.new(~seed), words = Data()
+  for place in [0, 1, 2, 3, 4, 300, 301, rng.below(65_536), 65_535] {
+    value = if rng.below(4) == 0 { rng.below(1 << 32) - (1 << 31) } else { rng.below(6) - 1 }
+    if rng.below(4) != 0 { words[place] = value }
+  }
+
+  words
 }
 
 // Writes loops of the kinds that students do, with arrays, sums, calls and branches on the data.

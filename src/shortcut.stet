@@ -5,8 +5,8 @@
 // can take over. A program's end or fault is always left to the pipeline.
 import ./handover { fill_cycles }
 import ./hazards { Hazards }
-import ./machine { Machine }
-import ./one_at_a_time { run, state_of }
+import ./machine { Machine, Memory, blank_memory }
+import ./one_at_a_time { run, start, state_of }
 import ./pipeline { Pipeline }
 import ./program { Address, Program }
 import ./stretch
@@ -28,34 +28,47 @@ const batch_ratio = 8
 
 pub type Shortcut {
   pub readonly program: Program,
+  pub readonly preset: ProofOnly<Memory>,
   hazards: Hazards,
   tracer: Tracer,
   max_batch: Int,
   machine: Machine,
-  draft: Machine = Machine(),  // What a batch runs on.
+  draft: Machine = Machine(blank_memory()),  // What a batch runs on.
   tally: Tally = Tally {},  // From the start of the run, to the cycle that has a jump in execute.
   last_jump: Address = 0,
 }
   claim @hazards.program == @program and @tracer.program() == @program
 
   // It has got where running one instruction at a time does, at the same cost, and has just jumped.
-  claim leads_to(@program, state_of(Machine()), state_of(@machine), @tally.cost())
+  claim leads_to(@program, start(@preset), state_of(@machine), @tally.cost())
   claim @tally == Tally {}
     or (@machine.next < @program.size
-      and ends_with_jump(@program, state_of(Machine()), @tally.cost(), @last_jump))
+      and ends_with_jump(@program, start(@preset), @tally.cost(), @last_jump))
 
 // Work is done in batches of up to `max_batch` instructions or so, each on a copy of the machine,
 // so that one which goes too far can be dropped.
-pub fn Shortcut.new(take program: Program, max_batch: Int, sample_size: Int) -> Shortcut {
-  claim result.program == old program
+pub fn Shortcut.new(
+  take program: Program,
+  preset: Memory,
+  max_batch: Int,
+  sample_size: Int,
+) -> Shortcut {
+  claim result.program == old program and result.preset == preset
 
   tracer = Tracer(program, sample_size)
-  Shortcut { hazards: Hazards(program), tracer, program, max_batch, machine: Machine() }
+  Shortcut {
+    hazards: Hazards(program),
+    tracer,
+    program,
+    preset: proof_only(preset),
+    max_batch,
+    machine: Machine(preset),
+  }
 }
 
 // Goes as far as it can while a pipeline can take over by `cycle`.
 pub fn Shortcut.approach(edit self, cycle: Int) {
-  claim @program == old @program
+  claim @program == old @program and @preset == old @preset
   claim @reached() <= max((old self).reached(), cycle - fill_cycles)
 
   goal = cycle - fill_cycles
@@ -76,7 +89,8 @@ pub fn Shortcut.approach(edit self, cycle: Int) {
 // Runs about `size` instructions. Changes nothing and returns false if that would reach the
 // program's end or a fault, or go past the cycle `goal`.
 fn Shortcut.try_batch(edit self, size: Int, goal: Int) -> Bool {
-  claim @program == old @program and @reached() <= max((old self).reached(), goal)
+  claim @program == old @program and @preset == old @preset
+  claim @reached() <= max((old self).reached(), goal)
 
   @draft.match_with(@machine)
   var tally = @tracer.run(@program, @hazards, edit @draft, size) else return false
@@ -86,10 +100,10 @@ fn Shortcut.try_batch(edit self, size: Int, goal: Int) -> Bool {
   rest = min(size - tally.completed, min_batch)
   last_jump = stretch.run_many(@program, @hazards, edit @draft, edit tally, rest) else return false
   proof {
-    (start, before, plain) = (state_of(Machine()), @tally.cost(), tally.cost().minus(traced))
-    timing.joins(@program, start, state_of(@machine), middle, before, traced)
-    timing.joins(@program, start, middle, state_of(@draft), before.plus(traced), plain)
-    timing.keeps_jump(@program, start, middle, before.plus(traced), plain, last_jump)
+    (first, before, plain) = (start(@preset), @tally.cost(), tally.cost().minus(traced))
+    timing.joins(@program, first, state_of(@machine), middle, before, traced)
+    timing.joins(@program, first, middle, state_of(@draft), before.plus(traced), plain)
+    timing.keeps_jump(@program, first, middle, before.plus(traced), plain, last_jump)
   }
 
   tally.add(@tally)
@@ -111,12 +125,12 @@ pub fn Shortcut.hand_over(self) -> (Pipeline, Totals) {
   spec totals = result.1
   claim pipeline.program == @program and totals.cycles == @reached() + fill_cycles
   claim totals.cycles == totals.completed + totals.empty.sum()
-  claim snapshot_of(pipeline, totals) == whole_chart.after(@program, totals.cycles)
-  claim pipeline.settled() == run(@program, totals.completed) and totals.completed >= 0
+  claim snapshot_of(pipeline, totals) == whole_chart.after(@program, @preset, totals.cycles)
+  claim pipeline.settled() == run(@program, @preset, totals.completed) and totals.completed >= 0
   claim pipeline.past_execute() == 0 and not pipeline.is_finished()
 
   Tally { completed, counts, jumps, discarded } = @tally
-  proof handover.matches_chart(@program, state_of(@machine), @tally.cost(), @last_jump)
+  proof handover.matches_chart(@program, @preset, state_of(@machine), @tally.cost(), @last_jump)
 
   // The two empty slots behind the last jump haven't been through write-back yet.
   pending = @hazards.fetched_behind(@last_jump)

@@ -1,12 +1,14 @@
 import ./chart { Chart }
 import ./cycle { Route }
+import ./machine { blank_memory }
 import ./pipeline { Pipeline }
 import ./program
 import ./samples
 
 test "the totals count what the chart shows" (seed: u64) {
   for offset in 0..10 {
-    var pipeline = Pipeline(program.from_bytes(samples.random_program(seed +% u64(offset))))
+    instructions = program.from_bytes(samples.random_program(seed +% u64(offset)))
+    var pipeline = Pipeline(instructions, blank_memory())
     var chart = Chart(pipeline.program), totals = Totals {}, drawn = ""
     while not pipeline.is_finished() and totals.cycles < 60 {
       cycle = pipeline.tick()

@@ -1,3 +1,4 @@
+import ./machine { blank_memory }
 import ./program
 import ./samples
 
@@ -5,7 +6,8 @@ import ./samples
 fn expect_same_as_plain(bytes: [u8], sample_size: Int, batch: Int) {
   instructions = program.from_bytes(bytes)
   hazards = Hazards(instructions)
-  var tracer = Tracer(instructions, sample_size), traced = Machine(), plain = Machine()
+  var tracer = Tracer(instructions, sample_size)
+  var traced = Machine(blank_memory()), plain = Machine(blank_memory())
   for _ in 0..3 {
     var expected = Tally {}
     if tracer.run_to_jump(instructions, hazards, edit traced, batch) is some(tally) {

@@ -2,8 +2,8 @@
 // never built. It's the standard that every route to a row or a total is proved to meet.
 import ./cycle { Cycle, Route, Slot }
 import ./instruction { Word, zero_register }
-import ./machine { Machine }
-import ./one_at_a_time { State, state_of, step }
+import ./machine { Memory }
+import ./one_at_a_time { State, start, step }
 import ./program { Address, Program }
 import ./rules
 import ./window { Window }
@@ -69,22 +69,25 @@ pub spec fn Snapshot.next(self, program: Program) -> Snapshot {
   }
 }
 
-// How things stand after the first `cycles` rows.
-pub spec fn after(program: Program, cycles: Int) -> Snapshot {
+// How things stand after the first `cycles` rows, if memory holds `preset` before them.
+pub spec fn after(program: Program, preset: Memory, cycles: Int) -> Snapshot {
   decreases cycles
 
-  if cycles > 0 { return after(program, cycles - 1).next(program) }
+  if cycles > 0 { return after(program, preset, cycles - 1).next(program) }
   empty: Slot<Address> = :empty(:start)
   window = Window { next_fetch: 0, decode: empty, execute: empty, memory: empty, write_back: empty }
-  Snapshot { state: state_of(Machine()), window, sums: Sums {} }
+  Snapshot { state: start(preset), window, sums: Sums {} }
 }
 
 // The row with this number.
-pub spec fn row(program: Program, number: Int) -> Cycle { after(program, number - 1).row(program) }
+pub spec fn row(program: Program, preset: Memory, number: Int) -> Cycle {
+  after(program, preset, number - 1).row(program)
+}
 
 // Whether nothing is in flight or left to fetch after this many rows.
-pub spec fn is_over(program: Program, cycles: Int) -> Bool {
-  Window { next_fetch, decode, execute, memory, write_back } = after(program, cycles).window
+pub spec fn is_over(program: Program, preset: Memory, cycles: Int) -> Bool {
+  now = after(program, preset, cycles)
+  Window { next_fetch, decode, execute, memory, write_back } = now.window
   next_fetch == program.size and held(decode) + held(execute) + held(memory) + held(write_back) == 0
 }
 
@@ -96,12 +99,12 @@ pub spec fn Drawn.then(self, more: Drawn) -> Drawn {
 }
 
 // That, for the first `cycles` rows.
-pub spec fn drawn(program: Program, cycles: Int) -> Drawn {
+pub spec fn drawn(program: Program, preset: Memory, cycles: Int) -> Drawn {
   decreases cycles
 
   if cycles <= 0 { return Drawn {} }
-  last = row(program, cycles)
-  drawn(program, cycles - 1)
+  last = row(program, preset, cycles)
+  drawn(program, preset, cycles - 1)
     .then(Drawn { layouts: [last.layout()], values: last.notes().map(each => each.value) })
 }
 
@@ -119,11 +122,11 @@ pub spec fn Snapshot.is_in_line(self, program: Program) -> Bool {
 }
 
 // Execute has the instruction that's next to run one at a time, if it has any.
-pub proof fn executes_next(program: Program, cycles: Int) {
+pub proof fn executes_next(program: Program, preset: Memory, cycles: Int) {
   decreases cycles
 
-  spec now = after(program, cycles)
+  spec now = after(program, preset, cycles)
   claim now.is_in_line(program) and now.state.registers[zero_register] == 0
 
-  if cycles > 0 { executes_next(program, cycles - 1) }
+  if cycles > 0 { executes_next(program, preset, cycles - 1) }
 }

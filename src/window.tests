@@ -8,7 +8,7 @@ fn without_value(forward: Forward?) -> Forward? {
 
 test "a window foretells the pipeline's next cycle, and its machine has the values" (seed: u64) {
   instructions = program.from_bytes(samples.repeating_program(seed))
-  var pipeline = Pipeline(instructions)
+  var pipeline = Pipeline(instructions, machine.blank_memory())
   for _ in 0..60 {
     (window, registers) = (pipeline.window(), pipeline.machine().registers)
     var cycle = pipeline.tick()
