@@ -1,5 +1,7 @@
 // Reads a program from assembly, so that nobody has to encode instructions or count addresses.
+import ./data_lines { Expected, Given }
 import ./instruction { Fields, Limits }
+import ./machine
 import ./mark
 import ./operand
 import ./program { Address, Invalid, max_instructions }
@@ -20,6 +22,7 @@ type Problem =
   | not_a_label(word: Text)
   | defined_twice(name: Text, first_line: Int)
   | too_many_labels
+  | label_on_data
   | undefined(name: Text)
   | too_far(name: Text, address: Address, limits: Limits)
 
@@ -30,6 +33,7 @@ Problem is Shown {
       :not_a_label(word) => "{word} can't be a label"
       :defined_twice(name, first_line) => "{name} is already defined on line {first_line}"
       :too_many_labels => "a program can have at most {max_labels.with_commas()} labels"
+      :label_on_data => "a .data line can't have a label"
       :undefined(name) => "{name} isn't defined"
       :too_far(name, address, limits) => {
         "{operand.Misfit.number(name, limits)}, since it stands for {address}"
@@ -41,12 +45,14 @@ Problem is Shown {
 data Definition { address: Address, line: Int }
 
 // A word that comes first may be a label or an instruction's name, and the next token says which.
-type Place = before_word | after_word(Text) | in_statement(Parser)
+type Place = before_word | after_word(Text) | in_statement(Parser) | in_data(Expected)
 
 // The program so far, in which the uses of labels are still names.
 type Draft {
   statements: List<(Statement, Int)> = [],  // Each has its line.
   labels: Map<Text, Definition> = Map(),
+  last_label_line: Int? = none,
+  given: Given = Given(),
   place: Place = :before_word,
 }
   // However long the text goes on, it holds no more than the longest program and its labels.
@@ -55,11 +61,16 @@ type Draft {
 fn Draft.add(edit self, token: Token, line: Int) {
   match (replace(edit @place, :before_word), token) {
     (:before_word, :end) => {}
+    (:before_word, :word(word)) if word.equals_no_case_ascii(".data") => {
+      if @last_label_line == line { fail Problem.label_on_data }
+      @place = :in_data(:address)
+    }
     (:before_word, :word(word)) => @place = :after_word(word)
     (:before_word, :punctuation(_)) => fail Problem.stray_punctuation
     (:after_word(word), :punctuation(':')) => @define(word, line)
     (:after_word(word), _) => @add_to_statement(Parser(word), token, line)
     (:in_statement(parser), _) => @add_to_statement(parser, token, line)
+    (:in_data(expected), _) => @add_to_data(expected, token, line)
   }
 }
 
@@ -70,6 +81,13 @@ fn Draft.add_to_statement(edit self, take parser: Parser, token: Token, line: In
   } else {
     @place = :in_statement(parser)
   }
+}
+
+fn Draft.add_to_data(edit self, expected: Expected, token: Token, line: Int) {
+  // Data takes no address, so it adds no instruction and moves no label.
+  claim @statements == old @statements and @labels == old @labels
+
+  if @given.add(expected, token, line) is some(next) { @place = :in_data(next) }
 }
 
 fn Draft.define(edit self, name: Str, line: Int) {
@@ -84,6 +102,7 @@ fn Draft.define(edit self, name: Str, line: Int) {
   if @labels.get(name) is some(first) { fail Problem.defined_twice(name, first.line) }
   if @labels.size == max_labels { fail Problem.too_many_labels }
   @labels[name] = Definition { address: @statements.size, line }
+  @last_label_line = line
 }
 
 fn Draft.resolve(self, statement: Statement) -> Fields fails Problem {
@@ -113,7 +132,7 @@ fn Draft.source(self) -> Source {
   }
 
   labels = @labels.map((name, definition) => Label { name, address: definition.address })
-  Source(bytes, @statements.map(((_, line)) => line), labels)
+  Source(bytes, @statements.map(((_, line)) => line), labels, machine.copy_of(@given.memory))
 }
 
 // Takes the text a piece at a time, and fails at its first mistake. Only the uses of labels are

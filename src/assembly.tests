@@ -25,6 +25,21 @@ test shown {
   "start: # to do\n"               => "the program has no instructions"
 }
 
+test shown {
+  ".data 0: 1\nj a\n .DaTa 1: 2 # b\na: nop" => "jal r0, 1; nop"
+  "nop\na:\n.data 0: 1\nj a"                 => "nop; jal r0, 1"
+  "nop\na: b: .data 0: 1"                    => "line 2: a .data line can't have a label"
+  "a: .data x"                               => "line 1: a .data line can't have a label"
+  "a: nop\n.data a: 1"                       => "line 2: expected .data address: n, n, ..."
+  "nop\n.data: 1"                            => "line 2: expected .data address: n, n, ..."
+  ".data 0: 1,\n2"                           => "line 1: expected .data address: n, n, ..."
+  "nop\n.data"                               => "line 2: expected .data address: n, n, ..."
+  ".data 0: 1 nop"                           => "line 1: expected .data address: n, n, ..."
+  "nop .data 0: 1"                           => "line 1: expected nop"
+  "data 0: 1"                                => "line 1: unknown instruction data"
+  ".data 0: 1"                               => "the program has no instructions"
+}
+
 test "a label is refused in addi if it doesn't fit, but any label can be a target" {
   expect from_assembly("li r1, far\n{"nop\n".repeat(32_766)}far:").instructions[0].number == 32_767
   expect shown("j far\nli r1, far\n{"nop\n".repeat(32_766)}far: j nowhere")
@@ -34,6 +49,7 @@ test "a label is refused in addi if it doesn't fit, but any label can be a targe
 test "the longest program is accepted, and a longer one isn't" {
   longest = "j end\n{"nop\n".repeat(65_534)}end:\n"
   expect from_assembly(longest).instructions[0].number == 65_535
+  expect from_assembly("{longest}.data 9: 7").preset[9] == 7
   expect shown("{longest}nop") == "line 65537: a program can have at most 65,535 instructions"
 }
 

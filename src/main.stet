@@ -4,7 +4,6 @@ import io
 import system
 import ./assembly
 import ./hex
-import ./machine
 import ./printer
 import ./program
 import ./report
@@ -103,11 +102,18 @@ fn main() -> u8 {
   }
 
   if options.list {
+    if not source.can_be_listed() {
+      return report_error(
+        exit_bad_input,
+        "--list can't show .data, since hex has only instructions",
+      )
+    }
+
     io.with_stdout(add => source.add_listing(add)) catch e { return report_lost_output(e) }
     return 0
   }
 
-  var run = Run(source.instructions, machine.blank_memory())
+  var run = Run(source.instructions, source.preset)
   print_run(edit run, options) catch e { return report_lost_output(e) }
 
   pipeline = run.pipeline

@@ -258,6 +258,7 @@ test "the answer is the same however the text was saved, from a file or a pipe" 
     ("--asm", "", 0),
     ("--asm", "lw r1, -1(r0)\n", 1),
     ("--asm", "j nowhere\n", 2),
+    ("--asm", ".data 3: 1, -2, 3\n", 0),
   )
   text = concat([if option == "--hex" { hazards } else { hazards_in_assembly }, last])
   saved = concat([each("", "\u{feff}"), text.replace("\n", each("\n", "\r\n", "\r"))])
@@ -433,9 +434,226 @@ test "a mistake in assembly is refused while the pipe is open, even in mid-line"
     ("j later\nlw r1 # a comment that", "line 2: expected lw x, n(y)"),
     ("a: a:", "line 1: a is already defined on line 1"),
     ("li r1, 32768 ", "line 1: 32768 isn't between -32768 and 32767"),
+    ("a: .data ", "line 1: a .data line can't have a label"),
+    (".data 65536:", "line 1: 65536 isn't between 0 and 65535"),
+    (".data 65535: 1, 2,", "line 1: word 65536 is outside memory"),
+    (".data 1: 0\r.data 0: 0, 0 ", "line 2: word 1 is already given on line 1"),
     ("\u{feff}\u{feff}", "line 1: expected only printable ASCII outside a comment"),
   )
   with_program([], () => { expect result_of(pipe("--asm", text)) == refusal(message) })
+}
+
+test "memory starts with the words that .data gives, which take no cycle" with scenarios {
+  text = """
+    .data 100: 5, -3, 0x10   # three words
+            lw r1, 100(r0)
+            lw r2, 101(r0)
+            add r3, r1, r2
+            sw r3, 100(r0)
+
+    """
+
+  with_file(text, () => {
+    stdout = """
+      cycle  fetch             decode      execute     memory      write-back
+          1  0 lw r1, 100(r0)  (start)     (start)     (start)     (start)
+          2  1 lw r2, 101(r0)  0 lw        (start)     (start)     (start)
+          3  2 add r3, r1, r2  1 lw        0 lw        (start)     (start)
+          4  3 sw r3, 100(r0)  2 add       1 lw        0 lw        (start)     stall 2 add until 1 lw has r2
+          5  3 sw r3, 100(r0)  2 add       (stall)     1 lw        0 lw
+          6  (end)             3 sw        2 add       (stall)     1 lw        forward r2 = -3 from 1 lw to 2 add
+          7  (end)             (end)       3 sw        2 add       (stall)     forward r3 = 2 from 2 add to 3 sw
+          8  (end)             (end)       (end)       3 sw        2 add
+          9  (end)             (end)       (end)       (end)       3 sw
+
+      cycles, by what was in write-back            9
+        an instruction                             4
+        (start) no instruction had come that far   4
+        (stall) an instruction waited for a load   1
+        (discard) an instruction was thrown away   0
+        (end) fetch was past the last instruction  0
+      cycles per instruction                    2.25
+      forwarded operands                           2
+        memory to execute                          1
+        write-back to execute                      1
+        write-back to memory                       0
+      stalls                                       1
+      discarded instructions                       0
+
+      registers:
+        r1 = 5
+        r2 = -3
+        r3 = 2
+      memory:
+        [100] = 2
+        [101] = -3
+        [102] = 16
+
+      """
+
+    expect run_command("--asm in") == CommandResult { stdout }
+  })
+}
+
+test "data can stand anywhere, and be written as other numbers are" with scenarios {
+  text = "j go\n.DATA 0xfffe :-2147483648,0X7fffffff\r\nhalt\ngo:\n\t.data 010: 0, 7\n"
+    + "li r1, 32767\nadd r1, r1, r1\nlw r2, 0(r1)\nlw r3, 1(r1)\nlw r4, 11(r0)\nsw r0, 11(r0)\n"
+    + "li r5, go\n.data 12: 9"
+  with_program([], () => {
+    stdout = """
+      cycles, by what was in write-back           14
+        an instruction                             8
+        (start) no instruction had come that far   4
+        (stall) an instruction waited for a load   0
+        (discard) an instruction was thrown away   2
+        (end) fetch was past the last instruction  0
+      cycles per instruction                    1.75
+      forwarded operands                           4
+        memory to execute                          3
+        write-back to execute                      1
+        write-back to memory                       0
+      stalls                                       0
+      discarded instructions                       2
+
+      registers:
+        r1 = 65534
+        r2 = -2147483648
+        r3 = 2147483647
+        r4 = 7
+        r5 = 2
+      memory:
+        [12] = 9
+        [65534] = -2147483648
+        [65535] = 2147483647
+
+      """
+
+    expect run_command("--asm --totals -", input: text) == CommandResult { stdout }
+  })
+}
+
+test "data is still there late in a long run" with scenarios {
+  text = """
+    # sums the array 10,000 times
+            li r5, 10000
+            li r4, 4
+    again:  li r1, 0
+    loop:   lw r2, 2000(r1)
+            add r3, r3, r2
+            addi r1, r1, 1
+            blt r1, r4, loop
+            addi r5, r5, -1
+            bne r5, r0, again
+            halt
+    .data 2000: 3, 1
+    .data 2002: -4, 100000
+
+    """
+
+  with_file(text, () => {
+    stdout = """
+       cycle  fetch                 decode      execute     memory      write-back
+      150000  6 blt r1, r4, 3       5 addi      4 add       (stall)     3 lw        forward r2 = -4 from 3 lw to 4 add
+      150001  7 addi r5, r5, -1     6 blt       5 addi      4 add       (stall)
+      150002  8 bne r5, r0, 2       7 addi      6 blt       5 addi      4 add       forward r1 = 3 from 5 addi to 6 blt
+                                                                                    discard 7 addi, 8 bne as 6 blt jumps to 3
+      150003  3 lw r2, 2000(r1)     (discard)   (discard)   6 blt       5 addi
+
+      cycles, by what was in write-back          310,005
+        an instruction                           190,003
+        (start) no instruction had come that far       4
+        (stall) an instruction waited for a load  40,000
+        (discard) an instruction was thrown away  69,999
+        (end) fetch was past the last instruction  9,999
+      cycles per instruction                        1.63
+      forwarded operands                         100,000
+        memory to execute                         60,000
+        write-back to execute                     40,000
+        write-back to memory                           0
+      stalls                                      40,000
+      discarded instructions                      69,999
+
+      registers:
+        r1 = 4
+        r2 = 100000
+        r3 = 1000000000
+        r4 = 4
+      memory:
+        [2000] = 3
+        [2001] = 1
+        [2002] = -4
+        [2003] = 100000
+
+      """
+
+    expect run_command("--asm --from 150000 --to 150003 in") == CommandResult { stdout }
+  })
+}
+
+test "data is shown after --max-cycles or a fault" with scenarios {
+  with_file(".data 0: 1, 2\nsw r0, 0(r0)\n", () => {
+    stdout = """
+      cycle  fetch           decode      execute     memory      write-back
+          1  0 sw r0, 0(r0)  (start)     (start)     (start)     (start)
+
+      cycles, by what was in write-back            1
+        an instruction                             0
+        (start) no instruction had come that far   1
+        (stall) an instruction waited for a load   0
+        (discard) an instruction was thrown away   0
+        (end) fetch was past the last instruction  0
+      forwarded operands                           0
+        memory to execute                          0
+        write-back to execute                      0
+        write-back to memory                       0
+      stalls                                       0
+      discarded instructions                       0
+
+      registers: all zero
+      memory:
+        [0] = 1
+        [1] = 2
+
+      """
+
+    stderr = "pipeline: the program was still running at --max-cycles\n"
+    expect run_command("--asm --max-cycles 1 in") == CommandResult { exit_code: 1, stdout, stderr }
+
+    faulted = run_command("--asm -", input: ".data 0: -1, 2\nlw r1, (r0)\nsw r0, (r1)")
+    expect faulted.exit_code == 1
+    expect faulted.stdout.ends_with("memory:\n  [0] = -1\n  [1] = 2\n")
+    expect faulted.stderr
+      == "pipeline: line 3: instruction 1 (sw r0, 0(r1)) uses word -1, which is outside memory\n"
+  })
+}
+
+test "a mistake in data names its line" with scenarios {
+  (text, message) = each(
+    (
+      "nop\n.data 101: 0\nj nowhere\n.data 99: 1, 2, 0\n",
+      "line 4: word 101 is already given on line 2",
+    ),
+    (".data 65534: 1, 2, 3\nnop\n", "line 1: word 65536 is outside memory"),
+    (
+      "nop\n.data 0: -1, 0xffffffff\n",
+      "line 2: 0xffffffff isn't between -2147483648 and 2147483647",
+    ),
+    ("lw r1, 0(r0)\nnums: .data 0: 1, 2\n", "line 2: a .data line can't have a label"),
+    (".data 0: 1, 2\n", "the program has no instructions"),
+  )
+  with_file(text, () => {
+    expect run_command("--asm in{each("", " --list")}") == refusal(message)
+  })
+}
+
+test "--list refuses data, unless the listing would run the same without it" with scenarios {
+  with_file(".data 0: 0, 0\nlw r1, 1(r0)\n", () => {
+    listed = run_command("--asm --list in")
+    expect listed == CommandResult { stdout: "30 10 0001  # 0  lw r1, 1(r0)\n" }
+    expect run_command("--hex -", input: listed.stdout) == run_command("--asm in")
+    expect run_command("--asm --list -", input: "nop\n.data {each("0: 1", "65534: 0, -1")}")
+      == refusal("--list can't show .data, since hex has only instructions")
+  })
 }
 
 test "--asm is refused with --hex" with scenarios {
