@@ -1,4 +1,5 @@
 import random
+import ./machine { Memory }
 import ./plain_assembly
 import ./samples { from_assembly, random_pieces }
 
@@ -68,6 +69,8 @@ const templates: List<Text> = [
   "li R , L", "mv R , R", "j L", "j T", "bgt R , R , L",
 ]
 
+const data_templates: List<Text> = [".data A : V", ".data A : V , V", ".data A : V , V , V , V"]
+
 const label_names: List<Text> = ["loop", "Loop", "add", "r", "_1"]
 
 const odd_words: List<Text> = [
@@ -84,6 +87,7 @@ const odd_words: List<Text> = [
   "loop",
   "nop",
   "mov",
+  ".data",
   "-0",
   "-1",
   "32767",
@@ -92,6 +96,10 @@ const odd_words: List<Text> = [
   "-32769",
   "0xffff",
   "65536",
+  "2147483647",
+  "2147483648",
+  "-2147483648",
+  "-2147483649",
   "0x10000000000000001",
   "0x",
   "1a",
@@ -104,8 +112,8 @@ const odd_words: List<Text> = [
 
 fn pick(choices: [Text], edit rng: random.Rng) -> Text { choices[rng.below(choices.size)] }
 
-fn random_number(low: Int, edit rng: random.Rng) -> Text {
-  number = low + rng.below(65_536)
+fn random_number(low: Int, count: Int, edit rng: random.Rng) -> Text {
+  number = low + rng.below(count)
   digits = pick(["{number.abs()}", "0{number.abs()}", "0x{number.abs().hex(1)}"], edit rng)
   if number < 0 { "-{digits}" } else { digits }
 }
@@ -114,12 +122,18 @@ fn random_word(part: Str, edit rng: random.Rng) -> Text {
   word = match part {
     "L" => return pick(label_names, edit rng)
     "R" => "r{rng.below(16)}"
-    "N" => random_number(-32_768, edit rng)
-    "T" => random_number(0, edit rng)
+    "N" => random_number(-32_768, 65_536, edit rng)
+    "T" => random_number(0, 65_536, edit rng)
+    "A" => random_number(if rng.below(2) == 0 { 0 } else { 65_526 }, 10, edit rng)
+    "V" => if rng.below(4) == 0 { "0" } else { random_number(-(1 << 31), 1 << 32, edit rng) }
     else => "{part}"
   }
 
   if rng.below(4) == 0 { word.upper_ascii() } else { word }
+}
+
+fn random_words(choices: [Text], edit rng: random.Rng) -> List<Text> {
+  pick(choices, edit rng).words().map(part => random_word(part, edit rng))
 }
 
 // Most labels are defined, and odd words are rare, so that many texts have no mistake.
@@ -129,12 +143,18 @@ fn random_text(edit rng: random.Rng) -> Text {
     if rng.below(8) != 0 { lines[rng.below(lines.size)].extend([name, ":"]) }
   }
 
+  for edit words in lines {
+    if rng.below(5) != 0 { words.append(random_words(templates, edit rng)) }
+  }
+
+  // Data goes near each end of memory, so that it sometimes overlaps or runs over.
+  for _ in 0..rng.below(3) {
+    label: List<Text> = if rng.below(20) == 0 { ["nums", ":"] } else { [] }
+    lines.insert(rng.below(lines.size + 1), label + random_words(data_templates, edit rng))
+  }
+
   var text = ""
   for edit words in lines {
-    if rng.below(5) != 0 {
-      for part in pick(templates, edit rng).words() { words.push(random_word(part, edit rng)) }
-    }
-
     if rng.below(4) == 0 { words.push("# a: é, (") }
     for at, word in words {
       is_tight = at == 0 or ",:()#".has(word[0]) or ",:()".has(words[at - 1][0])
@@ -148,20 +168,20 @@ fn random_text(edit rng: random.Rng) -> Text {
   if rng.below(2) == 0 { text.trim_end() } else { text }
 }
 
-// The listing and what a fault would say of each instruction, or else the mistake.
-fn outcome(pieces: [List<u8>]) -> Text {
+// The listing, what a fault would say of each instruction and the memory, or else the mistake.
+fn outcome(pieces: [List<u8>]) -> (Text, Memory?) {
   var assembler = Assembler()
   source = {
     for piece in pieces { assembler.add(piece) }
     assembler.finish()
   } catch e {
-    return "{e}"
+    return ("{e}", none)
   }
 
   var text = ""
-  source.add_listing(line => text.add(line.utf8_lossy()))
+  if source.can_be_listed() { source.add_listing(line => text.add(line.utf8_lossy())) }
   for address in 0..source.instructions.size { text.add(source.describe(address)) }
-  text
+  (text, source.preset)
 }
 
 test "any text gives the plain version's program, or a mistake on the same line" (seed: u64) {
@@ -174,6 +194,7 @@ test "any text gives the plain version's program, or a mistake on the same line"
       :assembled(plain) => {
         source = from_assembly(text)
         expect source.bytes == samples.bytes_of(plain.words)
+        expect source.preset == samples.memory_with(plain.given)
         for address, line in plain.lines {
           expect source.describe(address).starts_with("line {line}: ")
         }

@@ -1,7 +1,7 @@
 // These tests run the real main on a simulated machine.
 import server/scenarios { CommandResult, HostProcess, run_command, start_command }
 import ./model { Handover }
-import ./samples
+import ./samples { Data }
 
 const examples = embed "../examples/"
 const fibonacci: [u8] = embed "../examples/fibonacci.hex"
@@ -866,11 +866,12 @@ fn read_output(output: Str) -> Reading {
 }
 
 // What the model has for a run that stops at `limit`, with its rows from `from` to `to`.
-fn expected_reading(bytes: [u8], from: Int, to: Int, limit: Int) -> Reading {
-  trace = model.run_one_at_a_time(bytes, limit).trace
+fn expected_reading(bytes: [u8], from: Int, to: Int, limit: Int, given: Data = Map()) -> Reading {
+  trace = model.run_one_at_a_time(bytes, limit, given).trace
   timing = model.timing_of(trace, bytes.size / 4)
   cycles = min(limit, timing.last_cycle)
   var state = Map<Text, Int>(), completed = 0
+  for place, value in given { state["[{place}]"] = value }
   for at, ran in trace {
     stages_past_execute = cycles - timing.executes_in[at]
     if ran.faults or stages_past_execute < 1 { break }
@@ -896,6 +897,13 @@ fn expected_reading(bytes: [u8], from: Int, to: Int, limit: Int) -> Reading {
   Reading { rows, handovers: handovers.filter(each => rows.has(each.cycle)), totals, state }
 }
 
+fn expect_printed(command: Str, expected: Reading) {
+  printed = read_output(run_command(command).stdout)
+  expect printed.rows == expected.rows and printed.handovers == expected.handovers
+  expect printed.state == expected.state
+  for label, count in expected.totals { expect printed.totals.get(label) == count }
+}
+
 type Early = Int where 1 <= it <= 40
 
 test "the rows, forwards, totals and state that are printed are the model's, wherever it stops" (
@@ -907,9 +915,34 @@ test "the rows, forwards, totals and state that are printed are the model's, whe
   (bytes, to) = (samples.random_program(seed), from + size - 1)
   expected = expected_reading(bytes, from, to, limit)
   scenarios.run(main, autostart: false, files: [("in", bytes)], () => {
-    printed = read_output(run_command("in --from {from} --to {to} --max-cycles {limit}").stdout)
-    expect printed.rows == expected.rows and printed.handovers == expected.handovers
-    expect printed.state == expected.state
-    for label, count in expected.totals { expect printed.totals.get(label) == count }
+    expect_printed("in --from {from} --to {to} --max-cycles {limit}", expected)
+  })
+}
+
+fn assembly_of(bytes: [u8], given: Data) -> Text {
+  instructions = program.from_bytes(bytes).map(each => "{each}\n")
+  (instructions + given.map((place, value) => ".data {place}: {value}\n")).join("")
+}
+
+test "they're the model's with data in memory too" (
+  seed: u64,
+  from: Early,
+  size: Early,
+  limit: Early,
+) with scenarios {
+  (bytes, given) = (samples.repeating_program(seed), samples.random_data(seed))
+  to = from + size - 1
+  expected = expected_reading(bytes, from, to, limit, given)
+  with_file(assembly_of(bytes, given), () => {
+    expect_printed("in --asm --from {from} --to {to} --max-cycles {limit}", expected)
+  })
+}
+
+test "data that a program doesn't use changes only the final memory" with scenarios {
+  command = "- --asm {each("", "--totals", "--from 8 --to 9", "--max-cycles 9")}"
+  with_program([], () => {
+    plain = run_command(command, input: hazards_in_assembly)
+    expect run_command(command, input: concat([".data 900: 1, 0, 3\n", hazards_in_assembly]))
+      == CommandResult { ..plain, stdout: "{plain.stdout}  [900] = 1\n  [902] = 3\n" }
   })
 }

@@ -1,7 +1,7 @@
 // A plain assembler for the real one to be compared with. It has the whole text at once, and shares
 // no code with the program.
 
-pub data Assembled { words: List<u32> = [], lines: List<Int> = [] }
+pub data Assembled { words: List<u32> = [], lines: List<Int> = [], given: Map<Int, Int> = Map() }
 pub type Answer = assembled(Assembled) | bad_line(Int) | empty
 
 type Wrong {}
@@ -53,15 +53,17 @@ fn register(word: Str) -> Int {
   fail Wrong {}
 }
 
-// Returns the 16 bits of a number, of which `low` is the lowest that's allowed.
-fn number(word: Str, low: Int) -> Int {
+fn number_between(word: Str, low: Int, high: Int) -> Int {
   unsigned = word.lower_ascii().trim_prefix("-")
   digits = unsigned.trim_prefix("0x")
   size = digits.parse_digits(if digits == unsigned { 10 } else { 16 }) else fail Wrong {}
   value = if word[0] == '-' { -size } else { size }
-  if value < low or value > low + 65_535 { fail Wrong {} }
-  value.floor_mod(65_536)
+  if value < low or value > high { fail Wrong {} }
+  value
 }
+
+// Returns the 16 bits of a number, of which `low` is the lowest that's allowed.
+fn number(word: Str, low: Int) -> Int { number_between(word, low, low + 65_535).floor_mod(65_536) }
 
 // On the first pass there are no labels yet, and any will do.
 fn number_or_label(word: Str, low: Int, labels: Map<Text, Int>?) -> Int {
@@ -99,12 +101,27 @@ fn encoded(written: [Text], labels: Map<Text, Int>?) -> u32 {
   u32(((opcode * 16 + x) * 16 + y) * 65_536 + low)
 }
 
+fn add_data(words: [Text], edit given: Map<Int, Int>) {
+  if words.size < 4 or words.size % 2 != 0 { fail Wrong {} }
+  first = number_between(words[1], 0, 65_535)
+  for at, pair in words[2..].chunks(2).list() {
+    if pair[0] != (if at == 0 { ":" } else { "," }) { fail Wrong {} }
+    if first + at > 65_535 or given.has(first + at) { fail Wrong {} }
+    given[first + at] = number_between(pair[1], -2_147_483_648, 2_147_483_647)
+  }
+}
+
 // It's for short texts, so it has no limit on instructions or labels.
 pub fn assemble(text: [u8]) -> Answer {
   shown = (text.strip_prefix("\u{feff}") else text).replace("\r\n", "\n").replace("\r", "\n")
-  var labels = Map<Text, Int>(), written = List<(List<Text>, Int)>()
+  var labels = Map<Text, Int>(), written = List<(List<Text>, Int)>(), assembled = Assembled {}
   for at, line in shown.split('\n').list() {
     var words = words_in(line) catch _ { return :bad_line(at + 1) }
+    if words.first()?.lower_ascii() == ".data" {
+      add_data(words, edit assembled.given) catch _ { return :bad_line(at + 1) }
+      continue
+    }
+
     while words.size >= 2 and words[1] == ":" {
       if not is_label(words[0]) or labels.has(words[0]) { return :bad_line(at + 1) }
       labels[words[0]] = written.size
@@ -116,7 +133,6 @@ pub fn assemble(text: [u8]) -> Answer {
     written.push((words, at + 1))
   }
 
-  var assembled = Assembled {}
   for (words, line) in written {
     assembled.words.push(encoded(words, labels) catch _ { return :bad_line(line) })
     assembled.lines.push(line)
