@@ -7,6 +7,7 @@ const examples = embed "../examples/"
 const fibonacci: [u8] = embed "../examples/fibonacci.hex"
 const hazards: [u8] = embed "../examples/hazards.hex"
 const hazards_in_assembly: [u8] = embed "../examples/hazards.s"
+const sum: [u8] = embed "../examples/sum.s"
 
 // Runs a test's commands on a machine whose file `in` has these bytes.
 fn with_file(bytes: [u8], scene: fn()) {
@@ -664,10 +665,24 @@ test "--asm is refused with --hex" with scenarios {
   })
 }
 
+test "the example with data sums its array" with scenarios {
+  with_file(sum, () => {
+    stdout = run_command("in --asm --totals").stdout
+    expect stdout.ends_with("  [106] = 2\n  [107] = 16\n  [108] = 15\n")
+    expect stdout.lines().any(line => line.words().list() == ["stalls", "8"])
+
+    swapped = sum.replace("add r3, r3, r2", "").replace("blt", "add r3, r3, r2\nblt")
+    quicker = run_command("- --asm --totals", input: swapped).stdout
+    expect quicker.ends_with("  [108] = 15\n")
+    expect quicker.lines().any(line => line.words().list() == ["stalls", "0"])
+  })
+}
+
 test "each example has a version in assembly, with the same instructions" {
   var from_hex = Map<Text, List<u8>>(), from_assembly = Map<Text, List<u8>>()
   for (name, text) in examples {
     match name.cut('.') {
+      ("sum", some("s")) => {}  // Hex can't give its data.
       (stem, some("s")) => from_assembly[stem] = samples.from_assembly(text).bytes
       (stem, _) => from_hex[stem] = samples.from_hex(text)
     }
