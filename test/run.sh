@@ -45,6 +45,8 @@ expect_refused_early --asm "seq 9000000 | sed 's/.*/a&:/' | tr -d '\n'" 'at most
 expect_refused_early --asm 'tr -c 0 0 < /dev/zero' 'line 1: a word or number can have at most 64'
 expect_refused_early --asm "yes 'add r1, ' | tr -d '\n'" 'line 1: expected add x, y, z'
 expect_refused_early --asm 'cat /dev/zero' 'line 1: expected only printable ASCII'
+expect_refused_early --asm 'yes .data 7: 0' 'line 2: word 7 is already given on line 1'
+expect_refused_early --asm "{ printf '.data 0: '; yes 0, | tr -d '\n'; }" 'word 65536 is outside'
 
 expect_exit 3 sh -c '"$PROGRAM" in > /dev/full'
 expect_text err 'the output is incomplete'
