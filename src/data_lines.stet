@@ -2,7 +2,7 @@
 import ./alu { Cell, memory_words }
 import ./instruction { Limits, Word }
 import ./machine { Memory, blank_memory }
-import ./operand
+import ./operand { written_number }
 import ./tokens { Token }
 
 const address_limits = Limits { low: 0, high: memory_words - 1 }
@@ -36,6 +36,21 @@ pub fn Given.new() -> Given { Given {} }
 // Returns none at the line's end. A value is given as soon as it's read, so that even an endless
 // line is refused at its first mistake.
 pub fn Given.add(edit self, expected: Expected, token: Token, line: Int) -> Expected? {
+  // The first value goes to the address that's written, and each other to the word after the last.
+  claim if succeeds {
+    match (expected, token) {
+      (:address, :word(word)) =>
+        result is some(:colon(place)) and place == written_number(word.bytes)
+      (:value(place), :word(word)) => {
+        result is some(:comma_or_end(next))
+          and next == place + 1
+          and Int(@memory[place]) == written_number(word.bytes)
+      }
+      (:colon(place) | :comma_or_end(place), :punctuation(_)) => result == :value(place)
+      else => result is none
+    }
+  }
+
   match (expected, token) {
     (:address, :word(word)) => :colon(number_in(word, address_limits))
     (:colon(place), :punctuation(':')) => :value(place)

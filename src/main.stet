@@ -38,6 +38,8 @@ const exit_bad_input: u8 = 2
 const exit_output_lost: u8 = 3
 
 fn read_source(options: Options) -> Source {
+  claim if succeeds { not result.instructions.is_empty() }
+
   var reader = io.reader_or_stdin(options.file.path())
   if options.asm {
     var assembler = assembly.Assembler()
@@ -94,6 +96,11 @@ fn main() -> u8 {
 
   // An empty program would look like a success, so it's never run, however it was read.
   claim before Run.new(instructions, _, _, _) { not instructions.is_empty() }
+
+  // A run starts with the very memory that was read with its program.
+  claim before Run.new(_, preset, _, _) {
+    last read_source returned loaded and preset == loaded.preset
+  }
 
   options = cli.read<Options>("pipeline") catch e { return cli.report(e) }
   source = read_source(options) catch e {

@@ -29,7 +29,7 @@ spec fn written_magnitude(word: [u8]) -> Int? {
   }
 }
 
-spec fn written_number(word: [u8]) -> Int? {
+pub spec fn written_number(word: [u8]) -> Int? {
   if word.size >= 1 and word[0] == '-' {
     -(try written_magnitude(word[1..]))
   } else {
