@@ -59,13 +59,13 @@ Each row is a cycle. An instruction is shown with its address, and in full while
 - Branches and jumps are decided in execute. One that's taken empties the two slots behind it.
 
 ## Writing a program
-A program is a file, or `-` for standard input. It's in assembly with `--asm`, has its bytes written in hex with `--hex`, and is otherwise plain bytes. Each example comes in both assembly and hex.
+A program is a file, or `-` for standard input. It's in assembly with `--asm`, has its bytes written in hex with `--hex`, and is otherwise plain bytes. Each example comes in both assembly and hex, but for sum.s, which has data.
 
 In either kind of text, `#` begins a comment. A line ends at LF, CR LF or a lone CR, and a file may mix them. A UTF-8 byte-order mark at the very start is skipped, and text that begins with UTF-16's is refused, with advice to save it as UTF-8.
 
     printf '\040\020\000\052' | tmp/pipeline -
 
-There are 16 registers of 32 bits, and r0 is always zero. Data memory has 65,536 words, and is separate from the program. All of them start at zero. Addresses count words or instructions, and not bytes. A program has 1 to 65,535 instructions, starts at 0, and ends at a `halt` or on reaching the address after its last instruction. An empty file is refused, and so is text with no instructions.
+There are 16 registers of 32 bits, and r0 is always zero. Data memory has 65,536 words, and is separate from the program. All of them start at zero, but for the words that `.data` gives in assembly. Addresses count words or instructions, and not bytes. A program has 1 to 65,535 instructions, starts at 0, and ends at a `halt` or on reaching the address after its last instruction. An empty file is refused, and so is text with no instructions.
 
 Below, `x`, `y` and `z` are registers, `nnnn` is a signed number and `tttt` is an address in the program.
 
@@ -102,8 +102,21 @@ A line has any number of labels, each followed by a colon, and then at most one 
 
 The first mistake is refused with its line, as in `line 4: expected lw x, n(y)`. The uses of labels are checked last, from the top. A fault's message names its line too.
 
+### Data
+In assembly, a `.data` line gives words that memory starts with. examples/sum.s sums such an array.
+
+    .data 100: 5, -3, 0x10   # words 100, 101 and 102
+
+That's an address from 0 to 65535, a colon, and one or more values with commas between. They fill memory from that address up, before the first cycle, wherever the line stands.
+
+- A value is from -2147483648 to 2147483647, so `0xffffffff` is refused. Numbers, spaces, case and comments are as on other lines.
+- The address and values can't be labels, and the line can't have a label. A label on a line above stands for the next instruction, as ever.
+- No word may be given twice, even as zero or with the same value, and none may be past 65535.
+- The line isn't an instruction. It takes no address and no cycle, and adds nothing to the chart or the totals. Data alone is refused, as a program with no instructions.
+- The final memory shows these words like any others, also after a fault or `--max-cycles`.
+
 ### Listing
-`--list` prints a program of any kind as hex, without running it. The listing can be run with `--hex`.
+`--list` prints a program of any kind as hex, without running it. The listing can be run with `--hex`. Hex has no way to give data, so a program whose `.data` gives any word other than zero is refused, with exit code 2.
 
     tmp/pipeline --asm --list examples/hazards.s
 
@@ -128,7 +141,7 @@ The first mistake is refused with its line, as in `line 4: expected lw x, n(y)`.
 | Recursive Fibonacci, `--totals` | 1.9 billion | 1.7 s | 1.3 MB |
 | The chart of sort.hex, which is 3 GB | 30 million | 0.3 s, or 1.5 s into a file | 2 MB |
 
-Those are from a 2.5 GHz Xeon with AVX-512. A few late rows cost about the same as the totals. Assembly with the most instructions and labels, and the longest names, is 12 MB, and takes about 0.1 s and 30 MB.
+Those are from a 2.5 GHz Xeon with AVX-512. A few late rows cost about the same as the totals. Assembly with the most instructions and labels, and the longest names, is 12 MB, and takes about 0.1 s and 30 MB. With a `.data` line for every word of memory too, it's 21 MB, and takes about 0.15 s and 33 MB.
 
 - **Traces.** Cycles that aren't charted take a shortcut (src/shortcut.stet). It watches which way the program goes, and lays the usual paths out straight, with their stalls and forwards counted ahead (src/tracer.stet).
 - **Plans.** A loop whose passes depend on each other only by counters, totals, flags or a largest or smallest value gets a plan, which runs 64 passes side by side (src/planner.stet). Each plan is checked before it's used (src/proposal.stet). Other code stays on its traces, as the Fibonacci does, and is several times slower.
@@ -137,8 +150,9 @@ Those are from a 2.5 GHz Xeon with AVX-512. A few late rows cost about the same 
 A program with tens of thousands of instructions in its loop gains nothing from these. The search for traces and plans is rationed by how far the run has got, so such a program doesn't lose much by them either.
 
 ## What's proved
-These hold for every program and for a run of any length, whether it goes through the pipeline, the plain loop, traces or plans (the claims on `Run`, in src/run.stet):
-- When a run finishes, its registers, memory and fault are those of running one instruction at a time. So a discarded instruction changes nothing.
+These hold for every program, whatever its memory starts with, and for a run of any length, whether it goes through the pipeline, the plain loop, traces or plans (the claims on `Run`, in src/run.stet):
+- A run starts with just the memory that it's given, before any cycle and with nothing counted. The command gives it the memory that was read with its program (`main`).
+- When a run finishes, its registers, memory and fault are those of running one instruction at a time from that memory. So a discarded instruction changes nothing.
 - When it's stopped early, as by `--max-cycles`, its registers are those after just the instructions that have been through write-back, and its memory after just those that have been through memory.
 - The totals count just what the whole chart has up to that cycle, shown or not. Each cycle is counted once, for an instruction or for one cause.
 - Each row that the pipeline reports is the whole chart's row of that number, including after a part that was skipped.
@@ -152,11 +166,13 @@ The whole chart is the only one that these rules allow (src/rules.stet and src/w
 
 A replay is proved to work out the whole chart's next rows, and the value that each of their notes has there, in order (`Replay.fill`). That it copies as many rows as it worked out is checked as each passage is drawn. That it copies the right text, and writes those values into it, is only tested.
 
-The command never runs a program with no instructions (`main`). The message and exit code that it gives instead are only tested.
+The command never runs a program with no instructions (`main`). Nor does it list one that starts with any word other than zero (`Source.add_listing`). The messages and exit codes that it gives instead are only tested.
 
 These steps of assembly are proved, each by itself. Putting them together is only tested, and so is which field and which limits each operand gets.
 - A number is read as just what's written, however long it is, and is refused just when it's outside its limits (`number_in`). A register that's accepted is the one that's written (`register_in`).
 - A label that's accepted gets the next instruction's address, and defining it moves no other (`Draft.define`). A use that's accepted gets that whole address (`Draft.resolve`).
+- A `.data` line's first value goes to the address that's written, and each other to the next word, just as it's written (`Given.add`). A word is refused just when it's outside memory or already given, and giving it changes no other (`Given.give`). Any word that isn't given is zero (`Given`).
+- Reading what follows `.data` adds no instruction and moves no label (`Draft.add_to_data`).
 - Encoding keeps the opcode, the registers and the number whole, so none is wrapped or cut (`encode`).
 
 | Part | How it's proved |
@@ -167,14 +183,15 @@ These steps of assembly are proved, each by itself. Putting them together is onl
 
 ### Where the proofs stop
 - They're about rows, values and totals, and not the text that's printed from them.
-- They take as given what each opcode computes (src/alu.stet) and the state at the start, which both sides share.
+- They take as given what each opcode computes (src/alu.stet), which both sides share.
 - They cover calls that return. They don't rule out a panic, or a fast route that loops forever or is never taken.
 
 ## What's only tested
-- What each opcode computes. Random programs are compared with a plain version that shares no code (src/model.tests), which also checks the cycle of every event.
+- What each opcode computes. Random programs, with and without data, are compared with a plain version that shares no code (src/model.tests), which also checks the cycle of every event.
 - Reading bytes and hex. Random hex, with any line endings and byte-order marks, is cut into random pieces and compared with a plain version that has it whole (src/hex.tests). Input that's too long, or isn't hex, is also tried on a pipe that stays open.
-- Reading assembly, and its messages. Random assembly, with and without mistakes, is compared with a plain assembler that shares no code (src/plain_assembly.tests). It's also saved with each line ending and the mark, and cut into random pieces. Mistakes and endless input are tried on a pipe that stays open.
+- Reading assembly, and its messages. Random assembly, with and without data and mistakes, is compared with a plain assembler that shares no code (src/plain_assembly.tests). It's also saved with each line ending and the mark, and cut into random pieces. Mistakes and endless input are tried on a pipe that stays open.
 - That an instruction, typed as the chart shows it, assembles to itself. Every opcode is tried with random operands, and with every number that it can have (test/assembly.sh).
+- That what's printed for a program with data is right, from its text on. Random ones are compared with src/model.tests, and a long one has every word of memory given (test/data.sh).
 - Listings. Random programs and the largest one give the same output from their listings.
 - The options, which rows are printed, where the run stops, and the text of the chart, the totals and the final state. What's printed for random programs is compared with src/model.tests. Replayed rows are compared with the pipeline's byte for byte.
 - That the fast routes return without a panic, on random programs, generated loops and the examples, and that the check accepts what the planner proposes.
