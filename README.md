@@ -150,41 +150,45 @@ Those are from a 2.5 GHz Xeon with AVX-512. A few late rows cost about the same 
 A program with tens of thousands of instructions in its loop gains nothing from these. The search for traces and plans is rationed by how far the run has got, so such a program doesn't lose much by them either.
 
 ## What's proved
-These hold for every program, whatever its memory starts with, and for a run of any length, whether it goes through the pipeline, the plain loop, traces or plans (the claims on `Run`, in src/run.stet):
-- A run starts with just the memory that it's given, before any cycle and with nothing counted. The command gives it the memory that was read with its program (`main`).
-- When a run finishes, its registers, memory and fault are those of running one instruction at a time from that memory. So a discarded instruction changes nothing.
-- When it's stopped early, as by `--max-cycles`, its registers are those after just the instructions that have been through write-back, and its memory after just those that have been through memory.
-- The totals count just what the whole chart has up to that cycle, shown or not. Each cycle is counted once, for an instruction or for one cause.
-- Each row that the pipeline reports is the whole chart's row of that number, including after a part that was skipped.
-- If a program ends after n instructions, its run ends within 3n + 2 cycles. It has no row after the last in which anything is in flight.
+These hold for every program, whatever its memory starts with, however long it runs, and whether or not its cycles are charted. They have a few shared limits, under "Where the proofs stop".
 
-The whole chart is the only one that these rules allow (src/rules.stet and src/whole_chart.stet):
-- An operand is forwarded from the newest instruction in flight that writes it, with the value that it would have one at a time. Nothing else is forwarded.
-- An instruction stalls just when it's behind a load whose value it would need in execute, and is discarded only by a real jump, halt or fault.
-- Each empty slot has exactly one cause. From one cycle to the next it keeps that cause, and a new one appears only with the event that it names.
-- Fetch shows the next instruction in a straight line, even one that will be discarded, until it waits or execute sends it elsewhere.
+**Results** (src/run.stet)
+- A run starts with just the memory that was read with its program. Putting it there takes no cycle and adds nothing to the totals.
+- When a run finishes, its registers, memory and fault are those of running one instruction at a time. So a discarded instruction changes nothing.
+- When it's stopped early, as by `--max-cycles`, the registers show just the instructions that have been through write-back. Memory shows just those that have been through the memory stage.
+- A program that ends after n instructions takes at most 3n + 2 cycles. The run ends as soon as nothing is in flight or left to fetch.
 
-A replay is proved to work out the whole chart's next rows, and the value that each of their notes has there, in order (`Replay.fill`). That it copies as many rows as it worked out is checked as each passage is drawn. That it copies the right text, and writes those values into it, is only tested.
+**The chart and the totals** (src/rules.stet and src/whole_chart.stet)
+- An operand is forwarded from the newest earlier instruction in flight that writes it, and has the value that it would have if instructions ran one at a time. Nothing else is forwarded.
+- An instruction stalls if, and only if, it's just behind a load whose value it needs in execute.
+- An instruction is discarded only by a jump, a taken branch, a halt or a fault.
+- Each empty slot has exactly one cause, and keeps it as it moves on. A new one appears only with the event that its cause names.
+- Fetch takes the instructions in order, even those that will be discarded, until it has to wait or execute sends it elsewhere.
+- Skipping rows, as with `--from`, doesn't change the rows that follow. The rows of a long chart that are replayed have the right instructions and forwarded values too (src/replay.stet).
+- The totals count just what the full chart would show. Each cycle is counted once, for an instruction or for one cause.
 
-The command never runs a program with no instructions (`main`). Nor does it list one that starts with any word other than zero (`Source.add_listing`). The messages and exit codes that it gives instead are only tested.
+**Assembly.** These single steps are proved, but assembling a whole file is only tested. That includes giving each operand its right place and limits, and passing the `.data` words on as the program's memory.
+- A number is read as just what's written, or is refused if it's outside its limits (`number_in`). A register that's accepted is the one that's written (`register_in`).
+- A label that's accepted stands for the next instruction's address, and moves no other label (`Draft.define`). A use that's accepted gets that address (`Draft.resolve`).
+- A `.data` line that's accepted puts its first value at its address, and each other value in the next word (`Given.add`). It adds no instruction and moves no label (`Draft.add_to_data`).
+- A word is refused if, and only if, it's outside memory or already given. Giving it changes no other word, and any word that isn't given is zero (`Given.give` and `Given`).
+- Turning an instruction into bytes doesn't wrap or cut its opcode, registers or number (`encode`).
 
-These steps of assembly are proved, each by itself. Putting them together is only tested, and so is which field and which limits each operand gets.
-- A number is read as just what's written, however long it is, and is refused just when it's outside its limits (`number_in`). A register that's accepted is the one that's written (`register_in`).
-- A label that's accepted gets the next instruction's address, and defining it moves no other (`Draft.define`). A use that's accepted gets that whole address (`Draft.resolve`).
-- A `.data` line's first value goes to the address that's written, and each other to the next word, just as it's written (`Given.add`). A word is refused just when it's outside memory or already given, and giving it changes no other (`Given.give`). Any word that isn't given is zero (`Given`).
-- Reading what follows `.data` adds no instruction and moves no label (`Draft.add_to_data`).
-- Encoding keeps the opcode, the registers and the number whole, so none is wrapped or cut (`encode`).
-
-| Part | How it's proved |
-|-|-|
-| The shortcut's totals and handover | src/timing.stet gives each instruction a cost, and src/handover.stet proves that the costs are the chart's. |
-| Traces | src/trace.stet says what one means. Building it, translating it and running it each keep that (src/walk.stet, src/orders.stet, src/ops.stet). |
-| Plans | A loop's graph says what its trace does (src/graph.stet). The planner isn't proved, but what it proposes is checked once, and a loop whose plan fails stays on its trace. Any plan that passes is proved right (src/course_proof.stet, src/plan.stet). |
+**Refusals.** A program with no instructions is never run (`main`), and one whose memory starts with anything but zeros is never listed (`Source.add_listing`).
 
 ### Where the proofs stop
-- They're about rows, values and totals, and not the text that's printed from them.
-- They take as given what each opcode computes (src/alu.stet), which both sides share.
-- They cover calls that return. They don't rule out a panic, or a fast route that loops forever or is never taken.
+- **Reading the program.** The proofs about a run begin once its instructions have been read. That a file's bytes or hex become the right instructions is only tested.
+- **What each instruction does.** The pipeline and the one-at-a-time run that it's compared with share one definition of what an instruction computes, and when it jumps or faults (src/alu.stet). A mistake there would be in both, so that's only tested.
+- **What's printed.** The proofs are about the rows, values and counts that are worked out. Their text is only tested, also in replayed rows. So are the cycles per instruction, which rows the options show, where the run stops, the messages and the exit codes.
+- **Crashes and hangs.** The proofs say that a result is right if one comes. They don't rule out a panic, or that the code under "How it's fast" is slow or loops forever.
+
+### How the fast routes are proved
+| Part | How it's proved |
+|-|-|
+| Cycles that aren't charted | src/timing.stet gives each instruction a cost, and src/handover.stet proves that the costs add up to the chart's totals. |
+| Traces | src/trace.stet says what a trace has to do. Building, translating and running one are each proved to keep to that (src/walk.stet, src/orders.stet, src/ops.stet). |
+| Plans | The planner isn't proved, so each plan is checked once before it's used, and a loop whose plan fails stays on its trace. Any plan that passes is proved right (src/graph.stet, src/course_proof.stet, src/plan.stet). |
+| Replays | The rows and values that are worked out are proved to be the chart's (`Replay.fill`). That as many rows are copied is checked as they're drawn. |
 
 ## What's only tested
 - What each opcode computes. Random programs, with and without data, are compared with a plain version that shares no code (src/model.tests), which also checks the cycle of every event.
