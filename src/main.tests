@@ -436,6 +436,7 @@ test "a mistake in assembly is refused while the pipe is open, even in mid-line"
     ("a: a:", "line 1: a is already defined on line 1"),
     ("li r1, 32768 ", "line 1: 32768 isn't between -32768 and 32767"),
     ("a: .data ", "line 1: a .data line can't have a label"),
+    ("a:\r.data ", "line 2: a .data line can't follow a label (a on line 1)"),
     (".data 65536:", "line 1: 65536 isn't between 0 and 65535"),
     (".data 65535: 1, 2,", "line 1: word 65536 is outside memory"),
     (".data 1: 0\r.data 0: 0, 0 ", "line 2: word 1 is already given on line 1"),
@@ -644,6 +645,27 @@ test "a mistake in data names its line" with scenarios {
   )
   with_file(text, () => {
     expect run_command("--asm in{each("", " --list")}") == refusal(message)
+  })
+}
+
+test "a label above .data is refused, since it wouldn't name the data" with scenarios {
+  (text, message) = each(
+    (
+      "array:\n.data 100: 5, 6, 7\nli r1, array\nlw r2, (r1)\n",
+      "line 2: a .data line can't follow a label (array on line 1)",
+    ),
+    (
+      "li r1, array\nlw r2, (r1)\nnums:\narray:   # the numbers\n\n# three of them\n"
+        + ".data 100: 5, 6, 0xffffffff\n",
+      "line 7: a .data line can't follow a label (array on line 4)",
+    ),
+    (
+      "j go\n.DATA 0xfffe :-2147483648,0X7fffffff\r\nhalt\ngo:\n\t.data 010: 0, 7\nli r5, go",
+      "line 5: a .data line can't follow a label (go on line 4)",
+    ),
+  )
+  with_file(text, () => {
+    expect run_command("--asm in{each("", " --totals", " --list")}") == refusal(message)
   })
 }
 
