@@ -58,6 +58,13 @@ type Draft {
   // However long the text goes on, it holds no more than the longest program and its labels.
   claim @statements.size <= max_instructions and @labels.size <= max_labels
 
+  // Data is only read once every label so far has its instruction, so none can seem to name data.
+  claim if @place is :in_data(_) { @no_label_waits() }
+
+spec fn Draft.no_label_waits(self) -> Bool {
+  every _, label in @labels { label.address < @statements.size }
+}
+
 fn Draft.add(edit self, token: Token, line: Int) {
   match (replace(edit @place, :before_word), token) {
     (:before_word, :end) => {}
@@ -84,6 +91,8 @@ fn Draft.add_to_statement(edit self, take parser: Parser, token: Token, line: In
 }
 
 fn Draft.add_to_data(edit self, expected: Expected, token: Token, line: Int) {
+  proved require @no_label_waits()
+
   // Data takes no address, so it adds no instruction and moves no label.
   claim @statements == old @statements and @labels == old @labels
 

@@ -118,6 +118,7 @@ pub fn assemble(text: [u8]) -> Answer {
   for at, line in shown.split('\n').list() {
     var words = words_in(line) catch _ { return :bad_line(at + 1) }
     if words.first()?.lower_ascii() == ".data" {
+      if labels.values().has(written.size) { return :bad_line(at + 1) }
       add_data(words, edit assembled.given) catch _ { return :bad_line(at + 1) }
       continue
     }
