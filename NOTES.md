@@ -17,6 +17,7 @@
 11. Any instruction, typed as the chart shows it, assembles to that very instruction. No number is ever wrapped or cut to fit.
 12. A program starts with just the words that its `.data` lines give, and zero elsewhere, however long it runs and whichever rows are shown.
 13. Giving data adds no row to the chart and nothing to the totals.
+14. No program is accepted in which the next thing after a label is a `.data` line.
 
 ## Other rules that a user would notice
 - A program with an unknown opcode, or a bit set that its instruction doesn't use, is refused before it runs, even if that instruction is never reached. Those two are only looked for once the input has ended.
@@ -26,6 +27,7 @@
 - A line of assembly is read from the left, and its first mistake is refused without waiting for the line's end. An operand is judged where it ends. A word that may begin an instruction is judged once what follows shows whether it's a label.
 - A number's minus and `0x` count toward its 64 characters, and no space may follow them. `-0` is 0, even as a target, and `r01` is r1.
 - `.data` is never a label, so it's judged where it ends, and `.data: 1` is a `.data` line with no address.
+- A label before `.data` is refused where that word ends, before the rest of its line is read. The message names the nearest label, unless that's on the line itself.
 - Each value of a `.data` line is judged where it ends: first its range, and then whether its word is outside memory or already given.
 - A label as an offset into memory is refused at once, since no definition could make it right.
 - Assembly with too many instructions or labels is refused on the line of the first extra one, once that's whole. The messages for UTF-16 and for no instructions name no line, as in hex.

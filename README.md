@@ -107,10 +107,11 @@ In assembly, a `.data` line gives words that memory starts with. examples/sum.s 
 
     .data 100: 5, -3, 0x10   # words 100, 101 and 102
 
-That's an address from 0 to 65535, a colon, and one or more values with commas between. They fill memory from that address up, before the first cycle, wherever the line stands.
+That's an address from 0 to 65535, a colon, and one or more values with commas between. They fill memory from that address up, before the first cycle, even if the line comes after the instructions.
 
 - A value is from -2147483648 to 2147483647, so `0xffffffff` is refused. Numbers, spaces, case and comments are as on other lines.
-- The address and values can't be labels, and the line can't have a label. A label on a line above stands for the next instruction, as ever.
+- A label never names data, so data goes above the label. A `.data` line is refused if it has a label, or if one comes before it with no instruction between, even one that's unused or ends the program.
+- The address and values can't be labels. To reach the words, use their address, as in `li r1, 100`.
 - No word may be given twice, even as zero or with the same value, and none may be past 65535.
 - The line isn't an instruction. It takes no address and no cycle, and adds nothing to the chart or the totals. Data alone is refused, as a program with no instructions.
 - The final memory shows these words like any others, also after a fault or `--max-cycles`.
@@ -170,6 +171,7 @@ These hold for every program, whatever its memory starts with, however long it r
 **Assembly.** These single steps are proved, but assembling a whole file is only tested. That includes giving each operand its right place and limits, and passing the `.data` words on as the program's memory.
 - A number is read as just what's written, or is refused if it's outside its limits (`number_in`). A register that's accepted is the one that's written (`register_in`).
 - A label that's accepted stands for the next instruction's address, and moves no other label (`Draft.define`). A use that's accepted gets that address (`Draft.resolve`).
+- No `.data` line is read while a label is still waiting for its instruction (`Draft`).
 - A `.data` line that's accepted puts its first value at its address, and each other value in the next word (`Given.add`). It adds no instruction and moves no label (`Draft.add_to_data`).
 - A word is refused if, and only if, it's outside memory or already given. Giving it changes no other word, and any word that isn't given is zero (`Given.give` and `Given`).
 - Turning an instruction into bytes doesn't wrap or cut its opcode, registers or number (`encode`).

@@ -23,6 +23,7 @@ type Problem =
   | defined_twice(name: Text, first_line: Int)
   | too_many_labels
   | label_on_data
+  | label_above_data(name: Text, line: Int)
   | undefined(name: Text)
   | too_far(name: Text, address: Address, limits: Limits)
 
@@ -34,6 +35,7 @@ Problem is Shown {
       :defined_twice(name, first_line) => "{name} is already defined on line {first_line}"
       :too_many_labels => "a program can have at most {max_labels.with_commas()} labels"
       :label_on_data => "a .data line can't have a label"
+      :label_above_data(name, line) => "a .data line can't follow a label ({name} on line {line})"
       :undefined(name) => "{name} isn't defined"
       :too_far(name, address, limits) => {
         "{operand.Misfit.number(name, limits)}, since it stands for {address}"
@@ -51,7 +53,7 @@ type Place = before_word | after_word(Text) | in_statement(Parser) | in_data(Exp
 type Draft {
   statements: List<(Statement, Int)> = [],  // Each has its line.
   labels: Map<Text, Definition> = Map(),
-  last_label_line: Int? = none,
+  waiting_label: (Text, Int)? = none,  // The last label and its line, until an instruction comes.
   given: Given = Given(),
   place: Place = :before_word,
 }
@@ -60,6 +62,8 @@ type Draft {
 
   // Data is only read once every label so far has its instruction, so none can seem to name data.
   claim if @place is :in_data(_) { @no_label_waits() }
+  claim if @waiting_label is none { @no_label_waits() }
+  claim every _, label in @labels { label.address <= @statements.size }
 
 spec fn Draft.no_label_waits(self) -> Bool {
   every _, label in @labels { label.address < @statements.size }
@@ -68,10 +72,7 @@ spec fn Draft.no_label_waits(self) -> Bool {
 fn Draft.add(edit self, token: Token, line: Int) {
   match (replace(edit @place, :before_word), token) {
     (:before_word, :end) => {}
-    (:before_word, :word(word)) if word.equals_no_case_ascii(".data") => {
-      if @last_label_line == line { fail Problem.label_on_data }
-      @place = :in_data(:address)
-    }
+    (:before_word, :word(word)) if word.equals_no_case_ascii(".data") => @begin_data(line)
     (:before_word, :word(word)) => @place = :after_word(word)
     (:before_word, :punctuation(_)) => fail Problem.stray_punctuation
     (:after_word(word), :punctuation(':')) => @define(word, line)
@@ -85,8 +86,17 @@ fn Draft.add_to_statement(edit self, take parser: Parser, token: Token, line: In
   if parser.add(token) is some(statement) {
     if @statements.size == max_instructions { fail Invalid.too_long }
     @statements.push((statement, line))
+    @waiting_label = none
   } else {
     @place = :in_statement(parser)
+  }
+}
+
+fn Draft.begin_data(edit self, line: Int) fails Problem {
+  match @waiting_label {
+    none => @place = :in_data(:address)
+    some((_, label_line)) if label_line == line => fail :label_on_data
+    some((name, label_line)) => fail :label_above_data(name, label_line)
   }
 }
 
@@ -100,6 +110,8 @@ fn Draft.add_to_data(edit self, expected: Expected, token: Token, line: Int) {
 }
 
 fn Draft.define(edit self, name: Str, line: Int) {
+  proved require @place is :before_word
+
   // A label stands for the next instruction's address, and never comes to mean another.
   claim if succeeds {
     @labels.get(name) is some(label) and label.address == @statements.size
@@ -111,7 +123,7 @@ fn Draft.define(edit self, name: Str, line: Int) {
   if @labels.get(name) is some(first) { fail Problem.defined_twice(name, first.line) }
   if @labels.size == max_labels { fail Problem.too_many_labels }
   @labels[name] = Definition { address: @statements.size, line }
-  @last_label_line = line
+  @waiting_label = (name, line)
 }
 
 fn Draft.resolve(self, statement: Statement) -> Fields fails Problem {

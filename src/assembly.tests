@@ -28,7 +28,11 @@ test shown {
 
 test shown {
   ".data 0: 1\nj a\n .DaTa 1: 2 # b\na: nop" => "jal r0, 1; nop"
-  "nop\na:\n.data 0: 1\nj a"                 => "nop; jal r0, 1"
+  "nop\n.data 0: 1\na:\nj a"                 => "nop; jal r0, 1"
+  "a:\nnop\n.data 0: 1\nend:"                => "nop"
+  "nop\na:\n.data 0: 1\nj a"                 => "line 3: a .data line can't follow a label (a on line 2)"
+  "nop\na: b:\n\n# c:\n.DATA"                => "line 5: a .data line can't follow a label (b on line 2)"
+  "a:\nb: .data 0: 1"                        => "line 2: a .data line can't have a label"
   "nop\na: b: .data 0: 1"                    => "line 2: a .data line can't have a label"
   "a: .data x"                               => "line 1: a .data line can't have a label"
   "a: nop\n.data a: 1"                       => "line 2: expected .data address: n, n, ..."
@@ -50,7 +54,7 @@ test "a label is refused in addi if it doesn't fit, but any label can be a targe
 test "the longest program is accepted, and a longer one isn't" {
   longest = "j end\n{"nop\n".repeat(65_534)}end:\n"
   expect from_assembly(longest).instructions[0].number == 65_535
-  expect from_assembly("{longest}.data 9: 7").preset[9] == 7
+  expect from_assembly(longest.replace("end:", ".data 9: 7\nend:")).preset[9] == 7
   expect shown("{longest}nop") == "line 65537: a program can have at most 65,535 instructions"
 }
 

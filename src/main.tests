@@ -498,7 +498,7 @@ test "memory starts with the words that .data gives, which take no cycle" with s
 }
 
 test "data can stand anywhere, and be written as other numbers are" with scenarios {
-  text = "j go\n.DATA 0xfffe :-2147483648,0X7fffffff\r\nhalt\ngo:\n\t.data 010: 0, 7\n"
+  text = "j go\n.DATA 0xfffe :-2147483648,0X7fffffff\r\nhalt\n\t.data 010: 0, 7\ngo:\n"
     + "li r1, 32767\nadd r1, r1, r1\nlw r2, 0(r1)\nlw r3, 1(r1)\nlw r4, 11(r0)\nsw r0, 11(r0)\n"
     + "li r5, go\n.data 12: 9"
   with_program([], () => {
