@@ -851,6 +851,55 @@ test "a program that ends just at --max-cycles has finished" with scenarios {
   })
 }
 
+test "the help gives the limit on rows" with scenarios {
+  with_program([], () => {
+    expect run_command("--help").stdout.contains("1,000,000 rows")
+  })
+}
+
+// test/row_limit.sh has the runs that reach that limit.
+test "the limit on rows is counted from --from" with scenarios {
+  text = "li r2, 20\nouter: li r1, 15000\ninner: addi r1, r1, -1\nbne r1, r0, inner\n"
+    + "addi r2, r2, -1\nbne r2, r0, outer\nsw r2, (r0)\nhalt\n"
+  with_file(text, () => {
+    stdout = """
+        cycle  fetch                 decode      execute     memory      write-back
+      1200063  (end)                 (end)       7 halt      6 sw        5 bne       7 halt ends the program
+      1200064  (end)                 (end)       (end)       7 halt      6 sw
+      1200065  (end)                 (end)       (end)       (end)       7 halt
+
+      cycles, by what was in write-back         1,200,065
+        an instruction                            600,063
+        (start) no instruction had come that far        4
+        (stall) an instruction waited for a load        0
+        (discard) an instruction was thrown away  599,998
+        (end) fetch was past the last instruction       0
+      cycles per instruction                         2.00
+      forwarded operands                          300,041
+        memory to execute                         300,040
+        write-back to execute                           1
+        write-back to memory                            0
+      stalls                                            0
+      discarded instructions                      599,998
+
+      registers: all zero
+      memory: all zero
+
+      """
+
+    expect run_command("--asm --from 1200063 in") == CommandResult { stdout }
+  })
+}
+
+test "--from can be so late that the limit on rows is past the largest number" with scenarios {
+  with_file("a: li r1, 3\n.data 5: 1\nsw r1, 4(r0)\n", () => {
+    result = run_command("--asm in --from {Int.max_value() - each(0, 999_998, 999_999, 1_000_000)}")
+    expect result == run_command("--asm in --totals")
+    expect result.exit_code == 0
+    expect result.stdout.ends_with("registers:\n  r1 = 3\nmemory:\n  [4] = 3\n  [5] = 1\n")
+  })
+}
+
 test "options that make no sense are refused" with scenarios {
   with_program([0], () => {
     result =
