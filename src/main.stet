@@ -102,6 +102,13 @@ fn main() -> u8 {
     last read_source returned loaded and preset == loaded.preset
   }
 
+  // No chart is asked for that's long enough to fill a disk, unless the user has said where it
+  // ends.
+  claim before printer.print_chart(_, first_row, last_row, _, _) {
+    last cli.read<Options>(_, _, _, _, _) returned given
+      and (last_row - first_row < 1_000_000 or given.to is not none or given.max_cycles is not none)
+  }
+
   options = cli.read<Options>("pipeline") catch e { return cli.report(e) }
   source = read_source(options) catch e {
     advice = if e is program.Invalid(invalid) { advice_for(invalid, options) } else { "" }

@@ -16,6 +16,10 @@ pub fn print_chart(
 ) {
   require min_ticked >= replay.min_cycles
 
+  // Neither the pipeline nor a replay draws a row that wasn't asked for.
+  claim before Chart.draw(_, number, _, _) { first <= number <= last }
+  claim before Replay.draw(rows, _) { first <= rows.cycles + 1 and rows.last <= last }
+
   run.skip_to(min(first - 1, last))
   if not run.is_before(last) { return }
 

@@ -22,8 +22,9 @@ pub type Replay {
   number_width: Int,
   junction: u16?,            // It's none once the pipeline has to take over.
   pub readonly cycles: Int,  // The number of the last row that was drawn.
-  last: Int,
+  pub readonly last: Int,
 }
+  claim @cycles <= @last
   claim if @junction is some(id) { is_at(@passages, @preset, id, @machine, @cycles) }
 
 // The junction and the machine are those of the whole chart, after this many rows.
@@ -42,7 +43,7 @@ spec fn showing(machine: Machine) -> Showing {
 pub fn Replay.new(from: Run, chart: Chart, last: Int) -> Replay {
   require min_cycles <= from.totals.cycles <= last
   claim result.passages.program == from.pipeline.program and result.preset == from.preset
-  claim result.cycles == from.totals.cycles
+  claim result.cycles == from.totals.cycles and result.last == last
 
   var passages = Passages(from.pipeline.program, chart)
   junction = passages.junction_at(from.pipeline.window())
@@ -70,7 +71,7 @@ pub fn Replay.draw<E>(edit self, add: fn([u8]) fails E) {
 fn Replay.fill(edit self) -> Mark {
   spec program = (old self).passages.program
   spec preset = (old self).preset
-  claim @passages.program == program and @preset == preset
+  claim @passages.program == program and @preset == preset and @last == old @last
 
   // They're the whole chart's next rows, and each value is the one that's forwarded there.
   claim are_next(program, preset, old @cycles, result.drawn, @cycles)
@@ -127,8 +128,10 @@ simd fn draw_linked(
   spec program = passages.program
   proved require is_at(passages, preset, first, machine, cycles),
     mark.rows == 0,
+    cycles <= last,
     are_next(program, preset, began, mark.drawn, cycles)
   claim are_next(program, preset, began, mark.drawn, cycles + mark.rows)
+  claim cycles + mark.rows <= last
   claim if result is :filled(id) | :unlinked(id, _) {
     is_at(passages, preset, id, machine, cycles + mark.rows)
   }
