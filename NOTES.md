@@ -18,6 +18,7 @@
 12. A program starts with just the words that its `.data` lines give, and zero elsewhere, however long it runs and whichever rows are shown.
 13. Giving data adds no row to the chart and nothing to the totals.
 14. No program is accepted in which the next thing after a label is a `.data` line.
+15. A chart has at most 1,000,000 rows unless I give `--to` or `--max-cycles`.
 
 ## Other rules that a user would notice
 - A program with an unknown opcode, or a bit set that its instruction doesn't use, is refused before it runs, even if that instruction is never reached. Those two are only looked for once the input has ended.
@@ -36,5 +37,6 @@
 - A run ends as soon as no instruction is in flight or left to fetch. The slots behind a last `halt` never reach write-back, so the totals can have more discarded instructions than `(discard)` cycles.
 - A register that's forwarded to both operands of an instruction has one note, and counts as two forwarded operands.
 - The totals cover the whole run, whatever `--from` and `--to` show. Those two options are refused with `--totals`.
-- There's no limit on cycles unless `--max-cycles` gives one. The registers and memory are then printed as they stand, with instructions still in flight.
+- When `--max-cycles` or the limit on rows stops a run, the registers and memory are printed as they stand, with instructions still in flight.
+- The cycles before `--from` aren't rows, so they have no limit. With `--totals` or `--to`, an endless program runs until it's interrupted, unless `--max-cycles` is given too.
 - Only the registers and words that aren't zero are printed, as signed decimal numbers.

@@ -42,7 +42,11 @@ The totals and the final registers and memory come after the chart. A long run c
     tmp/pipeline --asm examples/primes.s --totals
     tmp/pipeline --asm examples/primes.s --from 50000000 --to 50000020
 
-That program takes 96 million cycles, and either command a few hundredths of a second. `--max-cycles N` gives up on a program that doesn't end. The exit code is 1 for that or a fault, 2 for bad input or options, and 3 if output was lost.
+That program takes 96 million cycles, and either command a few hundredths of a second.
+
+`--max-cycles N` gives up on a program that doesn't end. With none of `--totals`, `--to` or `--max-cycles`, a run is stopped in the same way after the chart's 1,000,000th row, counted from `--from`, so that an endless loop can't fill a disk. A row is a cycle, however many notes it has. With any of those three options, there's no limit on rows.
+
+The exit code is 1 for a run that's stopped or has a fault, 2 for bad input or options, and 3 if output was lost.
 
 ## Reading the chart
 Each row is a cycle. An instruction is shown with its address, and in full while it's fetched. An empty slot has its cause, which moves on with it:
@@ -140,7 +144,7 @@ That's an address from 0 to 65535, a colon, and one or more values with commas b
 | examples/matrix.hex, `--totals` | 1.8 billion | 0.2 s | 1.7 MB |
 | examples/primes.hex with a limit of 2^19, `--totals` | 2.9 billion | 0.4 s | 1.4 MB |
 | Recursive Fibonacci, `--totals` | 1.9 billion | 1.7 s | 1.3 MB |
-| The chart of sort.hex, which is 3 GB | 30 million | 0.3 s, or 1.5 s into a file | 2 MB |
+| The chart of sort.hex with `--max-cycles 30000000`, which is 3 GB | 30 million | 0.3 s, or 1.5 s into a file | 2 MB |
 
 Those are from a 2.5 GHz Xeon with AVX-512. A few late rows cost about the same as the totals. Assembly with the most instructions and labels, and the longest names, is 12 MB, and takes about 0.1 s and 30 MB. With a `.data` line for every word of memory too, it's 21 MB, and takes about 0.15 s and 33 MB.
 
@@ -167,6 +171,7 @@ These hold for every program, whatever its memory starts with, however long it r
 - Fetch takes the instructions in order, even those that will be discarded, until it has to wait or execute sends it elsewhere.
 - Skipping rows, as with `--from`, doesn't change the rows that follow. The rows of a long chart that are replayed have the right instructions and forwarded values too (src/replay.stet).
 - The totals count just what the full chart would show. Each cycle is counted once, for an instruction or for one cause.
+- Without `--to` or `--max-cycles`, the rows that are drawn all lie within 1,000,000 cycles (`main` and `print_chart`). That each is printed once, and that a run isn't stopped any sooner, is only tested.
 
 **Assembly.** These single steps are proved, but assembling a whole file is only tested. That includes giving each operand its right place and limits, and passing the `.data` words on as the program's memory.
 - A number is read as just what's written, or is refused if it's outside its limits (`number_in`). A register that's accepted is the one that's written (`register_in`).
@@ -200,5 +205,6 @@ These hold for every program, whatever its memory starts with, however long it r
 - That what's printed for a program with data is right, from its text on. Random ones are compared with src/model.tests, and a long one has every word of memory given (test/data.sh).
 - Listings. Random programs and the largest one give the same output from their listings.
 - The options, which rows are printed, where the run stops, and the text of the chart, the totals and the final state. What's printed for random programs is compared with src/model.tests. Replayed rows are compared with the pipeline's byte for byte.
+- That a run which reaches the limit on rows has the output of `--max-cycles` at that cycle, and that each of the three options lifts the limit (test/row_limit.sh).
 - That the fast routes return without a panic, on random programs, generated loops and the examples, and that the check accepts what the planner proposes.
 - That traces, plans and replays are still fast, and so are the totals of large generated programs (test/speed.sh).

@@ -11,6 +11,7 @@ import ./run { Run }
 import ./source { Source }
 
 // Runs a program through a five-stage pipeline.
+// It stops after 1,000,000 rows of the chart, unless you give --totals, --to or --max-cycles.
 data Options {
   file: cli.FileOrDash,
   asm: Bool,                 // the file has the program in assembly
@@ -30,8 +31,25 @@ data Options {
 type CycleNumber = Int where it >= 1, "has to be 1 or more"
 
 const no_limit = Int.max_value()
+const max_rows = 1_000_000
 
 Options is cli.Cli { file as "FILE" }
+
+fn Options.has_row_limit(self) -> Bool { not @totals and @to is none and @max_cycles is none }
+
+// A program that's still running after this cycle is stopped.
+fn Options.last_cycle(self) -> Int {
+  if not @has_row_limit() { return @max_cycles else no_limit }
+
+  // No run has a cycle past the largest number, so it can't reach a limit that's further on.
+  (@from else 1).checked_add(max_rows - 1) else no_limit
+}
+
+fn Options.stop_message(self) -> Text {
+  if not @has_row_limit() { return "the program was still running at --max-cycles" }
+  "the program was still running after {max_rows.with_commas()} rows; "
+    + "give --totals, --to or --max-cycles"
+}
 
 const exit_unfinished: u8 = 1
 const exit_bad_input: u8 = 2
@@ -68,7 +86,7 @@ fn advice_for(invalid: program.Invalid, options: Options) -> Str {
 
 // The chart is sent on before the rest of the run, which may never end.
 fn print_run(edit run: Run, options: Options) {
-  limit = options.max_cycles else no_limit
+  limit = options.last_cycle()
   if not options.totals {
     last = min(options.to else no_limit, limit)
     io.with_stdout(add => printer.print_chart(edit run, options.from else 1, last, add))
@@ -131,9 +149,7 @@ fn main() -> u8 {
   print_run(edit run, options) catch e { return report_lost_output(e) }
 
   pipeline = run.pipeline
-  if not pipeline.is_finished() {
-    return report_error(exit_unfinished, "the program was still running at --max-cycles")
-  }
+  if not pipeline.is_finished() { return report_error(exit_unfinished, options.stop_message()) }
 
   if pipeline.stop is some(stop) {
     return report_error(exit_unfinished, "{source.describe(stop.address)} {stop.fault}")

@@ -3,7 +3,7 @@
 set -eu
 
 # Runs assembly, and describes what came of it in the file named first. The output is cut off at
-# 200 MB, which is twice what any chart here should take, so a mistake can't make this endless.
+# 200 MB, which is more than any chart here should take, so a mistake can't make this endless.
 run() {
   name=$1
   shift
