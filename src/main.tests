@@ -118,6 +118,15 @@ test "a lone nop or halt is a program" with scenarios {
   })
 }
 
+test "a tie in the cycles per instruction is rounded up" with scenarios {
+  (pairs, nops, cycles, ratio) = each((7, 26, "51", "1.28"), (0, 800, "804", "1.01"))
+  with_file("lw r1, (r0)\nmv r2, r1\n".repeat(pairs) + "nop\n".repeat(nops), () => {
+    totals = read_output(run_command("--asm --totals in").stdout).totals
+    expect totals.get("cycles, by what was in write-back") == cycles
+    expect totals.get("cycles per instruction") == ratio
+  })
+}
+
 test "a fault is reported, with the state just before it" with scenarios {
   with_program([0x20_10_ffff, 0x51_10_0000, 0x20_20_0001], () => {
     result = run_command("in")
