@@ -62,6 +62,9 @@ Each row is a cycle. An instruction is shown with its address, and in full while
 - A load has its value only after memory, so an instruction just behind it that computes with that value stalls for a cycle. A store of that value doesn't: it's forwarded from write-back to memory.
 - Branches and jumps are decided in execute. One that's taken empties the two slots behind it.
 
+## Reading the totals
+The cycles per instruction is the exact ratio of cycles to the instructions that went through write-back, rounded to two places. A tie goes up, so 51 cycles for 40 instructions is 1.28.
+
 ## Writing a program
 A program is a file, or `-` for standard input. It's in assembly with `--asm`, has its bytes written in hex with `--hex`, and is otherwise plain bytes. Each example comes in both assembly and hex, but for sum.s, which has data.
 

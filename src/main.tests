@@ -985,7 +985,9 @@ fn expected_reading(bytes: [u8], from: Int, to: Int, limit: Int, given: Data = M
   totals["stalls"] = "{timing.stalls.count(each => each.0 <= cycles)}"
   totals["discarded instructions"] = "{timing.discards.count(each => each.0 <= cycles)}"
   if completed > 0 {
-    totals["cycles per instruction"] = (F64(cycles) / F64(completed)).to_fixed(2)
+    // It's rounded up if its third place is 5 or more.
+    hundredths = (1_000 * cycles / completed + 5) / 10
+    totals["cycles per instruction"] = "{hundredths / 100}.{(hundredths % 100).zero_pad(2)}"
   }
 
   rows = List.filled_by(cycles, at => at + 1).filter(number => from <= number <= to)

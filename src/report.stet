@@ -4,6 +4,8 @@ import ./instruction { Word }
 import ./pipeline { Pipeline }
 import ./totals { Totals }
 
+type Hundredths = Decimal(2)
+
 pub fn summary(totals: Totals) -> Text {
   var rows = List<(Text, Text)>()
   rows.push(counted("cycles, by what was in write-back", totals.cycles))
@@ -13,7 +15,9 @@ pub fn summary(totals: Totals) -> Text {
   }
 
   if totals.completed > 0 {
-    rows.push(("cycles per instruction", (F64(totals.cycles) / F64(totals.completed)).to_fixed(2)))
+    ratio = Hundredths.from_ratio(totals.cycles, totals.completed, :half_up)
+      else panic("an instruction takes only a few cycles")
+    rows.push(("cycles per instruction", ratio.text()))
   }
 
   rows.push(counted("forwarded operands", totals.forwarded.sum()))
