@@ -860,6 +860,43 @@ test "a program that ends just at --max-cycles has finished" with scenarios {
   })
 }
 
+test "a run that's stopped just after a fault names both" with scenarios {
+  with_file("li r1, 1\nlw r2, -1(r0)\n", () => {
+    stdout = """
+      cycles, by what was in write-back            4
+        an instruction                             0
+        (start) no instruction had come that far   4
+        (stall) an instruction waited for a load   0
+        (discard) an instruction was thrown away   0
+        (end) fetch was past the last instruction  0
+      forwarded operands                           0
+        memory to execute                          0
+        write-back to execute                      0
+        write-back to memory                       0
+      stalls                                       0
+      discarded instructions                       1
+
+      registers: all zero
+      memory: all zero
+
+      """
+
+    fault = "line 2: instruction 1 (lw r2, -1(r0)) uses word -1, which is outside memory"
+    stopped = "the program was still running at --max-cycles"
+    expect run_command("--asm --totals --max-cycles 4 in")
+      == CommandResult { exit_code: 1, stdout, stderr: "pipeline: {fault}; {stopped}\n" }
+    expect run_command("--asm --totals --max-cycles 3 in").stderr == "pipeline: {stopped}\n"
+    expect run_command("--asm --totals --max-cycles 5 in").stderr == "pipeline: {fault}\n"
+
+    text = "20 10 0001\n20 20 0002\n50 10 0063\n"
+    jumped = run_command("--hex --max-cycles 5 --from 4 -", input: text)
+    expect jumped.exit_code == 1 and jumped.stdout.contains("discard 2 jal as 2 jal faults\n\n")
+    expect jumped.stdout.ends_with("registers:\n  r1 = 1\nmemory: all zero\n")
+    expect jumped.stderr
+      == "pipeline: instruction 2 (jal r1, 99) jumps to 99, which is outside the program; {stopped}\n"
+  })
+}
+
 test "the help gives the limit on rows" with scenarios {
   with_program([], () => {
     expect run_command("--help").stdout.contains("1,000,000 rows")

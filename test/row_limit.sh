@@ -64,3 +64,13 @@ expect_whole_run 0 --totals
 expect_whole_run 3 --to 3
 expect_whole_run 1000001 --to 1000001
 expect_whole_run 1200065 --max-cycles 2000000
+
+# With a bad load for its halt, it faults in cycle 1,200,063, and ends in the next.
+sed 's/halt/lw r3, -1(r0)/' long > faulty
+fault='line 8: instruction 7 (lw r3, -1(r0)) uses word -1, which is outside memory'
+expect_stop_at 1200062 faulty --from 200063
+expect_message "pipeline: $stopped"
+expect_stop_at 1200063 faulty --from 200064
+expect_message "pipeline: $fault; $stopped"
+expect_stop_at 1200064 faulty --from 200065
+expect_message "pipeline: $fault"
