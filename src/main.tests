@@ -1053,6 +1053,45 @@ test "the rows, forwards, totals and state that are printed are the model's, whe
   })
 }
 
+// What the model has to say of a run that stops at `limit`: its fault, and whether it's unfinished.
+fn expected_ending(bytes: [u8], limit: Int) -> (Int?, Bool) {
+  trace = model.run_one_at_a_time(bytes, limit).trace
+  timing = model.timing_of(trace, bytes.size / 4)
+  last = trace.size - 1
+  has_faulted = trace[last].faults and timing.executes_in[last] <= limit
+  (if has_faulted { trace[last].address } else { none }, timing.last_cycle > limit)
+}
+
+type Offset = Int where -2 <= it <= 2
+
+test "the message names a fault just when the full chart shows one, wherever it stops" (
+  seed: u64,
+  offset: Offset,
+) with scenarios {
+  // It's stopped near the cycle in which its last instruction executes, which is often a fault.
+  ending: [u32] = each([], [0x30_10_ffff], [0x31_10_ffff, 0, 0], [0x50_00_ffff, 0])
+  bytes = samples.random_program(seed) + samples.bytes_of(ending)
+  executes_in =
+    model.timing_of(model.run_one_at_a_time(bytes, 30).trace, bytes.size / 4).executes_in
+  limit = executes_in[executes_in.size - 1] + offset
+  (faulted_at, is_running) = expected_ending(bytes, limit)
+  with_file(bytes, () => {
+    full = run_command("in --max-cycles {limit}")
+    expect full.stdout.contains(" faults\n") == (faulted_at is not none)
+    expect full.stderr.contains("which is outside") == (faulted_at is not none)
+    if faulted_at is some(address) {
+      expect full.stderr.starts_with("pipeline: instruction {address} (")
+    }
+
+    expect full.stderr.ends_with(" the program was still running at --max-cycles\n") == is_running
+    expect full.exit_code == if faulted_at is not none or is_running { 1 } else { 0 }
+    for options in ["--totals", "--to 1", "--from 999"] {
+      part = run_command("in --max-cycles {limit} {options}")
+      expect part.stderr == full.stderr and part.exit_code == full.exit_code
+    }
+  })
+}
+
 fn assembly_of(bytes: [u8], given: Data) -> Text {
   instructions = program.from_bytes(bytes).map(each => "{each}\n")
   (instructions + given.map((place, value) => ".data {place}: {value}\n")).join("")

@@ -64,6 +64,14 @@ pub proof fn final_state_matches(run: Run) {
   }
 }
 
+// Wherever a run is stopped, it has a fault to report if, and only if, its chart so far shows one.
+pub proof fn fault_matches_chart(run: Run) {
+  claim (run.pipeline.stop is not none)
+    == whole_chart.shows_fault(run.pipeline.program, run.preset, run.totals.cycles)
+
+  whole_chart.stops_at_fault(run.pipeline.program, run.preset, run.totals.cycles)
+}
+
 // If a program ends after `count` instructions, one at a time, its run has finished by the time
 // that each could have taken three cycles.
 pub proof fn ends_with_program(run: Run, count: Int) {

@@ -130,3 +130,25 @@ pub proof fn executes_next(program: Program, preset: Memory, cycles: Int) {
 
   if cycles > 0 { executes_next(program, preset, cycles - 1) }
 }
+
+// Whether any of the first `cycles` rows shows a fault.
+pub spec fn shows_fault(program: Program, preset: Memory, cycles: Int) -> Bool {
+  decreases cycles
+
+  cycles > 0
+    and (row(program, preset, cycles).upset is some(:fault(_))
+      or shows_fault(program, preset, cycles - 1))
+}
+
+// The state has a fault from the very row that shows one.
+pub proof fn stops_at_fault(program: Program, preset: Memory, cycles: Int) {
+  decreases cycles
+
+  claim (after(program, preset, cycles).state.stop is not none)
+    == shows_fault(program, preset, cycles)
+
+  if cycles > 0 {
+    stops_at_fault(program, preset, cycles - 1)
+    executes_next(program, preset, cycles - 1)
+  }
+}
