@@ -19,6 +19,7 @@
 13. Giving data adds no row to the chart and nothing to the totals.
 14. No program is accepted in which the next thing after a label is a `.data` line.
 15. A chart has at most 1,000,000 rows unless I give `--to` or `--max-cycles`.
+16. The message names a fault if, and only if, the run's full chart would show one. That chart ends where the run is stopped.
 
 ## Other rules that a user would notice
 - A program with an unknown opcode, or a bit set that its instruction doesn't use, is refused before it runs, even if that instruction is never reached. Those two are only looked for once the input has ended.
@@ -39,4 +40,5 @@
 - The totals cover the whole run, whatever `--from` and `--to` show. Those two options are refused with `--totals`.
 - When `--max-cycles` or the limit on rows stops a run, the registers and memory are printed as they stand, with instructions still in flight.
 - The cycles before `--from` aren't rows, so they have no limit. With `--totals` or `--to`, an endless program runs until it's interrupted, unless `--max-cycles` is given too.
+- If output is lost, the run is abandoned, and the message says only that, even if there was a fault.
 - Only the registers and words that aren't zero are printed, as signed decimal numbers.

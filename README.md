@@ -91,7 +91,7 @@ Below, `x`, `y` and `z` are registers, `nnnn` is a signed number and `tttt` is a
 | `50 x0 tttt` | `jal x, t` | Puts the next address in x, and jumps to t |
 | `51 x0 0000` | `jr x` | Jumps to the address in x |
 
-Using a word outside memory, or jumping outside the program, is a fault. The instructions ahead finish, and that one and those behind it change nothing.
+Using a word outside memory, or jumping outside the program, is a fault. The instructions ahead finish, and that one and those behind it change nothing. If the run is stopped before those ahead have finished, the message names the fault, and then says that the program was still running. A fault that execute hasn't reached isn't named.
 
 ### Assembly
 A line has any number of labels, each followed by a colon, and then at most one instruction, written as the chart shows it. Spaces and tabs may surround any word, comma, colon or parenthesis. A word or number has at most 64 characters. Case matters only in labels.
@@ -164,6 +164,7 @@ These hold for every program, whatever its memory starts with, however long it r
 - A run starts with just the memory that was read with its program. Putting it there takes no cycle and adds nothing to the totals.
 - When a run finishes, its registers, memory and fault are those of running one instruction at a time. So a discarded instruction changes nothing.
 - When it's stopped early, as by `--max-cycles`, the registers show just the instructions that have been through write-back. Memory shows just those that have been through the memory stage.
+- Wherever a run is stopped, it has a fault on record if, and only if, its full chart up to there shows one. That the message names it is only tested.
 - A program that ends after n instructions takes at most 3n + 2 cycles. The run ends as soon as nothing is in flight or left to fetch.
 
 **The chart and the totals** (src/rules.stet and src/whole_chart.stet)
@@ -208,6 +209,7 @@ These hold for every program, whatever its memory starts with, however long it r
 - That what's printed for a program with data is right, from its text on. Random ones are compared with src/model.tests, and a long one has every word of memory given (test/data.sh).
 - Listings. Random programs and the largest one give the same output from their listings.
 - The options, which rows are printed, where the run stops, and the text of the chart, the totals and the final state. What's printed for random programs is compared with src/model.tests. Replayed rows are compared with the pipeline's byte for byte.
+- That the message names a fault just when the chart shows one. Random programs are stopped in the cycles around a fault, with and without their rows.
 - That a run which reaches the limit on rows has the output of `--max-cycles` at that cycle, and that each of the three options lifts the limit (test/row_limit.sh).
 - That the fast routes return without a panic, on random programs, generated loops and the examples, and that the check accepts what the planner proposes.
 - That traces, plans and replays are still fast, and so are the totals of large generated programs (test/speed.sh).

@@ -148,12 +148,12 @@ fn main() -> u8 {
   var run = Run(source.instructions, source.preset)
   print_run(edit run, options) catch e { return report_lost_output(e) }
 
-  pipeline = run.pipeline
-  if not pipeline.is_finished() { return report_error(exit_unfinished, options.stop_message()) }
-
-  if pipeline.stop is some(stop) {
-    return report_error(exit_unfinished, "{source.describe(stop.address)} {stop.fault}")
+  // The instructions ahead of a fault still finish, so a run can have both problems.
+  var problems = List<Text>()
+  if run.pipeline.stop is some(stop) {
+    problems.push("{source.describe(stop.address)} {stop.fault}")
   }
 
-  0
+  if not run.pipeline.is_finished() { problems.push(options.stop_message()) }
+  if problems.is_empty() { 0 } else { report_error(exit_unfinished, problems.join("; ")) }
 }
