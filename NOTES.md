@@ -35,7 +35,6 @@
 - Assembly with too many instructions or labels is refused on the line of the first extra one, once that's whole. The messages for UTF-16 and for no instructions name no line, as in hex.
 - A file that can't be read gets no advice to give `--asm` or `--hex`.
 - A jump to the very next instruction still discards the two slots behind it.
-- A run ends as soon as no instruction is in flight or left to fetch. The slots behind a last `halt` never reach write-back, so the totals can have more discarded instructions than `(discard)` cycles.
 - A register that's forwarded to both operands of an instruction has one note, and counts as two forwarded operands.
 - The totals cover the whole run, whatever `--from` and `--to` show. Those two options are refused with `--totals`.
 - When `--max-cycles` or the limit on rows stops a run, the registers and memory are printed as they stand, with instructions still in flight.

@@ -1111,6 +1111,30 @@ test "they're the model's with data in memory too" (
   })
 }
 
+// The discarded instructions, and the (discard) cycles.
+fn discard_counts(command: Str) -> (Int, Int) {
+  totals = read_output(run_command(command).stdout).totals
+  (
+    number_in(totals["discarded instructions"]),
+    number_in(totals["(discard) an instruction was thrown away"]),
+  )
+}
+
+test "the two counts of discards differ by the slots that haven't reached write-back"
+    with scenarios {
+  (text, options, counts) = each(
+    ("halt\nnop\nnop", "", (2, 0)),
+    ("lw r1, -1(r0)\nnop\nnop", "", (3, 0)),
+    ("j end\nnop\nnop\nend:", "", (2, 0)),
+    ("j end\nnop\nnop\nend: lw r1, -1(r0)", "", (3, 1)),
+    ("j end\nnop\nnop\nend: nop", "--max-cycles 6", (2, 1)),
+    ("j end\nnop\nnop\nend: nop", "", (2, 2)),
+  )
+  with_file(text, () => {
+    expect discard_counts("in --asm --totals {options}") == counts
+  })
+}
+
 test "data that a program doesn't use changes only the final memory" with scenarios {
   command = "- --asm {each("", "--totals", "--from 8 --to 9", "--max-cycles 9")}"
   with_program([], () => {
