@@ -1,7 +1,7 @@
 # Notes
 
 ## Open questions
-- Should hex get a way to give data? A listing has to run just as its program does (rule 10), and hex has only instructions. So for now `--list` refuses a program whose `.data` gives any word other than zero.
+None.
 
 ## Rules that must always hold
 1. The final registers and memory are what I'd get by running one instruction at a time.
