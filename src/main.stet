@@ -122,6 +122,7 @@ fn main() -> u8 {
 
   // No chart is asked for that's long enough to fill a disk, unless the user has said where it
   // ends.
+  claim printer.print_chart.calls.size <= 1
   claim before printer.print_chart(_, first_row, last_row, _, _) {
     last cli.read<Options>(_, _, _, _, _) returned given
       and (last_row - first_row < 1_000_000 or given.to is not none or given.max_cycles is not none)
