@@ -69,7 +69,7 @@ Discards are counted in two ways:
 - **`discarded instructions`** counts each instruction in the cycle that it's thrown away, as the chart's `discard` notes do. That includes one that faults.
 - **`(discard)` cycles** are those in which write-back shows `(discard)`. The slot that a discarded instruction leaves gets there two to four cycles later, and only then counts.
 
-So they differ when the run ends with such slots still on their way to write-back, and `(discard)` is then the smaller. A run ends as soon as no instruction is in flight or left to fetch, and doesn't wait for empty slots. That can happen after a `halt`, a fault or a jump to the program's end, and when the run is stopped by `--max-cycles` or the limit on rows. For example, `halt`, `nop`, `nop` discards both nops, but ends with the `halt` in write-back. It has 2 discarded instructions and 0 `(discard)` cycles.
+A run ends as soon as no instruction is in flight or left to fetch, and doesn't wait for empty slots. So the counts differ if such slots are still on their way to write-back when it ends, and `(discard)` is then the smaller. That can happen after a `halt`, a fault or a jump to the program's end, and when the run is stopped by `--max-cycles` or the limit on rows. For example, `halt`, `nop`, `nop` discards both nops, but ends with the `halt` in write-back. It has 2 discarded instructions and 0 `(discard)` cycles.
 
 ## Writing a program
 A program is a file, or `-` for standard input. It's in assembly with `--asm`, has its bytes written in hex with `--hex`, and is otherwise plain bytes. Each example comes in both assembly and hex, but for sum.s, which has data.
