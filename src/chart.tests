@@ -1,5 +1,6 @@
 import ./machine { blank_memory }
 import ./pipeline { Pipeline }
+import ./printout { Row, read_chart }
 import ./program
 import ./samples
 
@@ -59,23 +60,8 @@ test "the heading is drawn again when the numbers outgrow their column" {
   ]
 }
 
-// A row as a reader sees it. An instruction's cell is just its address.
-data Row { cells: List<Text>, last_note: Text }
-
-fn read_rows(chart: Str) -> List<Row> {
-  var rows = List<Row>()
-  for line in chart.lines() {
-    parts = line.split_text("  ").map(part => part.trim()).filter(part => part != "")
-    if parts[0] == "cycle" { continue }
-    if parts[0].to_int() is not none {
-      rows.push(Row { cells: parts[1..6].map(cell => "{cell.cut(' ').0}"), last_note: "" })
-    }
-
-    if parts.size != 6 { rows[rows.size - 1].last_note = parts[parts.size - 1] }
-  }
-
-  rows
-}
+// An instruction's cell is cut down to its address, which is the same in every stage.
+fn slots_in(row: Row) -> List<Text> { row.cells.map(cell => "{cell.cut(' ').0}") }
 
 fn after_discard(cell: Str) -> Text {
   if cell.starts_with("(") { "{cell}" } else { "(discard)" }
@@ -84,18 +70,20 @@ fn after_discard(cell: Str) -> Text {
 test "each empty slot's cause is the one that the chart gave for it when it began" (seed: u64) {
   for offset in 0..10 {
     bytes = samples.random_program(seed +% u64(offset))
-    rows = read_rows(chart_of(bytes))
+    rows = read_chart(chart_of(bytes))
     for at, row in rows {
-      expect row.cells[0] == "(end)" or row.cells[0].to_int() is not none
+      slots = slots_in(row)
+      expect slots[0] == "(end)" or slots[0].to_int() is not none
       if at == 0 {
-        expect row.cells[1..].all(cell => cell == "(start)")
+        expect slots[1..].all(cell => cell == "(start)")
         continue
       }
 
-      Row { cells: before, last_note: note } = rows[at - 1]
+      before = slots_in(rows[at - 1])
+      note = rows[at - 1].notes.last() else ""
       var expected = copy before[..4]
       if note.starts_with("stall") {
-        expect row.cells[0] == before[0]
+        expect slots[0] == before[0]
         expected[0] = before[1]
         expected[1] = "(stall)"
       } else if note.starts_with("discard") {
@@ -104,7 +92,7 @@ test "each empty slot's cause is the one that the chart gave for it when it bega
         }
       }
 
-      expect row.cells[1..] == expected
+      expect slots[1..] == expected
     }
   }
 }

@@ -1,6 +1,7 @@
 // These tests run the real main on a simulated machine.
 import server/scenarios { CommandResult, HostProcess, run_command, start_command }
 import ./model { Handover }
+import ./printout { Row, number_in, read_chart, read_output }
 import ./samples { Data }
 
 const examples = embed "../examples/"
@@ -817,25 +818,15 @@ test "--list is refused with the options of a run" with scenarios {
   })
 }
 
-// Returns the lines of the chart, without its heading, that belong to these cycles.
-fn rows_between(chart: Str, from: Int, to: Int) -> List<Str> {
-  var rows = List<Str>(), number = 0
-  for line in chart.lines() {
-    number = line.first_bytes(5).trim().to_int() else number
-    if from <= number <= to { rows.push(line) }
-  }
-
-  rows
-}
-
 test "a part of the chart is the same as in the whole, and so are the totals" with scenarios {
   (from, to) = each((1, 1), (2, 7), (8, 8), (11, 14), (60, 1000), (1000, 1001))
   with_program([], () => {
     whole = run_command("- --hex", input: fibonacci).stdout
     (chart, some(rest)) = whole.cut_text("\n\n") else panic("there's no chart")
     heading = chart.lines()[0]
-    rows = rows_between(chart, from, to)
-    stdout = if rows.is_empty() { "{rest}" } else { "{heading}\n{rows.join("\n")}\n\n{rest}" }
+    lines =
+      read_chart(chart).filter(row => from <= row.number <= to).flat_map(row => copy row.lines)
+    stdout = if lines.is_empty() { "{rest}" } else { "{heading}\n{lines.join("\n")}\n\n{rest}" }
     expect run_command("- --hex --from {from} --to {to}", input: fibonacci)
       == CommandResult { stdout }
   })
@@ -960,45 +951,37 @@ test "--to can be the first cycle" with scenarios {
   })
 }
 
-// What a student would read off the output.
-data Reading {
-  rows: List<Int> = [],
-  handovers: List<Handover> = [],
-  totals: Map<Text, Text> = Map(),
-  state: Map<Text, Int> = Map(),
+// What the model says that a run prints. It has only some of the totals.
+data Prediction {
+  rows: List<Int>,
+  handovers: List<Handover>,
+  totals: Map<Text, Text>,
+  state: Map<Text, Int>,
 }
 
-fn number_in(word: Str) -> Int {
-  word.trim_prefix("r").to_int() else panic("it isn't a number")
-}
-
-fn read_output(output: Str) -> Reading {
-  var reading = Reading {}
-  for line in output.lines() {
-    if line.first_bytes(5).trim().to_int() is some(number) { reading.rows.push(number) }
-    if line.cut_text("  forward ").1 is some(note) {
-      words = note.words().list()
+// Reads the notes such as "forward r1 = 5 from 0 addi to both operands of 1 sw".
+fn handovers_in(rows: [Row]) -> List<Handover> {
+  var handovers = List<Handover>()
+  for row in rows {
+    for note in row.notes {
+      words = (note.strip_prefix("forward ") else continue).words().list()
       handover = Handover {
-        cycle: reading.rows[reading.rows.size - 1],
+        cycle: row.number,
         from: number_in(words[4]),
         to: number_in(words[words.size - 2]),
         register: number_in(words[0]),
         value: number_in(words[2]),
       }
 
-      reading.handovers.grow_by(if note.contains("both") { 2 } else { 1 }, handover)
-    } else if line.trim().cut_text(" = ") is (name, some(value)) {
-      reading.state[name] = number_in(value)
-    } else if line.cut_last(' ') is (label, some(count)) {
-      reading.totals[label.trim()] = count
+      handovers.grow_by(if note.contains("both") { 2 } else { 1 }, handover)
     }
   }
 
-  reading
+  handovers
 }
 
 // What the model has for a run that stops at `limit`, with its rows from `from` to `to`.
-fn expected_reading(bytes: [u8], from: Int, to: Int, limit: Int, given: Data = Map()) -> Reading {
+fn predicted(bytes: [u8], from: Int, to: Int, limit: Int, given: Data = Map()) -> Prediction {
   trace = model.run_one_at_a_time(bytes, limit, given).trace
   timing = model.timing_of(trace, bytes.size / 4)
   cycles = min(limit, timing.last_cycle)
@@ -1028,12 +1011,13 @@ fn expected_reading(bytes: [u8], from: Int, to: Int, limit: Int, given: Data = M
   }
 
   rows = List.filled_by(cycles, at => at + 1).filter(number => from <= number <= to)
-  Reading { rows, handovers: handovers.filter(each => rows.has(each.cycle)), totals, state }
+  Prediction { rows, handovers: handovers.filter(each => rows.has(each.cycle)), totals, state }
 }
 
-fn expect_printed(command: Str, expected: Reading) {
+fn expect_printed(command: Str, expected: Prediction) {
   printed = read_output(run_command(command).stdout)
-  expect printed.rows == expected.rows and printed.handovers == expected.handovers
+  expect printed.rows.map(row => row.number) == expected.rows
+  expect handovers_in(printed.rows) == expected.handovers
   expect printed.state == expected.state
   for label, count in expected.totals { expect printed.totals.get(label) == count }
 }
@@ -1047,7 +1031,7 @@ test "the rows, forwards, totals and state that are printed are the model's, whe
   limit: Early,
 ) with scenarios {
   (bytes, to) = (samples.random_program(seed), from + size - 1)
-  expected = expected_reading(bytes, from, to, limit)
+  expected = predicted(bytes, from, to, limit)
   scenarios.run(main, autostart: false, files: [("in", bytes)], () => {
     expect_printed("in --from {from} --to {to} --max-cycles {limit}", expected)
   })
@@ -1105,7 +1089,7 @@ test "they're the model's with data in memory too" (
 ) with scenarios {
   (bytes, given) = (samples.repeating_program(seed), samples.random_data(seed))
   to = from + size - 1
-  expected = expected_reading(bytes, from, to, limit, given)
+  expected = predicted(bytes, from, to, limit, given)
   with_file(assembly_of(bytes, given), () => {
     expect_printed("in --asm --from {from} --to {to} --max-cycles {limit}", expected)
   })

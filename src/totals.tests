@@ -2,6 +2,7 @@ import ./chart { Chart }
 import ./cycle { Route }
 import ./machine { blank_memory }
 import ./pipeline { Pipeline }
+import ./printout { Row, read_chart }
 import ./program
 import ./samples
 
@@ -16,37 +17,34 @@ test "the totals count what the chart shows" (seed: u64) {
       chart.draw(totals.cycles, cycle, edit drawn)
     }
 
-    expect totals == count_in(drawn)
+    expect totals == count_in(read_chart(drawn))
   }
 }
 
-// Reads the totals off a chart, as a student would.
-fn count_in(chart: Str) -> Totals {
-  var totals = Totals {}, memory = "", execute = ""
-  for line in chart.lines() {
-    parts = line.split_text("  ").map(part => part.trim()).filter(part => part != "")
-    if parts[0].to_int() is not none {
-      (execute, memory) = (parts[3], parts[4])
-      totals.cycles += 1
-      match Cause.all.find_where(cause => cause.label == parts[5]) {
-        some(cause) => totals.empty[cause] += 1
-        none => totals.completed += 1
-      }
+// Adds up a chart, as a student would.
+fn count_in(rows: [Row]) -> Totals {
+  var totals = Totals { cycles: rows.size }
+  for row in rows {
+    [_, _, execute, memory, write_back] = row.cells[..] else panic("there are five stages")
+    match Cause.all.find_where(cause => cause.label == write_back) {
+      some(cause) => totals.empty[cause] += 1
+      none => totals.completed += 1
     }
 
-    note = parts[parts.size - 1]
-    if note.starts_with("stall") { totals.stalls += 1 }
-    if note.starts_with("discard") { totals.discarded += note.count(",") + 1 }
-    if note.starts_with("forward") {
-      route: Route = if note.contains("from {memory} to") {
-        :memory_to_execute
-      } else if note.ends_with(" {execute}") {
-        :write_back_to_execute
-      } else {
-        :write_back_to_memory
-      }
+    for note in row.notes {
+      if note.starts_with("stall") { totals.stalls += 1 }
+      if note.starts_with("discard") { totals.discarded += note.count(",") + 1 }
+      if note.starts_with("forward") {
+        route: Route = if note.contains("from {memory} to") {
+          :memory_to_execute
+        } else if note.ends_with(" {execute}") {
+          :write_back_to_execute
+        } else {
+          :write_back_to_memory
+        }
 
-      totals.forwarded[Int(route)] += if note.contains("both") { 2 } else { 1 }
+        totals.forwarded[Int(route)] += if note.contains("both") { 2 } else { 1 }
+      }
     }
   }
 
