@@ -3,6 +3,7 @@ import server/scenarios { CommandResult, HostProcess, run_command, start_command
 import ./model { Handover }
 import ./printout { Row, number_in, read_chart, read_output }
 import ./samples { Data }
+import ./totals_table { TotalsTable }
 
 const examples = embed "../examples/"
 const fibonacci: [u8] = embed "../examples/fibonacci.hex"
@@ -16,6 +17,9 @@ fn with_file(bytes: [u8], scene: fn()) {
 }
 
 fn with_program(words: [u32], scene: fn()) { with_file(samples.bytes_of(words), scene) }
+
+// For commands that read only standard input, or nothing.
+fn with_no_file(scene: fn()) { scenarios.run(main, autostart: false, scene) }
 
 fn refusal(message: Str) -> CommandResult {
   CommandResult { exit_code: 2, stderr: "pipeline: {message}\n" }
@@ -62,6 +66,70 @@ test "the chart is printed, and then the totals and the final registers and memo
   })
 }
 
+test "a result is forwarded to the next instruction, with no stall" with scenarios {
+  with_program([0x20_10_0005, 0x20_21_0001], () => {
+    totals = TotalsTable {
+      cycles: 6,
+      completed: 2,
+      cycles_per_instruction: "3.00",
+      memory_to_execute: 1,
+    }
+
+    stdout = """
+      cycle  fetch             decode      execute     memory      write-back
+          1  0 addi r1, r0, 5  (start)     (start)     (start)     (start)
+          2  1 addi r2, r1, 1  0 addi      (start)     (start)     (start)
+          3  (end)             1 addi      0 addi      (start)     (start)
+          4  (end)             (end)       1 addi      0 addi      (start)     forward r1 = 5 from 0 addi to 1 addi
+          5  (end)             (end)       (end)       1 addi      0 addi
+          6  (end)             (end)       (end)       (end)       1 addi
+
+      {totals}
+
+      registers:
+        r1 = 5
+        r2 = 6
+      memory: all zero
+
+      """
+
+    expect run_command("in") == CommandResult { stdout }
+  })
+}
+
+test "an instruction that uses the load just ahead of it stalls for a cycle" with scenarios {
+  with_program([0x30_10_0000, 0x20_21_0007], () => {
+    totals = TotalsTable {
+      cycles: 7,
+      completed: 2,
+      stall_cycles: 1,
+      cycles_per_instruction: "3.50",
+      write_back_to_execute: 1,
+      stalls: 1,
+    }
+
+    stdout = """
+      cycle  fetch             decode      execute     memory      write-back
+          1  0 lw r1, 0(r0)    (start)     (start)     (start)     (start)
+          2  1 addi r2, r1, 7  0 lw        (start)     (start)     (start)
+          3  (end)             1 addi      0 lw        (start)     (start)     stall 1 addi until 0 lw has r1
+          4  (end)             1 addi      (stall)     0 lw        (start)
+          5  (end)             (end)       1 addi      (stall)     0 lw        forward r1 = 0 from 0 lw to 1 addi
+          6  (end)             (end)       (end)       1 addi      (stall)
+          7  (end)             (end)       (end)       (end)       1 addi
+
+      {totals}
+
+      registers:
+        r2 = 7
+      memory: all zero
+
+      """
+
+    expect run_command("in") == CommandResult { stdout }
+  })
+}
+
 test "what isn't a program is refused" with scenarios {
   with_program([0x00_00_0000, 0xee_00_0000], () => {
     expect run_command("in") == refusal_of_bytes("instruction 1 (ee000000) has an unknown opcode")
@@ -93,20 +161,10 @@ test "a program with no instructions is refused" with scenarios {
 
 test "a lone nop or halt is a program" with scenarios {
   with_program([each(0x00_00_0000, 0x01_00_0000)], () => {
+    totals = TotalsTable { cycles: 5, completed: 1, cycles_per_instruction: "5.00" }
+
     stdout = """
-      cycles, by what was in write-back            5
-        an instruction                             1
-        (start) no instruction had come that far   4
-        (stall) an instruction waited for a load   0
-        (discard) an instruction was thrown away   0
-        (end) fetch was past the last instruction  0
-      cycles per instruction                    5.00
-      forwarded operands                           0
-        memory to execute                          0
-        write-back to execute                      0
-        write-back to memory                       0
-      stalls                                       0
-      discarded instructions                       0
+      {totals}
 
       registers: all zero
       memory: all zero
@@ -149,7 +207,7 @@ test "a fault names its own instruction, and the whole of its address" with scen
 }
 
 test "a program can be written in hex" with scenarios {
-  with_program([], () => {
+  with_no_file(() => {
     stdout = run_command("- --hex --totals", input: fibonacci).stdout
     expect stdout.contains("  [7] = 13\n  [8] = 21\n  [9] = 34\n")
     expect stdout.lines().any(line => line.words().list() == ["stalls", "8"])
@@ -157,82 +215,23 @@ test "a program can be written in hex" with scenarios {
 }
 
 test "a lone CR ends a comment" with scenarios {
-  text = "20 10 0005 # r1 = 5\r20 21 0001 # r2 = r1 + 1\r"
-  with_file(text, () => {
-    stdout = """
-      cycle  fetch             decode      execute     memory      write-back
-          1  0 addi r1, r0, 5  (start)     (start)     (start)     (start)
-          2  1 addi r2, r1, 1  0 addi      (start)     (start)     (start)
-          3  (end)             1 addi      0 addi      (start)     (start)
-          4  (end)             (end)       1 addi      0 addi      (start)     forward r1 = 5 from 0 addi to 1 addi
-          5  (end)             (end)       (end)       1 addi      0 addi
-          6  (end)             (end)       (end)       (end)       1 addi
-
-      cycles, by what was in write-back            6
-        an instruction                             2
-        (start) no instruction had come that far   4
-        (stall) an instruction waited for a load   0
-        (discard) an instruction was thrown away   0
-        (end) fetch was past the last instruction  0
-      cycles per instruction                    3.00
-      forwarded operands                           1
-        memory to execute                          1
-        write-back to execute                      0
-        write-back to memory                       0
-      stalls                                       0
-      discarded instructions                       0
-
-      registers:
-        r1 = 5
-        r2 = 6
-      memory: all zero
-
-      """
-
-    expect run_command("in --hex") == CommandResult { stdout }
+  bytes = samples.bytes_of([0x20_10_0005, 0x20_21_0001])
+  with_file("20 10 0005 # r1 = 5\r20 21 0001 # r2 = r1 + 1\r", () => {
+    expect run_command("in --hex") == run_command("-", input: bytes)
   })
 }
 
 test "CR LF counts as one line ending, and LF CR as two" with scenarios {
-  with_program([], () => {
+  with_no_file(() => {
     expect run_command("- --hex", input: "# one\r\n20 10 0005\r# three\n\r20 2g 0001\n")
       == refusal("line 5 has something other than pairs of hex digits")
   })
 }
 
 test "hex may begin with a byte-order mark" with scenarios {
+  bytes = samples.bytes_of([0x30_10_0000, 0x20_21_0007])
   with_file("\u{feff}# a load, then its use\r\n30 10 0000\r\n20 21 0007\r\n", () => {
-    stdout = """
-      cycle  fetch             decode      execute     memory      write-back
-          1  0 lw r1, 0(r0)    (start)     (start)     (start)     (start)
-          2  1 addi r2, r1, 7  0 lw        (start)     (start)     (start)
-          3  (end)             1 addi      0 lw        (start)     (start)     stall 1 addi until 0 lw has r1
-          4  (end)             1 addi      (stall)     0 lw        (start)
-          5  (end)             (end)       1 addi      (stall)     0 lw        forward r1 = 0 from 0 lw to 1 addi
-          6  (end)             (end)       (end)       1 addi      (stall)
-          7  (end)             (end)       (end)       (end)       1 addi
-
-      cycles, by what was in write-back            7
-        an instruction                             2
-        (start) no instruction had come that far   4
-        (stall) an instruction waited for a load   1
-        (discard) an instruction was thrown away   0
-        (end) fetch was past the last instruction  0
-      cycles per instruction                    3.50
-      forwarded operands                           1
-        memory to execute                          0
-        write-back to execute                      1
-        write-back to memory                       0
-      stalls                                       1
-      discarded instructions                       0
-
-      registers:
-        r2 = 7
-      memory: all zero
-
-      """
-
-    expect run_command("in --hex") == CommandResult { stdout }
+    expect run_command("in --hex") == run_command("-", input: bytes)
   })
 }
 
@@ -287,7 +286,7 @@ test "the answer is the same however the text was saved, from a file or a pipe" 
 test "a mistake is refused while the pipe is open, even in the first three bytes" with scenarios {
   text: List<u8> =
     each(['g'], ['0', '\r'], [0xef, '0'], [0xef, 0xbb, '#'], [0xef, 0xbb, 0xbf, 0xef])
-  with_program([], () => {
+  with_no_file(() => {
     expect result_of(pipe("--hex", text))
       == refusal("line 1 has something other than pairs of hex digits")
   })
@@ -317,6 +316,15 @@ test "a program can be written in assembly" with scenarios {
     """
 
   with_file(text, () => {
+    totals = TotalsTable {
+      cycles: 12,
+      completed: 6,
+      discard_cycles: 2,
+      cycles_per_instruction: "2.00",
+      memory_to_execute: 3,
+      discarded: 3,
+    }
+
     stdout = """
       cycle  fetch              decode      execute     memory      write-back
           1  0 addi r1, r0, 2   (start)     (start)     (start)     (start)
@@ -333,19 +341,7 @@ test "a program can be written in assembly" with scenarios {
          11  (end)              (end)       (discard)   3 jal       2 blt
          12  (end)              (end)       (end)       (discard)   3 jal
 
-      cycles, by what was in write-back           12
-        an instruction                             6
-        (start) no instruction had come that far   4
-        (stall) an instruction waited for a load   0
-        (discard) an instruction was thrown away   2
-        (end) fetch was past the last instruction  0
-      cycles per instruction                    2.00
-      forwarded operands                           3
-        memory to execute                          3
-        write-back to execute                      0
-        write-back to memory                       0
-      stalls                                       0
-      discarded instructions                       3
+      {totals}
 
       registers: all zero
       memory: all zero
@@ -370,21 +366,19 @@ test "a label's address can be put in a register, and jumped to" with scenarios 
 
     """
 
-  with_program([], () => {
+  with_no_file(() => {
+    totals = TotalsTable {
+      cycles: 17,
+      completed: 9,
+      discard_cycles: 2,
+      end_cycles: 2,
+      cycles_per_instruction: "1.89",
+      write_back_to_execute: 1,
+      discarded: 4,
+    }
+
     stdout = """
-      cycles, by what was in write-back           17
-        an instruction                             9
-        (start) no instruction had come that far   4
-        (stall) an instruction waited for a load   0
-        (discard) an instruction was thrown away   2
-        (end) fetch was past the last instruction  2
-      cycles per instruction                    1.89
-      forwarded operands                           1
-        memory to execute                          0
-        write-back to execute                      1
-        write-back to memory                       0
-      stalls                                       0
-      discarded instructions                       4
+      {totals}
 
       registers:
         r1 = 42
@@ -401,19 +395,16 @@ test "a label's address can be put in a register, and jumped to" with scenarios 
 
 test "a fault in assembly names its line" with scenarios {
   with_file("# one\r\nstart:\n\rlw r2, -1(r0)\n", () => {
+    totals = TotalsTable {
+      cycles: 3,
+      completed: 0,
+      start_cycles: 3,
+      cycles_per_instruction: none,
+      discarded: 1,
+    }
+
     stdout = """
-      cycles, by what was in write-back            3
-        an instruction                             0
-        (start) no instruction had come that far   3
-        (stall) an instruction waited for a load   0
-        (discard) an instruction was thrown away   0
-        (end) fetch was past the last instruction  0
-      forwarded operands                           0
-        memory to execute                          0
-        write-back to execute                      0
-        write-back to memory                       0
-      stalls                                       0
-      discarded instructions                       1
+      {totals}
 
       registers: all zero
       memory: all zero
@@ -429,7 +420,7 @@ test "a fault in assembly names its line" with scenarios {
 }
 
 test "a mistake in assembly names its line, and the uses of labels come last" with scenarios {
-  with_program([], () => {
+  with_no_file(() => {
     expect run_command("--asm -", input: "j nowhere\nli r1, -32768\nli r2, 0xffff\nmov r1, r2\n")
       == refusal("line 3: 0xffff isn't between -32768 and 32767")
     expect run_command(
@@ -452,7 +443,7 @@ test "a mistake in assembly is refused while the pipe is open, even in mid-line"
     (".data 1: 0\r.data 0: 0, 0 ", "line 2: word 1 is already given on line 1"),
     ("\u{feff}\u{feff}", "line 1: expected only printable ASCII outside a comment"),
   )
-  with_program([], () => { expect result_of(pipe("--asm", text)) == refusal(message) })
+  with_no_file(() => { expect result_of(pipe("--asm", text)) == refusal(message) })
 }
 
 test "memory starts with the words that .data gives, which take no cycle" with scenarios {
@@ -466,6 +457,16 @@ test "memory starts with the words that .data gives, which take no cycle" with s
     """
 
   with_file(text, () => {
+    totals = TotalsTable {
+      cycles: 9,
+      completed: 4,
+      stall_cycles: 1,
+      cycles_per_instruction: "2.25",
+      memory_to_execute: 1,
+      write_back_to_execute: 1,
+      stalls: 1,
+    }
+
     stdout = """
       cycle  fetch             decode      execute     memory      write-back
           1  0 lw r1, 100(r0)  (start)     (start)     (start)     (start)
@@ -478,19 +479,7 @@ test "memory starts with the words that .data gives, which take no cycle" with s
           8  (end)             (end)       (end)       3 sw        2 add
           9  (end)             (end)       (end)       (end)       3 sw
 
-      cycles, by what was in write-back            9
-        an instruction                             4
-        (start) no instruction had come that far   4
-        (stall) an instruction waited for a load   1
-        (discard) an instruction was thrown away   0
-        (end) fetch was past the last instruction  0
-      cycles per instruction                    2.25
-      forwarded operands                           2
-        memory to execute                          1
-        write-back to execute                      1
-        write-back to memory                       0
-      stalls                                       1
-      discarded instructions                       0
+      {totals}
 
       registers:
         r1 = 5
@@ -511,21 +500,19 @@ test "data can stand anywhere, and be written as other numbers are" with scenari
   text = "j go\n.DATA 0xfffe :-2147483648,0X7fffffff\r\nhalt\n\t.data 010: 0, 7\ngo:\n"
     + "li r1, 32767\nadd r1, r1, r1\nlw r2, 0(r1)\nlw r3, 1(r1)\nlw r4, 11(r0)\nsw r0, 11(r0)\n"
     + "li r5, go\n.data 12: 9"
-  with_program([], () => {
+  with_no_file(() => {
+    totals = TotalsTable {
+      cycles: 14,
+      completed: 8,
+      discard_cycles: 2,
+      cycles_per_instruction: "1.75",
+      memory_to_execute: 3,
+      write_back_to_execute: 1,
+      discarded: 2,
+    }
+
     stdout = """
-      cycles, by what was in write-back           14
-        an instruction                             8
-        (start) no instruction had come that far   4
-        (stall) an instruction waited for a load   0
-        (discard) an instruction was thrown away   2
-        (end) fetch was past the last instruction  0
-      cycles per instruction                    1.75
-      forwarded operands                           4
-        memory to execute                          3
-        write-back to execute                      1
-        write-back to memory                       0
-      stalls                                       0
-      discarded instructions                       2
+      {totals}
 
       registers:
         r1 = 65534
@@ -563,6 +550,19 @@ test "data is still there late in a long run" with scenarios {
     """
 
   with_file(text, () => {
+    totals = TotalsTable {
+      cycles: 310_005,
+      completed: 190_003,
+      stall_cycles: 40_000,
+      discard_cycles: 69_999,
+      end_cycles: 9_999,
+      cycles_per_instruction: "1.63",
+      memory_to_execute: 60_000,
+      write_back_to_execute: 40_000,
+      stalls: 40_000,
+      discarded: 69_999,
+    }
+
     stdout = """
        cycle  fetch                 decode      execute     memory      write-back
       150000  6 blt r1, r4, 3       5 addi      4 add       (stall)     3 lw        forward r2 = -4 from 3 lw to 4 add
@@ -571,19 +571,7 @@ test "data is still there late in a long run" with scenarios {
                                                                                     discard 7 addi, 8 bne as 6 blt jumps to 3
       150003  3 lw r2, 2000(r1)     (discard)   (discard)   6 blt       5 addi
 
-      cycles, by what was in write-back          310,005
-        an instruction                           190,003
-        (start) no instruction had come that far       4
-        (stall) an instruction waited for a load  40,000
-        (discard) an instruction was thrown away  69,999
-        (end) fetch was past the last instruction  9,999
-      cycles per instruction                        1.63
-      forwarded operands                         100,000
-        memory to execute                         60,000
-        write-back to execute                     40,000
-        write-back to memory                           0
-      stalls                                      40,000
-      discarded instructions                      69,999
+      {totals}
 
       registers:
         r1 = 4
@@ -604,22 +592,13 @@ test "data is still there late in a long run" with scenarios {
 
 test "data is shown after --max-cycles or a fault" with scenarios {
   with_file(".data 0: 1, 2\nsw r0, 0(r0)\n", () => {
+    totals = TotalsTable { cycles: 1, completed: 0, start_cycles: 1, cycles_per_instruction: none }
+
     stdout = """
       cycle  fetch           decode      execute     memory      write-back
           1  0 sw r0, 0(r0)  (start)     (start)     (start)     (start)
 
-      cycles, by what was in write-back            1
-        an instruction                             0
-        (start) no instruction had come that far   1
-        (stall) an instruction waited for a load   0
-        (discard) an instruction was thrown away   0
-        (end) fetch was past the last instruction  0
-      forwarded operands                           0
-        memory to execute                          0
-        write-back to execute                      0
-        write-back to memory                       0
-      stalls                                       0
-      discarded instructions                       0
+      {totals}
 
       registers: all zero
       memory:
@@ -820,7 +799,7 @@ test "--list is refused with the options of a run" with scenarios {
 
 test "a part of the chart is the same as in the whole, and so are the totals" with scenarios {
   (from, to) = each((1, 1), (2, 7), (8, 8), (11, 14), (60, 1000), (1000, 1001))
-  with_program([], () => {
+  with_no_file(() => {
     whole = run_command("- --hex", input: fibonacci).stdout
     (chart, some(rest)) = whole.cut_text("\n\n") else panic("there's no chart")
     heading = chart.lines()[0]
@@ -853,19 +832,10 @@ test "a program that ends just at --max-cycles has finished" with scenarios {
 
 test "a run that's stopped just after a fault names both" with scenarios {
   with_file("li r1, 1\nlw r2, -1(r0)\n", () => {
+    totals = TotalsTable { cycles: 4, completed: 0, cycles_per_instruction: none, discarded: 1 }
+
     stdout = """
-      cycles, by what was in write-back            4
-        an instruction                             0
-        (start) no instruction had come that far   4
-        (stall) an instruction waited for a load   0
-        (discard) an instruction was thrown away   0
-        (end) fetch was past the last instruction  0
-      forwarded operands                           0
-        memory to execute                          0
-        write-back to execute                      0
-        write-back to memory                       0
-      stalls                                       0
-      discarded instructions                       1
+      {totals}
 
       registers: all zero
       memory: all zero
@@ -889,7 +859,7 @@ test "a run that's stopped just after a fault names both" with scenarios {
 }
 
 test "the help gives the limit on rows" with scenarios {
-  with_program([], () => {
+  with_no_file(() => {
     expect run_command("--help").stdout.contains("1,000,000 rows")
   })
 }
@@ -899,25 +869,23 @@ test "the limit on rows is counted from --from" with scenarios {
   text = "li r2, 20\nouter: li r1, 15000\ninner: addi r1, r1, -1\nbne r1, r0, inner\n"
     + "addi r2, r2, -1\nbne r2, r0, outer\nsw r2, (r0)\nhalt\n"
   with_file(text, () => {
+    totals = TotalsTable {
+      cycles: 1_200_065,
+      completed: 600_063,
+      discard_cycles: 599_998,
+      cycles_per_instruction: "2.00",
+      memory_to_execute: 300_040,
+      write_back_to_execute: 1,
+      discarded: 599_998,
+    }
+
     stdout = """
         cycle  fetch                 decode      execute     memory      write-back
       1200063  (end)                 (end)       7 halt      6 sw        5 bne       7 halt ends the program
       1200064  (end)                 (end)       (end)       7 halt      6 sw
       1200065  (end)                 (end)       (end)       (end)       7 halt
 
-      cycles, by what was in write-back         1,200,065
-        an instruction                            600,063
-        (start) no instruction had come that far        4
-        (stall) an instruction waited for a load        0
-        (discard) an instruction was thrown away  599,998
-        (end) fetch was past the last instruction       0
-      cycles per instruction                         2.00
-      forwarded operands                          300,041
-        memory to execute                         300,040
-        write-back to execute                           1
-        write-back to memory                            0
-      stalls                                            0
-      discarded instructions                      599,998
+      {totals}
 
       registers: all zero
       memory: all zero
@@ -1121,7 +1089,7 @@ test "the two counts of discards differ by the slots that haven't reached write-
 
 test "data that a program doesn't use changes only the final memory" with scenarios {
   command = "- --asm {each("", "--totals", "--from 8 --to 9", "--max-cycles 9")}"
-  with_program([], () => {
+  with_no_file(() => {
     plain = run_command(command, input: hazards_in_assembly)
     expect run_command(command, input: concat([".data 900: 1, 0, 3\n", hazards_in_assembly]))
       == CommandResult { ..plain, stdout: "{plain.stdout}  [900] = 1\n  [902] = 3\n" }
