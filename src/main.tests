@@ -7,183 +7,28 @@ import ./totals_table { TotalsTable }
 
 const examples = embed "../examples/"
 const fibonacci: [u8] = embed "../examples/fibonacci.hex"
-const hazards: [u8] = embed "../examples/hazards.hex"
 const hazards_in_assembly: [u8] = embed "../examples/hazards.s"
 const sum: [u8] = embed "../examples/sum.s"
 
-// Runs a test's commands on a machine whose file `in` has these bytes.
-fn with_file(bytes: [u8], scene: fn()) {
-  scenarios.run(main, autostart: false, files: [("in", bytes)], scene)
+// Runs a test's commands on a machine that has these files.
+pub fn with_files(files: [(Str, [u8])], scene: fn()) {
+  scenarios.run(main, autostart: false, files: files, scene)
 }
 
-fn with_program(words: [u32], scene: fn()) { with_file(samples.bytes_of(words), scene) }
+// The file is called `in`.
+pub fn with_file(bytes: [u8], scene: fn()) { with_files([("in", bytes)], scene) }
+
+pub fn with_program(words: [u32], scene: fn()) { with_file(samples.bytes_of(words), scene) }
 
 // For commands that read only standard input, or nothing.
-fn with_no_file(scene: fn()) { scenarios.run(main, autostart: false, scene) }
+pub fn with_no_file(scene: fn()) { with_files([], scene) }
 
-fn refusal(message: Str) -> CommandResult {
+pub fn refusal(message: Str) -> CommandResult {
   CommandResult { exit_code: 2, stderr: "pipeline: {message}\n" }
 }
 
-fn refusal_of_bytes(message: Str) -> CommandResult {
+pub fn refusal_of_bytes(message: Str) -> CommandResult {
   refusal("{message}; if it's text, give --asm or --hex")
-}
-
-test "the chart is printed, and then the totals and the final registers and memory" with scenarios {
-  with_program([0x20_10_0005, 0x31_11_0003], () => {
-    stdout = """
-      cycle  fetch             decode      execute     memory      write-back
-          1  0 addi r1, r0, 5  (start)     (start)     (start)     (start)
-          2  1 sw r1, 3(r1)    0 addi      (start)     (start)     (start)
-          3  (end)             1 sw        0 addi      (start)     (start)
-          4  (end)             (end)       1 sw        0 addi      (start)     forward r1 = 5 from 0 addi to both operands of 1 sw
-          5  (end)             (end)       (end)       1 sw        0 addi
-          6  (end)             (end)       (end)       (end)       1 sw
-
-      cycles, by what was in write-back            6
-        an instruction                             2
-        (start) no instruction had come that far   4
-        (stall) an instruction waited for a load   0
-        (discard) an instruction was thrown away   0
-        (end) fetch was past the last instruction  0
-      cycles per instruction                    3.00
-      forwarded operands                           2
-        memory to execute                          2
-        write-back to execute                      0
-        write-back to memory                       0
-      stalls                                       0
-      discarded instructions                       0
-
-      registers:
-        r1 = 5
-      memory:
-        [8] = 5
-
-      """
-
-    expect run_command("in") == CommandResult { stdout }
-    expect run_command("in --totals") == CommandResult { stdout: stdout.cut_text("\n\n").1 else "" }
-  })
-}
-
-test "a result is forwarded to the next instruction, with no stall" with scenarios {
-  with_program([0x20_10_0005, 0x20_21_0001], () => {
-    totals = TotalsTable {
-      cycles: 6,
-      completed: 2,
-      cycles_per_instruction: "3.00",
-      memory_to_execute: 1,
-    }
-
-    stdout = """
-      cycle  fetch             decode      execute     memory      write-back
-          1  0 addi r1, r0, 5  (start)     (start)     (start)     (start)
-          2  1 addi r2, r1, 1  0 addi      (start)     (start)     (start)
-          3  (end)             1 addi      0 addi      (start)     (start)
-          4  (end)             (end)       1 addi      0 addi      (start)     forward r1 = 5 from 0 addi to 1 addi
-          5  (end)             (end)       (end)       1 addi      0 addi
-          6  (end)             (end)       (end)       (end)       1 addi
-
-      {totals}
-
-      registers:
-        r1 = 5
-        r2 = 6
-      memory: all zero
-
-      """
-
-    expect run_command("in") == CommandResult { stdout }
-  })
-}
-
-test "an instruction that uses the load just ahead of it stalls for a cycle" with scenarios {
-  with_program([0x30_10_0000, 0x20_21_0007], () => {
-    totals = TotalsTable {
-      cycles: 7,
-      completed: 2,
-      stall_cycles: 1,
-      cycles_per_instruction: "3.50",
-      write_back_to_execute: 1,
-      stalls: 1,
-    }
-
-    stdout = """
-      cycle  fetch             decode      execute     memory      write-back
-          1  0 lw r1, 0(r0)    (start)     (start)     (start)     (start)
-          2  1 addi r2, r1, 7  0 lw        (start)     (start)     (start)
-          3  (end)             1 addi      0 lw        (start)     (start)     stall 1 addi until 0 lw has r1
-          4  (end)             1 addi      (stall)     0 lw        (start)
-          5  (end)             (end)       1 addi      (stall)     0 lw        forward r1 = 0 from 0 lw to 1 addi
-          6  (end)             (end)       (end)       1 addi      (stall)
-          7  (end)             (end)       (end)       (end)       1 addi
-
-      {totals}
-
-      registers:
-        r2 = 7
-      memory: all zero
-
-      """
-
-    expect run_command("in") == CommandResult { stdout }
-  })
-}
-
-test "what isn't a program is refused" with scenarios {
-  with_program([0x00_00_0000, 0xee_00_0000], () => {
-    expect run_command("in") == refusal_of_bytes("instruction 1 (ee000000) has an unknown opcode")
-    expect run_command("-", input: "abcde")
-      == refusal_of_bytes("each instruction takes 4 bytes, but the program has 5")
-    expect run_command("- --hex", input: "00 00 0000\nnop")
-      == refusal("line 2 has something other than pairs of hex digits")
-    expect run_command("x") == refusal(`"x": no such file or folder`)
-  })
-}
-
-test "only input that's read as plain bytes gets advice about text" with scenarios {
-  with_file("a".repeat(4 * 65_535 + 1), () => {
-    expect run_command("in") == refusal_of_bytes("a program can have at most 65,535 instructions")
-    expect run_command("-", input: "addi r1, r0, 21\n")
-      == refusal_of_bytes("instruction 0 (61646469) has an unknown opcode")
-    expect run_command("- --hex", input: "61646469")
-      == refusal("instruction 0 (61646469) has an unknown opcode")
-  })
-}
-
-test "a program with no instructions is refused" with scenarios {
-  with_file("\u{feff}# to do\r\n \t\r\n# 20 10 0005", () => {
-    expect run_command("-", input: "") == refusal("the program has no instructions")
-    expect run_command("in --hex --totals") == refusal("the program has no instructions")
-    expect run_command("in --asm") == refusal("the program has no instructions")
-  })
-}
-
-test "a lone nop or halt is a program" with scenarios {
-  with_program([each(0x00_00_0000, 0x01_00_0000)], () => {
-    totals = TotalsTable { cycles: 5, completed: 1, cycles_per_instruction: "5.00" }
-
-    stdout = """
-      {totals}
-
-      registers: all zero
-      memory: all zero
-
-      """
-
-    expect run_command("in --totals") == CommandResult { stdout }
-    expect run_command("- --hex --totals", input: "\u{feff}#\r01 00 0000")
-      == CommandResult { stdout }
-  })
-}
-
-test "a tie in the cycles per instruction is rounded up" with scenarios {
-  (pairs, nops, cycles, ratio) = each((7, 26, "51", "1.28"), (0, 800, "804", "1.01"))
-  with_file("lw r1, (r0)\nmv r2, r1\n".repeat(pairs) + "nop\n".repeat(nops), () => {
-    totals = read_output(run_command("--asm --totals in").stdout).totals
-    expect totals.get("cycles, by what was in write-back") == cycles
-    expect totals.get("cycles per instruction") == ratio
-  })
 }
 
 test "a fault is reported, with the state just before it" with scenarios {
@@ -206,45 +51,8 @@ test "a fault names its own instruction, and the whole of its address" with scen
   })
 }
 
-test "a program can be written in hex" with scenarios {
-  with_no_file(() => {
-    stdout = run_command("- --hex --totals", input: fibonacci).stdout
-    expect stdout.contains("  [7] = 13\n  [8] = 21\n  [9] = 34\n")
-    expect stdout.lines().any(line => line.words().list() == ["stalls", "8"])
-  })
-}
-
-test "a lone CR ends a comment" with scenarios {
-  bytes = samples.bytes_of([0x20_10_0005, 0x20_21_0001])
-  with_file("20 10 0005 # r1 = 5\r20 21 0001 # r2 = r1 + 1\r", () => {
-    expect run_command("in --hex") == run_command("-", input: bytes)
-  })
-}
-
-test "CR LF counts as one line ending, and LF CR as two" with scenarios {
-  with_no_file(() => {
-    expect run_command("- --hex", input: "# one\r\n20 10 0005\r# three\n\r20 2g 0001\n")
-      == refusal("line 5 has something other than pairs of hex digits")
-  })
-}
-
-test "hex may begin with a byte-order mark" with scenarios {
-  bytes = samples.bytes_of([0x30_10_0000, 0x20_21_0007])
-  with_file("\u{feff}# a load, then its use\r\n30 10 0000\r\n20 21 0007\r\n", () => {
-    expect run_command("in --hex") == run_command("-", input: bytes)
-  })
-}
-
-test "the mark isn't skipped later on, or without --hex" with scenarios {
-  with_file("\u{feff}20 10 0005 # \u{feff}\n\u{feff}20 21 0001\n", () => {
-    expect run_command("in --hex") == refusal("line 2 has something other than pairs of hex digits")
-    expect run_command("-", input: [0xef, 0xbb, 0xbf, 0x20, 0x10, 0x01, 0x01])
-      == refusal_of_bytes("each instruction takes 4 bytes, but the program has 7")
-  })
-}
-
 // Gives the command time to read each byte by itself, and leaves its input open.
-fn pipe(option: Str, text: [u8]) -> HostProcess {
+pub fn pipe(option: Str, text: [u8]) -> HostProcess {
   command = start_command("- {option}")
   for byte in text {
     command.type_bytes([byte])
@@ -254,54 +62,9 @@ fn pipe(option: Str, text: [u8]) -> HostProcess {
   command
 }
 
-fn result_of(command: HostProcess) -> CommandResult {
+pub fn result_of(command: HostProcess) -> CommandResult {
   exit_code = command.wait_for_exit(1s) else panic("the command is still running")
   CommandResult { exit_code, stdout: command.stdout(), stderr: command.stderr() }
-}
-
-test "the answer is the same however the text was saved, from a file or a pipe" with scenarios {
-  // The example runs to its end, or to a fault, or has a mistake on its last line.
-  (option, last, exit_code) = each(
-    ("--hex", "", 0),
-    ("--hex", "30 10 ffff\n", 1),
-    ("--hex", "20 1\n", 2),
-    ("--asm", "", 0),
-    ("--asm", "lw r1, -1(r0)\n", 1),
-    ("--asm", "j nowhere\n", 2),
-    ("--asm", ".data 3: 1, -2, 3\n", 0),
-  )
-  text = concat([if option == "--hex" { hazards } else { hazards_in_assembly }, last])
-  saved = concat([each("", "\u{feff}"), text.replace("\n", each("\n", "\r\n", "\r"))])
-  with_file(saved, () => {
-    expected = run_command("- {option}", input: text)
-    expect expected.exit_code == exit_code
-    expect run_command("in {option}") == expected
-
-    command = pipe(option, saved)
-    command.close_input()
-    expect result_of(command) == expected
-  })
-}
-
-test "a mistake is refused while the pipe is open, even in the first three bytes" with scenarios {
-  text: List<u8> =
-    each(['g'], ['0', '\r'], [0xef, '0'], [0xef, 0xbb, '#'], [0xef, 0xbb, 0xbf, 0xef])
-  with_no_file(() => {
-    expect result_of(pipe("--hex", text))
-      == refusal("line 1 has something other than pairs of hex digits")
-  })
-}
-
-test "UTF-16 is refused by its first two bytes, with what to do about it" with scenarios {
-  text: List<u8> = each([0xff, 0xfe, '2', 0, '0', 0], [0xfe, 0xff, 0, '2', 0, '0'])
-  with_file(text, () => {
-    expected = refusal("the file is UTF-16, so save it as UTF-8")
-    option = each("--hex", "--asm")
-    expect run_command("in {option}") == expected
-    expect result_of(pipe(option, text[..2])) == expected
-    expect run_command("in")
-      == refusal_of_bytes("each instruction takes 4 bytes, but the program has 6")
-  })
 }
 
 test "a program can be written in assembly" with scenarios {
@@ -770,7 +533,7 @@ test "a program runs the same as bytes, as assembly and from either's listing" (
   bytes = samples.random_program(seed)
   lines = program.from_bytes(bytes).map(each => "{each}\n")
   text = "first:\n{lines.join("")}last:"
-  scenarios.run(main, autostart: false, files: [("in", bytes), ("in.s", text.bytes)], () => {
+  with_files([("in", bytes), ("in.s", text.bytes)], () => {
     expected = run_command("in --max-cycles 40")
     assembled = run_command("in.s --asm --max-cycles 40")
     expect assembled.stdout == expected.stdout and assembled.exit_code == expected.exit_code
@@ -1000,7 +763,7 @@ test "the rows, forwards, totals and state that are printed are the model's, whe
 ) with scenarios {
   (bytes, to) = (samples.random_program(seed), from + size - 1)
   expected = predicted(bytes, from, to, limit)
-  scenarios.run(main, autostart: false, files: [("in", bytes)], () => {
+  with_file(bytes, () => {
     expect_printed("in --from {from} --to {to} --max-cycles {limit}", expected)
   })
 }
@@ -1060,30 +823,6 @@ test "they're the model's with data in memory too" (
   expected = predicted(bytes, from, to, limit, given)
   with_file(assembly_of(bytes, given), () => {
     expect_printed("in --asm --from {from} --to {to} --max-cycles {limit}", expected)
-  })
-}
-
-// The discarded instructions, and the (discard) cycles.
-fn discard_counts(command: Str) -> (Int, Int) {
-  totals = read_output(run_command(command).stdout).totals
-  (
-    number_in(totals["discarded instructions"]),
-    number_in(totals["(discard) an instruction was thrown away"]),
-  )
-}
-
-test "the two counts of discards differ by the slots that haven't reached write-back"
-    with scenarios {
-  (text, options, counts) = each(
-    ("halt\nnop\nnop", "", (2, 0)),
-    ("lw r1, -1(r0)\nnop\nnop", "", (3, 0)),
-    ("j end\nnop\nnop\nend:", "", (2, 0)),
-    ("j end\nnop\nnop\nend: lw r1, -1(r0)", "", (3, 1)),
-    ("j end\nnop\nnop\nend: nop", "--max-cycles 6", (2, 1)),
-    ("j end\nnop\nnop\nend: nop", "", (2, 2)),
-  )
-  with_file(text, () => {
-    expect discard_counts("in --asm --totals {options}") == counts
   })
 }
 
