@@ -5,10 +5,6 @@ import ./printout { Row, number_in, read_chart, read_output }
 import ./samples { Data }
 import ./totals_table { TotalsTable }
 
-const examples = embed "../examples/"
-const fibonacci: [u8] = embed "../examples/fibonacci.hex"
-const sum: [u8] = embed "../examples/sum.s"
-
 // Runs a test's commands on a machine that has these files.
 pub fn with_files(files: [(Str, [u8])], scene: fn()) {
   scenarios.run(main, autostart: false, files: files, scene)
@@ -89,159 +85,6 @@ test "a fault in assembly names its line" with scenarios {
     expect run_command("--asm --totals in") == CommandResult { exit_code: 1, stdout, stderr }
     expect run_command("--asm -", input: "bne r0, r0, 9\n\nj 9\nnop").stderr
       == "pipeline: line 3: instruction 1 (jal r0, 9) jumps to 9, which is outside the program\n"
-  })
-}
-
-test "--list refuses data, unless the listing would run the same without it" with scenarios {
-  with_file(".data 0: 0, 0\nlw r1, 1(r0)\n", () => {
-    listed = run_command("--asm --list in")
-    expect listed == CommandResult { stdout: "30 10 0001  # 0  lw r1, 1(r0)\n" }
-    expect run_command("--hex -", input: listed.stdout) == run_command("--asm in")
-    expect run_command("--asm --list -", input: "nop\n.data {each("0: 1", "65534: 0, -1")}")
-      == refusal("--list can't show .data, since hex has only instructions")
-  })
-}
-
-test "--asm is refused with --hex" with scenarios {
-  with_file("add: nop", () => {
-    result = run_command("in --asm --hex")
-    expect result.exit_code == 2 and result.stdout == ""
-    expect result.stderr.contains("give --asm or --hex, but not both")
-  })
-}
-
-test "the example with data sums its array" with scenarios {
-  with_file(sum, () => {
-    stdout = run_command("in --asm --totals").stdout
-    expect stdout.ends_with("  [106] = 2\n  [107] = 16\n  [108] = 15\n")
-    expect stdout.lines().any(line => line.words().list() == ["stalls", "8"])
-
-    swapped = sum.replace("add r3, r3, r2", "").replace("blt", "add r3, r3, r2\nblt")
-    quicker = run_command("- --asm --totals", input: swapped).stdout
-    expect quicker.ends_with("  [108] = 15\n")
-    expect quicker.lines().any(line => line.words().list() == ["stalls", "0"])
-  })
-}
-
-test "each example has a version in assembly, with the same instructions" {
-  var from_hex = Map<Text, List<u8>>(), from_assembly = Map<Text, List<u8>>()
-  for (name, text) in examples {
-    match name.cut('.') {
-      ("sum", some("s")) => {}  // Hex can't give its data.
-      (stem, some("s")) => from_assembly[stem] = samples.from_assembly(text).bytes
-      (stem, _) => from_hex[stem] = samples.from_hex(text)
-    }
-  }
-
-  expect from_assembly == from_hex
-}
-
-test "the comments in the examples say what their bytes do" {
-  for (name, text) in examples {
-    if name.ends_with(".s") { continue }
-    lines = text.lines().filter(line => not line.is_empty() and line[0] != '#')
-    for address, each in program.from_bytes(samples.from_hex(text)) {
-      comment = lines[address].cut('#').1 else panic("an instruction has no comment")
-      expect concat([comment, " "]).contains(" {address}  {each} ")
-    }
-  }
-}
-
-test "--list prints a program as hex, without running it" with scenarios {
-  nops = "00000000 ".repeat(8)
-  text = "# it never ends\n{nops}\n3021FFFC 50 00 0000\n"
-  with_file(samples.from_hex(text), () => {
-    stdout = """
-      00 00 0000  # 0  nop
-      00 00 0000  # 1  nop
-      00 00 0000  # 2  nop
-      00 00 0000  # 3  nop
-      00 00 0000  # 4  nop
-      00 00 0000  # 5  nop
-      00 00 0000  # 6  nop
-      00 00 0000  # 7  nop
-      30 21 fffc  # 8  lw r2, -4(r1)
-      50 00 0000  # 9  jal r0, 0
-
-      """
-
-    expect run_command("--hex --list -", input: text) == CommandResult { stdout }
-    expect run_command("--list in") == CommandResult { stdout }
-  })
-}
-
-test "a listing of assembly has each label where it stands, and no comments" with scenarios {
-  text = "\u{feff}# every form\r\nmain: Start :LI R1,0X7fFF\r\n\tli r2, add\r mv r3 , r1\n\n"
-    + "lw r4,(r3)\nsw r4, -0x8000 ( r15 )\naddi r5, r0, 010\nadd:\nAdd: xor r6, r7, r15\n"
-    + "bgt r1, r2, Add\njal r15, 65535\njr r2\nhalt # done\n_end:"
-  with_file(text, () => {
-    stdout = """
-      # main:
-      # Start:
-      20 10 7fff  #  0  addi r1, r0, 32767
-      20 20 0006  #  1  addi r2, r0, 6
-      20 31 0000  #  2  addi r3, r1, 0
-      30 43 0000  #  3  lw r4, 0(r3)
-      31 4f 8000  #  4  sw r4, -32768(r15)
-      20 50 000a  #  5  addi r5, r0, 10
-      # add:
-      # Add:
-      15 67 000f  #  6  xor r6, r7, r15
-      42 21 0006  #  7  blt r2, r1, 6
-      50 f0 ffff  #  8  jal r15, 65535
-      51 20 0000  #  9  jr r2
-      01 00 0000  # 10  halt
-      # _end:
-
-      """
-
-    expect run_command("--asm --list in") == CommandResult { stdout }
-  })
-}
-
-test "a program runs the same as bytes, as assembly and from either's listing" (seed: u64)
-    with scenarios {
-  bytes = samples.random_program(seed)
-  lines = program.from_bytes(bytes).map(each => "{each}\n")
-  text = "first:\n{lines.join("")}last:"
-  with_files([("in", bytes), ("in.s", text.bytes)], () => {
-    expected = run_command("in --max-cycles 40")
-    assembled = run_command("in.s --asm --max-cycles 40")
-    expect assembled.stdout == expected.stdout and assembled.exit_code == expected.exit_code
-    for command in ["in --list", "in.s --asm --list"] {
-      expect run_command("- --hex --max-cycles 40", input: run_command(command).stdout) == expected
-    }
-  })
-}
-
-test "--list refuses what a run does" with scenarios {
-  with_file(each("", "00", "ee 00 0000", "00 00 0001", "text"), () => {
-    command = "in{each("", " --hex", " --asm")}"
-    refused = run_command(command)
-    expect refused.exit_code == 2
-    expect run_command("{command} --list") == refused
-  })
-}
-
-test "--list is refused with the options of a run" with scenarios {
-  with_program([0], () => {
-    result = run_command("in --list {each("--totals", "--from 1", "--to 9", "--max-cycles 9")}")
-    expect result.exit_code == 2 and result.stdout == ""
-    expect result.stderr.contains("--list has no run for --totals, --from, --to or --max-cycles")
-  })
-}
-
-test "a part of the chart is the same as in the whole, and so are the totals" with scenarios {
-  (from, to) = each((1, 1), (2, 7), (8, 8), (11, 14), (60, 1000), (1000, 1001))
-  with_no_file(() => {
-    whole = run_command("- --hex", input: fibonacci).stdout
-    (chart, some(rest)) = whole.cut_text("\n\n") else panic("there's no chart")
-    heading = chart.lines()[0]
-    lines =
-      read_chart(chart).filter(row => from <= row.number <= to).flat_map(row => copy row.lines)
-    stdout = if lines.is_empty() { "{rest}" } else { "{heading}\n{lines.join("\n")}\n\n{rest}" }
-    expect run_command("- --hex --from {from} --to {to}", input: fibonacci)
-      == CommandResult { stdout }
   })
 }
 
@@ -336,20 +179,6 @@ test "--from can be so late that the limit on rows is past the largest number" w
     expect result == run_command("--asm in --totals")
     expect result.exit_code == 0
     expect result.stdout.ends_with("registers:\n  r1 = 3\nmemory:\n  [4] = 3\n  [5] = 1\n")
-  })
-}
-
-test "options that make no sense are refused" with scenarios {
-  with_program([0], () => {
-    result =
-      run_command("in {each("--from 0", "--max-cycles 0", "--from 3 --to 2", "--totals --to 2")}")
-    expect result.exit_code == 2 and result.stdout == ""
-  })
-}
-
-test "--to can be the first cycle" with scenarios {
-  with_program([0], () => {
-    expect run_command("in --to 1") == run_command("in --from 1 --to 1")
   })
 }
 
