@@ -4,7 +4,7 @@ fn expect_written(value: Word) {
   expect out[..end] == "x{value}".bytes
 }
 
-test "it writes what the library does" (value: Word) { expect_written(value) }
+test "any word is written as the library writes it" (value: Word) { expect_written(value) }
 
 test "each lane can hold any four digits" {
   for digits in 0..10_000 { expect_written(Word(digits * 10_000 + 9_999 - digits)) }

@@ -107,7 +107,7 @@ test "results and timing match the plain version" (seed: u64) {
   }
 }
 
-test "they match it with data in memory too" (seed: u64) {
+test "results and timing match the plain version, with data in memory" (seed: u64) {
   for offset in 0..10 {
     next_seed = seed +% u64(offset)
     expect_same_as_model(samples.random_program(next_seed), samples.random_data(next_seed))

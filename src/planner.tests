@@ -209,7 +209,7 @@ test "a sweep of a bubble sort runs together, in either direction" {
   expect passes_run(words, [500], 300) == 300
 }
 
-test "a sweep that swaps by a flag runs together too" {
+test "a sweep that swaps by a flag runs together" {
   // The same, but r4 is set to 0, and then to 1 unless r2 < r3, and the swap depends on r4.
   branch = u32(each(0x40_40_0008, 0x41_40_0008))
   words: List<u32> = [

@@ -48,7 +48,13 @@ test "skipping ends up where ticking does" (seed: u64, batch: Batch, a: Span, b:
   }
 }
 
-test "it does with data in memory too" (seed: u64, batch: Batch, a: Span, b: Span, c: Span) {
+test "skipping ends up where ticking does, with data in memory" (
+  seed: u64,
+  batch: Batch,
+  a: Span,
+  b: Span,
+  c: Span,
+) {
   given = samples.random_data(seed)
   _ = compare(samples.repeating_program(seed), batch, a, a + b, a + b + c, given)
 }

@@ -97,7 +97,7 @@ fn assembly_of(bytes: [u8], given: Data) -> Text {
   (instructions + given.map((place, value) => ".data {place}: {value}\n")).join("")
 }
 
-test "they're the model's with data in memory too" (
+test "what's printed for a program with data is the model's, wherever it stops" (
   seed: u64,
   from: Early,
   size: Early,

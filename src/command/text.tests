@@ -36,7 +36,7 @@ test "hex may begin with a byte-order mark" with scenarios {
   })
 }
 
-test "the mark isn't skipped later on, or without --hex" with scenarios {
+test "a byte-order mark isn't skipped later on, or without --hex" with scenarios {
   with_file("\u{feff}20 10 0005 # \u{feff}\n\u{feff}20 21 0001\n", () => {
     expect run_command("in --hex") == refusal("line 2 has something other than pairs of hex digits")
     expect run_command("-", input: [0xef, 0xbb, 0xbf, 0x20, 0x10, 0x01, 0x01])
@@ -68,7 +68,8 @@ test "the answer is the same however the text was saved, from a file or a pipe" 
   })
 }
 
-test "a mistake is refused while the pipe is open, even in the first three bytes" with scenarios {
+test "a mistake in hex is refused while the pipe is open, even in the first three bytes"
+    with scenarios {
   text: List<u8> =
     each(['g'], ['0', '\r'], [0xef, '0'], [0xef, 0xbb, '#'], [0xef, 0xbb, 0xbf, 0xef])
   with_no_file(() => {
