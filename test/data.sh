@@ -2,9 +2,7 @@
 # Runs the most data, and long runs that start with data, through $PROGRAM.
 set -eu
 
-expect_line() {
-  tr -s ' ' < out | grep -qxF -- "$1" || { echo "expected '$1', but got: $(head -n 30 out)"; exit 1; }
-}
+. "$(dirname "$0")/helpers.sh"
 
 # Every word of memory is given, on one line, or on a line each from the last to the first. Word n
 # has 2n - 65535, so none is zero.

@@ -2,9 +2,7 @@
 # Runs the longest program and some long runs through $PROGRAM. The totals were worked out by hand.
 set -eu
 
-expect_line() {
-  tr -s ' ' < out | grep -qxF -- "$1" || { echo "expected '$1', but got: $(tail -n 30 out)"; exit 1; }
-}
+. "$(dirname "$0")/helpers.sh"
 
 # Adds 1 to a word of memory ten million times. Each time takes 5 instructions and a stall, and all
 # but the last discard 2 more.
