@@ -51,6 +51,29 @@ test "a fault in assembly names its line" with scenarios {
   })
 }
 
+test "a bad load that's discarded behind a halt isn't a fault" with scenarios {
+  with_file("halt\nli r1, 1\nlw r2, -1(r0)\n", () => {
+    totals = TotalsTable { cycles: 5, completed: 1, cycles_per_instruction: "5.00", discarded: 2 }
+
+    stdout = """
+      cycle  fetch             decode      execute     memory      write-back
+          1  0 halt            (start)     (start)     (start)     (start)
+          2  1 addi r1, r0, 1  0 halt      (start)     (start)     (start)
+          3  2 lw r2, -1(r0)   1 addi      0 halt      (start)     (start)     discard 1 addi, 2 lw as 0 halt ends the program
+          4  (end)             (discard)   (discard)   0 halt      (start)
+          5  (end)             (end)       (discard)   (discard)   0 halt
+
+      {totals}
+
+      registers: all zero
+      memory: all zero
+
+      """
+
+    expect run_command("--asm in") == CommandResult { stdout }
+  })
+}
+
 test "--max-cycles stops an endless program, and says so" with scenarios {
   // It adds 1 to r1 every four cycles.
   with_program([0x20_11_0001, 0x50_00_0000], () => {

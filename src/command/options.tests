@@ -2,6 +2,7 @@
 import server/scenarios { CommandResult, run_command }
 import ../main { with_file, with_no_file, with_program }
 import ../printout { read_chart }
+import ../totals_table { TotalsTable }
 
 const fibonacci: [u8] = embed "../../examples/fibonacci.hex"
 
@@ -40,6 +41,38 @@ test "a part of the chart is the same as in the whole, and so are the totals" wi
     stdout = if lines.is_empty() { "{rest}" } else { "{heading}\n{lines.join("\n")}\n\n{rest}" }
     expect run_command("- --hex --from {from} --to {to}", input: fibonacci)
       == CommandResult { stdout }
+  })
+}
+
+test "a part of the chart has a new heading where its numbers gain a digit" with scenarios {
+  with_file("li r1, 30000\na: addi r1, r1, -1\nbne r1, r0, a\nnop\n", () => {
+    totals = TotalsTable {
+      cycles: 120_004,
+      completed: 60_002,
+      discard_cycles: 29_999,
+      end_cycles: 29_999,
+      cycles_per_instruction: "2.00",
+      memory_to_execute: 30_001,
+      discarded: 29_999,
+    }
+
+    stdout = """
+      cycle  fetch                 decode      execute     memory      write-back
+      99998  1 addi r1, r1, -1     (end)       (discard)   2 bne       1 addi
+      99999  2 bne r1, r0, 1       1 addi      (end)       (discard)   2 bne
+       cycle  fetch                 decode      execute     memory      write-back
+      100000  3 nop                 2 bne       1 addi      (end)       (discard)
+      100001  (end)                 3 nop       2 bne       1 addi      (end)       forward r1 = 5000 from 1 addi to 2 bne
+                                                                                    discard 3 nop as 2 bne jumps to 1
+
+      {totals}
+
+      registers: all zero
+      memory: all zero
+
+      """
+
+    expect run_command("--asm --from 99998 --to 100001 in") == CommandResult { stdout }
   })
 }
 

@@ -105,6 +105,100 @@ test "an instruction that uses the load just ahead of it stalls for a cycle" wit
   })
 }
 
+test "a loaded value goes to a store with no stall, and to both operands after one" with scenarios {
+  with_file(".data 0: 7\nlw r1, (r0)\nsw r1, 1(r0)\nlw r2, 1(r0)\nmul r3, r2, r2\n", () => {
+    totals = TotalsTable {
+      cycles: 9,
+      completed: 4,
+      stall_cycles: 1,
+      cycles_per_instruction: "2.25",
+      write_back_to_execute: 2,
+      write_back_to_memory: 1,
+      stalls: 1,
+    }
+
+    stdout = """
+      cycle  fetch             decode      execute     memory      write-back
+          1  0 lw r1, 0(r0)    (start)     (start)     (start)     (start)
+          2  1 sw r1, 1(r0)    0 lw        (start)     (start)     (start)
+          3  2 lw r2, 1(r0)    1 sw        0 lw        (start)     (start)
+          4  3 mul r3, r2, r2  2 lw        1 sw        0 lw        (start)
+          5  (end)             3 mul       2 lw        1 sw        0 lw        forward r1 = 7 from 0 lw to 1 sw
+                                                                               stall 3 mul until 2 lw has r2
+          6  (end)             3 mul       (stall)     2 lw        1 sw
+          7  (end)             (end)       3 mul       (stall)     2 lw        forward r2 = 7 from 2 lw to both operands of 3 mul
+          8  (end)             (end)       (end)       3 mul       (stall)
+          9  (end)             (end)       (end)       (end)       3 mul
+
+      {totals}
+
+      registers:
+        r1 = 7
+        r2 = 7
+        r3 = 49
+      memory:
+        [0] = 7
+        [1] = 7
+
+      """
+
+    expect run_command("--asm in") == CommandResult { stdout }
+  })
+}
+
+test "arithmetic wraps, a shift uses five bits, and r0 stays zero" with scenarios {
+  text = """
+    li r1, -8
+    li r2, 33
+    shr r3, r1, r2
+    shl r4, r1, r2
+    li r5, 1
+    li r6, 31
+    shl r7, r5, r6
+    sub r8, r7, r5
+    mul r9, r8, r8
+    and r10, r1, r2
+    or r11, r1, r2
+    xor r12, r1, r2
+    addi r0, r2, 1
+    add r13, r0, r2
+
+    """
+
+  with_file(text, () => {
+    totals = TotalsTable {
+      cycles: 18,
+      completed: 14,
+      cycles_per_instruction: "1.29",
+      memory_to_execute: 5,
+      write_back_to_execute: 3,
+    }
+
+    stdout = """
+      {totals}
+
+      registers:
+        r1 = -8
+        r2 = 33
+        r3 = -4
+        r4 = -16
+        r5 = 1
+        r6 = 31
+        r7 = -2147483648
+        r8 = 2147483647
+        r9 = 1
+        r10 = 32
+        r11 = -7
+        r12 = -39
+        r13 = 33
+      memory: all zero
+
+      """
+
+    expect run_command("--asm --totals in") == CommandResult { stdout }
+  })
+}
+
 test "a lone nop or halt is a program" with scenarios {
   with_program([each(0x00_00_0000, 0x01_00_0000)], () => {
     totals = TotalsTable { cycles: 5, completed: 1, cycles_per_instruction: "5.00" }

@@ -13,6 +13,13 @@ test "what isn't a program is refused" with scenarios {
   })
 }
 
+test "an instruction with stray bits is refused, even if it's never reached" with scenarios {
+  with_file("01 00 0000\n10 12 0013  # never reached\n", () => {
+    expect run_command("--hex in")
+      == refusal("instruction 1 (10120013) has bits set that it doesn't use")
+  })
+}
+
 test "only input that's read as plain bytes gets advice about text" with scenarios {
   with_file("a".repeat(4 * 65_535 + 1), () => {
     expect run_command("in") == refusal_of_bytes("a program can have at most 65,535 instructions")

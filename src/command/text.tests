@@ -1,7 +1,8 @@
 // Hex, and what it shares with assembly: line endings, comments, the byte-order mark and pipes.
-import server/scenarios { run_command }
+import server/scenarios { CommandResult, run_command }
 import ../main { pipe, refusal, refusal_of_bytes, result_of, with_file, with_no_file }
 import ../samples
+import ../totals_table { TotalsTable }
 
 const fibonacci: [u8] = embed "../../examples/fibonacci.hex"
 const hazards: [u8] = embed "../../examples/hazards.hex"
@@ -12,6 +13,30 @@ test "a program can be written in hex" with scenarios {
     stdout = run_command("- --hex --totals", input: fibonacci).stdout
     expect stdout.contains("  [7] = 13\n  [8] = 21\n  [9] = 34\n")
     expect stdout.lines().any(line => line.words().list() == ["stalls", "8"])
+  })
+}
+
+test "a little hex is a program as plain bytes, and runs as that without --hex" with scenarios {
+  with_file("10320001", () => {
+    totals = TotalsTable { cycles: 6, completed: 2, cycles_per_instruction: "3.00" }
+
+    stdout = """
+      cycle  fetch               decode      execute     memory      write-back
+          1  0 sw r3, 13106(r0)  (start)     (start)     (start)     (start)
+          2  1 lw r3, 12337(r0)  0 sw        (start)     (start)     (start)
+          3  (end)               1 lw        0 sw        (start)     (start)
+          4  (end)               (end)       1 lw        0 sw        (start)
+          5  (end)               (end)       (end)       1 lw        0 sw
+          6  (end)               (end)       (end)       (end)       1 lw
+
+      {totals}
+
+      registers: all zero
+      memory: all zero
+
+      """
+
+    expect run_command("in") == CommandResult { stdout }
   })
 }
 
@@ -26,6 +51,16 @@ test "CR LF counts as one line ending, and LF CR as two" with scenarios {
   with_no_file(() => {
     expect run_command("- --hex", input: "# one\r\n20 10 0005\r# three\n\r20 2g 0001\n")
       == refusal("line 5 has something other than pairs of hex digits")
+  })
+}
+
+test "a form feed is a space in hex, but only a comment may have one in assembly" with scenarios {
+  with_no_file(() => {
+    stdout = "20 10 0005  # 0  addi r1, r0, 5\n10 21 0001  # 1  add r2, r1, r1\n"
+    expect run_command("--hex --list -", input: "20\u{c}10\t0005\r\n\u{c}# \u{c} é\r10 21 0001")
+      == CommandResult { stdout }
+    expect run_command("--asm -", input: "li r1, 5\r\n# \u{c} é\r\u{c}add r2, r1, r1\n")
+      == refusal("line 3: expected only printable ASCII outside a comment")
   })
 }
 
