@@ -165,13 +165,13 @@ pub fn Assembler.new() -> Assembler { Assembler {} }
 pub fn Assembler.add(edit self, text: [u8]) {
   @splitter.add(text, (token, line) => @draft.add(token, line)) catch e {
     if e is mark.Utf16(utf16) { fail utf16 }
-    fail Mistake { line: @splitter.line, message: "{e}" }
+    fail Mistake { line: @splitter.line(), message: "{e}" }
   }
 }
 
 pub fn Assembler.finish(take self) -> Source {
   @splitter.finish((token, line) => @draft.add(token, line)) catch e {
-    fail Mistake { line: @splitter.line, message: "{e}" }
+    fail Mistake { line: @splitter.line(), message: "{e}" }
   }
 
   @draft.source()

@@ -30,3 +30,8 @@ pub fn Start.read_mark(edit self, text: [u8]) -> Size {
 
   text.size
 }
+
+// The text has ended, which it mustn't do inside its mark.
+pub fn Start.finish(self) {
+  if self is :in_mark(_) { fail Broken {} }
+}
