@@ -3,53 +3,14 @@ import cli
 import io
 import system
 import ./assembly
+import ./ending { Cutoff }
 import ./hex
+import ./options { Options, no_limit }
 import ./printer
 import ./program
 import ./report
 import ./run { Run }
 import ./source { Source }
-
-// Runs a program through a five-stage pipeline.
-// It stops after 1,000,000 rows of the chart, unless you give --totals, --to or --max-cycles.
-data Options {
-  file: cli.FileOrDash,
-  asm: Bool,                 // the file has the program in assembly
-  hex: Bool,                 // the file has the bytes in hex, and may have # comments
-  list: Bool,                // print the program as hex, and don't run it
-  totals: Bool,              // leave out the chart
-  from: CycleNumber?,        // begin the chart at cycle N
-  to: CycleNumber?,          // end the chart at cycle N, and run on without it
-  max_cycles: CycleNumber?,  // give up on a program that's still running after N cycles
-}
-  where not (asm and hex), "give --asm or --hex, but not both",
-    (from else 1) <= (to else no_limit), "--from is after --to",
-    not totals or (from is none and to is none), "--totals has no chart for --from or --to",
-    not list or (not totals and from is none and to is none and max_cycles is none),
-    "--list has no run for --totals, --from, --to or --max-cycles"
-
-type CycleNumber = Int where it >= 1, "has to be 1 or more"
-
-const no_limit = Int.max_value()
-const max_rows = 1_000_000
-
-Options is cli.Cli { file as "FILE" }
-
-fn Options.has_row_limit(self) -> Bool { not @totals and @to is none and @max_cycles is none }
-
-// A program that's still running after this cycle is stopped.
-fn Options.last_cycle(self) -> Int {
-  if not @has_row_limit() { return @max_cycles else no_limit }
-
-  // No run has a cycle past the largest number, so it can't reach a limit that's further on.
-  (@from else 1).checked_add(max_rows - 1) else no_limit
-}
-
-fn Options.stop_message(self) -> Text {
-  if not @has_row_limit() { return "the program was still running at --max-cycles" }
-  "the program was still running after {max_rows.with_commas()} rows; "
-    + "give --totals, --to or --max-cycles"
-}
 
 const exit_unfinished: u8 = 1
 const exit_bad_input: u8 = 2
@@ -85,14 +46,13 @@ fn advice_for(invalid: program.Invalid, options: Options) -> Str {
 }
 
 // The chart is sent on before the rest of the run, which may never end.
-fn print_run(edit run: Run, options: Options) {
-  limit = options.last_cycle()
+fn print_run(edit run: Run, options: Options, cutoff: Cutoff) {
   if not options.totals {
-    last = min(options.to else no_limit, limit)
+    last = min(options.to else no_limit, cutoff.cycle)
     io.with_stdout(add => printer.print_chart(edit run, options.from else 1, last, add))
   }
 
-  run.skip_to(limit)
+  run.skip_to(cutoff.cycle)
   io.with_stdout(add => {
     add("{report.summary(run.totals)}\n")
     report.add_final_state(run.pipeline, add)
@@ -106,6 +66,14 @@ fn report_error(exit_code: u8, message: Str) -> u8 {
 
 fn report_lost_output(error: io.Error) -> u8 {
   report_error(exit_output_lost, "the output is incomplete: {error}")
+}
+
+fn run_program(source: Source, options: Options) -> u8 {
+  cutoff = Cutoff(options)
+  var run = Run(source.instructions, source.preset)
+  print_run(edit run, options, cutoff) catch e { return report_lost_output(e) }
+  problem = ending.problem_with(run, source, cutoff) else return 0
+  report_error(exit_unfinished, problem)
 }
 
 fn main() -> u8 {
@@ -146,15 +114,5 @@ fn main() -> u8 {
     return 0
   }
 
-  var run = Run(source.instructions, source.preset)
-  print_run(edit run, options) catch e { return report_lost_output(e) }
-
-  // The instructions ahead of a fault still finish, so a run can have both problems.
-  var problems = List<Text>()
-  if run.pipeline.stop is some(stop) {
-    problems.push("{source.describe(stop.address)} {stop.fault}")
-  }
-
-  if not run.pipeline.is_finished() { problems.push(options.stop_message()) }
-  if problems.is_empty() { 0 } else { report_error(exit_unfinished, problems.join("; ")) }
+  run_program(source, options)
 }
