@@ -2,9 +2,8 @@
 import cli
 import io
 import system
-import ./assembly
 import ./ending { Cutoff }
-import ./hex
+import ./input
 import ./options { Options, no_limit }
 import ./printer
 import ./program
@@ -15,35 +14,6 @@ import ./source { Source }
 const exit_unfinished: u8 = 1
 const exit_bad_input: u8 = 2
 const exit_output_lost: u8 = 3
-
-fn read_source(options: Options) -> Source {
-  claim if succeeds { not result.instructions.is_empty() }
-
-  var reader = io.reader_or_stdin(options.file.path())
-  if options.asm {
-    var assembler = assembly.Assembler()
-    while reader.next() is some(piece) { assembler.add(piece) }
-    return assembler.finish()
-  }
-
-  if options.hex {
-    var decoder = hex.Decoder()
-    while reader.next() is some(piece) { decoder.add(piece) }
-    return Source(decoder.finish())
-  }
-
-  bytes = reader.read_all(program.max_bytes) catch io.Error { reason: :too_large, .. } {
-    fail program.Invalid.too_long
-  }
-
-  Source(bytes)
-}
-
-// Text that's read as plain bytes is refused for reasons that wouldn't help whoever wrote it.
-fn advice_for(invalid: program.Invalid, options: Options) -> Str {
-  if options.asm or options.hex or invalid is :empty { return "" }
-  "; if it's text, give --asm or --hex"
-}
 
 // The chart is sent on before the rest of the run, which may never end.
 fn print_run(edit run: Run, options: Options, cutoff: Cutoff) {
@@ -68,6 +38,15 @@ fn report_lost_output(error: io.Error) -> u8 {
   report_error(exit_output_lost, "the output is incomplete: {error}")
 }
 
+fn list_program(source: Source) -> u8 {
+  if not source.can_be_listed() {
+    return report_error(exit_bad_input, "--list can't show .data, since hex has only instructions")
+  }
+
+  io.with_stdout(add => source.add_listing(add)) catch e { return report_lost_output(e) }
+  0
+}
+
 fn run_program(source: Source, options: Options) -> u8 {
   cutoff = Cutoff(options)
   var run = Run(source.instructions, source.preset)
@@ -85,7 +64,7 @@ fn main() -> u8 {
 
   // A run starts with the very memory that was read with its program.
   claim before Run.new(_, preset, _, _) {
-    last read_source returned loaded and preset == loaded.preset
+    last input.read_source returned loaded and preset == loaded.preset
   }
 
   // No chart is asked for that's long enough to fill a disk, unless the user has said where it
@@ -97,22 +76,6 @@ fn main() -> u8 {
   }
 
   options = cli.read<Options>("pipeline") catch e { return cli.report(e) }
-  source = read_source(options) catch e {
-    advice = if e is program.Invalid(invalid) { advice_for(invalid, options) } else { "" }
-    return report_error(exit_bad_input, "{e}{advice}")
-  }
-
-  if options.list {
-    if not source.can_be_listed() {
-      return report_error(
-        exit_bad_input,
-        "--list can't show .data, since hex has only instructions",
-      )
-    }
-
-    io.with_stdout(add => source.add_listing(add)) catch e { return report_lost_output(e) }
-    return 0
-  }
-
-  run_program(source, options)
+  source = input.read_source(options) catch e { return report_error(exit_bad_input, "{e}") }
+  if options.list { list_program(source) } else { run_program(source, options) }
 }
