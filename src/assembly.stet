@@ -47,7 +47,7 @@ Problem is Shown {
 data Definition { address: Address, line: Int }
 
 // A word that comes first may be a label or an instruction's name, and the next token says which.
-type Place = before_word | after_word(Text) | in_statement(Parser) | in_data(Expected)
+type Phase = before_word | after_word(Text) | in_statement(Parser) | in_data(Expected)
 
 // The program so far, in which the uses of labels are still names.
 type Draft {
@@ -55,13 +55,13 @@ type Draft {
   labels: Map<Text, Definition> = Map(),
   waiting_label: (Text, Int)? = none,  // The last label and its line, until an instruction comes.
   given: Given = Given(),
-  place: Place = :before_word,
+  phase: Phase = :before_word,
 }
   // However long the text goes on, it holds no more than the longest program and its labels.
   claim @statements.size <= max_instructions and @labels.size <= max_labels
 
   // Data is only read once every label so far has its instruction, so none can seem to name data.
-  claim if @place is :in_data(_) { @no_label_waits() }
+  claim if @phase is :in_data(_) { @no_label_waits() }
   claim if @waiting_label is none { @no_label_waits() }
   claim every _, label in @labels { label.address <= @statements.size }
 
@@ -70,10 +70,10 @@ spec fn Draft.no_label_waits(self) -> Bool {
 }
 
 fn Draft.add(edit self, token: Token, line: Int) {
-  match (replace(edit @place, :before_word), token) {
+  match (replace(edit @phase, :before_word), token) {
     (:before_word, :end) => {}
     (:before_word, :word(word)) if word.equals_no_case_ascii(".data") => @begin_data(line)
-    (:before_word, :word(word)) => @place = :after_word(word)
+    (:before_word, :word(word)) => @phase = :after_word(word)
     (:before_word, :punctuation(_)) => fail Problem.stray_punctuation
     (:after_word(word), :punctuation(':')) => @define(word, line)
     (:after_word(word), _) => @add_to_statement(Parser(word), token, line)
@@ -88,13 +88,13 @@ fn Draft.add_to_statement(edit self, take parser: Parser, token: Token, line: In
     @statements.push((statement, line))
     @waiting_label = none
   } else {
-    @place = :in_statement(parser)
+    @phase = :in_statement(parser)
   }
 }
 
 fn Draft.begin_data(edit self, line: Int) fails Problem {
   match @waiting_label {
-    none => @place = :in_data(:address)
+    none => @phase = :in_data(:address)
     some((_, label_line)) if label_line == line => fail :label_on_data
     some((name, label_line)) => fail :label_above_data(name, label_line)
   }
@@ -106,11 +106,11 @@ fn Draft.add_to_data(edit self, expected: Expected, token: Token, line: Int) {
   // Data takes no address, so it adds no instruction and moves no label.
   claim @statements == old @statements and @labels == old @labels
 
-  if @given.add(expected, token, line) is some(next) { @place = :in_data(next) }
+  if @given.add(expected, token, line) is some(next) { @phase = :in_data(next) }
 }
 
 fn Draft.define(edit self, name: Str, line: Int) {
-  proved require @place is :before_word
+  proved require @phase is :before_word
 
   // A label stands for the next instruction's address, and never comes to mean another.
   claim if succeeds {

@@ -24,7 +24,7 @@ const min_trial_passes = 3
 const max_ops = 16_384
 
 // Where in `pairs` a trace is, and where in `loops` its plan is if it has one.
-data Start { pair: u16, end: u16, loop_id: u16? }
+data TraceStart { pair: u16, end: u16, loop_id: u16? }
 
 pub type Code {
   pub readonly program: ProofOnly<Program>,
@@ -34,7 +34,7 @@ pub type Code {
   planned_ops: Int = 0,
   planned: Tally = Tally {},  // What the plans have run in this batch.
   scratch: Scratch = Scratch {},
-  starts: List<Start?>,  // By address.
+  starts: List<TraceStart?>,  // By address.
 }
   claim @starts.size == @program.size
   claim every pair in @pairs { pair.is_linked(@doors) }
@@ -87,7 +87,7 @@ pub fn Code.add(edit self, start: Address, trace: Trace, take plan: Plan?) {
   pair = u16(@pairs.size)
   @pairs.extend(added)
 
-  @starts[start] = Start { pair, end: u16(@pairs.size), loop_id }
+  @starts[start] = TraceStart { pair, end: u16(@pairs.size), loop_id }
 }
 
 // Goes from trace to trace for about `size` instructions, or until an address has none. Returns

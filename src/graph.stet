@@ -10,7 +10,7 @@ import ./trace { Choice, Comparison, Live, Part, Step, Test, Trace }
 // The pass leaves the trace if this is true.
 pub data Check { comparison: Comparison, left: Id, right: Id }
 
-pub data State { registers: [Id; register_count], written: Map<Location, Id> = Map() }
+pub data SymbolicState { registers: [Id; register_count], written: Map<Location, Id> = Map() }
 
 // So many choices can share a count, which then fits in a word however many passes add to it.
 pub const max_choices = 256
@@ -20,7 +20,7 @@ pub data Extra { tally: Tally, count: Id, choices: Int }
 
 pub data Graph {
   formulas: Formulas,
-  state: State,  // When the pass ends.
+  state: SymbolicState,  // When the pass ends.
   checks: List<Check> = [],
   locations: List<Location> = [],  // All that the pass might use.
   tally: Tally,
@@ -43,7 +43,7 @@ pub spec fn Graph.is_clean(self, w: World) -> Bool {
 }
 
 // A pass that began in this world has these registers and this memory.
-pub spec fn State.describes(self, w: World, live: Live) -> Bool {
+pub spec fn SymbolicState.describes(self, w: World, live: Live) -> Bool {
   opaque
 
   live.ending is :going
@@ -101,7 +101,12 @@ pub fn Graph.new(pass: Trace) -> Graph {
     registers[register] = register
   }
 
-  var graph = Graph { formulas: Formulas(), state: State { registers }, tally: pass.end.tally }
+  var graph = Graph {
+    formulas: Formulas(),
+    state: SymbolicState { registers },
+    tally: pass.end.tally,
+  }
+
   prove every w: World {
     every cost: Cost {
       if graph.is_clean(w) and w.registers[zero_register] == 0 {
@@ -210,7 +215,7 @@ fn Graph.add_part(edit self, part: Part) {
   }
 }
 
-proof fn reads_registers(state: State, w: World, live: Live) {
+proof fn reads_registers(state: SymbolicState, w: World, live: Live) {
   require state.describes(w, live)
   claim live.ending is :going
   claim every register in 0..register_count {
@@ -284,7 +289,7 @@ fn Graph.add_ways(edit self, mask: Id, if_on: [Step], if_off: [Step]) {
 }
 
 // Makes the state what it is or what `on` is, as the mask says.
-fn Graph.merge(edit self, mask: Id, on: State) {
+fn Graph.merge(edit self, mask: Id, on: SymbolicState) {
   proved require @lists_its_stores(), every location, _ in on.written { @locations.has(location) }
   claim @extends(old self) and @counts_as(old self)
   claim every location, _ in on.written { @state.written.has(location) }
@@ -298,11 +303,16 @@ fn Graph.merge(edit self, mask: Id, on: State) {
   @state = merged(edit @formulas, mask, on, @state)
 }
 
-spec fn State.word(self, w: World, location: Location) -> Word {
+spec fn SymbolicState.word(self, w: World, location: Location) -> Word {
   if @written.get(location) is some(value) { w.of(value) } else { w.word(w.cell(location)) }
 }
 
-fn merged(edit formulas: Formulas, mask: Id, on: State, off: State) -> State {
+fn merged(
+  edit formulas: Formulas,
+  mask: Id,
+  on: SymbolicState,
+  off: SymbolicState,
+) -> SymbolicState {
   claim formulas.extends(old formulas)
   claim every location: Location {
     result.written.has(location) == (on.written.has(location) or off.written.has(location))
@@ -332,11 +342,11 @@ fn merged(edit formulas: Formulas, mask: Id, on: State, off: State) -> State {
     stored[location] = formulas.select(mask, if_on, if_off)
   }
 
-  State { registers, written: stored }
+  SymbolicState { registers, written: stored }
 }
 
 // Locations with different bases are taken to be different words.
-fn State.load(self, edit formulas: Formulas, location: Location) -> Id {
+fn SymbolicState.load(self, edit formulas: Formulas, location: Location) -> Id {
   claim formulas.extends(old formulas)
   claim every w: World {
     if w.fits(formulas.nodes) { w.of(result) == @word(w, location) }

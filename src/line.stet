@@ -11,7 +11,7 @@ pub type Passes = Int where 0 <= it <= max_passes
 // In pass n it's start + n × stride, wrapping at 32 bits. It's *fixed* if its stride is 0.
 pub data Line { start: Word = 0, stride: Word = 0 }
 
-// The place of a line in its plan.
+// The index of a line in its plan.
 pub type LineId = u32
 
 // The words of memory that are `offset` past a line's values.

@@ -11,10 +11,10 @@ Utf16 is Shown {
 pub type Broken {}
 
 // How far the text has got through its mark.
-pub type Start = unread | in_mark(previous: u8) | past_mark
+pub type Progress = unread | in_mark(previous: u8) | past_mark
 
 // Returns how many bytes of this piece of the text belong to the mark.
-pub fn Start.read_mark(edit self, text: [u8]) -> Size {
+pub fn Progress.read_mark(edit self, text: [u8]) -> Size {
   for at, char in text {
     self = match (self, char) {
       (:unread, 0xef | 0xfe | 0xff) | (:in_mark(0xef), 0xbb) => :in_mark(char)
@@ -32,6 +32,6 @@ pub fn Start.read_mark(edit self, text: [u8]) -> Size {
 }
 
 // The text has ended, which it mustn't do inside its mark.
-pub fn Start.finish(self) {
+pub fn Progress.finish(self) {
   if self is :in_mark(_) { fail Broken {} }
 }

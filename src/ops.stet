@@ -12,7 +12,7 @@ import ./trace { Exit, Live }
 const common_kinds = 21
 
 // An order, with the number of its door in place of its own if it has an exit.
-data Op {
+data PackedOp {
   kind: Kind,
   dest: Register,
   left: Register,
@@ -25,7 +25,7 @@ data Op {
 pub data Door { exit: Exit, expected: Word, uses: Int = 0 }
 
 // Two ops, or just the first if `code` is `alone`.
-pub type Pair { code: u16, first: Op, second: Op }
+pub type Pair { code: u16, first: PackedOp, second: PackedOp }
   claim @code == alone
     or (max(Int(@first.kind), Int(@second.kind)) < common_kinds
       and @code == Int(@first.kind) * common_kinds + Int(@second.kind))
@@ -34,7 +34,7 @@ const alone = u16(common_kinds * common_kinds)
 
 inline fn code_of(first: Kind, second: Kind) -> u16 { u16(Int(first) * common_kinds + Int(second)) }
 
-spec fn Op.is_linked(self, doors: [Door]) -> Bool {
+spec fn PackedOp.is_linked(self, doors: [Door]) -> Bool {
   Order { kind, dest, left, right, number, exit } = @order
   (@kind, @dest, @left, @right) == (kind, dest, left, right)
     and if kind.has_exit() {
@@ -94,16 +94,16 @@ pub fn pairs_for(orders: [Order], edit doors: List<Door>) -> List<Pair> {
   pairs
 }
 
-fn op_for(order: Order, edit doors: List<Door>) -> Op {
+fn op_for(order: Order, edit doors: List<Door>) -> PackedOp {
   claim result.order == order and result.is_linked(doors)
   claim keeps_doors(old doors, doors) and counted(doors) == counted(old doors)
 
   Order { kind, dest, left, right, number, exit } = order
-  op = Op { kind, dest, left, right, number, order: proof_only(order) }
+  op = PackedOp { kind, dest, left, right, number, order: proof_only(order) }
   if not kind.has_exit() { return op }
 
   doors.push(Door { exit, expected: number })
-  Op { ..op, number: Word(doors.size - 1) }
+  PackedOp { ..op, number: Word(doors.size - 1) }
 }
 
 // Returns what the doors have counted, and starts them again from nothing.
@@ -288,7 +288,7 @@ inline fn with_common_kinds(attempt: fn(Kind) -> Next?) -> Next? {
 
 inline fn run_op(
   kind: Kind,
-  op: Op,
+  op: PackedOp,
   edit mask: Word,
   edit doors: [Door],
   edit r: Registers,
@@ -348,7 +348,7 @@ inline fn run_op(
   :goes_on
 }
 
-inline fn cell_of(op: Op, r: Registers) -> Cell? { Cell.of(Int(r[op.left]) + op.number) }
+inline fn cell_of(op: PackedOp, r: Registers) -> Cell? { Cell.of(Int(r[op.left]) + op.number) }
 
 inline fn leaves(outcomes: Register, left: Word, right: Word, mask: Word) -> Bool {
   claim if mask == 0 { not result }

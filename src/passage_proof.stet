@@ -3,7 +3,7 @@ import ./alu
 import ./cycle { Cycle, Forward }
 import ./instruction { Instruction, Word, zero_register }
 import ./machine { Memory, Registers }
-import ./passages { Step, can_leave, effect_of }
+import ./passages { PassageStep, can_leave, effect_of }
 import ./program { Address, Program }
 import ./rules
 import ./whole_chart { Drawn, after, drawn, is_over }
@@ -30,20 +30,20 @@ pub spec fn Showing.run(self, instruction: Instruction) -> Showing {
   next
 }
 
-pub spec fn Showing.step(self, step: Step) -> Showing {
+pub spec fn Showing.step(self, step: PassageStep) -> Showing {
   match step {
     :run(instruction) => @run(instruction)
     :show(_, register) => Showing { ..self, values: @values + [@registers[register]] }
   }
 }
 
-pub spec fn Showing.steps(self, steps: [Step]) -> Showing {
+pub spec fn Showing.steps(self, steps: [PassageStep]) -> Showing {
   decreases steps.size
 
   if steps.size == 0 { self } else { @steps(steps[..steps.size - 1]).step(steps[steps.size - 1]) }
 }
 
-pub proof fn takes_one_more(steps: [Step], step: Step) {
+pub proof fn takes_one_more(steps: [PassageStep], step: PassageStep) {
   claim every shown: Showing { shown.steps(steps + [step]) == shown.steps(steps).step(step) }
 }
 
@@ -98,7 +98,7 @@ pub spec fn is_passage(
   program: Program,
   from: Window,
   target: Address?,
-  steps: [Step],
+  steps: [PassageStep],
   layouts: [Cycle],
   to: Window,
 ) -> Bool {
@@ -225,8 +225,8 @@ pub proof fn grows(
   program: Program,
   from: Window,
   target: Address?,
-  before: [Step],
-  steps: [Step],
+  before: [PassageStep],
+  steps: [PassageStep],
   layouts: [Cycle],
   window: Window,
   layout: Cycle,

@@ -9,7 +9,7 @@ import ./program { Address, Program, max_instructions }
 import ./rules
 import ./window { Window, instruction_in }
 
-pub const max_rows = 16
+pub const max_passage_rows = 16
 
 // It gives up on a program with more passages than this, which would seldom come round.
 const max_passages = 1_024
@@ -18,10 +18,10 @@ const max_passages = 1_024
 pub const chunk_size = 64
 
 // Text that's always the same, with room left for the number of each row that begins in it.
-pub data Piece { start: u32, size: u16, row_count: u16, row_starts: [u16; max_rows] }
+pub data Piece { start: u32, size: u16, row_count: u16, row_starts: [u16; max_passage_rows] }
 
 // A forwarded value is always what its register has before the instruction in execute is run.
-pub type Step = run(Instruction) | show(piece: u32, then: Register)
+pub type PassageStep = run(Instruction) | show(piece: u32, then: Register)
 
 pub data Passage {
   first_step: u32,
@@ -44,7 +44,7 @@ pub type Passages {
   pub readonly program: read Program,
   chart: read Chart,
   pub readonly junctions: List<Junction> = [],
-  pub readonly steps: List<Step> = [],
+  pub readonly steps: List<PassageStep> = [],
   pub readonly pieces: List<Piece> = [],
   pub readonly text: List<u8> = List.filled(chunk_size, 0),
   pub readonly windows: List<Window> = [],  // By junction.
@@ -70,7 +70,7 @@ pub spec fn fits(
   target: Address?,
   program: Program,
   windows: [Window],
-  steps: [Step],
+  steps: [PassageStep],
 ) -> Bool {
   Passage { first_step, end_step, row_count, next, layouts, .. } = found else return true
   0 <= id < windows.size
@@ -134,14 +134,14 @@ pub fn Passages.link(edit self, id: u16, target: Address?) -> Bool {
 }
 
 // A piece that's still being written.
-data Draft { text: Text = "", row_starts: List<u16> = [] }
+data PieceDraft { text: Text = "", row_starts: List<u16> = [] }
 
 fn Passages.lay_out(edit self, id: u16, target: Address?) -> Passage? {
   claim @extends(old self) and fits(result, id, target, @program, @windows, @steps)
 
   if @known.size == max_passages { return none }
 
-  var window = @windows[id], draft = Draft {}, steps = List<Step>(), row_count: u8 = 0
+  var window = @windows[id], draft = PieceDraft {}, steps = List<PassageStep>(), row_count: u8 = 0
   spec from = window
   spec var layouts = List<Cycle>()
   proof passage_proof.begins(@program, window, target)
@@ -164,7 +164,9 @@ fn Passages.lay_out(edit self, id: u16, target: Address?) -> Passage? {
     spec layouts += [layout]
     window = next
     row_count += 1
-    if row_count == max_rows or can_leave(instruction_in(window.execute, @program)) { break }
+    if row_count == max_passage_rows or can_leave(instruction_in(window.execute, @program)) {
+      break
+    }
   }
 
   (last_piece, next) = (@add_piece(draft), @junction_at(window))
@@ -189,7 +191,12 @@ fn Passages.lay_out(edit self, id: u16, target: Address?) -> Passage? {
   passage
 }
 
-fn Passages.add_row(edit self, layout: Cycle, edit draft: Draft, edit steps: List<Step>) {
+fn Passages.add_row(
+  edit self,
+  layout: Cycle,
+  edit draft: PieceDraft,
+  edit steps: List<PassageStep>,
+) {
   claim @extends(old self)
   claim every shown: Showing {
     shown.steps(steps) == shown.steps(old steps).row(@program, layout)
@@ -204,7 +211,7 @@ fn Passages.add_row(edit self, layout: Cycle, edit draft: Draft, edit steps: Lis
       shown.steps(steps) == shown.steps(old steps).notes(notes[..at])
     }
 
-    piece = @add_piece(replace(edit draft, Draft { text: parts[at + 1] }))
+    piece = @add_piece(replace(edit draft, PieceDraft { text: parts[at + 1] }))
     steps.push(:show(piece, forward.register))
   }
 
@@ -227,7 +234,7 @@ pub fn effect_of(instruction: Instruction, address: Address) -> Instruction? {
   }
 }
 
-fn Passages.add_piece(edit self, draft: Draft) -> u32 {
+fn Passages.add_piece(edit self, draft: PieceDraft) -> u32 {
   claim @extends(old self)
 
   start = @text.size - chunk_size
@@ -236,7 +243,7 @@ fn Passages.add_piece(edit self, draft: Draft) -> u32 {
   @text.grow_by(chunk_size, 0)
 
   row_count = u16(draft.row_starts.size)
-  var row_starts = [u16(0); max_rows]
+  var row_starts = [u16(0); max_passage_rows]
   row_starts[..row_count].copy_from(draft.row_starts)
   @pieces.push(Piece { start: u32(start), size: u16(draft.text.size), row_count, row_starts })
   u32(@pieces.size - 1)

@@ -36,7 +36,7 @@ pub fn print_chart(
     end = min(last, (10.checked_pow(chart.number_width) else Int.max_value()) - 1)
     if not run.is_before(end) { continue }
     reached = print_replayed(Replay(run, chart, end), add)
-    if end - reached >= passages.max_rows { ticked *= 8 }
+    if end - reached >= passages.max_passage_rows { ticked *= 8 }
     run.skip_to(reached)
   }
 

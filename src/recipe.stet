@@ -25,7 +25,7 @@ pub data Setup { op: LineOp, node: Id, stride: Word?, lasts: Bool }
 // A pass leaves the loop if this is true.
 pub data Limit { comparison: Comparison, left: LineId, right: LineId }
 
-// A column's place among the ops. It holds one value for each pass of a block.
+// A column's index among the ops. It holds one value for each pass of a block.
 pub type ColumnId = u32
 
 // How each pass changes a variable, given its own value from a column. A mask is on where it's

@@ -5,7 +5,7 @@ import ./chart { Chart }
 import ./instruction { Instruction, zero_register }
 import ./machine { Machine, Memory }
 import ./passage_proof { Showing, catches_up, is_due, is_passage, shown_after }
-import ./passages { Passage, Passages, Step, fits }
+import ./passages { Passage, Passages, PassageStep, fits }
 import ./program { Address, Program }
 import ./run { Run }
 import ./sheet { Mark, Sheet }
@@ -182,7 +182,7 @@ simd fn draw_linked(
 inline fn draw_passage(
   passages: Passages,
   passage: Passage,
-  steps: [Step],
+  steps: [PassageStep],
   edit machine: Machine,
   edit sheet: Sheet,
   start: Mark,

@@ -1,7 +1,7 @@
 // Some rows of a long chart, as they're put together. Their numbers are filled in last.
 import ./decimal
 import ./instruction { Word }
-import ./passages { Piece, chunk_size, max_rows }
+import ./passages { Piece, chunk_size, max_passage_rows }
 import ./whole_chart { Drawn }
 
 // It's full once it has this many bytes. Smaller writes take longer, and this is just short of
@@ -20,15 +20,19 @@ const look_ahead = 1_024
 const room = full_size + max_passage_size + chunk_size
 
 // After the last passage's rows, a piece may write as many starts again.
-const row_room = max_unnumbered + 2 * max_rows
+const row_room = max_unnumbered + 2 * max_passage_rows
 
 const digit_pairs: List<u16> = List.filled_by(100, n => "{n.zero_pad(2)}".bytes.load_le16(0))
 
 // How many bytes have been written, how many rows still need their numbers, and what they're meant
 // to show. No claim ties `drawn` to the bytes, so printer.tests compares those.
-pub data Mark { size: Place = 0, rows: u16 = 0, drawn: ProofOnly<Drawn> = proof_only(Drawn {}) }
+pub data Mark {
+  size: ByteOffset = 0,
+  rows: u16 = 0,
+  drawn: ProofOnly<Drawn> = proof_only(Drawn {}),
+}
 
-type Place = Int where 0 <= it <= room
+type ByteOffset = Int where 0 <= it <= room
 
 pub fn Mark.is_full(self) -> Bool { @size >= full_size }
 
@@ -45,8 +49,8 @@ pub inline fn Sheet.add_piece(edit self, text: [u8], piece: Piece, at: Mark) -> 
   claim result.drawn == at.drawn
 
   end = Mark { ..at, size: at.size + piece.size, rows: at.rows + piece.row_count }
-  edit starts = @row_starts[at.rows..Int(at.rows) + max_rows]
-  for k in 0..max_rows { starts[k] = u32(piece.row_starts[k]) + u32(at.size) }
+  edit starts = @row_starts[at.rows..Int(at.rows) + max_passage_rows]
+  for k in 0..max_passage_rows { starts[k] = u32(piece.row_starts[k]) + u32(at.size) }
 
   from = text[piece.start..Int(piece.start) + piece.size + chunk_size]
   edit to = @bytes[at.size..]

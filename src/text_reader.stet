@@ -15,7 +15,7 @@ type Context = in_content | in_comment | after_cr
 // and # begins a comment. UTF-8's byte-order mark may come first.
 pub type TextReader {
   pub readonly line: Int = 1,
-  start: mark.Start = :unread,
+  mark_progress: mark.Progress = :unread,
   context: Context = :in_content,
 }
 
@@ -23,7 +23,7 @@ pub fn TextReader.new() -> TextReader { TextReader {} }
 
 // Passes on the content, with its line. After a failure, `line` is where that happened.
 pub fn TextReader.add<E>(edit self, text: [u8], accept: fn(Content, Int) fails E) {
-  var at = @start.read_mark(text)
+  var at = @mark_progress.read_mark(text)
   while at < text.size {
     char = text[at]
     if char is '\n' | '\r' {
@@ -60,6 +60,6 @@ inline fn TextReader.end_line<E>(edit self, ending: u8, accept: fn(Content, Int)
 
 // Ends the last line, which needs no ending of its own.
 pub fn TextReader.finish<E>(self, accept: fn(Content, Int) fails E) {
-  @start.finish()
+  @mark_progress.finish()
   accept(:end, @line)
 }
