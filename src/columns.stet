@@ -39,7 +39,7 @@ pub simd fn run(
   c: ProofOnly<Course>,
 ) -> Passes {
   proved require c.can_run(most, written),
-    c.plan.recipe == recipe,
+    c.proposal.recipe == recipe,
     c.has_lines(scratch.lines),
     memory == c.machine.memory
   claim result <= most and c.goes_round(written, result) and scratch.lines == old scratch.lines
@@ -74,7 +74,7 @@ spec fn holds(c: Course, column: Column, id: Int, done: Int, count: Int) -> Bool
 
 // Each column before `end` has been made.
 spec fn are_made(c: Course, columns: [Column], end: Int, done: Int, count: Int) -> Bool {
-  every id, work in c.plan.recipe.works {
+  every id, work in c.proposal.recipe.works {
     if id < end and work.op is not :stop_if(_, _, _) {
       id < columns.size and holds(c, columns[id], id, done, count)
     }
@@ -83,7 +83,7 @@ spec fn are_made(c: Course, columns: [Column], end: Int, done: Int, count: Int) 
 
 // Each scan from `first` up to `end` carries its variable as it is after this many passes.
 spec fn are_carried(c: Course, carries: [Word], first: Int, end: Int, done: Int) -> Bool {
-  every id, work in c.plan.recipe.works {
+  every id, work in c.proposal.recipe.works {
     if first <= id < end and work.op is :scan(fold) { carries.get(id) == c.folded(fold, done) }
   }
 }
@@ -105,7 +105,7 @@ inline fn work_out_all(
   c: ProofOnly<Course>,
 ) -> Count {
   proved require c.can_run(most, written),
-    c.plan.recipe.works == works,
+    c.proposal.recipe.works == works,
     c.has_lines(lines),
     done < most
   proved require c.has_stored(memory, done),
@@ -142,7 +142,7 @@ inline fn work_out(
   count: Count,
   c: ProofOnly<Course>,
 ) -> Count {
-  proved require c.plan.is_work_sound(to, work), c.has_lines(lines), c.has_stored(memory, done)
+  proved require c.proposal.is_work_sound(to, work), c.has_lines(lines), c.has_stored(memory, done)
   proved require are_made(c, columns, to, done, count)
   proved require every pass in done..done + count { c.works_out(to, work, written, pass) }
   proved require if work.op is :scan(fold) and done > 0 { carries.get(to) == c.folded(fold, done) }
@@ -193,7 +193,7 @@ inline fn load_place(
   done: Passes,
   c: ProofOnly<Course>,
 ) {
-  proved require c.has_lines(lines), c.plan.has_line(place.base)
+  proved require c.has_lines(lines), c.proposal.has_line(place.base)
   claim every k in 0..block_size {
     if 0 <= c.cell(place, done + k) < memory_words { column[k] == memory[c.cell(place, done + k)] }
   }
@@ -256,7 +256,7 @@ inline fn store_all(
   spec most = limits.0
   spec written = limits.1
   proved require c.can_run(most, written),
-    c.plan.recipe == recipe,
+    c.proposal.recipe == recipe,
     c.has_lines(lines),
     done + count <= most,
     count > 0
@@ -281,8 +281,8 @@ inline fn store_all(
       course_proof.is_in_memory(c, most, written, place, done)
     }
 
-    prove c.plan.is_input(recipe.works.size, column)
-      and c.plan.column_node(column) == c.write(at).node
+    prove c.proposal.is_input(recipe.works.size, column)
+      and c.proposal.column_node(column) == c.write(at).node
     prove holds(c, columns[column], column, done, count)
     line = place.line(lines).from(done)
     prove every k in 0..count {
@@ -344,10 +344,10 @@ inline fn keep_all(
   limits: ProofOnly<(Int, Span)>,
 ) {
   proved require c.can_run(limits.0, limits.1),
-    c.plan.recipe.kept == folds,
+    c.proposal.recipe.kept == folds,
     c.has_lines(lines),
     count > 0
-  proved require are_made(c, columns, c.plan.recipe.works.size, done, count),
+  proved require are_made(c, columns, c.proposal.recipe.works.size, done, count),
     done == 0 or c.has_kept(kept, done)
   claim c.has_kept(kept, done + count)
 

@@ -10,14 +10,14 @@ import ./proposal { Proposal }
 import ./recipe { Fold, Last, Limit, Work, Write }
 import ./timing { Cost }
 
-pub spec data Course { plan: Proposal, machine: Machine }
+pub spec data Course { proposal: Proposal, machine: Machine }
 
 pub spec fn Course.line(self, id: Int) -> Line {
   opaque
 
   decreases (id, 1)
 
-  setup = @plan.recipe.setup.get(id) else return Line {}
+  setup = @proposal.recipe.setup.get(id) else return Line {}
   match setup.op {
     :constant(start) => Line { start }
     :register(register) => Line { start: @machine.registers[register] }
@@ -58,8 +58,8 @@ spec fn Course.earlier(self, id: Int, other: LineId) -> Line {
 
 // These are its lines.
 pub spec fn Course.has_lines(self, lines: [Line]) -> Bool {
-  @plan.recipe.setup.size <= lines.size
-    and every id in 0..@plan.recipe.setup.size { lines[id] == @line(id) }
+  @proposal.recipe.setup.size <= lines.size
+    and every id in 0..@proposal.recipe.setup.size { lines[id] == @line(id) }
 }
 
 pub spec fn Course.place(self, place: Place) -> Line {
@@ -74,7 +74,7 @@ pub spec fn Course.cell(self, place: Place, pass: Int) -> Int {
 }
 
 pub spec fn Course.write(self, at: Int) -> Write {
-  @plan.recipe.writes.get(at) else Write { place: Place { base: 0, offset: 0 }, node: -1 }
+  @proposal.recipe.writes.get(at) else Write { place: Place { base: 0, offset: 0 }, node: -1 }
 }
 
 pub spec fn Course.hits(self, at: Int, pass: Int, cell: Int) -> Bool {
@@ -108,7 +108,7 @@ pub spec fn Course.world(self, pass: Int) -> World {
 
   decreases pass
 
-  formulas = @plan.graph.formulas
+  formulas = @proposal.graph.formulas
   if pass <= 0 {
     return world_of(formulas, @machine.registers, @machine.memory, formulas.nodes.size)
   }
@@ -121,10 +121,10 @@ pub spec fn Course.world(self, pass: Int) -> World {
 spec fn Course.registers_after(self, w: World) -> Registers {
   opaque
 
-  claim every at in 0..register_count { result[at] == w.of(@plan.graph.state.registers[at]) }
+  claim every at in 0..register_count { result[at] == w.of(@proposal.graph.state.registers[at]) }
 
   var registers = w.registers
-  for at in 0..register_count { registers[at] = w.of(@plan.graph.state.registers[at]) }
+  for at in 0..register_count { registers[at] = w.of(@proposal.graph.state.registers[at]) }
   registers
 }
 
@@ -132,11 +132,11 @@ pub spec fn Course.memory_after(self, pass: Int, w: World) -> Memory {
   opaque
 
   claim every cell in 0..memory_words {
-    result[cell] == @in_pass(0, @plan.recipe.writes.size, pass, w, cell, w.memory[cell])
+    result[cell] == @in_pass(0, @proposal.recipe.writes.size, pass, w, cell, w.memory[cell])
   }
 
   range_list(0, memory_words)
-    .map(cell => @in_pass(0, @plan.recipe.writes.size, pass, w, cell, w.word(cell)))
+    .map(cell => @in_pass(0, @proposal.recipe.writes.size, pass, w, cell, w.word(cell)))
 }
 
 pub spec fn Course.value(self, node: Id, pass: Int) -> Word { @world(pass).of(node) }
@@ -144,7 +144,7 @@ pub spec fn Course.value(self, node: Id, pass: Int) -> Word { @world(pass).of(no
 pub spec fn Course.column(self, id: Int, pass: Int) -> Word {
   opaque
 
-  @value(@plan.recipe.works.get(id)?.node else -1, pass)
+  @value(@proposal.recipe.works.get(id)?.node else -1, pass)
 }
 
 // What becomes of a word when those writes are made in each pass from `from` up to `to`.
@@ -172,7 +172,7 @@ pub spec fn Course.in_passes(
 
 // A word after this many passes' stores, without their saves.
 pub spec fn Course.stored(self, passes: Int, cell: Int) -> Word {
-  @in_passes(0, @plan.recipe.stores.size, 0, passes, cell, @machine.memory.get(cell) else 0)
+  @in_passes(0, @proposal.recipe.stores.size, 0, passes, cell, @machine.memory.get(cell) else 0)
 }
 
 pub spec fn Course.has_stored(self, memory: Memory, passes: Int) -> Bool {
@@ -207,13 +207,13 @@ pub spec fn Course.folded(self, fold: Fold, passes: Int) -> Word {
 }
 
 pub spec fn Course.has_kept(self, kept: [Word], passes: Int) -> Bool {
-  every at, fold in @plan.recipe.kept { kept.get(at) == @folded(fold, passes) }
+  every at, fold in @proposal.recipe.kept { kept.get(at) == @folded(fold, passes) }
 }
 
 pub spec fn Course.last(self, last: Last, passes: Int) -> Word {
   match last {
     :line(id) => @line(id).in_pass(passes - 1)
-    :kept(id) => if @plan.recipe.kept.get(id) is some(fold) { @folded(fold, passes) } else { 0 }
+    :kept(id) => if @proposal.recipe.kept.get(id) is some(fold) { @folded(fold, passes) } else { 0 }
   }
 }
 
@@ -221,19 +221,19 @@ pub spec fn Course.last(self, last: Last, passes: Int) -> Word {
 pub spec fn Course.extra_cost(self, count: Int, passes: Int) -> Cost {
   decreases count
 
-  (tally, id) = @plan.recipe.extras.get(count - 1) else return Cost {}
+  (tally, id) = @proposal.recipe.extras.get(count - 1) else return Cost {}
   @extra_cost(count - 1, passes).plus(tally.cost().times(-Int(@last(:kept(id), passes))))
 }
 
 pub spec fn Course.cost(self, passes: Int) -> Cost {
-  @plan.recipe.pass.cost().times(passes).plus(@extra_cost(@plan.recipe.extras.size, passes))
+  @proposal.recipe.pass.cost().times(passes).plus(@extra_cost(@proposal.recipe.extras.size, passes))
 }
 
 // What the lines have to say before this many passes can run together.
 pub spec fn Course.is_safe(self, passes: Int) -> Bool {
   opaque
 
-  recipe = @plan.recipe
+  recipe = @proposal.recipe
   0 < passes <= recipe.most
     and (every limit in recipe.limits { @stays_within(limit, passes) })
     and (every place in recipe.places { @stays_in_memory(place, passes) })
@@ -258,7 +258,7 @@ pub spec fn Course.are_apart(self, a: Place, b: Place, passes: Int) -> Bool {
 }
 
 pub spec fn Course.writes_within(self, span: Span, passes: Int) -> Bool {
-  every at in 0..@plan.recipe.writes.size {
+  every at in 0..@proposal.recipe.writes.size {
     every pass in 0..passes { span.low <= @cell(@write(at).place, pass) <= span.high }
   }
 }
@@ -296,7 +296,7 @@ pub spec fn Course.gets_past(self, work: Work, written: Span, pass: Int) -> Bool
 }
 
 pub spec fn Course.goes_round(self, written: Span, passes: Int) -> Bool {
-  every work in @plan.recipe.works {
+  every work in @proposal.recipe.works {
     every pass in 0..passes { @gets_past(work, written, pass) }
   }
 }
@@ -306,7 +306,7 @@ pub spec fn Course.goes_round(self, written: Span, passes: Int) -> Bool {
 pub spec fn Course.can_run(self, passes: Int, written: Span) -> Bool {
   opaque
 
-  @plan.is_sound()
+  @proposal.is_sound()
     and @is_safe(passes)
     and @writes_within(written, passes)
     and @machine.registers[0] == 0

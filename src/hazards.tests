@@ -21,7 +21,7 @@ test "a stretch has the stalls and forwards that the plain version finds" (seed:
     for last in first..trace.size {
       timing = model.timing_of(trace[first..last + 1], trace.size)
       var expected = Counts { stalls: timing.stalls.size }, counts = Counts {}
-      for each in timing.handovers {
+      for each in timing.forwardings {
         if each.cycle > timing.executes_in[each.to - first] {
           expected.write_back_to_memory += 1
         } else if each.cycle == timing.executes_in[each.from - first] + 1 {

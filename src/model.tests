@@ -91,11 +91,11 @@ pub fn run_one_at_a_time(bytes: [u8], max_steps: Int, given: Map<Int, Int> = Map
 }
 
 // A value that's forwarded, with the addresses of the instructions that give and take it.
-pub data Handover { cycle: Int, from: Int, to: Int, register: Int, value: Int }
+pub data Forwarding { cycle: Int, from: Int, to: Int, register: Int, value: Int }
 
 pub data Timing {
   executes_in: List<Int> = [],  // A cycle for each instruction of the trace.
-  handovers: List<Handover> = [],
+  forwardings: List<Forwarding> = [],
   discards: List<(Int, Int)> = [],  // Each is a cycle and an address.
   stalls: List<(Int, Int)> = [],    // The same, for an instruction that waits in decode.
   last_cycle: Int = 0,
@@ -133,7 +133,13 @@ pub fn timing_of(trace: [Ran], program_size: Int) -> Timing {
       taken_in = max(cycle, timing.first_use(trace, writer))
       if ran.faults and taken_in > cycle { continue }
       Ran { address: from, writes: register, value, .. } = trace[writer]
-      timing.handovers.push(Handover { cycle: taken_in, from, to: ran.address, register, value })
+      timing.forwardings.push(Forwarding {
+        cycle: taken_in,
+        from,
+        to: ran.address,
+        register,
+        value,
+      })
     }
 
     timing.executes_in.push(cycle)

@@ -1,5 +1,5 @@
 import ./cycle { Route }
-import ./model { Handover }
+import ./model { Forwarding }
 import ./program
 import ./samples { Data, memory_with }
 
@@ -18,8 +18,8 @@ fn address_in(slot: Slot<Address>) -> Int {
   address
 }
 
-fn Watched.handovers(self) -> List<Handover> {
-  var handovers = List<Handover>()
+fn Watched.forwardings(self) -> List<Forwarding> {
+  var forwardings = List<Forwarding>()
   for at, cycle in @cycles {
     for each in cycle.forwards() {
       forward = each else continue
@@ -29,7 +29,7 @@ fn Watched.handovers(self) -> List<Handover> {
         :write_back_to_memory => (cycle.write_back, cycle.memory)
       }
 
-      handovers.push(Handover {
+      forwardings.push(Forwarding {
         cycle: at + 1,
         from: address_in(from),
         to: address_in(to),
@@ -39,7 +39,7 @@ fn Watched.handovers(self) -> List<Handover> {
     }
   }
 
-  handovers
+  forwardings
 }
 
 // Returns each cycle in which execute has an instruction, with that instruction's address.
@@ -96,7 +96,8 @@ fn expect_same_as_model(bytes: [u8], given: Data = Map()) {
   executed =
     List.filled_by(longer.trace.size, at => (expected.executes_in[at], longer.trace[at].address))
   expect watched.executed() == executed.filter(each => each.0 <= timing.last_cycle)
-  expect watched.handovers() == expected.handovers.filter(each => each.cycle <= timing.last_cycle)
+  expect watched.forwardings()
+    == expected.forwardings.filter(each => each.cycle <= timing.last_cycle)
   expect watched.stalls() == expected.stalls.filter(each => each.0 <= timing.last_cycle)
   expect watched.discards() == expected.discards.filter(each => each.0 <= timing.last_cycle)
 }
@@ -121,12 +122,12 @@ test "one instruction takes five cycles, and none take none" {
 
 test "of two writers in flight, the newer is forwarded" {
   watched = watch_words([0x20_10_0001, 0x20_10_0002, 0x20_21_0000])
-  expect watched.handovers() == [Handover { cycle: 5, from: 1, to: 2, register: 1, value: 2 }]
+  expect watched.forwardings() == [Forwarding { cycle: 5, from: 1, to: 2, register: 1, value: 2 }]
 }
 
 test "a write to r0 is neither kept nor forwarded" {
   watched = watch_words([0x20_00_0009, 0x10_10_0000])
-  expect watched.handovers().is_empty() and watched.pipeline.registers == [0; 16]
+  expect watched.forwardings().is_empty() and watched.pipeline.registers == [0; 16]
 }
 
 test "what's behind a taken branch changes nothing, and can't halt or fault" {
@@ -164,8 +165,8 @@ test "nothing waits for a load of r0" {
 test "a store takes a loaded value, and not the older one that's in write-back" {
   // It stores 5, sets r1 to 9, loads the 5 into r1, and stores r1.
   watched = watch_words([0x20_20_0005, 0x31_20_0000, 0x20_10_0009, 0x30_10_0000, 0x31_10_0001])
-  expect watched.handovers().filter(each => each.to == 4)
-    == [Handover { cycle: 8, from: 3, to: 4, register: 1, value: 5 }]
+  expect watched.forwardings().filter(each => each.to == 4)
+    == [Forwarding { cycle: 8, from: 3, to: 4, register: 1, value: 5 }]
   expect watched.pipeline.memory[1] == 5
 }
 

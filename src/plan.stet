@@ -48,7 +48,7 @@ pub fn Plan.run(
   claim machine.next == old machine.next
   claim runs_on(@trace, old machine, machine, tally.cost().minus((old tally).cost()))
 
-  spec c = Course { plan: @proposal, machine }
+  spec c = Course { proposal: @proposal, machine }
   recipe = @recipe
   if not set_up(recipe, edit scratch.lines, machine, proof_only(c)) { return 0 }
   safe = safe_passes(recipe, scratch.lines, most, proof_only(c))
@@ -109,7 +109,7 @@ proof fn has_run_on(
   require c.can_run(safe, written),
     0 < passes <= safe,
     c.goes_round(written, passes),
-    c.plan.graph.is_for(trace)
+    c.proposal.graph.is_for(trace)
   require after.registers == c.world(passes).registers, after.memory == c.world(passes).memory
   claim runs_on(trace, c.machine, after, c.cost(passes))
 
@@ -128,10 +128,10 @@ proof fn has_run_on(
 }
 
 proof fn has_no_columns(c: Course, passes: Int, written: Span) {
-  require c.can_run(passes, written), c.plan.recipe.works.size == 0
-  claim c.has_stored(c.machine.memory, passes) and c.plan.recipe.kept.size == 0
+  require c.can_run(passes, written), c.proposal.recipe.works.size == 0
+  claim c.has_stored(c.machine.memory, passes) and c.proposal.recipe.kept.size == 0
 
-  if c.plan.recipe.stores.size > 0 { course_proof.write_is_sound(c, passes, written, 0) }
+  if c.proposal.recipe.stores.size > 0 { course_proof.write_is_sound(c, passes, written, 0) }
   prove every cell in 0..memory_words { c.stored(passes, cell) == c.machine.memory[cell] } by {
     course_proof.misses(c, 0, 0, 0, passes, cell, c.machine.memory[cell])
   }
@@ -144,13 +144,13 @@ inline fn set_up(
   machine: Machine,
   c: ProofOnly<Course>,
 ) -> Bool {
-  proved require c.plan.is_sound(), c.plan.recipe == recipe, c.machine == machine
+  proved require c.proposal.is_sound(), c.proposal.recipe == recipe, c.machine == machine
   claim if result { c.has_lines(lines) }
 
   for id, setup in recipe.setup {
     invariant id <= lines.size and every earlier in 0..id { lines[earlier] == c.line(earlier) }
 
-    prove c.plan.is_line_sound(id, setup)
+    prove c.proposal.is_line_sound(id, setup)
     lines[id] = line_from(setup.op, lines, machine) else return false
   }
 
@@ -159,7 +159,7 @@ inline fn set_up(
 
 // How many passes the lines say can run together.
 inline fn safe_passes(recipe: Recipe, lines: [Line], most: Int, c: ProofOnly<Course>) -> Passes {
-  proved require c.plan.is_sound(), c.plan.recipe == recipe, c.has_lines(lines)
+  proved require c.proposal.is_sound(), c.proposal.recipe == recipe, c.has_lines(lines)
   claim result == 0 or c.is_safe(result)
 
   var passes = Passes(min(most, recipe.most))
@@ -167,7 +167,7 @@ inline fn safe_passes(recipe: Recipe, lines: [Line], most: Int, c: ProofOnly<Cou
     invariant passes <= recipe.most
       and every earlier in 0..at { c.stays_within(recipe.limits[earlier], passes) }
 
-    prove c.plan.has_line(limit.left) and c.plan.has_line(limit.right)
+    prove c.proposal.has_line(limit.left) and c.proposal.has_line(limit.right)
     passes = passes_before(limit.comparison, lines[limit.left], lines[limit.right], passes)
   }
 
@@ -194,7 +194,7 @@ inline fn safe_passes(recipe: Recipe, lines: [Line], most: Int, c: ProofOnly<Cou
 }
 
 inline fn line_at(place: Place, lines: [Line], c: ProofOnly<Course>) -> Line {
-  proved require c.has_lines(lines), c.plan.has_line(place.base)
+  proved require c.has_lines(lines), c.proposal.has_line(place.base)
   claim every pass in 0..max_passes { c.cell(place, pass) == result.exactly(pass) }
 
   place.line(lines)
@@ -206,7 +206,7 @@ inline fn written_span(
   passes: Passes,
   c: ProofOnly<Course>,
 ) -> Span {
-  proved require c.plan.is_sound(), c.plan.recipe == recipe, c.has_lines(lines)
+  proved require c.proposal.is_sound(), c.proposal.recipe == recipe, c.has_lines(lines)
   claim c.writes_within(result, passes)
 
   var all = Span { low: memory_words, high: -1 }
@@ -228,7 +228,7 @@ spec fn has_run(
 ) -> Bool {
   c.can_run(limits.0, limits.1)
     and 0 < passes <= limits.0
-    and c.plan.recipe == recipe
+    and c.proposal.recipe == recipe
     and c.has_lines(scratch.lines)
     and c.has_kept(scratch.kept, passes)
 }
@@ -245,7 +245,7 @@ inline fn set_results(
   claim registers == c.world(passes).registers
 
   spec wanted = c.world(passes).registers
-  prove c.plan.are_results_sound() and registers[0] == 0
+  prove c.proposal.are_results_sound() and registers[0] == 0
   for at, (register, last) in recipe.results {
     invariant every other in 0..register_count {
       registers[other] == wanted[other]
@@ -258,7 +258,7 @@ inline fn set_results(
       last,
       scratch,
       passes,
-      proof_only(c.plan.graph.state.registers[register]),
+      proof_only(c.proposal.graph.state.registers[register]),
       c,
       limits,
     )
@@ -317,7 +317,8 @@ inline fn last_value(
   c: ProofOnly<Course>,
   limits: ProofOnly<(Int, Span)>,
 ) -> Word {
-  proved require has_run(c, c.plan.recipe, scratch, passes, limits), c.plan.ends_as(last, node)
+  proved require has_run(c, c.proposal.recipe, scratch, passes, limits),
+    c.proposal.ends_as(last, node)
   claim result == c.value(node, passes - 1)
 
   proof course_proof.ends_right(c, limits.0, limits.1, last, node, passes)
@@ -334,7 +335,9 @@ inline fn count(
   edit tally: Tally,
   c: ProofOnly<Course>,
 ) {
-  proved require c.plan.is_sound(), c.plan.recipe == recipe, c.has_kept(scratch.kept, passes)
+  proved require c.proposal.is_sound(),
+    c.proposal.recipe == recipe,
+    c.has_kept(scratch.kept, passes)
   claim tally.cost() == (old tally).cost().plus(c.cost(passes))
 
   tally.add(recipe.pass, passes)

@@ -8,7 +8,7 @@ import ./passage_proof { Showing, catches_up, is_due, is_passage, shown_after }
 import ./passages { Passage, Passages, PassageStep, fits }
 import ./program { Address, Program }
 import ./run { Run }
-import ./sheet { Mark, Sheet }
+import ./sheet { Cursor, Sheet }
 import ./whole_chart { Drawn, after, drawn, is_over }
 
 // A replay can begin only after this many cycles.
@@ -63,12 +63,12 @@ pub fn Replay.is_over(self) -> Bool { @junction is none }
 
 // Passes on the next thousand or two rows.
 pub fn Replay.draw<E>(edit self, add: fn([u8]) fails E) {
-  mark = @fill()
-  add(@sheet.text(mark))
+  cursor = @fill()
+  add(@sheet.text(cursor))
 }
 
 // Puts those rows on the sheet.
-fn Replay.fill(edit self) -> Mark {
+fn Replay.fill(edit self) -> Cursor {
   spec program = (old self).passages.program
   spec preset = (old self).preset
   claim @passages.program == program and @preset == preset and @last == old @last
@@ -76,10 +76,10 @@ fn Replay.fill(edit self) -> Mark {
   // They're the whole chart's next rows, and each value is the one that's forwarded there.
   claim are_next(program, preset, old @cycles, result.drawn, @cycles)
 
-  var mark = Mark {}
-  while @junction is some(id) and not mark.is_full() {
+  var cursor = Cursor {}
+  while @junction is some(id) and not cursor.is_full() {
     // The sheet has the chart's rows so far, and they've all been numbered.
-    invariant mark.rows == 0 and are_next(program, preset, old @cycles, mark.drawn, @cycles)
+    invariant cursor.rows == 0 and are_next(program, preset, old @cycles, cursor.drawn, @cycles)
 
     @junction = match draw_linked(
       @passages,
@@ -88,7 +88,7 @@ fn Replay.fill(edit self) -> Mark {
       @last,
       edit @machine,
       edit @sheet,
-      edit mark,
+      edit cursor,
       @preset,
       proof_only(old @cycles),
     ) {
@@ -97,11 +97,11 @@ fn Replay.fill(edit self) -> Mark {
       :over => none
     }
 
-    @sheet.number(mark, @cycles + 1, @number_width)
-    @cycles += replace(edit mark.rows, 0)
+    @sheet.number(cursor, @cycles + 1, @number_width)
+    @cycles += replace(edit cursor.rows, 0)
   }
 
-  mark
+  cursor
 }
 
 // These are the chart's rows after `first`, up to `last`, and none is past its end.
@@ -121,25 +121,25 @@ simd fn draw_linked(
   last: Int,
   edit machine: Machine,
   edit sheet: Sheet,
-  edit mark: Mark,
+  edit cursor: Cursor,
   preset: ProofOnly<Memory>,
   began: ProofOnly<Int>,
 ) -> Pause {
   spec program = passages.program
   proved require is_at(passages, preset, first, machine, cycles),
-    mark.rows == 0,
+    cursor.rows == 0,
     cycles <= last,
-    are_next(program, preset, began, mark.drawn, cycles)
-  claim are_next(program, preset, began, mark.drawn, cycles + mark.rows)
-  claim cycles + mark.rows <= last
+    are_next(program, preset, began, cursor.drawn, cycles)
+  claim are_next(program, preset, began, cursor.drawn, cycles + cursor.rows)
+  claim cycles + cursor.rows <= last
   claim if result is :filled(id) | :unlinked(id, _) {
-    is_at(passages, preset, id, machine, cycles + mark.rows)
+    is_at(passages, preset, id, machine, cycles + cursor.rows)
   }
 
   most = last - cycles
-  var id = first, at = mark
+  var id = first, at = cursor
   while at.has_room() {
-    invariant at == mark and is_at(passages, preset, id, machine, cycles + at.rows)
+    invariant at == cursor and is_at(passages, preset, id, machine, cycles + at.rows)
     invariant are_next(program, preset, began, at.drawn, cycles + at.rows)
 
     junction = passages.junctions[id]
@@ -172,7 +172,7 @@ simd fn draw_linked(
     )
 
     at = draw_passage(passages, passage, steps, edit machine, edit sheet, at) else return :over
-    (id, mark) = (passage.next, at)
+    (id, cursor) = (passage.next, at)
   }
 
   :filled(id)
@@ -185,13 +185,13 @@ inline fn draw_passage(
   steps: [PassageStep],
   edit machine: Machine,
   edit sheet: Sheet,
-  start: Mark,
-) -> Mark? {
+  start: Cursor,
+) -> Cursor? {
   spec end = showing(old machine).steps(steps)
-  claim if result is some(mark) {
+  claim if result is some(cursor) {
     end == Showing { ..showing(machine), values: end.values }
-      and mark.drawn == start.drawn.then(Drawn { layouts: passage.layouts, values: end.values })
-      and mark.rows == start.rows + passage.row_count
+      and cursor.drawn == start.drawn.then(Drawn { layouts: passage.layouts, values: end.values })
+      and cursor.rows == start.rows + passage.row_count
   }
 
   var at = start
@@ -213,7 +213,7 @@ inline fn draw_passage(
 
   at = sheet.add_piece(passages.text, passages.pieces[passage.last_piece], at)
   if at.rows != start.rows + passage.row_count { panic("a passage's pieces have just its rows") }
-  Mark { ..at, drawn: proof_only(at.drawn.then(Drawn { layouts: passage.layouts })) }
+  Cursor { ..at, drawn: proof_only(at.drawn.then(Drawn { layouts: passage.layouts })) }
 }
 
 inline fn outcome_of(instruction: Instruction, machine: Machine, end: Address) -> alu.Outcome {

@@ -26,7 +26,7 @@ const digit_pairs: List<u16> = List.filled_by(100, n => "{n.zero_pad(2)}".bytes.
 
 // How many bytes have been written, how many rows still need their numbers, and what they're meant
 // to show. No claim ties `drawn` to the bytes, so printer.tests compares those.
-pub data Mark {
+pub data Cursor {
   size: ByteOffset = 0,
   rows: u16 = 0,
   drawn: ProofOnly<Drawn> = proof_only(Drawn {}),
@@ -34,9 +34,9 @@ pub data Mark {
 
 type ByteOffset = Int where 0 <= it <= room
 
-pub fn Mark.is_full(self) -> Bool { @size >= full_size }
+pub fn Cursor.is_full(self) -> Bool { @size >= full_size }
 
-pub fn Mark.has_room(self) -> Bool { not @is_full() and @rows < max_unnumbered }
+pub fn Cursor.has_room(self) -> Bool { not @is_full() and @rows < max_unnumbered }
 
 pub type Sheet { bytes: Bytes, row_starts: [u32; row_room] = [0; row_room] }
 
@@ -45,10 +45,10 @@ type Bytes = List<u8> where it.size == room
 pub fn Sheet.new() -> Sheet { Sheet { bytes: List.filled(room, u8(0)) } }
 
 // It copies whole chunks, so the bytes after the piece are left as junk.
-pub inline fn Sheet.add_piece(edit self, text: [u8], piece: Piece, at: Mark) -> Mark {
+pub inline fn Sheet.add_piece(edit self, text: [u8], piece: Piece, at: Cursor) -> Cursor {
   claim result.drawn == at.drawn
 
-  end = Mark { ..at, size: at.size + piece.size, rows: at.rows + piece.row_count }
+  end = Cursor { ..at, size: at.size + piece.size, rows: at.rows + piece.row_count }
   edit starts = @row_starts[at.rows..Int(at.rows) + max_passage_rows]
   for k in 0..max_passage_rows { starts[k] = u32(piece.row_starts[k]) + u32(at.size) }
 
@@ -62,17 +62,17 @@ pub inline fn Sheet.add_piece(edit self, text: [u8], piece: Piece, at: Mark) -> 
   end
 }
 
-pub inline fn Sheet.add_value(edit self, value: Word, at: Mark) -> Mark {
+pub inline fn Sheet.add_value(edit self, value: Word, at: Cursor) -> Cursor {
   claim result.drawn == at.drawn.then(Drawn { values: [value] })
 
   size = decimal.write(value, edit @bytes, at.size)
-  Mark { ..at, size, drawn: proof_only(at.drawn.then(Drawn { values: [value] })) }
+  Cursor { ..at, size, drawn: proof_only(at.drawn.then(Drawn { values: [value] })) }
 }
 
-pub fn Sheet.text(self, end: Mark) -> [u8] { @bytes[..end.size] }
+pub fn Sheet.text(self, end: Cursor) -> [u8] { @bytes[..end.size] }
 
 // Numbers the latest rows from `first`, in a column this wide.
-pub fn Sheet.number(edit self, end: Mark, first: Int, width: Int) {
+pub fn Sheet.number(edit self, end: Cursor, first: Int, width: Int) {
   require first >= 100, 5 <= width <= 19
 
   // A hundred rows at a time differ only in their last two digits.

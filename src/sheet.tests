@@ -4,12 +4,12 @@ test "rows are numbered in a column of any width" {
   row = "{" ".repeat(width)}  (end)\n"
   text = concat([row, " ".repeat(chunk_size)])
   piece = Piece { start: 0, size: u16(row.size), row_count: 1, row_starts: [0; max_passage_rows] }
-  var sheet = Sheet(), mark = Mark {}, expected = ""
+  var sheet = Sheet(), cursor = Cursor {}, expected = ""
   for number in first..first + 3 {
-    mark = sheet.add_piece(text, piece, mark)
+    cursor = sheet.add_piece(text, piece, cursor)
     expected.add("{"{number}".pad_start(width)}  (end)\n")
   }
 
-  sheet.number(mark, first, width)
-  expect sheet.text(mark) == expected.bytes
+  sheet.number(cursor, first, width)
+  expect sheet.text(cursor) == expected.bytes
 }

@@ -1,7 +1,7 @@
 // What the command prints for random programs, compared with the plain version in model.tests.
 import server/scenarios { run_command }
 import ../main { with_file }
-import ../model { Handover }
+import ../model { Forwarding }
 import ../printout { Row, number_in, read_output }
 import ../program
 import ../samples { Data }
@@ -9,18 +9,18 @@ import ../samples { Data }
 // What the model says that a run prints. It has only some of the totals.
 data Prediction {
   rows: List<Int>,
-  handovers: List<Handover>,
+  forwardings: List<Forwarding>,
   totals: Map<Text, Text>,
   state: Map<Text, Int>,
 }
 
 // Reads the notes such as "forward r1 = 5 from 0 addi to both operands of 1 sw".
-fn handovers_in(rows: [Row]) -> List<Handover> {
-  var handovers = List<Handover>()
+fn forwardings_in(rows: [Row]) -> List<Forwarding> {
+  var forwardings = List<Forwarding>()
   for row in rows {
     for note in row.notes {
       words = (note.strip_prefix("forward ") else continue).words().list()
-      handover = Handover {
+      forwarding = Forwarding {
         cycle: row.number,
         from: number_in(words[4]),
         to: number_in(words[words.size - 2]),
@@ -28,11 +28,11 @@ fn handovers_in(rows: [Row]) -> List<Handover> {
         value: number_in(words[2]),
       }
 
-      handovers.grow_by(if note.contains("both") { 2 } else { 1 }, handover)
+      forwardings.grow_by(if note.contains("both") { 2 } else { 1 }, forwarding)
     }
   }
 
-  handovers
+  forwardings
 }
 
 // What the model has for a run that stops at `limit`, with its rows from `from` to `to`.
@@ -52,11 +52,11 @@ fn predicted(bytes: [u8], from: Int, to: Int, limit: Int, given: Data = Map()) -
   }
 
   state.retain((_, value) => value != 0)
-  handovers = timing.handovers.filter(each => each.cycle <= cycles)
+  forwardings = timing.forwardings.filter(each => each.cycle <= cycles)
   var totals = Map<Text, Text>()
   totals["cycles, by what was in write-back"] = "{cycles}"
   totals["an instruction"] = "{completed}"
-  totals["forwarded operands"] = "{handovers.size}"
+  totals["forwarded operands"] = "{forwardings.size}"
   totals["stalls"] = "{timing.stalls.count(each => each.0 <= cycles)}"
   totals["discarded instructions"] = "{timing.discards.count(each => each.0 <= cycles)}"
   if completed > 0 {
@@ -66,13 +66,13 @@ fn predicted(bytes: [u8], from: Int, to: Int, limit: Int, given: Data = Map()) -
   }
 
   rows = List.filled_by(cycles, at => at + 1).filter(number => from <= number <= to)
-  Prediction { rows, handovers: handovers.filter(each => rows.has(each.cycle)), totals, state }
+  Prediction { rows, forwardings: forwardings.filter(each => rows.has(each.cycle)), totals, state }
 }
 
 fn expect_printed(command: Str, expected: Prediction) {
   printed = read_output(run_command(command).stdout)
   expect printed.rows.map(row => row.number) == expected.rows
-  expect handovers_in(printed.rows) == expected.handovers
+  expect forwardings_in(printed.rows) == expected.forwardings
   expect printed.state == expected.state
   for label, count in expected.totals { expect printed.totals.get(label) == count }
 }
