@@ -13,6 +13,9 @@ import ./window { Window }
 // The first instruction reaches execute after this many cycles, and so does a jump's target.
 pub const fill_cycles = 2
 
+// Write-back shows (start) for this many cycles, one for each stage that comes before it.
+pub const start_cycles = 4
+
 // Execute has the next instruction, and fetch has gone straight on from it.
 pub spec fn is_in_execute(program: Program, window: Window, address: Int) -> Bool {
   window.execute is :holds(executing)
@@ -49,7 +52,7 @@ spec fn is_in_step(program: Program, now: Snapshot, cost: Cost) -> Bool {
       true
     })
     and sums.completed + held(window.memory) + held(window.write_back) == cost.completed
-    and sums.start + pending(window, :start) == 4
+    and sums.start + pending(window, :start) == start_cycles
     and sums.stall + pending(window, :stall) == cost.stalls
     and sums.discard + pending(window, :discard) == cost.discarded
     and sums.end + pending(window, :end) == 2 * cost.jumps - cost.discarded

@@ -3,7 +3,8 @@
 // It runs with no latches, mostly by traces (see tracer.stet), whose timing is worked out ahead
 // (see hazards.stet). It only stops just after a jump, where the pipeline is nearly empty and so
 // can take over. A program's end or fault is always left to the pipeline.
-import ./handover { fill_cycles }
+import ./cycle { Cause, Route }
+import ./handover { fill_cycles, start_cycles }
 import ./hazards { Hazards }
 import ./machine { Machine, Memory, blank_memory }
 import ./one_at_a_time { run, start, state_of }
@@ -132,20 +133,25 @@ pub fn Shortcut.hand_over(self) -> (Pipeline, Totals) {
   Tally { completed, counts, jumps, discarded } = @tally
   proof handover.matches_chart(@program, @preset, state_of(@machine), @tally.cost(), @last_jump)
 
-  // The two empty slots behind the last jump haven't been through write-back yet.
-  pending = @hazards.fetched_behind(@last_jump)
-  so_far = Totals {
+  // Each jump leaves two empty slots, which are (discard) if they had an instruction, and otherwise
+  // (end). The last jump's haven't been through write-back yet.
+  behind_jumps = 2 * (jumps - 1)
+  discard_cycles = discarded - @hazards.fetched_behind(@last_jump)
+
+  var so_far = Totals {
     cycles: @cycles() + fill_cycles,
     completed,
-    empty: [4, counts.stalls, discarded - pending, 2 * (jumps - 1) - (discarded - pending)],
-    forwarded: [
-      counts.memory_to_execute,
-      counts.write_back_to_execute,
-      counts.write_back_to_memory,
-    ],
     stalls: counts.stalls,
     discarded,
   }
+
+  so_far.empty[Int(Cause.start)] = start_cycles
+  so_far.empty[Int(Cause.stall)] = counts.stalls
+  so_far.empty[Int(Cause.discard)] = discard_cycles
+  so_far.empty[Int(Cause.end)] = behind_jumps - discard_cycles
+  so_far.forwarded[Int(Route.memory_to_execute)] = counts.memory_to_execute
+  so_far.forwarded[Int(Route.write_back_to_execute)] = counts.write_back_to_execute
+  so_far.forwarded[Int(Route.write_back_to_memory)] = counts.write_back_to_memory
 
   (Pipeline.after_jump(@program, @machine, @last_jump), so_far)
 }

@@ -1,5 +1,5 @@
 // Counts over a whole run.
-import ./cycle { Cause, Cycle }
+import ./cycle { Cause, Cycle, Route }
 import ./pipeline { Pipeline }
 import ./whole_chart { Snapshot, Sums }
 
@@ -16,13 +16,13 @@ pub data Totals {
 pub spec fn Totals.sums(self) -> Sums {
   Sums {
     completed: @completed,
-    start: @empty[0],
-    stall: @empty[1],
-    discard: @empty[2],
-    end: @empty[3],
-    memory_to_execute: @forwarded[0],
-    write_back_to_execute: @forwarded[1],
-    write_back_to_memory: @forwarded[2],
+    start: @empty[Int(Cause.start)],
+    stall: @empty[Int(Cause.stall)],
+    discard: @empty[Int(Cause.discard)],
+    end: @empty[Int(Cause.end)],
+    memory_to_execute: @forwarded[Int(Route.memory_to_execute)],
+    write_back_to_execute: @forwarded[Int(Route.write_back_to_execute)],
+    write_back_to_memory: @forwarded[Int(Route.write_back_to_memory)],
     stalls: @stalls,
     discarded: @discarded,
   }
