@@ -2,7 +2,7 @@
 import cpu/simd
 import cpu/simd512
 import ./alu { memory_words }
-import ./course { Course, can_gather }
+import ./course { Course, Reach, can_gather }
 import ./course_proof
 import ./instruction { Word }
 import ./lanes {
@@ -52,14 +52,15 @@ pub simd fn run(
   edit columns = scratch.columns[..]
   edit carries = scratch.carries[..]
   edit kept = scratch.kept[..]
+  spec reach = Reach { passes: most, written }
   var done: Passes = 0
   while done < most {
     count =
       work_out_all(recipe.works, lines, edit columns, edit carries, memory, written, done, most, c)
     if count == 0 { break }
 
-    store_all(recipe, lines, columns, edit memory, done, count, c, proof_only((most, written)))
-    keep_all(recipe.kept, lines, columns, edit kept, done, count, c, proof_only((most, written)))
+    store_all(recipe, lines, columns, edit memory, done, count, c, proof_only(reach))
+    keep_all(recipe.kept, lines, columns, edit kept, done, count, c, proof_only(reach))
     done += count
     if count < block_size { break }
   }
@@ -172,7 +173,7 @@ inline fn work_out(
     }
     :scan(fold) => {
       var carry = if done == 0 { lines[fold.first].start } else { carries[to] }
-      columns[to] = scanned(fold, columns, edit carry, proof_only((done, count)), c)
+      columns[to] = scanned(fold, columns, edit carry, proof_only(done), proof_only(count), c)
       carries[to] = carry
     }
     :stop_if(comparison, a, b) => {
@@ -219,11 +220,10 @@ inline fn scanned(
   fold: Fold,
   columns: [Column],
   edit carry: Word,
-  block: ProofOnly<(Int, Int)>,
+  done: ProofOnly<Int>,
+  count: ProofOnly<Int>,
   c: ProofOnly<Course>,
 ) -> Column {
-  spec done = block.0
-  spec count = block.1
   proved require done >= 0,
     count <= block_size,
     can_fold(c, fold, columns, done, count),
@@ -251,10 +251,10 @@ inline fn store_all(
   done: Passes,
   count: Count,
   c: ProofOnly<Course>,
-  limits: ProofOnly<(Int, Span)>,
+  reach: ProofOnly<Reach>,
 ) {
-  spec most = limits.0
-  spec written = limits.1
+  spec most = reach.passes
+  spec written = reach.written
   proved require c.can_run(most, written),
     c.proposal.recipe == recipe,
     c.has_lines(lines),
@@ -341,9 +341,9 @@ inline fn keep_all(
   done: Passes,
   count: Count,
   c: ProofOnly<Course>,
-  limits: ProofOnly<(Int, Span)>,
+  reach: ProofOnly<Reach>,
 ) {
-  proved require c.can_run(limits.0, limits.1),
+  proved require c.can_run(reach.passes, reach.written),
     c.proposal.recipe.kept == folds,
     c.has_lines(lines),
     count > 0

@@ -12,6 +12,9 @@ import ./timing { Cost }
 
 pub spec data Course { proposal: Proposal, machine: Machine }
 
+// How far the lines let a plan go: this many passes, whose stores are all within `written`.
+pub spec data Reach { passes: Int, written: Span }
+
 pub spec fn Course.line(self, id: Int) -> Line {
   opaque
 

@@ -5,7 +5,7 @@
 // that leaves the loop or faults is always left to the trace.
 import ./alu { Cell, memory_words }
 import ./columns { Scratch }
-import ./course { Course }
+import ./course { Course, Reach }
 import ./course_proof
 import ./formulas { Id }
 import ./lanes { block_size }
@@ -64,15 +64,9 @@ pub fn Plan.run(
 
   if passes == 0 { return 0 }
 
-  set_results(
-    recipe,
-    scratch,
-    passes,
-    edit machine.registers,
-    proof_only(c),
-    proof_only((safe, written)),
-  )
-  save(recipe, scratch, passes, edit machine.memory, proof_only(c), proof_only((safe, written)))
+  spec reach = Reach { passes: safe, written }
+  set_results(recipe, scratch, passes, edit machine.registers, proof_only(c), proof_only(reach))
+  save(recipe, scratch, passes, edit machine.memory, proof_only(c), proof_only(reach))
   count(recipe, scratch, passes, edit tally, proof_only(c))
   proof has_run_on(c, safe, written, passes, @trace, machine)
   passes
@@ -218,16 +212,10 @@ inline fn written_span(
   all
 }
 
-// The columns have run this many passes, out of those that the limits allowed.
-spec fn has_run(
-  c: Course,
-  recipe: Recipe,
-  scratch: Scratch,
-  passes: Int,
-  limits: (Int, Span),
-) -> Bool {
-  c.can_run(limits.0, limits.1)
-    and 0 < passes <= limits.0
+// The columns have run this many passes, out of those that are within reach.
+spec fn has_run(c: Course, recipe: Recipe, scratch: Scratch, passes: Int, reach: Reach) -> Bool {
+  c.can_run(reach.passes, reach.written)
+    and 0 < passes <= reach.passes
     and c.proposal.recipe == recipe
     and c.has_lines(scratch.lines)
     and c.has_kept(scratch.kept, passes)
@@ -239,9 +227,9 @@ inline fn set_results(
   passes: Passes,
   edit registers: Registers,
   c: ProofOnly<Course>,
-  limits: ProofOnly<(Int, Span)>,
+  reach: ProofOnly<Reach>,
 ) {
-  proved require has_run(c, recipe, scratch, passes, limits), registers == c.machine.registers
+  proved require has_run(c, recipe, scratch, passes, reach), registers == c.machine.registers
   claim registers == c.world(passes).registers
 
   spec wanted = c.world(passes).registers
@@ -260,7 +248,7 @@ inline fn set_results(
       passes,
       proof_only(c.proposal.graph.state.registers[register]),
       c,
-      limits,
+      reach,
     )
   }
 
@@ -275,9 +263,9 @@ inline fn save(
   passes: Passes,
   edit memory: Memory,
   c: ProofOnly<Course>,
-  limits: ProofOnly<(Int, Span)>,
+  reach: ProofOnly<Reach>,
 ) {
-  proved require has_run(c, recipe, scratch, passes, limits), c.has_stored(memory, passes)
+  proved require has_run(c, recipe, scratch, passes, reach), c.has_stored(memory, passes)
   claim memory == c.world(passes).memory
 
   first = recipe.stores.size
@@ -296,16 +284,16 @@ inline fn save(
 
     write = recipe.writes[first + at]
     proof {
-      course_proof.is_fixed(c, limits.0, limits.1, first + at, passes - 1)
-      course_proof.is_in_memory(c, limits.0, limits.1, write.place, passes - 1)
+      course_proof.is_fixed(c, reach.passes, reach.written, first + at, passes - 1)
+      course_proof.is_in_memory(c, reach.passes, reach.written, write.place, passes - 1)
     }
 
     memory[write.place.line(scratch.lines).start] =
-      last_value(last, scratch, passes, proof_only(write.node), c, limits)
+      last_value(last, scratch, passes, proof_only(write.node), c, reach)
   }
 
   prove every cell in 0..memory_words { memory[cell] == c.world(passes).memory[cell] } by {
-    course_proof.saves_last(c, limits.0, limits.1, passes, cell)
+    course_proof.saves_last(c, reach.passes, reach.written, passes, cell)
   }
 }
 
@@ -315,13 +303,13 @@ inline fn last_value(
   passes: Passes,
   node: ProofOnly<Id>,
   c: ProofOnly<Course>,
-  limits: ProofOnly<(Int, Span)>,
+  reach: ProofOnly<Reach>,
 ) -> Word {
-  proved require has_run(c, c.proposal.recipe, scratch, passes, limits),
+  proved require has_run(c, c.proposal.recipe, scratch, passes, reach),
     c.proposal.ends_as(last, node)
   claim result == c.value(node, passes - 1)
 
-  proof course_proof.ends_right(c, limits.0, limits.1, last, node, passes)
+  proof course_proof.ends_right(c, reach.passes, reach.written, last, node, passes)
   match last {
     :line(id) => scratch.lines[id].at(passes - 1)
     :kept(id) => scratch.kept[id]
