@@ -81,13 +81,6 @@ pub spec fn World.fits(self, nodes: [Node]) -> Bool {
   every id in 0..nodes.size { @of(id) == @work_out(nodes[id]) }
 }
 
-pub proof fn looks_up(nodes: [Node], id: Id) {
-  require 0 <= id < nodes.size
-  claim every w: World {
-    if w.fits(nodes) { w.of(id) == w.work_out(nodes[id]) }
-  }
-}
-
 pub spec fn World.obeys(self, law: Law) -> Bool {
   match law {
     :adds(variable, next, increase) => @of(next) == @of(variable) +% @of(increase)

@@ -43,10 +43,6 @@ pub spec fn Showing.steps(self, steps: [PassageStep]) -> Showing {
   if steps.size == 0 { self } else { @steps(steps[..steps.size - 1]).step(steps[steps.size - 1]) }
 }
 
-pub proof fn takes_one_more(steps: [PassageStep], step: PassageStep) {
-  claim every shown: Showing { shown.steps(steps + [step]) == shown.steps(steps).step(step) }
-}
-
 // Shows what the registers of these notes hold.
 pub spec fn Showing.notes(self, notes: [Forward]) -> Showing {
   Showing { ..self, values: @values + notes.map(each => @registers[each.register]) }

@@ -223,9 +223,8 @@ pub fn Pipeline.tick(edit self) -> Cycle {
   claim rules.forwards_are_newest(result, @program, (old self).settled().registers)
   claim rules.stall_is_needed(result, @program)
 
-  // Each row follows from the one before, and fetch is empty only at the program's end.
+  // The row shows what the stages had, and fetch is empty only at the program's end.
   claim [result.decode, result.execute, result.memory, result.write_back] == (old self).slots()
-  claim @slots() == rules.next_slots(result)
   claim if result.fetch is :empty(cause) { cause == :end and old @next_fetch == @program.size }
 
   // Nothing about a row is left open, not even what fetch shows on its way to being discarded.

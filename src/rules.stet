@@ -102,7 +102,7 @@ pub spec fn is_caused(
 
 // What decode, execute, memory and write-back have in the next row. An empty slot keeps its cause
 // as it moves on, and a new one appears only with the event that its cause names.
-pub spec fn next_slots(cycle: Cycle) -> [Slot<Address>; 4] {
+spec fn next_slots(cycle: Cycle) -> [Slot<Address>; 4] {
   Cycle { fetch, decode, execute, memory, .. } = cycle
   match cycle.upset {
     none => [fetch, decode, execute, memory]

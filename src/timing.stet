@@ -171,12 +171,6 @@ pub spec fn is_partway(program: Program, from: State, cost: Cost, first: Int, no
   0 <= first <= now.next and (now.next >= program.size or leads_to(program, from, now, all))
 }
 
-pub proof fn sets_out(program: Program, from: State, cost: Cost, now: State) {
-  require now.next >= 0
-  claim is_partway(program, from, cost, now.next, now)
-    == (now.next >= program.size or leads_to(program, from, now, cost))
-}
-
 proof fn takes_a_step(program: Program, from: State, now: State, cost: Cost) {
   require leads_to(program, from, now, cost)
   claim leads_to(program, from, step(program, now), cost.plus(cost_of(program, now)))

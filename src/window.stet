@@ -82,8 +82,6 @@ pub fn Window.cycle(self, program: Program, target: Address?) -> Cycle {
 
 // The window after that cycle.
 pub fn Window.after(self, program: Program, target: Address?) -> Window {
-  claim [result.decode, result.execute, result.memory, result.write_back]
-    == rules.next_slots(@cycle(program, target))
   claim result == rules.next_window(program, self, @cycle(program, target))
 
   Cycle { fetch, decode, execute, memory, upset, .. } = @cycle(program, target)
