@@ -167,20 +167,14 @@ inline fn work_out(
     :load(place) => load_place(edit columns[to], memory, place, lines, done, c)
     :gather(base, offset) => {
       columns[to] = moved_by(columns[base], offset)
-      found = gather(edit columns[to], memory, written, count)
-
-      return found
+      return gather(edit columns[to], memory, written, count)
     }
     :scan(fold) => {
       var carry = if done == 0 { lines[fold.first].start } else { carries[to] }
       columns[to] = scanned(fold, columns, edit carry, proof_only(done), proof_only(count), c)
       carries[to] = carry
     }
-    :stop_if(comparison, a, b) => {
-      found = first_where(comparison, columns[a], columns[b], count)
-
-      return found
-    }
+    :stop_if(comparison, a, b) => return first_where(comparison, columns[a], columns[b], count)
   }
 
   count
@@ -232,15 +226,13 @@ inline fn scanned(
   claim if count == block_size { carry == c.folded(fold, done + block_size) }
 
   values = columns[fold.column]
-  found = match fold.how {
+  match fold.how {
     :add => scan(:add, 0, edit carry, values)
     :smaller => scan(:smaller, Word.max_value(), edit carry, values)
     :larger => scan(:larger, Word.min_value(), edit carry, values)
     :replace_where(mask) => replace_where(columns[mask], edit carry, values)
     :replace => panic("a scan replaces only where a mask says")
   }
-
-  found
 }
 
 inline fn store_all(

@@ -167,8 +167,7 @@ fn Formulas.node(self, id: Id) -> Node {
     if w.fits(@nodes) { w.of(id) == w.work_out(result) }
   }
 
-  node = @nodes[id]
-  node
+  @nodes[id]
 }
 
 // A sum keeps its constant outermost, so that values a constant apart can be seen to be.

@@ -515,9 +515,7 @@ fn Graph.value_of(edit self, instruction: Instruction) -> Id {
   left = @state.registers[instruction.left]
   if instruction.op == :load {
     location = @location(left, instruction.number)
-    word = @state.load(edit @formulas, location)
-
-    return word
+    return @state.load(edit @formulas, location)
   }
 
   operator = operator_of(instruction.op) else panic("a trace doesn't run this")
@@ -527,9 +525,7 @@ fn Graph.value_of(edit self, instruction: Instruction) -> Id {
     @state.registers[instruction.right]
   }
 
-  value = @formulas.binary(operator, left, right)
-
-  value
+  @formulas.binary(operator, left, right)
 }
 
 table operator_of(op: Op) -> Operator? {

@@ -121,6 +121,5 @@ inline fn passes_within(start: Int, stride: Int, low: Int, high: Int, most: Pass
   if most == 0 or start < low or start > high { return 0 }
   last = start + (most - 1) * stride
   if low <= last <= high { return most }
-  passes = Passes((if last > high { high - start } else { low - start }) / stride + 1)
-  passes
+  Passes((if last > high { high - start } else { low - start }) / stride + 1)
 }
