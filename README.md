@@ -1,6 +1,9 @@
 # Five-Stage Pipeline Viewer
 
-Runs a program for an invented processor through fetch, decode, execute, memory and write-back, and charts every forwarded value, stall and discarded instruction.
+This command is for students who are meeting processor pipelines for the first time, and want to see why one instruction waits for another. It runs your program on an invented processor with five stages: fetch, decode, execute, memory and write-back. It prints a chart of every cycle, which shows each value that's forwarded, each stall and each instruction that's discarded.
+
+## A first run
+This program is examples/hazards.s:
 
 ```text
 # One of each: a forwarded value, a stall, and a branch that discards what's behind it.
@@ -14,10 +17,12 @@ Runs a program for an invented processor through fetch, decode, execute, memory 
 done:   sw r3, 5(r0)
 ```
 
-That's examples/hazards.s. To chart it:
+From the project's top folder, build the command and give it that file:
 
     stet build -o tmp/pipeline
     tmp/pipeline --asm examples/hazards.s
+
+It prints the chart, then the totals, and then the final registers and words of memory. Those are in signed decimal, and any that are zero are left out.
 
 ```text
 cycle  fetch              decode      execute     memory      write-back
@@ -35,18 +40,61 @@ cycle  fetch              decode      execute     memory      write-back
    11  (end)              (end)       7 sw        (discard)   (discard)
    12  (end)              (end)       (end)       7 sw        (discard)
    13  (end)              (end)       (end)       (end)       7 sw
+
+cycles, by what was in write-back           13
+  an instruction                             6
+  (start) no instruction had come that far   4
+  (stall) an instruction waited for a load   1
+  (discard) an instruction was thrown away   2
+  (end) fetch was past the last instruction  0
+cycles per instruction                    2.17
+forwarded operands                           3
+  memory to execute                          2
+  write-back to execute                      1
+  write-back to memory                       0
+stalls                                       1
+discarded instructions                       2
+
+registers:
+  r1 = 21
+  r2 = 21
+  r3 = 42
+memory:
+  [4] = 21
+  [5] = 42
 ```
 
-The totals and the final registers and memory come after the chart. A long run can leave the chart out, or show a part of it:
+## Options
+The command is `tmp/pipeline [options] FILE`, where FILE is `-` for standard input.
+
+| Option | What it does |
+|-|-|
+| `--asm` | Reads the program as assembly. |
+| `--hex` | Reads the program as bytes that are written in hex. |
+| `--totals` | Leaves out the chart. |
+| `--from N` | Begins the chart at cycle N. The first cycle is 1. |
+| `--to N` | Ends the chart at cycle N, and runs on without it. |
+| `--max-cycles N` | Stops a program that's still running after N cycles. |
+| `--list` | Prints the program as hex, and doesn't run it. |
+| `-h`, `--help` | Lists the options. |
+
+`--asm` can't go with `--hex`, nor `--totals` with `--from` or `--to`, nor `--list` with any of the four options of a run. `--from` can't be after `--to`.
+
+With neither `--asm` nor `--hex`, the file is read as plain bytes, just as they are. If those aren't a program, the message advises you to give one of the two, unless the file is empty or can't be read. But a little hex, such as `10320001`, is a valid program as plain bytes too, and runs as that if you forget `--hex`. You then get a store and a load in place of `add r3, r2, r1`, with no warning.
+
+The totals cover the whole run, whichever rows are shown. This program takes 96 million cycles, and either command takes a few hundredths of a second:
 
     tmp/pipeline --asm examples/primes.s --totals
     tmp/pipeline --asm examples/primes.s --from 50000000 --to 50000020
 
-That program takes 96 million cycles, and either command a few hundredths of a second.
+With none of `--totals`, `--to` or `--max-cycles`, a run is stopped after the chart's 1,000,000th row, counted from `--from`, so that an endless loop can't fill a disk. A row is a cycle, however many notes it has. With any of those three options, there's no limit on rows, so an endless program runs until `--max-cycles` stops it or you interrupt it. A run that's stopped prints its registers and memory as they stand, with instructions still in flight.
 
-`--max-cycles N` gives up on a program that doesn't end. With none of `--totals`, `--to` or `--max-cycles`, a run is stopped in the same way after the chart's 1,000,000th row, counted from `--from`, so that an endless loop can't fill a disk. A row is a cycle, however many notes it has. With any of those three options, there's no limit on rows.
-
-The exit code is 1 for a run that's stopped or has a fault, 2 for bad input or options, and 3 if output was lost.
+| Exit code | Meaning |
+|-|-|
+| 0 | The program ran to its end, or was listed. |
+| 1 | The run had a fault, or was stopped. |
+| 2 | The input or the options were refused. |
+| 3 | Output was lost. The run is abandoned, and the message says only that, even if there was a fault. |
 
 ## Reading the chart
 Each row is a cycle. An instruction is shown with its address, and in full while it's fetched. An empty slot has its cause, which moves on with it:
@@ -72,11 +120,11 @@ Discards are counted in two ways:
 A run ends as soon as no instruction is in flight or left to fetch, and doesn't wait for empty slots. So the counts differ if such slots are still on their way to write-back when it ends, and `(discard)` is then the smaller. That can happen after a `halt`, a fault or a jump to the program's end, and when the run is stopped by `--max-cycles` or the limit on rows. For example, `halt`, `nop`, `nop` discards both nops, but ends with the `halt` in write-back. It has 2 discarded instructions and 0 `(discard)` cycles.
 
 ## Writing a program
-A program is a file, or `-` for standard input. It's in assembly with `--asm`, has its bytes written in hex with `--hex`, and is otherwise plain bytes. Each example comes in both assembly and hex, but for sum.s, which has data.
-
-In either kind of text, `#` begins a comment. A line ends at LF, CR LF or a lone CR, and a file may mix them. A UTF-8 byte-order mark at the very start is skipped, and text that begins with UTF-16's is refused, with advice to save it as UTF-8.
+A program can be written in assembly, in hex or as plain bytes. Each program in examples/ comes in both assembly and hex, but for sum.s, which has data. This runs `addi r1, r0, 42` from plain bytes:
 
     printf '\040\020\000\052' | tmp/pipeline -
+
+In assembly and hex, `#` begins a comment. A line ends at LF, CR LF or a lone CR, and a file may mix them. A UTF-8 byte-order mark at the very start is skipped, and text that begins with UTF-16's is refused, with advice to save it as UTF-8.
 
 There are 16 registers of 32 bits, and r0 is always zero. Data memory has 65,536 words, and is separate from the program. All of them start at zero, but for the words that `.data` gives in assembly. Addresses count words or instructions, and not bytes. A program has 1 to 65,535 instructions, starts at 0, and ends at a `halt` or on reaching the address after its last instruction. An empty file is refused, and so is text with no instructions.
 
