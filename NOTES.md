@@ -21,17 +21,12 @@ None.
 ## Other rules that a user would notice
 - A program with an unknown opcode, or a bit set that its instruction doesn't use, is refused before it runs, even if that instruction is never reached. Those two are only looked for once the input has ended.
 - Comments and spaces in hex and assembly have no limit.
-- Outside comments, a second byte-order mark, a later one or a part of one is a mistake on its line. Plain bytes have no mark, so none is skipped there.
+- Outside comments, a second byte-order mark, a later one or a part of one is a mistake on its line.
 - Outside comments, assembly has only printable ASCII and tabs. So a form feed, which hex takes as a space, is a mistake.
 - A line of assembly is read from the left, and each operand or `.data` value is judged where it ends. A value's range is judged first, and then whether its word is outside memory or already given.
 - A word that may begin an instruction is judged once what follows shows whether it's a label. `.data` is never a label, so it's judged where it ends, and `.data: 1` is a `.data` line with no address.
 - A number's minus and `0x` count toward its 64 characters, and no space may follow them. `-0` is 0, even as a target, and `r01` is r1.
 - A label as an offset into memory is refused at once, since no definition could make it right.
 - Assembly with too many instructions or labels is refused on the line of the first extra one, once that's whole. The messages for UTF-16 and for no instructions name no line, as in hex.
-- Plain bytes that aren't a program are refused with advice to give `--asm` or `--hex`. A file that's empty or can't be read gets no such advice.
 - A jump to the very next instruction still discards the two slots behind it.
 - A register that's forwarded to both operands of an instruction has one note, and counts as two forwarded operands.
-- `--from` and `--to` are refused with `--totals`.
-- When `--max-cycles` or the limit on rows stops a run, the registers and memory are printed as they stand, with instructions still in flight.
-- If output is lost, the run is abandoned, and the message says only that, even if there was a fault.
-- Only the registers and words that aren't zero are printed, as signed decimal numbers.

@@ -194,31 +194,14 @@ That's an address from 0 to 65535, a colon, and one or more values with commas b
 31 30 0005  # 7  sw r3, 5(r0)
 ```
 
-## How it's fast
-| Run | Cycles | Time | Peak memory |
-|-|-|-|-|
-| examples/sort.hex, `--totals` | 1.3 billion | 0.15 s | 1.4 MB |
-| examples/matrix.hex, `--totals` | 1.8 billion | 0.2 s | 1.7 MB |
-| examples/primes.hex with a limit of 2^19, `--totals` | 2.9 billion | 0.4 s | 1.4 MB |
-| Recursive Fibonacci, `--totals` | 1.9 billion | 1.7 s | 1.3 MB |
-| The chart of sort.hex with `--max-cycles 30000000`, which is 3 GB | 30 million | 0.3 s, or 1.5 s into a file | 2 MB |
-
-Those are from a 2.5 GHz Xeon with AVX-512. A few late rows cost about the same as the totals. Assembly with the most instructions and labels, and the longest names, is 12 MB, and takes about 0.1 s and 30 MB. With a `.data` line for every word of memory too, it's 21 MB, and takes about 0.15 s and 33 MB.
-
-- **Traces.** Cycles that aren't charted take a shortcut (src/shortcut.stet). It watches which way the program goes, and lays the usual paths out straight, with their stalls and forwards counted ahead (src/tracer.stet).
-- **Plans.** A loop whose passes depend on each other only by counters, totals, flags or a largest or smallest value gets a plan, which runs 64 passes side by side (src/planner.stet). Each plan is checked before it's used (src/proposal.stet). Other code stays on its traces, as the Fibonacci does, and is several times slower.
-- **Replays.** The pipeline draws a chart's first 1,000 rows and its end. In between, rows that come round again are copied, with new numbers and values (src/replay.stet).
-
-A program with tens of thousands of instructions in its loop gains nothing from these. The search for traces and plans is rationed by how far the run has got, so such a program doesn't lose much by them either.
-
 ## What's proved
-These hold for every program, whatever its memory starts with, however long it runs, and whether or not its cycles are charted. They have a few shared limits, under "Where the proofs stop".
+The compiler proves these for every program, whatever its memory starts with, however long it runs, and whether or not its cycles are charted. They're about the rows, values and counts that are worked out once the program has been read. The next section has all that they leave out.
 
 **Results** (src/run.stet)
 - A run starts with just the memory that was read with its program. Putting it there takes no cycle and adds nothing to the totals.
 - When a run finishes, its registers, memory and fault are those of running one instruction at a time. So a discarded instruction changes nothing.
 - When it's stopped early, as by `--max-cycles`, the registers show just the instructions that have been through write-back. Memory shows just those that have been through the memory stage.
-- Wherever a run is stopped, it has a fault on record if, and only if, its full chart up to there shows one. That the message names it is only tested.
+- Wherever a run is stopped, it has a fault on record if, and only if, its full chart up to there shows one.
 - A program that ends after n instructions takes at most 3n + 2 cycles. The run ends as soon as nothing is in flight or left to fetch.
 
 **The chart and the totals** (src/rules.stet and src/whole_chart.stet)
@@ -229,9 +212,9 @@ These hold for every program, whatever its memory starts with, however long it r
 - Fetch takes the instructions in order, even those that will be discarded, until it has to wait or execute sends it elsewhere.
 - Skipping rows, as with `--from`, doesn't change the rows that follow. The rows of a long chart that are replayed have the right instructions and forwarded values too (src/replay.stet).
 - The totals count just what the full chart would show. Each cycle is counted once, for an instruction or for one cause.
-- Without `--to` or `--max-cycles`, the rows that are drawn all lie within 1,000,000 cycles (`main` and `print_chart`). That each is printed once, and that a run isn't stopped any sooner, is only tested.
+- Without `--to` or `--max-cycles`, the rows that are drawn all lie within 1,000,000 cycles (`main` and `print_chart`).
 
-**Assembly.** These single steps are proved, but assembling a whole file is only tested. That includes giving each operand its right place and limits, and passing the `.data` words on as the program's memory.
+**Single steps of reading assembly**
 - A number is read as just what's written, or is refused if it's outside its limits (`number_in`). A register that's accepted is the one that's written (`register_in`).
 - A label that's accepted stands for the next instruction's address, and moves no other label (`Draft.define`). A use that's accepted gets that address (`Draft.resolve`).
 - No `.data` line is read while a label is still waiting for its instruction (`Draft`).
@@ -239,13 +222,37 @@ These hold for every program, whatever its memory starts with, however long it r
 - A word is refused if, and only if, it's outside memory or already given. Giving it changes no other word, and any word that isn't given is zero (`Given.give` and `Given`).
 - Turning an instruction into bytes doesn't wrap or cut its opcode, registers or number (`encode`).
 
-**Refusals.** A program with no instructions is never run (`main`), and one whose memory starts with anything but zeros is never listed (`Source.add_listing`).
+**Refusals**
+- A program with no instructions is never run (`main`).
+- A program whose memory starts with anything but zeros is never listed (`Source.add_listing`).
 
-### Where the proofs stop
-- **Reading the program.** The proofs about a run begin once its instructions have been read. That a file's bytes or hex become the right instructions is only tested.
-- **What each instruction does.** The pipeline and the one-at-a-time run that it's compared with share one definition of what an instruction computes, and when it jumps or faults (src/alu.stet). A mistake there would be in both, so that's only tested.
-- **What's printed.** The proofs are about the rows, values and counts that are worked out. Their text is only tested, also in replayed rows. So are the cycles per instruction, which rows the options show, where the run stops, the messages and the exit codes.
-- **Crashes and hangs.** The proofs say that a result is right if one comes. They don't rule out a panic, or that the code under "How it's fast" is slow or loops forever.
+## What's only tested
+- **What each instruction does.** The pipeline and the one-at-a-time run in the proofs share one definition of what an instruction computes, and when it jumps or faults (src/alu.stet), so a mistake there would be in both. Random programs, with and without data, are compared with a plain version that shares no code (src/model.tests), which also checks the cycle of every event.
+- **Reading bytes and hex.** Random hex, with any line endings and byte-order marks, is cut into random pieces and compared with a plain version that has it whole (src/hex.tests).
+- **Assembling a whole file.** That includes giving each operand its right place and limits, and passing the `.data` words on as the program's memory. Random assembly, with and without data and mistakes, is compared with a plain assembler that shares no code (src/plain_assembly.tests). It's also saved with each line ending and the mark, and cut into random pieces. Every opcode is typed as the chart shows it, with random operands and with every number that it can have (test/assembly.sh). One long run has every word of memory given (test/data.sh).
+- **Refusing input early.** Mistakes and endless input are tried on a pipe that stays open.
+- **Listings.** Random programs and the largest one give the same output from their listings.
+- **What's printed.** That's the text of the chart, the totals and the final state, the cycles per instruction, which rows the options show, and that each is printed once. What's printed for random programs, with and without data, is compared with src/model.tests. Replayed rows are compared with the pipeline's byte for byte.
+- **Where a run stops.** A run that reaches the limit on rows has the output of `--max-cycles` at that cycle, so it isn't stopped any sooner, and each of the three options lifts the limit (test/row_limit.sh).
+- **Messages and exit codes.** That includes naming a fault just when the chart shows one, for which random programs are stopped in the cycles around a fault, with and without their rows.
+- **Crashes, hangs and speed.** The proofs say that a result is right if one comes, and don't rule out a panic or a hang. The fast routes below are run on random programs, generated loops and the examples, and the check of plans has to accept what the planner proposes. They're also timed, and so are the totals of large generated programs (test/speed.sh).
+
+## How it's fast
+| Run | Cycles | Time | Peak memory |
+|-|-|-|-|
+| examples/sort.hex, `--totals` | 1.3 billion | 0.15 s | 1.4 MB |
+| examples/matrix.hex, `--totals` | 1.8 billion | 0.2 s | 1.7 MB |
+| examples/primes.hex with a limit of 2^19, `--totals` | 2.9 billion | 0.4 s | 1.4 MB |
+| Recursive Fibonacci, `--totals` | 1.9 billion | 1.7 s | 1.3 MB |
+| The chart of sort.hex with `--max-cycles 30000000`, which is 3 GB | 30 million | 0.3 s, or 1.5 s into a file | 2 MB |
+
+Those times are from a 2.5 GHz Xeon with AVX-512. A few late rows cost about the same as the totals. Assembly with the most instructions and labels, and the longest names, is 12 MB, and takes about 0.1 s and 30 MB. With a `.data` line for every word of memory too, it's 21 MB, and takes about 0.15 s and 33 MB.
+
+- **Traces.** Cycles that aren't charted take a shortcut (src/shortcut.stet). It watches which way the program goes, and lays the usual paths out straight, with their stalls and forwards counted ahead (src/tracer.stet).
+- **Plans.** A loop whose passes depend on each other only by counters, totals, flags or a largest or smallest value gets a plan, which runs 64 passes side by side (src/planner.stet). Each plan is checked before it's used (src/proposal.stet). Other code stays on its traces, as the Fibonacci does, and is several times slower.
+- **Replays.** The pipeline draws a chart's first 1,000 rows and its end. In between, rows that come round again are copied, with new numbers and values (src/replay.stet).
+
+A program with tens of thousands of instructions in its loop gains nothing from these. The search for traces and plans is rationed by how far the run has got, so such a program doesn't lose much by them either.
 
 ### How the fast routes are proved
 | Part | How it's proved |
@@ -254,16 +261,3 @@ These hold for every program, whatever its memory starts with, however long it r
 | Traces | src/trace.stet says what a trace has to do. Building, translating and running one are each proved to keep to that (src/walk.stet, src/orders.stet, src/ops.stet). |
 | Plans | The planner isn't proved, so each plan is checked once before it's used, and a loop whose plan fails stays on its trace. Any plan that passes is proved right (src/graph.stet, src/course_proof.stet, src/plan.stet). |
 | Replays | The rows and values that are worked out are proved to be the chart's (`Replay.fill`). That as many rows are copied is checked as they're drawn. |
-
-## What's only tested
-- What each opcode computes. Random programs, with and without data, are compared with a plain version that shares no code (src/model.tests), which also checks the cycle of every event.
-- Reading bytes and hex. Random hex, with any line endings and byte-order marks, is cut into random pieces and compared with a plain version that has it whole (src/hex.tests). Input that's too long, or isn't hex, is also tried on a pipe that stays open.
-- Reading assembly, and its messages. Random assembly, with and without data and mistakes, is compared with a plain assembler that shares no code (src/plain_assembly.tests). It's also saved with each line ending and the mark, and cut into random pieces. Mistakes and endless input are tried on a pipe that stays open.
-- That an instruction, typed as the chart shows it, assembles to itself. Every opcode is tried with random operands, and with every number that it can have (test/assembly.sh).
-- That what's printed for a program with data is right, from its text on. Random ones are compared with src/model.tests, and a long one has every word of memory given (test/data.sh).
-- Listings. Random programs and the largest one give the same output from their listings.
-- The options, which rows are printed, where the run stops, and the text of the chart, the totals and the final state. What's printed for random programs is compared with src/model.tests. Replayed rows are compared with the pipeline's byte for byte.
-- That the message names a fault just when the chart shows one. Random programs are stopped in the cycles around a fault, with and without their rows.
-- That a run which reaches the limit on rows has the output of `--max-cycles` at that cycle, and that each of the three options lifts the limit (test/row_limit.sh).
-- That the fast routes return without a panic, on random programs, generated loops and the examples, and that the check accepts what the planner proposes.
-- That traces, plans and replays are still fast, and so are the totals of large generated programs (test/speed.sh).
