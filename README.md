@@ -261,3 +261,31 @@ A program with tens of thousands of instructions in its loop gains nothing from 
 | Traces | src/trace.stet says what a trace has to do. Building, translating and running one are each proved to keep to that (src/walk.stet, src/orders.stet, src/ops.stet). |
 | Plans | The planner isn't proved, so each plan is checked once before it's used, and a loop whose plan fails stays on its trace. Any plan that passes is proved right (src/graph.stet, src/course_proof.stet, src/plan.stet). |
 | Replays | The rows and values that are worked out are proved to be the chart's (`Replay.fill`). That as many rows are copied is checked as they're drawn. |
+
+## A map of the code
+Each module is a file in src/, and begins by saying what it's for. To follow a run, read main, run and pipeline first.
+
+| Job | Modules |
+|-|-|
+| The command | `main` has its steps, `options` its command line, and `ending` how a run ends. |
+| Reading a program | `input` chooses how, and gives a `source`. `program` and `instruction` decode bytes. |
+| Reading text | `text_reader` and `mark` read lines, comments and the byte-order mark, for both `hex` and `assembly`. Assembly also has `tokens`, `statement`, `operand` and `data_lines`. |
+| The pipeline | `pipeline` has the five stages, `alu` what an instruction computes, and `machine` the registers and memory. `run` takes it through each `cycle`, and keeps the `totals`. |
+| Printing | `printer` prints the rows that `chart` draws, and `report` what comes after them. |
+| Only for speed: skipping cycles | `shortcut`, `stretch`, `hazards` and `tally` |
+| Only for speed: traces | `tracer`, `sample`, `habits`, `walk`, `trace`, `orders`, `ops` and `code` |
+| Only for speed: plans | `loops`, `graph`, `formulas`, `planner`, `recipe`, `proposal`, `plan`, `line`, `columns` and `lanes` |
+| Only for speed: replays | `replay`, `passages`, `window`, `sheet` and `decimal` |
+| Only for proofs: what's right | `one_at_a_time`, `rules` and `whole_chart` |
+| Only for proofs: the fast routes | `timing`, `handover`, `course`, `course_proof` and `passage_proof`. The shortcut also uses handover's two constants. |
+
+A module's tests are beside it, in a .tests file of the same name. The tests of the whole command are in src/command/, with a file for each subject, and the scripts in test/ try the built command at full size. These .tests files are only helpers:
+
+| File | What it has |
+|-|-|
+| main.tests | Ways to run the command on a simulated machine |
+| model.tests, plain_assembly.tests | Plain versions of the processor and the assembler, which share no code with the program |
+| samples.tests | Random programs and data |
+| printout.tests, totals_table.tests | A reader of what's printed, and the layout of the totals that a test expects |
+
+To check a change, run `stet prove --thorough` and then `stet test --thorough --scripts`.
