@@ -195,7 +195,7 @@ That's an address from 0 to 65535, a colon, and one or more values with commas b
 ```
 
 ## What's proved
-The compiler proves these for every program, whatever its memory starts with, however long it runs, and whether or not its cycles are charted. They're about the rows, values and counts that are worked out once the program has been read. The next section has all that they leave out.
+The compiler proves these for every program, whatever its memory starts with, however long it runs, and whether or not its cycles are charted. The proofs about a run begin once its program has been read, and cover the rows, values and counts that are worked out, but not their text. The next section says what they leave out.
 
 **Results** (src/run.stet)
 - A run starts with just the memory that was read with its program. Putting it there takes no cycle and adds nothing to the totals.
